@@ -1,0 +1,29 @@
+// The routes for the official finish times.
+import error
+import json { Json }
+import server/http { Request, Response, Staff }
+import server/verbs { Verbs }
+import ./bibs { Bib }
+import ./state { database }
+
+pub fn add_routes(edit router: http.Router<Text>) {
+  router.with(http.Options { max_body: 1 << 20 }, group => group.write("POST /results", save))
+}
+
+data Finish is Json { bib: Bib, finished_at: Moment }
+
+// Other writers wait for a change, so a large field comes in several batches.
+type Batch = List<Finish> where it.size <= 1_000, "must have at most 1,000 results"
+
+data NewResults is Json { results: Batch }
+data Saved is Json { finishers: Int }
+
+// Adds results, or corrects those of bibs that already have one.
+fn save(staff: Staff<Text>, request: Request, new: NewResults) -> Response {
+  has_no_repeats = Set.of(new.results.map(finish => finish.bib)).size == new.results.size
+  error.check(has_no_repeats, "A bib is listed twice.", code: "repeated_bib")
+  database.write(request, staff, (state, _) => {
+    for finish in new.results { state.finishes.put(finish.bib, finish.finished_at) }
+    http.json_of(200, Saved { finishers: state.finishes.size() })
+  })
+}

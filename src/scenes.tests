@@ -1,0 +1,26 @@
+// Steps that the tests of the whole server share.
+import json
+import server/scenarios { Reply, TestClient, anonymous, as_user }
+
+pub const server_settings: List<Text> = ["ORGANIZER_NAME=olga", "ORGANIZER_PASSWORD=olga password"]
+
+pub fn sign_up(name: Str) -> TestClient {
+  as_user(name).with_login(anonymous().post("/join", "name={name}&password={name}+password", :form))
+}
+
+pub fn log_in(name: Str) -> TestClient {
+  as_user(name)
+    .with_login(anonymous().post("/login", "name={name}&password={name}+password", :form))
+}
+
+pub fn organizer() -> TestClient { log_in("olga") }
+
+// A time on the day of the race, as seconds after noon.
+pub fn at(seconds: Int) -> Moment { Moment.from_seconds(1_803_816_000 + seconds) }
+
+data Finish is json.Json { bib: Text, finished_at: Moment }
+
+pub fn post_results(client: TestClient, finishes: [(Str, Int)]) -> Reply {
+  results = finishes.map(((bib, seconds)) => Finish { bib, finished_at: at(seconds) })
+  client.post("/results", json.object().put("results", results).finish())
+}
