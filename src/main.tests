@@ -1,6 +1,6 @@
 // These tests run the real server on a simulated network, disk and clock.
 import server/scenarios { anonymous, day, kill, start, wait }
-import ./scenes { organizer, post_results, server_settings, sign_up }
+import ./scenes { hire, join, log_in, organizer, post_results, server_settings, set_role, sign_up }
 
 with scenarios
 
@@ -36,5 +36,23 @@ test "an old session needs the password to delete the account" {
     wait(day)
     expect ann.delete("/me").status() == 403
     expect ann.call("DELETE", "/me", `{"password":"ann password"}`).status() == 204
+  })
+}
+
+test "staff give out roles up to their own, and only the organizer dismisses staff" {
+  with_server(() => {
+    (sam, cy) = (hire("sam", "staff"), hire("cy", "crew"))
+    id = join("ann").text_at("id")
+    ann = log_in("ann")
+    expect post_results(cy, []).status() == 403
+    expect set_role(cy, id, "crew").status() == 403
+    expect set_role(sam, id, "organizer").status() == 403
+    expect set_role(sam, "nobody", "crew").status() == 404
+
+    expect set_role(sam, id, "staff").status() == 204
+    expect post_results(ann, []).status() == 200
+    expect set_role(sam, id, "runner").status() == 403
+    expect set_role(organizer(), id, "runner").status() == 204
+    expect post_results(ann, []).status() == 403
   })
 }

@@ -4,9 +4,11 @@ import server/scenarios { Reply, TestClient, anonymous, as_user }
 
 pub const server_settings: List<Text> = ["ORGANIZER_NAME=olga", "ORGANIZER_PASSWORD=olga password"]
 
-pub fn sign_up(name: Str) -> TestClient {
-  as_user(name).with_login(anonymous().post("/join", "name={name}&password={name}+password", :form))
+pub fn join(name: Str) -> Reply {
+  anonymous().post("/join", "name={name}&password={name}+password", :form)
 }
+
+pub fn sign_up(name: Str) -> TestClient { as_user(name).with_login(join(name)) }
 
 pub fn log_in(name: Str) -> TestClient {
   as_user(name)
@@ -14,6 +16,16 @@ pub fn log_in(name: Str) -> TestClient {
 }
 
 pub fn organizer() -> TestClient { log_in("olga") }
+
+pub fn set_role(client: TestClient, id: Str, role: Str) -> Reply {
+  client.put("/members/{id}/role", json.object().put("role", role).finish())
+}
+
+pub fn hire(name: Str, role: Str) -> TestClient {
+  joined = join(name)
+  expect set_role(organizer(), joined.text_at("id"), role).status() == 204
+  as_user(name).with_login(joined)
+}
 
 // A time on the day of the race, as seconds after noon.
 pub fn at(seconds: Int) -> Moment { Moment.from_seconds(1_803_816_000 + seconds) }
