@@ -10,6 +10,7 @@ import server/http
 import server/members
 import server/saved_state
 import ./accounts
+import ./claims
 import ./results
 import ./roles { Role }
 import ./state { database }
@@ -17,6 +18,7 @@ import ./state { database }
 fn add_routes(edit router: http.Router<Text>) {
   accounts.add_routes(edit router)
   results.add_routes(edit router)
+  claims.add_routes(edit router)
   router.health("/healthz", () => true)
 }
 
@@ -32,7 +34,8 @@ fn main() {
   http_config = http.Config {
     max_body: 65_536,
     staff_role: Role.staff.level,
-    logged_params: ["id"],  // The log shows each write's :id, so it mustn't be a secret.
+    // The log shows these for each write, so neither may be a secret.
+    logged_params: ["id", "bib"],
   }
 
   // Check the settings first, since opening the data may upgrade it, and that can't be undone.

@@ -1,6 +1,10 @@
 // These tests run the real server on a simulated network, disk and clock.
+import tasks
 import server/scenarios { anonymous, day, kill, start, wait }
-import ./scenes { hire, join, log_in, organizer, post_results, server_settings, set_role, sign_up }
+import ./scenes {
+  hire, issue_code, join, runner, send_code, log_in, organizer, post_results, server_settings,
+  set_role, sign_up,
+}
 
 with scenarios
 
@@ -54,5 +58,42 @@ test "staff give out roles up to their own, and only the organizer dismisses sta
     expect set_role(sam, id, "runner").status() == 403
     expect set_role(organizer(), id, "runner").status() == 204
     expect post_results(ann, []).status() == 403
+  })
+}
+
+test "a gallery is claimed once, with its own latest code" {
+  with_server(() => {
+    (ann, bo) = (sign_up("ann"), sign_up("bo"))
+    (lost, code, other) = (issue_code("101"), issue_code("101"), issue_code("102"))
+    for wrong in [lost, other, ""] { expect send_code(ann, "101", wrong).status() == 403 }
+    expect send_code(ann, "101", code).status() == 204
+    expect send_code(ann, "101", code).status() == 204
+    expect send_code(bo, "101", code).status() == 403
+    expect ann.get("/galleries").json_at("bibs") == `["101"]`
+    expect bo.get("/galleries").json_at("bibs") == "[]"
+
+    again = organizer().post("/claim-codes", `{"bibs":["101"]}`)
+    expect again.body == `{"codes":[],"already_claimed":["101"]}`
+  })
+}
+
+test "when two members send the same code, only one gets the gallery" {
+  with_server(() => {
+    (rivals, code) = ([sign_up("ann"), sign_up("bo")], issue_code("101"))
+    statuses =
+      simulate(only: [], () => tasks.map_index(2, i => send_code(rivals[i], "101", code).status()))
+    expect statuses.has(204) and statuses.has(403)
+  })
+}
+
+test "a gallery can be claimed again once staff take it back or its owner leaves" {
+  with_server(() => {
+    ann = runner("ann", "101")
+    expect organizer().delete("/galleries/101/claim").status() == 204
+    expect ann.get("/galleries").json_at("bibs") == "[]"
+
+    expect runner("bo", "101").delete("/me").status() == 204
+    wait(1m)
+    expect runner("cy", "101").get("/galleries").json_at("bibs") == `["101"]`
   })
 }

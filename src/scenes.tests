@@ -36,3 +36,18 @@ pub fn post_results(client: TestClient, finishes: [(Str, Int)]) -> Reply {
   results = finishes.map(((bib, seconds)) => Finish { bib, finished_at: at(seconds) })
   client.post("/results", json.object().put("results", results).finish())
 }
+
+pub fn issue_code(bib: Str) -> Text {
+  organizer().post("/claim-codes", "\{\"bibs\":[\"{bib}\"]}").text_at("codes.0.code")
+}
+
+pub fn send_code(client: TestClient, bib: Str, code: Str) -> Reply {
+  client.post("/galleries/{bib}/claim", json.object().put("code", code).finish())
+}
+
+// Signs up a member who owns this bib's gallery.
+pub fn runner(name: Str, bib: Str) -> TestClient {
+  client = sign_up(name)
+  expect send_code(client, bib, issue_code(bib)).status() == 204
+  client
+}

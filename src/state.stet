@@ -3,18 +3,37 @@ import server/saved_state { Tx }
 import server/store
 import ./bibs { Bib }
 import ./roles { Role }
+import ./secrets { SecretHash }
+
+pub data OwnerIndexes { member: store.Index<Text> }
+
+pub OwnerIndexes is store.Indexes<Bib, Text> {
+  fn add_keys(edit self, _bib: Bib, member_id: Text) { @member.add(member_id) }
+}
 
 pub type State {
-  pub finishes: store.Table<Bib, Moment> = store.Table(),  // the official times
+  pub finishes: store.Table<Bib, Moment> = store.Table(),   // the official times
+  pub codes: store.Table<Bib, SecretHash> = store.Table(),  // claim codes that haven't been used
+
+  // The member who has claimed each gallery.
+  pub owners: store.Table<Bib, Text, store.InMemory, OwnerIndexes> = store.Table(),
 }
 
 pub State is store.Tables
 
 pub const database = saved_state.Database<State>.new()
 
+pub fn State.bibs_of(self, member_id: Str) -> List<Bib> {
+  @owners.all_with_key(it => it.member, member_id).keys()
+}
+
+pub fn State.end_claim(edit self, bib: Bib) { @owners.remove(bib) }
+
 // Deletes what a removed member leaves behind. The library calls it as that member.
-pub fn State.remove_member(edit self, edit _tx: Tx, _member_id: Str) {
-  State { finishes: _ } = self  // A new table won't compile until it's listed here.
+pub fn State.remove_member(edit self, edit tx: Tx, _member_id: Str) {
+  // A new table won't compile until it's listed here.
+  State { finishes: _, codes: _, owners: _ } = self
+  for bib in @bibs_of(tx.user_id) { @end_claim(bib) }
 }
 
 pub State is saved_state.Stored {
@@ -22,10 +41,28 @@ pub State is saved_state.Stored {
 
   fn rules(before: State, after: State, edit tx: Tx) {
     // A new table won't compile until it's listed here. Give it a rule, or write `name: _`.
-    State { finishes } = after
+    State { finishes, codes, owners } = after
     is_staff = tx.role >= Role.staff.level
 
     staff_set_results = finishes.all_changes(before.finishes, (_, _, _) => is_staff)
     tx.guard_rule("only staff change the results", staff_set_results)
+
+    staff_issue_codes = codes.all_changes(before.codes, (_, _, code) => code is none or is_staff)
+    tx.guard_rule("only staff issue a claim code", staff_issue_codes)
+
+    claims_use_codes = owners.all_changes(before.owners, (bib, old_owner, new_owner) => {
+      new_owner is none
+        or (new_owner == some(tx.user_id)
+          and old_owner is none
+          and before.codes.has(bib)
+          and not codes.has(bib))
+    })
+
+    kept_claims_use_codes =
+      tx.keeps_rule("a member claims only a free gallery, and uses up its code", claims_use_codes)
+    proved require kept_claims_use_codes
+
+    owners_stay = owners.all_old_rows(before.owners, owner => owner == tx.user_id or is_staff)
+    tx.guard_rule("only its owner or staff end a claim", owners_stay)
   }
 }

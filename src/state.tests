@@ -1,9 +1,12 @@
 // These tests break each rule in `State.rules` on purpose. The routes never do, so nothing else
 // would notice if a rule were weakened or removed.
+import ./secrets { hash_secret }
 
 fn sample_state() -> State {
   var state = State {}
   state.finishes.put("101", Moment.epoch())
+  state.owners.put("101", "ann")
+  state.codes.put("102", hash_secret("code"))
   state
 }
 
@@ -20,4 +23,28 @@ test "only staff change the results" {
   expect is_allowed("sam", :staff, state => state.finishes.remove("101"))
   expect not is_allowed("cy", :crew, state => state.finishes.remove("101"))
   expect not is_allowed("cy", :crew, state => state.finishes.put("102", Moment.epoch()))
+}
+
+test "only staff issue a claim code" {
+  expect is_allowed("sam", :staff, state => state.codes.put("103", hash_secret("new")))
+  expect not is_allowed("cy", :crew, state => state.codes.put("102", hash_secret("new")))
+}
+
+fn take_gallery(edit state: State, bib: Bib, member_id: Str) {
+  state.owners.put(bib, member_id)
+  state.codes.remove(bib)
+}
+
+test "a member claims only a free gallery, and uses up its code" {
+  expect is_allowed("bo", :runner, state => take_gallery(edit state, "102", "bo"))
+  expect not is_allowed("bo", :runner, state => state.owners.put("102", "bo"))
+  expect not is_allowed("bo", :runner, state => take_gallery(edit state, "102", "cy"))
+  expect not is_allowed("bo", :runner, state => take_gallery(edit state, "103", "bo"))
+  expect not is_allowed("sam", :staff, state => take_gallery(edit state, "101", "sam"))
+}
+
+test "only its owner or staff end a claim" {
+  expect is_allowed("ann", :runner, state => state.end_claim("101"))
+  expect is_allowed("sam", :staff, state => state.end_claim("101"))
+  expect not is_allowed("cy", :crew, state => state.end_claim("101"))
 }

@@ -1,0 +1,74 @@
+// The routes by which a runner comes to own a gallery. Bibs and finish times are public, so that
+// takes a code, which staff hand to the runner.
+import error
+import json { Json }
+import server/http { Request, Response, SignedIn, Staff }
+import server/verbs { Verbs }
+import ./bibs { Bib }
+import ./secrets { hash_secret, new_secret }
+import ./state { database }
+
+pub fn add_routes(edit router: http.Router<Text>) {
+  router.write("POST /claim-codes", issue_codes)
+  router.read("GET /galleries", list)
+  router.write("DELETE /galleries/:bib/claim", release)
+  router.with(http.Options { sensitive: true }, group => {
+    group.write("POST /galleries/:bib/claim", claim_gallery)
+  })
+}
+
+type Bibs = List<Bib> where it.size <= 1_000, "must have at most 1,000 bibs"
+
+data WantedCodes is Json { bibs: Bibs }
+data Code is Json { bib: Bib, code: Text }
+data IssuedCodes is Json { codes: List<Code>, already_claimed: List<Bib> }
+
+// A new code replaces a bib's earlier one, as when that was lost.
+fn issue_codes(staff: Staff<Text>, request: Request, wanted: WantedCodes) -> Response {
+  database.write(request, staff, (state, tx) => {
+    var issued = IssuedCodes { codes: [], already_claimed: [] }
+    for bib in Set.of(wanted.bibs) {
+      if state.owners.has(bib) {
+        issued.already_claimed.push(bib)
+      } else {
+        code = new_secret()
+        state.codes.put(bib, hash_secret(code))
+        issued.codes.push(Code { bib, code })
+      }
+    }
+
+    tx.mark_response_secret()
+    http.json_of(201, issued)
+  })
+}
+
+data GivenCode is Json { code: Text }
+
+fn claim_gallery(caller: SignedIn<Text>, request: Request, bib: Bib, given: GivenCode) -> Response {
+  database.write(request, caller, (state, tx) => {
+    owner = state.owners.get(bib)
+    if owner == some(tx.user_id) { return http.empty(204) }  // The first reply may have been lost.
+    if owner is not none or state.codes.get(bib) != some(hash_secret(given.code)) {
+      fail error.forbidden("That isn't this bib's code, or it has been used.", code: "bad_code")
+    }
+
+    state.codes.remove(bib)
+    state.owners.insert(bib, tx.user_id)
+    http.empty(204)
+  })
+}
+
+data Galleries is Json { bibs: List<Bib> }
+
+fn list(caller: SignedIn<Text>, request: Request) -> Galleries {
+  database.read(request, state => Galleries { bibs: state.bibs_of(caller.id) })
+}
+
+// Takes a gallery back, as when its code reached the wrong person.
+fn release(staff: Staff<Text>, request: Request, bib: Bib) -> Response {
+  database.write(request, staff, (state, _) => {
+    if not state.owners.has(bib) { fail error.not_found() }
+    state.end_claim(bib)
+    http.empty(204)
+  })
+}
