@@ -33,7 +33,13 @@ pub fn State.end_claim(edit self, bib: Bib) { @owners.remove(bib) }
 pub fn State.remove_member(edit self, edit tx: Tx, _member_id: Str) {
   // A new table won't compile until it's listed here.
   State { finishes: _, codes: _, owners: _ } = self
-  for bib in @bibs_of(tx.user_id) { @end_claim(bib) }
+  for bib in @bibs_of(tx.user_id) {
+    invariant every other: Bib {
+      @owners.row(other) is none or @owners.row(other) == (old @owners).row(other)
+    }
+
+    @end_claim(bib)
+  }
 }
 
 pub State is saved_state.Stored {
