@@ -1,10 +1,15 @@
-// Reads the headers of a JPEG file (ITU-T T.81). It accepts the sequential kind that cameras write.
+// Reads and crops a JPEG file (ITU-T T.81) of the sequential kind that cameras write. This part
+// reads the headers.
+part jpeg_crop
+
 import cursor { Cursor }
+import cursor/bits
 import ./crops { Rect }
 
 pub type BadJpeg = not_jpeg | unsupported | rotated | damaged
 
 const start_of_image = 0xd8
+const end_of_image = 0xd9
 const baseline_frame = 0xc0
 const extended_frame = 0xc1
 const huffman_tables = 0xc4

@@ -1,10 +1,14 @@
+import ./crops { Pixels }
+
 // The samples were written by Go's image/jpeg, from one picture of 200 by 70 pixels.
 const race: [u8] = embed "samples/race.jpg"
+const middle: [u8] = embed "samples/race_middle.jpg"        // from (32, 16) to (96, 48)
+const corner: [u8] = embed "samples/race_corner.jpg"        // from (144, 32) to (200, 70)
+const repainted: [u8] = embed "samples/race_repainted.jpg"  // red from (130, 10) to (160, 60)
 
 fn with_segment(file: [u8], marker: u8, body: [u8]) -> List<u8> {
-  var out: List<u8> = [0xff, start_of_image, 0xff, marker]
-  out.put_be16(u16(body.size + 2))
-  out.extend(body)
+  var out: List<u8> = [0xff, start_of_image]
+  put_segment(edit out, marker, body)
   out.extend(file[2..])
   out
 }
@@ -33,4 +37,107 @@ test "a picture that a viewer would turn is refused" {
   } else {
     expect parse(file) fails :rotated
   }
+}
+
+fn cut(file: [u8], left: Pixels, top: Pixels, right: Pixels, bottom: Pixels) -> List<u8> {
+  parse(file).crop(Rect { left, top, right, bottom })
+}
+
+fn whole(file: [u8]) -> List<u8> {
+  picture = parse(file)
+  picture.crop(picture.frame)
+}
+
+test "a crop has what another encoder makes of just those pixels" {
+  expect cut(race, 32, 16, 96, 48) == whole(middle)
+  expect cut(race, 144, 32, 200, 70) == whole(corner)
+  expect cut(cut(race, 16, 16, 128, 70), 16, 0, 80, 32) == whole(middle)
+}
+
+test "nothing outside a crop makes a difference to its file" {
+  expect cut(race, 0, 0, 128, 70) == cut(repainted, 0, 0, 128, 70)
+  expect cut(race, 160, 0, 200, 70) == cut(repainted, 160, 0, 200, 70)
+  expect cut(race, 0, 64, 200, 70) == cut(repainted, 0, 64, 200, 70)
+  expect cut(race, 0, 0, 144, 70) != cut(repainted, 0, 0, 144, 70)
+}
+
+test "a crop keeps the color profile, and drops thumbnails and other extras" {
+  for marker in [0xe0, exif_segment, profile_segment, 0xed, 0xfe] {
+    expect whole(with_segment(race, u8(marker), middle)) == whole(race)
+  }
+
+  expect whole(concat([race, middle])) == whole(race)
+  expect whole(with_segment(race, profile_segment, "ICC_PROFILE wide")).contains("ICC_PROFILE wide")
+}
+
+test "a file that's cut short is refused" {
+  size = race.size - each(1, 2, 3, 1000)
+  expect whole(race[..size]) fails :damaged
+  expect whole(concat([race[..size - 20], [0xff, end_of_image]])) fails :damaged
+}
+
+// How a made-up picture is stored: the blocks of each channel in a unit, and how often it restarts.
+data Layout { sampling: List<(Int, Int)>, units_per_restart: Int }
+
+// Writes the part of an endless picture that's in `area`. Each block's brightness and one detail
+// depend only on its place. Every symbol has a code of four bits.
+fn made_up(layout: Layout, area: Rect) -> List<u8> {
+  var frame: List<u8> = [8], scan: List<u8> = [u8(layout.sampling.size)]
+  frame.put_be16(u16(area.bottom - area.top))
+  frame.put_be16(u16(area.right - area.left))
+  frame.push(u8(layout.sampling.size))
+  for id, (across, down) in layout.sampling {
+    frame.extend([u8(id), u8(across * 16 + down), 0])
+    scan.extend([u8(id), 0])
+  }
+
+  var out: List<u8> = [0xff, start_of_image]
+  put_segment(edit out, baseline_frame, frame)
+  for slot in [0, 0x10] { put_table(edit out, u8(slot), plain_dc_table) }
+  put_segment(edit out, restart_interval, u16(layout.units_per_restart).be_bytes())
+  put_segment(edit out, start_of_scan, concat([scan, [0, 63, 0]]))
+
+  (width, height) = (8 * layout.sampling[0].0, 8 * layout.sampling[0].1)
+  var writer = bits.Writer.new(), levels = [0; 3], done = 0
+  for y in area.top..area.bottom by height {
+    for x in area.left..area.right by width {
+      if layout.units_per_restart > 0 and done > 0 and done % layout.units_per_restart == 0 {
+        put_scan(edit out, replace(edit writer, bits.Writer.new()))
+        out.extend([0xff, u8(0xd0 + (done / layout.units_per_restart - 1) % 8)])
+        levels = [0; 3]
+      }
+
+      done += 1
+      for id, (across, down) in layout.sampling {
+        for block in 0..across * down {
+          level = (x * 131 + y * 57 + id * 300 + block * 71) % 2048 - 1024
+          put_difference(edit writer, level - levels[id])
+          levels[id] = level
+          put_difference(edit writer, if level == 0 { 1 } else { level })
+          writer.put(0, 4)
+        }
+      }
+    }
+  }
+
+  put_scan(edit out, writer)
+  out.extend([0xff, end_of_image])
+  out
+}
+
+test "gray pictures, each kind of color sampling and restart markers are all cropped" {
+  (across, down) = (each(1, 2), each(1, 2))
+  sampling: List<(Int, Int)> = if each(true, false) {
+    [(1, 1)]
+  } else {
+    [(across, down), (1, 1), (1, 1)]
+  }
+
+  file = made_up(
+    Layout { sampling, units_per_restart: each(0, 1, 5) },
+    Rect { left: 0, top: 0, right: 75, bottom: 50 },
+  )
+
+  area = Rect { left: each(0, 32), top: each(0, 16), right: each(48, 75), bottom: each(32, 50) }
+  expect parse(file).crop(area) == whole(made_up(Layout { sampling, units_per_restart: 0 }, area))
 }
