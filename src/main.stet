@@ -11,6 +11,8 @@ import server/members
 import server/saved_state
 import ./accounts
 import ./claims
+import ./photos
+import ./pictures
 import ./results
 import ./roles { Role }
 import ./state { database }
@@ -19,6 +21,7 @@ fn add_routes(edit router: http.Router<Text>) {
   accounts.add_routes(edit router)
   results.add_routes(edit router)
   claims.add_routes(edit router)
+  photos.add_routes(edit router)
   router.health("/healthz", () => true)
 }
 
@@ -47,16 +50,21 @@ fn main() {
       database,
       Role.organizer.level,
     )
-    cores.each(config.core_count(port), _ => {
-      http.serve(
-        host,
-        port,
-        http_config,
-        sign_in,
-        http.coded_errors,
-        add_routes,
-        store: database.upkeep(),
-      )
-    })
+
+    folder =
+      pictures.open_folder(Set.of(database.state().photos.all().map(row => row.value().file)))
+    with settings.Given = settings.give(folder) {
+      cores.each(config.core_count(port), _ => {
+        http.serve(
+          host,
+          port,
+          http_config,
+          sign_in,
+          http.coded_errors,
+          add_routes,
+          store: database.upkeep(),
+        )
+      })
+    }
   }
 }

@@ -1,9 +1,11 @@
 // These tests run the real server on a simulated network, disk and clock.
 import tasks
-import server/scenarios { anonymous, day, kill, start, wait }
+import server/scenarios {
+  Reply, TestClient, anonymous, count_files_containing, day, kill, start, wait,
+}
 import ./scenes {
-  hire, issue_code, join, runner, send_code, log_in, organizer, post_results, server_settings,
-  set_role, sign_up,
+  hire, race_picture, upload, issue_code, join, runner, send_code, log_in, organizer, post_results,
+  server_settings, set_role, sign_up,
 }
 
 with scenarios
@@ -95,5 +97,65 @@ test "a gallery can be claimed again once staff take it back or its owner leaves
     expect runner("bo", "101").delete("/me").status() == 204
     wait(1m)
     expect runner("cy", "101").get("/galleries").json_at("bibs") == `["101"]`
+  })
+}
+
+test "the crew upload a photo and get it back, and staff remove it" {
+  with_server(() => {
+    (cy, ann) = (hire("cy", "crew"), sign_up("ann"))
+    expect upload(ann, "north", 0).status() == 403
+    id = upload(cy, "north", 0).text_at("id")
+    kill()
+    start([])
+
+    expect cy.get("/photos").int_at("photos.0.width") == 200
+    expect cy.get("/photos/{id}").text_at("taken_at") == "2027-02-28T12:00:00.000Z"
+    expect cy.get("/photos/{id}/picture").bytes() == race_picture
+    for path in ["/photos", "/photos/{id}", "/photos/{id}/picture"] {
+      expect ann.get(path).status() == 403
+    }
+
+    expect cy.delete("/photos/{id}").status() == 403
+    expect organizer().delete("/photos/{id}").status() == 204
+    expect cy.get("/photos/{id}/picture").status() == 404
+    expect picture_count() == 0
+  })
+}
+
+// These letters are in the sample picture's Huffman tables.
+fn picture_count() -> Int { count_files_containing("CDEFGHIJSTUVWXYZ") }
+
+test "a picture that couldn't be cropped later is refused" {
+  with_server(() => {
+    olga = organizer()
+    expect upload(olga, "north", 0, "GIF89a").text_at("error") == "not_jpeg"
+    expect upload(olga, "north", 0, race_picture[..3000]).text_at("error") == "damaged_jpeg"
+    expect upload(olga, "", 0).status() == 400
+    expect picture_count() == 0
+  })
+}
+
+fn upload_once(client: TestClient, i: Int) -> Reply {
+  upload(client.with_header("idempotency-key", "key-{i}"), "north", i)
+}
+
+test "whatever fails, an acknowledged photo keeps its file, and a retry doesn't add it twice" {
+  with_server(() => {
+    olga = organizer()
+    replies = simulate(() => tasks.map_index(2, i => upload_once(olga, i)))
+    for reply in replies {
+      if reply.end is :status(201) {
+        expect olga.get("/photos/{reply.text_at("id")}/picture").bytes() == race_picture
+      }
+    }
+
+    for i in 0..2 {
+      id = upload_once(olga, i).text_at("id")
+      expect olga.get("/photos/{id}/picture").bytes() == race_picture
+    }
+
+    kill()
+    start([])
+    expect olga.get("/photos").int_at("photos.size") == 2 and picture_count() == 2
   })
 }

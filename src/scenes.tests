@@ -51,3 +51,9 @@ pub fn runner(name: Str, bib: Str) -> TestClient {
   expect send_code(client, bib, issue_code(bib)).status() == 204
   client
 }
+
+pub const race_picture: [u8] = embed "samples/race.jpg"  // 200 by 70 pixels
+
+pub fn upload(client: TestClient, camera: Str, seconds: Int, file: [u8] = race_picture) -> Reply {
+  client.call_with_bytes("POST", "/photos?camera={camera}&taken_at={at(seconds)}", file)
+}

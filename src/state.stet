@@ -2,8 +2,16 @@
 import server/saved_state { Tx }
 import server/store
 import ./bibs { Bib }
+import ./crops { Rect }
 import ./roles { Role }
 import ./secrets { SecretHash }
+
+// The crew's name for one camera, and so for one clock.
+pub type Camera = Text where 1 <= it.size <= 64, "must be 1 to 64 bytes"
+
+// `taken_at` is by the camera's own clock, and `file` is a name in the folder of pictures.
+pub data Photo { camera: Camera, taken_at: Moment, frame: Rect, file: Text }
+  where frame.left == 0 and frame.top == 0
 
 pub data OwnerIndexes { member: store.Index<Text> }
 
@@ -17,6 +25,8 @@ pub type State {
 
   // The member who has claimed each gallery.
   pub owners: store.Table<Bib, Text, store.InMemory, OwnerIndexes> = store.Table(),
+
+  pub photos: store.Table<Text, Photo> = store.Table(),
 }
 
 pub State is store.Tables
@@ -32,7 +42,7 @@ pub fn State.end_claim(edit self, bib: Bib) { @owners.remove(bib) }
 // Deletes what a removed member leaves behind. The library calls it as that member.
 pub fn State.remove_member(edit self, edit tx: Tx, _member_id: Str) {
   // A new table won't compile until it's listed here.
-  State { finishes: _, codes: _, owners: _ } = self
+  State { finishes: _, codes: _, owners: _, photos: _ } = self
   for bib in @bibs_of(tx.user_id) {
     invariant every other: Bib {
       @owners.row(other) is none or @owners.row(other) == (old @owners).row(other)
@@ -47,8 +57,9 @@ pub State is saved_state.Stored {
 
   fn rules(before: State, after: State, edit tx: Tx) {
     // A new table won't compile until it's listed here. Give it a rule, or write `name: _`.
-    State { finishes, codes, owners } = after
+    State { finishes, codes, owners, photos } = after
     is_staff = tx.role >= Role.staff.level
+    is_crew = tx.role >= Role.crew.level
 
     staff_set_results = finishes.all_changes(before.finishes, (_, _, _) => is_staff)
     tx.guard_rule("only staff change the results", staff_set_results)
@@ -70,5 +81,11 @@ pub State is saved_state.Stored {
 
     owners_stay = owners.all_old_rows(before.owners, owner => owner == tx.user_id or is_staff)
     tx.guard_rule("only its owner or staff end a claim", owners_stay)
+
+    photos_are_fixed = photos.all_changes(before.photos, (_, old_photo, new_photo) => {
+      (old_photo is none and is_crew) or (new_photo is none and is_staff)
+    })
+
+    tx.guard_rule("the crew add photos, staff remove them, and nobody edits one", photos_are_fixed)
   }
 }

@@ -2,11 +2,17 @@
 // would notice if a rule were weakened or removed.
 import ./secrets { hash_secret }
 
+fn sample_photo(camera: Camera) -> Photo {
+  frame = Rect { left: 0, top: 0, right: 200, bottom: 70 }
+  Photo { camera, taken_at: Moment.epoch(), frame, file: "a.jpg" }
+}
+
 fn sample_state() -> State {
   var state = State {}
   state.finishes.put("101", Moment.epoch())
   state.owners.put("101", "ann")
   state.codes.put("102", hash_secret("code"))
+  state.photos.put("p", sample_photo("north"))
   state
 }
 
@@ -47,4 +53,12 @@ test "only its owner or staff end a claim" {
   expect is_allowed("ann", :runner, state => state.end_claim("101"))
   expect is_allowed("sam", :staff, state => state.end_claim("101"))
   expect not is_allowed("cy", :crew, state => state.end_claim("101"))
+}
+
+test "the crew add photos, staff remove them, and nobody edits one" {
+  expect is_allowed("cy", :crew, state => state.photos.put("q", sample_photo("north")))
+  expect not is_allowed("ann", :runner, state => state.photos.put("q", sample_photo("north")))
+  expect is_allowed("sam", :staff, state => state.photos.remove("p"))
+  expect not is_allowed("cy", :crew, state => state.photos.remove("p"))
+  expect not is_allowed("sam", :staff, state => state.photos.put("p", sample_photo("south")))
 }

@@ -1,0 +1,82 @@
+// The crew's routes for photos.
+import error
+import json { Json }
+import server/http { Created, Reply, Request, Response, Staff }
+import server/verbs { Verbs }
+import ./pictures
+import ./roles { Crew }
+import ./state { Camera, database, Photo }
+
+pub fn add_routes(edit router: http.Router<Text>) {
+  router.read("GET /photos", list)
+  router.read("GET /photos/:id", show)
+  router.write("DELETE /photos/:id", delete)
+  router.with(pictures.options, group => {
+    group.write("POST /photos", upload)
+    group.read("GET /photos/:id/picture", download)
+  })
+}
+
+pub data PhotoView is Json { id: Text, camera: Camera, taken_at: Moment, width: Int, height: Int }
+
+pub fn view(id: Str, photo: Photo) -> PhotoView {
+  PhotoView {
+    id,
+    camera: photo.camera,
+    taken_at: photo.taken_at,
+    width: photo.frame.right,
+    height: photo.frame.bottom,
+  }
+}
+
+data Shot is http.Query { camera: Camera, taken_at: Moment }
+
+fn upload(crew: Crew, request: Request, shot: Shot, body: http.Body) -> Response {
+  frame = request.compute(() => pictures.check_upload(body.bytes))
+  file = pictures.save(body.bytes)
+  response = database.write(request, crew.caller, (state, tx) => {
+    id = tx.new_id()
+    photo = Photo { camera: shot.camera, taken_at: shot.taken_at, frame, file }
+    state.photos.insert(id, photo)
+    Created(view(id, photo)).respond()
+  }) catch e {
+    if e.had_no_effect() { pictures.discard(file) }
+    fail e
+  }
+
+  if response.is_repeat { pictures.discard(file) }
+  response
+}
+
+type PageSize = Int where 1 <= it <= 200
+pub data Paging is http.Query { from: Text = "", limit: PageSize = 50 }
+
+pub data PhotoPage { photos: List<PhotoView>, next: Text? }
+pub PhotoPage is Json { writes_null = true }
+
+fn list(_: Crew, request: Request, paging: Paging) -> PhotoPage {
+  database.read(request, state => {
+    page = state.photos.all().page(paging.from, paging.limit, (id, photo) => view(id, photo))
+    PhotoPage { photos: page.items, next: page.next }
+  })
+}
+
+fn show(_: Crew, request: Request, id: Str) -> PhotoView {
+  database.read(request, state => view(id, error.found(state.photos.get(id))))
+}
+
+fn download(_: Crew, id: Str) -> Response {
+  pictures.send_original(error.found(database.state().photos.get(id)).file)
+}
+
+fn delete(staff: Staff<Text>, request: Request, id: Str) -> Response {
+  file = database.state().photos.get(id)?.file  // A photo's file never changes.
+  response = database.write(request, staff, (state, _) => {
+    if not state.photos.has(id) { fail error.not_found() }
+    state.photos.remove(id)
+    http.empty(204)
+  })
+
+  if file is some(name) and not response.is_repeat { pictures.discard(name) }
+  response
+}

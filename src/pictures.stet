@@ -1,0 +1,73 @@
+// The picture files, which are kept beside the store in DATA/pictures. A file is saved before the
+// row that names it and removed after it, so a crash can leave a spare file but never a missing
+// one.
+import error
+import io
+import settings
+import server/http { Request, Response }
+import ./crops { Rect }
+import ./jpeg { BadJpeg }
+import ./secrets { new_secret }
+
+pub const max_bytes = 32 << 20
+
+// For the routes that hold a whole picture in memory.
+pub const options = http.Options { max_body: max_bytes, cpu: 5s, memory: 512 << 20 }
+
+pub type Folder { path: Path }
+
+// Removes the files that aren't in use, so call it before serving.
+pub fn open_folder(in_use: Set<Text>) -> Folder {
+  data_folder = settings.path("DATA") else "data"
+  path: Path = "{data_folder}/pictures"
+  io.make_folders(path)
+  for name in io.list_names(path) {
+    if not in_use.has(name) { io.remove("{path}/{name}") }
+  }
+
+  Folder { path }
+}
+
+fn path_of(name: Str) -> Path { "{settings.Given<Folder>.get().path}/{name}" }
+
+// Returns the picture's size. It reads every block, so that no later crop can fail.
+pub fn check_upload(file: [u8]) -> Rect {
+  {
+    picture = jpeg.parse(file)
+    _ = picture.crop(picture.frame)
+    picture.frame
+  } catch e {
+    fail refusal(e)
+  }
+}
+
+fn refusal(reason: BadJpeg) -> error.Error {
+  match reason {
+    :not_jpeg => error.new(415, "Send a JPEG file.", code: "not_jpeg")
+    :unsupported => error.new(415, "Save it as a baseline JPEG.", code: "unsupported_jpeg")
+    :rotated =>
+      error.new(415, "Rotate the pixels, and not just the Exif tag.", code: "rotated_jpeg")
+    :damaged => error.bad_request("The JPEG file is damaged.", code: "damaged_jpeg")
+  }
+}
+
+// Returns the new file's name.
+pub fn save(file: [u8]) -> Text {
+  name = "{new_secret()}.jpg"
+  io.save(path_of(name), file)
+  name
+}
+
+// The row is already gone, so a failure here only leaves a file for the next start to remove.
+pub fn discard(name: Str) {
+  io.remove(path_of(name)) catch e { Log.line("couldn't remove a picture: {e}") }
+}
+
+pub fn send_original(name: Str) -> Response { respond(read_file(name)) }
+
+fn read_file(name: Str) -> List<u8> { io.read(path_of(name)) }
+
+// A cached copy would outlive a correction or an opt-out.
+fn respond(take file: List<u8>) -> Response {
+  http.user_file("image/jpeg", file).header("cache-control", "no-store")
+}
