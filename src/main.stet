@@ -16,12 +16,14 @@ import ./pictures
 import ./results
 import ./roles { Role }
 import ./state { database }
+import ./tags
 
 fn add_routes(edit router: http.Router<Text>) {
   accounts.add_routes(edit router)
   results.add_routes(edit router)
   claims.add_routes(edit router)
   photos.add_routes(edit router)
+  tags.add_routes(edit router)
   router.health("/healthz", () => true)
 }
 

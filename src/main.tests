@@ -4,8 +4,8 @@ import server/scenarios {
   Reply, TestClient, anonymous, count_files_containing, day, kill, start, wait,
 }
 import ./scenes {
-  hire, race_picture, upload, issue_code, join, runner, send_code, log_in, organizer, post_results,
-  server_settings, set_role, sign_up,
+  add_tags, marking, hire, race_picture, upload, issue_code, join, runner, send_code, log_in,
+  organizer, post_results, server_settings, set_role, sign_up,
 }
 
 with scenarios
@@ -157,5 +157,37 @@ test "whatever fails, an acknowledged photo keeps its file, and a retry doesn't 
     kill()
     start([])
     expect olga.get("/photos").int_at("photos.size") == 2 and picture_count() == 2
+  })
+}
+
+test "the crew add, correct and remove tags" {
+  with_server(() => {
+    cy = hire("cy", "crew")
+    id = upload(cy, "north", 0).text_at("id")
+    expect add_tags(sign_up("ann"), id, [("101", 0)]).status() == 403
+    added = add_tags(cy, id, [("101", 0), ("1?2", 170)])
+    (first, second) = (added.text_at("ids.0"), added.text_at("ids.1"))
+    expect cy.put("/photos/{id}/tags/{second}", marking("*02", 100)).status() == 204
+    expect cy.delete("/photos/{id}/tags/{first}").status() == 204
+    expect cy.put("/photos/{id}/tags/{first}", marking("101", 0)).status() == 404
+
+    photo = cy.get("/photos/{id}")
+    expect photo.int_at("tags.size") == 1 and photo.text_at("tags.0.reading") == "*02"
+    expect photo.int_at("tags.0.box.left") == 100
+    expect organizer().delete("/photos/{id}").status() == 204
+  })
+}
+
+test "no tag is saved if one is malformed, outside the picture or one too many" {
+  with_server(() => {
+    olga = organizer()
+    id = upload(olga, "north", 0).text_at("id")
+    expect add_tags(olga, id, [("101", 0), ("1*2", 0)]).status() == 400
+    expect add_tags(olga, id, [("101", 0), ("102", 171)]).text_at("error") == "bad_box"
+    expect add_tags(olga, id, List.filled(101, ("*", 0))).status() == 409
+    expect olga.get("/photos/{id}").int_at("tags.size") == 0
+
+    tag_id = add_tags(olga, id, List.filled(100, ("*", 0))).text_at("ids.99")
+    expect olga.put("/photos/{id}/tags/{tag_id}", marking("101", 171)).text_at("error") == "bad_box"
   })
 }

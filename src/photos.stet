@@ -3,9 +3,11 @@ import error
 import json { Json }
 import server/http { Created, Reply, Request, Response, Staff }
 import server/verbs { Verbs }
+import ./bibs { Reading }
+import ./crops { Rect }
 import ./pictures
 import ./roles { Crew }
-import ./state { Camera, database, Photo }
+import ./state { Camera, database, Photo, State }
 
 pub fn add_routes(edit router: http.Router<Text>) {
   router.read("GET /photos", list)
@@ -17,15 +19,28 @@ pub fn add_routes(edit router: http.Router<Text>) {
   })
 }
 
-pub data PhotoView is Json { id: Text, camera: Camera, taken_at: Moment, width: Int, height: Int }
+pub data TagView is Json { id: Text, reading: Reading, box: Rect }
 
-pub fn view(id: Str, photo: Photo) -> PhotoView {
+pub data PhotoView is Json {
+  id: Text,
+  camera: Camera,
+  taken_at: Moment,
+  width: Int,
+  height: Int,
+  tags: List<TagView>,
+}
+
+pub fn view(state: State, id: Str, photo: Photo) -> PhotoView {
   PhotoView {
     id,
     camera: photo.camera,
     taken_at: photo.taken_at,
     width: photo.frame.right,
     height: photo.frame.bottom,
+    tags: state.tags.all()
+      .under(id)
+      .to_list()
+      .map((((_, tag_id), tag)) => { TagView { id: tag_id, reading: tag.reading, box: tag.box } }),
   }
 }
 
@@ -38,7 +53,7 @@ fn upload(crew: Crew, request: Request, shot: Shot, body: http.Body) -> Response
     id = tx.new_id()
     photo = Photo { camera: shot.camera, taken_at: shot.taken_at, frame, file }
     state.photos.insert(id, photo)
-    Created(view(id, photo)).respond()
+    Created(view(state, id, photo)).respond()
   }) catch e {
     if e.had_no_effect() { pictures.discard(file) }
     fail e
@@ -56,13 +71,13 @@ pub PhotoPage is Json { writes_null = true }
 
 fn list(_: Crew, request: Request, paging: Paging) -> PhotoPage {
   database.read(request, state => {
-    page = state.photos.all().page(paging.from, paging.limit, (id, photo) => view(id, photo))
+    page = state.photos.all().page(paging.from, paging.limit, (id, photo) => view(state, id, photo))
     PhotoPage { photos: page.items, next: page.next }
   })
 }
 
 fn show(_: Crew, request: Request, id: Str) -> PhotoView {
-  database.read(request, state => view(id, error.found(state.photos.get(id))))
+  database.read(request, state => view(state, id, error.found(state.photos.get(id))))
 }
 
 fn download(_: Crew, id: Str) -> Response {
@@ -74,6 +89,7 @@ fn delete(staff: Staff<Text>, request: Request, id: Str) -> Response {
   response = database.write(request, staff, (state, _) => {
     if not state.photos.has(id) { fail error.not_found() }
     state.photos.remove(id)
+    _ = state.tags.remove_range(:under(id))
     http.empty(204)
   })
 

@@ -57,3 +57,14 @@ pub const race_picture: [u8] = embed "samples/race.jpg"  // 200 by 70 pixels
 pub fn upload(client: TestClient, camera: Str, seconds: Int, file: [u8] = race_picture) -> Reply {
   client.call_with_bytes("POST", "/photos?camera={camera}&taken_at={at(seconds)}", file)
 }
+
+// A box that's 30 pixels wide.
+pub fn marking(reading: Str, left: Int) -> Text {
+  box = json.object().put("left", left).put("top", 10).put("right", left + 30).put("bottom", 60)
+  json.object().put("reading", reading).object("box", box).finish()
+}
+
+pub fn add_tags(client: TestClient, id: Str, people: [(Str, Int)]) -> Reply {
+  markings = people.map(((reading, left)) => marking(reading, left)).join(",")
+  client.post("/photos/{id}/tags", "\{\"tags\":[{markings}]}")
+}

@@ -1,7 +1,7 @@
 // The stored data, and the rules that every change to it has to follow.
 import server/saved_state { Tx }
 import server/store
-import ./bibs { Bib }
+import ./bibs { Bib, Reading }
 import ./crops { Rect }
 import ./roles { Role }
 import ./secrets { SecretHash }
@@ -12,6 +12,9 @@ pub type Camera = Text where 1 <= it.size <= 64, "must be 1 to 64 bytes"
 // `taken_at` is by the camera's own clock, and `file` is a name in the folder of pictures.
 pub data Photo { camera: Camera, taken_at: Moment, frame: Rect, file: Text }
   where frame.left == 0 and frame.top == 0
+
+// One person in a photo. The box covers all of them, and not just their bib.
+pub data Tag { reading: Reading, box: Rect }
 
 pub data OwnerIndexes { member: store.Index<Text> }
 
@@ -27,6 +30,7 @@ pub type State {
   pub owners: store.Table<Bib, Text, store.InMemory, OwnerIndexes> = store.Table(),
 
   pub photos: store.Table<Text, Photo> = store.Table(),
+  pub tags: store.Table<(Text, Text), Tag> = store.Table(),  // by photo and tag id
 }
 
 pub State is store.Tables
@@ -42,7 +46,7 @@ pub fn State.end_claim(edit self, bib: Bib) { @owners.remove(bib) }
 // Deletes what a removed member leaves behind. The library calls it as that member.
 pub fn State.remove_member(edit self, edit tx: Tx, _member_id: Str) {
   // A new table won't compile until it's listed here.
-  State { finishes: _, codes: _, owners: _, photos: _ } = self
+  State { finishes: _, codes: _, owners: _, photos: _, tags: _ } = self
   for bib in @bibs_of(tx.user_id) {
     invariant every other: Bib {
       @owners.row(other) is none or @owners.row(other) == (old @owners).row(other)
@@ -57,7 +61,7 @@ pub State is saved_state.Stored {
 
   fn rules(before: State, after: State, edit tx: Tx) {
     // A new table won't compile until it's listed here. Give it a rule, or write `name: _`.
-    State { finishes, codes, owners, photos } = after
+    State { finishes, codes, owners, photos, tags } = after
     is_staff = tx.role >= Role.staff.level
     is_crew = tx.role >= Role.crew.level
 
@@ -87,5 +91,25 @@ pub State is saved_state.Stored {
     })
 
     tx.guard_rule("the crew add photos, staff remove them, and nobody edits one", photos_are_fixed)
+
+    tags_are_inside = tags.all_changes(before.tags, ((id, _), _, new_tag) => {
+      tag = new_tag else return true
+      photos.get(id) is some(photo) and photo.frame.contains(tag.box)
+    })
+      and photos.all_changes(
+        before.photos,
+        (id, _, _) => photos.has(id) or tags.count_under(id) == 0,
+      )
+    tx.guard_rule("a tag is inside its photo", tags_are_inside)
+
+    crew_edit_tags = tags.all_changes(before.tags, (_, _, _) => is_crew)
+    tx.guard_rule("only the crew edit tags", crew_edit_tags)
+
+    few_tags = tags.all_changes(before.tags, ((id, _), _, _) => tags.count_under(id) <= 100)
+    tx.guard_rule(
+      "a photo has at most 100 tags",
+      few_tags,
+      message: "A photo can have at most 100 tags.",
+    )
   }
 }

@@ -1,10 +1,15 @@
 // These tests break each rule in `State.rules` on purpose. The routes never do, so nothing else
 // would notice if a rule were weakened or removed.
+import ./crops { Pixels }
 import ./secrets { hash_secret }
 
 fn sample_photo(camera: Camera) -> Photo {
   frame = Rect { left: 0, top: 0, right: 200, bottom: 70 }
   Photo { camera, taken_at: Moment.epoch(), frame, file: "a.jpg" }
+}
+
+fn sample_tag(right: Pixels = 40) -> Tag {
+  Tag { reading: "10?", box: Rect { left: 0, top: 0, right, bottom: 70 } }
 }
 
 fn sample_state() -> State {
@@ -13,6 +18,8 @@ fn sample_state() -> State {
   state.owners.put("101", "ann")
   state.codes.put("102", hash_secret("code"))
   state.photos.put("p", sample_photo("north"))
+  state.photos.put("tagged", sample_photo("north"))
+  state.tags.put(("tagged", "t"), sample_tag())
   state
 }
 
@@ -61,4 +68,16 @@ test "the crew add photos, staff remove them, and nobody edits one" {
   expect is_allowed("sam", :staff, state => state.photos.remove("p"))
   expect not is_allowed("cy", :crew, state => state.photos.remove("p"))
   expect not is_allowed("sam", :staff, state => state.photos.put("p", sample_photo("south")))
+}
+
+test "a tag is inside its photo" {
+  expect is_allowed("cy", :crew, state => state.tags.put(("p", "t"), sample_tag(right: 200)))
+  expect not is_allowed("cy", :crew, state => state.tags.put(("p", "t"), sample_tag(right: 201)))
+  expect not is_allowed("cy", :crew, state => state.tags.put(("q", "t"), sample_tag()))
+  expect not is_allowed("sam", :staff, state => state.photos.remove("tagged"))
+}
+
+test "only the crew edit tags" {
+  expect is_allowed("cy", :crew, state => state.tags.remove(("tagged", "t")))
+  expect not is_allowed("ann", :runner, state => state.tags.remove(("tagged", "t")))
 }
