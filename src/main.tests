@@ -4,7 +4,7 @@ import server/scenarios {
   Reply, TestClient, anonymous, count_files_containing, day, kill, start, wait,
 }
 import ./scenes {
-  add_tags, marking, hire, race_picture, upload, issue_code, join, runner, send_code, log_in,
+  add_tags, shoot, marking, hire, race_picture, upload, issue_code, join, runner, send_code, log_in,
   organizer, post_results, server_settings, set_role, sign_up,
 }
 
@@ -189,5 +189,27 @@ test "no tag is saved if one is malformed, outside the picture or one too many" 
 
     tag_id = add_tags(olga, id, List.filled(100, ("*", 0))).text_at("ids.99")
     expect olga.put("/photos/{id}/tags/{tag_id}", marking("101", 171)).text_at("error") == "bad_box"
+  })
+}
+
+test "a camera's offset follows its clear tags and the results, and counts each runner once" {
+  with_server(() => {
+    olga = organizer()
+    _ = post_results(olga, [("1", 0), ("2", 100), ("3", 200), ("4", 5000)])
+    for _ in 0..4 { _ = shoot(olga, "north", 300, [("4", 0)]) }  // a burst of one misread bib
+    _ = shoot(olga, "north", 89, [("1", 0), ("?", 50), ("999", 100)])
+    _ = shoot(olga, "north", 190, [("2", 0)])
+    _ = shoot(olga, "south", -3600, [("1", 0)])
+    expect olga.get("/cameras").json_at("cameras")
+      == `[{"name":"north","runners":3,"offset_ms":null},{"name":"south","runners":1,"offset_ms":null}]`
+
+    third = shoot(olga, "north", 292, [("3", 0)])
+    expect olga.get("/cameras").int_at("cameras.0.offset_ms") == 89_000
+    expect olga.delete("/results/4").status() == 204
+    expect olga.get("/cameras").int_at("cameras.0.offset_ms") == 90_000
+    _ = post_results(olga, [("2", 99)])
+    expect olga.get("/cameras").int_at("cameras.0.offset_ms") == 91_000
+    _ = olga.put(third.tags[0], marking("3*", 0))
+    expect olga.get("/cameras").json_at("cameras.0.offset_ms") == "null"
   })
 }

@@ -10,6 +10,7 @@ import ./roles { Crew }
 import ./state { Camera, database, Photo, State }
 
 pub fn add_routes(edit router: http.Router<Text>) {
+  router.read("GET /cameras", list_cameras)
   router.read("GET /photos", list)
   router.read("GET /photos/:id", show)
   router.write("DELETE /photos/:id", delete)
@@ -95,4 +96,20 @@ fn delete(staff: Staff<Text>, request: Request, id: Str) -> Response {
 
   if file is some(name) and not response.is_repeat { pictures.discard(name) }
   response
+}
+
+data CameraView { name: Camera, runners: Int, offset_ms: Int? }
+CameraView is Json { writes_null = true }
+
+data CameraPage { cameras: List<CameraView>, next: Text? }
+CameraPage is Json { writes_null = true }
+
+fn list_cameras(_: Crew, request: Request, paging: Paging) -> CameraPage {
+  database.read(request, state => {
+    page = state.cameras.all().page(paging.from, paging.limit, (name, found) => {
+      CameraView { name, runners: found.runners, offset_ms: found.offset?.ms() }
+    })
+
+    CameraPage { cameras: page.items, next: page.next }
+  })
 }

@@ -8,6 +8,7 @@ import ./state { database }
 
 pub fn add_routes(edit router: http.Router<Text>) {
   router.with(http.Options { max_body: 1 << 20 }, group => group.write("POST /results", save))
+  router.write("DELETE /results/:bib", delete)
 }
 
 data Finish is Json { bib: Bib, finished_at: Moment }
@@ -25,5 +26,13 @@ fn save(staff: Staff<Text>, request: Request, new: NewResults) -> Response {
   database.write(request, staff, (state, _) => {
     for finish in new.results { state.finishes.put(finish.bib, finish.finished_at) }
     http.json_of(200, Saved { finishers: state.finishes.size() })
+  })
+}
+
+fn delete(staff: Staff<Text>, request: Request, bib: Bib) -> Response {
+  database.write(request, staff, (state, _) => {
+    if not state.finishes.has(bib) { fail error.not_found() }
+    state.finishes.remove(bib)
+    http.empty(204)
   })
 }

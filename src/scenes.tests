@@ -68,3 +68,13 @@ pub fn add_tags(client: TestClient, id: Str, people: [(Str, Int)]) -> Reply {
   markings = people.map(((reading, left)) => marking(reading, left)).join(",")
   client.post("/photos/{id}/tags", "\{\"tags\":[{markings}]}")
 }
+
+// A photo, with the path of each of its tags.
+pub data Shot { id: Text, tags: List<Text> }
+
+// Uploads a photo and tags it. `seconds` is by the camera's clock.
+pub fn shoot(client: TestClient, camera: Str, seconds: Int, people: [(Str, Int)]) -> Shot {
+  id = upload(client, camera, seconds).text_at("id")
+  tag_ids = json.decode<List<Text>>(add_tags(client, id, people).json_at("ids"))
+  Shot { id, tags: tag_ids.map(tag_id => "/photos/{id}/tags/{tag_id}") }
+}

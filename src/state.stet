@@ -1,7 +1,8 @@
 // The stored data, and the rules that every change to it has to follow.
 import server/saved_state { Tx }
 import server/store
-import ./bibs { Bib, Reading }
+import ./bibs { Bib, clear_bib, Reading }
+import ./calibration
 import ./crops { Rect }
 import ./roles { Role }
 import ./secrets { SecretHash }
@@ -15,6 +16,26 @@ pub data Photo { camera: Camera, taken_at: Moment, frame: Rect, file: Text }
 
 // One person in a photo. The box covers all of them, and not just their bib.
 pub data Tag { reading: Reading, box: Rect }
+
+// The runner whose finish time this tag lets us compare with the camera's clock.
+pub fn Tag.evidence_of(self) -> Bib? { clear_bib(@reading) }
+
+pub data TagIndexes { evidence: store.Index<Bib> }
+
+pub TagIndexes is store.Indexes<(Text, Text), Tag> {
+  fn add_keys(edit self, _key: (Text, Text), tag: Tag) {
+    if tag.evidence_of() is some(bib) { @evidence.add(bib) }
+  }
+}
+
+// How many runners a camera has seen clearly, and how far ahead they show its clock to be.
+pub data Calibration { runners: Int, offset: Duration? }
+
+pub data LagIndexes { bib: store.Index<Bib> }
+
+pub LagIndexes is store.Indexes<(Camera, Bib), Duration> {
+  fn add_keys(edit self, key: (Camera, Bib), _lag: Duration) { @bib.add(key.1) }
+}
 
 pub data OwnerIndexes { member: store.Index<Text> }
 
@@ -30,7 +51,13 @@ pub type State {
   pub owners: store.Table<Bib, Text, store.InMemory, OwnerIndexes> = store.Table(),
 
   pub photos: store.Table<Text, Photo> = store.Table(),
-  pub tags: store.Table<(Text, Text), Tag> = store.Table(),  // by photo and tag id
+
+  // By photo and tag id.
+  pub tags: store.Table<(Text, Text), Tag, store.InMemory, TagIndexes> = store.Table(),
+
+  // calibration.stet works these two out from the tags and the results.
+  pub lags: store.Table<(Camera, Bib), Duration, store.InMemory, LagIndexes> = store.Table(),
+  pub cameras: store.Table<Camera, Calibration> = store.Table(),
 }
 
 pub State is store.Tables
@@ -46,7 +73,7 @@ pub fn State.end_claim(edit self, bib: Bib) { @owners.remove(bib) }
 // Deletes what a removed member leaves behind. The library calls it as that member.
 pub fn State.remove_member(edit self, edit tx: Tx, _member_id: Str) {
   // A new table won't compile until it's listed here.
-  State { finishes: _, codes: _, owners: _, photos: _, tags: _ } = self
+  State { finishes: _, codes: _, owners: _, photos: _, tags: _, lags: _, cameras: _ } = self
   for bib in @bibs_of(tx.user_id) {
     invariant every other: Bib {
       @owners.row(other) is none or @owners.row(other) == (old @owners).row(other)
@@ -59,9 +86,13 @@ pub fn State.remove_member(edit self, edit tx: Tx, _member_id: Str) {
 pub State is saved_state.Stored {
   keeps_members = true
 
+  fn add_to_change(before: State, edit after: State, edit _tx: Tx) {
+    calibration.recalibrate(before, edit after)
+  }
+
   fn rules(before: State, after: State, edit tx: Tx) {
     // A new table won't compile until it's listed here. Give it a rule, or write `name: _`.
-    State { finishes, codes, owners, photos, tags } = after
+    State { finishes, codes, owners, photos, tags, lags: _, cameras: _ } = after
     is_staff = tx.role >= Role.staff.level
     is_crew = tx.role >= Role.crew.level
 
