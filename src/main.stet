@@ -11,6 +11,7 @@ import server/members
 import server/saved_state
 import ./accounts
 import ./claims
+import ./galleries
 import ./photos
 import ./pictures
 import ./results
@@ -24,6 +25,7 @@ fn add_routes(edit router: http.Router<Text>) {
   claims.add_routes(edit router)
   photos.add_routes(edit router)
   tags.add_routes(edit router)
+  galleries.add_routes(edit router)
   router.health("/healthz", () => true)
 }
 

@@ -4,8 +4,8 @@ import server/scenarios {
   Reply, TestClient, anonymous, count_files_containing, day, kill, start, wait,
 }
 import ./scenes {
-  add_tags, shoot, marking, hire, race_picture, upload, issue_code, join, runner, send_code, log_in,
-  organizer, post_results, server_settings, set_role, sign_up,
+  add_tags, gallery, photo_ids, start_race, shoot, marking, hire, race_picture, upload, issue_code,
+  join, runner, send_code, log_in, organizer, post_results, server_settings, set_role, sign_up,
 }
 
 with scenarios
@@ -211,5 +211,44 @@ test "a camera's offset follows its clear tags and the results, and counts each 
     expect olga.get("/cameras").int_at("cameras.0.offset_ms") == 91_000
     _ = olga.put(third.tags[0], marking("3*", 0))
     expect olga.get("/cameras").json_at("cameras.0.offset_ms") == "null"
+  })
+}
+
+test "a gallery has the photos that its bib and finish time fit, by the corrected clock" {
+  with_server(() => {
+    olga = start_race([("101", 0), ("102", 60)])
+    (ann, bo) = (runner("ann", "101"), runner("bo", "102"))
+    early = shoot(olga, "north", 80, [("10?", 0)])
+    late = shoot(olga, "north", 100, [("*1", 40)])
+    too_late = shoot(olga, "north", 101, [("101", 0)])
+    _ = shoot(olga, "north", 79, [("10?", 0)])
+    _ = shoot(olga, "north", 90, [("2??", 0)])
+    _ = shoot(olga, "uncalibrated", 0, [("101", 0)])
+    of_bo = shoot(olga, "north", 150, [("10?", 0)])
+
+    expect gallery(ann, "101") == [early.id, late.id] and gallery(bo, "102") == [of_bo.id]
+    expect ann.get("/galleries/101/photos/{late.id}/picture").bytes() == race_picture
+    for id in [too_late.id, of_bo.id, "none"] {
+      expect ann.get("/galleries/101/photos/{id}/picture").status() == 404
+    }
+
+    first = ann.get("/galleries/101/photos?limit=1")
+    second = ann.get("/galleries/101/photos?limit=1&from={first.text_at("next")}")
+    expect photo_ids(first) == [early.id] and photo_ids(second) == [late.id]
+    expect second.json_at("next") == "null" and second.int_at("photos.0.boxes.0.left") == 40
+  })
+}
+
+test "only its owner opens a gallery" {
+  with_server(() => {
+    olga = start_race([("101", 0)])
+    ann = runner("ann", "101")
+    shot = shoot(olga, "north", 90, [("101", 0)])
+    expect gallery(ann, "101") == [shot.id]
+    _ = olga.delete("/galleries/101/claim")
+    for path in ["/galleries/101/photos", "/galleries/101/photos/{shot.id}/picture"] {
+      expect anonymous().get(path).status() == 401
+      for client in [ann, olga] { expect client.get(path).status() == 404 }
+    }
   })
 }

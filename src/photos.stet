@@ -5,6 +5,7 @@ import server/http { Created, Reply, Request, Response, Staff }
 import server/verbs { Verbs }
 import ./bibs { Reading }
 import ./crops { Rect }
+import ./paging { Paging, PhotoPage }
 import ./pictures
 import ./roles { Crew }
 import ./state { Camera, database, Photo, State }
@@ -38,10 +39,8 @@ pub fn view(state: State, id: Str, photo: Photo) -> PhotoView {
     taken_at: photo.taken_at,
     width: photo.frame.right,
     height: photo.frame.bottom,
-    tags: state.tags.all()
-      .under(id)
-      .to_list()
-      .map((((_, tag_id), tag)) => { TagView { id: tag_id, reading: tag.reading, box: tag.box } }),
+    tags: state.tags_in(id)
+      .map(((tag_id, tag)) => TagView { id: tag_id, reading: tag.reading, box: tag.box }),
   }
 }
 
@@ -64,13 +63,7 @@ fn upload(crew: Crew, request: Request, shot: Shot, body: http.Body) -> Response
   response
 }
 
-type PageSize = Int where 1 <= it <= 200
-pub data Paging is http.Query { from: Text = "", limit: PageSize = 50 }
-
-pub data PhotoPage { photos: List<PhotoView>, next: Text? }
-pub PhotoPage is Json { writes_null = true }
-
-fn list(_: Crew, request: Request, paging: Paging) -> PhotoPage {
+fn list(_: Crew, request: Request, paging: Paging) -> PhotoPage<PhotoView> {
   database.read(request, state => {
     page = state.photos.all().page(paging.from, paging.limit, (id, photo) => view(state, id, photo))
     PhotoPage { photos: page.items, next: page.next }

@@ -78,3 +78,21 @@ pub fn shoot(client: TestClient, camera: Str, seconds: Int, people: [(Str, Int)]
   tag_ids = json.decode<List<Text>>(add_tags(client, id, people).json_at("ids"))
   Shot { id, tags: tag_ids.map(tag_id => "/photos/{id}/tags/{tag_id}") }
 }
+
+// Enters these results, and gives the camera "north" an offset of 90 seconds by three other
+// runners. Returns the organizer.
+pub fn start_race(finishes: [(Str, Int)]) -> TestClient {
+  olga = organizer()
+  pacers: List<(Str, Int)> = [("P1", -500), ("P2", -400), ("P3", -300)]
+  expect post_results(olga, pacers + finishes).status() == 200
+  for (bib, seconds) in pacers { _ = shoot(olga, "north", seconds + 90, [(bib, 0)]) }
+  olga
+}
+
+pub fn photo_ids(reply: Reply) -> List<Text> {
+  List.filled_by(reply.int_at("photos.size"), i => reply.text_at("photos.{i}.id"))
+}
+
+pub fn gallery(client: TestClient, bib: Str) -> List<Text> {
+  photo_ids(client.get("/galleries/{bib}/photos"))
+}

@@ -7,12 +7,24 @@ import ./crops { Rect }
 import ./roles { Role }
 import ./secrets { SecretHash }
 
+pub data FinishIndexes { time: store.Index<Moment> }
+
+pub FinishIndexes is store.Indexes<Bib, Moment> {
+  fn add_keys(edit self, _bib: Bib, finished_at: Moment) { @time.add(finished_at) }
+}
+
 // The crew's name for one camera, and so for one clock.
 pub type Camera = Text where 1 <= it.size <= 64, "must be 1 to 64 bytes"
 
 // `taken_at` is by the camera's own clock, and `file` is a name in the folder of pictures.
 pub data Photo { camera: Camera, taken_at: Moment, frame: Rect, file: Text }
   where frame.left == 0 and frame.top == 0
+
+pub data PhotoIndexes { shot: store.Index<(Camera, Moment)> }
+
+pub PhotoIndexes is store.Indexes<Text, Photo> {
+  fn add_keys(edit self, _id: Text, photo: Photo) { @shot.add((photo.camera, photo.taken_at)) }
+}
 
 // One person in a photo. The box covers all of them, and not just their bib.
 pub data Tag { reading: Reading, box: Rect }
@@ -44,13 +56,15 @@ pub OwnerIndexes is store.Indexes<Bib, Text> {
 }
 
 pub type State {
-  pub finishes: store.Table<Bib, Moment> = store.Table(),   // the official times
+  // The official times.
+  pub finishes: store.Table<Bib, Moment, store.InMemory, FinishIndexes> = store.Table(),
+
   pub codes: store.Table<Bib, SecretHash> = store.Table(),  // claim codes that haven't been used
 
   // The member who has claimed each gallery.
   pub owners: store.Table<Bib, Text, store.InMemory, OwnerIndexes> = store.Table(),
 
-  pub photos: store.Table<Text, Photo> = store.Table(),
+  pub photos: store.Table<Text, Photo, store.InMemory, PhotoIndexes> = store.Table(),
 
   // By photo and tag id.
   pub tags: store.Table<(Text, Text), Tag, store.InMemory, TagIndexes> = store.Table(),
@@ -63,6 +77,11 @@ pub type State {
 pub State is store.Tables
 
 pub const database = saved_state.Database<State>.new()
+
+// A photo's tags, with their ids.
+pub fn State.tags_in(self, id: Str) -> List<(Text, Tag)> {
+  @tags.all().under(id).to_list().map(((key, tag)) => (key.1, tag))
+}
 
 pub fn State.bibs_of(self, member_id: Str) -> List<Bib> {
   @owners.all_with_key(it => it.member, member_id).keys()

@@ -1,0 +1,47 @@
+// A runner's routes for their own gallery.
+import error
+import json { Json }
+import server/http { Request, Response, SignedIn }
+import server/verbs { Verbs }
+import ./access { as_owner, Owner }
+import ./bibs { Bib }
+import ./crops { Rect }
+import ./matching { photos_near, tags_of }
+import ./paging { page_of, Paging, PhotoPage }
+import ./pictures
+import ./state { database, Photo, State }
+
+pub fn add_routes(edit router: http.Router<Text>) {
+  router.read("GET /galleries/:bib/photos", list)
+  router.with(pictures.options, group => {
+    group.read("GET /galleries/:bib/photos/:id/picture", download)
+  })
+}
+
+// `boxes` says where the owner is. Nothing here says who else is in the photo.
+data OwnPhoto is Json { id: Text, width: Int, height: Int, boxes: List<Rect> }
+
+fn view(state: State, owner: Owner, id: Str) -> OwnPhoto? {
+  photo = try state.photos.get(id)
+  boxes = tags_of(state, id, photo, owner.bib).map(((_, tag)) => tag.box)
+  if boxes.is_empty() { return none }
+  OwnPhoto { id, width: photo.frame.right, height: photo.frame.bottom, boxes }
+}
+
+fn list(caller: SignedIn<Text>, request: Request, bib: Bib, paging: Paging) -> PhotoPage<OwnPhoto> {
+  database.read(request, state => {
+    owner = as_owner(state, caller.id, bib)
+    page_of(photos_near(state, bib), paging, id => view(state, owner, id))
+  })
+}
+
+fn download(caller: SignedIn<Text>, request: Request, bib: Bib, id: Str) -> Response {
+  photo = database.read(request, state => own_photo(state, as_owner(state, caller.id, bib), id))
+  pictures.send_original(photo.file)
+}
+
+fn own_photo(state: State, owner: Owner, id: Str) -> Photo {
+  photo = error.found(state.photos.get(id))
+  if tags_of(state, id, photo, owner.bib).is_empty() { fail error.not_found() }
+  photo
+}

@@ -1,0 +1,78 @@
+// Works out who each tag is. No match is stored, so there's none to go out of date.
+import ./bibs { Bib, fits, Reading }
+import ./clocks { window }
+import ./state { Photo, State, Tag }
+
+pub type Verdict =
+  | matched(Bib)
+  | ambiguous(List<Bib>)
+  | unmatched     // No runner in the window fits, so the bib may have been misread.
+  | uncalibrated  // The camera has no offset yet.
+
+spec fn finished_near(state: State, bib: Bib, crossing: Moment) -> Bool {
+  state.finishes.row(bib) is some(finished_at) and (finished_at - crossing).abs() <= 10s
+}
+
+// Whether this runner's bib fits the reading, and they finished within the photo's window.
+pub spec fn is_candidate(state: State, photo: Photo, reading: Reading, bib: Bib) -> Bool {
+  state.cameras.row(photo.camera)?.offset is some(offset)
+    and finished_near(state, bib, photo.taken_at - offset)
+    and fits(reading, bib)
+}
+
+pub fn verdict_on(state: State, photo: Photo, tag: Tag) -> Verdict {
+  offset = state.cameras.get(photo.camera)?.offset else return :uncalibrated
+  bibs = candidates(state, photo.taken_at - offset, tag.reading)
+  first = bibs.first() else return :unmatched
+  if bibs.all(bib => bib == first) { :matched(first) } else { :ambiguous(bibs) }
+}
+
+fn candidates(state: State, crossing: Moment, reading: Reading) -> List<Bib> {
+  claim every bib: Bib {
+    result.has(bib) == (finished_near(state, bib, crossing) and fits(reading, bib))
+  }
+
+  finishers_near(state, crossing).filter(bib => fits(reading, bib))
+}
+
+fn finishers_near(state: State, crossing: Moment) -> List<Bib> {
+  claim every bib: Bib { result.has(bib) == finished_near(state, bib, crossing) }
+
+  state.finishes.all_by(it => it.time).from(crossing - window).through(crossing + window).keys()
+}
+
+// The runner to whom this tag gives the photo.
+pub fn runner_in(state: State, photo: Photo, tag: Tag) -> Bib? {
+  // A tag gives the photo to a runner exactly when it could be them and nobody else.
+  claim every bib: Bib {
+    (result == some(bib))
+      == (is_candidate(state, photo, tag.reading, bib) and every other: Bib {
+        other == bib or not is_candidate(state, photo, tag.reading, other)
+      })
+  }
+
+  match verdict_on(state, photo, tag) {
+    :matched(bib) => bib
+    :ambiguous(_) | :unmatched | :uncalibrated => none
+  }
+}
+
+// The tags that give the photo to this runner, with their ids.
+pub fn tags_of(state: State, id: Str, photo: Photo, bib: Bib) -> List<(Text, Tag)> {
+  state.tags_in(id).filter(((_, tag)) => {
+    fits(tag.reading, bib) and runner_in(state, photo, tag) == some(bib)
+  })
+}
+
+// The ids of the photos that this runner could be in, in the order that they were uploaded.
+pub fn photos_near(state: State, bib: Bib) -> List<Text> {
+  var ids = List<Text>()
+  finished_at = state.finishes.get(bib) else return ids
+  for (camera, calibration) in state.cameras.all().to_list() {
+    seen_at = finished_at + (calibration.offset else continue)
+    shots = state.photos.all_by(it => it.shot)
+    ids.append(shots.from((camera, seen_at - window)).through((camera, seen_at + window)).keys())
+  }
+
+  ids.sorted()
+}
