@@ -15,6 +15,7 @@ import ./galleries
 import ./photos
 import ./pictures
 import ./results
+import ./review
 import ./roles { Role }
 import ./state { database }
 import ./tags
@@ -26,6 +27,7 @@ fn add_routes(edit router: http.Router<Text>) {
   photos.add_routes(edit router)
   tags.add_routes(edit router)
   galleries.add_routes(edit router)
+  review.add_routes(edit router)
   router.health("/healthz", () => true)
 }
 

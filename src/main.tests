@@ -4,8 +4,9 @@ import server/scenarios {
   Reply, TestClient, anonymous, count_files_containing, day, kill, start, wait,
 }
 import ./scenes {
-  add_tags, gallery, photo_ids, start_race, shoot, marking, hire, race_picture, upload, issue_code,
-  join, runner, send_code, log_in, organizer, post_results, server_settings, set_role, sign_up,
+  add_tags, decide, gallery, photo_ids, start_race, shoot, marking, hire, race_picture, upload,
+  issue_code, join, runner, send_code, log_in, organizer, post_results, server_settings, set_role,
+  sign_up,
 }
 
 with scenarios
@@ -250,5 +251,56 @@ test "only its owner opens a gallery" {
       expect anonymous().get(path).status() == 401
       for client in [ann, olga] { expect client.get(path).status() == 404 }
     }
+  })
+}
+
+test "a partial bib that fits two runners gives neither the photo until staff decide" {
+  with_server(() => {
+    olga = start_race([("101", 0), ("102", 10), ("103", 11)])
+    (ann, bo) = (runner("ann", "101"), runner("bo", "102"))
+    shot = shoot(olga, "north", 90, [("10?", 0)])
+    expect gallery(ann, "101") == [] and gallery(bo, "102") == []
+    expect ann.get("/galleries/101/photos/{shot.id}/picture").status() == 404
+
+    queue = olga.get("/review")
+    expect photo_ids(queue) == [shot.id] and queue.text_at("photos.0.tags.0.verdict") == "ambiguous"
+    expect queue.json_at("photos.0.tags.0.bibs") == `["101","102"]`
+
+    expect decide(ann, shot.tags[0], "101").status() == 403
+    expect decide(olga, shot.tags[0], "999").status() == 409
+    expect olga.put("{shot.tags[0]}/decision", "\{}").status() == 400
+    expect decide(olga, shot.tags[0], "102").status() == 204
+    expect gallery(ann, "101") == [] and gallery(bo, "102") == [shot.id]
+    expect photo_ids(olga.get("/review")) == []
+
+    expect decide(olga, shot.tags[0], none).status() == 204
+    expect gallery(bo, "102") == []
+  })
+}
+
+test "a decision outranks the bib and the clock, until staff change the reading" {
+  with_server(() => {
+    olga = start_race([("101", 0)])
+    (ann, cy) = (runner("ann", "101"), hire("cy", "crew"))
+    shot = shoot(cy, "uncalibrated", 5000, [("777", 0)])
+    expect decide(cy, shot.tags[0], "101").status() == 403
+    _ = decide(olga, shot.tags[0], "101")
+    expect cy.put(shot.tags[0], marking("778", 0)).text_at("error") == "needs_staff"
+    expect cy.delete(shot.tags[0]).status() == 403
+
+    _ = olga.put(shot.tags[0], marking("777", 50))
+    expect gallery(ann, "101") == [shot.id]
+    _ = olga.put(shot.tags[0], marking("778", 50))
+    expect gallery(ann, "101") == []
+  })
+}
+
+test "the review queue comes in pages" {
+  with_server(() => {
+    olga = start_race([])
+    ids = List.filled_by(3, i => shoot(olga, "north", i, [("*", 0)]).id)
+    first = olga.get("/review?limit=2")
+    second = olga.get("/review?limit=2&from={first.text_at("next")}")
+    expect photo_ids(first) + photo_ids(second) == ids and second.json_at("next") == "null"
   })
 }

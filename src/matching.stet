@@ -6,8 +6,10 @@ import ./state { Photo, State, Tag }
 pub type Verdict =
   | matched(Bib)
   | ambiguous(List<Bib>)
-  | unmatched     // No runner in the window fits, so the bib may have been misread.
-  | uncalibrated  // The camera has no offset yet.
+  | unmatched      // No runner in the window fits, so the bib may have been misread.
+  | uncalibrated   // The camera has no offset yet.
+  | assigned(Bib)  // by staff
+  | rejected       // by staff
 
 spec fn finished_near(state: State, bib: Bib, crossing: Moment) -> Bool {
   state.finishes.row(bib) is some(finished_at) and (finished_at - crossing).abs() <= 10s
@@ -20,9 +22,25 @@ pub spec fn is_candidate(state: State, photo: Photo, reading: Reading, bib: Bib)
     and fits(reading, bib)
 }
 
+// Either staff chose this runner, or the tag is open and could be them and nobody else.
+pub spec fn gives_photo(state: State, photo: Photo, tag: Tag, bib: Bib) -> Bool {
+  (tag.ruling is :assigned(chosen) and chosen == bib)
+    or (tag.ruling is :open and is_candidate(state, photo, tag.reading, bib) and every other: Bib {
+      other == bib or not is_candidate(state, photo, tag.reading, other)
+    })
+}
+
 pub fn verdict_on(state: State, photo: Photo, tag: Tag) -> Verdict {
+  match tag.ruling {
+    :open => match_reading(state, photo, tag.reading)
+    :assigned(bib) => :assigned(bib)
+    :rejected => :rejected
+  }
+}
+
+fn match_reading(state: State, photo: Photo, reading: Reading) -> Verdict {
   offset = state.cameras.get(photo.camera)?.offset else return :uncalibrated
-  bibs = candidates(state, photo.taken_at - offset, tag.reading)
+  bibs = candidates(state, photo.taken_at - offset, reading)
   first = bibs.first() else return :unmatched
   if bibs.all(bib => bib == first) { :matched(first) } else { :ambiguous(bibs) }
 }
@@ -43,36 +61,34 @@ fn finishers_near(state: State, crossing: Moment) -> List<Bib> {
 
 // The runner to whom this tag gives the photo.
 pub fn runner_in(state: State, photo: Photo, tag: Tag) -> Bib? {
-  // A tag gives the photo to a runner exactly when it could be them and nobody else.
-  claim every bib: Bib {
-    (result == some(bib))
-      == (is_candidate(state, photo, tag.reading, bib) and every other: Bib {
-        other == bib or not is_candidate(state, photo, tag.reading, other)
-      })
-  }
+  claim every bib: Bib { (result == some(bib)) == gives_photo(state, photo, tag, bib) }
 
   match verdict_on(state, photo, tag) {
-    :matched(bib) => bib
-    :ambiguous(_) | :unmatched | :uncalibrated => none
+    :matched(bib) | :assigned(bib) => bib
+    :ambiguous(_) | :unmatched | :uncalibrated | :rejected => none
   }
 }
 
 // The tags that give the photo to this runner, with their ids.
 pub fn tags_of(state: State, id: Str, photo: Photo, bib: Bib) -> List<(Text, Tag)> {
   state.tags_in(id).filter(((_, tag)) => {
-    fits(tag.reading, bib) and runner_in(state, photo, tag) == some(bib)
+    (tag.ruling is not :open or fits(tag.reading, bib))
+      and runner_in(state, photo, tag) == some(bib)
   })
 }
 
 // The ids of the photos that this runner could be in, in the order that they were uploaded.
 pub fn photos_near(state: State, bib: Bib) -> List<Text> {
-  var ids = List<Text>()
-  finished_at = state.finishes.get(bib) else return ids
-  for (camera, calibration) in state.cameras.all().to_list() {
-    seen_at = finished_at + (calibration.offset else continue)
-    shots = state.photos.all_by(it => it.shot)
-    ids.append(shots.from((camera, seen_at - window)).through((camera, seen_at + window)).keys())
+  var ids = state.tags.all_with_key(it => it.assigned, bib).keys().map(key => key.0)
+  if state.finishes.get(bib) is some(finished_at) {
+    for (camera, calibration) in state.cameras.all().to_list() {
+      seen_at = finished_at + (calibration.offset else continue)
+      shots = state.photos.all_by(it => it.shot)
+      ids.append(shots.from((camera, seen_at - window)).through((camera, seen_at + window)).keys())
+    }
   }
 
-  ids.sorted()
+  ids.sort()
+  ids.dedup()
+  ids
 }

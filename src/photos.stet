@@ -3,12 +3,13 @@ import error
 import json { Json }
 import server/http { Created, Reply, Request, Response, Staff }
 import server/verbs { Verbs }
-import ./bibs { Reading }
+import ./bibs { Bib, Reading }
 import ./crops { Rect }
+import ./matching { Verdict, verdict_on }
 import ./paging { Paging, PhotoPage }
 import ./pictures
 import ./roles { Crew }
-import ./state { Camera, database, Photo, State }
+import ./state { Camera, database, Photo, State, Tag }
 
 pub fn add_routes(edit router: http.Router<Text>) {
   router.read("GET /cameras", list_cameras)
@@ -21,7 +22,21 @@ pub fn add_routes(edit router: http.Router<Text>) {
   })
 }
 
-pub data TagView is Json { id: Text, reading: Reading, box: Rect }
+// `bibs` has the runner who gets the photo, or the candidates if it's ambiguous.
+pub data TagView is Json { id: Text, reading: Reading, box: Rect, verdict: Text, bibs: List<Bib> }
+
+fn tag_view(id: Str, tag: Tag, verdict: Verdict) -> TagView {
+  (name, bibs): (Str, List<Bib>) = match verdict {
+    :matched(bib) => ("matched", [bib])
+    :ambiguous(candidates) => ("ambiguous", candidates)
+    :unmatched => ("unmatched", [])
+    :uncalibrated => ("uncalibrated", [])
+    :assigned(bib) => ("assigned", [bib])
+    :rejected => ("rejected", [])
+  }
+
+  TagView { id, reading: tag.reading, box: tag.box, verdict: name, bibs }
+}
 
 pub data PhotoView is Json {
   id: Text,
@@ -40,7 +55,7 @@ pub fn view(state: State, id: Str, photo: Photo) -> PhotoView {
     width: photo.frame.right,
     height: photo.frame.bottom,
     tags: state.tags_in(id)
-      .map(((tag_id, tag)) => TagView { id: tag_id, reading: tag.reading, box: tag.box }),
+      .map(((tag_id, tag)) => tag_view(tag_id, tag, verdict_on(state, photo, tag))),
   }
 }
 

@@ -96,3 +96,8 @@ pub fn photo_ids(reply: Reply) -> List<Text> {
 pub fn gallery(client: TestClient, bib: Str) -> List<Text> {
   photo_ids(client.get("/galleries/{bib}/photos"))
 }
+
+pub fn decide(client: TestClient, tag_path: Str, bib: Str?) -> Reply {
+  chosen = if bib is some(text) { json.quote(text) } else { "null" }
+  client.put("{tag_path}/decision", "\{\"bib\":{chosen}}")
+}

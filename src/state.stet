@@ -26,17 +26,24 @@ pub PhotoIndexes is store.Indexes<Text, Photo> {
   fn add_keys(edit self, _id: Text, photo: Photo) { @shot.add((photo.camera, photo.taken_at)) }
 }
 
+// What people have said about a tag. Only an open one is matched by its bib and time.
+pub type Ruling = open | assigned(Bib) | rejected
+
 // One person in a photo. The box covers all of them, and not just their bib.
-pub data Tag { reading: Reading, box: Rect }
+pub data Tag { reading: Reading, box: Rect, ruling: Ruling = :open }
 
 // The runner whose finish time this tag lets us compare with the camera's clock.
-pub fn Tag.evidence_of(self) -> Bib? { clear_bib(@reading) }
+pub fn Tag.evidence_of(self) -> Bib? {
+  bib = try clear_bib(@reading)
+  if @ruling is :open or @ruling == :assigned(bib) { bib } else { none }
+}
 
-pub data TagIndexes { evidence: store.Index<Bib> }
+pub data TagIndexes { evidence: store.Index<Bib>, assigned: store.Index<Bib> }
 
 pub TagIndexes is store.Indexes<(Text, Text), Tag> {
   fn add_keys(edit self, _key: (Text, Text), tag: Tag) {
     if tag.evidence_of() is some(bib) { @evidence.add(bib) }
+    if tag.ruling is :assigned(bib) { @assigned.add(bib) }
   }
 }
 
@@ -152,8 +159,14 @@ pub State is saved_state.Stored {
       )
     tx.guard_rule("a tag is inside its photo", tags_are_inside)
 
-    crew_edit_tags = tags.all_changes(before.tags, (_, _, _) => is_crew)
-    tx.guard_rule("only the crew edit tags", crew_edit_tags)
+    rulings_hold = tags.all_changes(before.tags, (_, old_tag, new_tag) => {
+      is_staff
+        or (is_crew
+          and (old_tag?.ruling else :open) is :open
+          and (new_tag?.ruling else :open) is :open)
+    })
+
+    tx.guard_rule("the crew edit open tags, and only staff decide one", rulings_hold)
 
     few_tags = tags.all_changes(before.tags, ((id, _), _, _) => tags.count_under(id) <= 100)
     tx.guard_rule(

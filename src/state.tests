@@ -20,6 +20,7 @@ fn sample_state() -> State {
   state.photos.put("p", sample_photo("north"))
   state.photos.put("tagged", sample_photo("north"))
   state.tags.put(("tagged", "t"), sample_tag())
+  state.tags.put(("tagged", "decided"), Tag { ..sample_tag(), ruling: :rejected })
   state
 }
 
@@ -77,7 +78,15 @@ test "a tag is inside its photo" {
   expect not is_allowed("sam", :staff, state => state.photos.remove("tagged"))
 }
 
-test "only the crew edit tags" {
+fn set_ruling(edit state: State, tag_id: Str, ruling: Ruling) {
+  expect state.tags.update(("tagged", tag_id), tag => { tag.ruling = ruling })
+}
+
+test "the crew edit open tags, and only staff decide one" {
+  expect is_allowed("sam", :staff, state => set_ruling(edit state, "t", :assigned("101")))
+  expect not is_allowed("cy", :crew, state => set_ruling(edit state, "t", :assigned("101")))
+  expect not is_allowed("cy", :crew, state => set_ruling(edit state, "decided", :open))
+  expect not is_allowed("cy", :crew, state => state.tags.remove(("tagged", "decided")))
   expect is_allowed("cy", :crew, state => state.tags.remove(("tagged", "t")))
   expect not is_allowed("ann", :runner, state => state.tags.remove(("tagged", "t")))
 }

@@ -2,10 +2,11 @@
 import error
 import json { Json }
 import server/http { Request, Response }
+import server/saved_state { Tx }
 import server/verbs { Verbs }
 import ./bibs { Reading }
 import ./crops { Rect }
-import ./roles { Crew }
+import ./roles { Crew, Role }
 import ./state { database, State, Tag }
 
 pub fn add_routes(edit router: http.Router<Text>) {
@@ -35,9 +36,10 @@ fn add(crew: Crew, request: Request, id: Str, new: NewTags) -> Response {
 }
 
 fn correct(crew: Crew, request: Request, id: Str, tag_id: Str, marking: Marking) -> Response {
-  database.write(request, crew.caller, (state, _) => {
-    var tag = error.found(state.tags.get((id, tag_id)))
+  database.write(request, crew.caller, (state, tx) => {
+    var tag = tag_to_edit(state, tx, id, tag_id)
     check_box(error.found(state.photos.get(id)).frame, marking.box)
+    if marking.reading != tag.reading { tag.ruling = :open }  // It was about the old reading.
     tag.reading = marking.reading
     tag.box = marking.box
     state.tags.put((id, tag_id), tag)
@@ -46,11 +48,20 @@ fn correct(crew: Crew, request: Request, id: Str, tag_id: Str, marking: Marking)
 }
 
 fn delete(crew: Crew, request: Request, id: Str, tag_id: Str) -> Response {
-  database.write(request, crew.caller, (state, _) => {
-    _ = error.found(state.tags.get((id, tag_id)))
+  database.write(request, crew.caller, (state, tx) => {
+    _ = tag_to_edit(state, tx, id, tag_id)
     state.tags.remove((id, tag_id))
     http.empty(204)
   })
+}
+
+fn tag_to_edit(state: State, tx: Tx, id: Str, tag_id: Str) -> Tag {
+  tag = error.found(state.tags.get((id, tag_id)))
+  if tag.ruling is not :open and tx.role < Role.staff.level {
+    fail error.forbidden("Only staff can change this tag now.", code: "needs_staff")
+  }
+
+  tag
 }
 
 fn check_box(frame: Rect, box: Rect) {

@@ -1,0 +1,71 @@
+// The staff's routes for the tags that the service won't match by itself.
+import error
+import json { Json }
+import server/http { Request, Response, Staff }
+import server/verbs { Verbs }
+import ./bibs { Bib }
+import ./matching { verdict_on }
+import ./paging { Paging, PhotoPage }
+import ./photos { PhotoView }
+import ./state { database, Photo, State }
+
+pub fn add_routes(edit router: http.Router<Text>) {
+  router.read("GET /review", list)
+  router.write("PUT /photos/:id/tags/:tag_id/decision", decide)
+}
+
+// Verdicts aren't stored, so finding the open ones means looking at each photo.
+const max_photos_searched = 1_000
+
+// A page may be short, or even empty, and still have a `next`.
+fn list(_: Staff<Text>, request: Request, paging: Paging) -> PhotoPage<PhotoView> {
+  database.read(request, state => {
+    var found = List<PhotoView>()
+    for index, (id, photo) in state.photos.all()
+        .after(paging.from)
+        .limit(max_photos_searched)
+        .to_list() {
+      if needs_review(state, id, photo) { found.push(photos.view(state, id, photo)) }
+      if found.size == paging.limit or index + 1 == max_photos_searched {
+        return PhotoPage { photos: found, next: id }
+      }
+    }
+
+    PhotoPage { photos: found, next: none }
+  })
+}
+
+fn needs_review(state: State, id: Str, photo: Photo) -> Bool {
+  state.tags_in(id).any(((_, tag)) => match verdict_on(state, photo, tag) {
+    :matched(_) | :assigned(_) | :rejected => false
+    :ambiguous(_) | :unmatched | :uncalibrated => true
+  })
+}
+
+// A null gives the photo to nobody. It has to be sent, so that an empty body decides nothing.
+data Decision is Json { bib: Bib?? }
+
+fn decide(
+  staff: Staff<Text>,
+  request: Request,
+  id: Str,
+  tag_id: Str,
+  decision: Decision,
+) -> Response {
+  chosen = error.check_field("bib", decision.bib, "is needed")
+  database.write(request, staff, (state, _) => {
+    var tag = error.found(state.tags.get((id, tag_id)))
+    if chosen is some(bib) {
+      if not state.finishes.has(bib) {
+        fail error.conflict("That bib has no result.", code: "no_result")
+      }
+
+      tag.ruling = :assigned(bib)
+    } else {
+      tag.ruling = :rejected
+    }
+
+    state.tags.put((id, tag_id), tag)
+    http.empty(204)
+  })
+}
