@@ -9,10 +9,11 @@ import ./crops { Rect }
 import ./matching { photos_near, tags_of }
 import ./paging { page_of, Paging, PhotoPage }
 import ./pictures
-import ./state { database, Photo, State }
+import ./state { database, Dispute, Photo, Reason, State, Tag }
 
 pub fn add_routes(edit router: http.Router<Text>) {
   router.read("GET /galleries/:bib/photos", list)
+  router.write("POST /galleries/:bib/photos/:id/dispute", dispute)
   router.with(pictures.options, group => {
     group.read("GET /galleries/:bib/photos/:id/picture", download)
   })
@@ -38,6 +39,29 @@ fn list(caller: SignedIn<Text>, request: Request, bib: Bib, paging: Paging) -> P
 fn download(caller: SignedIn<Text>, request: Request, bib: Bib, id: Str) -> Response {
   photo = database.read(request, state => own_photo(state, as_owner(state, caller.id, bib), id))
   pictures.send_original(photo.file)
+}
+
+data NewDispute is Json { reason: Reason = "" }
+
+// The photo leaves the gallery at once, and its tags give it to nobody until staff decide.
+fn dispute(
+  caller: SignedIn<Text>,
+  request: Request,
+  bib: Bib,
+  id: Str,
+  new: NewDispute,
+) -> Response {
+  database.write(request, caller, (state, tx) => {
+    photo = own_photo(state, as_owner(state, tx.user_id, bib), id)
+    for (tag_id, tag) in tags_of(state, id, photo, bib) {
+      state.tags.put((id, tag_id), Tag {
+        ..tag,
+        ruling: :disputed(Dispute { bib, reason: new.reason }),
+      })
+    }
+
+    http.empty(204)
+  })
 }
 
 fn own_photo(state: State, owner: Owner, id: Str) -> Photo {

@@ -4,9 +4,9 @@ import server/scenarios {
   Reply, TestClient, anonymous, count_files_containing, day, kill, start, wait,
 }
 import ./scenes {
-  add_tags, decide, gallery, photo_ids, start_race, shoot, marking, hire, race_picture, upload,
-  issue_code, join, runner, send_code, log_in, organizer, post_results, server_settings, set_role,
-  sign_up,
+  add_tags, decide, dispute, gallery, photo_ids, start_race, shoot, marking, hire, race_picture,
+  upload, issue_code, join, runner, send_code, log_in, organizer, post_results, server_settings,
+  set_role, sign_up,
 }
 
 with scenarios
@@ -302,5 +302,32 @@ test "the review queue comes in pages" {
     first = olga.get("/review?limit=2")
     second = olga.get("/review?limit=2&from={first.text_at("next")}")
     expect photo_ids(first) + photo_ids(second) == ids and second.json_at("next") == "null"
+  })
+}
+
+test "a disputed photo leaves the gallery, and waits for staff" {
+  with_server(() => {
+    olga = start_race([("101", 0), ("102", 1), ("107", 500)])
+    (ann, bo, di) = (runner("ann", "101"), runner("bo", "102"), runner("di", "107"))
+    shot = shoot(olga, "north", 90, [("101", 0), ("102", 50), ("1?1", 100)])
+    expect dispute(di, "107", shot.id).status() == 404
+    expect dispute(di, "101", shot.id).status() == 404
+    expect dispute(ann, "101", shot.id).status() == 204
+    expect gallery(ann, "101") == [] and gallery(bo, "102") == [shot.id]
+
+    for queue in [olga.get("/disputes"), olga.get("/review")] {
+      expect photo_ids(queue) == [shot.id]
+      expect queue.json_at("photos.0.tags.0.dispute") == `{"bib":"101","reason":"I wore red"}`
+    }
+
+    expect hire("cy", "crew").put(shot.tags[0], marking("10?", 0)).status() == 403
+    _ = decide(olga, shot.tags[0], "107")
+    _ = decide(olga, shot.tags[2], none)
+    expect gallery(ann, "101") == [] and gallery(di, "107") == [shot.id]
+    expect photo_ids(olga.get("/disputes")) == []
+
+    // Staff can be wrong too.
+    expect dispute(di, "107", shot.id).status() == 204
+    expect gallery(di, "107") == []
   })
 }

@@ -1,13 +1,14 @@
 // Works out who each tag is. No match is stored, so there's none to go out of date.
 import ./bibs { Bib, fits, Reading }
 import ./clocks { window }
-import ./state { Photo, State, Tag }
+import ./state { Dispute, Photo, State, Tag }
 
 pub type Verdict =
   | matched(Bib)
   | ambiguous(List<Bib>)
-  | unmatched      // No runner in the window fits, so the bib may have been misread.
-  | uncalibrated   // The camera has no offset yet.
+  | unmatched     // No runner in the window fits, so the bib may have been misread.
+  | uncalibrated  // The camera has no offset yet.
+  | disputed(Dispute)
   | assigned(Bib)  // by staff
   | rejected       // by staff
 
@@ -33,6 +34,7 @@ pub spec fn gives_photo(state: State, photo: Photo, tag: Tag, bib: Bib) -> Bool 
 pub fn verdict_on(state: State, photo: Photo, tag: Tag) -> Verdict {
   match tag.ruling {
     :open => match_reading(state, photo, tag.reading)
+    :disputed(dispute) => :disputed(dispute)
     :assigned(bib) => :assigned(bib)
     :rejected => :rejected
   }
@@ -65,7 +67,7 @@ pub fn runner_in(state: State, photo: Photo, tag: Tag) -> Bib? {
 
   match verdict_on(state, photo, tag) {
     :matched(bib) | :assigned(bib) => bib
-    :ambiguous(_) | :unmatched | :uncalibrated | :rejected => none
+    :ambiguous(_) | :unmatched | :uncalibrated | :disputed(_) | :rejected => none
   }
 }
 

@@ -22,8 +22,18 @@ pub fn add_routes(edit router: http.Router<Text>) {
   })
 }
 
-// `bibs` has the runner who gets the photo, or the candidates if it's ambiguous.
-pub data TagView is Json { id: Text, reading: Reading, box: Rect, verdict: Text, bibs: List<Bib> }
+// `bibs` has the runner who gets the photo, or the candidates if it's ambiguous. `dispute` is
+// left out unless there is one.
+pub data TagView is Json {
+  id: Text,
+  reading: Reading,
+  box: Rect,
+  verdict: Text,
+  bibs: List<Bib>,
+  dispute: DisputeView?,
+}
+
+pub data DisputeView is Json { bib: Bib, reason: Text }
 
 fn tag_view(id: Str, tag: Tag, verdict: Verdict) -> TagView {
   (name, bibs): (Str, List<Bib>) = match verdict {
@@ -31,11 +41,18 @@ fn tag_view(id: Str, tag: Tag, verdict: Verdict) -> TagView {
     :ambiguous(candidates) => ("ambiguous", candidates)
     :unmatched => ("unmatched", [])
     :uncalibrated => ("uncalibrated", [])
+    :disputed(_) => ("disputed", [])
     :assigned(bib) => ("assigned", [bib])
     :rejected => ("rejected", [])
   }
 
-  TagView { id, reading: tag.reading, box: tag.box, verdict: name, bibs }
+  dispute = if verdict is :disputed(found) {
+    some(DisputeView { bib: found.bib, reason: found.reason })
+  } else {
+    none
+  }
+
+  TagView { id, reading: tag.reading, box: tag.box, verdict: name, bibs, dispute }
 }
 
 pub data PhotoView is Json {

@@ -5,12 +5,13 @@ import server/http { Request, Response, Staff }
 import server/verbs { Verbs }
 import ./bibs { Bib }
 import ./matching { verdict_on }
-import ./paging { Paging, PhotoPage }
+import ./paging { page_of, Paging, PhotoPage }
 import ./photos { PhotoView }
 import ./state { database, Photo, State }
 
 pub fn add_routes(edit router: http.Router<Text>) {
   router.read("GET /review", list)
+  router.read("GET /disputes", list_disputes)
   router.write("PUT /photos/:id/tags/:tag_id/decision", decide)
 }
 
@@ -38,7 +39,18 @@ fn list(_: Staff<Text>, request: Request, paging: Paging) -> PhotoPage<PhotoView
 fn needs_review(state: State, id: Str, photo: Photo) -> Bool {
   state.tags_in(id).any(((_, tag)) => match verdict_on(state, photo, tag) {
     :matched(_) | :assigned(_) | :rejected => false
-    :ambiguous(_) | :unmatched | :uncalibrated => true
+    :ambiguous(_) | :unmatched | :uncalibrated | :disputed(_) => true
+  })
+}
+
+// These are in the review queue too, but a runner is waiting for them.
+fn list_disputes(_: Staff<Text>, request: Request, paging: Paging) -> PhotoPage<PhotoView> {
+  database.read(request, state => {
+    var ids = state.tags.all_by(it => it.disputed).after(paging.from).keys().map(key => key.0)
+    ids.dedup()
+    page_of(ids, paging, id => {
+      some(photos.view(state, id, state.photos.get(id) else panic("a tag's photo exists")))
+    })
   })
 }
 

@@ -101,3 +101,7 @@ pub fn decide(client: TestClient, tag_path: Str, bib: Str?) -> Reply {
   chosen = if bib is some(text) { json.quote(text) } else { "null" }
   client.put("{tag_path}/decision", "\{\"bib\":{chosen}}")
 }
+
+pub fn dispute(client: TestClient, bib: Str, id: Str) -> Reply {
+  client.post("/galleries/{bib}/photos/{id}/dispute", `{"reason":"I wore red"}`)
+}

@@ -26,8 +26,13 @@ pub PhotoIndexes is store.Indexes<Text, Photo> {
   fn add_keys(edit self, _id: Text, photo: Photo) { @shot.add((photo.camera, photo.taken_at)) }
 }
 
+pub type Reason = Text where it.size <= 1_000, "must be at most 1,000 bytes"
+
+// A runner's word that a tag isn't them.
+pub data Dispute { bib: Bib, reason: Reason }
+
 // What people have said about a tag. Only an open one is matched by its bib and time.
-pub type Ruling = open | assigned(Bib) | rejected
+pub type Ruling = open | disputed(Dispute) | assigned(Bib) | rejected
 
 // One person in a photo. The box covers all of them, and not just their bib.
 pub data Tag { reading: Reading, box: Rect, ruling: Ruling = :open }
@@ -38,12 +43,17 @@ pub fn Tag.evidence_of(self) -> Bib? {
   if @ruling is :open or @ruling == :assigned(bib) { bib } else { none }
 }
 
-pub data TagIndexes { evidence: store.Index<Bib>, assigned: store.Index<Bib> }
+pub data TagIndexes {
+  evidence: store.Index<Bib>,
+  assigned: store.Index<Bib>,
+  disputed: store.Index<Text>,
+}
 
 pub TagIndexes is store.Indexes<(Text, Text), Tag> {
-  fn add_keys(edit self, _key: (Text, Text), tag: Tag) {
+  fn add_keys(edit self, key: (Text, Text), tag: Tag) {
     if tag.evidence_of() is some(bib) { @evidence.add(bib) }
     if tag.ruling is :assigned(bib) { @assigned.add(bib) }
+    if tag.ruling is :disputed(_) { @disputed.add(key.0) }
   }
 }
 
@@ -160,13 +170,11 @@ pub State is saved_state.Stored {
     tx.guard_rule("a tag is inside its photo", tags_are_inside)
 
     rulings_hold = tags.all_changes(before.tags, (_, old_tag, new_tag) => {
-      is_staff
-        or (is_crew
-          and (old_tag?.ruling else :open) is :open
-          and (new_tag?.ruling else :open) is :open)
+      stays_open = (old_tag?.ruling else :open) is :open and (new_tag?.ruling else :open) is :open
+      is_staff or (is_crew and stays_open) or before.is_own_dispute(tx.user_id, old_tag, new_tag)
     })
 
-    tx.guard_rule("the crew edit open tags, and only staff decide one", rulings_hold)
+    tx.guard_rule("the crew edit open tags, runners dispute them, and staff decide", rulings_hold)
 
     few_tags = tags.all_changes(before.tags, ((id, _), _, _) => tags.count_under(id) <= 100)
     tx.guard_rule(
@@ -175,4 +183,13 @@ pub State is saved_state.Stored {
       message: "A photo can have at most 100 tags.",
     )
   }
+}
+
+// Whether an edit does nothing but dispute a tag, in the name of a gallery that this member owns.
+fn State.is_own_dispute(self, member_id: Str, old_tag: Tag?, new_tag: Tag?) -> Bool {
+  (before, after) = (old_tag else return false, new_tag else return false)
+  :disputed(dispute) = after.ruling else return false
+  after == Tag { ..before, ruling: after.ruling }
+    and @owners.get(dispute.bib) is some(id)
+    and id == member_id
 }

@@ -82,7 +82,15 @@ fn set_ruling(edit state: State, tag_id: Str, ruling: Ruling) {
   expect state.tags.update(("tagged", tag_id), tag => { tag.ruling = ruling })
 }
 
-test "the crew edit open tags, and only staff decide one" {
+test "the crew edit open tags, runners dispute them, and staff decide" {
+  disputed: Ruling = :disputed(Dispute { bib: "101", reason: "" })
+  expect is_allowed("ann", :runner, state => set_ruling(edit state, "t", disputed))
+  expect not is_allowed("bo", :runner, state => set_ruling(edit state, "t", disputed))
+  expect not is_allowed("ann", :runner, state => set_ruling(edit state, "t", :assigned("101")))
+  expect not is_allowed("ann", :runner, state => {
+    state.tags.put(("tagged", "t"), Tag { ..sample_tag(right: 1), ruling: disputed })
+  })
+
   expect is_allowed("sam", :staff, state => set_ruling(edit state, "t", :assigned("101")))
   expect not is_allowed("cy", :crew, state => set_ruling(edit state, "t", :assigned("101")))
   expect not is_allowed("cy", :crew, state => set_ruling(edit state, "decided", :open))
