@@ -58,10 +58,14 @@ fn claim_gallery(caller: SignedIn<Text>, request: Request, bib: Bib, given: Give
   })
 }
 
-data Galleries is Json { bibs: List<Bib> }
+data Gallery is Json { bib: Bib, opted_out: Bool }
+data Galleries is Json { galleries: List<Gallery> }
 
 fn list(caller: SignedIn<Text>, request: Request) -> Galleries {
-  database.read(request, state => Galleries { bibs: state.bibs_of(caller.id) })
+  database.read(request, state => {
+    bibs = state.bibs_of(caller.id)
+    Galleries { galleries: bibs.map(bib => Gallery { bib, opted_out: state.opt_outs.has(bib) }) }
+  })
 }
 
 // Takes a gallery back, as when its code reached the wrong person.

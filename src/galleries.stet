@@ -9,6 +9,7 @@ import ./crops { Rect }
 import ./matching { photos_near, tags_of }
 import ./paging { page_of, Paging, PhotoPage }
 import ./pictures
+import ./sharing { shared_crop }
 import ./state { database, Dispute, Photo, Reason, State, Tag }
 
 pub fn add_routes(edit router: http.Router<Text>) {
@@ -19,14 +20,22 @@ pub fn add_routes(edit router: http.Router<Text>) {
   })
 }
 
-// `boxes` says where the owner is. Nothing here says who else is in the photo.
-data OwnPhoto is Json { id: Text, width: Int, height: Int, boxes: List<Rect> }
+// `boxes` says where the owner is, and `shared_crop` is what their links show, or null if the photo
+// is withheld. Nothing here names anyone else.
+data OwnPhoto { id: Text, width: Int, height: Int, boxes: List<Rect>, shared_crop: Rect? }
+OwnPhoto is Json { writes_null = true }
 
 fn view(state: State, owner: Owner, id: Str) -> OwnPhoto? {
   photo = try state.photos.get(id)
   boxes = tags_of(state, id, photo, owner.bib).map(((_, tag)) => tag.box)
   if boxes.is_empty() { return none }
-  OwnPhoto { id, width: photo.frame.right, height: photo.frame.bottom, boxes }
+  OwnPhoto {
+    id,
+    width: photo.frame.right,
+    height: photo.frame.bottom,
+    boxes,
+    shared_crop: shared_crop(state, id, photo, owner.bib),
+  }
 }
 
 fn list(caller: SignedIn<Text>, request: Request, bib: Bib, paging: Paging) -> PhotoPage<OwnPhoto> {

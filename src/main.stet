@@ -12,6 +12,7 @@ import server/saved_state
 import ./accounts
 import ./claims
 import ./galleries
+import ./opt_outs
 import ./photos
 import ./pictures
 import ./results
@@ -28,6 +29,7 @@ fn add_routes(edit router: http.Router<Text>) {
   tags.add_routes(edit router)
   galleries.add_routes(edit router)
   review.add_routes(edit router)
+  opt_outs.add_routes(edit router)
   router.health("/healthz", () => true)
 }
 

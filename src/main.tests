@@ -1,4 +1,5 @@
 // These tests run the real server on a simulated network, disk and clock.
+import json
 import tasks
 import server/scenarios {
   Reply, TestClient, anonymous, count_files_containing, day, kill, start, wait,
@@ -72,8 +73,8 @@ test "a gallery is claimed once, with its own latest code" {
     expect send_code(ann, "101", code).status() == 204
     expect send_code(ann, "101", code).status() == 204
     expect send_code(bo, "101", code).status() == 403
-    expect ann.get("/galleries").json_at("bibs") == `["101"]`
-    expect bo.get("/galleries").json_at("bibs") == "[]"
+    expect ann.get("/galleries").json_at("galleries") == `[{"bib":"101","opted_out":false}]`
+    expect bo.get("/galleries").json_at("galleries") == "[]"
 
     again = organizer().post("/claim-codes", `{"bibs":["101"]}`)
     expect again.body == `{"codes":[],"already_claimed":["101"]}`
@@ -93,11 +94,12 @@ test "a gallery can be claimed again once staff take it back or its owner leaves
   with_server(() => {
     ann = runner("ann", "101")
     expect organizer().delete("/galleries/101/claim").status() == 204
-    expect ann.get("/galleries").json_at("bibs") == "[]"
+    expect ann.get("/galleries").json_at("galleries") == "[]"
 
     expect runner("bo", "101").delete("/me").status() == 204
     wait(1m)
-    expect runner("cy", "101").get("/galleries").json_at("bibs") == `["101"]`
+    expect runner("cy", "101").get("/galleries").json_at("galleries")
+      == `[{"bib":"101","opted_out":false}]`
   })
 }
 
@@ -329,5 +331,72 @@ test "a disputed photo leaves the gallery, and waits for staff" {
     // Staff can be wrong too.
     expect dispute(di, "107", shot.id).status() == 204
     expect gallery(di, "107") == []
+  })
+}
+
+// A crop of the sample picture, at its full height.
+fn strip(left: Int, right: Int) -> Text {
+  json.object().put("left", left).put("top", 0).put("right", right).put("bottom", 70).finish()
+}
+
+fn offered_crop(client: TestClient, bib: Str) -> Text {
+  client.get("/galleries/{bib}/photos").json_at("photos.0.shared_crop")
+}
+
+test "an opt-out crops the runner out of what others share, or withholds the photo" {
+  with_server(() => {
+    olga = start_race([("101", 0), ("102", 1)])
+    (ann, bo) = (runner("ann", "101"), runner("bo", "102"))
+    shot = shoot(olga, "north", 90, [("101", 20), ("102", 130)])
+    expect offered_crop(ann, "101") == strip(0, 200)
+
+    expect ann.put("/galleries/102/opt-out", "").status() == 404
+    expect bo.put("/galleries/102/opt-out", "").status() == 204
+    expect bo.get("/galleries").json_at("galleries.0.opted_out") == "true"
+    expect offered_crop(ann, "101") == strip(0, 128) and offered_crop(bo, "102") == "null"
+
+    _ = olga.put(shot.tags[1], marking("102", 45))
+    expect offered_crop(ann, "101") == "null"
+    expect ann.get("/galleries/101/photos/{shot.id}/picture").bytes() == race_picture
+
+    for other in [ann, olga] {
+      expect other.delete("/galleries/102/opt-out").status() == 404
+    }
+
+    expect bo.delete("/galleries/102/opt-out").status() == 204
+    expect offered_crop(ann, "101") == strip(0, 200)
+  })
+}
+
+test "a box is hidden for as long as it may be someone who opted out" {
+  with_server(() => {
+    olga = start_race([("101", 0), ("202", 1), ("203", 2), ("204", 900)])
+    ann = runner("ann", "101")
+    for bib in ["202", "204"] {
+      expect olga.put("/galleries/{bib}/opt-out", "").status() == 204
+    }
+
+    other = shoot(olga, "north", 90, [("101", 20), ("*", 130)]).tags[1]
+    for (reading, right) in [("20?", 128), ("204", 128), ("*3", 200), ("999", 200), ("*", 128)] {
+      _ = olga.put(other, marking(reading, 130))
+      expect offered_crop(ann, "101") == strip(0, right)
+    }
+
+    _ = decide(olga, other, none)
+    expect offered_crop(ann, "101") == strip(0, 128)
+    _ = decide(olga, other, "203")
+    expect offered_crop(ann, "101") == strip(0, 200)
+  })
+}
+
+test "an opt-out outlasts the runner's account" {
+  with_server(() => {
+    olga = start_race([("101", 0), ("102", 1)])
+    (ann, bo) = (runner("ann", "101"), runner("bo", "102"))
+    _ = shoot(olga, "north", 90, [("101", 20), ("102", 130)])
+    _ = bo.put("/galleries/102/opt-out", "")
+    expect bo.delete("/me").status() == 204
+    wait(1m)
+    expect offered_crop(ann, "101") == strip(0, 128)
   })
 }

@@ -73,6 +73,11 @@ pub fn runner_in(state: State, photo: Photo, tag: Tag) -> Bib? {
 
 // The tags that give the photo to this runner, with their ids.
 pub fn tags_of(state: State, id: Str, photo: Photo, bib: Bib) -> List<(Text, Tag)> {
+  claim every tag_id: Text, tag: Tag {
+    result.has((tag_id, tag))
+      == (state.tags.row((id, tag_id)) == some(tag) and gives_photo(state, photo, tag, bib))
+  }
+
   state.tags_in(id).filter(((_, tag)) => {
     (tag.ruling is not :open or fits(tag.reading, bib))
       and runner_in(state, photo, tag) == some(bib)

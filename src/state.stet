@@ -81,6 +81,9 @@ pub type State {
   // The member who has claimed each gallery.
   pub owners: store.Table<Bib, Text, store.InMemory, OwnerIndexes> = store.Table(),
 
+  // When each runner opted out of sharing. It outlasts their claim and their account.
+  pub opt_outs: store.Table<Bib, Moment> = store.Table(),
+
   pub photos: store.Table<Text, Photo, store.InMemory, PhotoIndexes> = store.Table(),
 
   // By photo and tag id.
@@ -97,6 +100,10 @@ pub const database = saved_state.Database<State>.new()
 
 // A photo's tags, with their ids.
 pub fn State.tags_in(self, id: Str) -> List<(Text, Tag)> {
+  claim every tag_id: Text, tag: Tag {
+    result.has((tag_id, tag)) == (@tags.row((id, tag_id)) == some(tag))
+  }
+
   @tags.all().under(id).to_list().map(((key, tag)) => (key.1, tag))
 }
 
@@ -109,7 +116,8 @@ pub fn State.end_claim(edit self, bib: Bib) { @owners.remove(bib) }
 // Deletes what a removed member leaves behind. The library calls it as that member.
 pub fn State.remove_member(edit self, edit tx: Tx, _member_id: Str) {
   // A new table won't compile until it's listed here.
-  State { finishes: _, codes: _, owners: _, photos: _, tags: _, lags: _, cameras: _ } = self
+  State { finishes: _, codes: _, owners: _, opt_outs: _, photos: _, tags: _, lags: _, cameras: _ } =
+    self
   for bib in @bibs_of(tx.user_id) {
     invariant every other: Bib {
       @owners.row(other) is none or @owners.row(other) == (old @owners).row(other)
@@ -128,7 +136,7 @@ pub State is saved_state.Stored {
 
   fn rules(before: State, after: State, edit tx: Tx) {
     // A new table won't compile until it's listed here. Give it a rule, or write `name: _`.
-    State { finishes, codes, owners, photos, tags, lags: _, cameras: _ } = after
+    State { finishes, codes, owners, opt_outs, photos, tags, lags: _, cameras: _ } = after
     is_staff = tx.role >= Role.staff.level
     is_crew = tx.role >= Role.crew.level
 
@@ -152,6 +160,14 @@ pub State is saved_state.Stored {
 
     owners_stay = owners.all_old_rows(before.owners, owner => owner == tx.user_id or is_staff)
     tx.guard_rule("only its owner or staff end a claim", owners_stay)
+
+    opt_outs_stay = opt_outs.all_changes(before.opt_outs, (bib, _, since) => {
+      since is not none or before.owners.get(bib) == some(tx.user_id)
+    })
+
+    kept_opt_outs_stay =
+      tx.keeps_rule("only a gallery's owner withdraws its opt-out", opt_outs_stay)
+    proved require kept_opt_outs_stay
 
     photos_are_fixed = photos.all_changes(before.photos, (_, old_photo, new_photo) => {
       (old_photo is none and is_crew) or (new_photo is none and is_staff)

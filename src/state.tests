@@ -21,6 +21,7 @@ fn sample_state() -> State {
   state.photos.put("tagged", sample_photo("north"))
   state.tags.put(("tagged", "t"), sample_tag())
   state.tags.put(("tagged", "decided"), Tag { ..sample_tag(), ruling: :rejected })
+  state.opt_outs.put("101", Moment.epoch())
   state
 }
 
@@ -97,4 +98,9 @@ test "the crew edit open tags, runners dispute them, and staff decide" {
   expect not is_allowed("cy", :crew, state => state.tags.remove(("tagged", "decided")))
   expect is_allowed("cy", :crew, state => state.tags.remove(("tagged", "t")))
   expect not is_allowed("ann", :runner, state => state.tags.remove(("tagged", "t")))
+}
+
+test "only a gallery's owner withdraws its opt-out" {
+  expect is_allowed("ann", :runner, state => state.opt_outs.remove("101"))
+  expect not is_allowed("sam", :staff, state => state.opt_outs.remove("101"))
 }
