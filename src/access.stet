@@ -1,6 +1,8 @@
 // Who may open a gallery. Handlers get a gallery's photos only through what this module returns.
 import error
+import server/members { Members }
 import ./bibs { Bib }
+import ./secrets { SecretHash }
 import ./state { State }
 
 // The member who has claimed this bib's gallery.
@@ -13,4 +15,26 @@ pub fn as_owner(state: State, member_id: Str, bib: Bib) -> Owner {
 
   if error.found(state.owners.get(bib)) != member_id { fail error.not_found() }
   Owner { bib }
+}
+
+// Someone who has a working link to this bib's gallery.
+pub check Visitor { pub readonly bib: Bib }
+
+// Every other token gets the same 404, whether it's unknown, expired or revoked.
+pub fn as_visitor(state: State, members: Members, token: SecretHash, now: Moment) -> Visitor {
+  claim if succeeds {
+    any id: Text {
+      state.links.row((result.bib, id)) is some(link)
+        and link.token == token
+        and now < link.expires_at
+        and state.owners.row(result.bib) == some(link.made_by)
+    }
+  }
+
+  ((bib, _), link) = error.found(state.links.find(it => it.token, token))
+  if link.has_expired(now) or state.owners.get(bib) != some(link.made_by) { fail error.not_found() }
+
+  // A deleted account's rows are only removed a moment later.
+  _ = error.found(members.get(link.made_by))
+  Visitor { bib }
 }

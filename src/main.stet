@@ -12,6 +12,7 @@ import server/saved_state
 import ./accounts
 import ./claims
 import ./galleries
+import ./links
 import ./opt_outs
 import ./photos
 import ./pictures
@@ -20,6 +21,7 @@ import ./review
 import ./roles { Role }
 import ./state { database }
 import ./tags
+import ./visits
 
 fn add_routes(edit router: http.Router<Text>) {
   accounts.add_routes(edit router)
@@ -30,6 +32,8 @@ fn add_routes(edit router: http.Router<Text>) {
   galleries.add_routes(edit router)
   review.add_routes(edit router)
   opt_outs.add_routes(edit router)
+  links.add_routes(edit router)
+  visits.add_routes(edit router)
   router.health("/healthz", () => true)
 }
 

@@ -7,7 +7,7 @@ import server/scenarios {
 import ./scenes {
   add_tags, decide, dispute, gallery, photo_ids, start_race, shoot, marking, hire, race_picture,
   upload, issue_code, join, runner, send_code, log_in, organizer, post_results, server_settings,
-  set_role, sign_up,
+  set_role, sign_up, make_link, share, visit,
 }
 
 with scenarios
@@ -398,5 +398,83 @@ test "an opt-out outlasts the runner's account" {
     expect bo.delete("/me").status() == 204
     wait(1m)
     expect offered_crop(ann, "101") == strip(0, 128)
+  })
+}
+
+test "a link shows the gallery to anyone until it expires or is revoked" {
+  with_server(() => {
+    olga = start_race([("101", 0), ("102", 60)])
+    (ann, bo) = (runner("ann", "101"), runner("bo", "102"))
+    shot = shoot(olga, "north", 90, [("101", 20)])
+    _ = shoot(olga, "north", 150, [("102", 20)])
+    for other in [bo, olga] { expect make_link(other, "101", 60).status() == 404 }
+    for seconds in [-1, 0, 366 * 86_400 + 1] {
+      expect make_link(ann, "101", seconds).status() == 400
+    }
+
+    made = [make_link(ann, "101", 3600), make_link(ann, "101", 7200)]
+    [short, long] = made.map(reply => "/shared/{reply.text_at("token")}") else panic("two links")
+    kill()
+    start([])
+    expect count_files_containing(made[0].text_at("token")) == 0
+    wait(59m)
+    expect visit(short) == [shot.id]
+    expect anonymous().get(short).header("cache-control") == "no-store"
+
+    wait(1m)
+    expect anonymous().get(short).status() == 404 and visit(long) == [shot.id]
+    live = ann.get("/galleries/101/links")
+    expect live.int_at("links.size") == 1 and live.text_at("links.0.id") == made[1].text_at("id")
+
+    revocation = "/galleries/101/links/{made[1].text_at("id")}"
+    expect bo.delete(revocation).status() == 404 and visit(long) == [shot.id]
+    expect ann.delete(revocation).status() == 204
+    expect anonymous().get(long).status() == 404
+  })
+}
+
+test "a link ends for good with its maker's claim or account" {
+  with_server(() => {
+    ann = runner("ann", "101")
+    first = share(ann, "101")
+    _ = organizer().delete("/galleries/101/claim")
+    expect anonymous().get(first).status() == 404
+    expect send_code(ann, "101", issue_code("101")).status() == 204
+    expect anonymous().get(first).status() == 404
+
+    second = share(ann, "101")
+    expect ann.delete("/me").status() == 204
+    expect anonymous().get(second).status() == 404
+  })
+}
+
+test "a gallery has at most 100 links, not counting those that have expired" {
+  with_server(() => {
+    ann = runner("ann", "101")
+    for _ in 0..100 { expect make_link(ann, "101", 600).status() == 201 }
+    expect make_link(ann, "101", 600).status() == 409
+    wait(10m)
+    expect make_link(ann, "101", 600).status() == 201
+  })
+}
+
+test "a correction, a dispute or an opt-out changes every existing link" {
+  with_server(() => {
+    olga = start_race([("101", 0), ("102", 1)])
+    (ann, bo) = (runner("ann", "101"), runner("bo", "102"))
+    shot = shoot(olga, "north", 90, [("101", 20)])
+    (of_ann, of_bo) = ([share(ann, "101"), share(ann, "101")], share(bo, "102"))
+    expect of_ann.all(link => visit(link) == [shot.id]) and visit(of_bo) == []
+
+    _ = olga.put(shot.tags[0], marking("102", 20))
+    expect of_ann.all(link => visit(link) == []) and visit(of_bo) == [shot.id]
+    _ = dispute(bo, "102", shot.id)
+    expect visit(of_bo) == []
+    _ = decide(olga, shot.tags[0], "101")
+    expect of_ann.all(link => visit(link) == [shot.id])
+
+    _ = ann.put("/galleries/101/opt-out", "")
+    expect of_ann.all(link => visit(link) == [])
+    expect make_link(ann, "101", 60).text_at("error") == "opted_out"
   })
 }

@@ -105,3 +105,14 @@ pub fn decide(client: TestClient, tag_path: Str, bib: Str?) -> Reply {
 pub fn dispute(client: TestClient, bib: Str, id: Str) -> Reply {
   client.post("/galleries/{bib}/photos/{id}/dispute", `{"reason":"I wore red"}`)
 }
+
+pub fn make_link(client: TestClient, bib: Str, seconds: Int) -> Reply {
+  client.post("/galleries/{bib}/links", json.object().put("lifetime_seconds", seconds).finish())
+}
+
+// Returns the path of a new link that lasts a day.
+pub fn share(client: TestClient, bib: Str) -> Text {
+  "/shared/{make_link(client, bib, 86_400).text_at("token")}"
+}
+
+pub fn visit(link: Str) -> List<Text> { photo_ids(anonymous().get(link)) }

@@ -72,6 +72,16 @@ pub OwnerIndexes is store.Indexes<Bib, Text> {
   fn add_keys(edit self, _bib: Bib, member_id: Text) { @member.add(member_id) }
 }
 
+pub data Link { token: SecretHash, made_by: Text, expires_at: Moment }
+
+pub fn Link.has_expired(self, now: Moment) -> Bool { now >= @expires_at }
+
+pub data LinkIndexes { token: store.Index<SecretHash> }
+
+pub LinkIndexes is store.Indexes<(Bib, Text), Link> {
+  fn add_keys(edit self, _key: (Bib, Text), link: Link) { @token.add_unique(link.token) }
+}
+
 pub type State {
   // The official times.
   pub finishes: store.Table<Bib, Moment, store.InMemory, FinishIndexes> = store.Table(),
@@ -83,6 +93,9 @@ pub type State {
 
   // When each runner opted out of sharing. It outlasts their claim and their account.
   pub opt_outs: store.Table<Bib, Moment> = store.Table(),
+
+  // By gallery and link id.
+  pub links: store.Table<(Bib, Text), Link, store.InMemory, LinkIndexes> = store.Table(),
 
   pub photos: store.Table<Text, Photo, store.InMemory, PhotoIndexes> = store.Table(),
 
@@ -111,13 +124,26 @@ pub fn State.bibs_of(self, member_id: Str) -> List<Bib> {
   @owners.all_with_key(it => it.member, member_id).keys()
 }
 
-pub fn State.end_claim(edit self, bib: Bib) { @owners.remove(bib) }
+pub fn State.end_claim(edit self, bib: Bib) {
+  @owners.remove(bib)
+  _ = @links.remove_range(:under(bib))
+}
 
 // Deletes what a removed member leaves behind. The library calls it as that member.
 pub fn State.remove_member(edit self, edit tx: Tx, _member_id: Str) {
   // A new table won't compile until it's listed here.
-  State { finishes: _, codes: _, owners: _, opt_outs: _, photos: _, tags: _, lags: _, cameras: _ } =
-    self
+  State {
+    finishes: _,
+    codes: _,
+    owners: _,
+    opt_outs: _,
+    links: _,
+    photos: _,
+    tags: _,
+    lags: _,
+    cameras: _,
+  } = self
+
   for bib in @bibs_of(tx.user_id) {
     invariant every other: Bib {
       @owners.row(other) is none or @owners.row(other) == (old @owners).row(other)
@@ -136,7 +162,7 @@ pub State is saved_state.Stored {
 
   fn rules(before: State, after: State, edit tx: Tx) {
     // A new table won't compile until it's listed here. Give it a rule, or write `name: _`.
-    State { finishes, codes, owners, opt_outs, photos, tags, lags: _, cameras: _ } = after
+    State { finishes, codes, owners, opt_outs, links, photos, tags, lags: _, cameras: _ } = after
     is_staff = tx.role >= Role.staff.level
     is_crew = tx.role >= Role.crew.level
 
@@ -168,6 +194,24 @@ pub State is saved_state.Stored {
     kept_opt_outs_stay =
       tx.keeps_rule("only a gallery's owner withdraws its opt-out", opt_outs_stay)
     proved require kept_opt_outs_stay
+
+    owners_make_links = links.all_changes(before.links, ((bib, _), old_link, new_link) => {
+      is_owner = before.owners.get(bib) == some(tx.user_id)
+      link = new_link else return is_owner or not owners.has(bib)
+      is_owner and old_link is none and link.made_by == tx.user_id
+    })
+
+    tx.guard_rule(
+      "its owner makes and revokes a gallery's links, and nobody edits one",
+      owners_make_links,
+    )
+
+    few_links = links.all_changes(before.links, ((bib, _), _, _) => links.count_under(bib) <= 100)
+    tx.guard_rule(
+      "a gallery has at most 100 links",
+      few_links,
+      message: "A gallery can have at most 100 links. Revoke one first.",
+    )
 
     photos_are_fixed = photos.all_changes(before.photos, (_, old_photo, new_photo) => {
       (old_photo is none and is_crew) or (new_photo is none and is_staff)

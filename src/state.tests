@@ -12,6 +12,10 @@ fn sample_tag(right: Pixels = 40) -> Tag {
   Tag { reading: "10?", box: Rect { left: 0, top: 0, right, bottom: 70 } }
 }
 
+fn sample_link(token: Str, made_by: Str) -> Link {
+  Link { token: hash_secret(token), made_by, expires_at: Moment.epoch() }
+}
+
 fn sample_state() -> State {
   var state = State {}
   state.finishes.put("101", Moment.epoch())
@@ -22,6 +26,7 @@ fn sample_state() -> State {
   state.tags.put(("tagged", "t"), sample_tag())
   state.tags.put(("tagged", "decided"), Tag { ..sample_tag(), ruling: :rejected })
   state.opt_outs.put("101", Moment.epoch())
+  state.links.put(("101", "l"), sample_link("old", "ann"))
   state
 }
 
@@ -103,4 +108,17 @@ test "the crew edit open tags, runners dispute them, and staff decide" {
 test "only a gallery's owner withdraws its opt-out" {
   expect is_allowed("ann", :runner, state => state.opt_outs.remove("101"))
   expect not is_allowed("sam", :staff, state => state.opt_outs.remove("101"))
+}
+
+fn put_link(edit state: State, id: Str, made_by: Str) {
+  state.links.put(("101", id), sample_link(id, made_by))
+}
+
+test "its owner makes and revokes a gallery's links, and nobody edits one" {
+  expect is_allowed("ann", :runner, state => put_link(edit state, "m", "ann"))
+  expect not is_allowed("ann", :runner, state => put_link(edit state, "m", "bo"))
+  expect not is_allowed("sam", :staff, state => put_link(edit state, "m", "sam"))
+  expect not is_allowed("ann", :runner, state => put_link(edit state, "l", "ann"))
+  expect is_allowed("ann", :runner, state => state.links.remove(("101", "l")))
+  expect not is_allowed("bo", :runner, state => state.links.remove(("101", "l")))
 }
