@@ -47,7 +47,7 @@ fn list(caller: SignedIn<Text>, request: Request, bib: Bib, paging: Paging) -> P
 
 fn download(caller: SignedIn<Text>, request: Request, bib: Bib, id: Str) -> Response {
   photo = database.read(request, state => own_photo(state, as_owner(state, caller.id, bib), id))
-  pictures.send_original(photo.file)
+  pictures.send_original(id, photo.file)
 }
 
 data NewDispute is Json { reason: Reason = "" }

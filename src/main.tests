@@ -4,6 +4,8 @@ import tasks
 import server/scenarios {
   Reply, TestClient, anonymous, count_files_containing, day, kill, start, wait,
 }
+import ./crops { Rect }
+import ./jpeg
 import ./scenes {
   add_tags, decide, dispute, gallery, photo_ids, start_race, shoot, marking, hire, race_picture,
   upload, issue_code, join, runner, send_code, log_in, organizer, post_results, server_settings,
@@ -476,5 +478,60 @@ test "a correction, a dispute or an opt-out changes every existing link" {
     _ = ann.put("/galleries/101/opt-out", "")
     expect of_ann.all(link => visit(link) == [])
     expect make_link(ann, "101", 60).text_at("error") == "opted_out"
+  })
+}
+
+// The sample picture, but red from (130, 10) to (160, 60).
+const repainted: [u8] = embed "samples/race_repainted.jpg"
+
+fn fetch(link: Str, id: Str) -> Reply { anonymous().get("{link}/photos/{id}/picture") }
+
+test "a link's picture holds nothing of a runner who has opted out" {
+  with_server(() => {
+    olga = start_race([("101", 0), ("102", 1)])
+    link = share(runner("ann", "101"), "101")
+    [plain, red] = [race_picture, repainted].map(
+      file => upload(olga, "north", 90, file).text_at("id")
+    ) else panic("two photos")
+    for id in [plain, red] { _ = add_tags(olga, id, [("101", 20), ("102", 130)]) }
+    expect fetch(link, plain).bytes() != fetch(link, red).bytes()
+
+    _ = olga.put("/galleries/102/opt-out", "")
+    cropped = fetch(link, plain)
+    expect cropped.bytes() == fetch(link, red).bytes()
+    expect jpeg.parse(cropped.bytes()).frame == Rect { left: 0, top: 0, right: 128, bottom: 70 }
+    expect cropped.header("cache-control") == "no-store"
+    expect anonymous().get(link).int_at("photos.0.width") == 128
+
+    _ = add_tags(olga, plain, [("102", 45)])
+    expect visit(link) == [red] and fetch(link, plain).status() == 404
+  })
+}
+
+test "a link gives only its own gallery's pictures, and only while it works" {
+  with_server(() => {
+    olga = start_race([("101", 0), ("102", 1)])
+    link = share(runner("ann", "101"), "101")
+    own = shoot(olga, "north", 90, [("101", 20)])
+    others = [shoot(olga, "north", 90, [("102", 20)]), shoot(olga, "north", 90, [("10?", 20)])]
+    expect fetch(link, own.id).status() == 200 and fetch("/shared/guess", own.id).status() == 404
+    for shot in others { expect fetch(link, shot.id).status() == 404 }
+    wait(day)
+    expect fetch(link, own.id).status() == 404
+  })
+}
+
+test "a picture that's removed during a visit is sent whole or not found" {
+  with_server(() => {
+    olga = start_race([("101", 0)])
+    link = share(runner("ann", "101"), "101")
+    id = shoot(olga, "north", 90, [("101", 20)]).id
+    whole = fetch(link, id).bytes()
+    replies = simulate(only: [], () => {
+      tasks.map_index(2, i => if i == 0 { olga.delete("/photos/{id}") } else { fetch(link, id) })
+    })
+
+    expect replies[0].status() == 204
+    expect replies[1].status() == 404 or replies[1].bytes() == whole
   })
 }

@@ -107,7 +107,7 @@ fn show(_: Crew, request: Request, id: Str) -> PhotoView {
 }
 
 fn download(_: Crew, id: Str) -> Response {
-  pictures.send_original(error.found(database.state().photos.get(id)).file)
+  pictures.send_original(id, error.found(database.state().photos.get(id)).file)
 }
 
 fn delete(staff: Staff<Text>, request: Request, id: Str) -> Response {

@@ -8,6 +8,7 @@ import server/http { Request, Response }
 import ./crops { Rect }
 import ./jpeg { BadJpeg }
 import ./secrets { new_secret }
+import ./state { database }
 
 pub const max_bytes = 32 << 20
 
@@ -63,9 +64,23 @@ pub fn discard(name: Str) {
   io.remove(path_of(name)) catch e { Log.line("couldn't remove a picture: {e}") }
 }
 
-pub fn send_original(name: Str) -> Response { respond(read_file(name)) }
+pub fn send_original(id: Str, name: Str) -> Response { respond(read_file(id, name)) }
 
-fn read_file(name: Str) -> List<u8> { io.read(path_of(name)) }
+// Even a crop of the whole picture is cut afresh, so that it has none of the camera's metadata.
+pub fn send_crop(request: Request, id: Str, name: Str, area: Rect) -> Response {
+  file = read_file(id, name)
+  respond(request.compute(() => {
+    jpeg.parse(file).crop(area) catch _ { fail error.new(500, "a stored picture is damaged") }
+  }))
+}
+
+fn read_file(id: Str, name: Str) -> List<u8> {
+  io.read(path_of(name)) catch e {
+    // Staff may have removed the photo since the caller read its row.
+    if not database.state().photos.has(id) { fail error.not_found() }
+    fail e
+  }
+}
 
 // A cached copy would outlive a correction or an opt-out.
 fn respond(take file: List<u8>) -> Response {
