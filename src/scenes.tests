@@ -75,8 +75,11 @@ pub data Shot { id: Text, tags: List<Text> }
 // Uploads a photo and tags it. `seconds` is by the camera's clock.
 pub fn shoot(client: TestClient, camera: Str, seconds: Int, people: [(Str, Int)]) -> Shot {
   id = upload(client, camera, seconds).text_at("id")
-  tag_ids = json.decode<List<Text>>(add_tags(client, id, people).json_at("ids"))
-  Shot { id, tags: tag_ids.map(tag_id => "/photos/{id}/tags/{tag_id}") }
+  added = add_tags(client, id, people)
+  Shot {
+    id,
+    tags: List.filled_by(people.size, i => "/photos/{id}/tags/{added.text_at("ids.{i}")}"),
+  }
 }
 
 // Enters these results, and gives the camera "north" an offset of 90 seconds by three other

@@ -1,0 +1,77 @@
+// These tests find each route by themselves, and try it as people who shouldn't get anywhere.
+import server/access_test { Customer }
+import server/request_search
+import server/scenarios { anonymous }
+import ./main
+import ./scenes {
+  add_tags, hire, log_in, organizer, post_results, race_picture, runner, server_settings, share,
+  start_race, upload,
+}
+
+with scenarios
+
+fn with_race(scene: fn()) {
+  scenarios.run(main.main, settings: server_settings, () => {
+    _ = start_race([])
+    scene()
+  })
+}
+
+// A leak is recognized by its owner's name.
+fn with_comment(file: [u8], comment: Str) -> List<u8> {
+  var out: List<u8> = [0xff, 0xd8, 0xff, 0xfe]
+  out.put_be16(u16(comment.size + 2))
+  concat([out, comment, file[2..]])
+}
+
+// A customer is a runner who has a photo and a link.
+fn set_up_customer(name: Str) -> Customer {
+  (bib, finish) = if name == access_test.names[0] { ("10111", 0) } else { ("20222", 60) }
+  olga = organizer()
+  _ = post_results(olga, [(bib, finish)])
+  owner = runner(name, bib)
+  id = upload(olga, "north", finish + 90, with_comment(race_picture, name)).text_at("id")
+  _ = add_tags(olga, id, [(bib, 20)])
+  link = share(owner, bib)
+  expect anonymous().get("{link}/photos/{id}/picture").status() == 200
+  expect owner.get("/galleries/{bib}/photos/{id}/picture").status() == 200
+
+  (crew, spare) = (hire("crew{bib}", "crew"), log_in(name))
+  Customer {
+    people: [owner],
+    staff: [olga, crew],
+    staff_only: [
+      "/results/*",
+      "/claim-codes",
+      "/photos/*",
+      "/cameras",
+      "/review",
+      "/disputes",
+      "/members/*",
+      "DELETE /galleries/:bib/claim",
+    ],
+    refused: [
+      (crew, "/results/*"),
+      (crew, "/claim-codes"),
+      (crew, "/review"),
+      (crew, "/disputes"),
+      (crew, "/members/*"),
+      (crew, "/photos/:id/tags/:tag_id/decision"),
+      (crew, "DELETE /photos/:id"),
+      (crew, "/galleries/:bib/*"),
+    ],
+    leavers: [(spare, spare.new_request("POST", "/logout", ""))],
+  }
+}
+
+test "each route keeps runners apart" {
+  set_time_limit(5m)
+  access_test.run(with_race, set_up_customer, [
+    :shared_input("GET /shared/*", "token"),  // A link works for whoever has it,
+    :outlives_removal("GET /shared/*"),       // even once its maker has logged out.
+  ])
+}
+
+test "no sequence of requests breaks a rule" (seed: request_search.Seed) {
+  request_search.run(with_race, seed, set_up_customer)
+}
