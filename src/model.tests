@@ -1,0 +1,265 @@
+// Plays generated race days against the server, and after each step compares every gallery and link
+// with a plain model. The model works everything out from scratch, and calls none of our code.
+import random
+import server/scenarios { TestClient, anonymous }
+import ./main
+import ./scenes {
+  decide, dispute, marking, organizer, post_results, runner, server_settings, share, shoot,
+}
+
+with scenarios
+
+const bibs: List<Text> = ["11", "12", "21"]
+const readings: List<Text> = ["11", "12", "21", "1?", "?1", "2*", "*", "99"]
+const cameras: List<Text> = ["north", "south"]
+const true_offsets: List<Int> = [90, -3600]
+const times: List<Int> = [0, 1, 10, 11, 21]    // in seconds, to land on both sides of the window
+const lefts: List<Int> = [0, 25, 64, 98, 170]  // of boxes that are 30 pixels wide
+
+// Which item of a list, counting round it.
+type Pick = Int where 0 <= it < 120
+
+fn pick<T: Copy>(items: [T], at: Pick) -> T { items[at % items.size] }
+
+data Person { reading: Pick, left: Pick }
+
+type Step =
+  | finish(bib: Pick, time: Pick)
+  | disqualify(bib: Pick)
+  | photograph(camera: Pick, time: Pick, first: Person, second: Person)
+  | correct(tag: Pick, person: Person)
+  | untag(tag: Pick)
+  | remove_photo(tag: Pick)
+  | decide(tag: Pick, bib: Pick?)
+  | dispute(tag: Pick, bib: Pick)
+  | opt_out(bib: Pick)
+  | opt_in(bib: Pick)
+
+type Said = nothing | is_not(Text) | is_runner(Text) | is_nobody
+
+data Mark { photo: Text, path: Text, camera: Text, time: Int, reading: Text, left: Int, said: Said }
+
+type Model { finishes: Map<Text, Int> = Map(), marks: List<Mark> = [], opted_out: List<Text> = [] }
+
+// Every bib here has two characters.
+fn could_be(reading: Str, bib: Str) -> Bool {
+  every i in 0..reading.size { reading[i] is '?' | '*' or reading[i] == bib[i] }
+}
+
+fn middle(values: [Int]) -> Int { values.sorted()[(values.size - 1) / 2] }
+
+fn Model.offset(self, camera: Str) -> Int? {
+  var lags = List<Int>()
+  for bib, finish in @finishes {
+    clear = @marks.filter(mark => {
+      mark.camera == camera
+        and mark.reading == bib
+        and (mark.said is :nothing or mark.said == :is_runner(bib))
+    })
+
+    if not clear.is_empty() { lags.push(middle(clear.map(mark => mark.time - finish))) }
+  }
+
+  if lags.is_empty() { return none }
+  agreeing = lags.count(lag => (lag - middle(lags)).abs() <= 10)
+  if agreeing >= 3 and agreeing > lags.size - agreeing { middle(lags) } else { none }
+}
+
+fn Model.candidates(self, mark: Mark) -> List<Text> {
+  offset = @offset(mark.camera) else return []
+  @finishes.keys().filter(bib => {
+    could_be(mark.reading, bib) and (mark.time - offset - @finishes[bib]).abs() <= 10
+  })
+}
+
+fn Model.is_given(self, mark: Mark, bib: Text) -> Bool {
+  mark.said == :is_runner(bib) or (mark.said is :nothing and @candidates(mark) == [bib])
+}
+
+fn Model.is_hidden(self, mark: Mark) -> Bool {
+  @opted_out.any(bib => match mark.said {
+    :is_runner(chosen) => chosen == bib
+    :nothing if not @candidates(mark).is_empty() => @candidates(mark).has(bib)
+    else => mark.said == :is_not(bib) or could_be(mark.reading, bib)
+  })
+}
+
+// Tries every cut. The boxes are side by side, so only the width can change.
+fn Model.widest_crop(self, own: Mark) -> Int? {
+  hidden = @marks.filter(mark => mark.photo == own.photo and @is_hidden(mark))
+  cuts = List.filled_by(14, i => min(16 * i, 200))
+  var widths = List<Int>()
+  for left in cuts {
+    for right in cuts {
+      is_clear = hidden.all(mark => mark.left >= right or mark.left + 30 <= left)
+      if left <= own.left and own.left + 30 <= right and is_clear { widths.push(right - left) }
+    }
+  }
+
+  widths.max()
+}
+
+fn Model.photograph(edit self, olga: TestClient, camera: Str, time: Int, people: [(Str, Int)]) {
+  shot = shoot(olga, camera, time, people)
+  for i, (reading, left) in people {
+    @marks.push(Mark {
+      photo: shot.id,
+      path: shot.tags[i],
+      camera,
+      time,
+      reading,
+      left,
+      said: :nothing,
+    })
+  }
+}
+
+fn Model.finish(edit self, olga: TestClient, bib: Str, time: Int) {
+  expect post_results(olga, [(bib, time)]).status() == 200
+  @finishes.put(bib, time)
+}
+
+// Sends one step to the server, and makes the same change to the model.
+fn Model.play(edit self, olga: TestClient, runners: [TestClient], step: Step) {
+  match step {
+    :finish(bib, time) => @finish(olga, pick(bibs, bib), pick(times, time))
+    :disqualify(bib) => {
+      had_result = @finishes.swap_remove(pick(bibs, bib)) is not none
+      expect olga.delete("/results/{pick(bibs, bib)}").status()
+        == if had_result { 204 } else { 404 }
+    }
+    :photograph(camera, time, first, second) => {
+      @photograph(olga, pick(cameras, camera), pick(true_offsets, camera) + pick(times, time), [
+        (pick(readings, first.reading), pick(lefts, first.left)),
+        (pick(readings, second.reading), pick(lefts, second.left)),
+      ])
+    }
+    :correct(tag, person) => {
+      edit mark = @marks.get(@newest(tag)) else return
+      (reading, left) = (pick(readings, person.reading), pick(lefts, person.left))
+      expect olga.put(mark.path, marking(reading, left)).status() == 204
+      if reading != mark.reading { mark.said = :nothing }
+      mark.reading = reading
+      mark.left = left
+    }
+    :untag(tag) => {
+      path = copy (@marks.get(@newest(tag)) else return).path
+      expect olga.delete(path).status() == 204
+      @marks.retain(mark => mark.path != path)
+    }
+    :remove_photo(tag) => {
+      photo = copy (@marks.get(@newest(tag)) else return).photo
+      expect olga.delete("/photos/{photo}").status() == 204
+      @marks.retain(mark => mark.photo != photo)
+    }
+    :decide(tag, choice) => {
+      chosen = choice.map(bib => pick(bibs, bib))
+      is_refused = chosen is some(bib) and not @finishes.has(bib)
+      edit mark = @marks.get(@newest(tag)) else return
+      expect decide(olga, mark.path, chosen).status() == if is_refused { 409 } else { 204 }
+      if not is_refused {
+        mark.said = if chosen is some(bib) { :is_runner(bib) } else { :is_nobody }
+      }
+    }
+    :dispute(tag, who) => {
+      (photo, bib) = (copy (@marks.get(@newest(tag)) else return).photo, pick(bibs, who))
+      own = @marks.filter(mark => mark.photo == photo and @is_given(mark, bib))
+      expect dispute(pick(runners, who), bib, photo).status()
+        == if own.is_empty() { 404 } else { 204 }
+      for edit mark in @marks {
+        if own.has(mark) { mark.said = :is_not(bib) }
+      }
+    }
+    :opt_out(who) => {
+      expect pick(runners, who).put("/galleries/{pick(bibs, who)}/opt-out", "").status() == 204
+      @opted_out.push_unique(pick(bibs, who))
+    }
+    :opt_in(who) => {
+      expect pick(runners, who).delete("/galleries/{pick(bibs, who)}/opt-out").status() == 204
+      @opted_out.retain(bib => bib != pick(bibs, who))
+    }
+  }
+}
+
+// Picks a mark, counting back from the newest.
+fn Model.newest(self, tag: Pick) -> Int { @marks.size - 1 - tag % max(@marks.size, 1) }
+
+// The id and width of each photo in a list. The pages are small, so that there are often several.
+fn read_pages(client: TestClient, path: Str) -> List<(Text, Int)> {
+  var photos = List<(Text, Int)>(), from = ""
+  loop {
+    page = client.get("{path}?limit=8&from={from}")
+    for i in 0..page.int_at("photos.size") {
+      photos.push((page.text_at("photos.{i}.id"), page.int_at("photos.{i}.width")))
+    }
+
+    if page.json_at("next") == "null" { return photos }
+    from = page.text_at("next")
+  }
+}
+
+fn Model.compare(self, bib: Text, owner: TestClient, link: Str) {
+  own = @marks.filter(mark => @is_given(mark, bib))
+  var photos = own.map(mark => (copy mark.photo, 200))
+  photos.dedup()
+  expect read_pages(owner, "/galleries/{bib}/photos") == photos
+
+  var crops = own.filter_map(mark => @widest_crop(mark).map(width => (copy mark.photo, width)))
+  crops.dedup_by(crop => copy crop.0)
+  expect read_pages(anonymous(), link) == crops
+}
+
+fn play_day(steps: [Step]) {
+  scenarios.run(main.main, settings: server_settings, () => {
+    olga = organizer()
+    runners = bibs.map(bib => runner("runner{bib}", bib))
+    links = List.filled_by(3, i => share(runners[i], bibs[i]))
+
+    // North has seen enough runners to be calibrated, and south needs one more.
+    var model = Model {}
+    for i, pacer in ["P1", "P2", "P3"] {
+      model.finish(olga, pacer, -500)
+      model.photograph(olga, "north", -411 + i, [(pacer, 0)])
+      if i > 0 { model.photograph(olga, "south", -4100, [(pacer, 0)]) }
+    }
+
+    for i, bib in bibs { model.finish(olga, bib, 10 * i) }
+    model.photograph(olga, "north", 100, [("11", 0), ("12", 64), ("?1", 170)])
+    for step in steps {
+      model.play(olga, runners, step)
+      for i, bib in bibs { model.compare(bib, runners[i], links[i]) }
+    }
+  })
+}
+
+type Day = List<Step> where it.size <= 60
+
+test "galleries and links follow the model through any race day" (steps: Day) {
+  set_time_limit(120s)
+  play_day(steps)
+}
+
+fn random_step(edit rng: random.Rng) -> Step {
+  (a, b) = (rng.below(120), rng.below(120))
+  first = Person { reading: rng.below(120), left: rng.below(120) }
+  second = Person { reading: rng.below(120), left: rng.below(120) }
+  match rng.below(16) {
+    0 | 1 => :finish(a, b)
+    2 => :disqualify(a)
+    3 | 4 | 5 => :photograph(a, b, first, second)
+    6 | 7 => :correct(a, first)
+    8 => :untag(a)
+    9 => :remove_photo(a)
+    10 => :decide(a, if b % 4 == 0 { none } else { some(b) })
+    11 | 12 => :dispute(a, b)
+    13 => :opt_out(a)
+    else => :opt_in(a)
+  }
+}
+
+// A generated list often has just a few kinds of step, and these have all of them.
+test "galleries and links follow the model through busy race days" {
+  set_time_limit(120s)
+  var rng = random.new(each(1..=8))
+  play_day(List.filled_by(100, _ => random_step(edit rng)))
+}
