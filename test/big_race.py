@@ -1,0 +1,178 @@
+#!/usr/bin/env python3
+"""Runs a big marathon through the built server, with the largest requests that it allows."""
+import http.client
+import json
+import os
+import random
+import struct
+import subprocess
+import time
+from concurrent.futures import ThreadPoolExecutor
+from contextlib import contextmanager
+from datetime import datetime, timedelta, timezone
+
+RUNNERS = 50_000  # five a second
+PHOTOS = int(os.environ.get("PHOTOS", 2_000))
+OFFSETS = {"north": 90, "south": -3600, "bridge": 86_400}
+
+
+def start():
+    organizer = {"ORGANIZER_NAME": "olga", "ORGANIZER_PASSWORD": "olga password"}
+    server = subprocess.Popen(
+        [os.environ["PROGRAM"]], env=os.environ | organizer, stdout=subprocess.PIPE
+    )
+    assert server.stdout.readline(), "the server didn't start"
+    return server
+
+
+def call(method, path, body=None, token=None, status=None):
+    headers = {"authorization": f"Bearer {token}"} if token else {}
+    if isinstance(body, dict):
+        body, headers["content-type"] = json.dumps(body), "application/json"
+    connection = http.client.HTTPConnection("127.0.0.1", os.environ["PORT"], timeout=60)
+    connection.request(method, path, body, headers)
+    reply = connection.getresponse()
+    data = reply.read()
+    connection.close()
+    is_expected = reply.status == status if status else reply.status < 300
+    assert is_expected, (method, path, reply.status, data[:200])
+    return json.loads(data) if "json" in reply.getheader("content-type", "") else data
+
+
+@contextmanager
+def timed(what):
+    began = time.monotonic()
+    yield
+    print(f"{time.monotonic() - began:7.3f} s  {what}", flush=True)
+
+
+def at(seconds):
+    moment = datetime(2027, 4, 11, 11, tzinfo=timezone.utc) + timedelta(seconds=seconds)
+    return moment.isoformat(timespec="milliseconds").replace("+00:00", "Z")
+
+
+def jpeg(width, height, block):
+    """A gray picture. Its codes make each value one byte, and a byte of 0x80 end a block early."""
+
+    def segment(marker, body):
+        return bytes([0xFF, marker]) + struct.pack(">H", len(body) + 2) + body
+
+    def counts(*lengths):
+        return bytes(lengths.count(length) for length in range(1, 17))
+
+    return (
+        b"\xff\xd8"
+        + segment(0xDB, bytes([0] + [1] * 64))
+        + segment(0xC0, struct.pack(">BHHB", 8, height, width, 1) + b"\x01\x11\x00")
+        + segment(0xC4, b"\x00" + counts(8) + b"\x00")
+        + segment(0xC4, b"\x10" + counts(1, 8) + b"\x07\x00")
+        + segment(0xDA, b"\x01\x01\x00\x00\x3f\x00")
+        + block * (width // 8 * (height // 8))
+        + b"\xff\xd9"
+    )
+
+
+def tag(reading, left, top=0, size=16):
+    box = {"left": left, "top": top, "right": left + size, "bottom": top + size}
+    return {"reading": str(reading), "box": box}
+
+
+def shoot(staff, camera, seconds, picture, tags):
+    path = f"/photos?camera={camera}&taken_at={at(seconds + OFFSETS[camera])}"
+    photo = call("POST", path, picture, staff)["id"]
+    call("POST", f"/photos/{photo}/tags", {"tags": tags}, staff)
+    return photo
+
+
+def import_results(staff, delay):
+    for first in range(0, RUNNERS, 1_000):
+        bibs = range(first, first + 1_000)
+        results = [{"bib": str(bib), "finished_at": at(bib / 5 + delay)} for bib in bibs]
+        call("POST", "/results", {"results": results}, staff)
+
+
+def shoot_crowd(staff, number):
+    """Ten runners, of whom one is misread and one has a hidden digit."""
+    first = number * (RUNNERS // PHOTOS)
+    readings = [*range(first, first + 8), random.Random(number).randrange(RUNNERS)]
+    readings.append(str(first + 8)[:-1] + "?")
+    tags = [tag(reading, 16 * i) for i, reading in enumerate(readings)]
+    shoot(staff, list(OFFSETS)[number % 3], first / 5, jpeg(160, 16, b"\x00\x80"), tags)
+
+
+def check_offsets(staff, delay):
+    cameras = call("GET", "/cameras", token=staff)["cameras"]
+    assert len(cameras) == len(OFFSETS)
+    for camera in cameras:
+        # The runners in a photo finish up to 1.4 s after it's taken.
+        error = (OFFSETS[camera["name"]] - delay) * 1000 - camera["offset_ms"]
+        assert 0 <= error <= 1400, camera
+
+
+def set_up_race():
+    """Returns a link of runner 25000's, and its largest photo."""
+    staff = call("POST", "/login", {"name": "olga", "password": "olga password"})["token"]
+    with timed(f"import {RUNNERS} results"):
+        import_results(staff, 1)
+    with timed(f"upload and tag {PHOTOS} photos"), ThreadPoolExecutor(8) as pool:
+        list(pool.map(lambda number: shoot_crowd(staff, number), range(PHOTOS)))
+    check_offsets(staff, 1)
+    with timed("correct every result"):
+        import_results(staff, 0)
+    check_offsets(staff, 0)
+    with timed("opt out 2000 runners"), ThreadPoolExecutor(8) as pool:
+        paths = [f"/galleries/{bib}/opt-out" for bib in range(1, RUNNERS, 25)]
+        list(pool.map(lambda path: call("PUT", path, token=staff), paths))
+    for path in ["/review?limit=200", "/photos?limit=200"]:
+        with timed(path):
+            assert len(call("GET", path, token=staff)["photos"]) == 200
+
+    bibs = [str(bib) for bib in range(25_000, 26_000)]
+    codes = call("POST", "/claim-codes", {"bibs": bibs}, staff)["codes"]
+    code = next(issued["code"] for issued in codes if issued["bib"] == "25000")
+    ann = call("POST", "/join", {"name": "ann", "password": "ann password"})["token"]
+    call("POST", "/galleries/25000/claim", {"code": code}, ann)
+    link = call("POST", "/galleries/25000/links", {"lifetime_seconds": 3600}, ann)["token"]
+
+    # Ann is in the middle of a ring of 99 people, any of whom may have opted out.
+    picture = jpeg(7040, 4752, b"\x00" + b"\x55" * 63)
+    assert 0 <= (32 << 20) - len(picture) < 200_000
+    ring = [tag("*", 64 * i + 320, 16 if i % 2 else 4720) for i in range(97)]
+    tags = [tag(25_000, 3400, 2000, 400), tag("*", 0, 2000), tag("Z?", 6000, 2100)] + ring
+    call("PUT", "/galleries/Z1/opt-out", token=staff)
+    with timed("upload 32 MB, with 100 tags"):
+        photo = shoot(staff, "north", 5_000, picture, tags)
+    with timed("open a gallery"):
+        crop = call("GET", "/galleries/25000/photos", token=ann)["photos"][-1]["shared_crop"]
+    assert crop == {"left": 16, "top": 32, "right": 6000, "bottom": 4720}, crop
+    assert call("GET", f"/galleries/25000/photos/{photo}/picture", token=ann) == picture
+    return link, photo
+
+
+def visit(link, photo):
+    with timed("open a link"):
+        shown = call("GET", f"/shared/{link}")["photos"][-1]
+    assert shown == {"id": photo, "width": 5984, "height": 4688}, shown
+    with timed("crop 32 MB"):
+        cropped = call("GET", f"/shared/{link}/photos/{photo}/picture")
+    assert struct.pack(">BHH", 8, 4688, 5984) in cropped[:200]
+
+
+def main():
+    server = start()
+    try:
+        link, photo = set_up_race()
+        visit(link, photo)
+        server.kill()
+        server.wait()
+        with timed("restart after a kill"):
+            server = start()
+        visit(link, photo)
+        server.terminate()
+        assert server.wait(30) == 0, "the server didn't stop cleanly"
+    finally:
+        server.kill()
+
+
+if __name__ == "__main__":
+    main()
