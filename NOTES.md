@@ -12,3 +12,35 @@
 4. A link shows what's true now: a corrected tag, a dispute or an opt-out changes every existing link at once.
 5. A link stops working when it expires, when I revoke it, or when the gallery is no longer mine.
 6. A few misread bibs can't throw off a camera's clock.
+
+## Other rules
+**Matching**
+- A camera has an offset once at least three runners, and most of those it has seen clearly, agree within 10 seconds of their median. Until then its tags match nobody, and wait in the review queue.
+- A runner counts once for each camera, however many shots they're in. A disputed tag doesn't count, nor does one that staff gave to someone else or to nobody.
+- A camera's clock has one offset. If it's reset during the race, upload the later pictures under a new camera name.
+- A clear bib outside its runner's window matches nobody, since it may have been misread. Staff decide.
+- Matches follow the data. A corrected result or a new offset can give a photo or take it away, but never overrides staff.
+- A bib is the text that's printed on it, 1 to 8 digits or capital letters, so "007" isn't "7".
+
+**Disputes and decisions**
+- A disputed photo leaves the gallery at once, and its tags give it to nobody until staff decide. A runner can dispute a decision too.
+- Staff can give a tag to any bib that has a result, whatever the reading and the time say.
+- Only staff can edit or remove a tag that's disputed or decided. Changing its reading reopens it.
+
+**Opt-outs and crops**
+- A box is hidden if it may be someone who opted out: the one whom staff chose, any of its candidates, or whoever disputed it. If the clock points to nobody, or the tag is disputed or rejected, a bib that fits is enough.
+- Only marked boxes are hidden. Tag someone whose bib can't be seen as `*`.
+- A crop shows all of the sharing runner's box, and is cut on a grid of 16 pixels. So a photo can be withheld when the two boxes are less than 16 pixels apart.
+- A runner who opts out is hidden from their own links too, and can't make new ones.
+- Staff can opt out a runner who has no account. An opt-out outlasts the claim and the account.
+
+**Galleries and links**
+- Bibs and times are public, so a claim takes a one-time code from staff. A new code replaces the old one.
+- A link is for the whole gallery, including photos that are matched later. Its pictures have no metadata.
+- Taking a gallery back or deleting the account ends its links for good. Photos, tags and disputes stay.
+
+**Limits**
+- A picture is a baseline JPEG of up to 32 MB. One that's progressive, or rotated only by its Exif tag, is refused.
+- A photo has at most 100 tags, and a gallery 100 live links, each for up to 366 days.
+- A request has at most 1,000 results or bibs, and a dispute's reason 1,000 bytes.
+- One server holds one race.
