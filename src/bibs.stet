@@ -21,9 +21,43 @@ fn is_reading(text: Str) -> Bool {
 fn without_stars(text: Str) -> Str { text.trim_prefix("*").trim_suffix("*") }
 
 // Returns the bib if all of it was read.
-pub fn clear_bib(reading: Reading) -> Bib? { Bib.of(copy reading) }
+pub fn clear_bib(reading: Reading) -> Bib? {
+  claim (result is none) == (reading.has('?') or reading.has('*'))
+  claim if result is some(bib) { bib == reading }
+
+  Bib.of(copy reading)
+}
+
+// Whether a reading could be of this bib. Each character that was seen is in its place, and the bib
+// has others before or after them only where there's a star.
+spec fn could_read(reading: [u8], bib: [u8]) -> Bool {
+  opaque
+  has_more_before = reading.size > 0 and reading[0] == '*'
+  has_more_after = reading.size > 0 and reading[reading.size - 1] == '*'
+  first = if has_more_before { 1 } else { 0 }
+  end = if has_more_after and reading.size > 1 { reading.size - 1 } else { reading.size }
+  any skipped in 0..=bib.size - (end - first) {
+    (skipped == 0 or has_more_before)
+      and (skipped + end - first == bib.size or has_more_after)
+      and every at in first..end {
+        reading[at] == '?' or reading[at] == bib[skipped + at - first]
+      }
+  }
+}
 
 pub fn fits(reading: Reading, bib: Bib) -> Bool {
+  claim result == could_read(reading, bib)
+
+  // A bib that was read in full is never taken for someone else's.
+  claim if not reading.has('?') and not reading.has('*') { result == (reading == bib) }
+
+  // Nobody is ruled out by what couldn't be read, or an opt-out would miss them.
+  claim if reading == "*" { result }
+  claim if reading.size == bib.size
+      and every at in 0..bib.size { reading[at] == '?' or reading[at] == bib[at] } {
+    result
+  }
+
   seen = without_stars(reading)
   spare = bib.size - seen.size
   for start in 0..=spare {
@@ -36,6 +70,9 @@ pub fn fits(reading: Reading, bib: Bib) -> Bool {
 }
 
 fn agrees(seen: [u8], printed: [u8]) -> Bool {
+  require seen.size == printed.size
+  claim result == every at in 0..seen.size { seen[at] == '?' or seen[at] == printed[at] }
+
   for at, byte in seen {
     if byte != '?' and byte != printed[at] { return false }
   }
