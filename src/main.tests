@@ -535,3 +535,22 @@ test "a picture that's removed during a visit is sent whole or not found" {
     expect replies[1].status() == 404 or replies[1].bytes() == whole
   })
 }
+
+// The last whole second that a Moment can hold. A later time is clamped to just after it.
+const end_of_time = "+020237-04-25T10:45:03Z"
+
+test "a photo from an hour after the last possible finish matches nobody" {
+  with_server(() => {
+    olga = organizer()
+    for bib in ["P1", "P2", "P3", "101"] {
+      result = json.object().put("bib", bib).put("finished_at", end_of_time).finish()
+      expect olga.post("/results", "\{\"results\":[{result}]}").status() == 200
+    }
+
+    ann = runner("ann", "101")
+    in_time = shoot(olga, "north", 0, [("P1", 0), ("P2", 40), ("P3", 80), ("1*", 120)])
+    late = shoot(olga, "north", 3600, [("1*", 0)])
+    expect gallery(ann, "101") == [in_time.id]
+    expect ann.get("/galleries/101/photos/{late.id}/picture").status() == 404
+  })
+}

@@ -12,15 +12,16 @@ pub type Verdict =
   | assigned(Bib)  // by staff
   | rejected       // by staff
 
-spec fn finished_near(state: State, bib: Bib, crossing: Moment) -> Bool {
-  state.finishes.row(bib) is some(finished_at) and (finished_at - crossing).abs() <= 10s
+// Whether this runner finished within 10 seconds of the photo, by its camera's corrected clock.
+spec fn finished_near(state: State, photo: Photo, bib: Bib) -> Bool {
+  state.cameras.row(photo.camera)?.offset is some(offset)
+    and state.finishes.row(bib) is some(finished_at)
+    and (photo.taken_at - finished_at - offset).abs() <= 10s
 }
 
 // Whether this runner's bib fits the reading, and they finished within the photo's window.
 pub spec fn is_candidate(state: State, photo: Photo, reading: Reading, bib: Bib) -> Bool {
-  state.cameras.row(photo.camera)?.offset is some(offset)
-    and finished_near(state, bib, photo.taken_at - offset)
-    and fits(reading, bib)
+  finished_near(state, photo, bib) and fits(reading, bib)
 }
 
 // Either staff chose this runner, or the tag is open and could be them and nobody else.
@@ -42,21 +43,28 @@ pub fn verdict_on(state: State, photo: Photo, tag: Tag) -> Verdict {
 
 fn match_reading(state: State, photo: Photo, reading: Reading) -> Verdict {
   offset = state.cameras.get(photo.camera)?.offset else return :uncalibrated
-  bibs = candidates(state, photo.taken_at - offset, reading)
+  bibs = candidates(state, photo, offset, reading)
   first = bibs.first() else return :unmatched
   if bibs.all(bib => bib == first) { :matched(first) } else { :ambiguous(bibs) }
 }
 
-fn candidates(state: State, crossing: Moment, reading: Reading) -> List<Bib> {
-  claim every bib: Bib {
-    result.has(bib) == (finished_near(state, bib, crossing) and fits(reading, bib))
-  }
+fn candidates(state: State, photo: Photo, offset: Duration, reading: Reading) -> List<Bib> {
+  proved require state.cameras.row(photo.camera)?.offset == some(offset)
+  claim every bib: Bib { result.has(bib) == is_candidate(state, photo, reading, bib) }
 
-  finishers_near(state, crossing).filter(bib => fits(reading, bib))
+  // A corrected time that's out of a Moment's range is clamped, so each lag is tested too.
+  finishers_near(state, photo.taken_at - offset).filter(bib => {
+    fits(reading, bib)
+      and state.finishes.get(bib) is some(finished_at)
+      and (photo.taken_at - finished_at - offset).abs() <= window
+  })
 }
 
 fn finishers_near(state: State, crossing: Moment) -> List<Bib> {
-  claim every bib: Bib { result.has(bib) == finished_near(state, bib, crossing) }
+  claim every bib: Bib {
+    result.has(bib)
+      == (state.finishes.row(bib) is some(finished_at) and (finished_at - crossing).abs() <= 10s)
+  }
 
   state.finishes.all_by(it => it.time).from(crossing - window).through(crossing + window).keys()
 }
