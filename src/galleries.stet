@@ -6,8 +6,8 @@ import server/verbs { Verbs }
 import ./access { as_owner, Owner }
 import ./bibs { Bib }
 import ./crops { Rect }
-import ./matching { photos_near, tags_of }
-import ./paging { page_of, Paging, PhotoPage }
+import ./matching { is_photo_of, photos_near, tags_of }
+import ./paging { is_on_page, page_of, Paging, PhotoPage }
 import ./pictures
 import ./sharing { shared_crop }
 import ./state { database, Dispute, Photo, Reason, State, Tag }
@@ -26,6 +26,9 @@ data OwnPhoto { id: Text, width: Int, height: Int, boxes: List<Rect>, shared_cro
 OwnPhoto is Json { writes_null = true }
 
 fn view(state: State, owner: Owner, id: Str) -> OwnPhoto? {
+  claim (result is not none) == is_photo_of(state, id, owner.bib)
+  claim if result is some(shown) { shown.id == id }
+
   photo = try state.photos.get(id)
   boxes = tags_of(state, id, photo, owner.bib).map(((_, tag)) => tag.box)
   if boxes.is_empty() { return none }
@@ -39,10 +42,25 @@ fn view(state: State, owner: Owner, id: Str) -> OwnPhoto? {
 }
 
 fn list(caller: SignedIn<Text>, request: Request, bib: Bib, paging: Paging) -> PhotoPage<OwnPhoto> {
-  database.read(request, state => {
-    owner = as_owner(state, caller.id, bib)
-    page_of(photos_near(state, bib), paging, id => view(state, owner, id))
-  })
+  database.read(request, state => gallery_page(state, as_owner(state, caller.id, bib), paging))
+}
+
+fn gallery_page(state: State, owner: Owner, paging: Paging) -> PhotoPage<OwnPhoto> {
+  // A page has the runner's photos that belong on it, and no others.
+  claim every shown in result.photos {
+    is_photo_of(state, shown.id, owner.bib) and is_on_page(shown.id, paging, result.next)
+  }
+
+  claim every id: Text {
+    if is_photo_of(state, id, owner.bib) and is_on_page(id, paging, result.next) {
+      result.photos.any(shown => shown.id == id)
+    }
+  }
+
+  // Each page but the last is full, and moves the cursor on.
+  claim if result.next is some(next) { next > paging.from and result.photos.size == paging.limit }
+
+  page_of(photos_near(state, owner.bib), paging, id => view(state, owner, id))
 }
 
 fn download(caller: SignedIn<Text>, request: Request, bib: Bib, id: Str) -> Response {

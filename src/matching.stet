@@ -1,7 +1,7 @@
 // Works out who each tag is. No match is stored, so there's none to go out of date.
 import ./bibs { Bib, fits, Reading }
 import ./clocks { window }
-import ./state { Dispute, Photo, State, Tag }
+import ./state { Camera, Dispute, Photo, State, Tag }
 
 pub type Verdict =
   | matched(Bib)
@@ -92,18 +92,72 @@ pub fn tags_of(state: State, id: Str, photo: Photo, bib: Bib) -> List<(Text, Tag
   })
 }
 
+// Whether some tag gives this photo to this runner.
+pub spec fn is_photo_of(state: State, id: Str, bib: Bib) -> Bool {
+  state.photos.row(id) is some(photo) and any tag_id: Text {
+    state.tags.row((id, tag_id)) is some(tag) and gives_photo(state, photo, tag, bib)
+  }
+}
+
 // The ids of the photos that this runner could be in, in the order that they were uploaded.
 pub fn photos_near(state: State, bib: Bib) -> List<Text> {
-  var ids = state.tags.all_with_key(it => it.assigned, bib).keys().map(key => key.0)
-  if state.finishes.get(bib) is some(finished_at) {
-    for (camera, calibration) in state.cameras.all().to_list() {
-      seen_at = finished_at + (calibration.offset else continue)
-      shots = state.photos.all_by(it => it.shot)
-      ids.append(shots.from((camera, seen_at - window)).through((camera, seen_at + window)).keys())
-    }
+  claim every id: Text {
+    if is_photo_of(state, id, bib) { result.has(id) }
   }
 
+  claim result.is_sorted()
+
+  var ids = photos_assigned_to(state, bib)
+  ids.append(photos_at_finish(state, bib))
   ids.sort()
   ids.dedup()
   ids
+}
+
+fn photos_assigned_to(state: State, bib: Bib) -> List<Text> {
+  claim every id: Text, tag_id: Text {
+    if state.tags.row((id, tag_id))?.ruling is some(:assigned(chosen)) and chosen == bib {
+      result.has(id)
+    }
+  }
+
+  state.tags.all_with_key(it => it.assigned, bib).keys().map(key => key.0)
+}
+
+fn photos_at_finish(state: State, bib: Bib) -> List<Text> {
+  claim every id: Text {
+    if state.photos.row(id) is some(photo) and finished_near(state, photo, bib) { result.has(id) }
+  }
+
+  finished_at = state.finishes.get(bib) else return []
+  cameras = state.cameras.all().to_list()
+  var ids = List<Text>()
+  for done, (camera, calibration) in cameras {
+    invariant every (earlier, _) in cameras[..done] {
+      every id: Text {
+        if state.photos.row(id) is some(photo)
+            and photo.camera == earlier
+            and finished_near(state, photo, bib) {
+          ids.has(id)
+        }
+      }
+    }
+
+    ids.append(shots_near(state, camera, finished_at + (calibration.offset else continue)))
+  }
+
+  ids
+}
+
+fn shots_near(state: State, camera: Camera, seen_at: Moment) -> List<Text> {
+  claim every id: Text {
+    if state.photos.row(id) is some(photo)
+        and photo.camera == camera
+        and (photo.taken_at - seen_at).abs() <= 10s {
+      result.has(id)
+    }
+  }
+
+  shots = state.photos.all_by(it => it.shot)
+  shots.from((camera, seen_at - window)).through((camera, seen_at + window)).keys()
 }

@@ -10,13 +10,51 @@ pub data Paging is http.Query { from: Text = "", limit: PageSize = 50 }
 pub data PhotoPage<T> { photos: List<T>, next: Text? }
 pub PhotoPage<T: Json> is Json { writes_null = true }
 
-// Returns a page of the photos that `view` shows. `ids` has to be sorted. The cursor is the id of
-// the last one shown, so it gives away nothing about the others.
+// Whether a photo belongs on the page that was asked for by `paging`, and that ends at `next`. So
+// each id belongs on just one of the pages that a client gets by following `next`.
+pub spec fn is_on_page(id: Str, paging: Paging, next: Text?) -> Bool {
+  id > paging.from and (next is none or (next is some(last) and id <= last))
+}
+
+spec fn is_listed<T: Exact>(viewed: T?, photos: [T]) -> Bool {
+  viewed is none or any shown in photos { identical(viewed, some(shown)) }
+}
+
+// Returns a page of the photos that `view` shows. The cursor is the id of the last one shown, so it
+// gives away nothing about the others.
 pub fn page_of<T: Owned>(ids: [Text], paging: Paging, view: fn(Str) -> T?) -> PhotoPage<T> {
+  proved require ids.is_sorted()
+  claim every shown in result.photos {
+    any id in ids {
+      is_on_page(id, paging, result.next) and identical(view_of(id, view), some(shown))
+    }
+  }
+
+  claim every id in ids {
+    if is_on_page(id, paging, result.next) {
+      view_of(id, view) returns _ and is_listed(view_of(id, view), result.photos)
+    }
+  }
+
+  claim if result.next is some(next) { next > paging.from and result.photos.size == paging.limit }
+
   var photos = List<T>(), last_id = ""
-  for id in ids {
+  for done, id in ids {
+    invariant photos.is_empty() or (last_id > paging.from and ids[..done].has(last_id))
+    invariant every shown in photos {
+      any earlier in ids[..done] {
+        paging.from < earlier <= last_id and identical(view_of(earlier, view), some(shown))
+      }
+    }
+
+    invariant every earlier in ids[..done] {
+      if earlier > paging.from {
+        view_of(earlier, view) returns _ and is_listed(view_of(earlier, view), photos)
+      }
+    }
+
     if id <= paging.from { continue }
-    shown = view(id) else continue
+    shown = view_of(id, view) else continue
     if photos.size == paging.limit { return PhotoPage { photos, next: last_id } }
     photos.push(shown)
     last_id = id
@@ -24,3 +62,6 @@ pub fn page_of<T: Owned>(ids: [Text], paging: Paging, view: fn(Str) -> T?) -> Ph
 
   PhotoPage { photos, next: none }
 }
+
+// A claim can say that a named function returns, but not that a closure does.
+fn view_of<T: Owned>(id: Str, view: fn(Str) -> T?) -> T? { view(id) }

@@ -46,12 +46,17 @@ fn needs_review(state: State, id: Str, photo: Photo) -> Bool {
 // These are in the review queue too, but a runner is waiting for them.
 fn list_disputes(_: Staff<Text>, request: Request, paging: Paging) -> PhotoPage<PhotoView> {
   database.read(request, state => {
-    var ids = state.tags.all_by(it => it.disputed).after(paging.from).keys().map(key => key.0)
-    ids.dedup()
-    page_of(ids, paging, id => {
+    page_of(disputed_photos(state, paging.from), paging, id => {
       some(photos.view(state, id, state.photos.get(id) else panic("a tag's photo exists")))
     })
   })
+}
+
+fn disputed_photos(state: State, after_id: Text) -> List<Text> {
+  var ids = state.tags.all_by(it => it.disputed).after(after_id).keys().map(key => key.0)
+  ids.sort()
+  ids.dedup()
+  ids
 }
 
 // A null gives the photo to nobody. It has to be sent, so that an empty body decides nothing.
