@@ -8,10 +8,18 @@ import ./state { State }
 // The member who has claimed this bib's gallery.
 pub check Owner { pub readonly bib: Bib }
 
+pub spec fn owns(state: State, member_id: Str, bib: Bib) -> Bool {
+  state.owners.row(bib) is some(id) and id == member_id
+}
+
+// A 404 that's the same whatever is stored, and so gives nothing away.
+pub spec fn is_blank_refusal(refusal: error.Error) -> Bool { identical(refusal, error.not_found()) }
+
 // Anyone else gets 404, whether or not the gallery has been claimed.
 pub fn as_owner(state: State, member_id: Str, bib: Bib) -> Owner {
-  claim succeeds == (state.owners.row(bib) is some(id) and id == member_id)
+  claim succeeds == owns(state, member_id, bib)
   claim if succeeds { result.bib == bib }
+  claim if fails error.Error(refusal) { is_blank_refusal(refusal) }
 
   if error.found(state.owners.get(bib)) != member_id { fail error.not_found() }
   Owner { bib }

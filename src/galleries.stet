@@ -3,14 +3,14 @@ import error
 import json { Json }
 import server/http { Request, Response, SignedIn }
 import server/verbs { Verbs }
-import ./access { as_owner, Owner }
+import ./access { as_owner, is_blank_refusal, Owner, owns }
 import ./bibs { Bib }
 import ./crops { Rect }
 import ./matching { is_photo_of, photos_near, tags_of }
 import ./paging { is_on_page, page_of, Paging, PhotoPage }
 import ./pictures
 import ./sharing { shared_crop }
-import ./state { database, Dispute, Photo, Reason, State, Tag }
+import ./state { database, Dispute, is_current, Photo, Reason, State, Tag }
 
 pub fn add_routes(edit router: http.Router<Text>) {
   router.read("GET /galleries/:bib/photos", list)
@@ -41,30 +41,59 @@ fn view(state: State, owner: Owner, id: Str) -> OwnPhoto? {
   }
 }
 
-fn list(caller: SignedIn<Text>, request: Request, bib: Bib, paging: Paging) -> PhotoPage<OwnPhoto> {
-  database.read(request, state => gallery_page(state, as_owner(state, caller.id, bib), paging))
+// Whether a page has the runner's photos that belong on it, and no others.
+spec fn is_gallery_page(page: PhotoPage<OwnPhoto>, state: State, bib: Bib, paging: Paging) -> Bool {
+  (every shown in page.photos {
+    is_photo_of(state, shown.id, bib) and is_on_page(shown.id, paging, page.next)
+  })
+    and (every id: Text {
+      if is_photo_of(state, id, bib) and is_on_page(id, paging, page.next) {
+        page.photos.any(shown => shown.id == id)
+      }
+    })
+    and page.moves_on(paging)
 }
 
-fn gallery_page(state: State, owner: Owner, paging: Paging) -> PhotoPage<OwnPhoto> {
-  // A page has the runner's photos that belong on it, and no others.
-  claim every shown in result.photos {
-    is_photo_of(state, shown.id, owner.bib) and is_on_page(shown.id, paging, result.next)
-  }
-
-  claim every id: Text {
-    if is_photo_of(state, id, owner.bib) and is_on_page(id, paging, result.next) {
-      result.photos.any(shown => shown.id == id)
+fn list(caller: SignedIn<Text>, request: Request, bib: Bib, paging: Paging) -> PhotoPage<OwnPhoto> {
+  claim if succeeds {
+    any gallery_page(state, _, _) returned _ {
+      is_current(state)
+        and owns(state, caller.id, bib)
+        and is_gallery_page(result, state, bib, paging)
     }
   }
 
-  // Each page but the last is full, and moves the cursor on.
-  claim if result.next is some(next) { next > paging.from and result.photos.size == paging.limit }
+  database.read(request, state => {
+    claim succeeds == owns(state, caller.id, bib)
+    claim if fails error.Error(refusal) { is_blank_refusal(refusal) }
+
+    gallery_page(state, as_owner(state, caller.id, bib), paging)
+  })
+}
+
+fn gallery_page(state: State, owner: Owner, paging: Paging) -> PhotoPage<OwnPhoto> {
+  claim is_gallery_page(result, state, owner.bib, paging)
 
   page_of(photos_near(state, owner.bib), paging, id => view(state, owner, id))
 }
 
 fn download(caller: SignedIn<Text>, request: Request, bib: Bib, id: Str) -> Response {
-  photo = database.read(request, state => own_photo(state, as_owner(state, caller.id, bib), id))
+  claim before pictures.send_original(_, file) {
+    any own_photo(state, _, _) returned _ {
+      is_current(state)
+        and owns(state, caller.id, bib)
+        and is_photo_of(state, id, bib)
+        and state.photos.row(id)?.file == file
+    }
+  }
+
+  photo = database.read(request, state => {
+    claim succeeds == (owns(state, caller.id, bib) and is_photo_of(state, id, bib))
+    claim if fails error.Error(refusal) { is_blank_refusal(refusal) }
+
+    own_photo(state, as_owner(state, caller.id, bib), id)
+  })
+
   pictures.send_original(id, photo.file)
 }
 
@@ -79,6 +108,9 @@ fn dispute(
   new: NewDispute,
 ) -> Response {
   database.write(request, caller, (state, tx) => {
+    claim succeeds == (owns(old state, old tx.user_id, bib) and is_photo_of(old state, id, bib))
+    claim if fails error.Error(refusal) { is_blank_refusal(refusal) }
+
     photo = own_photo(state, as_owner(state, tx.user_id, bib), id)
     for (tag_id, tag) in tags_of(state, id, photo, bib) {
       state.tags.put((id, tag_id), Tag {
@@ -92,6 +124,10 @@ fn dispute(
 }
 
 fn own_photo(state: State, owner: Owner, id: Str) -> Photo {
+  claim succeeds == is_photo_of(state, id, owner.bib)
+  claim if succeeds { state.photos.row(id) == some(result) }
+  claim if fails error.Error(refusal) { is_blank_refusal(refusal) }
+
   photo = error.found(state.photos.get(id))
   if tags_of(state, id, photo, owner.bib).is_empty() { fail error.not_found() }
   photo

@@ -3,7 +3,7 @@ import error
 import json { Json }
 import server/http { Request, Response, SignedIn }
 import server/verbs { Verbs }
-import ./access { as_owner }
+import ./access { as_owner, is_blank_refusal, owns }
 import ./bibs { Bib }
 import ./secrets { hash_secret, new_secret }
 import ./state { database, Link, State }
@@ -22,6 +22,9 @@ data NewLink is Json { id: Text, token: Text, expires_at: Moment }
 // Only the token's hash is stored, so this is the one time that it's shown.
 fn create(caller: SignedIn<Text>, request: Request, bib: Bib, wanted: WantedLink) -> Response {
   database.write(request, caller, (state, tx) => {
+    claim owns(old state, old tx.user_id, bib)
+      or (fails error.Error(refusal) and is_blank_refusal(refusal))
+
     _ = as_owner(state, tx.user_id, bib)
     if state.opt_outs.has(bib) {
       fail error.conflict("You've opted out, so a link would show nothing.", code: "opted_out")
@@ -54,6 +57,9 @@ data Links is Json { links: List<LinkView> }
 fn list(caller: SignedIn<Text>, request: Request, bib: Bib) -> Links {
   now = Clock.now()
   database.read(request, state => {
+    claim succeeds == owns(state, caller.id, bib)
+    claim if fails error.Error(refusal) { is_blank_refusal(refusal) }
+
     rows = state.links.all().under(as_owner(state, caller.id, bib).bib).to_list()
     live = rows.filter(((_, link)) => not link.has_expired(now))
     Links { links: live.map(((key, link)) => LinkView { id: key.1, expires_at: link.expires_at }) }
@@ -62,6 +68,11 @@ fn list(caller: SignedIn<Text>, request: Request, bib: Bib) -> Links {
 
 fn revoke(caller: SignedIn<Text>, request: Request, bib: Bib, id: Str) -> Response {
   database.write(request, caller, (state, tx) => {
+    claim succeeds
+      == (owns(old state, old tx.user_id, bib) and (old state).links.row((bib, id)) is not none)
+    claim if succeeds { state.links.row((bib, id)) is none }
+    claim if fails error.Error(refusal) { is_blank_refusal(refusal) }
+
     _ = as_owner(state, tx.user_id, bib)
     if not state.links.has((bib, id)) { fail error.not_found() }
     state.links.remove((bib, id))

@@ -23,6 +23,9 @@ import ./state { database }
 import ./tags
 import ./visits
 
+// Only a gallery's owner and the crew are sent an original.
+claim never uses pictures.send_original except [galleries.download, photos.download]
+
 fn add_routes(edit router: http.Router<Text>) {
   accounts.add_routes(edit router)
   results.add_routes(edit router)

@@ -1,7 +1,8 @@
 // The routes by which a runner keeps out of what others share.
+import error
 import server/http { MaybeStaff, Request, Response, SignedIn }
 import server/verbs { Verbs }
-import ./access { as_owner }
+import ./access { as_owner, is_blank_refusal, owns }
 import ./bibs { Bib }
 import ./state { database }
 
@@ -13,6 +14,10 @@ pub fn add_routes(edit router: http.Router<Text>) {
 // Staff may do this for a runner, who shouldn't need an account to object.
 fn opt_out(by: MaybeStaff<Text>, request: Request, bib: Bib) -> Response {
   database.write(request, by.caller, (state, tx) => {
+    claim succeeds == (by.staff is not none or owns(old state, old tx.user_id, bib))
+    claim if succeeds { state.opt_outs.row(bib) is not none }
+    claim if fails error.Error(refusal) { is_blank_refusal(refusal) }
+
     if by.staff is none { _ = as_owner(state, tx.user_id, bib) }
     tx.allow_when_full()
     if not state.opt_outs.has(bib) { state.opt_outs.insert(bib, tx.now) }
@@ -22,6 +27,9 @@ fn opt_out(by: MaybeStaff<Text>, request: Request, bib: Bib) -> Response {
 
 fn opt_in(caller: SignedIn<Text>, request: Request, bib: Bib) -> Response {
   database.write(request, caller, (state, tx) => {
+    claim succeeds == owns(old state, old tx.user_id, bib)
+    claim if fails error.Error(refusal) { is_blank_refusal(refusal) }
+
     state.opt_outs.remove(as_owner(state, tx.user_id, bib).bib)
     http.empty(204)
   })

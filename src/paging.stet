@@ -16,6 +16,12 @@ pub spec fn is_on_page(id: Str, paging: Paging, next: Text?) -> Bool {
   id > paging.from and (next is none or (next is some(last) and id <= last))
 }
 
+// Each page but the last is full, and moves the cursor on.
+pub spec fn PhotoPage.moves_on(self, paging: Paging) -> Bool {
+  next = @next else return true
+  next > paging.from and @photos.size == paging.limit
+}
+
 spec fn is_listed<T: Exact>(viewed: T?, photos: [T]) -> Bool {
   viewed is none or any shown in photos { identical(viewed, some(shown)) }
 }
@@ -36,7 +42,7 @@ pub fn page_of<T: Owned>(ids: [Text], paging: Paging, view: fn(Str) -> T?) -> Ph
     }
   }
 
-  claim if result.next is some(next) { next > paging.from and result.photos.size == paging.limit }
+  claim result.moves_on(paging)
 
   var photos = List<T>(), last_id = ""
   for done, id in ids {

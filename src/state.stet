@@ -111,6 +111,12 @@ pub State is store.Tables
 
 pub const database = saved_state.Database<State>.new()
 
+// Whether the store gave out this state during the call that a claim is about. So it has every
+// change that was acknowledged before the request began.
+pub spec fn is_current(state: State) -> Bool {
+  any saved_state.Store<State>.state() returned saved { identical(saved.value, state) }
+}
+
 // A photo's tags, with their ids.
 pub fn State.tags_in(self, id: Str) -> List<(Text, Tag)> {
   claim every tag_id: Text, tag: Tag {
