@@ -19,7 +19,12 @@ pub fn Rect.overlaps(self, other: Rect) -> Bool {
   @left < other.right and other.left < @right and @top < other.bottom and other.top < @bottom
 }
 
+spec fn Rect.has_pixel(self, x: Int, y: Int) -> Bool { @left <= x < @right and @top <= y < @bottom }
+
 pub fn Rect.contains(self, other: Rect) -> Bool {
+  claim result
+    == (@has_pixel(other.left, other.top) and @has_pixel(other.right - 1, other.bottom - 1))
+
   @left <= other.left and other.right <= @right and @top <= other.top and other.bottom <= @bottom
 }
 

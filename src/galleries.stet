@@ -9,7 +9,7 @@ import ./crops { Rect }
 import ./matching { is_photo_of, photos_near, tags_of }
 import ./paging { is_on_page, page_of, Paging, PhotoPage }
 import ./pictures
-import ./sharing { shared_crop }
+import ./sharing { is_offer, shared_crop }
 import ./state { database, Dispute, is_current, Photo, Reason, State, Tag }
 
 pub fn add_routes(edit router: http.Router<Text>) {
@@ -28,6 +28,7 @@ OwnPhoto is Json { writes_null = true }
 fn view(state: State, owner: Owner, id: Str) -> OwnPhoto? {
   claim (result is not none) == is_photo_of(state, id, owner.bib)
   claim if result is some(shown) { shown.id == id }
+  claim if result is some(shown) { is_offer(shown.shared_crop, state, id, owner.bib) }
 
   photo = try state.photos.get(id)
   boxes = tags_of(state, id, photo, owner.bib).map(((_, tag)) => tag.box)
@@ -37,14 +38,16 @@ fn view(state: State, owner: Owner, id: Str) -> OwnPhoto? {
     width: photo.frame.right,
     height: photo.frame.bottom,
     boxes,
-    shared_crop: shared_crop(state, id, photo, owner.bib),
+    shared_crop: shared_crop(state, id, owner.bib),
   }
 }
 
 // Whether a page has the runner's photos that belong on it, and no others.
 spec fn is_gallery_page(page: PhotoPage<OwnPhoto>, state: State, bib: Bib, paging: Paging) -> Bool {
   (every shown in page.photos {
-    is_photo_of(state, shown.id, bib) and is_on_page(shown.id, paging, page.next)
+    is_photo_of(state, shown.id, bib)
+      and is_on_page(shown.id, paging, page.next)
+      and is_offer(shown.shared_crop, state, shown.id, bib)
   })
     and (every id: Text {
       if is_photo_of(state, id, bib) and is_on_page(id, paging, page.next) {

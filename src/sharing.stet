@@ -1,6 +1,6 @@
 // Decides how much of a photo a runner may show to their friends.
 import ./bibs { Bib, fits, Reading }
-import ./crops { largest_crop, Rect }
+import ./crops { is_safe_crop, largest_crop, Rect }
 import ./matching { gives_photo, is_candidate, tags_of, verdict_on }
 import ./state { Photo, State, Tag }
 
@@ -17,34 +17,55 @@ pub spec fn may_be(state: State, photo: Photo, tag: Tag, bib: Bib) -> Bool {
   }
 }
 
+pub spec fn may_be_objector(state: State, photo: Photo, tag: Tag) -> Bool {
+  any bib: Bib {
+    state.opt_outs.row(bib) is not none and may_be(state, photo, tag, bib)
+  }
+}
+
+// Whether this runner may share this crop. It shows all of a box that's theirs, and has no pixel of
+// one that may be someone who has opted out.
+pub spec fn may_share(state: State, id: Str, bib: Bib, crop: Rect) -> Bool {
+  photo = state.photos.row(id) else return false
+  shows_runner = any tag_id: Text {
+    state.tags.row((id, tag_id)) is some(tag)
+      and gives_photo(state, photo, tag, bib)
+      and crop.contains(tag.box)
+  }
+
+  hides_objectors = every tag_id: Text {
+    if state.tags.row((id, tag_id)) is some(tag) and may_be_objector(state, photo, tag) {
+      not crop.overlaps(tag.box)
+    }
+  }
+
+  crop.is_cut_of(photo.frame) and shows_runner and hides_objectors
+}
+
+// A photo is withheld only if no crop of it may be shared.
+pub spec fn is_offer(offer: Rect?, state: State, id: Str, bib: Bib) -> Bool {
+  if offer is some(crop) {
+    may_share(state, id, bib, crop)
+  } else {
+    every crop: Rect { not may_share(state, id, bib, crop) }
+  }
+}
+
 // Returns the part of the photo that this runner may share, or none if it's withheld or isn't
 // theirs.
-pub fn shared_crop(state: State, id: Str, photo: Photo, bib: Bib) -> Rect? {
-  // It has no pixel of a box that may be someone who has opted out.
-  claim if result is some(crop) {
-    every tag_id: Text, objector: Bib {
-      if state.tags.row((id, tag_id)) is some(tag)
-          and state.opt_outs.row(objector) is not none
-          and may_be(state, photo, tag, objector) {
-        not crop.overlaps(tag.box)
-      }
-    }
-  }
+pub fn shared_crop(state: State, id: Str, bib: Bib) -> Rect? {
+  claim is_offer(result, state, id, bib)
 
-  // It's a photo of this runner, and shows all of their box.
-  claim if result is some(crop) {
-    any tag_id: Text {
-      state.tags.row((id, tag_id)) is some(tag)
-        and gives_photo(state, photo, tag, bib)
-        and crop.contains(tag.box)
-    }
-  }
-
+  photo = try state.photos.get(id)
   own_tags = tags_of(state, id, photo, bib)
   if own_tags.is_empty() { return none }
 
   hidden = hidden_boxes(state, id, photo)
-  for (_, tag) in own_tags {
+  for done, (_, tag) in own_tags {
+    invariant every (_, earlier) in own_tags[..done] {
+      every crop: Rect { not is_safe_crop(crop, photo.frame, earlier.box, hidden) }
+    }
+
     if largest_crop(photo.frame, tag.box, hidden) is some(crop) { return crop }
   }
 
@@ -53,8 +74,16 @@ pub fn shared_crop(state: State, id: Str, photo: Photo, bib: Bib) -> Rect? {
 
 fn hidden_boxes(state: State, id: Str, photo: Photo) -> List<Rect> {
   claim every tag_id: Text {
-    if state.tags.row((id, tag_id)) is some(tag) and must_hide(state, photo, tag) {
+    if state.tags.row((id, tag_id)) is some(tag) and may_be_objector(state, photo, tag) {
       result.has(tag.box)
+    }
+  }
+
+  claim every box in result {
+    any tag_id: Text {
+      state.tags.row((id, tag_id)) is some(tag)
+        and tag.box == box
+        and may_be_objector(state, photo, tag)
     }
   }
 
@@ -62,9 +91,7 @@ fn hidden_boxes(state: State, id: Str, photo: Photo) -> List<Rect> {
 }
 
 fn must_hide(state: State, photo: Photo, tag: Tag) -> Bool {
-  claim every bib: Bib {
-    if state.opt_outs.row(bib) is not none and may_be(state, photo, tag, bib) { result }
-  }
+  claim result == may_be_objector(state, photo, tag)
 
   match verdict_on(state, photo, tag) {
     :matched(bib) | :assigned(bib) => state.opt_outs.has(bib)
@@ -75,9 +102,7 @@ fn must_hide(state: State, photo: Photo, tag: Tag) -> Bool {
 }
 
 fn fits_an_objector(state: State, reading: Reading) -> Bool {
-  claim every bib: Bib {
-    if state.opt_outs.row(bib) is not none and fits(reading, bib) { result }
-  }
+  claim result == any bib: Bib { state.opt_outs.row(bib) is not none and fits(reading, bib) }
 
   state.opt_outs.all().keys().any(bib => fits(reading, bib))
 }

@@ -23,7 +23,7 @@ pub fn add_routes(edit router: http.Router<Text>) {
 data SharedPhoto is Json { id: Text, width: Int, height: Int }
 
 fn view(state: State, visitor: Visitor, id: Str) -> SharedPhoto? {
-  crop = try shared_crop(state, id, try state.photos.get(id), visitor.bib)
+  crop = try shared_crop(state, id, visitor.bib)
   SharedPhoto { id, width: crop.right - crop.left, height: crop.bottom - crop.top }
 }
 
@@ -42,7 +42,7 @@ fn download(_: Anyone, request: Request, token: Str, id: Str) -> Response {
   (file, crop) = database.read(request, state => {
     visitor = as_visitor(state, members, hash, now)
     photo = error.found(state.photos.get(id))
-    (photo.file, error.found(shared_crop(state, id, photo, visitor.bib)))
+    (photo.file, error.found(shared_crop(state, id, visitor.bib)))
   })
 
   pictures.send_crop(request, id, file, crop)
