@@ -28,16 +28,33 @@ pub fn as_owner(state: State, member_id: Str, bib: Bib) -> Owner {
 // Someone who has a working link to this bib's gallery.
 pub check Visitor { pub readonly bib: Bib }
 
+// Whether this token is of a link to this gallery that hasn't expired, by its present owner.
+pub spec fn opens(state: State, token: SecretHash, now: Moment, bib: Bib) -> Bool {
+  any id: Text {
+    state.links.row((bib, id)) is some(link)
+      and link.token == token
+      and now < link.expires_at
+      and state.owners.row(bib) == some(link.made_by)
+  }
+}
+
+spec fn has_live_owner(state: State, members: Members, bib: Bib) -> Bool {
+  state.owners.row(bib) is some(id) and members.get(id) is not none
+}
+
 // Every other token gets the same 404, whether it's unknown, expired or revoked.
 pub fn as_visitor(state: State, members: Members, token: SecretHash, now: Moment) -> Visitor {
   claim if succeeds {
-    any id: Text {
-      state.links.row((result.bib, id)) is some(link)
-        and link.token == token
-        and now < link.expires_at
-        and state.owners.row(result.bib) == some(link.made_by)
+    opens(state, token, now, result.bib) and has_live_owner(state, members, result.bib)
+  }
+
+  claim every bib: Bib {
+    if opens(state, token, now, bib) and has_live_owner(state, members, bib) {
+      succeeds and result.bib == bib
     }
   }
+
+  claim if fails error.Error(refusal) { is_blank_refusal(refusal) }
 
   ((bib, _), link) = error.found(state.links.find(it => it.token, token))
   if link.has_expired(now) or state.owners.get(bib) != some(link.made_by) { fail error.not_found() }

@@ -81,6 +81,10 @@ fn gallery_page(state: State, owner: Owner, paging: Paging) -> PhotoPage<OwnPhot
 }
 
 fn download(caller: SignedIn<Text>, request: Request, bib: Bib, id: Str) -> Response {
+  claim if succeeds {
+    last pictures.send_original returned sent and identical(sent, result)
+  }
+
   claim before pictures.send_original(_, file) {
     any own_photo(state, _, _) returned _ {
       is_current(state)

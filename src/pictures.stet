@@ -68,6 +68,13 @@ pub fn send_original(id: Str, name: Str) -> Response { respond(read_file(id, nam
 
 // Even a crop of the whole picture is cut afresh, so that it has none of the camera's metadata.
 pub fn send_crop(request: Request, id: Str, name: Str, area: Rect) -> Response {
+  claim if succeeds { last respond returned sent and identical(sent, result) }
+  claim before respond(sent) {
+    any jpeg.Jpeg.crop(_, cut) returned cropped { cut == area and cropped == sent }
+  }
+
+  claim before jpeg.parse(file) { read_file(name: name) returned file }
+
   file = read_file(id, name)
   respond(request.compute(() => {
     jpeg.parse(file).crop(area) catch _ { fail error.new(500, "a stored picture is damaged") }

@@ -4,13 +4,15 @@ import error
 import json { Json }
 import server/http { Anyone, Request, Response }
 import server/verbs { Verbs }
-import ./access { as_visitor, Visitor }
+import ./access { as_visitor, is_blank_refusal, opens, Visitor }
+import ./bibs { Bib }
+import ./crops { Rect }
 import ./matching { photos_near }
-import ./paging { page_of, Paging }
+import ./paging { is_on_page, page_of, Paging, PhotoPage }
 import ./pictures
 import ./secrets { hash_secret }
-import ./sharing { shared_crop }
-import ./state { database, State }
+import ./sharing { is_offer, may_share, shared_crop }
+import ./state { database, is_current, State }
 
 pub fn add_routes(edit router: http.Router<Text>) {
   router.read("GET /shared/:token", list)
@@ -22,27 +24,103 @@ pub fn add_routes(edit router: http.Router<Text>) {
 // The size is the crop's. Nothing here says whether it was cropped, or who else is in it.
 data SharedPhoto is Json { id: Text, width: Int, height: Int }
 
+spec fn is_shown(shown: SharedPhoto, state: State, bib: Bib) -> Bool {
+  any crop: Rect {
+    may_share(state, shown.id, bib, crop)
+      and shown.width == crop.right - crop.left
+      and shown.height == crop.bottom - crop.top
+  }
+}
+
 fn view(state: State, visitor: Visitor, id: Str) -> SharedPhoto? {
+  claim if result is some(shown) { shown.id == id and is_shown(shown, state, visitor.bib) }
+  claim if result is none { is_offer(none, state, id, visitor.bib) }
+
   crop = try shared_crop(state, id, visitor.bib)
   SharedPhoto { id, width: crop.right - crop.left, height: crop.bottom - crop.top }
 }
 
+// Whether a page has the photos that this runner may share and that belong on it, and no others.
+spec fn is_shared_page(
+  page: PhotoPage<SharedPhoto>,
+  state: State,
+  bib: Bib,
+  paging: Paging,
+) -> Bool {
+  has_no_others = every shown in page.photos {
+    is_shown(shown, state, bib) and is_on_page(shown.id, paging, page.next)
+  }
+
+  has_all = every id: Text, crop: Rect {
+    if may_share(state, id, bib, crop) and is_on_page(id, paging, page.next) {
+      page.photos.any(shown => shown.id == id)
+    }
+  }
+
+  has_no_others and has_all and page.moves_on(paging)
+}
+
+fn shared_page(state: State, visitor: Visitor, paging: Paging) -> PhotoPage<SharedPhoto> {
+  claim is_shared_page(result, state, visitor.bib, paging)
+
+  page_of(photos_near(state, visitor.bib), paging, id => view(state, visitor, id))
+}
+
+// Whether this token opens this gallery, by the data and the time that this request has read.
+spec fn opens_now(state: State, token: Str, bib: Bib) -> Bool {
+  is_current(state) and any Clock.now() returned now { opens(state, hash_secret(token), now, bib) }
+}
+
 fn list(_: Anyone, request: Request, token: Str, paging: Paging) -> Response {
+  claim if succeeds {
+    last http.json_of<PhotoPage<SharedPhoto>> returned sent and result.bytes() == sent.bytes()
+  }
+
+  claim before http.json_of<PhotoPage<SharedPhoto>>(_, page) {
+    any shared_page(state, visitor, _) returned _ {
+      opens_now(state, token, visitor.bib) and is_shared_page(page, state, visitor.bib, paging)
+    }
+  }
+
   (members, hash, now) = (database.members(), hash_secret(token), Clock.now())
   page = database.read(request, state => {
-    visitor = as_visitor(state, members, hash, now)
-    page_of(photos_near(state, visitor.bib), paging, id => view(state, visitor, id))
+    claim if fails error.Error(refusal) { is_blank_refusal(refusal) }
+
+    shared_page(state, as_visitor(state, members, hash, now), paging)
   })
 
   http.json_of(200, page).header("cache-control", "no-store")
 }
 
+fn shared_picture(state: State, visitor: Visitor, id: Str) -> (Text, Rect) {
+  claim if succeeds {
+    state.photos.row(id)?.file == result.0 and may_share(state, id, visitor.bib, result.1)
+  } else {
+    is_offer(none, state, id, visitor.bib)
+  }
+
+  crop = error.found(shared_crop(state, id, visitor.bib))
+  (error.found(state.photos.get(id)).file, crop)
+}
+
 fn download(_: Anyone, request: Request, token: Str, id: Str) -> Response {
+  claim if succeeds {
+    last pictures.send_crop returned sent and identical(sent, result)
+  }
+
+  claim before pictures.send_crop(_, _, file, crop) {
+    any shared_picture(state, visitor, _) returned _ {
+      opens_now(state, token, visitor.bib)
+        and state.photos.row(id)?.file == file
+        and may_share(state, id, visitor.bib, crop)
+    }
+  }
+
   (members, hash, now) = (database.members(), hash_secret(token), Clock.now())
   (file, crop) = database.read(request, state => {
-    visitor = as_visitor(state, members, hash, now)
-    photo = error.found(state.photos.get(id))
-    (photo.file, error.found(shared_crop(state, id, visitor.bib)))
+    claim if fails error.Error(refusal) { is_blank_refusal(refusal) }
+
+    shared_picture(state, as_visitor(state, members, hash, now), id)
   })
 
   pictures.send_crop(request, id, file, crop)
