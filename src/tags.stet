@@ -1,4 +1,6 @@
 // The crew's routes for marking who is in a photo.
+part corrections
+
 import error
 import json { Json }
 import server/http { Request, Response }
@@ -37,14 +39,41 @@ fn add(crew: Crew, request: Request, id: Str, new: NewTags) -> Response {
 
 fn correct(crew: Crew, request: Request, id: Str, tag_id: Str, marking: Marking) -> Response {
   database.write(request, crew.caller, (state, tx) => {
-    var tag = tag_to_edit(state, tx, id, tag_id)
-    check_box(error.found(state.photos.get(id)).frame, marking.box)
-    if marking.reading != tag.reading { tag.ruling = :open }  // It was about the old reading.
-    tag.reading = marking.reading
-    tag.box = marking.box
-    state.tags.put((id, tag_id), tag)
+    claim if succeeds { is_corrected(old state, state, id, tag_id, marking) }
+
+    correct_tag(edit state, tx, id, tag_id, marking)
     http.empty(204)
   })
+}
+
+// Whether this tag, and no other, has been given this marking. A new reading reopens it.
+spec fn is_corrected(before: State, after: State, id: Str, tag_id: Str, marking: Marking) -> Bool {
+  before.tags.row((id, tag_id)) is some(old_tag)
+    and after.tags.row((id, tag_id)) is some(tag)
+    and tag.reading == marking.reading
+    and tag.box == marking.box
+    and (if marking.reading == old_tag.reading {
+      tag.ruling == old_tag.ruling
+    } else {
+      tag.ruling is :open
+    })
+    and after.tags.differs_only_at(before.tags, (id, tag_id))
+}
+
+fn correct_tag(edit state: State, tx: Tx, id: Str, tag_id: Str, marking: Marking) {
+  claim succeeds
+    == ((old state).tags.row((id, tag_id)) is some(tag)
+      and (tag.ruling is :open or tx.role >= Role.staff.level)
+      and (old state).photos.row(id) is some(photo)
+      and photo.frame.contains(marking.box))
+  claim if succeeds { is_corrected(old state, state, id, tag_id, marking) }
+
+  var tag = tag_to_edit(state, tx, id, tag_id)
+  check_box(error.found(state.photos.get(id)).frame, marking.box)
+  if marking.reading != tag.reading { tag.ruling = :open }  // It was about the old reading.
+  tag.reading = marking.reading
+  tag.box = marking.box
+  state.tags.put((id, tag_id), tag)
 }
 
 fn delete(crew: Crew, request: Request, id: Str, tag_id: Str) -> Response {
