@@ -4,6 +4,7 @@ import error
 import json { Json }
 import server/http { Request, Response, SignedIn, Staff }
 import server/verbs { Verbs }
+import ./access { owns }
 import ./bibs { Bib }
 import ./secrets { hash_secret, new_secret }
 import ./state { database }
@@ -46,16 +47,20 @@ data GivenCode is Json { code: Text }
 
 fn claim_gallery(caller: SignedIn<Text>, request: Request, bib: Bib, given: GivenCode) -> Response {
   database.write(request, caller, (state, tx) => {
-    owner = state.owners.get(bib)
-    if owner == some(tx.user_id) { return http.empty(204) }  // The first reply may have been lost.
-    if owner is not none or state.codes.get(bib) != some(hash_secret(given.code)) {
-      fail error.forbidden("That isn't this bib's code, or it has been used.", code: "bad_code")
-    }
+    claim succeeds
+      == (owns(old state, old tx.user_id, bib) or (old state).is_code_for(bib, given.code))
+    claim if succeeds { owns(state, tx.user_id, bib) }
+    claim if fails error.Error(refusal) { identical(refusal, bad_code()) }
 
-    state.codes.remove(bib)
-    state.owners.insert(bib, tx.user_id)
+    is_own = state.owners.get(bib) == some(tx.user_id)  // The first reply may have been lost.
+    if not is_own and not state.claim_with_code(tx.user_id, bib, given.code) { fail bad_code() }
     http.empty(204)
   })
+}
+
+// It doesn't say whether the gallery has been claimed, or has a code.
+fn bad_code() -> error.Error {
+  error.forbidden("That isn't this bib's code, or it has been used.", code: "bad_code")
 }
 
 data Gallery is Json { bib: Bib, opted_out: Bool }

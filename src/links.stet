@@ -25,6 +25,17 @@ fn create(caller: SignedIn<Text>, request: Request, bib: Bib, wanted: WantedLink
     claim owns(old state, old tx.user_id, bib)
       or (fails error.Error(refusal) and is_blank_refusal(refusal))
 
+    // The token in the reply opens this gallery for as long as was asked.
+    claim if succeeds {
+      any http.json_of<NewLink>(_, sent) returned _ {
+        state.links.row((bib, sent.id)) == some(Link {
+          token: hash_secret(sent.token),
+          made_by: tx.user_id,
+          expires_at: tx.now + wanted.lifetime_seconds * 1s,
+        })
+      }
+    }
+
     _ = as_owner(state, tx.user_id, bib)
     if state.opt_outs.has(bib) {
       fail error.conflict("You've opted out, so a link would show nothing.", code: "opted_out")

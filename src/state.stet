@@ -5,7 +5,7 @@ import ./bibs { Bib, clear_bib, Reading }
 import ./calibration
 import ./crops { Rect }
 import ./roles { Role }
-import ./secrets { SecretHash }
+import ./secrets { hash_secret, SecretHash }
 
 pub data FinishIndexes { time: store.Index<Moment> }
 
@@ -88,8 +88,8 @@ pub type State {
 
   pub codes: store.Table<Bib, SecretHash> = store.Table(),  // claim codes that haven't been used
 
-  // The member who has claimed each gallery.
-  pub owners: store.Table<Bib, Text, store.InMemory, OwnerIndexes> = store.Table(),
+  // The member who has claimed each gallery. Other modules add one only by `claim_with_code`.
+  pub readonly owners: store.Table<Bib, Text, store.InMemory, OwnerIndexes> = store.Table(),
 
   // When each runner opted out of sharing. It outlasts their claim and their account.
   pub opt_outs: store.Table<Bib, Moment> = store.Table(),
@@ -128,6 +128,28 @@ pub fn State.tags_in(self, id: Str) -> List<(Text, Tag)> {
 
 pub fn State.bibs_of(self, member_id: Str) -> List<Bib> {
   @owners.all_with_key(it => it.member, member_id).keys()
+}
+
+// Whether this gallery is free, and this is its unused code.
+pub spec fn State.is_code_for(self, bib: Bib, code: Str) -> Bool {
+  @owners.row(bib) is none and @codes.row(bib) == some(hash_secret(code))
+}
+
+// Returns false, and changes nothing, if the code is wrong or the gallery is taken.
+pub fn State.claim_with_code(edit self, member_id: Str, bib: Bib, code: Str) -> Bool {
+  claim result == (old self).is_code_for(bib, code)
+  claim if result {
+    @owners.row(bib) == member_id and @codes.row(bib) is none
+  } else {
+    identical(self, old self)
+  }
+
+  claim @owners.differs_only_at(old @owners, bib)
+
+  if @owners.has(bib) or @codes.get(bib) != some(hash_secret(code)) { return false }
+  @codes.remove(bib)
+  @owners.insert(bib, member_id)
+  true
 }
 
 pub fn State.end_claim(edit self, bib: Bib) {

@@ -1,7 +1,6 @@
 // These tests break each rule in `State.rules` on purpose. The routes never do, so nothing else
 // would notice if a rule were weakened or removed.
 import ./crops { Pixels }
-import ./secrets { hash_secret }
 
 fn sample_photo(camera: Camera) -> Photo {
   frame = Rect { left: 0, top: 0, right: 200, bottom: 70 }
