@@ -1,11 +1,28 @@
-// Keeps each camera's offset up to date with the clear tags and the results.
+// Keeps each camera's offset up to date with the clear tags and the results. calibration_spec.stet
+// says what that means.
+part calibration_spec
+
 import ./bibs { Bib }
-import ./clocks
-import ./state { Camera, Calibration, State }
+import ./clocks { is_estimate, is_median }
+import ./state { Camera, Calibration, State, Tag }
 
 // Runs at the end of every change, so that no route can forget it.
 pub fn recalibrate(before: State, edit after: State) {
-  var bibs = Set<Bib>(), cameras = Set<Camera>()
+  claim if is_calibrated(before)
+      and leaves_the_rest(before, old after)
+      and reports_every_change(before, old after) {
+    is_calibrated(after)
+  }
+
+  bibs = bibs_affected(before, after)
+
+  // A proof can't follow what a closure collects from `all_changes`, but it can follow this test.
+  if not has_all_affected(bibs, before, after) { panic("no runner's new evidence is missed") }
+  update_runners(edit after, bibs)
+}
+
+fn bibs_affected(before: State, after: State) -> Set<Bib> {
+  var bibs = Set<Bib>()
   _ = after.finishes.all_changes(before.finishes, (bib, _, _) => {
     bibs.add(bib)
     true
@@ -20,22 +37,102 @@ pub fn recalibrate(before: State, edit after: State) {
     true
   })
 
-  for bib in bibs { update_lags(edit after, bib, edit cameras) }
-  for camera in cameras { update_offset(edit after, camera) }
+  bibs
+}
+
+fn has_all_affected(bibs: Set<Bib>, before: State, after: State) -> Bool {
+  after.finishes.all_changes(before.finishes, (bib, _, _) => bibs.has(bib))
+    and after.tags.all_changes(before.tags, (_, old_tag, new_tag) => {
+      (was, now) = (old_tag?.evidence_of(), new_tag?.evidence_of())
+      was == now or (has_if_any(bibs, was) and has_if_any(bibs, now))
+    })
+}
+
+fn has_if_any(bibs: Set<Bib>, bib: Bib?) -> Bool { bibs.has(bib else return true) }
+
+fn update_runners(edit state: State, bibs: Set<Bib>) {
+  claim every bib: Bib {
+    if bibs.has(bib) or has_right_lags(old state, bib) { has_right_lags(state, bib) }
+  }
+
+  claim every camera: Camera {
+    if has_right_offset(old state, camera) { has_right_offset(state, camera) }
+  }
+
+  var cameras = Set<Camera>()
+  for bib in bibs {
+    invariant every other: Bib {
+      if (bibs.has(other) and not _rest.has(other)) or has_right_lags(old state, other) {
+        has_right_lags(state, other)
+      }
+    }
+
+    invariant every key: (Camera, Bib) {
+      cameras.has(key.0) or state.lags.row(key) == (old state).lags.row(key)
+    }
+
+    update_lags(edit state, bib, edit cameras)
+  }
+
+  for camera in cameras {
+    invariant every other: Camera {
+      if cameras.has(other) and not _rest.has(other) {
+        has_right_offset(state, other)
+      } else {
+        state.cameras.row(other) == (old state).cameras.row(other)
+      }
+    }
+
+    update_offset(edit state, camera)
+  }
+
+  prove every camera: Camera {
+    if not cameras.has(camera) { runner_lags(state, camera) == runner_lags(old state, camera) }
+  } by {
+    same_runner_lags(state, old state, camera)
+  }
 }
 
 // A runner has one lag for each camera, so that a burst of shots of a misread bib counts only once.
 // Adds the cameras whose lags have changed to `changed`.
 fn update_lags(edit state: State, bib: Bib, edit changed: Set<Camera>) {
-  sightings = sightings_of(state, bib)
-  for (camera, _) in state.lags.all_with_key(it => it.bib, bib).keys() {
-    if not sightings.has(camera) {
+  claim every camera: Camera {
+    is_lag(state.lags.row((camera, bib)), sightings(old state, camera, bib))
+  }
+
+  claim every key: (Camera, Bib) {
+    state.lags.row(key) == (old state).lags.row(key) or (key.1 == bib and changed.has(key.0))
+  }
+
+  claim every camera: Camera { changed.has(camera) or not (old changed).has(camera) }
+
+  seen = sightings_of(state, bib)
+  keys = state.lags.all_with_key(it => it.bib, bib).keys()
+  for done, (camera, _) in keys {
+    invariant every key: (Camera, Bib) {
+      state.lags.row(key) == (old state).lags.row(key)
+        or (key.1 == bib and changed.has(key.0) and state.lags.row(key) is none)
+    }
+
+    invariant every camera_: Camera { changed.has(camera_) or not (old changed).has(camera_) }
+    invariant every key in keys[..done] { seen.has(key.0) or state.lags.row((key.0, bib)) is none }
+
+    if not seen.has(camera) {
       state.lags.remove((camera, bib))
       changed.add(camera)
     }
   }
 
-  for camera, lags in sightings {
+  for camera, lags in seen {
+    invariant every key: (Camera, Bib) {
+      state.lags.row(key) == (old state).lags.row(key) or (key.1 == bib and changed.has(key.0))
+    }
+
+    invariant every camera_: Camera { changed.has(camera_) or not (old changed).has(camera_) }
+    invariant every other: Camera {
+      _rest.has(other) or is_lag(state.lags.row((other, bib)), sightings(old state, other, bib))
+    }
+
     lag = clocks.median(lags)
     if state.lags.get((camera, bib)) != some(lag) {
       state.lags.put((camera, bib), lag)
@@ -46,21 +143,64 @@ fn update_lags(edit state: State, bib: Bib, edit changed: Set<Camera>) {
 
 // The lag of each of a runner's clear tags.
 fn sightings_of(state: State, bib: Bib) -> Map<Camera, List<Duration>> {
-  var sightings = Map<Camera, List<Duration>>()
-  finished_at = state.finishes.get(bib) else return sightings
-  for (id, _) in state.tags.all_with_key(it => it.evidence, bib).keys() {
-    photo = state.photos.get(id) else panic("a tag's photo exists")
-    sightings.get_or_insert(photo.camera, []).push(photo.taken_at - finished_at)
+  claim every camera: Camera {
+    if result.get(camera) is some(lags) {
+      lags == sightings(state, camera, bib)
+    } else {
+      sightings(state, camera, bib).size == 0
+    }
   }
 
-  sightings
+  var seen = Map<Camera, List<Duration>>()
+  finished_at = state.finishes.get(bib) else return seen
+  keys = find_clear_tags(state, bib)
+  for done, (id, _) in keys {
+    invariant every camera: Camera {
+      if seen.get(camera) is some(lags) {
+        lags == lags_in(state, keys[..done], camera, finished_at)
+      } else {
+        lags_in(state, keys[..done], camera, finished_at).size == 0
+      }
+    }
+
+    photo = state.photos.get(id) else panic("a tag's photo exists")
+    seen.get_or_insert(photo.camera, []).push(photo.taken_at - finished_at)
+  }
+
+  seen
+}
+
+fn find_clear_tags(state: State, bib: Bib) -> List<(Text, Text)> {
+  claim result == clear_tags(state, bib)
+
+  keys = state.tags.all_with_key(it => it.evidence, bib).keys()
+  prove keys.strictly_sorted((a, b) => a < b)
+  prove every key: (Text, Text) { keys.has(key) == is_evidence(state, key, bib) }
+  proof same_members_sorted(keys, clear_tags(state, bib), (a, b) => a < b)
+  keys
 }
 
 fn update_offset(edit state: State, camera: Camera) {
-  lags = state.lags.all().under(camera).values()
+  claim is_calibration(state.cameras.row(camera), runner_lags(old state, camera))
+  claim state.cameras.differs_only_at((old state).cameras, camera)
+
+  lags = find_runner_lags(state, camera)
   if lags.is_empty() { return state.cameras.remove(camera) }
   state.cameras.put(camera, Calibration {
     runners: lags.size,
     offset: clocks.estimate_offset(lags),
   })
+}
+
+fn find_runner_lags(state: State, camera: Camera) -> List<Duration> {
+  claim result == runner_lags(state, camera)
+
+  rows = state.lags.all().under(camera).to_list()
+  prove rows.strictly_sorted((a, b) => a.0 < b.0)
+  prove every key: (Camera, Bib), lag: Duration {
+    rows.has((key, lag)) == (key.0 == camera and state.lags.row(key) == some(lag))
+  }
+
+  proof same_members_sorted(rows, lag_rows(state, camera), (a, b) => a.0 < b.0)
+  rows.map(row => row.1)
 }

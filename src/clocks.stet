@@ -7,17 +7,32 @@ pub const window = 10s
 // With fewer, one misread bib could set the clock.
 const min_agreeing = 3
 
+// Of two in the middle, it's the lower.
+pub spec fn is_median(middle: Duration, lags: [Duration]) -> Bool {
+  lags.has(middle)
+    and 2 * lags.count(lag => lag < middle) < lags.size
+    and 2 * lags.count(lag => lag > middle) <= lags.size
+}
+
 pub fn median(lags: [Duration]) -> Duration {
   require not lags.is_empty()
-  claim lags.has(result)
-  claim 2 * lags.count(lag => lag < result) < lags.size
-  claim 2 * lags.count(lag => lag > result) <= lags.size
+  claim is_median(result, lags)
 
   lags.sorted()[(lags.size - 1) / 2]
 }
 
+// The estimate is the median, if most lags and at least three are within 10 seconds of it.
+pub spec fn is_estimate(offset: Duration?, lags: [Duration]) -> Bool {
+  any middle: Duration {
+    agreeing = lags.count(lag => (lag - middle).abs() <= 10s)
+    is_median(middle, lags)
+      and offset == if agreeing >= 3 and 2 * agreeing > lags.size { some(middle) } else { none }
+  }
+}
+
 // Takes one lag for each runner. Returns none unless most of them agree, and at least three.
 pub fn estimate_offset(lags: [Duration]) -> Duration? {
+  claim lags.is_empty() or is_estimate(result, lags)
   claim if result is some(offset) { lags.has(offset) and lags.size >= 3 }
 
   // If most lags are right, the rest can't pull the offset outside them, however wrong they are.

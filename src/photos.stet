@@ -115,7 +115,7 @@ fn delete(staff: Staff<Text>, request: Request, id: Str) -> Response {
   response = database.write(request, staff, (state, _) => {
     if not state.photos.has(id) { fail error.not_found() }
     state.photos.remove(id)
-    _ = state.tags.remove_range(:under(id))
+    for key in state.tags.keys_in(:under(id)) { state.tags.remove(key) }
     http.empty(204)
   })
 

@@ -2,7 +2,7 @@
 import server/saved_state { Tx }
 import server/store
 import ./bibs { Bib, clear_bib, Reading }
-import ./calibration
+import ./calibration { is_calibrated, reports_every_change }
 import ./crops { Rect }
 import ./roles { Role }
 import ./secrets { hash_secret, SecretHash }
@@ -37,8 +37,15 @@ pub type Ruling = open | disputed(Dispute) | assigned(Bib) | rejected
 // One person in a photo. The box covers all of them, and not just their bib.
 pub data Tag { reading: Reading, box: Rect, ruling: Ruling = :open }
 
+// Whether all of this bib was read, and nobody has said that it's someone else.
+pub spec fn Tag.is_evidence_of(self, bib: Bib) -> Bool {
+  @reading == bib and (@ruling is :open or (@ruling is :assigned(chosen) and chosen == bib))
+}
+
 // The runner whose finish time this tag lets us compare with the camera's clock.
 pub fn Tag.evidence_of(self) -> Bib? {
+  claim every bib: Bib { (result == some(bib)) == @is_evidence_of(bib) }
+
   bib = try clear_bib(@reading)
   if @ruling is :open or @ruling == :assigned(bib) { bib } else { none }
 }
@@ -115,6 +122,14 @@ pub const database = saved_state.Database<State>.new()
 // change that was acknowledged before the request began.
 pub spec fn is_current(state: State) -> Bool {
   any saved_state.Store<State>.state() returned saved { identical(saved.value, state) }
+}
+
+spec fn State.tags_have_photos(self) -> Bool {
+  every key: (Text, Text) { @tags.row(key) is none or @photos.row(key.0) is not none }
+}
+
+pub proof fn new_state_is_valid() {
+  claim State {}.tags_have_photos() and is_calibrated(State {})
 }
 
 // A photo's tags, with their ids.
@@ -270,6 +285,16 @@ pub State is saved_state.Stored {
       few_tags,
       message: "A photo can have at most 100 tags.",
     )
+
+    // These two never run. They hold in a new store, and every change is proved to keep them.
+    if not tx.skips_proof {
+      proved require if before.tags_have_photos() { after.tags_have_photos() }
+      proved require if before.tags_have_photos()
+          and is_calibrated(before)
+          and reports_every_change(before, after) {
+        is_calibrated(after)
+      }
+    }
   }
 }
 

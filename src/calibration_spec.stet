@@ -1,0 +1,222 @@
+// What the stored lags and offsets have to be, worked out from scratch. None of this ever runs.
+part of calibration
+
+pub spec fn is_calibrated(state: State) -> Bool {
+  (every bib: Bib { has_right_lags(state, bib) })
+    and every camera: Camera { has_right_offset(state, camera) }
+}
+
+// If most of a camera's runners have lags in some range, its stored offset can't be outside it. And
+// it has one if they're at least three, and within 10 seconds of each other.
+pub proof fn misreadings_cannot_move_a_clock(
+  state: State,
+  camera: Camera,
+  low: Duration,
+  high: Duration,
+) {
+  require is_calibrated(state)
+
+  spec lags = runner_lags(state, camera)
+  spec agreeing = lags.count(lag => low <= lag <= high)
+
+  require 2 * agreeing > lags.size
+
+  claim if state.cameras.row(camera)?.offset is some(offset) { low <= offset <= high }
+  claim if agreeing >= 3 and high - low <= 10s { state.cameras.row(camera)?.offset is not none }
+
+  prove has_right_offset(state, camera)
+}
+
+// ## Each runner's lags
+
+// A runner's lag for a camera is the median of its sightings of them, and there's none without any.
+spec fn has_right_lags(state: State, bib: Bib) -> Bool {
+  every camera: Camera {
+    is_lag(state.lags.row((camera, bib)), sightings(state, camera, bib))
+  }
+}
+
+spec fn is_lag(stored: Duration?, seen: [Duration]) -> Bool {
+  opaque
+  if stored is some(lag) { is_median(lag, seen) } else { seen.size == 0 }
+}
+
+spec fn sightings(state: State, camera: Camera, bib: Bib) -> [Duration] {
+  opaque
+  finished_at = state.finishes.row(bib) else return []
+  lags_in(state, clear_tags(state, bib), camera, finished_at)
+}
+
+// The lag of each of these tags that's in one of this camera's photos.
+spec fn lags_in(
+  state: State,
+  keys: [(Text, Text)],
+  camera: Camera,
+  finished_at: Moment,
+) -> [Duration] {
+  last = keys.last() else return []
+  earlier = lags_in(state, keys[..keys.size - 1], camera, finished_at)
+  if state.photos.row(last.0) is some(photo) and photo.camera == camera {
+    earlier + [photo.taken_at - finished_at]
+  } else {
+    earlier
+  }
+}
+
+// The keys of a runner's clear tags.
+spec fn clear_tags(state: State, bib: Bib) -> [(Text, Text)] {
+  opaque
+
+  claim result.strictly_sorted((a, b) => a < b)
+  claim every key: (Text, Text) { result.has(key) == is_evidence(state, key, bib) }
+
+  state.tags.entries().filter(((_, tag)) => tag.is_evidence_of(bib)).map(((key, _)) => key)
+}
+
+spec fn is_evidence(state: State, key: (Text, Text), bib: Bib) -> Bool {
+  state.tags.row(key) is some(tag) and tag.is_evidence_of(bib)
+}
+
+// ## Each camera's offset
+
+// A camera's offset is the estimate from its runners' lags, and it has no row without any.
+spec fn has_right_offset(state: State, camera: Camera) -> Bool {
+  is_calibration(state.cameras.row(camera), runner_lags(state, camera))
+}
+
+spec fn is_calibration(stored: Calibration?, lags: [Duration]) -> Bool {
+  opaque
+  if stored is some(found) {
+    found.runners == lags.size and is_estimate(found.offset, lags)
+  } else {
+    lags.size == 0
+  }
+}
+
+spec fn runner_lags(state: State, camera: Camera) -> [Duration] {
+  opaque
+  lag_rows(state, camera).map(row => row.1)
+}
+
+spec fn lag_rows(state: State, camera: Camera) -> [((Camera, Bib), Duration)] {
+  opaque
+
+  claim result.strictly_sorted((a, b) => a.0 < b.0)
+  claim every key: (Camera, Bib), lag: Duration {
+    result.has((key, lag)) == (key.0 == camera and state.lags.row(key) == some(lag))
+  }
+
+  state.lags.entries().filter(((key, _)) => key.0 == camera)
+}
+
+// ## Changes
+
+// Whether a change has left alone the lags, the offsets, and the photos that still have tags.
+spec fn leaves_the_rest(before: State, after: State) -> Bool {
+  (every key: (Camera, Bib) { before.lags.row(key) == after.lags.row(key) })
+    and (every camera: Camera { before.cameras.row(camera) == after.cameras.row(camera) })
+    and every key: (Text, Text) {
+      before.tags.row(key) is none
+        or after.tags.row(key) is none
+        or before.photos.row(key.0) == after.photos.row(key.0)
+    }
+}
+
+// Whether this result is as it was, unless its runner is in `bibs`.
+spec fn covers_result(bibs: Set<Bib>, before: State, after: State, bib: Bib) -> Bool {
+  bibs.has(bib) or before.finishes.row(bib) == after.finishes.row(bib)
+}
+
+// Whether this tag is evidence of whom it was, apart from the runners in `bibs`.
+spec fn covers_tag(bibs: Set<Bib>, before: State, after: State, key: (Text, Text)) -> Bool {
+  every bib: Bib {
+    bibs.has(bib) or is_evidence(before, key, bib) == is_evidence(after, key, bib)
+  }
+}
+
+// Whether `has_all_affected` can be believed. It can if `after` was made from `before` by putting
+// and removing rows, as `any_edits_are_reported` proves. The prover can't carry that through a
+// route's own loop, so `State.rules` supposes it.
+pub spec fn reports_every_change(before: State, after: State) -> Bool {
+  every bibs: Set<Bib> {
+    if has_all_affected(bibs, before, after) returns true {
+      (every bib: Bib { covers_result(bibs, before, after, bib) })
+        and every key: (Text, Text) { covers_tag(bibs, before, after, key) }
+    }
+  }
+}
+
+// Puts and removes any results and tags.
+pub fn any_edits_are_reported(
+  edit state: State,
+  results: [(Bib, Moment?)],
+  tags: [((Text, Text), Tag?)],
+  bibs: Set<Bib>,
+) -> Bool {
+  claim if result {
+    every bib: Bib { covers_result(bibs, old state, state, bib) }
+  }
+
+  claim if result {
+    every key: (Text, Text) { covers_tag(bibs, old state, state, key) }
+  }
+
+  before = copy state
+  for (bib, row) in results {
+    if row is some(finished_at) {
+      state.finishes.put(bib, finished_at)
+    } else {
+      state.finishes.remove(bib)
+    }
+  }
+
+  for (key, row) in tags {
+    if row is some(tag) { state.tags.put(key, tag) } else { state.tags.remove(key) }
+  }
+
+  has_all_affected(bibs, before, state)
+}
+
+// ## Lemmas
+
+// Whether nothing that this runner's lags come from has changed.
+spec fn has_same_evidence(before: State, after: State, bib: Bib) -> Bool {
+  before.finishes.row(bib) == after.finishes.row(bib) and every key: (Text, Text) {
+    is_evidence(before, key, bib) == is_evidence(after, key, bib)
+      and (not is_evidence(after, key, bib) or before.photos.row(key.0) == after.photos.row(key.0))
+  }
+}
+
+proof fn same_lags_in(
+  a: State,
+  b: State,
+  keys: [(Text, Text)],
+  camera: Camera,
+  finished_at: Moment,
+) {
+  require every key in keys { a.photos.row(key.0) == b.photos.row(key.0) }
+  claim lags_in(a, keys, camera, finished_at) == lags_in(b, keys, camera, finished_at)
+}
+
+proof fn same_sightings(a: State, b: State, camera: Camera, bib: Bib) {
+  about sightings(a, camera, bib), sightings(b, camera, bib)
+
+  require has_same_evidence(a, b, bib)
+
+  claim sightings(a, camera, bib) == sightings(b, camera, bib)
+
+  same_members_sorted(clear_tags(a, bib), clear_tags(b, bib), (x, y) => x < y)
+  if a.finishes.row(bib) is some(finished_at) {
+    same_lags_in(a, b, clear_tags(a, bib), camera, finished_at)
+  }
+}
+
+proof fn same_runner_lags(a: State, b: State, camera: Camera) {
+  about runner_lags(a, camera), runner_lags(b, camera)
+
+  require every bib: Bib { a.lags.row((camera, bib)) == b.lags.row((camera, bib)) }
+
+  claim runner_lags(a, camera) == runner_lags(b, camera)
+
+  same_members_sorted(lag_rows(a, camera), lag_rows(b, camera), (x, y) => x.0 < y.0)
+}
