@@ -249,6 +249,14 @@ pub State is saved_state.Stored {
       owners_make_links,
     )
 
+    // Otherwise they would work again if the same member got the gallery back.
+    links_end = owners.all_changes(before.owners, (bib, old_owner, _) => {
+      old_owner is none or links.count_under(bib) == 0
+    })
+
+    kept_links_end = tx.keeps_rule("a gallery's links end with its claim", links_end)
+    proved require kept_links_end
+
     few_links = links.all_changes(before.links, ((bib, _), _, _) => links.count_under(bib) <= 100)
     tx.guard_rule(
       "a gallery has at most 100 links",

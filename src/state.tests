@@ -121,3 +121,8 @@ test "its owner makes and revokes a gallery's links, and nobody edits one" {
   expect is_allowed("ann", :runner, state => state.links.remove(("101", "l")))
   expect not is_allowed("bo", :runner, state => state.links.remove(("101", "l")))
 }
+
+test "a gallery's links end with its claim" {
+  expect is_allowed("sam", :staff, state => state.end_claim("101"))
+  expect not is_allowed("sam", :staff, state => state.owners.remove("101"))
+}
