@@ -2,7 +2,8 @@
 import json
 import tasks
 import server/scenarios {
-  Reply, TestClient, anonymous, count_files_containing, day, kill, start, wait,
+  Reply, TestClient, anonymous, count_files_containing, day, kill, remove_file, set_disk_fault,
+  start, stored_rows, wait,
 }
 import ./crops { Rect }
 import ./jpeg
@@ -521,6 +522,7 @@ test "a link gives only its own gallery's pictures, and only while it works" {
   })
 }
 
+// None of these orders removes the file just before it's opened. pictures.tests has that case.
 test "a picture that's removed during a visit is sent whole or not found" {
   with_server(() => {
     olga = start_race([("101", 0)])
@@ -552,5 +554,49 @@ test "a photo from an hour after the last possible finish matches nobody" {
     late = shoot(olga, "north", 3600, [("1*", 0)])
     expect gallery(ann, "101") == [in_time.id]
     expect ann.get("/galleries/101/photos/{late.id}/picture").status() == 404
+  })
+}
+
+// The path of the newest photo's file.
+fn newest_file() -> Text {
+  row = stored_rows("photos").last() else panic("there's a photo")
+  "data/pictures/{json.parse(row.value).at("file").text()}"
+}
+
+test "a picture that's removed while its file is being read is sent whole" {
+  with_server(() => {
+    olga = start_race([("101", 0)])
+    ann = runner("ann", "101")
+    id = shoot(olga, "north", 90, [("101", 20)]).id
+    (client, prefix) =
+      [(anonymous(), share(ann, "101")), (ann, "/galleries/101"), (olga, "")][each(0..3)]
+
+    path = "{prefix}/photos/{id}/picture"
+    whole = client.get(path).bytes()
+
+    // The download is held at the file until the photo has gone. The scene fails if it never gets
+    // that far. It blocks one of the server's cores, and the removal comes to another.
+    set_disk_fault(:stalled(newest_file()))
+    replies = tasks.map_index(2, i => {
+      if i == 0 { return client.get(path) }
+      wait(1s)
+      removal = olga.delete("/photos/{id}")
+      set_disk_fault(:ok)
+      removal
+    })
+
+    expect replies.map(reply => reply.status()) == [200, 204]
+    expect replies[0].bytes() == whole and client.get(path).status() == 404
+  })
+}
+
+test "a file that's lost while its photo is still listed is the server's fault" {
+  with_server(() => {
+    olga = start_race([("101", 0)])
+    link = share(runner("ann", "101"), "101")
+    id = shoot(olga, "north", 90, [("101", 20)]).id
+    remove_file(newest_file())
+    expect fetch(link, id).status() == 503 and visit(link) == [id]
+    expect olga.delete("/photos/{id}").status() == 204 and visit(link) == []
   })
 }
