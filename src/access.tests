@@ -17,11 +17,13 @@ fn with_race(scene: fn()) {
   })
 }
 
-// A leak is recognized by its owner's name.
-fn with_comment(file: [u8], comment: Str) -> List<u8> {
-  var out: List<u8> = [0xff, 0xd8, 0xff, 0xfe]
-  out.put_be16(u16(comment.size + 2))
-  concat([out, comment, file[2..]])
+// A leak is recognized by its owner's name. That goes in a color profile, since a crop drops every
+// other kind of text.
+fn with_name(file: [u8], name: Str) -> List<u8> {
+  profile = "ICC_PROFILE {name} "
+  var out: List<u8> = [0xff, 0xd8, 0xff, 0xe2]
+  out.put_be16(u16(profile.size + 2))
+  concat([out, profile, file[2..]])
 }
 
 // A customer is a runner who has a photo and a link.
@@ -30,10 +32,11 @@ fn set_up_customer(name: Str) -> Customer {
   olga = organizer()
   _ = post_results(olga, [(bib, finish)])
   owner = runner(name, bib)
-  id = upload(olga, "north", finish + 90, with_comment(race_picture, name)).text_at("id")
+  id = upload(olga, "north", finish + 90, with_name(race_picture, name)).text_at("id")
   _ = add_tags(olga, id, [(bib, 20)])
   link = share(owner, bib)
-  expect anonymous().get("{link}/photos/{id}/picture").status() == 200
+  shared_picture = anonymous().get("{link}/photos/{id}/picture")
+  expect shared_picture.status() == 200 and shared_picture.bytes().contains(name)
   expect owner.get("/galleries/{bib}/photos/{id}/picture").status() == 200
 
   (crew, spare) = (hire("crew{bib}", "crew"), log_in(name))
