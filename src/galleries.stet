@@ -117,9 +117,17 @@ fn dispute(
   database.write(request, caller, (state, tx) => {
     claim succeeds == (owns(old state, old tx.user_id, bib) and is_photo_of(old state, id, bib))
     claim if fails error.Error(refusal) { is_blank_refusal(refusal) }
+    claim if succeeds { not is_photo_of(state, id, bib) }
 
     photo = own_photo(state, as_owner(state, tx.user_id, bib), id)
-    for (tag_id, tag) in tags_of(state, id, photo, bib) {
+    own_tags = tags_of(state, id, photo, bib)
+    for done, (tag_id, tag) in own_tags {
+      invariant every other: Text {
+        state.tags.row((id, other))?.ruling is some(:disputed(_))
+          or (state.tags.row((id, other)) == (old state).tags.row((id, other))
+            and not own_tags[..done].any(own => own.0 == other))
+      }
+
       state.tags.put((id, tag_id), Tag {
         ..tag,
         ruling: :disputed(Dispute { bib, reason: new.reason }),

@@ -73,6 +73,16 @@ fn finishers_near(state: State, crossing: Moment) -> List<Bib> {
 pub fn runner_in(state: State, photo: Photo, tag: Tag) -> Bib? {
   claim every bib: Bib { (result == some(bib)) == gives_photo(state, photo, tag, bib) }
 
+  // Until staff decide, a reading that fits two runners in the window gives neither the photo.
+  claim every one: Bib, other: Bib {
+    if tag.ruling is not :assigned(_)
+        and one != other
+        and is_candidate(state, photo, tag.reading, one)
+        and is_candidate(state, photo, tag.reading, other) {
+      result is none
+    }
+  }
+
   match verdict_on(state, photo, tag) {
     :matched(bib) | :assigned(bib) => bib
     :ambiguous(_) | :unmatched | :uncalibrated | :disputed(_) | :rejected => none

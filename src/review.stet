@@ -71,6 +71,13 @@ fn decide(
 ) -> Response {
   chosen = error.check_field("bib", decision.bib, "is needed")
   database.write(request, staff, (state, _) => {
+    claim if succeeds {
+      state.tags.row((id, tag_id))?.ruling
+        == some(if chosen is some(bib) { :assigned(bib) } else { :rejected })
+    }
+
+    claim state.tags.differs_only_at((old state).tags, (id, tag_id))
+
     var tag = error.found(state.tags.get((id, tag_id)))
     if chosen is some(bib) {
       if not state.finishes.has(bib) {
