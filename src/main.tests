@@ -600,3 +600,23 @@ test "a file that's lost while its photo is still listed is the server's fault" 
     expect olga.delete("/photos/{id}").status() == 204 and visit(link) == []
   })
 }
+
+test "tags, results and an opt-out that arrive together all reach a link" {
+  with_server(() => {
+    olga = start_race([("101", 0), ("102", 60)])
+    link = share(runner("ann", "101"), "101")
+    shot = shoot(olga, "north", 90, [("101", 20), ("999", 130)])
+    replies = simulate(only: [], () => tasks.map_index(4, i => match i {
+      0 => olga.put(shot.tags[1], marking("102", 130))
+      1 => post_results(olga, [("102", 1)])
+      2 => olga.put("/galleries/102/opt-out", "")
+      else => anonymous().get(link)
+    }))
+
+    expect replies.map(reply => reply.status()) == [204, 200, 204, 200]
+    expect replies[3].int_at("photos.0.width") is 128 | 200
+    expect anonymous().get(link).int_at("photos.0.width") == 128
+    expect olga.get("/cameras").json_at("cameras.0")
+      == `{"name":"north","runners":5,"offset_ms":90000}`
+  })
+}

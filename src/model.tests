@@ -1,5 +1,5 @@
-// Plays generated race days against the server, and after each step compares every gallery and link
-// with a plain model. The model works everything out from scratch, and calls none of our code.
+// Plays generated race days against the server, and after each step compares every camera, gallery
+// and link with a plain model, which works everything out from scratch and calls none of our code.
 import random
 import server/scenarios { TestClient, anonymous }
 import ./main
@@ -25,6 +25,7 @@ data Person { reading: Pick, left: Pick }
 
 type Step =
   | finish(bib: Pick, time: Pick)
+  | finish_together(time: Pick)
   | disqualify(bib: Pick)
   | photograph(camera: Pick, time: Pick, first: Person, second: Person)
   | correct(tag: Pick, person: Person)
@@ -48,7 +49,7 @@ fn could_be(reading: Str, bib: Str) -> Bool {
 
 fn middle(values: [Int]) -> Int { values.sorted()[(values.size - 1) / 2] }
 
-fn Model.offset(self, camera: Str) -> Int? {
+fn Model.lags(self, camera: Str) -> List<Int> {
   var lags = List<Int>()
   for bib, finish in @finishes {
     clear = @marks.filter(mark => {
@@ -60,6 +61,11 @@ fn Model.offset(self, camera: Str) -> Int? {
     if not clear.is_empty() { lags.push(middle(clear.map(mark => mark.time - finish))) }
   }
 
+  lags
+}
+
+fn Model.offset(self, camera: Str) -> Int? {
+  lags = @lags(camera)
   if lags.is_empty() { return none }
   agreeing = lags.count(lag => (lag - middle(lags)).abs() <= 10)
   if agreeing >= 3 and agreeing > lags.size - agreeing { middle(lags) } else { none }
@@ -123,6 +129,12 @@ fn Model.finish(edit self, olga: TestClient, bib: Str, time: Int) {
 fn Model.play(edit self, olga: TestClient, runners: [TestClient], step: Step) {
   match step {
     :finish(bib, time) => @finish(olga, pick(bibs, bib), pick(times, time))
+    :finish_together(time) => {
+      results: List<(Str, Int)> =
+        List.filled_by(bibs.size, i => (bibs[i][..], times[(time + i) % times.size]))
+      expect post_results(olga, results).status() == 200
+      for (bib, seconds) in results { @finishes.put(bib, seconds) }
+    }
     :disqualify(bib) => {
       had_result = @finishes.swap_remove(pick(bibs, bib)) is not none
       expect olga.delete("/results/{pick(bibs, bib)}").status()
@@ -207,6 +219,34 @@ fn Model.compare(self, bib: Text, owner: TestClient, link: Str) {
   var crops = own.filter_map(mark => @widest_crop(mark).map(width => (copy mark.photo, width)))
   crops.dedup_by(crop => copy crop.0)
   expect read_pages(anonymous(), link) == crops
+
+  // The pictures' routes agree with the lists. Most steps are about the newest photo.
+  id = (@marks.last() else return).photo
+  original = owner.get("/galleries/{bib}/photos/{id}/picture")
+  expect original.status() == if photos.any(photo => photo.0 == id) { 200 } else { 404 }
+
+  shared = anonymous().get("{link}/photos/{id}/picture")
+  if crops.first_where(crop => crop.0 == id) is some((_, width)) {
+    expect width_of(shared.bytes()) == width
+  } else {
+    expect shared.status() == 404
+  }
+}
+
+// Reads it from a JPEG's frame header.
+fn width_of(file: [u8]) -> Int? { Int(try file.be16(try file.find_bytes([0xff, 0xc0]) + 7)) }
+
+// A stale offset may take many steps to give anyone a wrong photo, so this looks at it directly.
+fn Model.compare_cameras(self, olga: TestClient) {
+  listed = olga.get("/cameras")
+  seen = cameras.filter(camera => not @lags(camera).is_empty())
+  expect listed.int_at("cameras.size") == seen.size
+  for i, camera in seen {
+    offset_ms = if @offset(camera) is some(seconds) { "{seconds * 1000}" } else { "null" }
+    expect listed.text_at("cameras.{i}.name") == camera
+    expect listed.int_at("cameras.{i}.runners") == @lags(camera).size
+    expect listed.json_at("cameras.{i}.offset_ms") == offset_ms
+  }
 }
 
 fn play_day(steps: [Step]) {
@@ -227,6 +267,7 @@ fn play_day(steps: [Step]) {
     model.photograph(olga, "north", 100, [("11", 0), ("12", 64), ("?1", 170)])
     for step in steps {
       model.play(olga, runners, step)
+      model.compare_cameras(olga)
       for i, bib in bibs { model.compare(bib, runners[i], links[i]) }
     }
   })
@@ -243,7 +284,7 @@ fn random_step(edit rng: random.Rng) -> Step {
   (a, b) = (rng.below(120), rng.below(120))
   first = Person { reading: rng.below(120), left: rng.below(120) }
   second = Person { reading: rng.below(120), left: rng.below(120) }
-  match rng.below(16) {
+  match rng.below(17) {
     0 | 1 => :finish(a, b)
     2 => :disqualify(a)
     3 | 4 | 5 => :photograph(a, b, first, second)
@@ -253,6 +294,7 @@ fn random_step(edit rng: random.Rng) -> Step {
     10 => :decide(a, if b % 4 == 0 { none } else { some(b) })
     11 | 12 => :dispute(a, b)
     13 => :opt_out(a)
+    14 => :finish_together(a)
     else => :opt_in(a)
   }
 }
