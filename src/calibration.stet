@@ -42,10 +42,16 @@ fn bibs_affected(before: State, after: State) -> Set<Bib> {
 
 fn has_all_affected(bibs: Set<Bib>, before: State, after: State) -> Bool {
   after.finishes.all_changes(before.finishes, (bib, _, _) => bibs.has(bib))
-    and after.tags.all_changes(before.tags, (_, old_tag, new_tag) => {
-      (was, now) = (old_tag?.evidence_of(), new_tag?.evidence_of())
-      was == now or (has_if_any(bibs, was) and has_if_any(bibs, now))
-    })
+    and after.tags.all_changes(
+      before.tags,
+      (_, old_tag, new_tag) => covers_edit(bibs, old_tag, new_tag),
+    )
+}
+
+// Whether `bibs` has each runner who gains or loses evidence by this edit.
+fn covers_edit(bibs: Set<Bib>, old_tag: Tag?, new_tag: Tag?) -> Bool {
+  (was, now) = (old_tag?.evidence_of(), new_tag?.evidence_of())
+  was == now or (has_if_any(bibs, was) and has_if_any(bibs, now))
 }
 
 fn has_if_any(bibs: Set<Bib>, bib: Bib?) -> Bool { bibs.has(bib else return true) }

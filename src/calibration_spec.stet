@@ -122,26 +122,16 @@ spec fn leaves_the_rest(before: State, after: State) -> Bool {
     }
 }
 
-// Whether this result is as it was, unless its runner is in `bibs`.
-spec fn covers_result(bibs: Set<Bib>, before: State, after: State, bib: Bib) -> Bool {
-  bibs.has(bib) or before.finishes.row(bib) == after.finishes.row(bib)
-}
-
-// Whether this tag is evidence of whom it was, apart from the runners in `bibs`.
-spec fn covers_tag(bibs: Set<Bib>, before: State, after: State, key: (Text, Text)) -> Bool {
-  every bib: Bib {
-    bibs.has(bib) or is_evidence(before, key, bib) == is_evidence(after, key, bib)
-  }
-}
-
 // Whether `has_all_affected` can be believed. It can if `after` was made from `before` by putting
 // and removing rows, as `any_edits_are_reported` proves. The prover can't carry that through a
 // route's own loop, so `State.rules` supposes it.
 pub spec fn reports_every_change(before: State, after: State) -> Bool {
   every bibs: Set<Bib> {
     if has_all_affected(bibs, before, after) returns true {
-      (every bib: Bib { covers_result(bibs, before, after, bib) })
-        and every key: (Text, Text) { covers_tag(bibs, before, after, key) }
+      (every bib: Bib {
+        bibs.has(bib) or before.finishes.row(bib) == after.finishes.row(bib)
+      })
+        and every key: (Text, Text) { covers_edit(bibs, before.tags.row(key), after.tags.row(key)) }
     }
   }
 }
@@ -154,11 +144,15 @@ pub fn any_edits_are_reported(
   bibs: Set<Bib>,
 ) -> Bool {
   claim if result {
-    every bib: Bib { covers_result(bibs, old state, state, bib) }
+    every bib: Bib {
+      bibs.has(bib) or (old state).finishes.row(bib) == state.finishes.row(bib)
+    }
   }
 
   claim if result {
-    every key: (Text, Text) { covers_tag(bibs, old state, state, key) }
+    every key: (Text, Text) {
+      covers_edit(bibs, (old state).tags.row(key), state.tags.row(key))
+    }
   }
 
   before = copy state
