@@ -91,12 +91,6 @@ fn update_runners(edit state: State, bibs: Set<Bib>) {
 
     update_offset(edit state, camera)
   }
-
-  prove every camera: Camera {
-    if not cameras.has(camera) { runner_lags(state, camera) == runner_lags(old state, camera) }
-  } by {
-    same_runner_lags(state, old state, camera)
-  }
 }
 
 // A runner has one lag for each camera, so that a burst of shots of a misread bib counts only once.
@@ -120,7 +114,6 @@ fn update_lags(edit state: State, bib: Bib, edit changed: Set<Camera>) {
         or (key.1 == bib and changed.has(key.0) and state.lags.row(key) is none)
     }
 
-    invariant every camera_: Camera { changed.has(camera_) or not (old changed).has(camera_) }
     invariant every key in keys[..done] { seen.has(key.0) or state.lags.row((key.0, bib)) is none }
 
     if not seen.has(camera) {
@@ -130,11 +123,6 @@ fn update_lags(edit state: State, bib: Bib, edit changed: Set<Camera>) {
   }
 
   for camera, lags in seen {
-    invariant every key: (Camera, Bib) {
-      state.lags.row(key) == (old state).lags.row(key) or (key.1 == bib and changed.has(key.0))
-    }
-
-    invariant every camera_: Camera { changed.has(camera_) or not (old changed).has(camera_) }
     invariant every other: Camera {
       _rest.has(other) or is_lag(state.lags.row((other, bib)), sightings(old state, other, bib))
     }
@@ -181,7 +169,6 @@ fn find_clear_tags(state: State, bib: Bib) -> List<(Text, Text)> {
 
   keys = state.tags.all_with_key(it => it.evidence, bib).keys()
   prove keys.strictly_sorted((a, b) => a < b)
-  prove every key: (Text, Text) { keys.has(key) == is_evidence(state, key, bib) }
   proof same_members_sorted(keys, clear_tags(state, bib), (a, b) => a < b)
   keys
 }

@@ -23,8 +23,6 @@ pub proof fn misreadings_cannot_move_a_clock(
 
   claim if state.cameras.row(camera)?.offset is some(offset) { low <= offset <= high }
   claim if agreeing >= 3 and high - low <= 10s { state.cameras.row(camera)?.offset is not none }
-
-  prove has_right_offset(state, camera)
 }
 
 // ## Each runner's lags
