@@ -185,15 +185,34 @@ fn update_offset(edit state: State, camera: Camera) {
   })
 }
 
+// This runs over every runner at each new tag, so only the proof keeps the keys.
 fn find_runner_lags(state: State, camera: Camera) -> List<Duration> {
   claim result == runner_lags(state, camera)
 
-  rows = state.lags.all().under(camera).to_list()
-  prove rows.strictly_sorted((a, b) => a.0 < b.0)
-  prove every key: (Camera, Bib), lag: Duration {
-    rows.has((key, lag)) == (key.0 == camera and state.lags.row(key) == some(lag))
+  var lags = List<Duration>()
+  spec var done = List<((Camera, Bib), Duration)>()
+  for row in state.lags.all().under(camera) {
+    invariant lags == done.map(entry => entry.1) and done.strictly_sorted((a, b) => a.0 < b.0)
+    invariant every entry in done {
+      every key: (Camera, Bib) {
+        if _rest.rows_left().has(key) { entry.0 < key }
+      }
+    }
+
+    invariant every key: (Camera, Bib), lag: Duration {
+      (done.has((key, lag)) or _rest.rows_left().get(key) == some(lag))
+        == (key.0 == camera and state.lags.row(key) == some(lag))
+    }
+
+    spec done = done + [(row.key(), row.value())]
+    lags.push(row.value())
   }
 
-  proof same_members_sorted(rows, lag_rows(state, camera), (a, b) => a.0 < b.0)
-  rows.map(row => row.1)
+  prove every key: (Camera, Bib), lag: Duration {
+    done.has((key, lag)) == (key.0 == camera and state.lags.row(key) == some(lag))
+  }
+
+  prove every entry in lag_rows(state, camera) { done.has((entry.0, entry.1)) }
+  proof same_members_sorted(done, lag_rows(state, camera), (a, b) => a.0 < b.0)
+  lags
 }
