@@ -23,7 +23,7 @@
 - A bib is the text that's printed on it, 1 to 8 digits or capital letters, so "007" isn't "7".
 
 **Disputes and decisions**
-- A disputed photo leaves the gallery at once, and its tags give it to nobody until staff decide. A runner can dispute a decision too.
+- A disputed photo leaves the gallery at once, and its tags give it to nobody until staff decide. If a new offset then matches another of its tags to that runner, they get it by that one. A runner can dispute a decision too.
 - Staff can give a tag to any bib that has a result, whatever the reading and the time say.
 - Only staff can edit or remove a tag that's disputed or decided. Changing its reading reopens it.
 
@@ -36,11 +36,12 @@
 
 **Galleries and links**
 - Bibs and times are public, so a claim takes a one-time code from staff. A new code replaces the old one.
-- A link is for the whole gallery, including photos that are matched later. Its pictures have no metadata.
+- A link is for the whole gallery, including photos that are matched later. Its pictures have no metadata but their color profile.
 - Taking a gallery back or deleting the account ends its links for good. Photos, tags and disputes stay.
 
 **Limits**
 - A picture is a baseline JPEG of up to 32 MB. One that's progressive, or rotated only by its Exif tag, is refused.
+- A picture whose file has been lost gets 503, and stays listed until staff remove its photo.
 - A photo has at most 100 tags, and a gallery 100 live links, each for up to 366 days.
 - A request has at most 1,000 results or bibs, and a dispute's reason 1,000 bytes.
 - One server holds one race.
