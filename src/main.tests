@@ -392,6 +392,19 @@ test "a box is hidden for as long as it may be someone who opted out" {
   })
 }
 
+test "a runner who opted out stays hidden when their result is removed" {
+  with_server(() => {
+    olga = start_race([("101", 0), ("202", 1), ("203", 2)])
+    link = share(runner("ann", "101"), "101")
+    _ = shoot(olga, "north", 90, [("101", 20), ("20?", 130)])
+    expect olga.put("/galleries/202/opt-out", "").status() == 204
+    expect anonymous().get(link).int_at("photos.0.width") == 128
+
+    expect olga.delete("/results/202").status() == 204
+    expect anonymous().get(link).int_at("photos.0.width") == 128
+  })
+}
+
 test "an opt-out outlasts the runner's account" {
   with_server(() => {
     olga = start_race([("101", 0), ("102", 1)])
