@@ -51,10 +51,33 @@ pub spec fn is_offer(offer: Rect?, state: State, id: Str, bib: Bib) -> Bool {
   }
 }
 
+// Whether there's good reason to believe that this tag isn't this runner: its bib, the staff's
+// word, or a finish at another time.
+spec fn is_ruled_out(state: State, photo: Photo, tag: Tag, bib: Bib) -> Bool {
+  was_away = state.cameras.row(photo.camera)?.offset is some(offset)
+    and state.finishes.row(bib) is some(finished_at)
+    and (photo.taken_at - finished_at - offset).abs() > 10s
+
+  not fits(tag.reading, bib) or (tag.ruling is :assigned(chosen) and chosen != bib) or was_away
+}
+
+// What someone who opts out is promised. It doesn't use `may_be`, so that it can't share a mistake.
+spec fn spares_objectors(state: State, id: Str, crop: Rect) -> Bool {
+  every tag_id: Text, objector: Bib {
+    if state.photos.row(id) is some(photo)
+        and state.tags.row((id, tag_id)) is some(tag)
+        and state.opt_outs.row(objector) is not none
+        and crop.overlaps(tag.box) {
+      is_ruled_out(state, photo, tag, objector)
+    }
+  }
+}
+
 // Returns the part of the photo that this runner may share, or none if it's withheld or isn't
 // theirs.
 pub fn shared_crop(state: State, id: Str, bib: Bib) -> Rect? {
   claim is_offer(result, state, id, bib)
+  claim if result is some(crop) { spares_objectors(state, id, crop) }
 
   photo = try state.photos.get(id)
   own_tags = tags_of(state, id, photo, bib)
