@@ -42,15 +42,16 @@ pub fn verdict_on(state: State, photo: Photo, tag: Tag) -> Verdict {
 }
 
 fn match_reading(state: State, photo: Photo, reading: Reading) -> Verdict {
-  offset = state.cameras.get(photo.camera)?.offset else return :uncalibrated
-  bibs = candidates(state, photo, offset, reading)
+  if state.cameras.get(photo.camera)?.offset is none { return :uncalibrated }
+  bibs = candidates(state, photo, reading)
   first = bibs.first() else return :unmatched
   if bibs.all(bib => bib == first) { :matched(first) } else { :ambiguous(bibs) }
 }
 
-fn candidates(state: State, photo: Photo, offset: Duration, reading: Reading) -> List<Bib> {
-  proved require state.cameras.row(photo.camera)?.offset == some(offset)
+pub fn candidates(state: State, photo: Photo, reading: Reading) -> List<Bib> {
   claim every bib: Bib { result.has(bib) == is_candidate(state, photo, reading, bib) }
+
+  offset = state.cameras.get(photo.camera)?.offset else return []
 
   // A corrected time that's out of a Moment's range is clamped, so each lag is tested too.
   finishers_near(state, photo.taken_at - offset).filter(bib => {

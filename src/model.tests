@@ -85,7 +85,8 @@ fn Model.is_given(self, mark: Mark, bib: Text) -> Bool {
 fn Model.is_hidden(self, mark: Mark) -> Bool {
   @opted_out.any(bib => match mark.said {
     :is_runner(chosen) => chosen == bib
-    :nothing if not @candidates(mark).is_empty() => @candidates(mark).has(bib)
+    :nothing if @finishes.has(bib) and not @candidates(mark).is_empty() =>
+      @candidates(mark).has(bib)
     else => mark.said == :is_not(bib) or could_be(mark.reading, bib)
   })
 }

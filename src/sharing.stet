@@ -1,19 +1,21 @@
 // Decides how much of a photo a runner may show to their friends.
-import ./bibs { Bib, fits, Reading }
+import ./bibs { Bib, fits }
 import ./crops { is_safe_crop, largest_crop, Rect }
-import ./matching { gives_photo, is_candidate, tags_of, verdict_on }
+import ./matching { candidates, gives_photo, is_candidate, tags_of }
 import ./state { Photo, State, Tag }
 
 // Whether the person in a tag may be this runner. Getting a photo takes certainty, but being left
-// out of one takes only a chance. If the clock doesn't point to anyone, the bib alone is enough.
+// out of one takes only a chance. The bib alone is enough if this runner has no result, or the
+// clock doesn't point to anyone.
 pub spec fn may_be(state: State, photo: Photo, tag: Tag, bib: Bib) -> Bool {
   match tag.ruling {
     :assigned(chosen) => chosen == bib
     :disputed(dispute) => dispute.bib == bib or fits(tag.reading, bib)
     :rejected => fits(tag.reading, bib)
-    :open => is_candidate(state, photo, tag.reading, bib)
-      or (fits(tag.reading, bib)
-        and every other: Bib { not is_candidate(state, photo, tag.reading, other) })
+    :open => fits(tag.reading, bib)
+      and (is_candidate(state, photo, tag.reading, bib)
+        or state.finishes.row(bib) is none
+        or every other: Bib { not is_candidate(state, photo, tag.reading, other) })
   }
 }
 
@@ -110,22 +112,30 @@ fn hidden_boxes(state: State, id: Str, photo: Photo) -> List<Rect> {
     }
   }
 
-  state.tags_in(id).filter(((_, tag)) => must_hide(state, photo, tag)).map(((_, tag)) => tag.box)
+  objectors = state.opt_outs.all().keys()
+  hidden = state.tags_in(id).filter(((_, tag)) => must_hide(state, photo, tag, objectors))
+  prove every (tag_id, tag) in hidden {
+    state.tags.row((id, tag_id)) == some(tag) and may_be_objector(state, photo, tag)
+  }
+
+  hidden.map(((_, tag)) => tag.box)
 }
 
-fn must_hide(state: State, photo: Photo, tag: Tag) -> Bool {
+fn must_hide(state: State, photo: Photo, tag: Tag, objectors: [Bib]) -> Bool {
+  proved require every bib: Bib { objectors.has(bib) == (state.opt_outs.row(bib) is not none) }
   claim result == may_be_objector(state, photo, tag)
 
-  match verdict_on(state, photo, tag) {
-    :matched(bib) | :assigned(bib) => state.opt_outs.has(bib)
-    :ambiguous(bibs) => bibs.any(bib => state.opt_outs.has(bib))
-    :disputed(dispute) => state.opt_outs.has(dispute.bib) or fits_an_objector(state, tag.reading)
-    :unmatched | :uncalibrated | :rejected => fits_an_objector(state, tag.reading)
+  fitting = objectors.filter(bib => fits(tag.reading, bib))
+  match tag.ruling {
+    :assigned(bib) => state.opt_outs.has(bib)
+    :disputed(dispute) => state.opt_outs.has(dispute.bib) or not fitting.is_empty()
+    :rejected => not fitting.is_empty()
+    :open => {
+      if fitting.is_empty() { return false }
+      near = candidates(state, photo, tag.reading)
+      near.any(bib => state.opt_outs.has(bib))
+        or fitting.any(bib => not state.finishes.has(bib))
+        or near.is_empty()
+    }
   }
-}
-
-fn fits_an_objector(state: State, reading: Reading) -> Bool {
-  claim result == any bib: Bib { state.opt_outs.row(bib) is not none and fits(reading, bib) }
-
-  state.opt_outs.all().keys().any(bib => fits(reading, bib))
 }
