@@ -405,6 +405,22 @@ test "a runner who opted out stays hidden when their result is removed" {
   })
 }
 
+test "a runner who opted out isn't taken for someone who is elsewhere in the photo" {
+  with_server(() => {
+    olga = start_race([("101", 0), ("102", -11)])
+    link = share(runner("ann", "101"), "101")
+    id = shoot(olga, "north", 90, [("101", 20), ("10?", 130)]).id
+    expect olga.put("/galleries/102/opt-out", "").status() == 204
+    expect anonymous().get(link).int_at("photos.0.width") == 128
+
+    // Now the clock points to 103, until they're found in another box too.
+    _ = post_results(olga, [("103", 1)])
+    expect anonymous().get(link).int_at("photos.0.width") == 200
+    _ = add_tags(olga, id, [("*3", 60)])
+    expect anonymous().get(link).int_at("photos.0.width") == 128
+  })
+}
+
 test "an opt-out outlasts the runner's account" {
   with_server(() => {
     olga = start_race([("101", 0), ("102", 1)])
