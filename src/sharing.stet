@@ -53,14 +53,25 @@ pub spec fn is_offer(offer: Rect?, state: State, id: Str, bib: Bib) -> Bool {
   }
 }
 
-// Whether there's good reason to believe that this tag isn't this runner: its bib, the staff's
-// word, or a finish at another time.
-spec fn is_ruled_out(state: State, photo: Photo, tag: Tag, bib: Bib) -> Bool {
+// Whether there's good reason to believe that this tag isn't this runner. That's its bib, the
+// staff's word, or that they finished at another time and someone else could be in that box.
+spec fn is_ruled_out(state: State, id: Str, photo: Photo, tag: Tag, bib: Bib) -> Bool {
   was_away = state.cameras.row(photo.camera)?.offset is some(offset)
     and state.finishes.row(bib) is some(finished_at)
     and (photo.taken_at - finished_at - offset).abs() > 10s
 
-  not fits(tag.reading, bib) or (tag.ruling is :assigned(chosen) and chosen != bib) or was_away
+  // Nobody is in two places at once.
+  could_be_another = any other: Bib {
+    is_candidate(state, photo, tag.reading, other) and every tag_id: Text {
+      if state.tags.row((id, tag_id)) is some(theirs) and gives_photo(state, photo, theirs, other) {
+        theirs.box == tag.box
+      }
+    }
+  }
+
+  not fits(tag.reading, bib)
+    or (tag.ruling is :assigned(chosen) and chosen != bib)
+    or (was_away and could_be_another)
 }
 
 // What someone who opts out is promised. It doesn't use `may_be`, so that it can't share a mistake.
@@ -70,7 +81,7 @@ spec fn spares_objectors(state: State, id: Str, crop: Rect) -> Bool {
         and state.tags.row((id, tag_id)) is some(tag)
         and state.opt_outs.row(objector) is not none
         and crop.overlaps(tag.box) {
-      is_ruled_out(state, photo, tag, objector)
+      is_ruled_out(state, id, photo, tag, objector)
     }
   }
 }
