@@ -28,7 +28,7 @@
 - Only staff can edit or remove a tag that's disputed or decided. Changing its reading reopens it.
 
 **Opt-outs and crops**
-- A box is hidden if it may be someone who opted out: the one whom staff chose, any of its candidates, or whoever disputed it. A bib that fits is enough if its runner has no result, the clock points to nobody, or the tag is disputed or rejected.
+- A box is hidden if it may be someone who opted out: the one whom staff chose, any of its candidates, or whoever disputed it. A bib that fits is enough if its runner has no result, the clock points to nobody but those in the photo's other boxes, or the tag is disputed or rejected.
 - Only marked boxes are hidden. Tag someone whose bib can't be seen as `*`.
 - A crop shows all of the sharing runner's box, and is cut on a grid of 16 pixels. So a photo can be withheld when the two boxes are less than 16 pixels apart.
 - A runner who opts out is hidden from their own links too, and can't make new ones.

@@ -56,7 +56,7 @@ pub fn correction_reaches_link(
       and state.photos.row(id) is some(photo)
       and gives_photo(state, photo, Tag { reading: marking.reading, box: marking.box }, bib)
       and every other: Text {
-        not (state.tags.row((id, other)) is some(tag) and may_be_objector(state, photo, tag))
+        not (state.tags.row((id, other)) is some(tag) and may_be_objector(state, id, photo, tag))
       } {
     may_share(state, id, bib, photo.frame)
   }

@@ -2,6 +2,7 @@
 import ./bibs { Bib, fits, Reading }
 import ./clocks { window }
 import ./state { Camera, Dispute, Photo, State, Tag }
+import ./crops { Rect }
 
 pub type Verdict =
   | matched(Bib)
@@ -101,6 +102,58 @@ pub fn tags_of(state: State, id: Str, photo: Photo, bib: Bib) -> List<(Text, Tag
     (tag.ruling is not :open or fits(tag.reading, bib))
       and runner_in(state, photo, tag) == some(bib)
   })
+}
+
+// Whether a tag with this box gives the photo to this runner.
+pub spec fn is_placed(state: State, id: Str, photo: Photo, bib: Bib, box: Rect) -> Bool {
+  opaque
+  any tag_id: Text {
+    state.tags.row((id, tag_id)) is some(tag)
+      and tag.box == box
+      and gives_photo(state, photo, tag, bib)
+  }
+}
+
+// Each runner who gets this photo, and where they are in it.
+pub fn placed_runners(state: State, id: Str, photo: Photo) -> List<(Bib, Rect)> {
+  claim every bib: Bib, box: Rect {
+    result.has((bib, box)) == is_placed(state, id, photo, bib, box)
+  }
+
+  state.tags_in(id)
+    .filter_map(((_, tag)) => runner_in(state, photo, tag).map(bib => (copy bib, tag.box)))
+}
+
+// Whether this tag has a candidate who isn't in another box of the photo.
+pub spec fn is_explained(state: State, id: Str, photo: Photo, tag: Tag) -> Bool {
+  opaque
+  any bib: Bib {
+    is_candidate(state, photo, tag.reading, bib) and every box: Rect {
+      if is_placed(state, id, photo, bib, box) { box == tag.box }
+    }
+  }
+}
+
+pub fn has_free_candidate(
+  state: State,
+  id: Str,
+  photo: Photo,
+  tag: Tag,
+  placed: [(Bib, Rect)],
+) -> Bool {
+  proved require every bib: Bib, box: Rect {
+    placed.has((bib, box)) == is_placed(state, id, photo, bib, box)
+  }
+
+  claim result == is_explained(state, id, photo, tag)
+
+  candidates(state, photo, tag.reading).any(bib => is_only_at(placed, bib, tag.box))
+}
+
+fn is_only_at(placed: [(Bib, Rect)], bib: Bib, box: Rect) -> Bool {
+  claim result == every other: Rect { other == box or not placed.has((bib, other)) }
+
+  placed.all(((runner, other)) => runner != bib or other == box)
 }
 
 // Whether some tag gives this photo to this runner.

@@ -83,10 +83,11 @@ fn Model.is_given(self, mark: Mark, bib: Text) -> Bool {
 }
 
 fn Model.is_hidden(self, mark: Mark) -> Bool {
+  beside = @marks.filter(other => other.photo == mark.photo and other.left != mark.left)
+  is_explained = @candidates(mark).any(bib => not beside.any(other => @is_given(other, bib)))
   @opted_out.any(bib => match mark.said {
     :is_runner(chosen) => chosen == bib
-    :nothing if @finishes.has(bib) and not @candidates(mark).is_empty() =>
-      @candidates(mark).has(bib)
+    :nothing if @finishes.has(bib) and is_explained => @candidates(mark).has(bib)
     else => mark.said == :is_not(bib) or could_be(mark.reading, bib)
   })
 }

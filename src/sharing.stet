@@ -1,13 +1,16 @@
 // Decides how much of a photo a runner may show to their friends.
 import ./bibs { Bib, fits }
 import ./crops { is_safe_crop, largest_crop, Rect }
-import ./matching { candidates, gives_photo, is_candidate, tags_of }
+import ./matching {
+  candidates, gives_photo, has_free_candidate, is_candidate, is_explained, is_placed,
+  placed_runners, tags_of,
+}
 import ./state { Photo, State, Tag }
 
 // Whether the person in a tag may be this runner. Getting a photo takes certainty, but being left
 // out of one takes only a chance. The bib alone is enough if this runner has no result, or the
-// clock doesn't point to anyone.
-pub spec fn may_be(state: State, photo: Photo, tag: Tag, bib: Bib) -> Bool {
+// clock points to nobody but those who are in the photo's other boxes.
+pub spec fn may_be(state: State, id: Str, photo: Photo, tag: Tag, bib: Bib) -> Bool {
   match tag.ruling {
     :assigned(chosen) => chosen == bib
     :disputed(dispute) => dispute.bib == bib or fits(tag.reading, bib)
@@ -15,13 +18,14 @@ pub spec fn may_be(state: State, photo: Photo, tag: Tag, bib: Bib) -> Bool {
     :open => fits(tag.reading, bib)
       and (is_candidate(state, photo, tag.reading, bib)
         or state.finishes.row(bib) is none
-        or every other: Bib { not is_candidate(state, photo, tag.reading, other) })
+        or not is_explained(state, id, photo, tag))
   }
 }
 
-pub spec fn may_be_objector(state: State, photo: Photo, tag: Tag) -> Bool {
+pub spec fn may_be_objector(state: State, id: Str, photo: Photo, tag: Tag) -> Bool {
+  opaque
   any bib: Bib {
-    state.opt_outs.row(bib) is not none and may_be(state, photo, tag, bib)
+    state.opt_outs.row(bib) is not none and may_be(state, id, photo, tag, bib)
   }
 }
 
@@ -36,7 +40,7 @@ pub spec fn may_share(state: State, id: Str, bib: Bib, crop: Rect) -> Bool {
   }
 
   hides_objectors = every tag_id: Text {
-    if state.tags.row((id, tag_id)) is some(tag) and may_be_objector(state, photo, tag) {
+    if state.tags.row((id, tag_id)) is some(tag) and may_be_objector(state, id, photo, tag) {
       not crop.overlaps(tag.box)
     }
   }
@@ -53,6 +57,18 @@ pub spec fn is_offer(offer: Rect?, state: State, id: Str, bib: Bib) -> Bool {
   }
 }
 
+// Nobody is in two places at once.
+spec fn could_be_another(state: State, id: Str, photo: Photo, tag: Tag) -> Bool {
+  opaque
+  any other: Bib {
+    is_candidate(state, photo, tag.reading, other) and every tag_id: Text {
+      if state.tags.row((id, tag_id)) is some(theirs) and gives_photo(state, photo, theirs, other) {
+        theirs.box == tag.box
+      }
+    }
+  }
+}
+
 // Whether there's good reason to believe that this tag isn't this runner. That's its bib, the
 // staff's word, or that they finished at another time and someone else could be in that box.
 spec fn is_ruled_out(state: State, id: Str, photo: Photo, tag: Tag, bib: Bib) -> Bool {
@@ -60,18 +76,9 @@ spec fn is_ruled_out(state: State, id: Str, photo: Photo, tag: Tag, bib: Bib) ->
     and state.finishes.row(bib) is some(finished_at)
     and (photo.taken_at - finished_at - offset).abs() > 10s
 
-  // Nobody is in two places at once.
-  could_be_another = any other: Bib {
-    is_candidate(state, photo, tag.reading, other) and every tag_id: Text {
-      if state.tags.row((id, tag_id)) is some(theirs) and gives_photo(state, photo, theirs, other) {
-        theirs.box == tag.box
-      }
-    }
-  }
-
   not fits(tag.reading, bib)
     or (tag.ruling is :assigned(chosen) and chosen != bib)
-    or (was_away and could_be_another)
+    or (was_away and could_be_another(state, id, photo, tag))
 }
 
 // What someone who opts out is promised. It doesn't use `may_be`, so that it can't share a mistake.
@@ -86,11 +93,26 @@ spec fn spares_objectors(state: State, id: Str, crop: Rect) -> Bool {
   }
 }
 
+// Every route that shows a crop is proved to go by `may_share`.
+pub proof fn shared_crops_spare_objectors(state: State, id: Str, bib: Bib, crop: Rect) {
+  require may_share(state, id, bib, crop)
+  claim spares_objectors(state, id, crop)
+
+  prove every photo: Photo, tag_id: Text, other: Bib {
+    if state.tags.row((id, tag_id)) is some(theirs) and gives_photo(state, photo, theirs, other) {
+      is_placed(state, id, photo, other, theirs.box)
+    }
+  }
+
+  prove every photo: Photo, tag: Tag {
+    if is_explained(state, id, photo, tag) { could_be_another(state, id, photo, tag) }
+  }
+}
+
 // Returns the part of the photo that this runner may share, or none if it's withheld or isn't
 // theirs.
 pub fn shared_crop(state: State, id: Str, bib: Bib) -> Rect? {
   claim is_offer(result, state, id, bib)
-  claim if result is some(crop) { spares_objectors(state, id, crop) }
 
   photo = try state.photos.get(id)
   own_tags = tags_of(state, id, photo, bib)
@@ -108,33 +130,54 @@ pub fn shared_crop(state: State, id: Str, bib: Bib) -> Rect? {
   none
 }
 
+spec fn is_hidden(state: State, id: Str, photo: Photo, box: Rect) -> Bool {
+  any tag_id: Text {
+    state.tags.row((id, tag_id)) is some(tag)
+      and tag.box == box
+      and may_be_objector(state, id, photo, tag)
+  }
+}
+
 fn hidden_boxes(state: State, id: Str, photo: Photo) -> List<Rect> {
   claim every tag_id: Text {
-    if state.tags.row((id, tag_id)) is some(tag) and may_be_objector(state, photo, tag) {
+    if state.tags.row((id, tag_id)) is some(tag) and may_be_objector(state, id, photo, tag) {
       result.has(tag.box)
     }
   }
 
-  claim every box in result {
-    any tag_id: Text {
-      state.tags.row((id, tag_id)) is some(tag)
-        and tag.box == box
-        and may_be_objector(state, photo, tag)
+  claim every box in result { is_hidden(state, id, photo, box) }
+
+  (objectors, placed) = (state.opt_outs.all().keys(), placed_runners(state, id, photo))
+  tags = state.tags_in(id)
+  var boxes = List<Rect>()
+  for done, (_, tag) in tags {
+    invariant every (_, earlier) in tags[..done] {
+      if may_be_objector(state, id, photo, earlier) { boxes.has(earlier.box) }
     }
+
+    invariant every box in boxes { is_hidden(state, id, photo, box) }
+
+    prove state.tags.row((id, tags[done].0)) == some(tag)
+    if must_hide(state, id, photo, tag, objectors, placed) { boxes.push(tag.box) }
   }
 
-  objectors = state.opt_outs.all().keys()
-  hidden = state.tags_in(id).filter(((_, tag)) => must_hide(state, photo, tag, objectors))
-  prove every (tag_id, tag) in hidden {
-    state.tags.row((id, tag_id)) == some(tag) and may_be_objector(state, photo, tag)
-  }
-
-  hidden.map(((_, tag)) => tag.box)
+  boxes
 }
 
-fn must_hide(state: State, photo: Photo, tag: Tag, objectors: [Bib]) -> Bool {
+fn must_hide(
+  state: State,
+  id: Str,
+  photo: Photo,
+  tag: Tag,
+  objectors: [Bib],
+  placed: [(Bib, Rect)],
+) -> Bool {
   proved require every bib: Bib { objectors.has(bib) == (state.opt_outs.row(bib) is not none) }
-  claim result == may_be_objector(state, photo, tag)
+  proved require every bib: Bib, box: Rect {
+    placed.has((bib, box)) == is_placed(state, id, photo, bib, box)
+  }
+
+  claim result == may_be_objector(state, id, photo, tag)
 
   fitting = objectors.filter(bib => fits(tag.reading, bib))
   match tag.ruling {
@@ -143,10 +186,9 @@ fn must_hide(state: State, photo: Photo, tag: Tag, objectors: [Bib]) -> Bool {
     :rejected => not fitting.is_empty()
     :open => {
       if fitting.is_empty() { return false }
-      near = candidates(state, photo, tag.reading)
-      near.any(bib => state.opt_outs.has(bib))
+      candidates(state, photo, tag.reading).any(bib => state.opt_outs.has(bib))
         or fitting.any(bib => not state.finishes.has(bib))
-        or near.is_empty()
+        or not has_free_candidate(state, id, photo, tag, placed)
     }
   }
 }
