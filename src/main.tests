@@ -2,8 +2,8 @@
 import json
 import tasks
 import server/scenarios {
-  Reply, TestClient, anonymous, count_files_containing, day, kill, remove_file, set_disk_fault,
-  start, stored_rows, wait,
+  Reply, TestClient, anonymous, count_files_containing, day, kill, read_file_bytes, remove_file,
+  set_disk_fault, start, stored_rows, wait,
 }
 import ./crops { Rect }
 import ./jpeg
@@ -627,6 +627,14 @@ test "a file that's lost while its photo is still listed is the server's fault" 
     remove_file(newest_file())
     expect fetch(link, id).status() == 503 and visit(link) == [id]
     expect olga.delete("/photos/{id}").status() == 204 and visit(link) == []
+  })
+}
+
+test "a start with an empty store leaves the folder of pictures alone" {
+  path = "data/pictures/{each("0123456789abcdef0123456789abcdef.jpg", "lost+found/12")}"
+  scenarios.run(main, settings: server_settings, files: [(path, race_picture)], () => {
+    expect anonymous().get("/healthz").status() == 200
+    expect read_file_bytes(path) == race_picture
   })
 }
 
