@@ -3,7 +3,7 @@ import json
 import tasks
 import server/scenarios {
   Reply, TestClient, anonymous, count_files_containing, day, kill, read_file_bytes, remove_file,
-  set_disk_fault, start, stored_rows, wait,
+  send_sigterm, set_disk_fault, start, stored_rows, wait, write_file,
 }
 import ./crops { Rect }
 import ./jpeg
@@ -635,6 +635,54 @@ test "a start with an empty store leaves the folder of pictures alone" {
   scenarios.run(main, settings: server_settings, files: [(path, race_picture)], () => {
     expect anonymous().get("/healthz").status() == 200
     expect read_file_bytes(path) == race_picture
+  })
+}
+
+const store_files: List<Text> = ["0", "1", "end", "repeats"].map(name => "data/state.{name}")
+
+// Stops the server, and returns the contents of `store_files`.
+fn back_up_store() -> List<List<u8>?> {
+  send_sigterm()
+  store_files.map(path => read_file_bytes(path))
+}
+
+fn start_with_store(backup: [List<u8>?]) {
+  send_sigterm()
+  for i, path in store_files {
+    if backup[i] is some(contents) { write_file(path, contents) } else { remove_file(path) }
+  }
+
+  start([])
+}
+
+type PictureStep = upload | repeat_upload | remove | back_up
+type PictureSteps = List<PictureStep> where it.size <= 8
+
+test "no start loses a picture, whichever backup of the store it's given" (steps: PictureSteps) {
+  set_time_limit(120s)
+  with_server(() => {
+    olga = organizer()
+    var ids = List<Text>(), backups = List<(List<Text>, List<List<u8>?>)>()
+    for i, step in [PictureStep.back_up] + steps + [PictureStep.back_up] {
+      match step {
+        :upload => ids.push(upload(olga, "north", i).text_at("id"))
+        :repeat_upload => for _ in 0..2 { ids.push_unique(upload_once(olga, i).text_at("id")) }
+        :remove => expect olga.delete("/photos/{ids.pop() else continue}").status() == 204
+        :back_up => {
+          backups.push((ids, back_up_store()))
+          start([])
+        }
+      }
+    }
+
+    for (listed, backup) in backups {
+      start_with_store(backup)
+      expect photo_ids(olga.get("/photos")) == listed and picture_count() == ids.size
+    }
+
+    for id in ids {
+      expect olga.get("/photos/{id}/picture").bytes() == race_picture
+    }
   })
 }
 
