@@ -13,7 +13,8 @@ from those links, or the picture is withheld. NOTES.md has the open questions an
 
 It listens on `HOST` and `PORT` (127.0.0.1:8080), and saves everything in the folder `DATA` (data).
 The pictures are plain files in its `pictures` folder. A backup of the store leaves them out, so copy
-that folder too.
+that folder too. A start removes only what an interrupted upload or removal left there, so restoring
+an older store loses no picture. Those that it doesn't list stay until you delete them.
 
 In another shell, this calibrates a camera that's 90 seconds fast, and shares a photo:
 

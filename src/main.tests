@@ -166,6 +166,17 @@ test "whatever fails, an acknowledged photo keeps its file, and a retry doesn't 
   })
 }
 
+test "after a crash during its removal, a photo has a file only if it's still listed" {
+  with_server(() => {
+    olga = organizer()
+    id = upload(olga, "north", 0).text_at("id")
+    _ = simulate(() => olga.delete("/photos/{id}"))
+    kill()
+    start([])
+    expect picture_count() == olga.get("/photos").int_at("photos.size")
+  })
+}
+
 test "the crew add, correct and remove tags" {
   with_server(() => {
     cy = hire("cy", "crew")

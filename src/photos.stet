@@ -91,7 +91,7 @@ fn upload(crew: Crew, request: Request, shot: Shot, body: http.Body) -> Response
     fail e
   }
 
-  if response.is_repeat { pictures.discard(file) }
+  if response.is_repeat { pictures.discard(file) } else { pictures.keep(file) }
   response
 }
 
@@ -112,12 +112,16 @@ fn download(_: Crew, id: Str) -> Response {
 
 fn delete(staff: Staff<Text>, request: Request, id: Str) -> Response {
   file = database.state().photos.get(id)?.file  // A photo's file never changes.
+  if file is some(name) { pictures.prepare_to_discard(name) }
   response = database.write(request, staff, (state, _) => {
     if not state.photos.has(id) { fail error.not_found() }
     state.photos.remove(id)
     for key in state.tags.keys_in(:under(id)) { state.tags.remove(key) }
     http.empty(204)
-  })
+  }) catch e {
+    if file is some(name) and e.had_no_effect() { pictures.keep(name) }
+    fail e
+  }
 
   if file is some(name) and not response.is_repeat { pictures.discard(name) }
   response

@@ -1,7 +1,11 @@
 // The picture files, which are kept beside the store in DATA/pictures. A file is saved before the
 // row that names it and removed after it, so a crash can leave a spare file but never a missing
 // one.
+//
+// A file without a row isn't always spare, since the store may be an older backup. So while its row
+// is being added or removed, a file is *pending*, which an empty NAME.pending beside it says.
 import error
+import file_changes
 import io
 import settings
 import server/http { Request, Response }
@@ -17,13 +21,19 @@ pub const options = http.Options { max_body: max_bytes, cpu: 5s, memory: 512 << 
 
 pub type Folder { path: Path }
 
-// Removes the files that aren't in use, so call it before serving.
+const pending_suffix = ".pending"
+
+// Clears away what a crash has left, so call it before serving.
 pub fn open_folder(in_use: Set<Text>) -> Folder {
   data_folder = settings.path("DATA") else "data"
   path: Path = "{data_folder}/pictures"
   io.make_folders(path)
-  for name in io.list_names(path) {
+  _ = file_changes.remove_temps(path)
+  for entry in io.list_names(path) {
+    name = entry.strip_suffix(pending_suffix) else continue
+    if not name.ends_with(".jpg") { continue }
     if not in_use.has(name) { io.remove("{path}/{name}") }
+    io.remove("{path}/{entry}")
   }
 
   Folder { path }
@@ -52,17 +62,34 @@ fn refusal(reason: BadJpeg) -> error.Error {
   }
 }
 
-// Returns the new file's name.
+// Returns the new file's name. It's pending until it's passed to `keep` or `discard`.
 pub fn save(file: [u8]) -> Text {
   name = "{new_secret()}.jpg"
+  io.save(mark_of(name), "")
   io.save(path_of(name), file)
   name
 }
 
-// The row is already gone, so a failure here only leaves a file for the next start to remove.
-pub fn discard(name: Str) {
-  io.remove(path_of(name)) catch e { Log.line("couldn't remove a picture: {e}") }
+// A full disk mustn't stop staff from removing a photo, so this never fails.
+pub fn prepare_to_discard(name: Str) {
+  io.save(mark_of(name), "") catch e { Log.line("couldn't mark a picture: {e}") }
 }
+
+// If this or `discard` goes wrong, the next start finishes the job.
+pub fn keep(name: Str) {
+  io.remove(mark_of(name)) catch e { Log.line("couldn't unmark a picture: {e}") }
+}
+
+pub fn discard(name: Str) {
+  {
+    io.remove(path_of(name))
+    io.remove(mark_of(name))
+  } catch e {
+    Log.line("couldn't remove a picture: {e}")
+  }
+}
+
+fn mark_of(name: Str) -> Path { path_of("{name}{pending_suffix}") }
 
 pub fn send_original(id: Str, name: Str) -> Response { respond(read_file(id, name)) }
 
