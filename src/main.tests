@@ -177,6 +177,22 @@ test "after a crash during its removal, a photo has a file only if it's still li
   })
 }
 
+test "an upload or a removal that a full disk refuses changes no picture" {
+  with_server(() => {
+    olga = organizer()
+    without_photo = back_up_store()
+    start([])
+    id = upload(olga, "north", 0).text_at("id")
+
+    set_disk_fault(:full)
+    expect upload(olga, "north", 1).status() == 507 and olga.delete("/photos/{id}").status() == 507
+    set_disk_fault(:ok)
+    expect olga.get("/photos/{id}/picture").bytes() == race_picture
+    start_with_store(without_photo)
+    expect picture_count() == 1
+  })
+}
+
 test "the crew add, correct and remove tags" {
   with_server(() => {
     cy = hire("cy", "crew")

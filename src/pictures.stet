@@ -66,7 +66,11 @@ fn refusal(reason: BadJpeg) -> error.Error {
 pub fn save(file: [u8]) -> Text {
   name = "{new_secret()}.jpg"
   io.save(mark_of(name), "")
-  io.save(path_of(name), file)
+  io.save(path_of(name), file) catch e {
+    discard(name)
+    fail e
+  }
+
   name
 }
 
