@@ -76,6 +76,10 @@ fn list(caller: SignedIn<Text>, request: Request) -> Galleries {
 // Takes a gallery back, as when its code reached the wrong person.
 fn release(staff: Staff<Text>, request: Request, bib: Bib) -> Response {
   database.write(request, staff, (state, _) => {
+    claim succeeds == ((old state).owners.row(bib) is not none)
+    claim state.owners.row(bib) is none
+    claim state.owners.differs_only_at((old state).owners, bib)
+
     if not state.owners.has(bib) { fail error.not_found() }
     state.end_claim(bib)
     http.empty(204)

@@ -6,7 +6,7 @@ import server/verbs { Verbs }
 import ./access { as_owner, is_blank_refusal, Owner, owns }
 import ./bibs { Bib }
 import ./crops { Rect }
-import ./matching { is_photo_of, photos_near, tags_of }
+import ./matching { gives_photo, is_photo_of, photos_near, tags_of }
 import ./paging { is_on_page, page_of, Paging, PhotoPage }
 import ./pictures
 import ./sharing { is_offer, shared_crop }
@@ -104,6 +104,13 @@ fn download(caller: SignedIn<Text>, request: Request, bib: Bib, id: Str) -> Resp
   pictures.send_original(id, photo.file)
 }
 
+spec fn is_own_tag(state: State, id: Str, key: (Text, Text), bib: Bib) -> Bool {
+  key.0 == id
+    and state.photos.row(id) is some(photo)
+    and state.tags.row(key) is some(tag)
+    and gives_photo(state, photo, tag, bib)
+}
+
 data NewDispute is Json { reason: Reason = "" }
 
 // The photo leaves the gallery at once, and its tags give it to nobody until staff decide.
@@ -117,7 +124,14 @@ fn dispute(
   database.write(request, caller, (state, tx) => {
     claim succeeds == (owns(old state, old tx.user_id, bib) and is_photo_of(old state, id, bib))
     claim if fails error.Error(refusal) { is_blank_refusal(refusal) }
+
+    // This is by the camera's old offset. The new one may match another of the tags to this runner.
     claim if succeeds { not is_photo_of(state, id, bib) }
+
+    // Nobody can dispute someone else's tag.
+    claim every key: (Text, Text) {
+      state.tags.row(key) == (old state).tags.row(key) or is_own_tag(old state, id, key, bib)
+    }
 
     photo = own_photo(state, as_owner(state, tx.user_id, bib), id)
     own_tags = tags_of(state, id, photo, bib)
@@ -126,6 +140,10 @@ fn dispute(
         state.tags.row((id, other))?.ruling is some(:disputed(_))
           or (state.tags.row((id, other)) == (old state).tags.row((id, other))
             and not own_tags[..done].any(own => own.0 == other))
+      }
+
+      invariant every key: (Text, Text) {
+        state.tags.row(key) == (old state).tags.row(key) or is_own_tag(old state, id, key, bib)
       }
 
       state.tags.put((id, tag_id), Tag {

@@ -57,6 +57,12 @@ fn create(caller: SignedIn<Text>, request: Request, bib: Bib, wanted: WantedLink
 
 // So that they don't count against the gallery's quota.
 fn remove_expired(edit state: State, bib: Bib, now: Moment) {
+  claim every key: (Bib, Text) {
+    if (old state).links.row(key) is some(link) and now < link.expires_at {
+      state.links.row(key) == some(link)
+    }
+  }
+
   for (key, link) in state.links.all().under(bib).to_list() {
     if link.has_expired(now) { state.links.remove(key) }
   }

@@ -28,6 +28,8 @@ fn opt_out(by: MaybeStaff<Text>, request: Request, bib: Bib) -> Response {
 fn opt_in(caller: SignedIn<Text>, request: Request, bib: Bib) -> Response {
   database.write(request, caller, (state, tx) => {
     claim succeeds == owns(old state, old tx.user_id, bib)
+    claim if succeeds { state.opt_outs.row(bib) is none }
+    claim state.opt_outs.differs_only_at((old state).opt_outs, bib)
     claim if fails error.Error(refusal) { is_blank_refusal(refusal) }
 
     state.opt_outs.remove(as_owner(state, tx.user_id, bib).bib)

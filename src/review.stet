@@ -7,7 +7,7 @@ import ./bibs { Bib }
 import ./matching { verdict_on }
 import ./paging { page_of, Paging, PhotoPage }
 import ./photos { PhotoView }
-import ./state { database, Photo, State }
+import ./state { Tag, database, Photo, State }
 
 pub fn add_routes(edit router: http.Router<Text>) {
   router.read("GET /review", list)
@@ -72,8 +72,11 @@ fn decide(
   chosen = error.check_field("bib", decision.bib, "is needed")
   database.write(request, staff, (state, _) => {
     claim if succeeds {
-      state.tags.row((id, tag_id))?.ruling
-        == some(if chosen is some(bib) { :assigned(bib) } else { :rejected })
+      (old state).tags.row((id, tag_id)) is some(before)
+        and state.tags.row((id, tag_id)) == some(Tag {
+          ..before,
+          ruling: if chosen is some(bib) { :assigned(bib) } else { :rejected },
+        })
     }
 
     claim state.tags.differs_only_at((old state).tags, (id, tag_id))
