@@ -1,9 +1,13 @@
 # Notes
 
 ## Open questions
-- **How wide is "the time window"?** The spec gives no number. It's 10 seconds either side of the official finish time.
+- **How wide is "the time window"?** The spec gives no number. It's 10 seconds either side of the official finish time. Someone who opted out and lingers for longer is still shared if their partial bib also fits a finisher in the window who isn't elsewhere in the photo. A wider window for hiding would cover them, and withhold more photos.
 - **Does an opt-out hide a runner from other runners' private galleries?** The spec says that it narrows sharing, so it only affects links. Anyone else in the picture can still download all of it.
-- **When are the results complete?** The service can't tell. A partial bib is compared with the results that it has, so it may fit one runner until a later import brings a second. Import them before tagging, or before handing out claim codes.
+- **When are the results complete?** The service can't tell. A partial bib is compared with the results that it has, so it may fit one runner until a later import brings a second. Import them before tagging, or before handing out claim codes. Removing a result likewise gives a tied photo to the other runner, so keep the time of anyone who crossed the line, even if they're disqualified.
+- **Should an opt-out count for a bib with no result?** It does, since their chip may have failed. So one runner who never started hides every undecided `*`, and each partial bib that fits theirs. The alternative is a list of who didn't start.
+- **Should `*` alone give a photo?** It does if just one runner finished in the window, though it may be a spectator. A runner can also match two boxes, and their crop is then around the first that can be cut out. Either case could go to staff instead.
+- **Is a dispute about a match, or the whole photo?** It's about the tags that gave the runner the photo. A new tag, a new result or a shift in the offset, even by the dispute itself, can give it back by another tag, and they have to dispute again. It could instead stay out until staff decide.
+- **Are staff trusted with every gallery?** They can take one back, claim it with a new code, and withdraw its opt-out. Taking a gallery back doesn't restore an opt-out that a wrong owner withdrew.
 
 ## Rules that must always hold
 1. Only I can open my gallery, and it holds only pictures that my bib and finish time fit, or that staff gave me.
@@ -23,7 +27,7 @@
 - A bib is the text that's printed on it, 1 to 8 digits or capital letters, so "007" isn't "7".
 
 **Disputes and decisions**
-- A disputed photo leaves the gallery at once, and its tags give it to nobody until staff decide. If a new offset then matches another of its tags to that runner, they get it by that one. A runner can dispute a decision too.
+- A dispute at once stops each tag that gave the runner that photo, and those give it to nobody until staff decide. A runner can dispute a decision too.
 - Staff can give a tag to any bib that has a result, whatever the reading and the time say.
 - Only staff can edit or remove a tag that's disputed or decided. Changing its reading reopens it.
 
@@ -40,7 +44,7 @@
 - Taking a gallery back or deleting the account ends its links for good. Photos, tags and disputes stay.
 
 **Limits**
-- A picture is a baseline JPEG of up to 32 MB. One that's progressive, or rotated only by its Exif tag, is refused.
+- A picture is a baseline JPEG of up to 32 MB. One that's progressive, CMYK, sampled at 4:1:1 or 4:1:0, or rotated only by its Exif tag, is refused.
 - A picture whose file has been lost gets 503, and stays listed until staff remove its photo.
 - A photo has at most 100 tags, and a gallery 100 live links, each for up to 366 days.
 - A request has at most 1,000 results or bibs, and a dispute's reason 1,000 bytes.

@@ -113,7 +113,7 @@ spec fn is_own_tag(state: State, id: Str, key: (Text, Text), bib: Bib) -> Bool {
 
 data NewDispute is Json { reason: Reason = "" }
 
-// The photo leaves the gallery at once, and its tags give it to nobody until staff decide.
+// The runner's tags give the photo to nobody until staff decide.
 fn dispute(
   caller: SignedIn<Text>,
   request: Request,
