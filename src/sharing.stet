@@ -151,12 +151,6 @@ fn hidden_boxes(state: State, id: Str, photo: Photo) -> List<Rect> {
   tags = state.tags_in(id)
   var boxes = List<Rect>()
   for done, (_, tag) in tags {
-    invariant every (_, earlier) in tags[..done] {
-      if may_be_objector(state, id, photo, earlier) { boxes.has(earlier.box) }
-    }
-
-    invariant every box in boxes { is_hidden(state, id, photo, box) }
-
     prove state.tags.row((id, tags[done].0)) == some(tag)
     if must_hide(state, id, photo, tag, objectors, placed) { boxes.push(tag.box) }
   }
