@@ -1,8 +1,8 @@
 // Works out who each tag is. No match is stored, so there's none to go out of date.
 import ./bibs { Bib, fits, Reading }
 import ./clocks { window }
-import ./state { Camera, Dispute, Photo, State, Tag }
 import ./crops { Rect }
+import ./state { Camera, Dispute, Photo, State, Tag }
 
 pub type Verdict =
   | matched(Bib)

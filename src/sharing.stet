@@ -173,15 +173,15 @@ fn must_hide(
 
   claim result == may_be_objector(state, id, photo, tag)
 
-  fitting = objectors.filter(bib => fits(tag.reading, bib))
+  fits_an_objector = objectors.any(bib => fits(tag.reading, bib))
   match tag.ruling {
     :assigned(bib) => state.opt_outs.has(bib)
-    :disputed(dispute) => state.opt_outs.has(dispute.bib) or not fitting.is_empty()
-    :rejected => not fitting.is_empty()
+    :disputed(dispute) => state.opt_outs.has(dispute.bib) or fits_an_objector
+    :rejected => fits_an_objector
     :open => {
-      if fitting.is_empty() { return false }
+      if not fits_an_objector { return false }
       candidates(state, photo, tag.reading).any(bib => state.opt_outs.has(bib))
-        or fitting.any(bib => not state.finishes.has(bib))
+        or objectors.any(bib => fits(tag.reading, bib) and not state.finishes.has(bib))
         or not has_free_candidate(state, id, photo, tag, placed)
     }
   }
