@@ -166,6 +166,20 @@ test "whatever fails, an acknowledged photo keeps its file, and a retry doesn't 
   })
 }
 
+test "a start clears away a save that couldn't clean up after itself" {
+  with_server(() => {
+    olga = organizer()
+    _ = simulate(
+      replay: "error(Disk.publish, 2, failed(other)), error(Disk.unlink, 1, failed(other))",
+      () => upload(olga, "north", 0),
+    )
+    expect picture_count() == 1
+    kill()
+    start([])
+    expect picture_count() == 0
+  })
+}
+
 test "after a crash during its removal, a photo has a file only if it's still listed" {
   with_server(() => {
     olga = organizer()

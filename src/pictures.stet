@@ -28,7 +28,7 @@ pub fn open_folder(in_use: Set<Text>) -> Folder {
   data_folder = settings.path("DATA") else "data"
   path: Path = "{data_folder}/pictures"
   io.make_folders(path)
-  _ = file_changes.remove_temps(path)
+  if file_changes.remove_temps(path) > 0 { io.sync(path) }
   for entry in io.list_names(path) {
     name = entry.strip_suffix(pending_suffix) else continue
     if not name.ends_with(".jpg") { continue }
