@@ -46,6 +46,7 @@
 **Limits**
 - A picture is a baseline JPEG of up to 32 MB. One that's progressive, CMYK, sampled at 4:1:1 or 4:1:0, or rotated only by its Exif tag, is refused.
 - A picture whose file has been lost gets 503, and stays listed until staff remove its photo.
+- A photo can't be removed while the disk refuses even an empty file, since a crash could then leave its picture there for good.
 - A photo has at most 100 tags, and a gallery 100 live links, each for up to 366 days.
 - A request has at most 1,000 results or bibs, and a dispute's reason 1,000 bytes.
 - One server holds one race.

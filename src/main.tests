@@ -191,6 +191,16 @@ test "after a crash during its removal, a photo has a file only if it's still li
   })
 }
 
+test "a photo isn't removed unless its file can be marked" {
+  with_server(() => {
+    olga = organizer()
+    id = upload(olga, "north", 0).text_at("id")
+    removal =
+      simulate(replay: "error(Disk.publish, 1, failed(other))", () => olga.delete("/photos/{id}"))
+    expect removal.status() == 503 and olga.get("/photos/{id}/picture").bytes() == race_picture
+  })
+}
+
 test "an upload or a removal that a full disk refuses changes no picture" {
   with_server(() => {
     olga = organizer()

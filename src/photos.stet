@@ -112,7 +112,7 @@ fn download(_: Crew, id: Str) -> Response {
 
 fn delete(staff: Staff<Text>, request: Request, id: Str) -> Response {
   file = database.state().photos.get(id)?.file  // A photo's file never changes.
-  if file is some(name) { pictures.prepare_to_discard(name) }
+  if file is some(name) { pictures.mark_pending(name) }
   response = database.write(request, staff, (state, _) => {
     if not state.photos.has(id) { fail error.not_found() }
     state.photos.remove(id)

@@ -65,7 +65,7 @@ fn refusal(reason: BadJpeg) -> error.Error {
 // Returns the new file's name. It's pending until it's passed to `keep` or `discard`.
 pub fn save(file: [u8]) -> Text {
   name = "{new_secret()}.jpg"
-  io.save(mark_of(name), "")
+  mark_pending(name)
   io.save(path_of(name), file) catch e {
     discard(name)
     fail e
@@ -74,10 +74,7 @@ pub fn save(file: [u8]) -> Text {
   name
 }
 
-// A full disk mustn't stop staff from removing a photo, so this never fails.
-pub fn prepare_to_discard(name: Str) {
-  io.save(mark_of(name), "") catch e { Log.line("couldn't mark a picture: {e}") }
-}
+pub fn mark_pending(name: Str) { io.save(mark_of(name), "") }
 
 // If this or `discard` goes wrong, the next start finishes the job.
 pub fn keep(name: Str) {
