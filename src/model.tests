@@ -4,7 +4,8 @@ import random
 import server/scenarios { TestClient, anonymous }
 import ./main
 import ./scenes {
-  decide, dispute, marking, organizer, post_results, runner, server_settings, share, shoot,
+  add_tags, decide, dispute, marking, organizer, post_results, runner, server_settings, share,
+  shoot,
 }
 
 with scenarios
@@ -28,6 +29,7 @@ type Step =
   | finish_together(time: Pick)
   | disqualify(bib: Pick)
   | photograph(camera: Pick, time: Pick, first: Person, second: Person)
+  | add_tag(tag: Pick, person: Person)
   | correct(tag: Pick, person: Person)
   | untag(tag: Pick)
   | remove_photo(tag: Pick)
@@ -40,7 +42,12 @@ type Said = nothing | is_not(Text) | is_runner(Text) | is_nobody
 
 data Mark { photo: Text, path: Text, camera: Text, time: Int, reading: Text, left: Int, said: Said }
 
-type Model { finishes: Map<Text, Int> = Map(), marks: List<Mark> = [], opted_out: List<Text> = [] }
+type Model {
+  finishes: Map<Text, Int> = Map(),
+  marks: List<Mark> = [],
+  opted_out: List<Text> = [],
+  disputes: List<(Text, Text)> = [],  // by photo and bib
+}
 
 // Every bib here has two characters.
 fn could_be(reading: Str, bib: Str) -> Bool {
@@ -78,13 +85,19 @@ fn Model.candidates(self, mark: Mark) -> List<Text> {
   })
 }
 
-fn Model.is_given(self, mark: Mark, bib: Text) -> Bool {
+fn Model.would_give(self, mark: Mark, bib: Text) -> Bool {
   mark.said == :is_runner(bib) or (mark.said is :nothing and @candidates(mark) == [bib])
+}
+
+fn Model.is_given(self, mark: Mark, bib: Text) -> Bool {
+  @would_give(mark, bib) and not @disputes.has((mark.photo, bib))
 }
 
 fn Model.is_hidden(self, mark: Mark) -> Bool {
   beside = @marks.filter(other => other.photo == mark.photo and other.left != mark.left)
-  is_explained = @candidates(mark).any(bib => not beside.any(other => @is_given(other, bib)))
+  is_unmatched = @candidates(mark) is [only] and not @is_given(mark, only)
+  is_explained = not is_unmatched
+    and @candidates(mark).any(bib => not beside.any(other => @would_give(other, bib)))
   @opted_out.any(bib => match mark.said {
     :is_runner(chosen) => chosen == bib
     :nothing if @finishes.has(bib) and is_explained => @candidates(mark).has(bib)
@@ -148,6 +161,15 @@ fn Model.play(edit self, olga: TestClient, runners: [TestClient], step: Step) {
         (pick(readings, second.reading), pick(lefts, second.left)),
       ])
     }
+    :add_tag(tag, person) => {
+      beside = copy (@marks.get(@newest(tag)) else return)
+      (reading, left) = (pick(readings, person.reading), pick(lefts, person.left))
+      tag_id = add_tags(olga, beside.photo, [(reading, left)]).text_at("ids.0")
+      path = "/photos/{beside.photo}/tags/{tag_id}"
+      after =
+        (@marks.find_last_where(mark => mark.photo == beside.photo) else panic("it's there")) + 1
+      @marks.insert(after, Mark { ..beside, path, reading, left, said: :nothing })
+    }
     :correct(tag, person) => {
       edit mark = @marks.get(@newest(tag)) else return
       (reading, left) = (pick(readings, person.reading), pick(lefts, person.left))
@@ -173,6 +195,7 @@ fn Model.play(edit self, olga: TestClient, runners: [TestClient], step: Step) {
       expect decide(olga, mark.path, chosen).status() == if is_refused { 409 } else { 204 }
       if not is_refused {
         mark.said = if chosen is some(bib) { :is_runner(bib) } else { :is_nobody }
+        if chosen is some(bib) { @disputes.retain(ended => ended != (mark.photo, bib)) }
       }
     }
     :dispute(tag, who) => {
@@ -183,6 +206,8 @@ fn Model.play(edit self, olga: TestClient, runners: [TestClient], step: Step) {
       for edit mark in @marks {
         if own.has(mark) { mark.said = :is_not(bib) }
       }
+
+      if not own.is_empty() { @disputes.push((photo, bib)) }
     }
     :opt_out(who) => {
       expect pick(runners, who).put("/galleries/{pick(bibs, who)}/opt-out", "").status() == 204
@@ -286,7 +311,7 @@ fn random_step(edit rng: random.Rng) -> Step {
   (a, b) = (rng.below(120), rng.below(120))
   first = Person { reading: rng.below(120), left: rng.below(120) }
   second = Person { reading: rng.below(120), left: rng.below(120) }
-  match rng.below(17) {
+  match rng.below(18) {
     0 | 1 => :finish(a, b)
     2 => :disqualify(a)
     3 | 4 | 5 => :photograph(a, b, first, second)
@@ -297,6 +322,7 @@ fn random_step(edit rng: random.Rng) -> Step {
     11 | 12 => :dispute(a, b)
     13 => :opt_out(a)
     14 => :finish_together(a)
+    15 => :add_tag(a, first)
     else => :opt_in(a)
   }
 }
@@ -306,4 +332,28 @@ test "galleries and links follow the model through busy race days" {
   set_time_limit(120s)
   var rng = random.new(each(1..=8))
   play_day(List.filled_by(100, _ => random_step(edit rng)))
+}
+
+// A step that's about the three newest tags, the results or the opt-outs.
+fn step_on_one_photo(edit rng: random.Rng) -> Step {
+  (tag, a, b) = (rng.below(3), rng.below(120), rng.below(120))
+  person = Person { reading: rng.below(120), left: rng.below(120) }
+  match rng.below(16) {
+    0 | 1 => :finish(a, b)
+    2 => :disqualify(a)
+    3 | 4 => :add_tag(0, person)
+    5 | 6 => :correct(tag, person)
+    7 => :untag(tag)
+    8 | 9 => :decide(tag, if b % 4 == 0 { none } else { some(a) })
+    10 | 11 | 12 => :dispute(tag, a)
+    13 => :opt_out(a)
+    else => :opt_in(a)
+  }
+}
+
+// On a busy day, little happens to a photo once it's been disputed.
+test "galleries and links follow the model through quarrels over one photo" {
+  set_time_limit(120s)
+  var rng = random.new(each(1..=12))
+  play_day(List.filled_by(60, _ => step_on_one_photo(edit rng)))
 }
