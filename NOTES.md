@@ -6,7 +6,6 @@
 - **When are the results complete?** The service can't tell. A partial bib is compared with the results that it has, so it may fit one runner until a later import brings a second. Import them before tagging, or before handing out claim codes. Removing a result likewise gives a tied photo to the other runner, so keep the time of anyone who crossed the line, even if they're disqualified.
 - **Should an opt-out count for a bib with no result?** It does, since their chip may have failed. So one runner who never started hides every undecided `*`, and each partial bib that fits theirs. The alternative is a list of who didn't start.
 - **Should `*` alone give a photo?** It does if just one runner finished in the window, though it may be a spectator. A runner can also match two boxes, and their crop is then around the first that can be cut out. Either case could go to staff instead.
-- **Is a dispute about a match, or the whole photo?** It's about the tags that gave the runner the photo. A new tag, a new result or a shift in the offset, even by the dispute itself, can give it back by another tag, and they have to dispute again. It could instead stay out until staff decide.
 - **Are staff trusted with every gallery?** They can take one back, claim it with a new code, and withdraw its opt-out. Taking a gallery back doesn't restore an opt-out that a wrong owner withdrew.
 
 ## Rules that must always hold
@@ -16,6 +15,7 @@
 4. A link shows what's true now: a corrected tag, a dispute or an opt-out changes every existing link at once.
 5. A link stops working when it expires, when I revoke it, or when the gallery is no longer mine.
 6. A few misread bibs can't throw off a camera's clock.
+7. A photo that I've disputed isn't in my gallery or my links until staff say that I'm in it.
 
 ## Other rules
 **Matching**
@@ -28,11 +28,15 @@
 
 **Disputes and decisions**
 - A dispute at once stops each tag that gave the runner that photo, and those give it to nobody until staff decide. A runner can dispute a decision too.
+- A dispute is about the whole photo, and belongs to the bib. It ends when staff afterwards give one of the photo's tags to that bib, and the runner may then dispute again. No change of a tag, a result, the offset or the owner ends it, nor does a decision for someone else or for nobody.
+- Meanwhile, an open tag that would have matched that runner is `unmatched`. They're still a candidate of an ambiguous tag, so a dispute settles no tie.
+- `GET /disputes` lists a photo while one of its tags is `disputed`, which may be shorter or longer than the dispute lasts.
 - Staff can give a tag to any bib that has a result, whatever the reading and the time say.
 - Only staff can edit or remove a tag that's disputed or decided. Changing its reading reopens it.
 
 **Opt-outs and crops**
-- A box is hidden if it may be someone who opted out: the one whom staff chose, any of its candidates, or whoever disputed it. A bib that fits is enough if its runner has no result, the clock points to nobody but those in the photo's other boxes, or the tag is disputed or rejected.
+- A box is hidden if it may be someone who opted out: the one whom staff chose, any of its candidates, or whoever disputed it. A bib that fits is enough if its runner has no result, the clock points to nobody but those in the photo's other boxes, or the tag is unmatched, disputed or rejected.
+- A runner who has disputed the photo still counts as being in a box whose tag would have matched them, so they can't account for another.
 - Only marked boxes are hidden. Tag someone whose bib can't be seen as `*`.
 - A crop shows all of the sharing runner's box, and is cut on a grid of 16 pixels. So a photo can be withheld when the two boxes are less than 16 pixels apart.
 - A runner who opts out is hidden from their own links too, and can't make new ones.

@@ -57,7 +57,7 @@ The roles are `runner`, `crew`, `staff` and `organizer`, and each includes those
 | member | `GET /galleries` | Their galleries |
 | owner | `GET /galleries/:bib/photos` | Each has the `shared_crop` on offer, or null if it's withheld |
 | owner | `GET /galleries/:bib/photos/:id/picture` | The original |
-| owner | `POST /galleries/:bib/photos/:id/dispute` `{reason}` | Says "this isn't me" |
+| owner | `POST /galleries/:bib/photos/:id/dispute` `{reason}` | Says "I'm not in this photo" |
 | owner | `POST /galleries/:bib/links` `{lifetime_seconds}` | Makes a link, whose `token` is shown once |
 | owner | `GET /galleries/:bib/links`, `DELETE /galleries/:bib/links/:id` | Lists and revokes them |
 | owner, staff | `PUT /galleries/:bib/opt-out` | Opts out of sharing |
@@ -85,11 +85,12 @@ empty.
 | Rule in NOTES.md | Proved | Only tested |
 |-|-|-|
 | 1. Private galleries | A gallery's list, pictures, disputes and links are only for its owner, and any other member gets the same 404 whatever is stored. Its pages list every photo that a tag gives the runner, and no others, and its picture route sends only those. A member gets a gallery exactly when it's free and they send its code, which is then used up. | The `boxes` in the list. That the code which staff are shown is the one that's stored. That no other route tells of a claim, a dispute or who is in a photo. |
-| 1, 2. Matching | A reading fits a bib exactly when each character that was seen is in its place, and the bib has more only where there's a `*`. A tag gives a runner the photo exactly when staff chose them, or when nobody has disputed or decided it and they're the only finisher within 10 seconds whose bib fits. A dispute stops each tag that gave the runner that photo, and changes no other. | That a tag which needs a decision is in the review queue. That results and new tags are stored as they were sent. |
+| 1, 2. Matching | A reading fits a bib exactly when each character that was seen is in its place, and the bib has more only where there's a `*`. Unless the runner has disputed the photo, a tag gives it to them exactly when staff chose them, or when nobody has disputed or decided that tag and they're the only finisher within 10 seconds whose bib fits. | That a tag which needs a decision is in the review queue. That results and new tags are stored as they were sent. |
 | 3. Opt-outs | The crop that a link lists or asks for overlaps no box that may be someone who opted out, and contains a box of the runner who shares it. If it shows a box whose reading fits someone who opted out, then staff chose another runner, or else the objector finished outside the window and it fits a finisher inside it who has no other box. A photo is withheld only if no crop is safe. An opt-out by the owner or staff is recorded, and only the owner withdraws it. | That the JPEG holds just that crop, and that it's the largest one around that box. |
 | 4. Links are current | Both of a link's routes answer from the data as it's saved during that request, and its pages list every photo that may then be shared. A correction stores the new reading and box, and each existing link then shows, crops or drops the photo by them. | That each reply tells browsers not to keep a copy. |
 | 5. Links end | Both routes answer only for a link that's still stored, hasn't expired, and was made by the gallery's present owner, and any other token gets the same 404. A new link lasts as long as was asked. Revoking one removes it, and a claim can't end without removing all of its links. | That a good link's routes go on to send their reply, and that deleting an account ends its links at once. |
 | 6. Clocks | After every change, each camera's stored offset is the one that all of its clear tags and the results give, with each runner counted once. This has one gap, described below. If most of its runners' evidence lies in some range, so does the offset, and there is one if most, and at least three, agree within 10 seconds. | |
+| 7. Disputes | A dispute is recorded for that photo and bib, stops each tag that gave the runner the photo, and changes no other. While it's recorded, their gallery and links neither list nor send the photo, and an open tag that would have matched them is unmatched. No change ends it unless the photo is removed, or is left with a tag that's assigned to that bib. A decision ends the chosen runner's dispute of that photo, and no other. | That an unmatched tag is in the review queue. |
 
 **Where the proofs stop**
 - They take the libraries' word for what the store's tables do, who is signed in, and how a reply is

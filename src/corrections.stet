@@ -35,7 +35,7 @@ pub fn correction_reaches_link(
           other != tag_id
             and state.photos.row(id) is some(photo)
             and state.tags.row((id, other)) is some(tag)
-            and gives_photo(state, photo, tag, bib)
+            and gives_photo(state, id, photo, tag, bib)
         }
       }
     }
@@ -54,7 +54,7 @@ pub fn correction_reaches_link(
   // If it's now this runner, and nobody in the photo may have opted out, their links show it.
   claim if succeeds
       and state.photos.row(id) is some(photo)
-      and gives_photo(state, photo, Tag { reading: marking.reading, box: marking.box }, bib)
+      and gives_photo(state, id, photo, Tag { reading: marking.reading, box: marking.box }, bib)
       and every other: Text {
         not (state.tags.row((id, other)) is some(tag) and may_be_objector(state, id, photo, tag))
       } {

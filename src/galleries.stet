@@ -108,12 +108,13 @@ spec fn is_own_tag(state: State, id: Str, key: (Text, Text), bib: Bib) -> Bool {
   key.0 == id
     and state.photos.row(id) is some(photo)
     and state.tags.row(key) is some(tag)
-    and gives_photo(state, photo, tag, bib)
+    and gives_photo(state, id, photo, tag, bib)
 }
 
 data NewDispute is Json { reason: Reason = "" }
 
-// The runner's tags give the photo to nobody until staff decide.
+// The runner's tags give the photo to nobody until staff decide, and no other tag gives it to the
+// runner until staff choose them.
 fn dispute(
   caller: SignedIn<Text>,
   request: Request,
@@ -125,8 +126,20 @@ fn dispute(
     claim succeeds == (owns(old state, old tx.user_id, bib) and is_photo_of(old state, id, bib))
     claim if fails error.Error(refusal) { is_blank_refusal(refusal) }
 
-    // This is by the camera's old offset. The new one may match another of the tags to this runner.
-    claim if succeeds { not is_photo_of(state, id, bib) }
+    claim if succeeds {
+      state.has_disputed(id, bib) and not is_photo_of(state, id, bib)
+    }
+
+    claim state.disputes.differs_only_at((old state).disputes, (id, bib))
+
+    // It stops each tag that gave them the photo, so no earlier decision is left to end it.
+    claim if succeeds {
+      every tag_id: Text {
+        if is_own_tag(old state, id, (id, tag_id), bib) {
+          state.tags.row((id, tag_id))?.ruling is some(:disputed(_))
+        }
+      }
+    }
 
     // Nobody can dispute someone else's tag.
     claim every key: (Text, Text) {
@@ -152,6 +165,8 @@ fn dispute(
       })
     }
 
+    state.disputes.put((id, bib), ())
+    tx.allow_when_full()
     http.empty(204)
   })
 }

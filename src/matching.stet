@@ -7,7 +7,7 @@ import ./state { Camera, Dispute, Photo, State, Tag }
 pub type Verdict =
   | matched(Bib)
   | ambiguous(List<Bib>)
-  | unmatched     // No runner in the window fits, so the bib may have been misread.
+  | unmatched     // No runner in the window fits, or the one who does has disputed the photo.
   | uncalibrated  // The camera has no offset yet.
   | disputed(Dispute)
   | assigned(Bib)  // by staff
@@ -26,16 +26,30 @@ pub spec fn is_candidate(state: State, photo: Photo, reading: Reading, bib: Bib)
 }
 
 // Either staff chose this runner, or the tag is open and could be them and nobody else.
-pub spec fn gives_photo(state: State, photo: Photo, tag: Tag, bib: Bib) -> Bool {
+pub spec fn points_to(state: State, photo: Photo, tag: Tag, bib: Bib) -> Bool {
   (tag.ruling is :assigned(chosen) and chosen == bib)
     or (tag.ruling is :open and is_candidate(state, photo, tag.reading, bib) and every other: Bib {
       other == bib or not is_candidate(state, photo, tag.reading, other)
     })
 }
 
-pub fn verdict_on(state: State, photo: Photo, tag: Tag) -> Verdict {
+// A runner gets the photo by a tag that points to them, unless they've said that they aren't in it.
+pub spec fn gives_photo(state: State, id: Str, photo: Photo, tag: Tag, bib: Bib) -> Bool {
+  points_to(state, photo, tag, bib) and not state.has_disputed(id, bib)
+}
+
+pub fn verdict_on(state: State, id: Str, photo: Photo, tag: Tag) -> Verdict {
+  claim every bib: Bib {
+    if tag.ruling is :open and points_to(state, photo, tag, bib) {
+      result == if state.has_disputed(id, bib) { :unmatched } else { :matched(bib) }
+    }
+  }
+
   match tag.ruling {
-    :open => match_reading(state, photo, tag.reading)
+    :open => {
+      verdict = match_reading(state, photo, tag.reading)
+      if verdict is :matched(bib) and state.disputes.has((id, bib)) { :unmatched } else { verdict }
+    }
     :disputed(dispute) => :disputed(dispute)
     :assigned(bib) => :assigned(bib)
     :rejected => :rejected
@@ -71,9 +85,9 @@ fn finishers_near(state: State, crossing: Moment) -> List<Bib> {
   state.finishes.all_by(it => it.time).from(crossing - window).through(crossing + window).keys()
 }
 
-// The runner to whom this tag gives the photo.
-pub fn runner_in(state: State, photo: Photo, tag: Tag) -> Bib? {
-  claim every bib: Bib { (result == some(bib)) == gives_photo(state, photo, tag, bib) }
+// The runner to whom this tag points, even if they've disputed the photo.
+fn runner_in(state: State, photo: Photo, tag: Tag) -> Bib? {
+  claim every bib: Bib { (result == some(bib)) == points_to(state, photo, tag, bib) }
 
   // Until staff decide, a reading that fits two runners in the window gives neither the photo.
   claim every one: Bib, other: Bib {
@@ -85,9 +99,10 @@ pub fn runner_in(state: State, photo: Photo, tag: Tag) -> Bib? {
     }
   }
 
-  match verdict_on(state, photo, tag) {
-    :matched(bib) | :assigned(bib) => bib
-    :ambiguous(_) | :unmatched | :uncalibrated | :disputed(_) | :rejected => none
+  match tag.ruling {
+    :open => if match_reading(state, photo, tag.reading) is :matched(bib) { bib } else { none }
+    :assigned(bib) => bib
+    :disputed(_) | :rejected => none
   }
 }
 
@@ -95,26 +110,28 @@ pub fn runner_in(state: State, photo: Photo, tag: Tag) -> Bib? {
 pub fn tags_of(state: State, id: Str, photo: Photo, bib: Bib) -> List<(Text, Tag)> {
   claim every tag_id: Text, tag: Tag {
     result.has((tag_id, tag))
-      == (state.tags.row((id, tag_id)) == some(tag) and gives_photo(state, photo, tag, bib))
+      == (state.tags.row((id, tag_id)) == some(tag) and gives_photo(state, id, photo, tag, bib))
   }
 
+  if state.disputes.has((id, bib)) { return [] }
   state.tags_in(id).filter(((_, tag)) => {
     (tag.ruling is not :open or fits(tag.reading, bib))
       and runner_in(state, photo, tag) == some(bib)
   })
 }
 
-// Whether a tag with this box gives the photo to this runner.
+// Whether a tag with this box points to this runner. Their dispute doesn't free them to account for
+// another box, or it could uncover someone who opted out.
 pub spec fn is_placed(state: State, id: Str, photo: Photo, bib: Bib, box: Rect) -> Bool {
   opaque
   any tag_id: Text {
     state.tags.row((id, tag_id)) is some(tag)
       and tag.box == box
-      and gives_photo(state, photo, tag, bib)
+      and points_to(state, photo, tag, bib)
   }
 }
 
-// Each runner who gets this photo, and where they are in it.
+// Each runner to whom one of this photo's tags points, and where they are in it.
 pub fn placed_runners(state: State, id: Str, photo: Photo) -> List<(Bib, Rect)> {
   claim every bib: Bib, box: Rect {
     result.has((bib, box)) == is_placed(state, id, photo, bib, box)
@@ -124,13 +141,16 @@ pub fn placed_runners(state: State, id: Str, photo: Photo) -> List<(Bib, Rect)> 
     .filter_map(((_, tag)) => runner_in(state, photo, tag).map(bib => (copy bib, tag.box)))
 }
 
-// Whether this tag has a candidate who isn't in another box of the photo.
+// Whether this tag has a candidate who isn't in another box of the photo, and isn't unmatched by
+// their dispute.
 pub spec fn is_explained(state: State, id: Str, photo: Photo, tag: Tag) -> Bool {
   opaque
   any bib: Bib {
-    is_candidate(state, photo, tag.reading, bib) and every box: Rect {
-      if is_placed(state, id, photo, bib, box) { box == tag.box }
-    }
+    is_candidate(state, photo, tag.reading, bib)
+      and not (state.has_disputed(id, bib) and points_to(state, photo, tag, bib))
+      and every box: Rect {
+        if is_placed(state, id, photo, bib, box) { box == tag.box }
+      }
   }
 }
 
@@ -147,7 +167,10 @@ pub fn has_free_candidate(
 
   claim result == is_explained(state, id, photo, tag)
 
-  candidates(state, photo, tag.reading).any(bib => is_only_at(placed, bib, tag.box))
+  candidates(state, photo, tag.reading).any(bib => {
+    is_only_at(placed, bib, tag.box)
+      and not (state.disputes.has((id, bib)) and runner_in(state, photo, tag) == some(bib))
+  })
 }
 
 fn is_only_at(placed: [(Bib, Rect)], bib: Bib, box: Rect) -> Bool {
@@ -159,7 +182,7 @@ fn is_only_at(placed: [(Bib, Rect)], bib: Bib, box: Rect) -> Bool {
 // Whether some tag gives this photo to this runner.
 pub spec fn is_photo_of(state: State, id: Str, bib: Bib) -> Bool {
   state.photos.row(id) is some(photo) and any tag_id: Text {
-    state.tags.row((id, tag_id)) is some(tag) and gives_photo(state, photo, tag, bib)
+    state.tags.row((id, tag_id)) is some(tag) and gives_photo(state, id, photo, tag, bib)
   }
 }
 

@@ -1,6 +1,7 @@
 // What a runner can count on once they've disputed a photo or opted out.
 import json
-import server/scenarios { TestClient, anonymous, kill, start }
+import tasks
+import server/scenarios { TestClient, anonymous, kill, start, stored_rows, wait }
 import ./crops { Rect }
 import ./jpeg
 import ./main
@@ -61,9 +62,13 @@ fn Race.expect_photo_out(self) {
   expect anonymous().get("{@link}/photos/{@photo.id}/picture").status() == 404
 }
 
+fn offered_crop(client: TestClient, bib: Str) -> Text {
+  client.get("/galleries/{bib}/photos").json_at("photos.0.shared_crop")
+}
+
 // The crop's corner is the picture's.
 fn Race.expect_shared(self, crop: Rect) {
-  expect @ann.get("/galleries/101/photos").json_at("photos.0.shared_crop") == json.encode(crop)
+  expect offered_crop(@ann, "101") == json.encode(crop)
   expect visit(@link) == [@photo.id]
   expect jpeg.parse(anonymous().get("{@link}/photos/{@photo.id}/picture").bytes()).frame == crop
 }
@@ -115,5 +120,61 @@ test "a dispute settles no tie, and the photo stays out when the rival's result 
     expect race.olga.delete("/results/102").status() == 204
     race.expect_photo_out()
     expect race.verdicts() == ["disputed", "unmatched"]
+  })
+}
+
+test "a dispute outlasts its tag, the runner's result and the gallery's owner, but not the photo" {
+  with_server(() => {
+    race = Race([], [("101", on_left)])
+    race.dispute()
+    expect race.olga.put(race.photo.tags[0], marking("1?1", on_left)).status() == 204
+    expect race.verdicts() == ["unmatched"]
+    expect race.olga.delete(race.photo.tags[0]).status() == 204
+    _ = add_tag(race.olga, race.photo.id, "101", on_left)
+    expect race.olga.delete("/results/101").status() == 204
+    expect post_results(race.olga, [("101", 1)]).status() == 200
+    race.expect_photo_out()
+
+    expect race.ann.delete("/me").status() == 204
+    wait(1m)
+    expect gallery(runner("bo", "101"), "101") == [] and race.verdicts() == ["unmatched"]
+
+    expect stored_rows("disputes").size == 1
+    expect race.olga.delete("/photos/{race.photo.id}").status() == 204
+    expect stored_rows("disputes").is_empty()
+  })
+}
+
+const without_right = Rect { ..whole, right: 240 }
+
+// Runner 109 finished long before, so the clock is all that could rule them out.
+test "a runner who disputed a photo isn't taken for someone in it who opted out" {
+  with_server(() => {
+    race = Race([("202", 0), ("109", -900)], [("101", on_left), ("202", in_middle)])
+    bo = runner("bo", "202")
+    expect race.olga.put("/galleries/109/opt-out", "").status() == 204
+    race.dispute()
+    third = add_tag(race.olga, race.photo.id, "10?", on_right)
+    expect race.verdicts() == ["disputed", "matched", "unmatched"]
+    expect offered_crop(bo, "202") == json.encode(without_right)
+
+    // This tag fits both finishers, and each has another box.
+    expect race.olga.put(race.photo.tags[0], marking("1?1", on_left)).status() == 204
+    expect race.olga.put(third, marking("?0?", on_right)).status() == 204
+    expect race.verdicts() == ["unmatched", "matched", "ambiguous"]
+    expect offered_crop(bo, "202") == json.encode(without_right)
+  })
+}
+
+test "a dispute that races a new tag and a decision for someone else keeps the photo out" {
+  with_server(() => {
+    race = Race([("202", 60)], [("101", on_left), ("999", in_middle)])
+    _ = simulate(only: [], () => tasks.map_index(3, i => match i {
+      0 => race.dispute()
+      1 => _ = add_tag(race.olga, race.photo.id, "*", on_right)
+      else => expect decide(race.olga, race.photo.tags[1], "202").status() == 204
+    }))
+
+    race.expect_photo_out()
   })
 }

@@ -72,7 +72,7 @@ pub fn view(state: State, id: Str, photo: Photo) -> PhotoView {
     width: photo.frame.right,
     height: photo.frame.bottom,
     tags: state.tags_in(id)
-      .map(((tag_id, tag)) => tag_view(tag_id, tag, verdict_on(state, photo, tag))),
+      .map(((tag_id, tag)) => tag_view(tag_id, tag, verdict_on(state, id, photo, tag))),
   }
 }
 
@@ -116,6 +116,7 @@ fn delete(staff: Staff<Text>, request: Request, id: Str) -> Response {
   response = database.write(request, staff, (state, _) => {
     if not state.photos.has(id) { fail error.not_found() }
     state.photos.remove(id)
+    _ = state.disputes.remove_range(:under(id))
     for key in state.tags.keys_in(:under(id)) { state.tags.remove(key) }
     http.empty(204)
   }) catch e {

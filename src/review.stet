@@ -37,7 +37,7 @@ fn list(_: Staff<Text>, request: Request, paging: Paging) -> PhotoPage<PhotoView
 }
 
 fn needs_review(state: State, id: Str, photo: Photo) -> Bool {
-  state.tags_in(id).any(((_, tag)) => match verdict_on(state, photo, tag) {
+  state.tags_in(id).any(((_, tag)) => match verdict_on(state, id, photo, tag) {
     :matched(_) | :assigned(_) | :rejected => false
     :ambiguous(_) | :unmatched | :uncalibrated | :disputed(_) => true
   })
@@ -81,6 +81,15 @@ fn decide(
 
     claim state.tags.differs_only_at((old state).tags, (id, tag_id))
 
+    // It ends the chosen runner's dispute of this photo, and no other.
+    claim if succeeds {
+      every photo_id: Text, bib: Bib {
+        state.has_disputed(photo_id, bib)
+          == ((old state).has_disputed(photo_id, bib)
+            and not (photo_id == id and chosen == some(bib)))
+      }
+    }
+
     var tag = error.found(state.tags.get((id, tag_id)))
     if chosen is some(bib) {
       if not state.finishes.has(bib) {
@@ -88,6 +97,7 @@ fn decide(
       }
 
       tag.ruling = :assigned(bib)
+      state.disputes.remove((id, bib))
     } else {
       tag.ruling = :rejected
     }

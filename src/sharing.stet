@@ -3,13 +3,13 @@ import ./bibs { Bib, fits }
 import ./crops { is_safe_crop, largest_crop, Rect }
 import ./matching {
   candidates, gives_photo, has_free_candidate, is_candidate, is_explained, is_placed,
-  placed_runners, tags_of,
+  placed_runners, points_to, tags_of,
 }
 import ./state { Photo, State, Tag }
 
 // Whether the person in a tag may be this runner. Getting a photo takes certainty, but being left
 // out of one takes only a chance. The bib alone is enough if this runner has no result, or the
-// clock points to nobody but those who are in the photo's other boxes.
+// clock points to nobody but those who are in the photo's other boxes, or the tag is unmatched.
 pub spec fn may_be(state: State, id: Str, photo: Photo, tag: Tag, bib: Bib) -> Bool {
   match tag.ruling {
     :assigned(chosen) => chosen == bib
@@ -35,7 +35,7 @@ pub spec fn may_share(state: State, id: Str, bib: Bib, crop: Rect) -> Bool {
   photo = state.photos.row(id) else return false
   shows_runner = any tag_id: Text {
     state.tags.row((id, tag_id)) is some(tag)
-      and gives_photo(state, photo, tag, bib)
+      and gives_photo(state, id, photo, tag, bib)
       and crop.contains(tag.box)
   }
 
@@ -57,15 +57,18 @@ pub spec fn is_offer(offer: Rect?, state: State, id: Str, bib: Bib) -> Bool {
   }
 }
 
-// Nobody is in two places at once.
+// Nobody is in two places at once, and someone who has disputed the photo can't be all that a box
+// could be.
 spec fn could_be_another(state: State, id: Str, photo: Photo, tag: Tag) -> Bool {
   opaque
   any other: Bib {
-    is_candidate(state, photo, tag.reading, other) and every tag_id: Text {
-      if state.tags.row((id, tag_id)) is some(theirs) and gives_photo(state, photo, theirs, other) {
-        theirs.box == tag.box
+    is_candidate(state, photo, tag.reading, other)
+      and not (state.has_disputed(id, other) and points_to(state, photo, tag, other))
+      and every tag_id: Text {
+        if state.tags.row((id, tag_id)) is some(theirs) and points_to(state, photo, theirs, other) {
+          theirs.box == tag.box
+        }
       }
-    }
   }
 }
 
@@ -99,7 +102,7 @@ pub proof fn shared_crops_spare_objectors(state: State, id: Str, bib: Bib, crop:
   claim spares_objectors(state, id, crop)
 
   prove every photo: Photo, tag_id: Text, other: Bib {
-    if state.tags.row((id, tag_id)) is some(theirs) and gives_photo(state, photo, theirs, other) {
+    if state.tags.row((id, tag_id)) is some(theirs) and points_to(state, photo, theirs, other) {
       is_placed(state, id, photo, other, theirs.box)
     }
   }

@@ -109,6 +109,10 @@ pub type State {
   // By photo and tag id.
   pub tags: store.Table<(Text, Text), Tag, store.InMemory, TagIndexes> = store.Table(),
 
+  // The photos that runners have said they aren't in, by photo and bib. A row outlasts the tags
+  // that were disputed.
+  pub disputes: store.Table<(Text, Bib), ()> = store.Table(),
+
   // calibration.stet works these two out from the tags and the results.
   pub lags: store.Table<(Camera, Bib), Duration, store.InMemory, LagIndexes> = store.Table(),
   pub cameras: store.Table<Camera, Calibration> = store.Table(),
@@ -139,6 +143,21 @@ pub fn State.tags_in(self, id: Str) -> List<(Text, Tag)> {
   }
 
   @tags.all().under(id).to_list().map(((key, tag)) => (key.1, tag))
+}
+
+pub spec fn State.has_disputed(self, id: Str, bib: Bib) -> Bool {
+  @disputes.row((id, bib)) is not none
+}
+
+// Whether staff have given one of this photo's tags to this runner.
+fn State.is_assigned(self, id: Str, bib: Bib) -> Bool {
+  claim result == any tag_id: Text {
+    @tags.row((id, tag_id))?.ruling is some(:assigned(chosen)) and chosen == bib
+  }
+
+  tags = @tags_in(id)
+  prove every entry in tags { tags.has((entry.0, entry.1)) }
+  tags.any(((_, tag)) => tag.ruling is :assigned(chosen) and chosen == bib)
 }
 
 pub fn State.bibs_of(self, member_id: Str) -> List<Bib> {
@@ -183,6 +202,7 @@ pub fn State.remove_member(edit self, edit tx: Tx, _member_id: Str) {
     links: _,
     photos: _,
     tags: _,
+    disputes: _,
     lags: _,
     cameras: _,
   } = self
@@ -205,7 +225,19 @@ pub State is saved_state.Stored {
 
   fn rules(before: State, after: State, edit tx: Tx) {
     // A new table won't compile until it's listed here. Give it a rule, or write `name: _`.
-    State { finishes, codes, owners, opt_outs, links, photos, tags, lags: _, cameras: _ } = after
+    State {
+      finishes,
+      codes,
+      owners,
+      opt_outs,
+      links,
+      photos,
+      tags,
+      disputes,
+      lags: _,
+      cameras: _,
+    } = after
+
     is_staff = tx.role >= Role.staff.level
     is_crew = tx.role >= Role.crew.level
 
@@ -286,6 +318,20 @@ pub State is saved_state.Stored {
     })
 
     tx.guard_rule("the crew edit open tags, runners dispute them, and staff decide", rulings_hold)
+
+    disputes_are_own = disputes.all_changes(before.disputes, ((_, bib), _, row) => {
+      if row is none { is_staff } else { before.owners.get(bib) == some(tx.user_id) }
+    })
+
+    tx.guard_rule("its owner disputes a gallery's photo, and only staff end that", disputes_are_own)
+
+    disputes_last = disputes.all_changes(before.disputes, ((id, bib), _, row) => {
+      row is not none or not photos.has(id) or after.is_assigned(id, bib)
+    })
+
+    kept_disputes_last =
+      tx.keeps_rule("a photo stays disputed until its runner is given a tag in it", disputes_last)
+    proved require kept_disputes_last
 
     few_tags = tags.all_changes(before.tags, ((id, _), _, _) => tags.count_under(id) <= 100)
     tx.guard_rule(

@@ -24,6 +24,7 @@ fn sample_state() -> State {
   state.photos.put("tagged", sample_photo("north"))
   state.tags.put(("tagged", "t"), sample_tag())
   state.tags.put(("tagged", "decided"), Tag { ..sample_tag(), ruling: :rejected })
+  for id in ["tagged", "gone"] { state.disputes.put((id, "101"), ()) }
   state.opt_outs.put("101", Moment.epoch())
   state.links.put(("101", "l"), sample_link("old", "ann"))
   state
@@ -102,6 +103,25 @@ test "the crew edit open tags, runners dispute them, and staff decide" {
   expect not is_allowed("cy", :crew, state => state.tags.remove(("tagged", "decided")))
   expect is_allowed("cy", :crew, state => state.tags.remove(("tagged", "t")))
   expect not is_allowed("ann", :runner, state => state.tags.remove(("tagged", "t")))
+}
+
+fn end_dispute(edit state: State, ruling: Ruling) {
+  set_ruling(edit state, "t", ruling)
+  state.disputes.remove(("tagged", "101"))
+}
+
+test "its owner disputes a gallery's photo, and only staff end that" {
+  expect is_allowed("ann", :runner, state => state.disputes.put(("p", "101"), ()))
+  expect not is_allowed("sam", :staff, state => state.disputes.put(("p", "101"), ()))
+  expect is_allowed("sam", :staff, state => state.disputes.remove(("gone", "101")))
+  expect not is_allowed("cy", :crew, state => state.disputes.remove(("gone", "101")))
+}
+
+test "a photo stays disputed until its runner is given a tag in it" {
+  expect is_allowed("sam", :staff, state => end_dispute(edit state, :assigned("101")))
+  for ruling in [Ruling.open, Ruling.assigned("102"), Ruling.rejected] {
+    expect not is_allowed("sam", :staff, state => end_dispute(edit state, ruling))
+  }
 }
 
 test "only a gallery's owner withdraws its opt-out" {
