@@ -29,6 +29,7 @@
 **Disputes and decisions**
 - A dispute at once stops each tag that gave the runner that photo, and those give it to nobody until staff decide. A runner can dispute a decision too.
 - A dispute is about the whole photo, and belongs to the bib. It ends when staff afterwards give one of the photo's tags to that bib, and the runner may then dispute again. No change of a tag, a result, the offset or the owner ends it, nor does a decision for someone else or for nobody.
+- In data from an older release, a dispute counts if one of its tags is still `disputed`, and none of the photo's is assigned to that bib.
 - Meanwhile, an open tag that would have matched that runner is `unmatched`. They're still a candidate of an ambiguous tag, so a dispute settles no tie.
 - `GET /disputes` lists a photo while one of its tags is `disputed`, which may be shorter or longer than the dispute lasts.
 - Staff can give a tag to any bib that has a result, whatever the reading and the time say.

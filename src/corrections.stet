@@ -3,7 +3,7 @@
 part of tags
 
 import ./access { opens }
-import ./bibs { Bib, fits }
+import ./bibs { fits }
 import ./calibration { recalibrate }
 import ./matching { gives_photo }
 import ./secrets { SecretHash }

@@ -165,7 +165,7 @@ fn dispute(
       })
     }
 
-    state.disputes.put((id, bib), ())
+    state.disputes.put((id, bib), :standing)
     tx.allow_when_full()
     http.empty(204)
   })

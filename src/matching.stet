@@ -48,7 +48,7 @@ pub fn verdict_on(state: State, id: Str, photo: Photo, tag: Tag) -> Verdict {
   match tag.ruling {
     :open => {
       verdict = match_reading(state, photo, tag.reading)
-      if verdict is :matched(bib) and state.disputes.has((id, bib)) { :unmatched } else { verdict }
+      if verdict is :matched(bib) and state.is_disputed_by(id, bib) { :unmatched } else { verdict }
     }
     :disputed(dispute) => :disputed(dispute)
     :assigned(bib) => :assigned(bib)
@@ -113,7 +113,7 @@ pub fn tags_of(state: State, id: Str, photo: Photo, bib: Bib) -> List<(Text, Tag
       == (state.tags.row((id, tag_id)) == some(tag) and gives_photo(state, id, photo, tag, bib))
   }
 
-  if state.disputes.has((id, bib)) { return [] }
+  if state.is_disputed_by(id, bib) { return [] }
   state.tags_in(id).filter(((_, tag)) => {
     (tag.ruling is not :open or fits(tag.reading, bib))
       and runner_in(state, photo, tag) == some(bib)
@@ -169,7 +169,7 @@ pub fn has_free_candidate(
 
   candidates(state, photo, tag.reading).any(bib => {
     is_only_at(placed, bib, tag.box)
-      and not (state.disputes.has((id, bib)) and runner_in(state, photo, tag) == some(bib))
+      and not (state.is_disputed_by(id, bib) and runner_in(state, photo, tag) == some(bib))
   })
 }
 

@@ -1,6 +1,9 @@
 // What a runner can count on once they've disputed a photo or opted out.
 import json
+import system
 import tasks
+import server/rules
+import server/saved_state
 import server/scenarios { TestClient, anonymous, kill, start, stored_rows, wait }
 import ./crops { Rect }
 import ./jpeg
@@ -9,6 +12,7 @@ import ./scenes {
   Shot, decide, dispute, gallery, organizer, photo_ids, post_results, runner, server_settings,
   share, upload, visit,
 }
+import ./state { database }
 
 with scenarios
 
@@ -176,5 +180,70 @@ test "a dispute that races a new tag and a decision for someone else keeps the p
     }))
 
     race.expect_photo_out()
+  })
+}
+
+// Leaves the store as an older release would have, with each dispute only on its tags.
+fn remove_dispute_rows() {
+  with saved_state.Store = database.open() {
+    database.change(rules.no_caller(), (state, _) => {
+      for key in state.disputes.all().keys() { state.disputes.remove(key) }
+    })
+
+    database.close()
+  }
+}
+
+fn start_on_either_data() -> u8 {
+  if Env.get("OLD_DATA") is not none {
+    remove_dispute_rows() catch _ { return 1 }
+  }
+
+  main.main()
+}
+
+fn upgrade() {
+  kill()
+  start(["OLD_DATA=1"])
+  expect stored_rows("disputes").is_empty()
+}
+
+test "a dispute that an older release left waiting counts, whatever becomes of its tag" {
+  scenarios.run(start_on_either_data, settings: server_settings, () => {
+    race = Race([("202", 60)], [("101", on_left)])
+    race.dispute()
+    bystander = add_tag(race.olga, race.photo.id, "*", on_right)
+    upgrade()
+    race.expect_photo_out()
+    expect race.verdicts() == ["disputed", "unmatched"]
+
+    disputed = race.photo.tags[0]
+    edited = match each(0..4) {
+      0 => decide(race.olga, disputed, none)
+      1 => decide(race.olga, disputed, "202")
+      2 => race.olga.put(disputed, marking("10?", on_left))
+      else => race.olga.delete(disputed)
+    }
+
+    expect edited.status() == 204
+    race.expect_photo_out()
+    expect decide(race.olga, bystander, "101").status() == 204
+    race.expect_shared(whole)
+  })
+}
+
+test "a dispute that staff have ended stays ended, though its tag is still waiting" {
+  scenarios.run(start_on_either_data, settings: server_settings, () => {
+    race = Race([], [("101", on_left), ("999", in_middle)])
+    race.dispute()
+    _ = add_tag(race.olga, race.photo.id, "*", on_right)
+    upgraded = each("never", "before the decision", "after it")
+    if upgraded == "before the decision" { upgrade() }
+    expect decide(race.olga, race.photo.tags[1], "101").status() == 204
+    if upgraded == "after it" { upgrade() }
+    expect race.verdicts() == ["disputed", "assigned", "matched"]
+
+    expect race.olga.delete(race.photo.tags[1]).status() == 204
+    race.expect_shared(whole)
   })
 }

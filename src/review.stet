@@ -91,13 +91,14 @@ fn decide(
     }
 
     var tag = error.found(state.tags.get((id, tag_id)))
+    state.record_disputes(id)
     if chosen is some(bib) {
       if not state.finishes.has(bib) {
         fail error.conflict("That bib has no result.", code: "no_result")
       }
 
       tag.ruling = :assigned(bib)
-      state.disputes.remove((id, bib))
+      if state.is_disputed_by(id, bib) { state.disputes.put((id, bib), :ended) }
     } else {
       tag.ruling = :rejected
     }

@@ -34,6 +34,9 @@ pub data Dispute { bib: Bib, reason: Reason }
 // What people have said about a tag. Only an open one is matched by its bib and time.
 pub type Ruling = open | disputed(Dispute) | assigned(Bib) | rejected
 
+// What has become of a runner's dispute of a photo.
+pub type DisputeStatus = standing | ended
+
 // One person in a photo. The box covers all of them, and not just their bib.
 pub data Tag { reading: Reading, box: Rect, ruling: Ruling = :open }
 
@@ -111,7 +114,7 @@ pub type State {
 
   // The photos that runners have said they aren't in, by photo and bib. A row outlasts the tags
   // that were disputed.
-  pub disputes: store.Table<(Text, Bib), ()> = store.Table(),
+  pub disputes: store.Table<(Text, Bib), DisputeStatus> = store.Table(),
 
   // calibration.stet works these two out from the tags and the results.
   pub lags: store.Table<(Camera, Bib), Duration, store.InMemory, LagIndexes> = store.Table(),
@@ -145,19 +148,72 @@ pub fn State.tags_in(self, id: Str) -> List<(Text, Tag)> {
   @tags.all().under(id).to_list().map(((key, tag)) => (key.1, tag))
 }
 
-pub spec fn State.has_disputed(self, id: Str, bib: Bib) -> Bool {
-  @disputes.row((id, bib)) is not none
+spec fn State.has_disputed_tag(self, id: Str, bib: Bib) -> Bool {
+  any tag_id: Text {
+    @tags.row((id, tag_id)) is some(tag) and tag.ruling is :disputed(dispute) and dispute.bib == bib
+  }
 }
 
 // Whether staff have given one of this photo's tags to this runner.
-fn State.is_assigned(self, id: Str, bib: Bib) -> Bool {
-  claim result == any tag_id: Text {
-    @tags.row((id, tag_id))?.ruling is some(:assigned(chosen)) and chosen == bib
+spec fn State.has_assigned_tag(self, id: Str, bib: Bib) -> Bool {
+  any tag_id: Text {
+    @tags.row((id, tag_id)) is some(tag) and tag.ruling is :assigned(chosen) and chosen == bib
   }
+}
+
+// Older releases kept a dispute only on its tags. It stopped any that was assigned to the runner,
+// so one that's assigned to them now has ended it.
+pub spec fn State.has_disputed(self, id: Str, bib: Bib) -> Bool {
+  if @disputes.row((id, bib)) is some(status) {
+    status is :standing
+  } else {
+    @has_disputed_tag(id, bib) and not @has_assigned_tag(id, bib)
+  }
+}
+
+pub fn State.is_disputed_by(self, id: Str, bib: Bib) -> Bool {
+  claim result == @has_disputed(id, bib)
+
+  if @disputes.get((id, bib)) is some(status) { return status is :standing }
+  @disputers(id).has(bib) and not @is_assigned(id, bib)
+}
+
+// The runners who are named in this photo's disputed tags.
+fn State.disputers(self, id: Str) -> List<Bib> {
+  claim every bib: Bib { result.has(bib) == @has_disputed_tag(id, bib) }
+
+  rows = @tags.all_with_key(it => it.disputed, id).to_list()
+  prove every row in rows { row.0.0 == id and @tags.row((id, row.0.1)) == some(row.1) }
+  rows.filter_map(((_, tag)) => if tag.ruling is :disputed(dispute) {
+    some(copy dispute.bib)
+  } else {
+    none
+  })
+}
+
+fn State.is_assigned(self, id: Str, bib: Bib) -> Bool {
+  claim result == @has_assigned_tag(id, bib)
 
   tags = @tags_in(id)
   prove every entry in tags { tags.has((entry.0, entry.1)) }
   tags.any(((_, tag)) => tag.ruling is :assigned(chosen) and chosen == bib)
+}
+
+// Gives each of a photo's disputes a row, so that it's safe to edit or remove the photo's tags.
+pub fn State.record_disputes(edit self, id: Str) {
+  claim every photo_id: Text, bib: Bib {
+    @has_disputed(photo_id, bib) == (old self).has_disputed(photo_id, bib)
+  }
+
+  claim every bib: Bib {
+    if @has_disputed_tag(id, bib) { @disputes.row((id, bib)) is not none }
+  }
+
+  for bib in @disputers(id) {
+    if not @disputes.has((id, bib)) {
+      @disputes.insert((id, bib), if @is_disputed_by(id, bib) { :standing } else { :ended })
+    }
+  }
 }
 
 pub fn State.bibs_of(self, member_id: Str) -> List<Bib> {
@@ -319,15 +375,24 @@ pub State is saved_state.Stored {
 
     tx.guard_rule("the crew edit open tags, runners dispute them, and staff decide", rulings_hold)
 
-    disputes_are_own = disputes.all_changes(before.disputes, ((_, bib), _, row) => {
-      if row is none { is_staff } else { before.owners.get(bib) == some(tx.user_id) }
+    disputes_are_own = disputes.all_changes(before.disputes, ((id, bib), _, _) => {
+      match (before.is_disputed_by(id, bib), after.is_disputed_by(id, bib)) {
+        (false, true) => before.owners.get(bib) == some(tx.user_id)
+        (true, false) => is_staff
+        else => true
+      }
     })
 
     tx.guard_rule("its owner disputes a gallery's photo, and only staff end that", disputes_are_own)
 
-    disputes_last = disputes.all_changes(before.disputes, ((id, bib), _, row) => {
-      row is not none or not photos.has(id) or after.is_assigned(id, bib)
-    })
+    disputes_last = disputes.all_changes(
+      before.disputes,
+      ((id, bib), _, _) => keeps_dispute(before, after, id, bib),
+    )
+      and tags.all_changes(before.tags, ((id, _), old_tag, _) => {
+        some(:disputed(dispute)) = old_tag?.ruling else return true
+        keeps_dispute(before, after, id, dispute.bib)
+      })
 
     kept_disputes_last =
       tx.keeps_rule("a photo stays disputed until its runner is given a tag in it", disputes_last)
@@ -359,4 +424,12 @@ fn State.is_own_dispute(self, member_id: Str, old_tag: Tag?, new_tag: Tag?) -> B
   after == Tag { ..before, ruling: after.ruling }
     and @owners.get(dispute.bib) is some(id)
     and id == member_id
+}
+
+// Whether a change leaves any dispute of this photo by this runner standing, or may end it.
+fn keeps_dispute(before: State, after: State, id: Str, bib: Bib) -> Bool {
+  not after.photos.has(id)
+    or not before.is_disputed_by(id, bib)
+    or after.is_disputed_by(id, bib)
+    or after.is_assigned(id, bib)
 }

@@ -24,7 +24,15 @@ fn sample_state() -> State {
   state.photos.put("tagged", sample_photo("north"))
   state.tags.put(("tagged", "t"), sample_tag())
   state.tags.put(("tagged", "decided"), Tag { ..sample_tag(), ruling: :rejected })
-  for id in ["tagged", "gone"] { state.disputes.put((id, "101"), ()) }
+  for id in ["tagged", "gone"] { state.disputes.put((id, "101"), :standing) }
+
+  // An older release left this dispute, so it has no row.
+  state.photos.put("old", sample_photo("north"))
+  state.tags.put(("old", "t"), Tag {
+    ..sample_tag(),
+    ruling: :disputed(Dispute { bib: "101", reason: "" }),
+  })
+
   state.opt_outs.put("101", Moment.epoch())
   state.links.put(("101", "l"), sample_link("old", "ann"))
   state
@@ -107,12 +115,12 @@ test "the crew edit open tags, runners dispute them, and staff decide" {
 
 fn end_dispute(edit state: State, ruling: Ruling) {
   set_ruling(edit state, "t", ruling)
-  state.disputes.remove(("tagged", "101"))
+  state.disputes.put(("tagged", "101"), :ended)
 }
 
 test "its owner disputes a gallery's photo, and only staff end that" {
-  expect is_allowed("ann", :runner, state => state.disputes.put(("p", "101"), ()))
-  expect not is_allowed("sam", :staff, state => state.disputes.put(("p", "101"), ()))
+  expect is_allowed("ann", :runner, state => state.disputes.put(("p", "101"), :standing))
+  expect not is_allowed("sam", :staff, state => state.disputes.put(("p", "101"), :standing))
   expect is_allowed("sam", :staff, state => state.disputes.remove(("gone", "101")))
   expect not is_allowed("cy", :crew, state => state.disputes.remove(("gone", "101")))
 }
@@ -122,6 +130,12 @@ test "a photo stays disputed until its runner is given a tag in it" {
   for ruling in [Ruling.open, Ruling.assigned("102"), Ruling.rejected] {
     expect not is_allowed("sam", :staff, state => end_dispute(edit state, ruling))
   }
+
+  expect not is_allowed("sam", :staff, state => state.tags.remove(("old", "t")))
+  expect is_allowed("sam", :staff, state => {
+    state.record_disputes("old")
+    state.tags.remove(("old", "t"))
+  })
 }
 
 test "only a gallery's owner withdraws its opt-out" {

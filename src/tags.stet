@@ -6,7 +6,7 @@ import json { Json }
 import server/http { Request, Response }
 import server/saved_state { Tx }
 import server/verbs { Verbs }
-import ./bibs { Reading }
+import ./bibs { Bib, Reading }
 import ./crops { Rect }
 import ./roles { Crew, Role }
 import ./state { database, State, Tag }
@@ -67,18 +67,23 @@ fn correct_tag(edit state: State, tx: Tx, id: Str, tag_id: Str, marking: Marking
       and (old state).photos.row(id) is some(photo)
       and photo.frame.contains(marking.box))
   claim if succeeds { is_corrected(old state, state, id, tag_id, marking) }
+  claim every photo_id: Text, bib: Bib {
+    state.has_disputed(photo_id, bib) == (old state).has_disputed(photo_id, bib)
+  }
 
   var tag = tag_to_edit(state, tx, id, tag_id)
   check_box(error.found(state.photos.get(id)).frame, marking.box)
   if marking.reading != tag.reading { tag.ruling = :open }  // It was about the old reading.
   tag.reading = marking.reading
   tag.box = marking.box
+  state.record_disputes(id)
   state.tags.put((id, tag_id), tag)
 }
 
 fn delete(crew: Crew, request: Request, id: Str, tag_id: Str) -> Response {
   database.write(request, crew.caller, (state, tx) => {
     _ = tag_to_edit(state, tx, id, tag_id)
+    state.record_disputes(id)
     state.tags.remove((id, tag_id))
     http.empty(204)
   })
