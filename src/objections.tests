@@ -9,7 +9,7 @@ import ./crops { Rect }
 import ./jpeg
 import ./main
 import ./scenes {
-  Shot, decide, dispute, gallery, organizer, photo_ids, post_results, runner, server_settings,
+  Shot, at, decide, dispute, gallery, organizer, photo_ids, post_results, runner, server_settings,
   share, upload, visit,
 }
 import ./state { database }
@@ -180,6 +180,43 @@ test "a dispute that races a new tag and a decision for someone else keeps the p
     }))
 
     race.expect_photo_out()
+  })
+}
+
+// Runner 202 has opted out, and finished this long after the photo. Runner 203 finished as it was
+// taken. Returns 203's client too.
+fn race_with_objector(reading: Str, finished: Duration) -> (Race, TestClient) {
+  race = Race([("203", 0)], [("101", on_left), (reading, on_right)])
+  result = json.object().put("bib", "202").put("finished_at", at(0) + finished).finish()
+  expect race.olga.post("/results", "\{\"results\":[{result}]}").status() == 200
+  expect runner("bo", "202").put("/galleries/202/opt-out", "").status() == 204
+  (race, runner("cy", "203"))
+}
+
+test "a partly read bib is hidden if it fits someone who opted out and finished within a minute" {
+  with_server(() => {
+    (race, cy) = race_with_objector("20?", each(-11s, -60s, 60s))
+    race.expect_shared(without_right)
+    expect gallery(cy, "203") == [race.photo.id] and offered_crop(cy, "203") == "null"
+
+    expect decide(race.olga, race.photo.tags[1], "203").status() == 204
+    race.expect_shared(whole)
+    expect offered_crop(cy, "203") == json.encode(whole)
+  })
+}
+
+test "the clock rules an objector out after a minute, or after 10 seconds if nothing was read" {
+  with_server(() => {
+    cases: List<(Str, Duration)> = [
+      ("20?", -60_001ms),
+      ("20?", 60_001ms),
+      ("*", -11s),
+      ("???", -11s),
+    ]
+    (reading, finished) = cases[each(0..cases.size)]
+    (race, cy) = race_with_objector(reading, finished)
+    race.expect_shared(whole)
+    if reading == "20?" { expect offered_crop(cy, "203") == json.encode(whole) }
   })
 }
 
