@@ -11,10 +11,12 @@ import ./scenes {
 with scenarios
 
 const bibs: List<Text> = ["11", "12", "21"]
-const readings: List<Text> = ["11", "12", "21", "1?", "?1", "2*", "*", "99"]
+const readings: List<Text> = ["11", "12", "21", "1?", "?1", "2*", "*", "??", "99"]
 const cameras: List<Text> = ["north", "south"]
 const true_offsets: List<Int> = [90, -3600]
-const times: List<Int> = [0, 1, 10, 11, 21]    // in seconds, to land on both sides of the window
+
+// in seconds, to land on both sides of each window
+const times: List<Int> = [0, 1, 10, 11, 21, 61, 71]
 const lefts: List<Int> = [0, 25, 64, 98, 170]  // of boxes that are 30 pixels wide
 
 // Which item of a list, counting round it.
@@ -93,6 +95,13 @@ fn Model.is_given(self, mark: Mark, bib: Text) -> Bool {
   @would_give(mark, bib) and not @disputes.has((mark.photo, bib))
 }
 
+fn Model.may_linger(self, mark: Mark, bib: Text) -> Bool {
+  offset = @offset(mark.camera) else return false
+  mark.reading.bytes.any(byte => byte.is_digit())
+    and could_be(mark.reading, bib)
+    and (mark.time - offset - @finishes[bib]).abs() <= 60
+}
+
 fn Model.is_hidden(self, mark: Mark) -> Bool {
   beside = @marks.filter(other => other.photo == mark.photo and other.left != mark.left)
   is_unmatched = @candidates(mark) is [only] and not @is_given(mark, only)
@@ -100,7 +109,8 @@ fn Model.is_hidden(self, mark: Mark) -> Bool {
     and @candidates(mark).any(bib => not beside.any(other => @would_give(other, bib)))
   @opted_out.any(bib => match mark.said {
     :is_runner(chosen) => chosen == bib
-    :nothing if @finishes.has(bib) and is_explained => @candidates(mark).has(bib)
+    :nothing if @finishes.has(bib) and is_explained =>
+      @candidates(mark).has(bib) or @may_linger(mark, bib)
     else => mark.said == :is_not(bib) or could_be(mark.reading, bib)
   })
 }

@@ -75,9 +75,10 @@ spec fn could_be_another(state: State, id: Str, photo: Photo, tag: Tag) -> Bool 
 // Whether there's good reason to believe that this tag isn't this runner. That's its bib, the
 // staff's word, or that they finished at another time and someone else could be in that box.
 spec fn is_ruled_out(state: State, id: Str, photo: Photo, tag: Tag, bib: Bib) -> Bool {
+  is_partly_read = any at in 0..tag.reading.size { tag.reading[at] != '?' and tag.reading[at] != '*' }
   was_away = state.cameras.row(photo.camera)?.offset is some(offset)
     and state.finishes.row(bib) is some(finished_at)
-    and (photo.taken_at - finished_at - offset).abs() > 10s
+    and (photo.taken_at - finished_at - offset).abs() > if is_partly_read { 60s } else { 10s }
 
   not fits(tag.reading, bib)
     or (tag.ruling is :assigned(chosen) and chosen != bib)
