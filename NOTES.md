@@ -1,7 +1,6 @@
 # Notes
 
 ## Open questions
-- **How wide is "the time window"?** The spec gives no number. It's 10 seconds either side of the official finish time. Someone who opted out and lingers for longer is still shared if their partial bib also fits a finisher in the window who isn't elsewhere in the photo. A wider window for hiding would cover them, and withhold more photos.
 - **Does an opt-out hide a runner from other runners' private galleries?** The spec says that it narrows sharing, so it only affects links. Anyone else in the picture can still download all of it.
 - **When are the results complete?** The service can't tell. A partial bib is compared with the results that it has, so it may fit one runner until a later import brings a second. Import them before tagging, or before handing out claim codes. Removing a result likewise gives a tied photo to the other runner, so keep the time of anyone who crossed the line, even if they're disqualified.
 - **Should an opt-out count for a bib with no result?** It does, since their chip may have failed. So one runner who never started hides every undecided `*`, and each partial bib that fits theirs. The alternative is a list of who didn't start.
@@ -16,9 +15,11 @@
 5. A link stops working when it expires, when I revoke it, or when the gallery is no longer mine.
 6. A few misread bibs can't throw off a camera's clock.
 7. A photo that I've disputed isn't in my gallery or my links until staff say that I'm in it.
+8. Once I opt out, no link shows an undecided box whose partly read bib fits mine, in a photo taken within a minute of my finish.
 
 ## Other rules
 **Matching**
+- Matching has a window of 10 seconds either side of the official finish time.
 - A camera has an offset once at least three runners, and most of those it has seen clearly, agree within 10 seconds of their median. Until then its tags match nobody, and wait in the review queue.
 - A runner counts once for each camera, however many shots they're in. A disputed tag doesn't count, nor does one that staff gave to someone else or to nobody.
 - A camera's clock has one offset. If it's reset during the race, upload the later pictures under a new camera name.
@@ -37,6 +38,7 @@
 
 **Opt-outs and crops**
 - A box is hidden if it may be someone who opted out: the one whom staff chose, any of its candidates, or whoever disputed it. A bib that fits is enough if its runner has no result, the clock points to nobody but those in the photo's other boxes, or the tag is unmatched, disputed or rejected.
+- An open tag with at least one character that was read is also hidden if it fits someone who opted out and finished within 60 seconds either side of the photo, by the corrected clock. Exactly 60 counts. That can withhold the photo from the links of the runner whom the tag matches, until staff decide it. It doesn't apply to a reading of only `?` and `*`.
 - A runner who has disputed the photo still counts as being in a box whose tag would have matched them, so they can't account for another.
 - Only marked boxes are hidden. Tag someone whose bib can't be seen as `*`.
 - A crop shows all of the sharing runner's box, and is cut on a grid of 16 pixels. So a photo can be withheld when the two boxes are less than 16 pixels apart.

@@ -86,7 +86,7 @@ empty.
 |-|-|-|
 | 1. Private galleries | A gallery's list, pictures, disputes and links are only for its owner, and any other member gets the same 404 whatever is stored. Its pages list every photo that a tag gives the runner, and no others, and its picture route sends only those. A member gets a gallery exactly when it's free and they send its code, which is then used up. | The `boxes` in the list. That the code which staff are shown is the one that's stored. That no other route tells of a claim, a dispute or who is in a photo. |
 | 1, 2. Matching | A reading fits a bib exactly when each character that was seen is in its place, and the bib has more only where there's a `*`. Unless the runner has disputed the photo, a tag gives it to them exactly when staff chose them, or when nobody has disputed or decided that tag and they're the only finisher within 10 seconds whose bib fits. | That a tag which needs a decision is in the review queue. That results and new tags are stored as they were sent. |
-| 3. Opt-outs | The crop that a link lists or asks for overlaps no box that may be someone who opted out, and contains a box of the runner who shares it. If it shows a box whose reading fits someone who opted out, then staff chose another runner, or else the objector finished outside the window and it fits a finisher inside it who has no other box. A photo is withheld only if no crop is safe. An opt-out by the owner or staff is recorded, and only the owner withdraws it. | That the JPEG holds just that crop, and that it's the largest one around that box. |
+| 3, 8. Opt-outs | The crop that a link lists or asks for overlaps no box that may be someone who opted out, and contains a box of the runner who shares it. If it shows a box whose reading fits someone who opted out, then staff chose another runner, or else the objector finished over 60 seconds from the photo (10 if no character was read), and it fits a finisher within 10 seconds who has no other box. A photo is withheld only if no crop is safe. An opt-out by the owner or staff is recorded, and only the owner withdraws it. | That the JPEG holds just that crop, and that it's the largest one around that box. |
 | 4. Links are current | Both of a link's routes answer from the data as it's saved during that request, and its pages list every photo that may then be shared. A correction stores the new reading and box, and each existing link then shows, crops or drops the photo by them. | That each reply tells browsers not to keep a copy. |
 | 5. Links end | Both routes answer only for a link that's still stored, hasn't expired, and was made by the gallery's present owner, and any other token gets the same 404. A new link lasts as long as was asked. Revoking one removes it, and a claim can't end without removing all of its links. | That a good link's routes go on to send their reply, and that deleting an account ends its links at once. |
 | 6. Clocks | After every change, each camera's stored offset is the one that all of its clear tags and the results give, with each runner counted once. This has one gap, described below. If most of its runners' evidence lies in some range, so does the offset, and there is one if most, and at least three, agree within 10 seconds. | |
@@ -96,7 +96,8 @@ empty.
 - They take the libraries' word for what the store's tables do, who is signed in, and how a reply is
   written. They're about calls that return, so a request could still fail with a 500.
 - They know who is in a box only by its tag and the clock. Someone who opted out can still be shown
-  if they're untagged or misread, or linger outside the window (NOTES.md).
+  if they're untagged or misread, or are photographed more than 60 seconds from their finish. If
+  none of their bib was read, as in `*` or `???`, that limit is 10 seconds.
 - A claim about a route's refusals or edits covers the function that it passes to the store. The few
   lines around that are only tested. What a gallery's and a link's lists and pictures send is proved
   of the whole handler.

@@ -28,6 +28,12 @@ pub fn clear_bib(reading: Reading) -> Bib? {
   Bib.of(copy reading)
 }
 
+pub fn is_anything_read(reading: Reading) -> Bool {
+  claim result == any at in 0..reading.size { reading[at] != '?' and reading[at] != '*' }
+
+  reading.bytes.any(byte => byte != '?' and byte != '*')
+}
+
 // Whether a reading could be of this bib. Each character that was seen is in its place, and the bib
 // has others before or after them only where there's a star.
 spec fn could_read(reading: [u8], bib: [u8]) -> Bool {

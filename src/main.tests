@@ -458,7 +458,7 @@ test "a runner who opted out stays hidden when their result is removed" {
 
 test "a runner who opted out isn't taken for someone who is elsewhere in the photo" {
   with_server(() => {
-    olga = start_race([("101", 0), ("102", -11)])
+    olga = start_race([("101", 0), ("102", -61)])
     link = share(runner("ann", "101"), "101")
     id = shoot(olga, "north", 90, [("101", 20), ("10?", 130)]).id
     expect olga.put("/galleries/102/opt-out", "").status() == 204

@@ -1,11 +1,23 @@
 // Decides how much of a photo a runner may show to their friends.
-import ./bibs { Bib, fits }
+import ./bibs { Bib, fits, is_anything_read, Reading }
 import ./crops { is_safe_crop, largest_crop, Rect }
 import ./matching {
   candidates, gives_photo, has_free_candidate, is_candidate, is_explained, is_placed,
   placed_runners, points_to, tags_of,
 }
 import ./state { Photo, State, Tag }
+
+// Someone may still be at the line this long before or after their finish time.
+const lingering = 60s
+
+// Whether this runner finished close enough to the photo to be hidden by a partly read bib. One
+// with nothing read would fit everyone in those two minutes.
+spec fn may_linger(state: State, photo: Photo, reading: Reading, bib: Bib) -> Bool {
+  is_anything_read(reading)
+    and state.cameras.row(photo.camera)?.offset is some(offset)
+    and state.finishes.row(bib) is some(finished_at)
+    and (photo.taken_at - finished_at - offset).abs() <= 60s
+}
 
 // Whether the person in a tag may be this runner. Getting a photo takes certainty, but being left
 // out of one takes only a chance. The bib alone is enough if this runner has no result, or the
@@ -17,6 +29,7 @@ pub spec fn may_be(state: State, id: Str, photo: Photo, tag: Tag, bib: Bib) -> B
     :rejected => fits(tag.reading, bib)
     :open => fits(tag.reading, bib)
       and (is_candidate(state, photo, tag.reading, bib)
+        or may_linger(state, photo, tag.reading, bib)
         or state.finishes.row(bib) is none
         or not is_explained(state, id, photo, tag))
   }
@@ -75,7 +88,10 @@ spec fn could_be_another(state: State, id: Str, photo: Photo, tag: Tag) -> Bool 
 // Whether there's good reason to believe that this tag isn't this runner. That's its bib, the
 // staff's word, or that they finished at another time and someone else could be in that box.
 spec fn is_ruled_out(state: State, id: Str, photo: Photo, tag: Tag, bib: Bib) -> Bool {
-  is_partly_read = any at in 0..tag.reading.size { tag.reading[at] != '?' and tag.reading[at] != '*' }
+  is_partly_read = any at in 0..tag.reading.size {
+    tag.reading[at] != '?' and tag.reading[at] != '*'
+  }
+
   was_away = state.cameras.row(photo.camera)?.offset is some(offset)
     and state.finishes.row(bib) is some(finished_at)
     and (photo.taken_at - finished_at - offset).abs() > if is_partly_read { 60s } else { 10s }
@@ -186,7 +202,21 @@ fn must_hide(
       if not fits_an_objector { return false }
       candidates(state, photo, tag.reading).any(bib => state.opt_outs.has(bib))
         or objectors.any(bib => fits(tag.reading, bib) and not state.finishes.has(bib))
+        or fits_a_lingerer(state, photo, tag.reading, objectors)
         or not has_free_candidate(state, id, photo, tag, placed)
     }
   }
+}
+
+fn fits_a_lingerer(state: State, photo: Photo, reading: Reading, objectors: [Bib]) -> Bool {
+  claim result == any bib in objectors {
+    fits(reading, bib) and may_linger(state, photo, reading, bib)
+  }
+
+  offset = state.cameras.get(photo.camera)?.offset else return false
+  is_anything_read(reading) and objectors.any(bib => {
+    fits(reading, bib)
+      and state.finishes.get(bib) is some(finished_at)
+      and (photo.taken_at - finished_at - offset).abs() <= lingering
+  })
 }
