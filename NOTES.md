@@ -16,6 +16,7 @@
 6. A few misread bibs can't throw off a camera's clock.
 7. A photo that I've disputed isn't in my gallery or my links until staff say that I'm in it.
 8. Once I opt out, no link shows an undecided box whose partly read bib fits mine, in a photo taken within a minute of my finish.
+9. I can opt out, dispute a photo and revoke a link even when the store is full.
 
 ## Other rules
 **Matching**

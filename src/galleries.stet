@@ -2,6 +2,7 @@
 import error
 import json { Json }
 import server/http { Request, Response, SignedIn }
+import server/saved_state { Tx }
 import server/verbs { Verbs }
 import ./access { as_owner, is_blank_refusal, Owner, owns }
 import ./bibs { Bib }
@@ -131,6 +132,7 @@ fn dispute(
     }
 
     claim state.disputes.differs_only_at((old state).disputes, (id, bib))
+    claim if succeeds { Tx.allow_when_full called }
 
     // It stops each tag that gave them the photo, so no earlier decision is left to end it.
     claim if succeeds {

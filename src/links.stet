@@ -2,6 +2,7 @@
 import error
 import json { Json }
 import server/http { Request, Response, SignedIn }
+import server/saved_state { Tx }
 import server/verbs { Verbs }
 import ./access { as_owner, is_blank_refusal, owns }
 import ./bibs { Bib }
@@ -88,10 +89,12 @@ fn revoke(caller: SignedIn<Text>, request: Request, bib: Bib, id: Str) -> Respon
     claim succeeds
       == (owns(old state, old tx.user_id, bib) and (old state).links.row((bib, id)) is not none)
     claim if succeeds { state.links.row((bib, id)) is none }
+    claim if succeeds { Tx.allow_when_full called }
     claim if fails error.Error(refusal) { is_blank_refusal(refusal) }
 
     _ = as_owner(state, tx.user_id, bib)
     if not state.links.has((bib, id)) { fail error.not_found() }
+    tx.allow_when_full()
     state.links.remove((bib, id))
     http.empty(204)
   })

@@ -1,6 +1,7 @@
 // The routes by which a runner keeps out of what others share.
 import error
 import server/http { MaybeStaff, Request, Response, SignedIn }
+import server/saved_state { Tx }
 import server/verbs { Verbs }
 import ./access { as_owner, is_blank_refusal, owns }
 import ./bibs { Bib }
@@ -16,6 +17,7 @@ fn opt_out(by: MaybeStaff<Text>, request: Request, bib: Bib) -> Response {
   database.write(request, by.caller, (state, tx) => {
     claim succeeds == (by.staff is not none or owns(old state, old tx.user_id, bib))
     claim if succeeds { state.opt_outs.row(bib) is not none }
+    claim if succeeds { Tx.allow_when_full called }
     claim if fails error.Error(refusal) { is_blank_refusal(refusal) }
 
     if by.staff is none { _ = as_owner(state, tx.user_id, bib) }
