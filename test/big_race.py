@@ -25,7 +25,7 @@ def start():
     return server
 
 
-def call(method, path, body=None, token=None, status=None):
+def send(method, path, body=None, token=None):
     headers = {"authorization": f"Bearer {token}"} if token else {}
     if isinstance(body, dict):
         body, headers["content-type"] = json.dumps(body), "application/json"
@@ -34,6 +34,11 @@ def call(method, path, body=None, token=None, status=None):
     reply = connection.getresponse()
     data = reply.read()
     connection.close()
+    return reply, data
+
+
+def call(method, path, body=None, token=None, status=None):
+    reply, data = send(method, path, body, token)
     is_expected = reply.status == status if status else reply.status < 300
     assert is_expected, (method, path, reply.status, data[:200])
     return json.loads(data) if "json" in reply.getheader("content-type", "") else data

@@ -1,0 +1,80 @@
+#!/usr/bin/env python3
+"""Fills the built server's memory, and then has runners opt out, dispute and revoke."""
+import itertools
+import os
+import sys
+
+sys.dont_write_bytecode = True
+from big_race import at, call, jpeg, send, start, tag
+
+PICTURE = jpeg(320, 160, b"\x00\x80")
+new_bibs = (f"X{number}" for number in itertools.count())
+
+
+def upload(staff, seconds, tags):
+    photo = call("POST", f"/photos?camera=north&taken_at={at(seconds)}", PICTURE, staff)["id"]
+    call("POST", f"/photos/{photo}/tags", {"tags": tags}, staff)
+    return photo
+
+
+def log_in(name, route="/login"):
+    return call("POST", route, {"name": name, "password": f"{name} password"})["token"]
+
+
+def runner(staff, name, bib):
+    code = call("POST", "/claim-codes", {"bibs": [bib]}, staff)["codes"][0]["code"]
+    token = log_in(name, "/join")
+    call("POST", f"/galleries/{bib}/claim", {"code": code}, token)
+    return token
+
+
+def issue_codes(staff, count):
+    return send("POST", "/claim-codes", {"bibs": list(itertools.islice(new_bibs, count))}, staff)
+
+
+def until_refused(add):
+    for _ in range(50_000):
+        reply, data = add()
+        if reply.status == 507:
+            return
+        assert reply.status < 300, (reply.status, data[:200])
+    raise AssertionError("the store never filled")
+
+
+def play():
+    staff = log_in("olga")
+    finishes = {"901": 0, "902": 0, "903": 0, "101": 3600, "202": 3600, "303": 3600}
+    results = [{"bib": bib, "finished_at": at(seconds)} for bib, seconds in finishes.items()]
+    call("POST", "/results", {"results": results}, staff)
+    upload(staff, 0, [tag(901, 16), tag(902, 128), tag(903, 240)])
+    photo = upload(staff, 3600, [tag(101, 16), tag(202, 240)])
+    ann, bo, cy = runner(staff, "ann", "101"), runner(staff, "bo", "202"), runner(staff, "cy", "303")
+    link = call("POST", "/galleries/101/links", {"lifetime_seconds": 3600}, ann)
+
+    # One batch may be refused while there's still room for the next.
+    for count in [1_000, 1_000, 100, 1]:
+        until_refused(lambda: issue_codes(staff, count))
+    call("POST", "/galleries/101/links", {"lifetime_seconds": 3600}, ann, status=507)
+
+    call("PUT", "/galleries/303/opt-out", token=cy, status=204)
+    assert call("GET", "/galleries", token=cy)["galleries"] == [{"bib": "303", "opted_out": True}]
+
+    call("POST", f"/galleries/202/photos/{photo}/dispute", {"reason": "x" * 1_000}, bo, status=204)
+    assert call("GET", "/galleries/202/photos", token=bo)["photos"] == []
+
+    call("GET", f"/shared/{link['token']}", status=200)
+    call("DELETE", f"/galleries/101/links/{link['id']}", token=ann, status=204)
+    call("GET", f"/shared/{link['token']}", status=404)
+
+
+def main():
+    os.environ["STET_MEMORY"] = "128M"
+    server = start()
+    try:
+        play()
+    finally:
+        server.kill()
+
+
+if __name__ == "__main__":
+    main()
