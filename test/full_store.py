@@ -11,8 +11,12 @@ PICTURE = jpeg(320, 160, b"\x00\x80")
 new_bibs = (f"X{number}" for number in itertools.count())
 
 
+def upload_path(seconds):
+    return f"/photos?camera=north&taken_at={at(seconds)}"
+
+
 def upload(staff, seconds, tags):
-    photo = call("POST", f"/photos?camera=north&taken_at={at(seconds)}", PICTURE, staff)["id"]
+    photo = call("POST", upload_path(seconds), PICTURE, staff)["id"]
     call("POST", f"/photos/{photo}/tags", {"tags": tags}, staff)
     return photo
 
@@ -30,6 +34,11 @@ def runner(staff, name, bib):
 
 def issue_codes(staff, count):
     return send("POST", "/claim-codes", {"bibs": list(itertools.islice(new_bibs, count))}, staff)
+
+
+def add_results(staff, count):
+    results = [{"bib": bib, "finished_at": at(0)} for bib in itertools.islice(new_bibs, count)]
+    return send("POST", "/results", {"results": results}, staff)
 
 
 def until_refused(add):
@@ -50,10 +59,16 @@ def play():
     photo = upload(staff, 3600, [tag(101, 16), tag(202, 240)])
     ann, bo, cy = runner(staff, "ann", "101"), runner(staff, "bo", "202"), runner(staff, "cy", "303")
     link = call("POST", "/galleries/101/links", {"lifetime_seconds": 3600}, ann)
+    untagged = iter([upload(staff, 0, []) for _ in range(500)])
 
-    # One batch may be refused while there's still room for the next.
+    # Staff add all that they can, in each way. One batch may be refused while there's still room for
+    # the next.
     for count in [1_000, 1_000, 100, 1]:
         until_refused(lambda: issue_codes(staff, count))
+        until_refused(lambda: add_results(staff, count))
+    tags = {"tags": [tag("*", 0)] * 100}
+    until_refused(lambda: send("POST", f"/photos/{next(untagged)}/tags", tags, staff))
+    until_refused(lambda: send("POST", upload_path(0), PICTURE, staff))
     call("POST", "/galleries/101/links", {"lifetime_seconds": 3600}, ann, status=507)
 
     call("PUT", "/galleries/303/opt-out", token=cy, status=204)
