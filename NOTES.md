@@ -57,4 +57,5 @@
 - A photo can't be removed while the disk refuses even an empty file, since a crash could then leave its picture there for good.
 - A photo has at most 100 tags, and a gallery 100 live links, each for up to 366 days.
 - A request has at most 1,000 results or bibs, and a dispute's reason 1,000 bytes.
+- Once 76% of the server's memory is used, new claim codes, results, photos and tags get 507 even from staff, so that there's room left for opt-outs and disputes. Staff can still correct, decide and remove.
 - One server holds one race.

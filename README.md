@@ -91,6 +91,7 @@ empty.
 | 5. Links end | Both routes answer only for a link that's still stored, hasn't expired, and was made by the gallery's present owner, and any other token gets the same 404. A new link lasts as long as was asked. Revoking one removes it, and a claim can't end without removing all of its links. | That a good link's routes go on to send their reply, and that deleting an account ends its links at once. |
 | 6. Clocks | After every change, each camera's stored offset is the one that all of its clear tags and the results give, with each runner counted once. This has one gap, described below. If most of its runners' evidence lies in some range, so does the offset, and there is one if most, and at least three, agree within 10 seconds. | |
 | 7. Disputes | A dispute is recorded for that photo and bib, stops each tag that gave the runner the photo, and changes no other. While it stands, their gallery and links neither list nor send the photo, and an open tag that would have matched them is unmatched. No change ends it unless the photo is removed, or is left with a tag that's assigned to that bib. A decision ends the chosen runner's dispute of that photo, and no other. All of that goes for a dispute that an older release left waiting on a tag. | That an unmatched tag is in the review queue. |
+| 9. A full store | An opt-out, a dispute and a revocation each ask to use the store's reserve. | That they then work when memory is full, and that staff's additions leave them room. The reserve is about 3% of memory, so enough objections would fill it too. A full disk isn't tested. |
 
 **Where the proofs stop**
 - They take the libraries' word for what the store's tables do, who is signed in, and how a reply is
@@ -117,4 +118,5 @@ role may edit, that a tag is inside its photo, and the quotas.
 generated race days. They try each route as the wrong person, play scenes with and without something
 private to see whether outsiders can tell, remove a picture during its download, and inject crashes
 and disk faults into uploads and removals. They restore older stores to see that no picture is lost.
-test/big_race.py runs 50,000 runners and a 32 MB picture through the built program.
+test/big_race.py runs 50,000 runners and a 32 MB picture through the built program, and
+test/full_store.py fills its memory.

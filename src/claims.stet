@@ -6,6 +6,7 @@ import server/http { Request, Response, SignedIn, Staff }
 import server/verbs { Verbs }
 import ./access { owns }
 import ./bibs { Bib }
+import ./reserve
 import ./secrets { hash_secret, new_secret }
 import ./state { database }
 
@@ -26,12 +27,14 @@ data IssuedCodes is Json { codes: List<Code>, already_claimed: List<Bib> }
 
 // A new code replaces a bib's earlier one, as when that was lost.
 fn issue_codes(staff: Staff<Text>, request: Request, wanted: WantedCodes) -> Response {
+  is_full = reserve.is_reached()
   database.write(request, staff, (state, tx) => {
     var issued = IssuedCodes { codes: [], already_claimed: [] }
     for bib in Set.of(wanted.bibs) {
       if state.owners.has(bib) {
         issued.already_claimed.push(bib)
       } else {
+        if is_full and not state.codes.has(bib) { fail reserve.no_room() }
         code = new_secret()
         state.codes.put(bib, hash_secret(code))
         issued.codes.push(Code { bib, code })

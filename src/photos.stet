@@ -8,6 +8,7 @@ import ./crops { Rect }
 import ./matching { Verdict, verdict_on }
 import ./paging { Paging, PhotoPage }
 import ./pictures
+import ./reserve
 import ./roles { Crew }
 import ./state { Camera, database, Photo, State, Tag }
 
@@ -81,7 +82,9 @@ data Shot is http.Query { camera: Camera, taken_at: Moment }
 fn upload(crew: Crew, request: Request, shot: Shot, body: http.Body) -> Response {
   frame = request.compute(() => pictures.check_upload(body.bytes))
   file = pictures.save(body.bytes)
+  is_full = reserve.is_reached()
   response = database.write(request, crew.caller, (state, tx) => {
+    if is_full { fail reserve.no_room() }
     id = tx.new_id()
     photo = Photo { camera: shot.camera, taken_at: shot.taken_at, frame, file }
     state.photos.insert(id, photo)

@@ -4,6 +4,7 @@ import json { Json }
 import server/http { Request, Response, Staff }
 import server/verbs { Verbs }
 import ./bibs { Bib }
+import ./reserve
 import ./state { database }
 
 pub fn add_routes(edit router: http.Router<Text>) {
@@ -23,8 +24,13 @@ data Saved is Json { finishers: Int }
 fn save(staff: Staff<Text>, request: Request, new: NewResults) -> Response {
   has_no_repeats = Set.of(new.results.map(finish => finish.bib)).size == new.results.size
   error.check(has_no_repeats, "A bib is listed twice.", code: "repeated_bib")
+  is_full = reserve.is_reached()
   database.write(request, staff, (state, _) => {
-    for finish in new.results { state.finishes.put(finish.bib, finish.finished_at) }
+    for finish in new.results {
+      if is_full and not state.finishes.has(finish.bib) { fail reserve.no_room() }
+      state.finishes.put(finish.bib, finish.finished_at)
+    }
+
     http.json_of(200, Saved { finishers: state.finishes.size() })
   })
 }

@@ -8,6 +8,7 @@ import server/saved_state { Tx }
 import server/verbs { Verbs }
 import ./bibs { Bib, Reading }
 import ./crops { Rect }
+import ./reserve
 import ./roles { Crew, Role }
 import ./state { database, State, Tag }
 
@@ -23,11 +24,13 @@ data AddedTags is Json { ids: List<Text> }
 
 // These are saved together, so that no link shows a photo in which only some are marked yet.
 fn add(crew: Crew, request: Request, id: Str, new: NewTags) -> Response {
+  is_full = reserve.is_reached()
   database.write(request, crew.caller, (state, tx) => {
     frame = error.found(state.photos.get(id)).frame
     var ids = List<Text>()
     for marking in new.tags {
       check_box(frame, marking.box)
+      if is_full { fail reserve.no_room() }
       tag_id = tx.new_id()
       state.tags.insert((id, tag_id), Tag { reading: marking.reading, box: marking.box })
       ids.push(tag_id)

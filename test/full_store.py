@@ -42,10 +42,11 @@ def add_results(staff, count):
 
 
 def until_refused(add):
-    for _ in range(50_000):
+    """Returns how many additions were saved."""
+    for saved in range(50_000):
         reply, data = add()
         if reply.status == 507:
-            return
+            return saved
         assert reply.status < 300, (reply.status, data[:200])
     raise AssertionError("the store never filled")
 
@@ -57,19 +58,26 @@ def play():
     call("POST", "/results", {"results": results}, staff)
     upload(staff, 0, [tag(901, 16), tag(902, 128), tag(903, 240)])
     photo = upload(staff, 3600, [tag(101, 16), tag(202, 240)])
-    ann, bo, cy = runner(staff, "ann", "101"), runner(staff, "bo", "202"), runner(staff, "cy", "303")
+    ann, bo = runner(staff, "ann", "101"), runner(staff, "bo", "202")
+    runner(staff, "cy", "303")
     link = call("POST", "/galleries/101/links", {"lifetime_seconds": 3600}, ann)
     untagged = iter([upload(staff, 0, []) for _ in range(500)])
 
-    # Staff add all that they can, in each way. One batch may be refused while there's still room for
-    # the next.
+    # Staff add all that they can, in each way. One batch may be refused while there's still room
+    # for the next.
     for count in [1_000, 1_000, 100, 1]:
         until_refused(lambda: issue_codes(staff, count))
         until_refused(lambda: add_results(staff, count))
     tags = {"tags": [tag("*", 0)] * 100}
     until_refused(lambda: send("POST", f"/photos/{next(untagged)}/tags", tags, staff))
-    until_refused(lambda: send("POST", upload_path(0), PICTURE, staff))
+    pictures = len(os.listdir("data/pictures"))
+    pictures += until_refused(lambda: send("POST", upload_path(0), PICTURE, staff))
+    assert len(os.listdir("data/pictures")) == pictures, "a refused picture was kept"
     call("POST", "/galleries/101/links", {"lifetime_seconds": 3600}, ann, status=507)
+
+    # Staff can still correct what's there, and runners can still sign in.
+    call("POST", "/results", {"results": [{"bib": "303", "finished_at": at(3601)}]}, staff)
+    cy = log_in("cy")
 
     call("PUT", "/galleries/303/opt-out", token=cy, status=204)
     assert call("GET", "/galleries", token=cy)["galleries"] == [{"bib": "303", "opted_out": True}]
