@@ -1,11 +1,8 @@
 # Notes
 
 ## Open questions
-- **Does an opt-out hide a runner from other runners' private galleries?** The spec says that it narrows sharing, so it only affects links. Anyone else in the picture can still download all of it.
-- **When are the results complete?** The service can't tell. A partial bib is compared with the results that it has, so it may fit one runner until a later import brings a second. Import them before tagging, or before handing out claim codes. Removing a result likewise gives a tied photo to the other runner, so keep the time of anyone who crossed the line, even if they're disqualified.
-- **Should an opt-out count for a bib with no result?** It does, since their chip may have failed. So one runner who never started hides every undecided `*`, and each partial bib that fits theirs. The alternative is a list of who didn't start.
-- **Should `*` alone give a photo?** It does if just one runner finished in the window, though it may be a spectator. A runner can also match two boxes, and their crop is then around the first that can be cut out. Either case could go to staff instead.
-- **Are staff trusted with every gallery?** They can take one back, claim it with a new code, and withdraw its opt-out. Taking a gallery back doesn't restore an opt-out that a wrong owner withdrew.
+- **Should staff be shown a dispute that has outlasted its tag?** Once the disputed tag is decided, corrected or removed, nothing says why another is `unmatched`. So staff can give it to that runner, and end the dispute, without knowing of it. A photo's view could list who disputes it.
+- **Should a full store still take tags?** It refuses them, to keep room for opt-outs and disputes, so an objector who isn't yet tagged can't be hidden until there's room. Staff can remove the photo.
 
 ## Rules that must always hold
 1. Only I can open my gallery, and it holds only pictures that my bib and finish time fit, or that staff gave me.
@@ -21,6 +18,8 @@
 ## Other rules
 **Matching**
 - Matching has a window of 10 seconds either side of the official finish time.
+- A partial bib is judged against the results so far. A later import can bring a tie, and removing a result can settle one. So import them before handing out claim codes, and keep the time of anyone who crossed the line.
+- `*` can match a lone finisher, though it may be a spectator. A runner can also match two boxes, and their crop is then around the first that can be cut out.
 - A camera has an offset once at least three runners, and most of those it has seen clearly, agree within 10 seconds of their median. Until then its tags match nobody, and wait in the review queue.
 - A runner counts once for each camera, however many shots they're in. A disputed tag doesn't count, nor does one that staff gave to someone else or to nobody.
 - A camera's clock has one offset. If it's reset during the race, upload the later pictures under a new camera name.
@@ -38,6 +37,8 @@
 - Only staff can edit or remove a tag that's disputed or decided. Changing its reading reopens it.
 
 **Opt-outs and crops**
+- An opt-out narrows links, and not private galleries. Anyone else in the picture can still download all of it.
+- An opt-out counts for a bib with no result. So one runner who never started hides every undecided `*`, and each partial bib that fits theirs.
 - A box is hidden if it may be someone who opted out: the one whom staff chose, any of its candidates, or whoever disputed it. A bib that fits is enough if its runner has no result, the clock points to nobody but those in the photo's other boxes, or the tag is unmatched, disputed or rejected.
 - An open tag with at least one character that was read is also hidden if it fits someone who opted out and finished within 60 seconds either side of the photo, by the corrected clock. Exactly 60 counts. That can withhold the photo from the links of the runner whom the tag matches, until staff decide it. It doesn't apply to a reading of only `?` and `*`.
 - A runner who has disputed the photo still counts as being in a box whose tag would have matched them, so they can't account for another.
@@ -49,6 +50,7 @@
 **Galleries and links**
 - Bibs and times are public, so a claim takes a one-time code from staff. A new code replaces the old one.
 - A link is for the whole gallery, including photos that are matched later. Its pictures have no metadata but their color profile.
+- Staff are trusted with every gallery. They can take one back, claim it with a new code, and withdraw its opt-out. Taking a gallery back doesn't restore an opt-out that a wrong owner withdrew.
 - Taking a gallery back or deleting the account ends its links for good. Photos, tags and disputes stay.
 
 **Limits**
