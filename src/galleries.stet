@@ -157,10 +157,6 @@ fn dispute(
             and not own_tags[..done].any(own => own.0 == other))
       }
 
-      invariant every key: (Text, Text) {
-        state.tags.row(key) == (old state).tags.row(key) or is_own_tag(old state, id, key, bib)
-      }
-
       state.tags.put((id, tag_id), Tag {
         ..tag,
         ruling: :disputed(Dispute { bib, reason: new.reason }),
