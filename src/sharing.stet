@@ -201,22 +201,30 @@ fn must_hide(
     :open => {
       if not fits_an_objector { return false }
       candidates(state, photo, tag.reading).any(bib => state.opt_outs.has(bib))
-        or objectors.any(bib => fits(tag.reading, bib) and not state.finishes.has(bib))
-        or fits_a_lingerer(state, photo, tag.reading, objectors)
+        or fits_one_who_may_be_there(state, photo, tag.reading, objectors)
         or not has_free_candidate(state, id, photo, tag, placed)
     }
   }
 }
 
-fn fits_a_lingerer(state: State, photo: Photo, reading: Reading, objectors: [Bib]) -> Bool {
+// Whether the reading fits an objector who has no result, or who may have lingered.
+fn fits_one_who_may_be_there(
+  state: State,
+  photo: Photo,
+  reading: Reading,
+  objectors: [Bib],
+) -> Bool {
   claim result == any bib in objectors {
-    fits(reading, bib) and may_linger(state, photo, reading, bib)
+    fits(reading, bib)
+      and (state.finishes.row(bib) is none or may_linger(state, photo, reading, bib))
   }
 
-  offset = state.cameras.get(photo.camera)?.offset else return false
-  is_anything_read(reading) and objectors.any(bib => {
-    fits(reading, bib)
-      and state.finishes.get(bib) is some(finished_at)
+  (camera_offset, is_read) = (state.cameras.get(photo.camera)?.offset, is_anything_read(reading))
+  objectors.any(bib => {
+    if not fits(reading, bib) { return false }
+    finished_at = state.finishes.get(bib) else return true
+    is_read
+      and camera_offset is some(offset)
       and (photo.taken_at - finished_at - offset).abs() <= lingering
   })
 }
