@@ -1,8 +1,8 @@
 # Notes
 
 ## Open questions
-- **Should staff be shown a dispute that has outlasted its tag?** Once the disputed tag is decided, corrected or removed, nothing says why another is `unmatched`. So staff can give it to that runner, and end the dispute, without knowing of it. A photo's view could list who disputes it.
-- **Should a full store still take tags?** It refuses them, to keep room for opt-outs and disputes, so an objector who isn't yet tagged can't be hidden until there's room. Staff can remove the photo.
+- **Should an answer be refused if the runner has reworded their search since staff read it?** An answer doesn't say which words it's for, so it closes whichever search is open. The runner can dispute a wrong photo, and ask again.
+- **Should a full store always take an answer?** It takes them at first, as it does decisions. But thousands of notes could use up the room that rule 9 needs, so they get 507 just short of 77% of memory. Staff can still decide each tag.
 
 ## Rules that must always hold
 1. Only I can open my gallery, and it holds only pictures that my bib and finish time fit, or that staff gave me.
@@ -14,6 +14,9 @@
 7. A photo that I've disputed isn't in my gallery or my links until staff say that I'm in it.
 8. Once I opt out, no link shows an undecided box whose partly read bib fits mine, in a photo taken within a minute of my finish.
 9. I can opt out, dispute a photo and revoke a link even when the store is full.
+10. Asking staff to search gives me no photo until they answer, and tells me nothing about anyone else.
+11. An answer gives all of its tags or none, and never overrides a match, an earlier decision or my dispute.
+12. Only staff and I ever see my description and their note, even after the gallery changes hands.
 
 ## Other rules
 **Matching**
@@ -32,9 +35,22 @@
 - A dispute is about the whole photo, and belongs to the bib. It ends when staff afterwards give one of the photo's tags to that bib, and the runner may then dispute again. No change of a tag, a result, the offset or the owner ends it, nor does a decision for someone else or for nobody.
 - In data from an older release, a dispute counts if one of its tags is still `disputed`, and none of the photo's is assigned to that bib.
 - Meanwhile, an open tag that would have matched that runner is `unmatched`. They're still a candidate of an ambiguous tag, so a dispute settles no tie.
-- `GET /disputes` lists a photo while one of its tags is `disputed`, which may be shorter or longer than the dispute lasts.
+- `GET /disputes` lists a photo while one of its tags is `disputed`, which may be shorter or longer than the dispute lasts. A photo's `disputed_by` has the bibs whose disputes stand, sorted as text, and the crew see it too.
 - Staff can give a tag to any bib that has a result, whatever the reading and the time say.
 - Only staff can edit or remove a tag that's disputed or decided. Changing its reading reopens it.
+
+**Searches**
+- A gallery has at most one search, and it takes a result to open or reword it. Rewording an open one keeps its place in the queue. Asking again after an answer drops the note, and goes to the back.
+- Only an answer closes a search. It stays open through ordinary decisions, and if the result is removed.
+- A search goes for good when its owner removes it or deletes their account, or the gallery is taken back. The tags that it gave stay.
+- A *gap* is a photo's corrected time less the runner's finish. Without an offset or a result there's none, and so no lead. Its limits are on either side, and inclusive. They and the order go by the exact gap, and `gap_ms` is rounded down.
+- A *lead* is an `ambiguous`, `unmatched` or `disputed` tag, in a photo that the runner neither has nor disputes, for one of three reasons:
+  - `fits`: at least one character was read, it fits the bib, and the gap is within 60 seconds.
+  - `misread`: it has no `?` or `*`, is as long as the bib and differs in exactly one place, and the gap is within 10 seconds.
+  - `unread`: it's only `?` and `*`, it fits the bib, and the gap is within 10 seconds.
+- Leads come in that order, then nearest gap first, then in the order that photos and then tags were added. They follow the present data, so if an offset or the result changes between two pages, a lead can be on both or neither.
+- A lead is `hidden` if its tag, or another with the very same box, may be someone who opted out. Overlapping a hidden box isn't enough.
+- An answer gives each tag just as a decision does, so it can uncover a hidden box, or move a camera's offset. Each has to be a lead just before the answer, and no two may be in one photo.
 
 **Opt-outs and crops**
 - An opt-out narrows links, and not private galleries. Anyone else in the picture can still download all of it.
@@ -59,5 +75,6 @@
 - A photo can't be removed while the disk refuses even an empty file, since a crash could then leave its picture there for good.
 - A photo has at most 100 tags, and a gallery 100 live links, each for up to 366 days.
 - A request has at most 1,000 results or bibs, and a dispute's reason 1,000 bytes.
-- Once 76% of the server's memory is used, new claim codes, results, photos and tags get 507 even from staff, so that there's room left for opt-outs and disputes. Staff can still correct, decide and remove.
+- A search's description has 1 to 1,000 bytes. An answer has at most 200 tags, and a note of 1,000 bytes.
+- Once 76% of the server's memory is used, new claim codes, results, photos, tags, searches and longer descriptions get 507 even from staff, so that there's room left for opt-outs and disputes. Staff can still correct, decide and remove, and a runner can remove their search. Answers work until just short of 77%.
 - One server holds one race.
