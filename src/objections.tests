@@ -9,8 +9,8 @@ import ./crops { Rect }
 import ./jpeg
 import ./main
 import ./scenes {
-  Shot, at, decide, dispute, gallery, organizer, photo_ids, post_results, runner, server_settings,
-  share, upload, visit,
+  Shot, at, decide, dispute, gallery, hire, organizer, photo_ids, post_results, runner,
+  server_settings, share, upload, visit,
 }
 import ./state { database }
 
@@ -57,6 +57,8 @@ fn Race.verdicts(self) -> List<Text> {
   shown = @olga.get("/photos/{@photo.id}")
   List.filled_by(shown.int_at("tags.size"), i => shown.text_at("tags.{i}.verdict"))
 }
+
+fn Race.disputed_by(self) -> Text { @olga.get("/photos/{@photo.id}").json_at("disputed_by") }
 
 fn Race.dispute(self) { expect dispute(@ann, "101", @photo.id).status() == 204 }
 
@@ -146,6 +148,26 @@ test "a dispute outlasts its tag, the runner's result and the gallery's owner, b
     expect stored_rows("disputes").size == 1
     expect race.olga.delete("/photos/{race.photo.id}").status() == 204
     expect stored_rows("disputes").is_empty()
+  })
+}
+
+test "the crew and staff see whose disputes stand, even once their tags have gone" {
+  with_server(() => {
+    race = Race([("99", 0)], [("101", on_left), ("1?1", in_middle), ("99", on_right)])
+    expect race.disputed_by() == "[]"
+    expect dispute(runner("bo", "99"), "99", race.photo.id).status() == 204
+    race.dispute()
+    both = `["101","99"]`
+    expect race.disputed_by() == both
+
+    for tag in race.photo.tags[..2] { expect race.olga.delete(tag).status() == 204 }
+    expect hire("cy", "crew").get("/photos").json_at("photos.1.disputed_by") == both
+    for queue in ["/review", "/disputes"] {
+      expect race.olga.get(queue).json_at("photos.0.disputed_by") == both
+    }
+
+    expect decide(race.olga, race.photo.tags[2], "101").status() == 204
+    expect race.disputed_by() == `["99"]`
   })
 }
 
@@ -252,6 +274,7 @@ test "a dispute that an older release left waiting counts, whatever becomes of i
     bystander = add_tag(race.olga, race.photo.id, "*", on_right)
     upgrade()
     race.expect_photo_out()
+    expect race.disputed_by() == `["101"]`
     expect race.verdicts() == ["disputed", "unmatched"]
 
     disputed = race.photo.tags[0]
@@ -279,6 +302,7 @@ test "a dispute that staff have ended stays ended, though its tag is still waiti
     expect decide(race.olga, race.photo.tags[1], "101").status() == 204
     if upgraded == "after it" { upgrade() }
     expect race.verdicts() == ["disputed", "assigned", "matched"]
+    expect race.disputed_by() == "[]"
 
     expect race.olga.delete(race.photo.tags[1]).status() == 204
     race.expect_shared(whole)

@@ -63,6 +63,7 @@ pub data PhotoView is Json {
   width: Int,
   height: Int,
   tags: List<TagView>,
+  disputed_by: List<Bib>,
 }
 
 pub fn view(state: State, id: Str, photo: Photo) -> PhotoView {
@@ -74,6 +75,7 @@ pub fn view(state: State, id: Str, photo: Photo) -> PhotoView {
     height: photo.frame.bottom,
     tags: state.tags_in(id)
       .map(((tag_id, tag)) => tag_view(tag_id, tag, verdict_on(state, id, photo, tag))),
+    disputed_by: state.disputed_by(id),
   }
 }
 

@@ -178,6 +178,19 @@ pub fn State.is_disputed_by(self, id: Str, bib: Bib) -> Bool {
   @disputers(id).has(bib) and not @is_assigned(id, bib)
 }
 
+// The runners whose disputes of this photo stand.
+pub fn State.disputed_by(self, id: Str) -> List<Bib> {
+  claim every bib: Bib { result.has(bib) == @has_disputed(id, bib) }
+  claim result.is_sorted()
+
+  var bibs = @disputers(id)
+  bibs.append(@disputes.keys_in(:under(id)).map(key => key.1))
+  bibs.sort()
+  bibs.dedup()
+  bibs.retain(bib => @is_disputed_by(id, bib))
+  bibs
+}
+
 // The runners who are named in this photo's disputed tags.
 fn State.disputers(self, id: Str) -> List<Bib> {
   claim every bib: Bib { result.has(bib) == @has_disputed_tag(id, bib) }
