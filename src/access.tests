@@ -4,8 +4,8 @@ import server/request_search
 import server/scenarios { anonymous }
 import ./main
 import ./scenes {
-  add_tags, hire, log_in, organizer, post_results, race_picture, runner, server_settings, share,
-  start_race, upload,
+  add_tags, ask, hire, log_in, organizer, post_results, race_picture, runner, server_settings,
+  share, start_race, upload,
 }
 
 with scenarios
@@ -26,7 +26,7 @@ fn with_name(file: [u8], name: Str) -> List<u8> {
   concat([out, profile, file[2..]])
 }
 
-// A customer is a runner who has a photo and a link.
+// A customer is a runner who has a photo, a link and a search.
 fn set_up_customer(name: Str) -> Customer {
   (bib, finish) = if name == access_test.names[0] { ("10111", 0) } else { ("20222", 60) }
   olga = organizer()
@@ -38,6 +38,7 @@ fn set_up_customer(name: Str) -> Customer {
   shared_picture = anonymous().get("{link}/photos/{id}/picture")
   expect shared_picture.status() == 200 and shared_picture.bytes().contains(name)
   expect owner.get("/galleries/{bib}/photos/{id}/picture").status() == 200
+  expect ask(owner, bib, "{name} wore red").status() == 204
 
   (crew, spare) = (hire("crew{bib}", "crew"), log_in(name))
   Customer {

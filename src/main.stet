@@ -19,6 +19,7 @@ import ./pictures
 import ./results
 import ./review
 import ./roles { Role }
+import ./searches
 import ./state { database }
 import ./tags
 import ./visits
@@ -37,6 +38,7 @@ fn add_routes(edit router: http.Router<Text>) {
   tags.add_routes(edit router)
   galleries.add_routes(edit router)
   review.add_routes(edit router)
+  searches.add_routes(edit router)
   opt_outs.add_routes(edit router)
   links.add_routes(edit router)
   visits.add_routes(edit router)

@@ -5,6 +5,7 @@ import tasks
 import server/rules
 import server/saved_state
 import server/scenarios { TestClient, anonymous, kill, start, stored_rows, wait }
+import ./boxes { add_tag, in_middle, marking, on_left, on_right, picture, whole }
 import ./crops { Rect }
 import ./jpeg
 import ./main
@@ -17,22 +18,6 @@ import ./state { database }
 with scenarios
 
 fn with_server(scene: fn()) { scenarios.run(main.main, settings: server_settings, scene) }
-
-const picture: [u8] = embed "samples/gray.jpg"
-const whole = Rect { left: 0, top: 0, right: 320, bottom: 160 }
-const on_left = Rect { left: 16, top: 16, right: 64, bottom: 144 }
-const in_middle = Rect { left: 128, top: 16, right: 176, bottom: 144 }
-const on_right = Rect { left: 240, top: 16, right: 288, bottom: 144 }
-
-fn marking(reading: Str, box: Rect) -> Text {
-  json.object().put("reading", reading).put("box", box).finish()
-}
-
-// Returns the new tag's path.
-fn add_tag(client: TestClient, id: Str, reading: Str, box: Rect) -> Text {
-  added = client.post("/photos/{id}/tags", "\{\"tags\":[{marking(reading, box)}]}")
-  "/photos/{id}/tags/{added.text_at("ids.0")}"
-}
 
 fn shoot(olga: TestClient, seconds: Int, people: [(Str, Rect)]) -> Shot {
   id = upload(olga, "north", seconds, picture).text_at("id")

@@ -4,8 +4,8 @@ import server/scenarios { anonymous }
 import server/two_worlds
 import ./main
 import ./scenes {
-  add_tags, dispute, issue_code, runner, send_code, server_settings, share, shoot, sign_up,
-  start_race, upload,
+  add_tags, ask, dispute, hire, issue_code, runner, send_code, server_settings, share, shoot,
+  sign_up, start_race, upload,
 }
 
 with scenarios
@@ -77,5 +77,16 @@ test "others can't tell that a runner has been photographed" {
     }
 
     worlds.also_get(["/galleries/101/photos", "/galleries/102/photos?limit=1", "{link}?limit=1"])
+  })
+}
+
+test "other runners and the crew can't tell that a runner is searching" {
+  set_time_limit(120s)
+  two_worlds.run(with_server, worlds => {
+    olga = start_race([("101", 0), ("102", 1)])
+    (ann, bo, cy) = (runner("ann", "101"), runner("bo", "102"), hire("cy", "crew"))
+    _ = shoot(olga, "north", 90, [("10?", 20)])
+    _ = worlds.secretly(ann, [bo, cy], () => ask(ann, "101", "red cap"))
+    worlds.also_get(["/galleries/101/search", "/galleries/102/search"])
   })
 }

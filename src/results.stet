@@ -5,7 +5,7 @@ import server/http { Request, Response, Staff }
 import server/verbs { Verbs }
 import ./bibs { Bib }
 import ./reserve
-import ./state { database }
+import ./state { database, State }
 
 pub fn add_routes(edit router: http.Router<Text>) {
   router.with(http.Options { max_body: 1 << 20 }, group => group.write("POST /results", save))
@@ -41,4 +41,10 @@ fn delete(staff: Staff<Text>, request: Request, bib: Bib) -> Response {
     state.finishes.remove(bib)
     http.empty(204)
   })
+}
+
+pub fn check_has_result(state: State, bib: Bib) {
+  if not state.finishes.has(bib) {
+    fail error.conflict("That bib has no result.", code: "no_result")
+  }
 }

@@ -7,6 +7,7 @@ import ./bibs { Bib }
 import ./matching { verdict_on }
 import ./paging { page_of, Paging, PhotoPage }
 import ./photos { PhotoView }
+import ./results
 import ./state { Tag, database, Photo, State }
 
 pub fn add_routes(edit router: http.Router<Text>) {
@@ -93,10 +94,7 @@ fn decide(
     var tag = error.found(state.tags.get((id, tag_id)))
     state.record_disputes(id)
     if chosen is some(bib) {
-      if not state.finishes.has(bib) {
-        fail error.conflict("That bib has no result.", code: "no_result")
-      }
-
+      results.check_has_result(state, bib)
       tag.ruling = :assigned(bib)
       if state.is_disputed_by(id, bib) { state.disputes.put((id, bib), :ended) }
     } else {

@@ -119,3 +119,7 @@ pub fn share(client: TestClient, bib: Str) -> Text {
 }
 
 pub fn visit(link: Str) -> List<Text> { photo_ids(anonymous().get(link)) }
+
+pub fn ask(client: TestClient, bib: Str, description: Str) -> Reply {
+  client.put("/galleries/{bib}/search", json.object().put("description", description).finish())
+}

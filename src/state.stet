@@ -92,6 +92,23 @@ pub LinkIndexes is store.Indexes<(Bib, Text), Link> {
   fn add_keys(edit self, _key: (Bib, Text), link: Link) { @token.add_unique(link.token) }
 }
 
+pub type Description = Text where 1 <= it.size <= 1_000, "must be 1 to 1,000 bytes"
+pub type Note = Text where it.size <= 1_000, "must be at most 1,000 bytes"
+
+// `place` is an id that was made when the search opened, so the oldest sorts first.
+pub type SearchStatus = open(place: Text) | answered(Note)
+
+// A runner's request that staff find their missing photos.
+pub data Search { description: Description, status: SearchStatus }
+
+pub data SearchIndexes { place: store.Index<Text> }
+
+pub SearchIndexes is store.Indexes<Bib, Search> {
+  fn add_keys(edit self, _bib: Bib, search: Search) {
+    if search.status is :open(place) { @place.add(place) }
+  }
+}
+
 pub type State {
   // The official times.
   pub finishes: store.Table<Bib, Moment, store.InMemory, FinishIndexes> = store.Table(),
@@ -115,6 +132,8 @@ pub type State {
   // The photos that runners have said they aren't in, by photo and bib. A row outlasts the tags
   // that were disputed.
   pub disputes: store.Table<(Text, Bib), DisputeStatus> = store.Table(),
+
+  pub searches: store.Table<Bib, Search, store.InMemory, SearchIndexes> = store.Table(),
 
   // calibration.stet works these two out from the tags and the results.
   pub lags: store.Table<(Camera, Bib), Duration, store.InMemory, LagIndexes> = store.Table(),
@@ -229,6 +248,12 @@ pub fn State.record_disputes(edit self, id: Str) {
   }
 }
 
+// Whether nothing has changed but this gallery's search, so that nobody has gained or lost a photo.
+pub spec fn changes_only_search(before: State, after: State, bib: Bib) -> Bool {
+  identical(after, State { ..before, searches: after.searches })
+    and after.searches.differs_only_at(before.searches, bib)
+}
+
 pub fn State.bibs_of(self, member_id: Str) -> List<Bib> {
   @owners.all_with_key(it => it.member, member_id).keys()
 }
@@ -258,6 +283,7 @@ pub fn State.claim_with_code(edit self, member_id: Str, bib: Bib, code: Str) -> 
 pub fn State.end_claim(edit self, bib: Bib) {
   @owners.remove(bib)
   _ = @links.remove_range(:under(bib))
+  @searches.remove(bib)
 }
 
 // Deletes what a removed member leaves behind. The library calls it as that member.
@@ -272,6 +298,7 @@ pub fn State.remove_member(edit self, edit tx: Tx, _member_id: Str) {
     photos: _,
     tags: _,
     disputes: _,
+    searches: _,
     lags: _,
     cameras: _,
   } = self
@@ -303,6 +330,7 @@ pub State is saved_state.Stored {
       photos,
       tags,
       disputes,
+      searches,
       lags: _,
       cameras: _,
     } = after
@@ -417,6 +445,22 @@ pub State is saved_state.Stored {
       few_tags,
       message: "A photo can have at most 100 tags.",
     )
+
+    owners_ask = searches.all_changes(before.searches, (bib, _, new_search) => {
+      is_owner = owners.get(bib) == some(tx.user_id)
+      search = new_search else return is_owner or not owners.has(bib)
+      is_owner and search.status is :open(_)
+    })
+
+    tx.guard_rule("its owner words and removes a gallery's search", owners_ask)
+
+    // Otherwise the next owner could read it.
+    searches_end = owners.all_changes(before.owners, (bib, old_owner, _) => {
+      old_owner is none or not searches.has(bib)
+    })
+
+    kept_searches_end = tx.keeps_rule("a gallery's search ends with its claim", searches_end)
+    proved require kept_searches_end
 
     // These two never run. They hold in a new store, and every change is proved to keep them.
     if not tx.skips_proof {

@@ -35,6 +35,7 @@ fn sample_state() -> State {
 
   state.opt_outs.put("101", Moment.epoch())
   state.links.put(("101", "l"), sample_link("old", "ann"))
+  state.searches.put("101", Search { description: "red cap", status: :open("1") })
   state
 }
 
@@ -158,5 +159,25 @@ test "its owner makes and revokes a gallery's links, and nobody edits one" {
 
 test "a gallery's links end with its claim" {
   expect is_allowed("sam", :staff, state => state.end_claim("101"))
-  expect not is_allowed("sam", :staff, state => state.owners.remove("101"))
+  expect not is_allowed("sam", :staff, state => {
+    state.owners.remove("101")
+    state.searches.remove("101")
+  })
+}
+
+test "its owner words and removes a gallery's search" {
+  reworded = Search { description: "blue cap", status: :open("1") }
+  expect is_allowed("ann", :runner, state => state.searches.put("101", reworded))
+  expect not is_allowed("ann", :runner, state => state.searches.put("102", reworded))
+  expect not is_allowed("sam", :staff, state => state.searches.put("101", reworded))
+  expect is_allowed("ann", :runner, state => state.searches.remove("101"))
+  expect not is_allowed("sam", :staff, state => state.searches.remove("101"))
+}
+
+test "a gallery's search ends with its claim" {
+  expect is_allowed("sam", :staff, state => state.end_claim("101"))
+  expect not is_allowed("sam", :staff, state => {
+    state.owners.remove("101")
+    state.links.remove(("101", "l"))
+  })
 }

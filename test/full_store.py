@@ -25,10 +25,14 @@ def log_in(name, route="/login"):
     return call("POST", route, {"name": name, "password": f"{name} password"})["token"]
 
 
-def runner(staff, name, bib):
+def claim(staff, token, bib):
     code = call("POST", "/claim-codes", {"bibs": [bib]}, staff)["codes"][0]["code"]
-    token = log_in(name, "/join")
     call("POST", f"/galleries/{bib}/claim", {"code": code}, token)
+
+
+def runner(staff, name, bib):
+    token = log_in(name, "/join")
+    claim(staff, token, bib)
     return token
 
 
@@ -61,6 +65,10 @@ def play():
     ann, bo = runner(staff, "ann", "101"), runner(staff, "bo", "202")
     runner(staff, "cy", "303")
     link = call("POST", "/galleries/101/links", {"lifetime_seconds": 3600}, ann)
+    call("PUT", "/galleries/101/search", {"description": "red cap"}, ann)
+    claim(staff, staff, "901")
+    claim(staff, staff, "902")
+    call("PUT", "/galleries/901/search", {"description": "red cap"}, staff)
     untagged = iter([upload(staff, 0, []) for _ in range(500)])
 
     # Staff add all that they can, in each way. One batch may be refused while there's still room
@@ -74,6 +82,13 @@ def play():
     pictures += until_refused(lambda: send("POST", upload_path(0), PICTURE, staff))
     assert len(os.listdir("data/pictures")) == pictures, "a refused picture was kept"
     call("POST", "/galleries/101/links", {"lifetime_seconds": 3600}, ann, status=507)
+
+    # Nobody can add to the searches, not even staff who have galleries of their own.
+    for bib, token in [("202", bo), ("101", ann), ("901", staff), ("902", staff)]:
+        call("PUT", f"/galleries/{bib}/search", {"description": "a blue cap"}, token, status=507)
+    call("PUT", "/galleries/101/search", {"description": "red hat"}, ann, status=204)
+    call("DELETE", "/galleries/101/search", token=ann, status=204)
+    call("GET", "/galleries/101/search", token=ann, status=404)
 
     # Staff can still correct what's there, and runners can still sign in.
     call("POST", "/results", {"results": [{"bib": "303", "finished_at": at(3601)}]}, staff)
