@@ -38,7 +38,7 @@ pub spec fn opens(state: State, token: SecretHash, now: Moment, bib: Bib) -> Boo
   }
 }
 
-spec fn has_live_owner(state: State, members: Members, bib: Bib) -> Bool {
+pub spec fn has_live_owner(state: State, members: Members, bib: Bib) -> Bool {
   state.owners.row(bib) is some(id) and members.get(id) is not none
 }
 

@@ -51,6 +51,7 @@ fn set_up_customer(name: Str) -> Customer {
       "/cameras",
       "/review",
       "/disputes",
+      "/searches/*",
       "/members/*",
       "DELETE /galleries/:bib/claim",
     ],
@@ -59,6 +60,7 @@ fn set_up_customer(name: Str) -> Customer {
       (crew, "/claim-codes"),
       (crew, "/review"),
       (crew, "/disputes"),
+      (crew, "/searches/*"),
       (crew, "/members/*"),
       (crew, "/photos/:id/tags/:tag_id/decision"),
       (crew, "DELETE /photos/:id"),

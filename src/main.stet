@@ -10,6 +10,7 @@ import server/http
 import server/members
 import server/saved_state
 import ./accounts
+import ./answers
 import ./claims
 import ./galleries
 import ./links
@@ -39,6 +40,7 @@ fn add_routes(edit router: http.Router<Text>) {
   galleries.add_routes(edit router)
   review.add_routes(edit router)
   searches.add_routes(edit router)
+  answers.add_routes(edit router)
   opt_outs.add_routes(edit router)
   links.add_routes(edit router)
   visits.add_routes(edit router)

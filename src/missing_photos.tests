@@ -4,7 +4,8 @@ import ./boxes { add_tag, on_left, picture }
 import ./crops { Rect }
 import ./main
 import ./scenes {
-  Shot, ask, at, issue_code, organizer, post_results, runner, send_code, server_settings, share,
+  Shot, ask, at, issue_code, organizer, post_results, read_list, runner, send_code, server_settings,
+  share,
 }
 
 with scenarios
@@ -79,11 +80,31 @@ test "a search goes for good with its owner's claim or account" {
     race.bo_asks()
     expect race.olga.delete("/galleries/102/claim").status() == 204
     expect race.ann.delete("/me").status() == 204
+    expect race.olga.get("/searches").body == `{"searches":[],"next":null}`
 
     expect send_code(race.bo, "102", issue_code("102")).status() == 204
     expect search_of(race.bo, "102").status() == 404
     wait(1m)
     expect search_of(runner("cy", "101"), "101").status() == 404
     expect stored_rows("searches").is_empty()
+  })
+}
+
+fn Race.queue(self, limit: Int = 50) -> List<Text> {
+  read_list(@olga, "/searches", "searches", ["bib", "description"], limit)
+}
+
+test "staff see the oldest search first, and one that's reworded keeps its place" {
+  with_race(race => {
+    race.bo_asks()
+    race.ann_asks()
+    expect ask(race.bo, "102", "blue vest").status() == 204
+    for limit in [1, 50] { expect race.queue(limit) == ["102 blue vest", "101 red cap"] }
+
+    kill()
+    start([])
+    expect race.bo.delete("/galleries/102/search").status() == 204
+    race.bo_asks()
+    expect race.queue() == ["101 red cap", "102 green vest"]
   })
 }

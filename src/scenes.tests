@@ -123,3 +123,26 @@ pub fn visit(link: Str) -> List<Text> { photo_ids(anonymous().get(link)) }
 pub fn ask(client: TestClient, bib: Str, description: Str) -> Reply {
   client.put("/galleries/{bib}/search", json.object().put("description", description).finish())
 }
+
+// Reads every page of a list, and joins these fields of each item.
+pub fn read_list(
+  client: TestClient,
+  path: Str,
+  name: Str,
+  fields: [Str],
+  limit: Int,
+) -> List<Text> {
+  var items = List<Text>(), from = ""
+  loop {
+    page = client.get("{path}?limit={limit}&from={from}")
+    size = page.int_at("{name}.size")
+    for i in 0..size {
+      items.push(fields.map(field => page.json_at("{name}.{i}.{field}").replace(`"`, "")).join(" "))
+    }
+
+    is_last = page.json_at("next") == "null"
+    expect size == limit or (is_last and size < limit)
+    if is_last { return items }
+    from = page.text_at("next")
+  }
+}
