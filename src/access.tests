@@ -5,7 +5,7 @@ import server/scenarios { anonymous }
 import ./main
 import ./scenes {
   add_tags, ask, hire, log_in, organizer, post_results, race_picture, runner, server_settings,
-  share, start_race, upload,
+  share, shoot, start_race, upload,
 }
 
 with scenarios
@@ -38,6 +38,7 @@ fn set_up_customer(name: Str) -> Customer {
   shared_picture = anonymous().get("{link}/photos/{id}/picture")
   expect shared_picture.status() == 200 and shared_picture.bytes().contains(name)
   expect owner.get("/galleries/{bib}/photos/{id}/picture").status() == 200
+  _ = shoot(olga, "north", finish + 110, [(bib, 20)])  // It's too late to match, so it's a lead.
   expect ask(owner, bib, "{name} wore red").status() == 204
 
   (crew, spare) = (hire("crew{bib}", "crew"), log_in(name))

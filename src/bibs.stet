@@ -85,3 +85,21 @@ fn agrees(seen: [u8], printed: [u8]) -> Bool {
 
   true
 }
+
+// Whether all of a bib was read, and it's this one but for a single character.
+pub fn is_one_off(reading: Reading, bib: Bib) -> Bool {
+  claim result
+    == (not reading.has('?')
+      and not reading.has('*')
+      and reading.size == bib.size
+      and any wrong in 0..bib.size {
+        every at in 0..bib.size { (reading[at] != bib[at]) == (at == wrong) }
+      })
+
+  if reading.size != bib.size or reading.has('?') or reading.has('*') { return false }
+  for at in 0..bib.size {
+    if reading[at] != bib[at] { return reading.bytes[at + 1..] == bib.bytes[at + 1..] }
+  }
+
+  false
+}

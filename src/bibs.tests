@@ -33,3 +33,10 @@ test "every short reading fits the bibs that it would as a wildcard pattern" {
     for bib in bibs { expect fits(reading, bib) == matches_glob(reading, bib) }
   }
 }
+
+test "a misread bib is whole, and wrong in exactly one place" {
+  near: List<Reading> = ["201", "1A1", "107"]
+  others: List<Reading> = ["101", "177", "110", "10", "1011", "10?", "10*", "2?1"]
+  expect near.all(reading => is_one_off(reading, "101"))
+  expect not others.any(reading => is_one_off(reading, "101"))
+}

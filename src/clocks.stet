@@ -4,6 +4,9 @@
 // A runner is in a camera's view for at most this long before or after they cross the line.
 pub const window = 10s
 
+// Someone may still be at the line this long before or after their finish time.
+pub const lingering = 60s
+
 // With fewer, one misread bib could set the clock.
 const min_agreeing = 3
 

@@ -1,6 +1,6 @@
 // Works out who each tag is. No match is stored, so there's none to go out of date.
 import ./bibs { Bib, fits, Reading }
-import ./clocks { window }
+import ./clocks { lingering, window }
 import ./crops { Rect }
 import ./state { Camera, Dispute, Photo, State, Tag }
 
@@ -13,16 +13,16 @@ pub type Verdict =
   | assigned(Bib)  // by staff
   | rejected       // by staff
 
-// Whether this runner finished within 10 seconds of the photo, by its camera's corrected clock.
-spec fn finished_near(state: State, photo: Photo, bib: Bib) -> Bool {
+// Whether this runner finished within `reach` of the photo, by its camera's corrected clock.
+spec fn finished_near(state: State, photo: Photo, bib: Bib, reach: Duration) -> Bool {
   state.cameras.row(photo.camera)?.offset is some(offset)
     and state.finishes.row(bib) is some(finished_at)
-    and (photo.taken_at - finished_at - offset).abs() <= 10s
+    and (photo.taken_at - finished_at - offset).abs() <= reach
 }
 
 // Whether this runner's bib fits the reading, and they finished within the photo's window.
 pub spec fn is_candidate(state: State, photo: Photo, reading: Reading, bib: Bib) -> Bool {
-  finished_near(state, photo, bib) and fits(reading, bib)
+  finished_near(state, photo, bib, 10s) and fits(reading, bib)
 }
 
 // Either staff chose this runner, or the tag is open and could be them and nobody else.
@@ -53,6 +53,21 @@ pub fn verdict_on(state: State, id: Str, photo: Photo, tag: Tag) -> Verdict {
     :disputed(dispute) => :disputed(dispute)
     :assigned(bib) => :assigned(bib)
     :rejected => :rejected
+  }
+}
+
+// Whether staff haven't decided this tag, and it gives the photo to nobody.
+pub spec fn is_waiting(state: State, id: Str, photo: Photo, tag: Tag) -> Bool {
+  tag.ruling is :open | :disputed(_)
+    and every bib: Bib { not gives_photo(state, id, photo, tag, bib) }
+}
+
+pub fn needs_decision(state: State, id: Str, photo: Photo, tag: Tag) -> Bool {
+  claim result == is_waiting(state, id, photo, tag)
+
+  match verdict_on(state, id, photo, tag) {
+    :matched(_) | :assigned(_) | :rejected => false
+    :ambiguous(_) | :unmatched | :uncalibrated | :disputed(_) => true
   }
 }
 
@@ -195,7 +210,7 @@ pub fn photos_near(state: State, bib: Bib) -> List<Text> {
   claim result.is_sorted()
 
   var ids = photos_assigned_to(state, bib)
-  ids.append(photos_at_finish(state, bib))
+  ids.append(photos_at_finish(state, bib, window))
   ids.sort()
   ids.dedup()
   ids
@@ -211,9 +226,12 @@ fn photos_assigned_to(state: State, bib: Bib) -> List<Text> {
   state.tags.all_with_key(it => it.assigned, bib).keys().map(key => key.0)
 }
 
-fn photos_at_finish(state: State, bib: Bib) -> List<Text> {
+pub fn photos_at_finish(state: State, bib: Bib, reach: Duration) -> List<Text> {
+  require 0s <= reach <= lingering
   claim every id: Text {
-    if state.photos.row(id) is some(photo) and finished_near(state, photo, bib) { result.has(id) }
+    if state.photos.row(id) is some(photo) and finished_near(state, photo, bib, reach) {
+      result.has(id)
+    }
   }
 
   finished_at = state.finishes.get(bib) else return []
@@ -224,27 +242,28 @@ fn photos_at_finish(state: State, bib: Bib) -> List<Text> {
       every id: Text {
         if state.photos.row(id) is some(photo)
             and photo.camera == earlier
-            and finished_near(state, photo, bib) {
+            and finished_near(state, photo, bib, reach) {
           ids.has(id)
         }
       }
     }
 
-    ids.append(shots_near(state, camera, finished_at + (calibration.offset else continue)))
+    offset = calibration.offset else continue
+    ids.append(shots_near(state, camera, finished_at + offset, reach))
   }
 
   ids
 }
 
-fn shots_near(state: State, camera: Camera, seen_at: Moment) -> List<Text> {
+fn shots_near(state: State, camera: Camera, seen_at: Moment, reach: Duration) -> List<Text> {
   claim every id: Text {
     if state.photos.row(id) is some(photo)
         and photo.camera == camera
-        and (photo.taken_at - seen_at).abs() <= 10s {
+        and (photo.taken_at - seen_at).abs() <= reach {
       result.has(id)
     }
   }
 
   shots = state.photos.all_by(it => it.shot)
-  shots.from((camera, seen_at - window)).through((camera, seen_at + window)).keys()
+  shots.from((camera, seen_at - reach)).through((camera, seen_at + reach)).keys()
 }

@@ -146,3 +146,5 @@ pub fn read_list(
     from = page.text_at("next")
   }
 }
+
+pub fn tag_id(tag_path: Str) -> Str { tag_path.cut_last('/').1 else panic("it's a path") }

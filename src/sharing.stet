@@ -1,14 +1,12 @@
 // Decides how much of a photo a runner may show to their friends.
 import ./bibs { Bib, fits, is_anything_read, Reading }
+import ./clocks { lingering }
 import ./crops { is_safe_crop, largest_crop, Rect }
 import ./matching {
   candidates, gives_photo, has_free_candidate, is_candidate, is_explained, is_placed,
   placed_runners, points_to, tags_of,
 }
 import ./state { Photo, State, Tag }
-
-// Someone may still be at the line this long before or after their finish time.
-const lingering = 60s
 
 // Whether this runner finished close enough to the photo to be hidden by a partly read bib. One
 // with nothing read would fit everyone in those two minutes.
@@ -150,7 +148,7 @@ pub fn shared_crop(state: State, id: Str, bib: Bib) -> Rect? {
   none
 }
 
-spec fn is_hidden(state: State, id: Str, photo: Photo, box: Rect) -> Bool {
+pub spec fn is_hidden(state: State, id: Str, photo: Photo, box: Rect) -> Bool {
   any tag_id: Text {
     state.tags.row((id, tag_id)) is some(tag)
       and tag.box == box
@@ -158,7 +156,7 @@ spec fn is_hidden(state: State, id: Str, photo: Photo, box: Rect) -> Bool {
   }
 }
 
-fn hidden_boxes(state: State, id: Str, photo: Photo) -> List<Rect> {
+pub fn hidden_boxes(state: State, id: Str, photo: Photo) -> List<Rect> {
   claim every tag_id: Text {
     if state.tags.row((id, tag_id)) is some(tag) and may_be_objector(state, id, photo, tag) {
       result.has(tag.box)

@@ -1,0 +1,82 @@
+// Finds the undecided tags that may be a runner. No lead is stored, so none goes out of date.
+import json { Json }
+import ./bibs { Bib, fits, is_anything_read, is_one_off, Reading }
+import ./clocks { lingering, window }
+import ./matching { is_photo_of, is_waiting, needs_decision, photos_at_finish, tags_of }
+import ./state { Photo, State }
+
+// The strongest comes first.
+pub type Why = fits | misread | unread
+pub Why is Json
+
+pub data Lead { photo: Text, tag: Text, why: Why, gap: Duration }
+
+spec fn is_reason(why: Why, reading: Reading, bib: Bib, gap: Duration) -> Bool {
+  match why {
+    :fits => is_anything_read(reading) and fits(reading, bib) and gap.abs() <= 60s
+    :misread => is_one_off(reading, bib) and gap.abs() <= 10s
+    :unread => not is_anything_read(reading) and fits(reading, bib) and gap.abs() <= 10s
+  }
+}
+
+fn reason_for(reading: Reading, bib: Bib, gap: Duration) -> Why? {
+  claim every why: Why { (result == some(why)) == is_reason(why, reading, bib, gap) }
+
+  (why, limit): (Why, Duration) = if fits(reading, bib) {
+    if is_anything_read(reading) { (:fits, lingering) } else { (:unread, window) }
+  } else if is_one_off(reading, bib) {
+    (:misread, window)
+  } else {
+    return none
+  }
+
+  if gap.abs() <= limit { why } else { none }
+}
+
+pub spec fn is_lead(state: State, bib: Bib, lead: Lead) -> Bool {
+  state.photos.row(lead.photo) is some(photo)
+    and state.tags.row((lead.photo, lead.tag)) is some(tag)
+    and state.cameras.row(photo.camera)?.offset is some(offset)
+    and state.finishes.row(bib) is some(finished_at)
+    and lead.gap == photo.taken_at - finished_at - offset
+    and is_reason(lead.why, tag.reading, bib, lead.gap)
+    and is_waiting(state, lead.photo, photo, tag)
+    and not is_photo_of(state, lead.photo, bib)
+    and not state.has_disputed(lead.photo, bib)
+}
+
+// This runner's leads in one photo.
+pub fn leads_in(state: State, id: Str, bib: Bib) -> List<Lead> {
+  claim every lead: Lead {
+    result.has(lead) == (lead.photo == id and is_lead(state, bib, lead))
+  }
+
+  photo = state.photos.get(id) else return []
+  gap = gap_of(state, photo, bib) else return []
+  if state.is_disputed_by(id, bib) or not tags_of(state, id, photo, bib).is_empty() { return [] }
+
+  state.tags_in(id).filter_map(((tag_id, tag)) => {
+    why = try reason_for(tag.reading, bib, gap)
+    if not needs_decision(state, id, photo, tag) { return none }
+    some(Lead { photo: id, tag: tag_id, why, gap })
+  })
+}
+
+fn gap_of(state: State, photo: Photo, bib: Bib) -> Duration? {
+  offset = try state.cameras.get(photo.camera)?.offset
+  finished_at = try state.finishes.get(bib)
+  photo.taken_at - finished_at - offset
+}
+
+// All of this runner's leads. `Lead.position` puts them in order.
+pub fn leads_for(state: State, bib: Bib) -> List<Lead> {
+  claim every lead: Lead { result.has(lead) == is_lead(state, bib, lead) }
+
+  photos_at_finish(state, bib, lingering).flat_map(id => leads_in(state, id, bib))
+}
+
+// Leads are listed in the order of this text, and ids sort by age. It's a page's cursor too, which
+// so keeps its place when the lead that it came from is decided.
+pub fn Lead.position(self) -> Text {
+  "{Int(@why)}-{@gap.abs().micros().zero_pad(8)}-{@photo}-{@tag}"
+}
