@@ -1,20 +1,23 @@
 // The staff's routes for runners' searches.
 import error
 import json { Json }
-import server/http { Request, Staff }
+import server/http { Request, Response, Staff }
 import server/members { Members }
 import server/verbs { Verbs }
 import ./access { has_live_owner }
 import ./bibs { Bib, Reading }
 import ./crops { Rect }
-import ./leads { is_lead, Lead, leads_for, Why }
+import ./leads { is_lead, Lead, leads_for, leads_in, Why }
+import ./matching { gives_photo }
 import ./paging { page_of, Paging }
+import ./review { decide_tag }
 import ./sharing { hidden_boxes, is_hidden }
-import ./state { database, Description, State }
+import ./state { database, Description, Note, Search, State, Tag }
 
 pub fn add_routes(edit router: http.Router<Text>) {
   router.read("GET /searches", list)
   router.read("GET /searches/:bib/leads", list_leads)
+  router.write("POST /searches/:bib/answer", answer)
 }
 
 spec fn has_open_search(state: State, members: Members, bib: Bib) -> Bool {
@@ -87,4 +90,90 @@ fn list_leads(_: Staff<Text>, request: Request, bib: Bib, paging: Paging) -> Lea
     page = page_of(found.keys().sorted(), paging, position => some(view(state, found[position])))
     LeadPage { leads: page.photos, next: page.next }
   })
+}
+
+data Entry is Json { photo: Text, tag: Text }
+type Entries = List<Entry> where it.size <= 200, "must have at most 200 tags"
+data Answer is Json { tags: Entries, note: Note = "" }
+
+spec fn are_leads(state: State, bib: Bib, entries: [Entry]) -> Bool {
+  every entry in entries {
+    any lead: Lead {
+      is_lead(state, bib, lead) and lead.photo == entry.photo and lead.tag == entry.tag
+    }
+  }
+}
+
+// Whether each of these tags has been given to this runner, and no other tag has changed.
+spec fn gives_just(before: State, after: State, bib: Bib, entries: [Entry]) -> Bool {
+  every key: (Text, Text) {
+    if entries.has(Entry { photo: key.0, tag: key.1 }) {
+      before.tags.row(key) is some(tag)
+        and after.tags.row(key) == some(Tag { ..tag, ruling: :assigned(bib) })
+    } else {
+      after.tags.row(key) == before.tags.row(key)
+    }
+  }
+}
+
+spec fn keeps_disputes(before: State, after: State) -> Bool {
+  every id: Text, bib: Bib { after.has_disputed(id, bib) == before.has_disputed(id, bib) }
+}
+
+// What an answer must never touch. It doesn't use `is_lead`, so that it can't share a mistake.
+spec fn overrides_nothing(before: State, after: State, bib: Bib) -> Bool {
+  every id: Text, tag_id: Text, anyone: Bib {
+    if before.photos.row(id) is some(photo)
+        and before.tags.row((id, tag_id)) is some(tag)
+        and (gives_photo(before, id, photo, tag, anyone)
+          or tag.ruling is :assigned(_) | :rejected
+          or before.has_disputed(id, bib)) {
+      after.tags.row((id, tag_id)) == some(tag)
+    }
+  }
+}
+
+fn answer(staff: Staff<Text>, request: Request, bib: Bib, given: Answer) -> Response {
+  has_no_repeats = Set.of(given.tags.map(entry => entry.photo)).size == given.tags.size
+  database.write(request, staff, (state, tx) => {
+    claim succeeds
+      == (has_open_search(old state, old tx.members, bib)
+        and has_no_repeats
+        and are_leads(old state, bib, given.tags))
+
+    claim if succeeds { gives_just(old state, state, bib, given.tags) }
+    claim if fails { identical(state, old state) }
+    claim overrides_nothing(old state, state, bib) and keeps_disputes(old state, state)
+
+    claim state.searches.differs_only_at((old state).searches, bib)
+    claim if succeeds {
+      (old state).searches.row(bib) is some(search)
+        and state.searches.row(bib) == some(Search { ..search, status: :answered(given.note) })
+    }
+
+    if not is_searching(state, tx.members, bib) { fail error.not_found() }
+    error.check(has_no_repeats, "A photo is listed twice.", code: "repeated_photo")
+    check_leads(state, bib, given.tags)
+    give_tags(edit state, bib, given.tags)
+    _ = state.searches.update(bib, search => { search.status = :answered(given.note) })
+    http.empty(204)
+  })
+}
+
+fn check_leads(state: State, bib: Bib, entries: [Entry]) {
+  claim succeeds == are_leads(state, bib, entries)
+
+  for entry in entries {
+    if not leads_in(state, entry.photo, bib).any(lead => lead.tag == entry.tag) {
+      fail error.conflict("One of those tags isn't a lead for this runner.", code: "not_a_lead")
+    }
+  }
+}
+
+fn give_tags(edit state: State, bib: Bib, entries: [Entry]) {
+  claim if are_leads(old state, bib, entries) {
+    succeeds and gives_just(old state, state, bib, entries) and keeps_disputes(old state, state)
+  }
+
+  for entry in entries { decide_tag(edit state, entry.photo, entry.tag, bib) }
 }

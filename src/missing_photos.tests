@@ -1,12 +1,13 @@
 // A runner asks staff to find their missing photos, and staff answer.
 import json
-import server/scenarios { Reply, TestClient, kill, start, stored_rows, wait }
+import tasks
+import server/scenarios { Reply, TestClient, anonymous, kill, start, stored_rows, wait }
 import ./boxes { add_tag, in_middle, on_left, on_right, picture }
 import ./crops { Rect }
 import ./main
 import ./scenes {
-  Shot, ask, at, decide, dispute, issue_code, organizer, post_results, read_list, runner, send_code,
-  server_settings, share, shoot, tag_id,
+  Shot, answer, ask, at, decide, dispute, gallery, hire, issue_code, organizer, post_results,
+  read_list, runner, send_code, server_settings, share, shoot, tag_id, visit,
 }
 
 with scenarios
@@ -84,6 +85,7 @@ test "a search goes for good with its owner's claim or account" {
     expect race.olga.get("/searches").body == `{"searches":[],"next":null}`
     for bib in ["101", "102"] {
       expect race.olga.get("/searches/{bib}/leads").status() == 404
+      expect answer(race.olga, bib, []).status() == 404
     }
 
     expect send_code(race.bo, "102", issue_code("102")).status() == 204
@@ -186,5 +188,155 @@ test "a lead is hidden while links hide its box, even for another tag's sake" {
     expect race.leads("101", ["reading", "hidden"]) == ["107 false", "108 false"]
     expect race.bo.put("/galleries/102/opt-out", "").status() == 204
     expect race.leads("101", ["reading", "hidden"]) == ["107 true", "108 false"]
+  })
+}
+
+// The verdict on a photo's first tag, and its bibs.
+fn Race.verdict(self, shot: Shot) -> Text {
+  shown = @olga.get("/photos/{shot.id}")
+  "{shown.text_at("tags.0.verdict")} {shown.json_at("tags.0.bibs")}"
+}
+
+test "a search gives no photo until staff answer, and then the gallery and its links have it" {
+  with_race(race => {
+    a = race.shoot(2s, [("10?", on_left)])
+    race.ann_asks()
+    expect gallery(race.ann, "101") == [] and visit(race.link) == []
+    expect race.ann.get("/galleries/101/photos/{a.id}/picture").status() == 404
+    expect anonymous().get("{race.link}/photos/{a.id}/picture").status() == 404
+    expect race.leads("101", ["tag", "why", "gap_ms", "hidden"])
+      == ["{tag_id(a.tags[0])} fits 2000 false"]
+
+    expect answer(race.olga, "101", a.tags, "Found one").status() == 204
+    for _ in 0..2 {
+      expect race.verdict(a) == `assigned ["101"]`
+      expect gallery(race.ann, "101") == [a.id] and visit(race.link) == [a.id]
+      expect search_of(race.ann, "101").body
+        == `{"status":"answered","description":"red cap","note":"Found one"}`
+      expect race.queue() == [] and race.olga.get("/searches/101/leads").status() == 404
+      expect answer(race.olga, "101", a.tags).status() == 404
+      kill()
+      start([])
+    }
+
+    expect race.olga.delete("/galleries/101/claim").status() == 204
+    cy = runner("cy", "101")
+    expect search_of(cy, "101").status() == 404 and gallery(cy, "101") == [a.id]
+  })
+}
+
+test "an answer gives no tag if one has gone to someone else, and may give none at all" {
+  with_race(race => {
+    (a, b) = (race.shoot(0s, [("10?", on_left)]), race.shoot(0s, [("10?", on_left)]))
+    race.ann_asks()
+    race.bo_asks()
+    expect answer(race.olga, "102", b.tags).status() == 204
+
+    refusal = answer(race.olga, "101", a.tags + b.tags)
+    expect refusal.status() == 409 and refusal.text_at("error") == "not_a_lead"
+    expect race.verdict(a) == `ambiguous ["101","102"]` and race.verdict(b) == `assigned ["102"]`
+    expect race.queue() == ["101 red cap"]
+
+    expect race.olga.post("/searches/101/answer", `{}`).status() == 400
+    expect race.olga.post("/searches/101/answer", `{"tags":[]}`).status() == 204
+    expect search_of(race.ann, "101").body
+      == `{"status":"answered","description":"red cap","note":""}`
+    expect gallery(race.ann, "101") == []
+  })
+}
+
+test "an answer can't end the runner's dispute, and a decision closes no search" {
+  with_race(race => {
+    a = race.shoot(0s, [("101", on_left), ("*", on_right)])
+    expect dispute(race.ann, "101", a.id).status() == 204
+    race.ann_asks()
+    race.bo_asks()
+    expect race.leads("101") == [] and answer(race.olga, "101", a.tags[1..]).status() == 409
+    expect race.leads("102", ["reading", "why"]) == ["101 misread", "* unread"]
+
+    expect answer(race.olga, "102", a.tags).status() == 400
+    expect answer(race.olga, "102", a.tags[..1]).status() == 204
+    expect gallery(race.bo, "102") == [a.id]
+    expect race.olga.get("/photos/{a.id}").json_at("disputed_by") == `["101"]`
+
+    expect decide(race.olga, a.tags[1], "101").status() == 204
+    expect race.olga.get("/photos/{a.id}").json_at("disputed_by") == "[]"
+    expect search_of(race.ann, "101").text_at("status") == "open"
+  })
+}
+
+test "an answer uncovers only the box that it gives, and someone who opted out may search" {
+  with_race(race => {
+    expect race.bo.put("/galleries/102/opt-out", "").status() == 204
+    a = race.shoot(0s, [("10?", on_left), ("*", on_right)])
+    race.ann_asks()
+    expect race.leads("101", ["reading", "hidden"]) == ["10? true", "* true"]
+
+    expect answer(race.olga, "101", a.tags[..1]).status() == 204
+    expect race.ann.get("/galleries/101/photos").json_at("photos.0.shared_crop")
+      == json.encode(Rect { left: 0, top: 0, right: 240, bottom: 160 })
+    race.bo_asks()
+    expect race.leads("102") == ["*"]
+  })
+}
+
+test "a runner who asks again after an answer goes to the back, without the note" {
+  with_race(race => {
+    race.bo_asks()
+    race.ann_asks()
+    expect answer(race.olga, "102", [], "None yet").status() == 204
+    race.bo_asks()
+    expect race.queue() == ["101 red cap", "102 green vest"]
+    expect search_of(race.bo, "102").json_at("note") == "null"
+  })
+}
+
+test "only staff list and answer searches, with at most 200 tags and 1,000 bytes" {
+  with_race(race => {
+    a = race.shoot(0s, [("10?", on_left)])
+    race.ann_asks()
+    for client in [race.ann, hire("cy", "crew")] {
+      for path in ["/searches", "/searches/101/leads"] { expect client.get(path).status() == 403 }
+      expect answer(client, "101", a.tags).status() == 403
+    }
+
+    unknown = List.filled_by(201, i => "/photos/{i}/tags/{tag_id(a.tags[0])}")
+    expect answer(race.olga, "101", unknown).status() == 400
+    expect answer(race.olga, "101", unknown[..200]).status() == 409
+    expect answer(race.olga, "101", a.tags, "x".repeat(1_001)).status() == 400
+    expect answer(race.olga, "101", a.tags, "x".repeat(1_000)).status() == 204
+  })
+}
+
+test "when staff give one tag to two runners at once, only one answer counts" {
+  with_race(race => {
+    shots = List.filled_by(3, _ => race.shoot(0s, [("10?", on_left)]))
+    (staff, owners) = ([race.olga, hire("sam", "staff")], [race.ann, race.bo])
+    race.ann_asks()
+    race.bo_asks()
+    bibs = ["101", "102"]
+    statuses = simulate(only: [], () => {
+      tasks.map_index(2, i => answer(staff[i], bibs[i], shots[i].tags + shots[2].tags).status())
+    })
+
+    (won, lost) = if statuses[0] == 204 { (0, 1) } else { (1, 0) }
+    expect statuses[won] == 204 and gallery(owners[won], bibs[won]) == [shots[won].id, shots[2].id]
+    expect statuses[lost] == 409 and gallery(owners[lost], bibs[lost]) == []
+  })
+}
+
+test "when staff answer one search at once, only one's tag and note are kept" {
+  with_race(race => {
+    shots = List.filled_by(2, _ => race.shoot(0s, [("10?", on_left)]))
+    staff = [race.olga, hire("sam", "staff")]
+    race.ann_asks()
+    statuses = simulate(only: [], () => {
+      tasks.map_index(2, i => answer(staff[i], "101", shots[i].tags, "from {i}").status())
+    })
+
+    (won, lost) = if statuses[0] == 204 { (0, 1) } else { (1, 0) }
+    expect statuses[won] == 204 and statuses[lost] == 404
+    expect gallery(race.ann, "101") == [shots[won].id]
+    expect search_of(race.ann, "101").text_at("note") == "from {won}"
   })
 }

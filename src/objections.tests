@@ -10,7 +10,7 @@ import ./crops { Rect }
 import ./jpeg
 import ./main
 import ./scenes {
-  Shot, at, decide, dispute, gallery, hire, organizer, photo_ids, post_results, runner,
+  Shot, answer, ask, at, decide, dispute, gallery, hire, organizer, photo_ids, post_results, runner,
   server_settings, share, upload, visit,
 }
 import ./state { database }
@@ -291,5 +291,19 @@ test "a dispute that staff have ended stays ended, though its tag is still waiti
 
     expect race.olga.delete(race.photo.tags[1]).status() == 204
     race.expect_shared(whole)
+  })
+}
+
+test "a dispute that an older release left waiting outlasts an answer that gives its tag away" {
+  scenarios.run(start_on_either_data, settings: server_settings, () => {
+    race = Race([("102", 0)], [("101", on_left)])
+    race.dispute()
+    _ = add_tag(race.olga, race.photo.id, "1?1", on_right)
+    upgrade()
+
+    expect ask(runner("bo", "102"), "102", "red cap").status() == 204
+    expect answer(race.olga, "102", race.photo.tags).status() == 204
+    race.expect_photo_out()
+    expect race.disputed_by() == `["101"]`
   })
 }

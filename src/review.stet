@@ -88,17 +88,21 @@ fn decide(
       }
     }
 
-    var tag = error.found(state.tags.get((id, tag_id)))
-    state.record_disputes(id)
-    if chosen is some(bib) {
-      results.check_has_result(state, bib)
-      tag.ruling = :assigned(bib)
-      if state.is_disputed_by(id, bib) { state.disputes.put((id, bib), :ended) }
-    } else {
-      tag.ruling = :rejected
-    }
-
-    state.tags.put((id, tag_id), tag)
+    decide_tag(edit state, id, tag_id, chosen)
     http.empty(204)
   })
+}
+
+pub fn decide_tag(edit state: State, id: Str, tag_id: Str, chosen: Bib?) {
+  var tag = error.found(state.tags.get((id, tag_id)))
+  state.record_disputes(id)
+  if chosen is some(bib) {
+    results.check_has_result(state, bib)
+    tag.ruling = :assigned(bib)
+    if state.is_disputed_by(id, bib) { state.disputes.put((id, bib), :ended) }
+  } else {
+    tag.ruling = :rejected
+  }
+
+  state.tags.put((id, tag_id), tag)
 }

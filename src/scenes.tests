@@ -148,3 +148,16 @@ pub fn read_list(
 }
 
 pub fn tag_id(tag_path: Str) -> Str { tag_path.cut_last('/').1 else panic("it's a path") }
+
+// `tags` has the path of each tag to give.
+pub fn answer(client: TestClient, bib: Str, tags: [Text], note: Str = "") -> Reply {
+  entries = tags.map(path => {
+    id = path.trim_prefix("/photos/").cut('/').0
+    json.object().put("photo", id).put("tag", tag_id(path)).finish()
+  })
+
+  client.post(
+    "/searches/{bib}/answer",
+    "\{\"tags\":[{entries.join(",")}],\"note\":{json.quote(note)}}",
+  )
+}

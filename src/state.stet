@@ -446,13 +446,20 @@ pub State is saved_state.Stored {
       message: "A photo can have at most 100 tags.",
     )
 
-    owners_ask = searches.all_changes(before.searches, (bib, _, new_search) => {
+    owners_ask = searches.all_changes(before.searches, (bib, old_search, new_search) => {
       is_owner = owners.get(bib) == some(tx.user_id)
       search = new_search else return is_owner or not owners.has(bib)
-      is_owner and search.status is :open(_)
+      if search.status is :open(_) { return is_owner }
+      is_staff
+        and old_search is some(asked)
+        and asked.status is :open(_)
+        and asked.description == search.description
     })
 
-    tx.guard_rule("its owner words and removes a gallery's search", owners_ask)
+    tx.guard_rule(
+      "its owner words and removes a gallery's search, and staff answer it once",
+      owners_ask,
+    )
 
     // Otherwise the next owner could read it.
     searches_end = owners.all_changes(before.owners, (bib, old_owner, _) => {

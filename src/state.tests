@@ -36,6 +36,8 @@ fn sample_state() -> State {
   state.opt_outs.put("101", Moment.epoch())
   state.links.put(("101", "l"), sample_link("old", "ann"))
   state.searches.put("101", Search { description: "red cap", status: :open("1") })
+  state.owners.put("104", "di")
+  state.searches.put("104", Search { description: "red cap", status: :answered("") })
   state
 }
 
@@ -172,6 +174,18 @@ test "its owner words and removes a gallery's search" {
   expect not is_allowed("sam", :staff, state => state.searches.put("101", reworded))
   expect is_allowed("ann", :runner, state => state.searches.remove("101"))
   expect not is_allowed("sam", :staff, state => state.searches.remove("101"))
+}
+
+test "only staff answer a search, and only while it's open" {
+  answered = Search { description: "red cap", status: :answered("Found one") }
+  expect is_allowed("sam", :staff, state => state.searches.put("101", answered))
+  expect not is_allowed("ann", :runner, state => state.searches.put("101", answered))
+  expect not is_allowed("cy", :crew, state => state.searches.put("101", answered))
+  expect not is_allowed("sam", :staff, state => state.searches.put("102", answered))
+  expect not is_allowed("sam", :staff, state => state.searches.put("104", answered))
+  expect not is_allowed("sam", :staff, state => {
+    state.searches.put("101", Search { ..answered, description: "blue cap" })
+  })
 }
 
 test "a gallery's search ends with its claim" {
