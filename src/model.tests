@@ -1,11 +1,12 @@
-// Plays generated race days against the server, and after each step compares every camera, gallery
-// and link with a plain model, which works everything out from scratch and calls none of our code.
+// Plays generated race days against the server, and after each step compares every camera, gallery,
+// link and search with a plain model, which works everything out from scratch and calls none of our
+// code.
 import random
 import server/scenarios { TestClient, anonymous }
 import ./main
 import ./scenes {
-  add_tags, decide, dispute, marking, organizer, post_results, runner, server_settings, share,
-  shoot,
+  add_tags, answer, ask, decide, dispute, marking, organizer, post_results, read_list, runner,
+  server_settings, share, shoot, tag_id,
 }
 
 with scenarios
@@ -39,6 +40,8 @@ type Step =
   | dispute(tag: Pick, bib: Pick)
   | opt_out(bib: Pick)
   | opt_in(bib: Pick)
+  | ask(bib: Pick)
+  | answer(bib: Pick, lead: Pick, other_tag: Pick?)
 
 type Said = nothing | is_not(Text) | is_runner(Text) | is_nobody
 
@@ -49,6 +52,7 @@ type Model {
   marks: List<Mark> = [],
   opted_out: List<Text> = [],
   disputes: List<(Text, Text)> = [],  // by photo and bib
+  searching: List<Text> = [],
 }
 
 // Every bib here has two characters.
@@ -115,6 +119,10 @@ fn Model.is_hidden(self, mark: Mark) -> Bool {
   })
 }
 
+fn Model.is_box_hidden(self, mark: Mark) -> Bool {
+  @marks.any(other => other.photo == mark.photo and other.left == mark.left and @is_hidden(other))
+}
+
 // Tries every cut. The boxes are side by side, so only the width can change.
 fn Model.widest_crop(self, own: Mark) -> Int? {
   hidden = @marks.filter(mark => mark.photo == own.photo and @is_hidden(mark))
@@ -128,6 +136,53 @@ fn Model.widest_crop(self, own: Mark) -> Int? {
   }
 
   widths.max()
+}
+
+const reasons: List<Text> = ["fits", "misread", "unread"]
+
+// `why` is an index into `reasons`.
+data Lead { mark: Mark, why: Int, gap: Int }
+
+fn Model.lead(self, mark: Mark, bib: Text) -> Lead? {
+  (offset, finish) = (try @offset(mark.camera), try @finishes.get(bib))
+  is_matched = @finishes.keys().any(anyone => @is_given(mark, anyone))
+  is_undecided = mark.said is :is_not(_) or (mark.said is :nothing and not is_matched)
+  has_photo = @marks.any(other => other.photo == mark.photo and @is_given(other, bib))
+  if not is_undecided or has_photo or @disputes.has((mark.photo, bib)) { return none }
+
+  (reading, gap) = (mark.reading, mark.time - offset - finish)
+  digits = reading.bytes.count(byte => byte.is_digit())
+  holds = [
+    digits > 0 and could_be(reading, bib) and gap.abs() <= 60,
+    digits == 2 and (reading[0] == bib[0]) != (reading[1] == bib[1]) and gap.abs() <= 10,
+    digits == 0 and gap.abs() <= 10,
+  ]
+
+  Lead { mark, why: try holds.find(true), gap }
+}
+
+// The marks are in the order that photos and then tags were added, and the sort is stable.
+fn Model.leads(self, bib: Text) -> List<Lead> {
+  @marks.filter_map(mark => @lead(mark, bib)).sorted_by(lead => (lead.why, lead.gap.abs()))
+}
+
+fn Model.answer(edit self, olga: TestClient, bib: Text, given: [Mark]) {
+  status = if not @searching.has(bib) {
+    404
+  } else if given is [one, other] and one.photo == other.photo {
+    400
+  } else if given.any(mark => @lead(mark, bib) is none) {
+    409
+  } else {
+    204
+  }
+
+  expect answer(olga, bib, given.map(mark => copy mark.path)).status() == status
+  if status != 204 { return }
+  @searching.retain(other => other != bib)
+  for edit mark in @marks {
+    if given.has(mark) { mark.said = :is_runner(bib) }
+  }
 }
 
 fn Model.photograph(edit self, olga: TestClient, camera: Str, time: Int, people: [(Str, Int)]) {
@@ -227,6 +282,19 @@ fn Model.play(edit self, olga: TestClient, runners: [TestClient], step: Step) {
       expect pick(runners, who).delete("/galleries/{pick(bibs, who)}/opt-out").status() == 204
       @opted_out.retain(bib => bib != pick(bibs, who))
     }
+    :ask(who) => {
+      bib = pick(bibs, who)
+      expect ask(pick(runners, who), bib, "red cap").status()
+        == if @finishes.has(bib) { 204 } else { 409 }
+      if @finishes.has(bib) { @searching.push_unique(bib) }
+    }
+    :answer(who, lead, other_tag) => {
+      leads = @leads(pick(bibs, who))
+      var given = List<Mark>()
+      if not leads.is_empty() { given.push(pick(leads, lead).mark) }
+      if other_tag is some(tag) and @marks.get(@newest(tag)) is some(mark) { given.push(mark) }
+      @answer(olga, pick(bibs, who), given)
+    }
   }
 }
 
@@ -286,6 +354,18 @@ fn Model.compare_cameras(self, olga: TestClient) {
   }
 }
 
+fn Model.compare_searches(self, olga: TestClient) {
+  expect read_list(olga, "/searches", "searches", ["bib"], 2) == @searching
+  for bib in @searching {
+    expected = @leads(bib).map(lead => {
+      "{tag_id(lead.mark.path)} {reasons[lead.why]} {lead.gap * 1000} {@is_box_hidden(lead.mark)}"
+    })
+
+    fields: List<Str> = ["tag", "why", "gap_ms", "hidden"]
+    expect read_list(olga, "/searches/{bib}/leads", "leads", fields, 5) == expected
+  }
+}
+
 fn play_day(steps: [Step]) {
   scenarios.run(main.main, settings: server_settings, () => {
     olga = organizer()
@@ -305,6 +385,7 @@ fn play_day(steps: [Step]) {
     for step in steps {
       model.play(olga, runners, step)
       model.compare_cameras(olga)
+      model.compare_searches(olga)
       for i, bib in bibs { model.compare(bib, runners[i], links[i]) }
     }
   })
@@ -366,4 +447,21 @@ test "galleries and links follow the model through quarrels over one photo" {
   set_time_limit(120s)
   var rng = random.new(each(1..=12))
   play_day(List.filled_by(60, _ => step_on_one_photo(edit rng)))
+}
+
+fn step_with_searches(edit rng: random.Rng) -> Step {
+  (who, lead) = (rng.below(120), rng.below(120))
+  match rng.below(12) {
+    0 | 1 | 2 => :ask(who)
+    3 => :answer(who, lead, none)
+    4 => :answer(who, lead, rng.below(6))
+    5 | 6 | 7 => step_on_one_photo(edit rng)
+    else => random_step(edit rng)
+  }
+}
+
+test "leads and answers follow the model through busy race days" {
+  set_time_limit(120s)
+  var rng = random.new(each(1..=10))
+  play_day(List.filled_by(120, _ => step_with_searches(edit rng)))
 }
