@@ -2,8 +2,8 @@
 import json { Json }
 import ./bibs { Bib, fits, is_anything_read, is_one_off, Reading }
 import ./clocks { lingering, window }
-import ./matching { is_photo_of, is_waiting, needs_decision, photos_at_finish, tags_of }
-import ./state { Photo, State }
+import ./matching { candidates, gives_photo, is_photo_of, photos_at_finish, receiver_of }
+import ./state { Photo, State, Tag }
 
 // The strongest comes first.
 pub type Why = fits | misread | unread
@@ -33,6 +33,12 @@ fn reason_for(reading: Reading, bib: Bib, gap: Duration) -> Why? {
   if gap.abs() <= limit { why } else { none }
 }
 
+// Whether staff haven't decided this tag, and it gives the photo to nobody.
+spec fn is_waiting(state: State, id: Str, photo: Photo, tag: Tag) -> Bool {
+  tag.ruling is :open | :disputed(_)
+    and every bib: Bib { not gives_photo(state, id, photo, tag, bib) }
+}
+
 pub spec fn is_lead(state: State, bib: Bib, lead: Lead) -> Bool {
   state.photos.row(lead.photo) is some(photo)
     and state.tags.row((lead.photo, lead.tag)) is some(tag)
@@ -53,13 +59,20 @@ pub fn leads_in(state: State, id: Str, bib: Bib) -> List<Lead> {
 
   photo = state.photos.get(id) else return []
   gap = gap_of(state, photo, bib) else return []
-  if state.is_disputed_by(id, bib) or not tags_of(state, id, photo, bib).is_empty() { return [] }
+  if state.is_disputed_by(id, bib) { return [] }
 
-  state.tags_in(id).filter_map(((tag_id, tag)) => {
-    why = try reason_for(tag.reading, bib, gap)
-    if not needs_decision(state, id, photo, tag) { return none }
-    some(Lead { photo: id, tag: tag_id, why, gap })
-  })
+  nearby = candidates(state, photo, "*")
+  var found = List<Lead>()
+  for (tag_id, tag) in state.tags_in(id) {
+    if receiver_of(state, id, photo, tag, nearby) is some(receiver) {
+      if receiver == bib { return [] }
+    } else if tag.ruling is :open | :disputed(_)
+        and reason_for(tag.reading, bib, gap) is some(why) {
+      found.push(Lead { photo: id, tag: tag_id, why, gap })
+    }
+  }
+
+  found
 }
 
 fn gap_of(state: State, photo: Photo, bib: Bib) -> Duration? {

@@ -56,21 +56,6 @@ pub fn verdict_on(state: State, id: Str, photo: Photo, tag: Tag) -> Verdict {
   }
 }
 
-// Whether staff haven't decided this tag, and it gives the photo to nobody.
-pub spec fn is_waiting(state: State, id: Str, photo: Photo, tag: Tag) -> Bool {
-  tag.ruling is :open | :disputed(_)
-    and every bib: Bib { not gives_photo(state, id, photo, tag, bib) }
-}
-
-pub fn needs_decision(state: State, id: Str, photo: Photo, tag: Tag) -> Bool {
-  claim result == is_waiting(state, id, photo, tag)
-
-  match verdict_on(state, id, photo, tag) {
-    :matched(_) | :assigned(_) | :rejected => false
-    :ambiguous(_) | :unmatched | :uncalibrated | :disputed(_) => true
-  }
-}
-
 fn match_reading(state: State, photo: Photo, reading: Reading) -> Verdict {
   if state.cameras.get(photo.camera)?.offset is none { return :uncalibrated }
   bibs = candidates(state, photo, reading)
@@ -119,6 +104,28 @@ fn runner_in(state: State, photo: Photo, tag: Tag) -> Bib? {
     :assigned(bib) => bib
     :disputed(_) | :rejected => none
   }
+}
+
+// The runner to whom this tag gives the photo. It's for judging many tags of one photo, so it's
+// passed the candidates of "*" instead of looking them up.
+pub fn receiver_of(state: State, id: Str, photo: Photo, tag: Tag, nearby: [Bib]) -> Bib? {
+  proved require every bib: Bib { nearby.has(bib) == finished_near(state, photo, bib, 10s) }
+  claim every bib: Bib {
+    (result == some(bib)) == gives_photo(state, id, photo, tag, bib)
+  }
+
+  bib = match tag.ruling {
+    :open => try only_fit(tag.reading, nearby)
+    :assigned(chosen) => chosen
+    :disputed(_) | :rejected => return none
+  }
+
+  if state.is_disputed_by(id, bib) { none } else { bib }
+}
+
+fn only_fit(reading: Reading, bibs: [Bib]) -> Bib? {
+  first = try bibs.first_where(bib => fits(reading, bib))
+  if bibs.any(other => fits(reading, other) and other != first) { none } else { copy first }
 }
 
 // The tags that give the photo to this runner, with their ids.

@@ -4,7 +4,7 @@ import json { Json }
 import server/http { Request, Response, Staff }
 import server/verbs { Verbs }
 import ./bibs { Bib }
-import ./matching { needs_decision }
+import ./matching { verdict_on }
 import ./paging { page_of, Paging, PhotoPage }
 import ./photos { PhotoView }
 import ./results
@@ -38,7 +38,10 @@ fn list(_: Staff<Text>, request: Request, paging: Paging) -> PhotoPage<PhotoView
 }
 
 fn needs_review(state: State, id: Str, photo: Photo) -> Bool {
-  state.tags_in(id).any(((_, tag)) => needs_decision(state, id, photo, tag))
+  state.tags_in(id).any(((_, tag)) => match verdict_on(state, id, photo, tag) {
+    :matched(_) | :assigned(_) | :rejected => false
+    :ambiguous(_) | :unmatched | :uncalibrated | :disputed(_) => true
+  })
 }
 
 // These are in the review queue too, but a runner is waiting for them.

@@ -163,11 +163,33 @@ def visit(link, photo):
     assert struct.pack(">BHH", 8, 4688, 5984) in cropped[:200]
 
 
+def search():
+    """Runner 30000 is somewhere in each of 200 photos of 100 people whose bibs are partly hidden."""
+    staff = call("POST", "/login", {"name": "olga", "password": "olga password"})["token"]
+    bo = call("POST", "/join", {"name": "bo", "password": "bo password"})["token"]
+    code = call("POST", "/claim-codes", {"bibs": ["30000"]}, staff)["codes"][0]["code"]
+    call("POST", "/galleries/30000/claim", {"code": code}, bo)
+    call("PUT", "/galleries/30000/search", {"description": "\x01" * 1_000}, bo)
+    picture, crowd = jpeg(1600, 16, b"\x00\x80"), [tag("3000?", 16 * i) for i in range(100)]
+    photos = [shoot(staff, "north", 6_000, picture, crowd) for _ in range(200)]
+    with timed("list 200 of 20,000 leads"):
+        leads = call("GET", "/searches/30000/leads?limit=200", token=staff)["leads"]
+    assert len(leads) == 200 and leads[-1]["hidden"]
+
+    views = [call("GET", f"/photos/{photo}", token=staff) for photo in photos]
+    tags = [{"photo": view["id"], "tag": view["tags"][-1]["id"]} for view in views]
+    with timed("answer with 200 of them"):
+        call("POST", "/searches/30000/answer", {"tags": tags, "note": "\x01" * 1_000}, staff)
+    for photo in photos:
+        call("GET", f"/galleries/30000/photos/{photo}/picture", token=bo)
+
+
 def main():
     server = start()
     try:
         link, photo = set_up_race()
         visit(link, photo)
+        search()
         server.kill()
         server.wait()
         with timed("restart after a kill"):
