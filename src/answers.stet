@@ -10,6 +10,7 @@ import ./crops { Rect }
 import ./leads { is_lead, Lead, leads_for, leads_in, Why }
 import ./matching { gives_photo }
 import ./paging { page_of, Paging }
+import ./reserve
 import ./review { decide_tag }
 import ./sharing { hidden_boxes, is_hidden }
 import ./state { database, Description, Note, Search, State, Tag }
@@ -135,11 +136,13 @@ spec fn overrides_nothing(before: State, after: State, bib: Bib) -> Bool {
 
 fn answer(staff: Staff<Text>, request: Request, bib: Bib, given: Answer) -> Response {
   has_no_repeats = Set.of(given.tags.map(entry => entry.photo)).size == given.tags.size
+  is_full = reserve.is_closed_to_answers()
   database.write(request, staff, (state, tx) => {
     claim succeeds
       == (has_open_search(old state, old tx.members, bib)
         and has_no_repeats
-        and are_leads(old state, bib, given.tags))
+        and are_leads(old state, bib, given.tags)
+        and not is_full)
 
     claim if succeeds { gives_just(old state, state, bib, given.tags) }
     claim if fails { identical(state, old state) }
@@ -154,6 +157,8 @@ fn answer(staff: Staff<Text>, request: Request, bib: Bib, given: Answer) -> Resp
     if not is_searching(state, tx.members, bib) { fail error.not_found() }
     error.check(has_no_repeats, "A photo is listed twice.", code: "repeated_photo")
     check_leads(state, bib, given.tags)
+    if is_full { fail reserve.no_room() }
+
     give_tags(edit state, bib, given.tags)
     _ = state.searches.update(bib, search => { search.status = :answered(given.note) })
     http.empty(204)

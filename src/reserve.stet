@@ -10,6 +10,10 @@ import serving
 // 77%.
 pub fn is_reached() -> Bool { serving.lasts_past(76, 0) }
 
+// Answers may go a little further, so that staff can finish the searches that are open. This is
+// true 256 KB before sign-ins are refused.
+pub fn is_closed_to_answers() -> Bool { serving.lasts_past(77, 64) }
+
 // It has the status and the code of the store's own refusal.
 pub fn no_room() -> error.Error {
   refusal = error.new(507, "the store is down to its reserve", code: "memory")

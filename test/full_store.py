@@ -3,6 +3,7 @@
 import itertools
 import os
 import sys
+from concurrent.futures import ThreadPoolExecutor
 
 sys.dont_write_bytecode = True
 from big_race import at, call, jpeg, send, start, tag
@@ -55,6 +56,21 @@ def until_refused(add):
     raise AssertionError("the store never filled")
 
 
+def open_searches(staff, count):
+    """Returns their bibs. Staff own the galleries, since signing up is slow."""
+    bibs = list(itertools.islice(new_bibs, count))
+    results = [{"bib": bib, "finished_at": at(0)} for bib in bibs]
+    call("POST", "/results", {"results": results}, staff)
+
+    def open_search(issued):
+        call("POST", f"/galleries/{issued['bib']}/claim", {"code": issued["code"]}, staff)
+        call("PUT", f"/galleries/{issued['bib']}/search", {"description": "red cap"}, staff)
+
+    with ThreadPoolExecutor(8) as pool:
+        list(pool.map(open_search, call("POST", "/claim-codes", {"bibs": bibs}, staff)["codes"]))
+    return bibs
+
+
 def play():
     staff = log_in("olga")
     finishes = {"901": 0, "902": 0, "903": 0, "101": 3600, "202": 3600, "303": 3600}
@@ -69,6 +85,7 @@ def play():
     claim(staff, staff, "901")
     claim(staff, staff, "902")
     call("PUT", "/galleries/901/search", {"description": "red cap"}, staff)
+    searching = [bib for _ in range(5) for bib in open_searches(staff, 1_000)]
     untagged = iter([upload(staff, 0, []) for _ in range(500)])
 
     # Staff add all that they can, in each way. One batch may be refused while there's still room
@@ -89,6 +106,12 @@ def play():
     call("PUT", "/galleries/101/search", {"description": "red hat"}, ann, status=204)
     call("DELETE", "/galleries/101/search", token=ann, status=204)
     call("GET", "/galleries/101/search", token=ann, status=404)
+
+    # Staff can answer some searches, though notes for all of them would use up the reserve.
+    reply = {"tags": [], "note": "x" * 1_000}
+    paths = (f"/searches/{bib}/answer" for bib in searching)
+    answered = until_refused(lambda: send("POST", next(paths), reply, staff))
+    assert answered > 0
 
     # Staff can still correct what's there, and runners can still sign in.
     call("POST", "/results", {"results": [{"bib": "303", "finished_at": at(3601)}]}, staff)
