@@ -176,9 +176,18 @@ fn check_leads(state: State, bib: Bib, entries: [Entry]) {
 }
 
 fn give_tags(edit state: State, bib: Bib, entries: [Entry]) {
-  claim if are_leads(old state, bib, entries) {
-    succeeds and gives_just(old state, state, bib, entries) and keeps_disputes(old state, state)
+  proved require every entry in entries {
+    state.tags.row((entry.photo, entry.tag)) is not none
+      and state.finishes.row(bib) is not none
+      and not state.has_disputed(entry.photo, bib)
   }
 
-  for entry in entries { decide_tag(edit state, entry.photo, entry.tag, bib) }
+  claim succeeds and gives_just(old state, state, bib, entries) and keeps_disputes(old state, state)
+
+  for done, entry in entries {
+    invariant gives_just(old state, state, bib, entries[..done])
+    invariant keeps_disputes(old state, state)
+
+    decide_tag(edit state, entry.photo, entry.tag, bib)
+  }
 }

@@ -39,7 +39,8 @@ spec fn is_waiting(state: State, id: Str, photo: Photo, tag: Tag) -> Bool {
     and every bib: Bib { not gives_photo(state, id, photo, tag, bib) }
 }
 
-pub spec fn is_lead(state: State, bib: Bib, lead: Lead) -> Bool {
+// Whether it's a lead, unless the runner has the photo or disputes it.
+spec fn is_possible(state: State, bib: Bib, lead: Lead) -> Bool {
   state.photos.row(lead.photo) is some(photo)
     and state.tags.row((lead.photo, lead.tag)) is some(tag)
     and state.cameras.row(photo.camera)?.offset is some(offset)
@@ -47,6 +48,10 @@ pub spec fn is_lead(state: State, bib: Bib, lead: Lead) -> Bool {
     and lead.gap == photo.taken_at - finished_at - offset
     and is_reason(lead.why, tag.reading, bib, lead.gap)
     and is_waiting(state, lead.photo, photo, tag)
+}
+
+pub spec fn is_lead(state: State, bib: Bib, lead: Lead) -> Bool {
+  is_possible(state, bib, lead)
     and not is_photo_of(state, lead.photo, bib)
     and not state.has_disputed(lead.photo, bib)
 }
@@ -62,8 +67,18 @@ pub fn leads_in(state: State, id: Str, bib: Bib) -> List<Lead> {
   if state.is_disputed_by(id, bib) { return [] }
 
   nearby = candidates(state, photo, "*")
+  tags = state.tags_in(id)
   var found = List<Lead>()
-  for (tag_id, tag) in state.tags_in(id) {
+  for done, (tag_id, tag) in tags {
+    invariant every (_, earlier) in tags[..done] { not gives_photo(state, id, photo, earlier, bib) }
+    invariant every lead: Lead {
+      found.has(lead)
+        == (lead.photo == id
+          and is_possible(state, bib, lead)
+          and tags[..done].any(earlier => earlier.0 == lead.tag))
+    }
+
+    prove state.tags.row((id, tag_id)) == some(tag)
     if receiver_of(state, id, photo, tag, nearby) is some(receiver) {
       if receiver == bib { return [] }
     } else if tag.ruling is :open | :disputed(_)

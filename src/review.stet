@@ -97,6 +97,14 @@ fn decide(
 }
 
 pub fn decide_tag(edit state: State, id: Str, tag_id: Str, chosen: Bib?) {
+  claim if succeeds {
+    every photo_id: Text, bib: Bib {
+      state.has_disputed(photo_id, bib)
+        == ((old state).has_disputed(photo_id, bib)
+          and not (photo_id == id and chosen == some(bib)))
+    }
+  }
+
   var tag = error.found(state.tags.get((id, tag_id)))
   state.record_disputes(id)
   if chosen is some(bib) {

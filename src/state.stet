@@ -202,12 +202,16 @@ pub fn State.disputed_by(self, id: Str) -> List<Bib> {
   claim every bib: Bib { result.has(bib) == @has_disputed(id, bib) }
   claim result.is_sorted()
 
-  var bibs = @disputers(id)
-  bibs.append(@disputes.keys_in(:under(id)).map(key => key.1))
-  bibs.sort()
-  bibs.dedup()
-  bibs.retain(bib => @is_disputed_by(id, bib))
-  bibs
+  named = Set.of(@disputers(id) + @recorded_disputers(id))
+  named.keys().filter(bib => @is_disputed_by(id, bib)).sorted()
+}
+
+fn State.recorded_disputers(self, id: Str) -> List<Bib> {
+  claim every bib: Bib {
+    if @disputes.row((id, bib)) is not none { result.has(bib) }
+  }
+
+  @disputes.all().under(id).keys().map(key => key.1)
 }
 
 // The runners who are named in this photo's disputed tags.
@@ -306,6 +310,10 @@ pub fn State.remove_member(edit self, edit tx: Tx, _member_id: Str) {
   for bib in @bibs_of(tx.user_id) {
     invariant every other: Bib {
       @owners.row(other) is none or @owners.row(other) == (old @owners).row(other)
+    }
+
+    invariant every other: Bib {
+      @searches.row(other) is none or @owners.row(other) == (old @owners).row(other)
     }
 
     @end_claim(bib)
