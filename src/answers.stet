@@ -18,7 +18,9 @@ import ./state { database, Description, Note, Search, State, Tag }
 pub fn add_routes(edit router: http.Router<Text>) {
   router.read("GET /searches", list)
   router.read("GET /searches/:bib/leads", list_leads)
-  router.write("POST /searches/:bib/answer", answer)
+
+  // Checking 200 crowded photos of a mass finish can take longer than the usual 250 ms.
+  router.with(http.Options { cpu: 1s }, group => group.write("POST /searches/:bib/answer", answer))
 }
 
 spec fn has_open_search(state: State, members: Members, bib: Bib) -> Bool {
