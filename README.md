@@ -4,7 +4,9 @@ An HTTP service that gives a marathon's runners their finish line photos. The cr
 and tag the bibs that they can read. The service works out each camera's clock offset from the clear
 tags and the official results, and matches every tag by its bib and time. Runners claim a private
 gallery, dispute wrong matches and make expiring links for friends. Anyone who opts out is cropped
-from those links, or the picture is withheld. NOTES.md has the open questions and the smaller rules.
+from those links, or the picture is withheld. A runner who is missing photos can describe themselves,
+and staff are shown which undecided tags to look at. NOTES.md has the open questions and the smaller
+rules.
 
 ## Running it
 
@@ -62,8 +64,10 @@ The roles are `runner`, `crew`, `staff` and `organizer`, and each includes those
 | owner | `GET /galleries/:bib/links`, `DELETE /galleries/:bib/links/:id` | Lists and revokes them |
 | owner, staff | `PUT /galleries/:bib/opt-out` | Opts out of sharing |
 | owner | `DELETE /galleries/:bib/opt-out` | Opts back in |
+| owner | `PUT /galleries/:bib/search` `{description}` | Asks staff to find missing photos |
+| owner | `GET`, `DELETE /galleries/:bib/search` | Its `{status, description, note}`, or removes it |
 | crew | `POST /photos?camera=…&taken_at=…` | Uploads a JPEG, with the time by its camera's clock |
-| crew | `GET /photos`, `/photos/:id`, `/photos/:id/picture` | Photos, with each tag's `verdict` |
+| crew | `GET /photos`, `/photos/:id`, `/photos/:id/picture` | Photos, with each tag's `verdict`, and the bibs that they're `disputed_by` |
 | crew | `POST /photos/:id/tags` `{tags: [{reading, box}]}` | Marks people |
 | crew | `PUT`, `DELETE /photos/:id/tags/:tag_id` | Corrects a tag's `{reading, box}`, or removes it |
 | crew | `GET /cameras` | Each camera's `offset_ms` |
@@ -71,14 +75,17 @@ The roles are `runner`, `crew`, `staff` and `organizer`, and each includes those
 | staff | `DELETE /results/:bib`, `DELETE /photos/:id` | |
 | staff | `GET /review`, `GET /disputes` | Photos with a tag that needs a decision |
 | staff | `PUT /photos/:id/tags/:tag_id/decision` `{bib}` | Says who it is, or with null, nobody |
+| staff | `GET /searches` | The open searches, oldest first |
+| staff | `GET /searches/:bib/leads` | Tags that may be that runner, as `{photo, tag, reading, box, why, gap_ms, hidden}` |
+| staff | `POST /searches/:bib/answer` `{tags: [{photo, tag}], note}` | Gives the runner those leads, and closes the search |
 | staff | `POST /claim-codes` `{bibs}` | Issues the codes to hand to runners |
 | staff | `DELETE /galleries/:bib/claim` | Takes a gallery back |
 | staff | `PUT /members/:id/role` `{role}` | |
 
 In a reading, `?` is one unreadable character, and `*` at either end is any number of them. A box is
-`{left, top, right, bottom}` in pixels, and covers the whole person. Lists of photos and cameras take
-`?limit=` (up to 200) and `?from=`. Pass a page's `next` as `from` until it's null, even if a page is
-empty.
+`{left, top, right, bottom}` in pixels, and covers the whole person. Lists of photos, cameras,
+searches and leads take `?limit=` (up to 200) and `?from=`. Pass a page's `next` as `from` until it's
+null, even if a page is empty.
 
 ## What makes sure of the rules
 
@@ -90,8 +97,11 @@ empty.
 | 4. Links are current | Both of a link's routes answer from the data as it's saved during that request, and its pages list every photo that may then be shared. A correction stores the new reading and box, and each existing link then shows, crops or drops the photo by them. | That each reply tells browsers not to keep a copy. |
 | 5. Links end | Both routes answer only for a link that's still stored, hasn't expired, and was made by the gallery's present owner, and any other token gets the same 404. A new link lasts as long as was asked. Revoking one removes it, and a claim can't end without removing all of its links. | That a good link's routes go on to send their reply, and that deleting an account ends its links at once. |
 | 6. Clocks | After every change, each camera's stored offset is the one that all of its clear tags and the results give, with each runner counted once. This has one gap, described below. If most of its runners' evidence lies in some range, so does the offset, and there is one if most, and at least three, agree within 10 seconds. | |
-| 7. Disputes | A dispute is recorded for that photo and bib, stops each tag that gave the runner the photo, and changes no other. While it stands, their gallery and links neither list nor send the photo, and an open tag that would have matched them is unmatched. No change ends it unless the photo is removed, or is left with a tag that's assigned to that bib. A decision ends the chosen runner's dispute of that photo, and no other. All of that goes for a dispute that an older release left waiting on a tag. | That an unmatched tag is in the review queue. |
-| 9. A full store | An opt-out, a dispute and a revocation each ask to use the store's reserve. | That they then work when memory is full, and that staff's additions leave them room. The reserve is about 3% of memory, so enough objections would fill it too. A full disk isn't tested. |
+| 7. Disputes | A dispute is recorded for that photo and bib, stops each tag that gave the runner the photo, and changes no other. While it stands, their gallery and links neither list nor send the photo, and an open tag that would have matched them is unmatched. No change ends it unless the photo is removed, or is left with a tag that's assigned to that bib. A decision ends the chosen runner's dispute of that photo, and no other. The bibs that are found for `disputed_by` are exactly those whose disputes stand, in order. All of that goes for a dispute that an older release left waiting on a tag. | That an unmatched tag is in the review queue, and that each view of a photo has its `disputed_by`. |
+| 9. A full store | An opt-out, a dispute, a revocation and the removal of a search each ask to use the store's reserve. | That they then work when memory is full, and that searches, answers and staff's additions leave them room. The reserve is about 3% of memory, so enough objections would fill it too. A full disk isn't tested. |
+| 10. Asking | Opening, rewording or removing a search changes nothing but that search. While there's room, one is taken exactly when the gallery's owner asks and the bib has a result. What they read back comes from their own search alone. | That the reply's three fields are filled in rightly. Nothing checks what staff write in a note. |
+| 11. Answers | The leads that are found for a runner, with their reasons and gaps, are exactly those that NOTES.md describes, and `hidden` goes by the same rule as links. An answer is taken only if the search is open and each entry is a lead just then. It assigns all of those tags to the runner, changes no other, and closes that search with its note. A refused one changes nothing. No answer edits a tag that's matched, assigned or rejected, or is in a photo that the runner disputes, and none ends anyone's dispute. Like a decision, it can still move a camera's offset, which open tags then follow. | The order and the pages of both lists. That two entries for one photo are refused. |
+| 12. Private searches | The owner's three routes work only for the owner, and any other member gets the same 404 whatever is stored. A claim can't end without removing its search. There are no leads or answers once the owner's account is deleted. | That only staff can use their three routes, and that no other route tells of a search. That `/searches` drops a deleted account's search at once. |
 
 **Where the proofs stop**
 - They take the libraries' word for what the store's tables do, who is signed in, and how a reply is
@@ -114,9 +124,10 @@ empty.
 **Checked at run time,** on every change, is the rest of `State.rules` in src/state.stet: what each
 role may edit, that a tag is inside its photo, and the quotas.
 
-**The tests** compare the server's cameras, galleries, links and pictures with a plain model over
-generated race days. They try each route as the wrong person, play scenes with and without something
-private to see whether outsiders can tell, remove a picture during its download, and inject crashes
-and disk faults into uploads and removals. They restore older stores to see that no picture is lost.
-test/big_race.py runs 50,000 runners and a 32 MB picture through the built program, and
-test/full_store.py fills its memory.
+**The tests** compare the server's cameras, galleries, links, pictures, searches and leads with a
+plain model over generated race days. They try each route as the wrong person, have staff answer at
+the same time, play scenes with and without something private to see whether outsiders can tell,
+remove a picture during its download, and inject crashes and disk faults into uploads and removals.
+They restore older stores to see that no picture is lost. test/big_race.py runs 50,000 runners, a 32
+MB picture and an answer of 200 tags through the built program, and test/full_store.py fills its
+memory.

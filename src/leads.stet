@@ -103,8 +103,8 @@ pub fn leads_for(state: State, bib: Bib) -> List<Lead> {
   photos_at_finish(state, bib, lingering).flat_map(id => leads_in(state, id, bib))
 }
 
-// Leads are listed in the order of this text, and ids sort by age. It's a page's cursor too, which
-// so keeps its place when the lead that it came from is decided.
+// Leads are listed in the order of this text, and ids sort by age. It's also the cursor, so the
+// next page starts in the right place even if earlier leads have been decided since.
 pub fn Lead.position(self) -> Text {
   "{Int(@why)}-{@gap.abs().micros().zero_pad(8)}-{@photo}-{@tag}"
 }
