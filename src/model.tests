@@ -151,11 +151,11 @@ fn Model.lead(self, mark: Mark, bib: Text) -> Lead? {
   if not is_undecided or has_photo or @disputes.has((mark.photo, bib)) { return none }
 
   (reading, gap) = (mark.reading, mark.time - offset - finish)
-  digits = reading.bytes.count(byte => byte.is_digit())
+  seen = reading.bytes.count(byte => byte != '?' and byte != '*')
   holds = [
-    digits > 0 and could_be(reading, bib) and gap.abs() <= 60,
-    digits == 2 and (reading[0] == bib[0]) != (reading[1] == bib[1]) and gap.abs() <= 10,
-    digits == 0 and gap.abs() <= 10,
+    seen > 0 and could_be(reading, bib) and gap.abs() <= 60,
+    seen == 2 and (reading[0] == bib[0]) != (reading[1] == bib[1]) and gap.abs() <= 10,
+    seen == 0 and gap.abs() <= 10,
   ]
 
   Lead { mark, why: try holds.find(true), gap }
@@ -464,4 +464,16 @@ test "leads and answers follow the model through busy race days" {
   set_time_limit(120s)
   var rng = random.new(each(1..=10))
   play_day(List.filled_by(120, _ => step_with_searches(edit rng)))
+}
+
+// This ends with a tag "P2" that's a lead for runner 12.
+test "leads follow the model when a digit is misread as a letter" {
+  play_day([
+    :untag(0),
+    :untag(0),
+    :correct(1, Person { reading: 1, left: 0 }),
+    :add_tag(117, Person { reading: 119, left: 0 }),
+    :add_tag(1, Person { reading: 0, left: 0 }),
+    :ask(1),
+  ])
 }
