@@ -1,8 +1,7 @@
 # Notes
 
 ## Open questions
-- **Should an answer be refused if the runner has reworded their search since staff read it?** An answer doesn't say which words it's for, so it closes whichever search is open. The runner can dispute a wrong photo, and ask again.
-- **Should a full store always take an answer?** It takes them at first, as it does decisions. But thousands of notes could use up the room that rule 9 needs, so they get 507 just short of 77% of memory. Staff can still decide each tag.
+- **When the nearest square would show someone who opted out, should it move or be withheld?** The ticket for squares doesn't mention opt-outs, and rules 3 and 8 outrank it. The square moves to the nearest place that shows no hidden box, so the runner may be off center. If there's no such place, that box has no square, since its side never shrinks.
 
 ## Rules that must always hold
 1. Only I can open my gallery, and it holds only pictures that my bib and finish time fit, or that staff gave me.
@@ -17,6 +16,8 @@
 10. Asking staff to search gives me no photo until they answer, and tells me nothing about anyone else.
 11. An answer gives all of its tags or none, and never overrides a match, an earlier decision or my dispute.
 12. Only staff and I ever see my description and their note, even after the gallery changes hands.
+13. A square is exactly square, and shows all of one of my boxes.
+14. A link's square is the very rectangle that my gallery lists, in the photo's own pixels, with nothing scaled or padded.
 
 ## Other rules
 **Matching**
@@ -42,6 +43,7 @@
 **Searches**
 - A gallery has at most one search, and it takes a result to open or reword it. Rewording an open one keeps its place in the queue. Asking again after an answer drops the note, and goes to the back.
 - Only an answer closes a search. It stays open through ordinary decisions, and if the result is removed.
+- An answer closes whichever search is open, even if the runner has reworded it since staff read it.
 - A search goes for good when its owner removes it or deletes their account, or the gallery is taken back. The tags that it gave stay.
 - A *gap* is a photo's corrected time less the runner's finish. Without an offset or a result there's none, and so no lead. Its limits are on either side, and inclusive. They and the order go by the exact gap, and `gap_ms` is rounded down.
 - A *lead* is an `ambiguous`, `unmatched` or `disputed` tag, in a photo that the runner neither has nor disputes, for one of three reasons:
@@ -63,6 +65,12 @@
 - A runner who opts out is hidden from their own links too, and can't make new ones.
 - Staff can opt out a runner who has no account. An opt-out outlasts the claim and the account.
 
+**Squares**
+- A square's side is the uploaded photo's shorter side, rounded down to a multiple of 16 pixels, even if `shared_crop` is smaller.
+- It lies inside the photo, its left and top are multiples of 16, it contains all of the runner's box, and it overlaps no hidden box. It needn't lie inside `shared_crop`.
+- Of the places that allow this, it takes the one whose center is nearest the box's. A tie goes to the one further left, or further up.
+- Of a runner's several boxes, it's around the first that has a square, in the order that the tags were added. A corrected tag keeps its place.
+
 **Galleries and links**
 - Bibs and times are public, so a claim takes a one-time code from staff. A new code replaces the old one.
 - A link is for the whole gallery, including photos that are matched later. Its pictures have no metadata but their color profile.
@@ -76,5 +84,5 @@
 - A photo has at most 100 tags, and a gallery 100 live links, each for up to 366 days.
 - A request has at most 1,000 results or bibs, and a dispute's reason 1,000 bytes.
 - A search's description has 1 to 1,000 bytes. An answer has at most 200 tags, and a note of 1,000 bytes.
-- Once 76% of the server's memory is used, new claim codes, results, photos, tags, searches and longer descriptions get 507 even from staff, so that there's room left for opt-outs and disputes. Staff can still correct, decide and remove, and a runner can remove their search. Answers work until just short of 77%.
+- Once 76% of the server's memory is used, new claim codes, results, photos, tags, searches and longer descriptions get 507 even from staff, so that there's room left for opt-outs and disputes. Staff can still correct, decide and remove, and a runner can remove their search. A full store may refuse an answer too: they get 507 from just short of 77%.
 - One server holds one race.
