@@ -88,7 +88,7 @@ pub fn largest_crop(frame: Rect, subject: Rect, hidden: [Rect]) -> Rect? {
   best
 }
 
-fn round_down(at: Pixels) -> Pixels { at - at % grid }
+pub fn round_down(at: Pixels) -> Pixels { at - at % grid }
 
 // Makes a safe crop as tall as it can be.
 fn stretch(strip: Rect, frame: Rect, hidden: [Rect]) -> Rect {
