@@ -10,7 +10,7 @@ import ./crops { Rect }
 import ./matching { gives_photo, is_photo_of, photos_near, tags_of }
 import ./paging { is_on_page, page_of, Paging, PhotoPage }
 import ./pictures
-import ./sharing { is_offer, shared_crop }
+import ./sharing { is_offer, offers }
 import ./state { database, Dispute, is_current, Photo, Reason, State, Tag }
 
 pub fn add_routes(edit router: http.Router<Text>) {
@@ -21,9 +21,17 @@ pub fn add_routes(edit router: http.Router<Text>) {
   })
 }
 
-// `boxes` says where the owner is, and `shared_crop` is what their links show, or null if the photo
-// is withheld. Nothing here names anyone else.
-data OwnPhoto { id: Text, width: Int, height: Int, boxes: List<Rect>, shared_crop: Rect? }
+// `boxes` says where the owner is. `shared_crop` and `shared_square` are what their links show, or
+// null if that's withheld. Nothing here names anyone else.
+data OwnPhoto {
+  id: Text,
+  width: Int,
+  height: Int,
+  boxes: List<Rect>,
+  shared_crop: Rect?,
+  shared_square: Rect?,
+}
+
 OwnPhoto is Json { writes_null = true }
 
 fn view(state: State, owner: Owner, id: Str) -> OwnPhoto? {
@@ -34,12 +42,14 @@ fn view(state: State, owner: Owner, id: Str) -> OwnPhoto? {
   photo = try state.photos.get(id)
   boxes = tags_of(state, id, photo, owner.bib).map(((_, tag)) => tag.box)
   if boxes.is_empty() { return none }
+  offered = offers(state, id, owner.bib)
   OwnPhoto {
     id,
     width: photo.frame.right,
     height: photo.frame.bottom,
     boxes,
-    shared_crop: shared_crop(state, id, owner.bib),
+    shared_crop: offered.crop,
+    shared_square: offered.square,
   }
 }
 

@@ -6,6 +6,7 @@ import ./matching {
   candidates, gives_photo, has_free_candidate, is_candidate, is_explained, is_placed,
   placed_runners, points_to, tags_of,
 }
+import ./squares { nearest_square }
 import ./state { Photo, State, Tag }
 
 // Whether this runner finished close enough to the photo to be hidden by a partly read bib. One
@@ -127,22 +128,40 @@ pub proof fn shared_crops_spare_objectors(state: State, id: Str, bib: Bib, crop:
   }
 }
 
-// Returns the part of the photo that this runner may share, or none if it's withheld or isn't
-// theirs.
-pub fn shared_crop(state: State, id: Str, bib: Bib) -> Rect? {
-  claim is_offer(result, state, id, bib)
+// The two parts of a photo that a runner's links show. Each is none if it's withheld, or if the
+// photo isn't theirs.
+pub data Offers { crop: Rect? = none, square: Rect? = none }
 
-  photo = try state.photos.get(id)
+// These are worked out together, since most of the work is in finding the hidden boxes.
+pub fn offers(state: State, id: Str, bib: Bib) -> Offers {
+  claim is_offer(result.crop, state, id, bib)
+
+  photo = state.photos.get(id) else return Offers {}
   own_tags = tags_of(state, id, photo, bib)
-  if own_tags.is_empty() { return none }
+  if own_tags.is_empty() { return Offers {} }
 
   hidden = hidden_boxes(state, id, photo)
+  Offers {
+    crop: first_crop(photo.frame, own_tags, hidden),
+    square: first_square(photo.frame, own_tags, hidden),
+  }
+}
+
+fn first_crop(frame: Rect, own_tags: [(Text, Tag)], hidden: [Rect]) -> Rect? {
   for done, (_, tag) in own_tags {
     invariant every (_, earlier) in own_tags[..done] {
-      every crop: Rect { not is_safe_crop(crop, photo.frame, earlier.box, hidden) }
+      every crop: Rect { not is_safe_crop(crop, frame, earlier.box, hidden) }
     }
 
-    if largest_crop(photo.frame, tag.box, hidden) is some(crop) { return crop }
+    if largest_crop(frame, tag.box, hidden) is some(crop) { return crop }
+  }
+
+  none
+}
+
+fn first_square(frame: Rect, own_tags: [(Text, Tag)], hidden: [Rect]) -> Rect? {
+  for (_, tag) in own_tags {
+    if nearest_square(frame, tag.box, hidden) is some(square) { return square }
   }
 
   none

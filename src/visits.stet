@@ -11,7 +11,7 @@ import ./matching { photos_near }
 import ./paging { is_on_page, page_of, Paging, PhotoPage }
 import ./pictures
 import ./secrets { hash_secret }
-import ./sharing { is_offer, may_share, shared_crop }
+import ./sharing { is_offer, may_share, offers }
 import ./state { database, is_current, State }
 
 pub fn add_routes(edit router: http.Router<Text>) {
@@ -36,7 +36,7 @@ fn view(state: State, visitor: Visitor, id: Str) -> SharedPhoto? {
   claim if result is some(shown) { shown.id == id and is_shown(shown, state, visitor.bib) }
   claim if result is none { is_offer(none, state, id, visitor.bib) }
 
-  crop = try shared_crop(state, id, visitor.bib)
+  crop = try offers(state, id, visitor.bib).crop
   SharedPhoto { id, width: crop.right - crop.left, height: crop.bottom - crop.top }
 }
 
@@ -99,7 +99,7 @@ fn shared_picture(state: State, visitor: Visitor, id: Str) -> (Text, Rect) {
     is_offer(none, state, id, visitor.bib)
   }
 
-  crop = error.found(shared_crop(state, id, visitor.bib))
+  crop = error.found(offers(state, id, visitor.bib).crop)
   (error.found(state.photos.get(id)).file, crop)
 }
 
