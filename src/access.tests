@@ -35,8 +35,11 @@ fn set_up_customer(name: Str) -> Customer {
   id = upload(olga, "north", finish + 90, with_name(race_picture, name)).text_at("id")
   _ = add_tags(olga, id, [(bib, 20)])
   link = share(owner, bib)
-  shared_picture = anonymous().get("{link}/photos/{id}/picture")
-  expect shared_picture.status() == 200 and shared_picture.bytes().contains(name)
+  for kind in ["picture", "square"] {
+    sent = anonymous().get("{link}/photos/{id}/{kind}")
+    expect sent.status() == 200 and sent.bytes().contains(name)
+  }
+
   expect owner.get("/galleries/{bib}/photos/{id}/picture").status() == 200
   _ = shoot(olga, "north", finish + 110, [(bib, 20)])  // It's too late to match, so it's a lead.
   expect ask(owner, bib, "{name} wore red").status() == 204

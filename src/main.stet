@@ -28,8 +28,8 @@ import ./visits
 // Only a gallery's owner and the crew are sent an original.
 claim never uses pictures.send_original except [galleries.download, photos.download]
 
-// A link's picture is only sent by the route that's proved to crop it.
-claim never uses pictures.send_crop except [visits.download]
+// A link's picture is only sent by the routes that are proved to crop it.
+claim never uses pictures.send_crop except [visits.download, visits.download_square]
 
 fn add_routes(edit router: http.Router<Text>) {
   accounts.add_routes(edit router)

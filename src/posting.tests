@@ -1,11 +1,13 @@
 // A runner's link gives a square of each photo, for posting.
 import json
-import server/scenarios { TestClient, anonymous, kill, start }
+import server/scenarios { Reply, TestClient, anonymous, kill, start, wait }
 import ./boxes { add_tag, in_middle, marking, on_left, on_right, whole }
 import ./crops { Pixels, Rect }
+import ./jpeg
 import ./main
 import ./scenes {
-  Shot, decide, hire, organizer, photo_ids, post_results, runner, server_settings, share, upload,
+  Shot, decide, dispute, hire, organizer, photo_ids, post_results, runner, server_settings, share,
+  upload,
 }
 
 with scenarios
@@ -73,11 +75,22 @@ fn Race.listed(self, shot: Shot, field: Str) -> Text {
   page.json_at("photos.{at}.{field}")
 }
 
+fn fetch(link: Str, shot: Shot) -> Reply { anonymous().get("{link}/photos/{shot.id}/square") }
+
+// The gallery lists this square, and the link sends just its pixels.
 fn Race.expect_square(self, shot: Shot, square: Rect) {
   expect @listed(shot, "shared_square") == json.encode(square)
+
+  (sent, just_those) = (fetch(@link, shot), patterned(square))
+  size = rect(0, 0, square.right - square.left, square.bottom - square.top)
+  expect sent.status() == 200 and sent.bytes() == jpeg.parse(just_those).crop(size)
+  expect sent.header("content-type") == "image/jpeg" and sent.header("cache-control") == "no-store"
+  expect sent.bytes().contains("ICC_PROFILE wide") and not sent.bytes().contains("serial number")
 }
 
-fn Race.expect_no_square(self, shot: Shot) { expect @listed(shot, "shared_square") == "null" }
+fn Race.expect_no_square(self, shot: Shot) {
+  expect @listed(shot, "shared_square") == "null" and fetch(@link, shot).status() == 404
+}
 
 test "a square has the runner in it, and the link's other picture is still whole" {
   with_race(race => {
@@ -129,6 +142,33 @@ test "a square follows a correction, and is around the first of the runner's box
     kill()
     start([])
     race.expect_square(shot, rect(64, 0, 224, 160))
+  })
+}
+
+test "a link gives only its own gallery's squares, and only until it's revoked" {
+  with_race(race => {
+    (a, b) = (race.shoot([("101", on_left)]), race.shoot([("102", on_right)]))
+    expect fetch(race.link, a).status() == 200 and fetch(share(race.bo, "102"), b).status() == 200
+    expect fetch(race.link, b).status() == 404 and fetch("/shared/guess", a).status() == 404
+
+    link_id = race.ann.get("/galleries/101/links").text_at("links.0.id")
+    expect race.ann.delete("/galleries/101/links/{link_id}").status() == 204
+    expect fetch(race.link, a).status() == 404
+  })
+}
+
+test "a square goes with a dispute, its photo, the claim or the link's lifetime" {
+  with_race(race => {
+    shot = race.shoot([("101", on_left)])
+    expect fetch(race.link, shot).status() == 200
+    match each(0..4) {
+      0 => expect dispute(race.ann, "101", shot.id).status() == 204
+      1 => expect race.olga.delete("/photos/{shot.id}").status() == 204
+      2 => expect race.olga.delete("/galleries/101/claim").status() == 204
+      else => wait(24h)
+    }
+
+    expect fetch(race.link, shot).status() == 404
   })
 }
 

@@ -55,6 +55,7 @@ test "a runner and their friends can't tell who else is in a photo" {
       worlds.also_get(["{gallery}/photos/{id}/picture"])
     }
 
+    worlds.also_get(["{link}/photos/{id}/square"])
     worlds.also_get(["/galleries/101/photos", "/galleries/102/photos", link])
   })
 }
@@ -76,6 +77,7 @@ test "others can't tell that a runner has been photographed" {
       worlds.also_get(["{gallery}/photos/{uploaded.text_at("id")}/picture"])
     }
 
+    worlds.also_get(["{link}/photos/{uploaded.text_at("id")}/square"])
     worlds.also_get(["/galleries/101/photos", "/galleries/102/photos?limit=1", "{link}?limit=1"])
   })
 }

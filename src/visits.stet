@@ -18,6 +18,7 @@ pub fn add_routes(edit router: http.Router<Text>) {
   router.read("GET /shared/:token", list)
   router.with(pictures.options, group => {
     group.read("GET /shared/:token/photos/:id/picture", download)
+    group.read("GET /shared/:token/photos/:id/square", download_square)
   })
 }
 
@@ -124,4 +125,36 @@ fn download(_: Anyone, request: Request, token: Str, id: Str) -> Response {
   })
 
   pictures.send_crop(request, id, file, crop)
+}
+
+fn shared_square(state: State, visitor: Visitor, id: Str) -> (Text, Rect) {
+  claim if succeeds {
+    state.photos.row(id)?.file == result.0 and may_share(state, id, visitor.bib, result.1)
+  }
+
+  square = error.found(offers(state, id, visitor.bib).square)
+  (error.found(state.photos.get(id)).file, square)
+}
+
+fn download_square(_: Anyone, request: Request, token: Str, id: Str) -> Response {
+  claim if succeeds {
+    last pictures.send_crop returned sent and identical(sent, result)
+  }
+
+  claim before pictures.send_crop(_, _, file, square) {
+    any shared_square(state, visitor, _) returned _ {
+      opens_now(state, token, visitor.bib)
+        and state.photos.row(id)?.file == file
+        and may_share(state, id, visitor.bib, square)
+    }
+  }
+
+  (members, hash, now) = (database.members(), hash_secret(token), Clock.now())
+  (file, square) = database.read(request, state => {
+    claim if fails error.Error(refusal) { is_blank_refusal(refusal) }
+
+    shared_square(state, as_visitor(state, members, hash, now), id)
+  })
+
+  pictures.send_crop(request, id, file, square)
 }
