@@ -5,8 +5,8 @@ import random
 import server/scenarios { TestClient, anonymous }
 import ./main
 import ./scenes {
-  add_tags, answer, ask, decide, dispute, marking, organizer, post_results, read_list, runner,
-  server_settings, share, shoot, tag_id,
+  add_tags, answer, ask, decide, dispute, marking, organizer, photo_ids, post_results, read_list,
+  runner, server_settings, share, shoot, tag_id,
 }
 
 with scenarios
@@ -136,6 +136,17 @@ fn Model.widest_crop(self, own: Mark) -> Int? {
   }
 
   widths.max()
+}
+
+// The left edge of the square. A picture is 200 by 70, so its side is 64, and only that can change.
+fn Model.square(self, own: Mark) -> Int? {
+  hidden = @marks.filter(mark => mark.photo == own.photo and @is_hidden(mark))
+  places = List.filled_by(13, i => 16 * i).filter(left => {
+    is_clear = hidden.all(mark => mark.left >= left + 64 or mark.left + 30 <= left)
+    left + 64 <= 200 and left <= own.left and own.left + 30 <= left + 64 and is_clear
+  })
+
+  places.min_by(left => (((left + 32) - (own.left + 15)).abs(), left))
 }
 
 const reasons: List<Text> = ["fits", "misread", "unread"]
@@ -338,6 +349,28 @@ fn Model.compare(self, bib: Text, owner: TestClient, link: Str) {
   }
 }
 
+fn Model.compare_squares(self, bib: Text, owner: TestClient, link: Str) {
+  own = @marks.filter(mark => @is_given(mark, bib))
+  page = owner.get("/galleries/{bib}/photos?limit=200")
+  for i, id in photo_ids(page) {
+    places = own.filter(mark => mark.photo == id).filter_map(mark => @square(mark))
+    expect page.json_at("photos.{i}.shared_square")
+      == if places.first() is some(left) {
+        "\{\"left\":{left},\"top\":0,\"right\":{left + 64},\"bottom\":64}"
+      } else {
+        "null"
+      }
+  }
+
+  newest = (@marks.last() else return).photo
+  sent = anonymous().get("{link}/photos/{newest}/square")
+  if own.any(mark => mark.photo == newest and @square(mark) is not none) {
+    expect width_of(sent.bytes()) == 64
+  } else {
+    expect sent.status() == 404
+  }
+}
+
 // Reads it from a JPEG's frame header.
 fn width_of(file: [u8]) -> Int? { Int(try file.be16(try file.find_bytes([0xff, 0xc0]) + 7)) }
 
@@ -386,7 +419,10 @@ fn play_day(steps: [Step]) {
       model.play(olga, runners, step)
       model.compare_cameras(olga)
       model.compare_searches(olga)
-      for i, bib in bibs { model.compare(bib, runners[i], links[i]) }
+      for i, bib in bibs {
+        model.compare(bib, runners[i], links[i])
+        model.compare_squares(bib, runners[i], links[i])
+      }
     }
   })
 }

@@ -148,8 +148,10 @@ def set_up_race():
     with timed("upload 32 MB, with 100 tags"):
         photo = shoot(staff, "north", 5_000, picture, tags)
     with timed("open a gallery"):
-        crop = call("GET", "/galleries/25000/photos", token=ann)["photos"][-1]["shared_crop"]
+        listed = call("GET", "/galleries/25000/photos", token=ann)["photos"][-1]
+    crop = listed["shared_crop"]
     assert crop == {"left": 16, "top": 32, "right": 6000, "bottom": 4720}, crop
+    assert listed["shared_square"] is None, listed
     assert call("GET", f"/galleries/25000/photos/{photo}/picture", token=ann) == picture
     return link, photo
 
@@ -161,6 +163,21 @@ def visit(link, photo):
     with timed("crop 32 MB"):
         cropped = call("GET", f"/shared/{link}/photos/{photo}/picture")
     assert struct.pack(">BHH", 8, 4688, 5984) in cropped[:200]
+    call("GET", f"/shared/{link}/photos/{photo}/square", status=404)
+
+
+def post_square(link):
+    """Ann has 50 boxes, and only the last has room for a square, beside 50 who may have opted out."""
+    staff = call("POST", "/login", {"name": "olga", "password": "olga password"})["token"]
+    ann = call("POST", "/login", {"name": "ann", "password": "ann password"})["token"]
+    own = [tag(25_000, 16 * i) for i in range(49)] + [tag(25_000, 3400, 2000, 400)]
+    others = [tag("Z?", 2000, 64 * i) for i in range(50)]
+    photo = shoot(staff, "north", 5_000, jpeg(7040, 4752, b"\x00" + b"\x55" * 63), own + others)
+    square = call("GET", "/galleries/25000/photos", token=ann)["photos"][-1]["shared_square"]
+    assert square == {"left": 2016, "top": 0, "right": 6768, "bottom": 4752}, square
+    with timed("cut a square from 32 MB"):
+        sent = call("GET", f"/shared/{link}/photos/{photo}/square")
+    assert struct.pack(">BHH", 8, 4752, 4752) in sent[:200]
 
 
 def search():
@@ -195,6 +212,7 @@ def main():
         with timed("restart after a kill"):
             server = start()
         visit(link, photo)
+        post_square(link)
         server.terminate()
         assert server.wait(30) == 0, "the server didn't stop cleanly"
     finally:
