@@ -10,7 +10,7 @@ import ./crops { Rect }
 import ./matching { gives_photo, is_photo_of, photos_near, tags_of }
 import ./paging { is_on_page, page_of, Paging, PhotoPage }
 import ./pictures
-import ./sharing { is_offer, offers }
+import ./sharing { is_offer, is_square_offer, offers }
 import ./state { database, Dispute, is_current, Photo, Reason, State, Tag }
 
 pub fn add_routes(edit router: http.Router<Text>) {
@@ -38,6 +38,7 @@ fn view(state: State, owner: Owner, id: Str) -> OwnPhoto? {
   claim (result is not none) == is_photo_of(state, id, owner.bib)
   claim if result is some(shown) { shown.id == id }
   claim if result is some(shown) { is_offer(shown.shared_crop, state, id, owner.bib) }
+  claim if result is some(shown) { is_square_offer(shown.shared_square, state, id, owner.bib) }
 
   photo = try state.photos.get(id)
   boxes = tags_of(state, id, photo, owner.bib).map(((_, tag)) => tag.box)
@@ -59,6 +60,7 @@ spec fn is_gallery_page(page: PhotoPage<OwnPhoto>, state: State, bib: Bib, pagin
     is_photo_of(state, shown.id, bib)
       and is_on_page(shown.id, paging, page.next)
       and is_offer(shown.shared_crop, state, shown.id, bib)
+      and is_square_offer(shown.shared_square, state, shown.id, bib)
   })
     and (every id: Text {
       if is_photo_of(state, id, bib) and is_on_page(id, paging, page.next) {

@@ -2,7 +2,7 @@
 import ./bibs { Bib, fits, Reading }
 import ./clocks { lingering, window }
 import ./crops { Rect }
-import ./state { Camera, Dispute, Photo, State, Tag }
+import ./state { is_in_order, Camera, Dispute, Photo, State, Tag }
 
 pub type Verdict =
   | matched(Bib)
@@ -134,6 +134,8 @@ pub fn tags_of(state: State, id: Str, photo: Photo, bib: Bib) -> List<(Text, Tag
     result.has((tag_id, tag))
       == (state.tags.row((id, tag_id)) == some(tag) and gives_photo(state, id, photo, tag, bib))
   }
+
+  claim is_in_order(result)
 
   if state.is_disputed_by(id, bib) { return [] }
   state.tags_in(id).filter(((_, tag)) => {

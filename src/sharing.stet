@@ -6,8 +6,8 @@ import ./matching {
   candidates, gives_photo, has_free_candidate, is_candidate, is_explained, is_placed,
   placed_runners, points_to, tags_of,
 }
-import ./squares { nearest_square }
-import ./state { Photo, State, Tag }
+import ./squares { is_placed_as_well, is_safe_square, is_square_of, nearest_square }
+import ./state { is_in_order, Photo, State, Tag }
 
 // Whether this runner finished close enough to the photo to be hidden by a partly read bib. One
 // with nothing read would fit everyone in those two minutes.
@@ -67,6 +67,49 @@ pub spec fn is_offer(offer: Rect?, state: State, id: Str, bib: Bib) -> Bool {
   } else {
     every crop: Rect { not may_share(state, id, bib, crop) }
   }
+}
+
+// Whether this is a square that the runner may share, and has all of their box in this tag.
+spec fn is_square_for(state: State, id: Str, bib: Bib, tag_id: Text, square: Rect) -> Bool {
+  state.photos.row(id) is some(photo)
+    and state.tags.row((id, tag_id)) is some(tag)
+    and gives_photo(state, id, photo, tag, bib)
+    and square.contains(tag.box)
+    and is_square_of(square, photo.frame)
+    and may_share(state, id, bib, square)
+}
+
+// Whether no earlier tag has a square, and this one has none that's better placed.
+spec fn is_best_square(state: State, id: Str, bib: Bib, tag_id: Text, square: Rect) -> Bool {
+  tag = state.tags.row((id, tag_id)) else return false
+  is_square_for(state, id, bib, tag_id, square) and every other_id: Text, other: Rect {
+    if is_square_for(state, id, bib, other_id, other) {
+      tag_id < other_id or (tag_id == other_id and is_placed_as_well(square, other, tag.box))
+    }
+  }
+}
+
+pub spec fn is_square_offer(offer: Rect?, state: State, id: Str, bib: Bib) -> Bool {
+  if offer is some(square) {
+    any tag_id: Text { is_best_square(state, id, bib, tag_id, square) }
+  } else {
+    every tag_id: Text, square: Rect { not is_square_for(state, id, bib, tag_id, square) }
+  }
+}
+
+// The gallery and the link are each proved to go by `is_square_offer`, so they can't disagree.
+pub proof fn link_sends_listed_square(state: State, id: Str, bib: Bib, listed: Rect?, sent: Rect?) {
+  require is_square_offer(listed, state, id, bib), is_square_offer(sent, state, id, bib)
+  claim sent == listed
+}
+
+// What a runner, and anyone beside them who opted out, can count on in a square.
+pub proof fn square_is_fit_to_post(state: State, id: Str, bib: Bib, square: Rect) {
+  require is_square_offer(square, state, id, bib)
+  claim square.right - square.left == square.bottom - square.top
+  claim may_share(state, id, bib, square) and spares_objectors(state, id, square)
+
+  shared_crops_spare_objectors(state, id, bib, square)
 }
 
 // Nobody is in two places at once, and someone who has disputed the photo can't be all that a box
@@ -135,12 +178,20 @@ pub data Offers { crop: Rect? = none, square: Rect? = none }
 // These are worked out together, since most of the work is in finding the hidden boxes.
 pub fn offers(state: State, id: Str, bib: Bib) -> Offers {
   claim is_offer(result.crop, state, id, bib)
+  claim is_square_offer(result.square, state, id, bib)
 
   photo = state.photos.get(id) else return Offers {}
   own_tags = tags_of(state, id, photo, bib)
   if own_tags.is_empty() { return Offers {} }
 
   hidden = hidden_boxes(state, id, photo)
+  prove every tag_id: Text, square: Rect {
+    is_square_for(state, id, bib, tag_id, square)
+      == (state.tags.row((id, tag_id)) is some(tag)
+        and own_tags.has((tag_id, tag))
+        and is_safe_square(square, photo.frame, tag.box, hidden))
+  }
+
   Offers {
     crop: first_crop(photo.frame, own_tags, hidden),
     square: first_square(photo.frame, own_tags, hidden),
@@ -148,6 +199,14 @@ pub fn offers(state: State, id: Str, bib: Bib) -> Offers {
 }
 
 fn first_crop(frame: Rect, own_tags: [(Text, Tag)], hidden: [Rect]) -> Rect? {
+  claim if result is some(crop) {
+    any (_, tag) in own_tags { is_safe_crop(crop, frame, tag.box, hidden) }
+  } else {
+    every (_, tag) in own_tags {
+      every crop: Rect { not is_safe_crop(crop, frame, tag.box, hidden) }
+    }
+  }
+
   for done, (_, tag) in own_tags {
     invariant every (_, earlier) in own_tags[..done] {
       every crop: Rect { not is_safe_crop(crop, frame, earlier.box, hidden) }
@@ -160,7 +219,28 @@ fn first_crop(frame: Rect, own_tags: [(Text, Tag)], hidden: [Rect]) -> Rect? {
 }
 
 fn first_square(frame: Rect, own_tags: [(Text, Tag)], hidden: [Rect]) -> Rect? {
-  for (_, tag) in own_tags {
+  proved require is_in_order(own_tags)
+  claim if result is some(square) {
+    any (tag_id, tag) in own_tags {
+      is_safe_square(square, frame, tag.box, hidden) and every (other_id, other_tag) in own_tags {
+        every other: Rect {
+          if is_safe_square(other, frame, other_tag.box, hidden) {
+            tag_id < other_id or (tag_id == other_id and is_placed_as_well(square, other, tag.box))
+          }
+        }
+      }
+    }
+  } else {
+    every (_, tag) in own_tags {
+      every square: Rect { not is_safe_square(square, frame, tag.box, hidden) }
+    }
+  }
+
+  for done, (_, tag) in own_tags {
+    invariant every (_, earlier) in own_tags[..done] {
+      every square: Rect { not is_safe_square(square, frame, earlier.box, hidden) }
+    }
+
     if nearest_square(frame, tag.box, hidden) is some(square) { return square }
   }
 

@@ -158,11 +158,20 @@ pub proof fn new_state_is_valid() {
   claim State {}.tags_have_photos() and is_calibrated(State {})
 }
 
+// Whether these tags are in the order that they were added, which is that of their ids.
+pub spec fn is_in_order(tags: [(Text, Tag)]) -> Bool {
+  every i in 0..tags.size, j in 0..tags.size {
+    if i < j { tags[i].0 < tags[j].0 }
+  }
+}
+
 // A photo's tags, with their ids.
 pub fn State.tags_in(self, id: Str) -> List<(Text, Tag)> {
   claim every tag_id: Text, tag: Tag {
     result.has((tag_id, tag)) == (@tags.row((id, tag_id)) == some(tag))
   }
+
+  claim is_in_order(result)
 
   @tags.all().under(id).to_list().map(((key, tag)) => (key.1, tag))
 }

@@ -11,7 +11,7 @@ import ./matching { photos_near }
 import ./paging { is_on_page, page_of, Paging, PhotoPage }
 import ./pictures
 import ./secrets { hash_secret }
-import ./sharing { is_offer, may_share, offers }
+import ./sharing { is_offer, is_square_offer, may_share, offers }
 import ./state { database, is_current, State }
 
 pub fn add_routes(edit router: http.Router<Text>) {
@@ -129,7 +129,9 @@ fn download(_: Anyone, request: Request, token: Str, id: Str) -> Response {
 
 fn shared_square(state: State, visitor: Visitor, id: Str) -> (Text, Rect) {
   claim if succeeds {
-    state.photos.row(id)?.file == result.0 and may_share(state, id, visitor.bib, result.1)
+    state.photos.row(id)?.file == result.0 and is_square_offer(result.1, state, id, visitor.bib)
+  } else {
+    is_square_offer(none, state, id, visitor.bib)
   }
 
   square = error.found(offers(state, id, visitor.bib).square)
@@ -145,7 +147,7 @@ fn download_square(_: Anyone, request: Request, token: Str, id: Str) -> Response
     any shared_square(state, visitor, _) returned _ {
       opens_now(state, token, visitor.bib)
         and state.photos.row(id)?.file == file
-        and may_share(state, id, visitor.bib, square)
+        and is_square_offer(square, state, id, visitor.bib)
     }
   }
 
