@@ -207,11 +207,7 @@ fn first_crop(frame: Rect, own_tags: [(Text, Tag)], hidden: [Rect]) -> Rect? {
     }
   }
 
-  for done, (_, tag) in own_tags {
-    invariant every (_, earlier) in own_tags[..done] {
-      every crop: Rect { not is_safe_crop(crop, frame, earlier.box, hidden) }
-    }
-
+  for (_, tag) in own_tags {
     if largest_crop(frame, tag.box, hidden) is some(crop) { return crop }
   }
 
@@ -236,11 +232,7 @@ fn first_square(frame: Rect, own_tags: [(Text, Tag)], hidden: [Rect]) -> Rect? {
     }
   }
 
-  for done, (_, tag) in own_tags {
-    invariant every (_, earlier) in own_tags[..done] {
-      every square: Rect { not is_safe_square(square, frame, earlier.box, hidden) }
-    }
-
+  for (_, tag) in own_tags {
     if nearest_square(frame, tag.box, hidden) is some(square) { return square }
   }
 
