@@ -103,36 +103,121 @@ Then `shared_square` is null, and the square's route gets 404.
 
 ## What makes sure of the rules
 
-| Rule in NOTES.md | Proved | Only tested |
-|-|-|-|
-| 1. Private galleries | A gallery's list, pictures, disputes and links are only for its owner, and any other member gets the same 404 whatever is stored. Its pages list every photo that a tag gives the runner, and no others, and its picture route sends only those. A member gets a gallery exactly when it's free and they send its code, which is then used up. | The `boxes` in the list. That the code which staff are shown is the one that's stored. That no other route tells of a claim, a dispute or who is in a photo. |
-| 1, 2. Matching | A reading fits a bib exactly when each character that was seen is in its place, and the bib has more only where there's a `*`. Unless the runner has disputed the photo, a tag gives it to them exactly when staff chose them, or when nobody has disputed or decided that tag and they're the only finisher within 10 seconds whose bib fits. | That a tag which needs a decision is in the review queue. That results and new tags are stored as they were sent. |
-| 3, 8. Opt-outs | The crop or square that a link lists or asks for overlaps no box that may be someone who opted out, and contains a box of the runner who shares it. If it shows a box whose reading fits someone who opted out, then staff chose another runner, or else the objector finished over 60 seconds from the photo (10 if no character was read), and it fits a finisher within 10 seconds who has no other box. A photo is withheld only if no crop is safe. An opt-out by the owner or staff is recorded, and only the owner withdraws it. | That the JPEG holds just that crop, and that it's the largest one around that box. |
-| 4. Links are current | All of a link's routes answer from the data as it's saved during that request, and its pages list every photo that may then be shared. A correction stores the new reading and box, and each existing link then shows, crops or drops the photo by them. | That each reply tells browsers not to keep a copy. |
-| 5. Links end | Its routes answer only for a link that's still stored, hasn't expired, and was made by the gallery's present owner, and any other token gets the same 404. A new link lasts as long as was asked. Revoking one removes it, and a claim can't end without removing all of its links. | That a good link's routes go on to send their reply, and that deleting an account ends its links at once. |
-| 6. Clocks | After every change, each camera's stored offset is the one that all of its clear tags and the results give, with each runner counted once. This has one gap, described below. If most of its runners' evidence lies in some range, so does the offset, and there is one if most, and at least three, agree within 10 seconds. | |
-| 7. Disputes | A dispute is recorded for that photo and bib, stops each tag that gave the runner the photo, and changes no other. While it stands, their gallery and links neither list nor send the photo, and an open tag that would have matched them is unmatched. No change ends it unless the photo is removed, or is left with a tag that's assigned to that bib. A decision ends the chosen runner's dispute of that photo, and no other. The bibs that are found for `disputed_by` are exactly those whose disputes stand, in order. All of that goes for a dispute that an older release left waiting on a tag. | That an unmatched tag is in the review queue, and that each view of a photo has its `disputed_by`. |
-| 9. A full store | An opt-out, a dispute, a revocation and the removal of a search each ask to use the store's reserve. | That they then work when memory is full, and that searches, answers and staff's additions leave them room. The reserve is about 3% of memory, so enough objections would fill it too. A full disk isn't tested. |
-| 10. Asking | Opening, rewording or removing a search changes nothing but that search. While there's room, one is taken exactly when the gallery's owner asks and the bib has a result. What they read back comes from their own search alone. | That the reply's three fields are filled in rightly. Nothing checks what staff write in a note. |
-| 11. Answers | The leads that are found for a runner, with their reasons and gaps, are exactly those that NOTES.md describes, and `hidden` goes by the same rule as links. An answer is taken only if the search is open and each entry is a lead just then. It assigns all of those tags to the runner, changes no other, and closes that search with its note. A refused one changes nothing. No answer edits a tag that's matched, assigned or rejected, or is in a photo that the runner disputes, and none ends anyone's dispute. Like a decision, it can still move a camera's offset, which open tags then follow. | The order and the pages of both lists. That two entries for one photo are refused. |
-| 12. Private searches | The owner's three routes work only for the owner, and any other member gets the same 404 whatever is stored. A claim can't end without removing its search. There are no leads or answers once the owner's account is deleted. | That only staff can use their three routes, and that no other route tells of a search. That `/searches` drops a deleted account's search at once. |
-| 13, 14. Squares | A square has equal sides of the size above, lies on the grid inside the photo, holds all of one of the runner's boxes, and overlaps no box that may be someone who opted out. It's around the box with the lowest tag id that has one, in the nearest place that's allowed, with a tie going left or up. There's none only if no box has one. From the same data, the rectangle that a link cuts from the photo's file is the one that the gallery lists. | That the JPEG holds just those pixels, and no metadata but its color profile. That tags' ids are in the order that they were added. |
+The numbers are those of the rules in NOTES.md. REVIEWS.md has a known bug in each of rules 6 and 9.
+
+**Private galleries (1)**
+- *Proved:* Only its owner can use a gallery's list, pictures, disputes and links. Any other member
+  gets the same 404, whatever is stored. It lists every photo that a tag gives the runner, and lists
+  or sends no other. A member gets a gallery exactly when it's free and they send its code, which
+  then stops working.
+- *Only tested:* The `boxes` in the list. That the code which staff are shown is the one that works.
+
+**Matching (1, 2)**
+- *Proved:* A reading fits a bib exactly when each character that was seen is in its place, and the
+  bib has more only where there's a `*`. A tag that nobody has decided or disputed gives the photo
+  to a runner exactly when they're the only finisher within 10 seconds whose bib fits. A decided tag
+  gives it only to the runner whom staff chose. Neither gives it to a runner who disputes the photo.
+- *Only tested:* That results, new tags, and a photo's camera and time are stored as they were sent.
+
+**Opt-outs (3, 8)**
+- *Proved:* An opt-out by the owner or staff is recorded, and only the owner withdraws it. A link's
+  crop or square holds one of the sharing runner's boxes, and no part of a box that may be someone
+  who opted out. A photo is withheld only if it has no such crop.
+- *Proved:* If you've opted out, a link shows a box whose reading fits your bib in only two cases:
+  - Staff said that it's another runner.
+  - You finished over 60 seconds from the photo, and the reading also fits someone who finished
+    within 10 seconds and has no other box in it. If none of the bib was read, as in `*` or `???`,
+    your 60 seconds are only 10.
+- *Only tested:* That the crop is the largest one around the runner's box.
+
+**Links show what's true now (4)**
+- *Proved:* A link answers from the data as it's saved during that request, and lists every photo
+  that may then be shared. Once a tag is corrected, each existing link shows, crops or drops the
+  photo by the new reading and box.
+- *Only tested:* That each reply tells browsers not to keep a copy.
+
+**Links end (5)**
+- *Proved:* A link works only if it hasn't expired or been revoked, and was made by the gallery's
+  present owner. Any other token gets the same 404. A new link lasts as long as was asked. Taking a
+  gallery back removes all of its links.
+- *Only tested:* That a good link does get its reply, and that deleting an account ends its links at
+  once.
+
+**Clocks (6)**
+- *Proved:* After every change, each camera's offset is the one that its clear tags and the results
+  give. Each runner has one vote, which is the offset that their tags suggest. If most votes lie in
+  some range, so does any offset that the camera gets. It gets one if most votes, and at least three,
+  are within 10 seconds of each other.
+- *Not proved:* That a few misread bibs can't throw off the clock. A runner's vote comes from the
+  middle one of their tags, or the earlier of two, so a misread tag can take the vote of a runner who
+  also has a right one. On a camera that has seen few runners, that can move or remove the offset.
+
+**Disputes (7)**
+- *Proved:* A dispute stops each tag that gave the runner that photo, and changes no other. While it
+  stands, their gallery and links neither list nor send the photo, and a tag that would have matched
+  them is unmatched. It ends when staff decide that one of the photo's tags is that runner. No other
+  change ends it, unless the photo is removed or is left with a tag that staff gave them. All of that
+  goes for disputes from older releases too.
+- *Proved:* The bibs that are found for `disputed_by` are exactly those whose disputes stand, in order.
+- *Only tested:* That each view of a photo includes them.
+
+**A full store (9)**
+- *Proved:* Only that opting out, disputing, revoking a link and removing a search each ask for the
+  room that a full store keeps in reserve.
+- *Only tested:* That they then work, and that searches, answers and staff's additions leave them room.
+- *Not promised:* That the room lasts. Enough objections or staff decisions use it up, and a runner's
+  opt-out then gets 507. Staff can go on opting runners out for a while. A full disk isn't tested.
+
+**Asking for a search (10)**
+- *Proved:* Opening, rewording or removing a search changes nothing else. While the store has room,
+  a search is accepted exactly when the gallery's owner asks and the bib has a result. What they read
+  back comes from their own search alone.
+- *Only tested:* That the reply's three fields are right. Nothing checks what staff write in a note.
+
+**Leads and answers (11)**
+- *Proved:* The leads that are found for a runner are exactly those that NOTES.md describes, and
+  `hidden` goes by the same rule as links. An answer is accepted only if the search is open and each
+  of its tags is still a lead. It gives the runner all of those tags, changes no other, and closes
+  the search with its note. A refused answer changes nothing.
+- *Proved:* An answer never edits a tag that's matched or decided, or is in a photo that the runner
+  disputes, and it ends nobody's dispute. Like a decision, it can still move a camera's offset, and
+  so change other matches.
+- *Only tested:* That staff are shown each lead that was found, with its reason and gap. The order
+  and the pages of searches and leads. That two tags of one photo are refused.
+
+**Private searches (12)**
+- *Proved:* Only the gallery's owner can word, read back or remove its search. Any other member gets
+  the same 404, whatever is stored. The search is removed when the gallery is taken back, and has no
+  leads or answers once the owner's account is deleted.
+- *Only tested:* That `/searches` drops a deleted account's search at once.
+
+**Squares (13, 14)**
+- *Proved:* A square has equal sides of the size above, lies on the grid inside the photo, and holds
+  all of one of the runner's boxes. It's around the first box that has a square, by tag id, in the
+  allowed place that's nearest that box's center. A tie goes left or up. There's none only if no box
+  has one. While the data stays the same, a link cuts the very rectangle that the gallery lists.
+- *Only tested:* That tags' ids are in the order that they were added.
+
+**Only tested, for all of these rules**
+- That runners can't use the crew's or staff's routes, which show every original and every search.
+- That no other route tells of a claim, a dispute, a search or who is in a photo.
+- That a tag which needs a decision is in the review queue.
+- The pictures themselves. The proofs cover which file and which rectangle is asked for. They don't
+  cover reading that file or its size, nor that the JPEG which is sent has just those pixels, and no
+  metadata but its color profile.
+- That codes and tokens are random, and are hashed with SHA-256.
 
 **Where the proofs stop**
+- They know who is in a box only by its tag and the camera's offset. Someone who opted out can still
+  be shown if they're untagged, misread or outside their box, or if the offset is wrong.
 - They take the libraries' word for what the store's tables do, who is signed in, and how a reply is
-  written. They're about calls that return, so a request could still fail with a 500.
-- They know who is in a box only by its tag and the clock. Someone who opted out can still be shown
-  if they're untagged or misread, or are photographed more than 60 seconds from their finish. If
-  none of their bib was read, as in `*` or `???`, that limit is 10 seconds.
-- A claim about a route's refusals or edits covers the function that it passes to the store. The few
-  lines around that are only tested. What a gallery's and a link's lists and pictures send is proved
-  of the whole handler.
-- Codes and tokens are compared by `hash_secret`. That it's SHA-256, and that a new secret is random,
-  is only tested. So is reading a picture's file by its name.
-- The proof of the offsets supposes that a change's list of affected runners is complete. That list
-  is checked on every change. The check is proved to be enough for any series of rows that are put
-  or removed, but that proof isn't joined to each route's own edits. The offsets are proved right in
-  a new store and kept right, and nothing checks those of a store that was edited by other means.
+  written. A request could still fail with a 500.
+- For most routes they cover what's read or changed in the store, and the few lines around that are
+  only tested. For a gallery's and a link's lists and pictures, they cover the whole route.
+- The proof of the offsets supposes that each change lists all of the runners that it affects. That's
+  checked on every change. The check is proved to be enough when rows are put or removed one by one,
+  but it isn't proved that each route edits only in that way. Nothing checks the offsets of a store
+  that was edited by other means.
 - A new route has to keep the offsets right and pass the proved rules in `State.rules`, and it can't
   call the two functions that send pictures. Anything else that it shows needs claims of its own.
 
