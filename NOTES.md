@@ -1,7 +1,7 @@
 # Notes
 
 ## Open questions
-- **When the nearest square would show someone who opted out, should it move or be withheld?** The ticket for squares doesn't mention opt-outs, and rules 3 and 8 outrank it. The square moves to the nearest place that shows no hidden box, so the runner may be off center. If there's no such place, that box has no square, since its side never shrinks.
+None.
 
 ## Rules that must always hold
 1. Only I can open my gallery, and it holds only pictures that my bib and finish time fit, or that staff gave me.
@@ -69,6 +69,7 @@
 - A square's side is the uploaded photo's shorter side, rounded down to a multiple of 16 pixels, even if `shared_crop` is smaller.
 - It lies inside the photo, its left and top are multiples of 16, it contains all of the runner's box, and it overlaps no hidden box. It needn't lie inside `shared_crop`.
 - Of the places that allow this, it takes the one whose center is nearest the box's. A tie goes to the one further left, or further up.
+- So a square that would show a hidden box moves, and the runner may be off center. If no place is clear, that box has no square, since its side never shrinks.
 - Of a runner's several boxes, it's around the first that has a square, in the order that the tags were added. A corrected tag keeps its place.
 
 **Galleries and links**
