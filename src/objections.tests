@@ -177,6 +177,50 @@ test "a runner who disputed a photo isn't taken for someone in it who opted out"
   })
 }
 
+// Runner 104 has opted out, and is on the right. Runner 102 is about to dispute the photo.
+fn race_with_three(reading: Str, finish: Int) -> (Race, TestClient) {
+  people: List<(Str, Rect)> = [("101", on_left), ("102", in_middle), (reading, on_right)]
+  race = Race([("102", 0), ("104", finish)], people)
+  expect runner("di", "104").put("/galleries/104/opt-out", "").status() == 204
+  race.expect_shared(without_right)
+  (race, runner("bo", "102"))
+}
+
+test "one runner's dispute doesn't uncover another who opted out" {
+  with_server(() => {
+    (race, bo) = if each(true, false) {
+      race_with_three("*", -15)
+    } else {
+      race_with_three("10?", -300)
+    }
+
+    if each(true, false) {
+      expect decide(race.olga, race.photo.tags[1], "102").status() == 204
+    }
+
+    expect dispute(bo, "102", race.photo.id).status() == 204
+    race.expect_shared(without_right)
+    expect race.verdicts() == ["matched", "disputed", "ambiguous"]
+  })
+}
+
+test "a runner accounts for no box while their dispute stands, whatever becomes of their tag" {
+  with_server(() => {
+    (race, bo) = race_with_three("*", -15)
+    expect dispute(bo, "102", race.photo.id).status() == 204
+    expect decide(race.olga, race.photo.tags[1], none).status() == 204
+    race.expect_shared(without_right)
+    expect race.olga.delete(race.photo.tags[1]).status() == 204
+    race.expect_shared(without_right)
+    kill()
+    start([])
+    race.expect_shared(without_right)
+
+    expect decide(race.olga, race.photo.tags[2], "102").status() == 204
+    race.expect_shared(whole)
+  })
+}
+
 test "a dispute that races a new tag and a decision for someone else keeps the photo out" {
   with_server(() => {
     race = Race([("202", 60)], [("101", on_left), ("999", in_middle)])
