@@ -10,7 +10,7 @@ import ./crops { Rect }
 import ./matching { gives_photo, is_photo_of, photos_near, tags_of }
 import ./paging { is_on_page, page_of, Paging, PhotoPage }
 import ./pictures
-import ./sharing { is_offer, is_square_offer, offers }
+import ./sharing { is_offer, is_square_offer, offers, uncovers_nobody }
 import ./state { database, Dispute, is_current, Photo, Reason, State, Tag }
 
 pub fn add_routes(edit router: http.Router<Text>) {
@@ -159,6 +159,9 @@ fn dispute(
     claim every key: (Text, Text) {
       state.tags.row(key) == (old state).tags.row(key) or is_own_tag(old state, id, key, bib)
     }
+
+    // The offsets are worked out after this, and only a new one can uncover anybody.
+    claim uncovers_nobody(old state, state)
 
     photo = own_photo(state, as_owner(state, tx.user_id, bib), id)
     own_tags = tags_of(state, id, photo, bib)

@@ -108,9 +108,10 @@ fn Model.may_linger(self, mark: Mark, bib: Text) -> Bool {
 
 fn Model.is_hidden(self, mark: Mark) -> Bool {
   beside = @marks.filter(other => other.photo == mark.photo and other.left != mark.left)
-  is_unmatched = @candidates(mark) is [only] and not @is_given(mark, only)
-  is_explained = not is_unmatched
-    and @candidates(mark).any(bib => not beside.any(other => @would_give(other, bib)))
+  is_explained = @candidates(mark).any(bib => {
+    not @disputes.has((mark.photo, bib)) and not beside.any(other => @would_give(other, bib))
+  })
+
   @opted_out.any(bib => match mark.said {
     :is_runner(chosen) => chosen == bib
     :nothing if @finishes.has(bib) and is_explained =>

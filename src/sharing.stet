@@ -112,13 +112,12 @@ pub proof fn square_is_fit_to_post(state: State, id: Str, bib: Bib, square: Rect
   shared_crops_spare_objectors(state, id, bib, square)
 }
 
-// Nobody is in two places at once, and someone who has disputed the photo can't be all that a box
-// could be.
+// Nobody is in two places at once, or in a photo that they dispute.
 spec fn could_be_another(state: State, id: Str, photo: Photo, tag: Tag) -> Bool {
   opaque
   any other: Bib {
     is_candidate(state, photo, tag.reading, other)
-      and not (state.has_disputed(id, other) and points_to(state, photo, tag, other))
+      and not state.has_disputed(id, other)
       and every tag_id: Text {
         if state.tags.row((id, tag_id)) is some(theirs) and points_to(state, photo, theirs, other) {
           theirs.box == tag.box
@@ -244,6 +243,15 @@ pub spec fn is_hidden(state: State, id: Str, photo: Photo, box: Rect) -> Bool {
     state.tags.row((id, tag_id)) is some(tag)
       and tag.box == box
       and may_be_objector(state, id, photo, tag)
+  }
+}
+
+// Whether each box that links hid before a change is still hidden after it.
+pub spec fn uncovers_nobody(before: State, after: State) -> Bool {
+  every id: Text, box: Rect {
+    if before.photos.row(id) is some(photo) and is_hidden(before, id, photo, box) {
+      is_hidden(after, id, photo, box)
+    }
   }
 }
 
