@@ -6,7 +6,7 @@ None.
 ## Rules that must always hold
 1. Only I can open my gallery, and it holds only pictures that my bib and finish time fit, or that staff gave me.
 2. A partial bib that fits several runners in the time window gives the picture to none of them until staff decide.
-3. Once I opt out, no link shows any part of a box that is me, or may be me.
+3. Once I opt out, no link shows any part of a box that is me, or may be me. Nobody's dispute uncovers me, unless it changes the camera's offset.
 4. A link shows what's true now: a corrected tag, a dispute or an opt-out changes every existing link at once.
 5. A link stops working when it expires, when I revoke it, or when the gallery is no longer mine.
 6. A few misread bibs can't throw off a camera's clock.
@@ -57,9 +57,9 @@ None.
 **Opt-outs and crops**
 - An opt-out narrows links, and not private galleries. Anyone else in the picture can still download all of it.
 - An opt-out counts for a bib with no result. So one runner who never started hides every undecided `*`, and each partial bib that fits theirs.
-- A box is hidden if it may be someone who opted out: the one whom staff chose, any of its candidates, or whoever disputed it. A bib that fits is enough if its runner has no result, the clock points to nobody but those in the photo's other boxes, or the tag is unmatched, disputed or rejected.
+- A box is hidden if it may be someone who opted out: the one whom staff chose, any of its candidates, or whoever disputed it. A bib that fits is enough if its runner has no result, the clock points to nobody but those who are in the photo's other boxes or dispute it, or the tag is unmatched, disputed or rejected.
 - An open tag with at least one character that was read is also hidden if it fits someone who opted out and finished within 60 seconds either side of the photo, by the corrected clock. Exactly 60 counts. That can withhold the photo from the links of the runner whom the tag matches, until staff decide it. It doesn't apply to a reading of only `?` and `*`.
-- A runner who has disputed the photo still counts as being in a box whose tag would have matched them, so they can't account for another.
+- While a runner's dispute stands, they account for no box in that photo, whatever becomes of their tag.
 - Only marked boxes are hidden. Tag someone whose bib can't be seen as `*`.
 - A crop shows all of the sharing runner's box, and is cut on a grid of 16 pixels. So a photo can be withheld when the two boxes are less than 16 pixels apart.
 - A runner who opts out is hidden from their own links too, and can't make new ones.

@@ -126,8 +126,9 @@ The numbers are those of the rules in NOTES.md. REVIEWS.md has a known bug in ea
 - *Proved:* If you've opted out, a link shows a box whose reading fits your bib in only two cases:
   - Staff said that it's another runner.
   - You finished over 60 seconds from the photo, and the reading also fits someone who finished
-    within 10 seconds and has no other box in it. If none of the bib was read, as in `*` or `???`,
-    your 60 seconds are only 10.
+    within 10 seconds, has no other box in it and doesn't dispute it. If none of the bib was read,
+    as in `*` or `???`, your 60 seconds are only 10.
+- *Proved:* Every box that was hidden before a dispute is hidden after it, at the same offsets.
 - *Only tested:* That the crop is the largest one around the runner's box.
 
 **Links show what's true now (4)**

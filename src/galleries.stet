@@ -10,7 +10,9 @@ import ./crops { Rect }
 import ./matching { gives_photo, is_photo_of, photos_near, tags_of }
 import ./paging { is_on_page, page_of, Paging, PhotoPage }
 import ./pictures
-import ./sharing { is_offer, is_square_offer, offers, uncovers_nobody }
+import ./sharing {
+  dispute_uncovers_nobody, is_offer, is_square_offer, is_stopped, offers, uncovers_nobody,
+}
 import ./state { database, Dispute, is_current, Photo, Reason, State, Tag }
 
 pub fn add_routes(edit router: http.Router<Text>) {
@@ -172,6 +174,11 @@ fn dispute(
             and not own_tags[..done].any(own => own.0 == other))
       }
 
+      invariant every key: (Text, Text) {
+        state.tags.row(key) == (old state).tags.row(key)
+          or (key.0 == id and is_stopped(old state, state, key, bib))
+      }
+
       state.tags.put((id, tag_id), Tag {
         ..tag,
         ruling: :disputed(Dispute { bib, reason: new.reason }),
@@ -179,6 +186,7 @@ fn dispute(
     }
 
     state.disputes.put((id, bib), :standing)
+    proof dispute_uncovers_nobody(old state, state, bib)
     tx.allow_when_full()
     http.empty(204)
   })

@@ -144,8 +144,7 @@ pub fn tags_of(state: State, id: Str, photo: Photo, bib: Bib) -> List<(Text, Tag
   })
 }
 
-// Whether a tag with this box points to this runner. Their dispute doesn't free them to account for
-// another box, or it could uncover someone who opted out.
+// Whether a tag with this box points to this runner.
 pub spec fn is_placed(state: State, id: Str, photo: Photo, bib: Bib, box: Rect) -> Bool {
   opaque
   any tag_id: Text {
@@ -165,13 +164,13 @@ pub fn placed_runners(state: State, id: Str, photo: Photo) -> List<(Bib, Rect)> 
     .filter_map(((_, tag)) => runner_in(state, photo, tag).map(bib => (copy bib, tag.box)))
 }
 
-// Whether this tag has a candidate who isn't in another box of the photo, and isn't unmatched by
-// their dispute.
+// Whether this tag has a candidate who doesn't dispute the photo, and isn't in another of its
+// boxes.
 pub spec fn is_explained(state: State, id: Str, photo: Photo, tag: Tag) -> Bool {
   opaque
   any bib: Bib {
     is_candidate(state, photo, tag.reading, bib)
-      and not (state.has_disputed(id, bib) and points_to(state, photo, tag, bib))
+      and not state.has_disputed(id, bib)
       and every box: Rect {
         if is_placed(state, id, photo, bib, box) { box == tag.box }
       }
@@ -192,8 +191,7 @@ pub fn has_free_candidate(
   claim result == is_explained(state, id, photo, tag)
 
   candidates(state, photo, tag.reading).any(bib => {
-    is_only_at(placed, bib, tag.box)
-      and not (state.is_disputed_by(id, bib) and runner_in(state, photo, tag) == some(bib))
+    is_only_at(placed, bib, tag.box) and not state.is_disputed_by(id, bib)
   })
 }
 
