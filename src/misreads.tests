@@ -1,0 +1,69 @@
+// A misread bib may be that of a runner whom the camera has also seen clearly.
+import server/scenarios { TestClient }
+import ./main
+import ./scenes {
+  gallery, organizer, post_results, runner, server_settings, share, shoot, Shot, visit,
+}
+
+with scenarios
+
+// The camera's clock is right. Ann is runner 101, and the photo of "1?1" is hers. It would be Bo's
+// if the clock were an hour slow. Each has a link.
+data Race { olga: TestClient, ann: TestClient, bo: TestClient, links: List<Text>, photo: Text }
+
+fn Race.new() -> Race {
+  (olga, ann, bo) = (organizer(), runner("ann", "101"), runner("bo", "111"))
+  var finishes: List<(Str, Int)> = [("101", 0), ("111", 3600)]
+  for bib in ["901", "902", "903", "904", "905"] { finishes.push((bib, -3600)) }
+  for bib in ["1901", "1902", "1903"] { finishes.push((bib, -7200)) }
+  expect post_results(olga, finishes).status() == 200
+  photo = shoot(olga, "north", 0, [("1?1", 0)]).id
+  Race { olga, ann, bo, links: [share(ann, "101"), share(bo, "111")], photo }
+}
+
+fn Race.shoot(self, seconds: Int, readings: [Str]) -> Shot {
+  shoot(@olga, "north", seconds, List.filled_by(readings.size, i => (readings[i], 32 * i)))
+}
+
+fn Race.offset_ms(self) -> Text { @olga.get("/cameras").json_at("cameras.0.offset_ms") }
+
+fn Race.expect_right_clock(self) {
+  expect @offset_ms() == "0"
+  expect gallery(@ann, "101") == [@photo] and visit(@links[0]) == [@photo]
+  expect gallery(@bo, "111") == [] and visit(@links[1]) == []
+}
+
+fn Race.expect_verdicts(self, shot: Shot, verdict: Str) {
+  shown = @olga.get("/photos/{shot.id}")
+  for i in 0..shot.tags.size { expect shown.text_at("tags.{i}.verdict") == verdict }
+}
+
+const five: List<Text> = ["901", "902", "903", "904", "905"]
+
+test "three misread bibs don't outvote five right ones, whichever are tagged first" {
+  scenarios.run(main.main, settings: server_settings, () => {
+    race = Race()
+    (right, misread) = if each(true, false) {
+      (race.shoot(-3600, five), race.shoot(-7200, five[..3]))
+    } else {
+      first = race.shoot(-7200, five[..3])
+      (race.shoot(-3600, five), first)
+    }
+
+    race.expect_right_clock()
+    race.expect_verdicts(right, "matched")
+    race.expect_verdicts(misread, "unmatched")
+  })
+}
+
+test "a misread tag doesn't cancel its runner's right one, be it earlier, later or repeated" {
+  scenarios.run(main.main, settings: server_settings, () => {
+    race = Race()
+    _ = race.shoot(-3600, five[..3])
+    seconds = each(-7200, 3600, -3611, -3589)
+    for _ in 0..2 {
+      _ = race.shoot(seconds, ["901"])
+      race.expect_right_clock()
+    }
+  })
+}
