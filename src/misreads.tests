@@ -1,4 +1,5 @@
 // A misread bib may be that of a runner whom the camera has also seen clearly.
+import random
 import server/scenarios { TestClient }
 import ./main
 import ./scenes {
@@ -65,5 +66,49 @@ test "a misread tag doesn't cancel its runner's right one, be it earlier, later 
       _ = race.shoot(seconds, ["901"])
       race.expect_right_clock()
     }
+  })
+}
+
+fn middle(values: [Int]) -> Int { values.sorted()[(values.size - 1) / 2] }
+
+// The runners all finish at noon, so `seconds` is the tag's lag.
+data Seen { runner: Int, seconds: Int }
+
+fn runners_near(tags: [Seen], seconds: Int) -> Int {
+  Set.of(tags.filter(tag => (tag.seconds - seconds).abs() <= 10).map(tag => tag.runner)).size
+}
+
+// Right lags are from 0 to 10. These are just out of their reach, near each other, or hours away.
+const wrong_lags: List<Int> = [-7200, -3600, -3595, -25, -11, 21, 35, 3600]
+
+// Draws as many as 20, of which none fits all of the runners.
+fn misread_tags(edit rng: random.Rng, runners: Int) -> List<Seen> {
+  var tags = List<Seen>()
+  for _ in 0..=rng.below(20) {
+    seconds = wrong_lags[rng.below(wrong_lags.size)]
+    more = tags + [Seen { runner: rng.below(runners), seconds }]
+    if more.all(tag => runners_near(more, tag.seconds) < runners) { tags = more }
+  }
+
+  tags
+}
+
+test "misreading a camera's runners changes nothing, while the right offset fits more of them" {
+  var rng = random.new(each(1..=40))
+  bursts =
+    List.filled_by(3 + rng.below(5), _ => List.filled_by(1 + rng.below(3), _ => rng.below(11)))
+  var tags = misread_tags(edit rng, bursts.size)
+  for bib, burst in bursts {
+    tags.extend(burst.map(seconds => Seen { runner: bib, seconds }))
+  }
+
+  rng.shuffle(edit tags)
+
+  scenarios.run(main.main, settings: server_settings, () => {
+    olga = organizer()
+    for bib in 0..bursts.size { expect post_results(olga, [("{bib}", 0)]).status() == 200 }
+    for tag in tags { _ = shoot(olga, "north", tag.seconds, [("{tag.runner}", 0)]) }
+    expect olga.get("/cameras").json_at("cameras.0.offset_ms")
+      == "{middle(bursts.map(burst => middle(burst))) * 1000}"
   })
 }
