@@ -9,7 +9,7 @@ None.
 3. Once I opt out, no link shows any part of a box that is me, or may be me. Nobody's dispute uncovers me, unless it changes the camera's offset.
 4. A link shows what's true now: a corrected tag, a dispute or an opt-out changes every existing link at once.
 5. A link stops working when it expires, when I revoke it, or when the gallery is no longer mine.
-6. A few misread bibs can't throw off a camera's clock.
+6. A few misread bibs can't throw off a camera's clock, even when they read as runners whom it has seen.
 7. A photo that I've disputed isn't in my gallery or my links until staff say that I'm in it.
 8. Once I opt out, no link shows an undecided box whose partly read bib fits mine, in a photo taken within a minute of my finish.
 9. I can opt out, dispute a photo and revoke a link even when the store is full.
@@ -24,7 +24,10 @@ None.
 - Matching has a window of 10 seconds either side of the official finish time.
 - A partial bib is judged against the results so far. A later import can bring a tie, and removing a result can settle one. So import them before handing out claim codes, and keep the time of anyone who crossed the line.
 - `*` can match a lone finisher, though it may be a spectator. A runner can also match two boxes, and their crop is then around the first that can be cut out.
-- A camera has an offset once at least three runners, and most of those it has seen clearly, agree within 10 seconds of their median. Until then its tags match nobody, and wait in the review queue.
+- A clear tag's *lag* is its photo's time less its runner's finish. An offset *fits* a runner if it's within 10 seconds of one of their lags.
+- A camera's *rough* offset is the median of its runners' median lags, if most runners have no lag over 10 seconds from that. Otherwise it's the same median, of just the lags from the first to the last that fit the most runners. If those two are over 20 seconds apart, there's no offset. Of two in the middle, a median is the earlier.
+- Each runner votes for the median of their lags within 10 seconds of the rough offset, or else for their nearest.
+- A camera has an offset once at least three runners, and most of those it has seen clearly, vote within 10 seconds of the votes' median, which is that offset. Until then its tags match nobody, and wait in the review queue.
 - A runner counts once for each camera, however many shots they're in. A disputed tag doesn't count, nor does one that staff gave to someone else or to nobody.
 - A camera's clock has one offset. If it's reset during the race, upload the later pictures under a new camera name.
 - A clear bib outside its runner's window matches nobody, since it may have been misread. Staff decide.

@@ -88,6 +88,17 @@ In a reading, `?` is one unreadable character, and `*` at either end is any numb
 searches and leads take `?limit=` (up to 200) and `?from=`. Pass a page's `next` as `from` until it's
 null, even if a page is empty.
 
+### When the tags can't settle a camera's offset
+
+A clear tag's *lag* is its photo's time less its runner's finish. An offset fits a runner if it's
+within 10 seconds of one of their lags, and the camera takes one that fits most of its runners.
+
+- If two lags that are over 20 seconds apart fit equally many runners, and none fits more, the camera
+  has no offset. Its tags wait in the review queue until the misread ones are corrected, or another
+  runner breaks the tie.
+- A misread tag within 20 seconds of a right one may pass for right. If about half of a camera's
+  runners have such a tag, or only misread ones, the offset can move or go.
+
 ### When a photo has no square
 
 A square's side is the photo's shorter side, rounded down to a multiple of 16 pixels, and its left
@@ -145,13 +156,15 @@ The numbers are those of the rules in NOTES.md. REVIEWS.md has a known bug in ea
   once.
 
 **Clocks (6)**
-- *Proved:* After every change, each camera's offset is the one that its clear tags and the results
-  give. Each runner has one vote, which is the offset that their tags suggest. If most votes lie in
-  some range, so does any offset that the camera gets. It gets one if most votes, and at least three,
-  are within 10 seconds of each other.
-- *Not proved:* That a few misread bibs can't throw off the clock. A runner's vote comes from the
-  middle one of their tags, or the earlier of two, so a misread tag can take the vote of a runner who
-  also has a right one. On a camera that has seen few runners, that can move or remove the offset.
+- *Proved:* After every change, each camera's offset is worked out from all of its clear tags and the
+  results. It's within 10 seconds of a tag of at least three runners, and of most that it has seen.
+- *Proved:* A misread tag doesn't cancel a right one. Say that most runners, and at least three, have
+  right tags whose lags are all within 10 seconds of each other. Then the camera has an offset in
+  that range, however many misread tags there are and whoever they read as, so long as each is over
+  10 seconds outside it and fits fewer runners.
+- *Proved:* If most runners have all of their lags in some range, so does any offset that the camera
+  gets. It gets one if they're at least three, and the range is at most 10 seconds.
+- *Only tested:* Just where in the range the offset is, and that a tie gives none.
 
 **Disputes (7)**
 - *Proved:* A dispute stops each tag that gave the runner that photo, and changes no other. While it

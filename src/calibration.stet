@@ -3,7 +3,7 @@
 part calibration_spec
 
 import ./bibs { Bib }
-import ./clocks { is_estimate, is_median }
+import ./clocks { estimate_offset, Lags, outweighs_misreads, runners_within }
 import ./state { Camera, Calibration, State, Tag }
 
 // Runs at the end of every change, so that no route can forget it.
@@ -74,7 +74,7 @@ fn update_runners(edit state: State, bibs: Set<Bib>) {
     }
 
     invariant every key: (Camera, Bib) {
-      cameras.has(key.0) or state.lags.row(key) == (old state).lags.row(key)
+      cameras.has(key.0) or state.sightings.row(key) == (old state).sightings.row(key)
     }
 
     update_lags(edit state, bib, edit cameras)
@@ -93,43 +93,46 @@ fn update_runners(edit state: State, bibs: Set<Bib>) {
   }
 }
 
-// A runner has one lag for each camera, so that a burst of shots of a misread bib counts only once.
 // Adds the cameras whose lags have changed to `changed`.
 fn update_lags(edit state: State, bib: Bib, edit changed: Set<Camera>) {
   claim every camera: Camera {
-    is_lag(state.lags.row((camera, bib)), sightings(old state, camera, bib))
+    are_lags(state.sightings.row((camera, bib)), sightings(old state, camera, bib))
   }
 
   claim every key: (Camera, Bib) {
-    state.lags.row(key) == (old state).lags.row(key) or (key.1 == bib and changed.has(key.0))
+    state.sightings.row(key) == (old state).sightings.row(key)
+      or (key.1 == bib and changed.has(key.0))
   }
 
   claim every camera: Camera { changed.has(camera) or not (old changed).has(camera) }
 
   seen = sightings_of(state, bib)
-  keys = state.lags.all_with_key(it => it.bib, bib).keys()
+  keys = state.sightings.all_with_key(it => it.bib, bib).keys()
   for done, (camera, _) in keys {
     invariant every key: (Camera, Bib) {
-      state.lags.row(key) == (old state).lags.row(key)
-        or (key.1 == bib and changed.has(key.0) and state.lags.row(key) is none)
+      state.sightings.row(key) == (old state).sightings.row(key)
+        or (key.1 == bib and changed.has(key.0) and state.sightings.row(key) is none)
     }
 
-    invariant every key in keys[..done] { seen.has(key.0) or state.lags.row((key.0, bib)) is none }
+    invariant every key in keys[..done] {
+      seen.has(key.0) or state.sightings.row((key.0, bib)) is none
+    }
 
     if not seen.has(camera) {
-      state.lags.remove((camera, bib))
+      state.sightings.remove((camera, bib))
       changed.add(camera)
     }
   }
 
-  for camera, lags in seen {
+  for camera, found in seen {
     invariant every other: Camera {
-      _rest.has(other) or is_lag(state.lags.row((other, bib)), sightings(old state, other, bib))
+      _rest.has(other)
+        or are_lags(state.sightings.row((other, bib)), sightings(old state, other, bib))
     }
 
-    lag = clocks.median(lags)
-    if state.lags.get((camera, bib)) != some(lag) {
-      state.lags.put((camera, bib), lag)
+    lags = found.sorted()
+    if state.sightings.get((camera, bib)) != some(lags) {
+      state.sightings.put((camera, bib), lags)
       changed.add(camera)
     }
   }
@@ -139,7 +142,7 @@ fn update_lags(edit state: State, bib: Bib, edit changed: Set<Camera>) {
 fn sightings_of(state: State, bib: Bib) -> Map<Camera, List<Duration>> {
   claim every camera: Camera {
     if result.get(camera) is some(lags) {
-      lags == sightings(state, camera, bib)
+      lags == sightings(state, camera, bib) and lags.size > 0
     } else {
       sightings(state, camera, bib).size == 0
     }
@@ -151,7 +154,7 @@ fn sightings_of(state: State, bib: Bib) -> Map<Camera, List<Duration>> {
   for done, (id, _) in keys {
     invariant every camera: Camera {
       if seen.get(camera) is some(lags) {
-        lags == lags_in(state, keys[..done], camera, finished_at)
+        lags == lags_in(state, keys[..done], camera, finished_at) and lags.size > 0
       } else {
         lags_in(state, keys[..done], camera, finished_at).size == 0
       }
@@ -177,42 +180,39 @@ fn update_offset(edit state: State, camera: Camera) {
   claim is_calibration(state.cameras.row(camera), runner_lags(old state, camera))
   claim state.cameras.differs_only_at((old state).cameras, camera)
 
-  lags = find_runner_lags(state, camera)
-  if lags.is_empty() { return state.cameras.remove(camera) }
-  state.cameras.put(camera, Calibration {
-    runners: lags.size,
-    offset: clocks.estimate_offset(lags),
-  })
+  runners = find_runner_lags(state, camera)
+  if runners.is_empty() { return state.cameras.remove(camera) }
+  state.cameras.put(camera, Calibration { runners: runners.size, offset: estimate_offset(runners) })
 }
 
 // This runs over every runner at each new tag, so only the proof keeps the keys.
-fn find_runner_lags(state: State, camera: Camera) -> List<Duration> {
+fn find_runner_lags(state: State, camera: Camera) -> List<Lags> {
   claim result == runner_lags(state, camera)
 
-  var lags = List<Duration>()
-  spec var done = List<((Camera, Bib), Duration)>()
-  for row in state.lags.all().under(camera) {
-    invariant lags == done.map(entry => entry.1) and done.strictly_sorted((a, b) => a.0 < b.0)
+  var runners = List<Lags>()
+  spec var done = List<((Camera, Bib), Lags)>()
+  for row in state.sightings.all().under(camera) {
+    invariant runners == done.map(entry => entry.1) and done.strictly_sorted((a, b) => a.0 < b.0)
     invariant every entry in done {
       every key: (Camera, Bib) {
         if _rest.rows_left().has(key) { entry.0 < key }
       }
     }
 
-    invariant every key: (Camera, Bib), lag: Duration {
-      (done.has((key, lag)) or _rest.rows_left().get(key) == some(lag))
-        == (key.0 == camera and state.lags.row(key) == some(lag))
+    invariant every key: (Camera, Bib), lags: Lags {
+      (done.has((key, lags)) or _rest.rows_left().get(key) == some(lags))
+        == (key.0 == camera and state.sightings.row(key) == some(lags))
     }
 
     spec done = done + [(row.key(), row.value())]
-    lags.push(row.value())
+    runners.push(row.value())
   }
 
-  prove every key: (Camera, Bib), lag: Duration {
-    done.has((key, lag)) == (key.0 == camera and state.lags.row(key) == some(lag))
+  prove every key: (Camera, Bib), lags: Lags {
+    done.has((key, lags)) == (key.0 == camera and state.sightings.row(key) == some(lags))
   }
 
   prove every entry in lag_rows(state, camera) { done.has((entry.0, entry.1)) }
   proof same_members_sorted(done, lag_rows(state, camera), (a, b) => a.0 < b.0)
-  lags
+  runners
 }

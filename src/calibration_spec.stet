@@ -6,8 +6,7 @@ pub spec fn is_calibrated(state: State) -> Bool {
     and every camera: Camera { has_right_offset(state, camera) }
 }
 
-// If most of a camera's runners have lags in some range, its stored offset can't be outside it. And
-// it has one if they're at least three, and within 10 seconds of each other.
+// What `estimate_offset` promises holds of every camera's stored offset.
 pub proof fn misreadings_cannot_move_a_clock(
   state: State,
   camera: Camera,
@@ -16,27 +15,32 @@ pub proof fn misreadings_cannot_move_a_clock(
 ) {
   require is_calibrated(state)
 
-  spec lags = runner_lags(state, camera)
-  spec agreeing = lags.count(lag => low <= lag <= high)
+  spec runners = runner_lags(state, camera)
+  spec stored = state.cameras.row(camera)?.offset
+  spec agreeing = runners_within(runners, low, high)
 
-  require 2 * agreeing > lags.size
+  claim if outweighs_misreads(runners, low, high) {
+    stored is some(offset) and low <= offset <= high
+  }
 
-  claim if state.cameras.row(camera)?.offset is some(offset) { low <= offset <= high }
-  claim if agreeing >= 3 and high - low <= 10s { state.cameras.row(camera)?.offset is not none }
+  claim if 2 * agreeing > runners.size and stored is some(offset) { low <= offset <= high }
+  claim if 2 * agreeing > runners.size and agreeing >= 3 and high - low <= 10s {
+    stored is not none
+  }
 }
 
 // ## Each runner's lags
 
-// A runner's lag for a camera is the median of its sightings of them, and there's none without any.
+// A runner's row for a camera has each of its sightings of them, and there's none without any.
 spec fn has_right_lags(state: State, bib: Bib) -> Bool {
   every camera: Camera {
-    is_lag(state.lags.row((camera, bib)), sightings(state, camera, bib))
+    are_lags(state.sightings.row((camera, bib)), sightings(state, camera, bib))
   }
 }
 
-spec fn is_lag(stored: Duration?, seen: [Duration]) -> Bool {
+spec fn are_lags(stored: Lags?, seen: [Duration]) -> Bool {
   opaque
-  if stored is some(lag) { is_median(lag, seen) } else { seen.size == 0 }
+  if stored is some(lags) { is_permutation(lags, seen) } else { seen.size == 0 }
 }
 
 spec fn sightings(state: State, camera: Camera, bib: Bib) -> [Duration] {
@@ -82,36 +86,40 @@ spec fn has_right_offset(state: State, camera: Camera) -> Bool {
   is_calibration(state.cameras.row(camera), runner_lags(state, camera))
 }
 
-spec fn is_calibration(stored: Calibration?, lags: [Duration]) -> Bool {
+spec fn is_calibration(stored: Calibration?, runners: [Lags]) -> Bool {
   opaque
   if stored is some(found) {
-    found.runners == lags.size and is_estimate(found.offset, lags)
+    found.runners == runners.size and any listed: List<Lags> {
+      listed == runners
+        and estimate_offset(listed) returns _
+        and estimate_offset(listed) == found.offset
+    }
   } else {
-    lags.size == 0
+    runners.size == 0
   }
 }
 
-spec fn runner_lags(state: State, camera: Camera) -> [Duration] {
+spec fn runner_lags(state: State, camera: Camera) -> [Lags] {
   opaque
   lag_rows(state, camera).map(row => row.1)
 }
 
-spec fn lag_rows(state: State, camera: Camera) -> [((Camera, Bib), Duration)] {
+spec fn lag_rows(state: State, camera: Camera) -> [((Camera, Bib), Lags)] {
   opaque
 
   claim result.strictly_sorted((a, b) => a.0 < b.0)
-  claim every key: (Camera, Bib), lag: Duration {
-    result.has((key, lag)) == (key.0 == camera and state.lags.row(key) == some(lag))
+  claim every key: (Camera, Bib), lags: Lags {
+    result.has((key, lags)) == (key.0 == camera and state.sightings.row(key) == some(lags))
   }
 
-  state.lags.entries().filter(((key, _)) => key.0 == camera)
+  state.sightings.entries().filter(((key, _)) => key.0 == camera)
 }
 
 // ## Changes
 
 // Whether a change has left alone the lags, the offsets, and the photos that still have tags.
 spec fn leaves_the_rest(before: State, after: State) -> Bool {
-  (every key: (Camera, Bib) { before.lags.row(key) == after.lags.row(key) })
+  (every key: (Camera, Bib) { before.sightings.row(key) == after.sightings.row(key) })
     and (every camera: Camera { before.cameras.row(camera) == after.cameras.row(camera) })
     and every key: (Text, Text) {
       before.tags.row(key) is none
@@ -206,7 +214,9 @@ proof fn same_sightings(a: State, b: State, camera: Camera, bib: Bib) {
 proof fn same_runner_lags(a: State, b: State, camera: Camera) {
   about runner_lags(a, camera), runner_lags(b, camera)
 
-  require every bib: Bib { a.lags.row((camera, bib)) == b.lags.row((camera, bib)) }
+  require every bib: Bib {
+    a.sightings.row((camera, bib)) == b.sightings.row((camera, bib))
+  }
 
   claim runner_lags(a, camera) == runner_lags(b, camera)
 

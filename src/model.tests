@@ -62,8 +62,9 @@ fn could_be(reading: Str, bib: Str) -> Bool {
 
 fn middle(values: [Int]) -> Int { values.sorted()[(values.size - 1) / 2] }
 
-fn Model.lags(self, camera: Str) -> List<Int> {
-  var lags = List<Int>()
+// The lags of each runner whom this camera has seen clearly.
+fn Model.lags(self, camera: Str) -> List<List<Int>> {
+  var runners = List<List<Int>>()
   for bib, finish in @finishes {
     clear = @marks.filter(mark => {
       mark.camera == camera
@@ -71,17 +72,38 @@ fn Model.lags(self, camera: Str) -> List<Int> {
         and (mark.said is :nothing or mark.said == :is_runner(bib))
     })
 
-    if not clear.is_empty() { lags.push(middle(clear.map(mark => mark.time - finish))) }
+    if not clear.is_empty() { runners.push(clear.map(mark => mark.time - finish)) }
   }
 
-  lags
+  runners
+}
+
+fn near(lags: [Int], offset: Int) -> List<Int> { lags.filter(lag => (lag - offset).abs() <= 10) }
+
+fn rough_offset(runners: [List<Int>]) -> Int? {
+  usual = middle(runners.map(lags => middle(lags)))
+  if 2 * runners.count(lags => near(lags, usual) == lags) > runners.size { return usual }
+
+  all = runners.flat_map(lags => lags)
+  fitted = Map.of(all, offset => (offset, runners.count(lags => near(lags, offset).size > 0)))
+  best = all.filter(lag => all.all(other => fitted[other] <= fitted[lag]))
+  (first, last) = (try best.min(), try best.max())
+  if last - first > 20 { return none }
+  between = runners.map(lags => lags.filter(lag => first <= lag <= last))
+  middle(between.filter(lags => not lags.is_empty()).map(lags => middle(lags)))
 }
 
 fn Model.offset(self, camera: Str) -> Int? {
-  lags = @lags(camera)
-  if lags.is_empty() { return none }
-  agreeing = lags.count(lag => (lag - middle(lags)).abs() <= 10)
-  if agreeing >= 3 and agreeing > lags.size - agreeing { middle(lags) } else { none }
+  runners = @lags(camera)
+  if runners.is_empty() { return none }
+  rough = try rough_offset(runners)
+  votes = runners.map(lags => match near(lags, rough) {
+    [] => lags.sorted_by(lag => ((lag - rough).abs(), lag))[0]
+    else => middle(near(lags, rough))
+  })
+
+  agreeing = near(votes, middle(votes)).size
+  if agreeing >= 3 and agreeing > votes.size - agreeing { middle(votes) } else { none }
 }
 
 fn Model.candidates(self, mark: Mark) -> List<Text> {

@@ -3,6 +3,7 @@ import server/saved_state { Tx }
 import server/store
 import ./bibs { Bib, clear_bib, Reading }
 import ./calibration { is_calibrated, reports_every_change }
+import ./clocks { Lags }
 import ./crops { Rect }
 import ./roles { Role }
 import ./secrets { hash_secret, SecretHash }
@@ -76,6 +77,12 @@ pub LagIndexes is store.Indexes<(Camera, Bib), Duration> {
   fn add_keys(edit self, key: (Camera, Bib), _lag: Duration) { @bib.add(key.1) }
 }
 
+pub data SightingIndexes { bib: store.Index<Bib> }
+
+pub SightingIndexes is store.Indexes<(Camera, Bib), Lags> {
+  fn add_keys(edit self, key: (Camera, Bib), _lags: Lags) { @bib.add(key.1) }
+}
+
 pub data OwnerIndexes { member: store.Index<Text> }
 
 pub OwnerIndexes is store.Indexes<Bib, Text> {
@@ -136,11 +143,14 @@ pub type State {
   pub searches: store.Table<Bib, Search, store.InMemory, SearchIndexes> = store.Table(),
 
   // calibration.stet works these two out from the tags and the results.
-  pub lags: store.Table<(Camera, Bib), Duration, store.InMemory, LagIndexes> = store.Table(),
+  pub sightings: store.Table<(Camera, Bib), Lags, store.InMemory, SightingIndexes> = store.Table(),
   pub cameras: store.Table<Camera, Calibration> = store.Table(),
+
+  // Older releases kept just one lag for each runner and camera. A start replaces these rows.
+  pub old_lags: store.Table<(Camera, Bib), Duration, store.InMemory, LagIndexes> = store.Table(),
 }
 
-pub State is store.Tables
+pub State is store.Tables { old_lags as "lags" }
 
 pub const database = saved_state.Database<State>.new()
 
@@ -312,8 +322,9 @@ pub fn State.remove_member(edit self, edit tx: Tx, _member_id: Str) {
     tags: _,
     disputes: _,
     searches: _,
-    lags: _,
+    sightings: _,
     cameras: _,
+    old_lags: _,
   } = self
 
   for bib in @bibs_of(tx.user_id) {
@@ -348,8 +359,9 @@ pub State is saved_state.Stored {
       tags,
       disputes,
       searches,
-      lags: _,
+      sightings: _,
       cameras: _,
+      old_lags: _,
     } = after
 
     is_staff = tx.role >= Role.staff.level
