@@ -16,7 +16,8 @@ tags to look at. NOTES.md has the open questions and the smaller rules.
 It listens on `HOST` and `PORT` (127.0.0.1:8080), and saves everything in the folder `DATA` (data).
 The pictures are plain files in its `pictures` folder. A backup of the store leaves them out, so copy
 that folder too. A start removes only what an interrupted upload or removal left there, so restoring
-an older store loses no picture. Those that it doesn't list stay until you delete them.
+an older store loses no picture. Those that it doesn't list stay until you delete them. The first
+start on an older release's store works out its cameras' offsets afresh.
 
 In another shell, this calibrates a camera that's 90 seconds fast, and shares a photo:
 
@@ -164,7 +165,8 @@ The numbers are those of the rules in NOTES.md. REVIEWS.md has a known bug in ea
   10 seconds outside it and fits fewer runners.
 - *Proved:* If most runners have all of their lags in some range, so does any offset that the camera
   gets. It gets one if they're at least three, and the range is at most 10 seconds.
-- *Only tested:* Just where in the range the offset is, and that a tie gives none.
+- *Only tested:* Just where in the range the offset is, that a tie gives none, and that an older
+  release's store gets the right offsets.
 
 **Disputes (7)**
 - *Proved:* A dispute stops each tag that gave the runner that photo, and changes no other. While it

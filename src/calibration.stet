@@ -2,9 +2,10 @@
 // says what that means.
 part calibration_spec
 
+import server/rules
 import ./bibs { Bib }
 import ./clocks { estimate_offset, Lags, outweighs_misreads, runners_within }
-import ./state { Camera, Calibration, State, Tag }
+import ./state { Camera, Calibration, database, State, Tag }
 
 // Runs at the end of every change, so that no route can forget it.
 pub fn recalibrate(before: State, edit after: State) {
@@ -21,10 +22,28 @@ pub fn recalibrate(before: State, edit after: State) {
   update_runners(edit after, bibs)
 }
 
+// Works out an older release's offsets afresh, so call it before serving. `recalibrate` does that
+// for each runner whose old row goes, and the rows that are left say where to go on after a crash.
+pub fn replace_old_lags() {
+  while database.state().old_lags.size() > 0 {
+    database.change(rules.no_caller(), (state, tx) => {
+      tx.allow_when_full()
+      for key in state.old_lags.all_by(it => it.bib).limit(5_000).keys() {
+        state.old_lags.remove(key)
+      }
+    })
+  }
+}
+
 fn bibs_affected(before: State, after: State) -> Set<Bib> {
   var bibs = Set<Bib>()
   _ = after.finishes.all_changes(before.finishes, (bib, _, _) => {
     bibs.add(bib)
+    true
+  })
+
+  _ = after.old_lags.all_changes(before.old_lags, ((_, bib), _, lag) => {
+    if lag is none { bibs.add(bib) }
     true
   })
 

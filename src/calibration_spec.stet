@@ -89,11 +89,10 @@ spec fn has_right_offset(state: State, camera: Camera) -> Bool {
 spec fn is_calibration(stored: Calibration?, runners: [Lags]) -> Bool {
   opaque
   if stored is some(found) {
-    found.runners == runners.size and any listed: List<Lags> {
-      listed == runners
-        and estimate_offset(listed) returns _
-        and estimate_offset(listed) == found.offset
-    }
+    found.runners == runners.size
+      and runners.size <= Size.max_items()
+      and estimate_offset(runners) returns _
+      and if estimate_offset(runners) returns offset { offset == found.offset }
   } else {
     runners.size == 0
   }

@@ -11,6 +11,7 @@ import server/members
 import server/saved_state
 import ./accounts
 import ./answers
+import ./calibration
 import ./claims
 import ./galleries
 import ./links
@@ -66,6 +67,7 @@ fn main() {
   // Check the settings first, since opening the data may upgrade it, and that can't be undone.
   http_config.validate(host)
   with saved_state.Store = database.open() {
+    calibration.replace_old_lags()
     members.add_admin_from_env(
       "ORGANIZER_NAME",
       "ORGANIZER_PASSWORD",

@@ -1,10 +1,13 @@
 // A misread bib may be that of a runner whom the camera has also seen clearly.
 import random
-import server/scenarios { TestClient }
+import server/rules
+import server/saved_state
+import server/scenarios { kill, start, stored_rows, TestClient }
 import ./main
 import ./scenes {
   gallery, organizer, post_results, runner, server_settings, share, shoot, Shot, visit,
 }
+import ./state { Calibration, database }
 
 with scenarios
 
@@ -66,6 +69,43 @@ test "a misread tag doesn't cancel its runner's right one, be it earlier, later 
       _ = race.shoot(seconds, ["901"])
       race.expect_right_clock()
     }
+  })
+}
+
+// Leaves the store as an older release did, with each runner's earliest lag and the wrong offset.
+fn keep_one_lag_each() {
+  with saved_state.Store = database.open() {
+    database.change(rules.no_caller(), (state, _) => {
+      for (key, lags) in state.sightings.all().to_list() {
+        state.old_lags.put(key, lags[0])
+        state.sightings.remove(key)
+      }
+
+      state.cameras.put("north", Calibration { runners: 5, offset: -1h })
+    })
+
+    database.close()
+  }
+}
+
+fn start_on_either_data() -> u8 {
+  if Env.get("OLD_DATA") is not none {
+    keep_one_lag_each() catch _ { return 1 }
+  }
+
+  main.main()
+}
+
+test "a race that an older release stored gets the right offset" {
+  scenarios.run(start_on_either_data, settings: server_settings, () => {
+    race = Race()
+    right = race.shoot(-3600, five)
+    _ = race.shoot(-7200, five[..3])
+    kill()
+    start(["OLD_DATA=1"])
+    race.expect_right_clock()
+    race.expect_verdicts(right, "matched")
+    expect stored_rows("lags").is_empty() and stored_rows("sightings").size == 5
   })
 }
 
