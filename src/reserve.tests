@@ -1,0 +1,103 @@
+// Once a store is down to its reserve, only an objection may make it any bigger. The library lets
+// staff's changes through, so this has them try every route that writes.
+import runtime
+import server/scenarios { kill, served_routes, start, stored_rows }
+import ./main
+import ./scenes {
+  ask, at, gallery, issue_code, join, make_link, marking, race_picture, send_code, server_settings,
+  shoot, start_race, tag_id,
+}
+
+with scenarios
+
+fn start_full_or_not() -> u8 {
+  runtime.simulate_memory_shortage(Env.get("FULL") is not none)
+  main.main()
+}
+
+fn stored_bytes() -> Int { stored_rows().sum(row => row.key.size + row.value.size) }
+
+// These are what the reserve is for, or come with a runner's own objection.
+const objections: List<Text> = [
+  "POST /login",
+  "POST /logout",
+  "DELETE /me",
+  "PUT /galleries/:bib/opt-out",
+  "DELETE /galleries/:bib/opt-out",
+  "POST /galleries/:bib/photos/:id/dispute",
+  "DELETE /galleries/:bib/links/:id",
+  "DELETE /galleries/:bib/search",
+]
+
+data Attempt { route: Text, path: Text, body: List<u8>, status: Int }
+
+fn attempt(route: Str, values: [Str], body: [u8], status: Int) -> Attempt {
+  var path = "", used = 0
+  for part in route.split('/').list()[1..] {
+    path += if part.starts_with(":") { "/{values[used]}" } else { "/{part}" }
+    if part.starts_with(":") { used += 1 }
+  }
+
+  Attempt { route, path, body, status }
+}
+
+test "nothing but an objection adds to a store that's down to its reserve" {
+  scenarios.run(start_full_or_not, settings: server_settings, () => {
+    olga = start_race([("101", 0), ("102", 0)])
+    shot = shoot(olga, "north", 90, [("10?", 0), ("*", 40)])
+    (id, first, second) = (shot.id, tag_id(shot.tags[0]), tag_id(shot.tags[1]))
+    (member, code) = (join("ann").text_at("id"), issue_code("102"))
+    expect send_code(olga, "101", issue_code("101")).status() == 204
+    expect ask(olga, "101", "red cap").status() == 204
+    _ = issue_code("103")
+    kill()
+    start(["FULL=1"])
+
+    result = "\{\"results\":[\{\"bib\":\"102\",\"finished_at\":\"{at(1)}\"}]}"
+    attempts = [
+      attempt("POST /join", [], `{"name":"bo","password":"bo password"}`, 507),
+      attempt("PUT /members/:id/role", [member], `{"role":"crew"}`, 204),
+      attempt("POST /results", [], result.replace("102\"", "103\""), 507),
+      attempt("POST /results", [], result, 200),
+      attempt("POST /claim-codes", [], `{"bibs":["104"]}`, 507),
+      attempt("POST /claim-codes", [], `{"bibs":["103"]}`, 201),
+      attempt("POST /galleries/:bib/claim", ["102"], "\{\"code\":\"{code}\"}", 507),
+      attempt("POST /galleries/:bib/links", ["101"], `{"lifetime_seconds":60}`, 507),
+      attempt("PUT /galleries/:bib/search", ["101"], `{"description":"a red cap"}`, 507),
+      attempt("PUT /galleries/:bib/search", ["101"], `{"description":"red hat"}`, 204),
+      attempt("POST /searches/:bib/answer", ["101"], `{"tags":[]}`, 507),
+      Attempt {
+        ..attempt("POST /photos", [], race_picture, 507),
+        path: "/photos?camera=a&taken_at={at(0)}",
+      },
+      attempt("POST /photos/:id/tags", [id], "\{\"tags\":[{marking("*", 0)}]}", 507),
+      attempt("POST /photos/:id/tags", [id], `{"tags":[]}`, 507),
+      attempt("PUT /photos/:id/tags/:tag_id/decision", [id, first], `{"bib":"101"}`, 507),
+      attempt("PUT /photos/:id/tags/:tag_id", [id, first], marking("101", 0), 507),
+      attempt("PUT /photos/:id/tags/:tag_id", [id, first], marking("10??", 0), 507),
+      attempt("PUT /photos/:id/tags/:tag_id", [id, first], marking("10?", 170), 507),
+      attempt("PUT /photos/:id/tags/:tag_id", [id, first], marking("1?1", 1), 204),
+      attempt("DELETE /photos/:id/tags/:tag_id", [id, second], "", 204),
+      attempt("DELETE /photos/:id", [id], "", 204),
+      attempt("DELETE /results/:bib", ["102"], "", 204),
+      attempt("DELETE /galleries/:bib/claim", ["101"], "", 204),
+    ]
+
+    json_client = olga.with_header("content-type", "application/json")
+    var wrong = List<Text>()
+    for i, sent in attempts {
+      before = stored_bytes()
+      client = json_client.with_header("idempotency-key", "key-{i}")
+      reply = client.call_with_bytes(sent.route.cut(' ').0, sent.path, sent.body)
+      if reply.status() != sent.status or stored_bytes() > before {
+        wrong.push("{sent.route} got {reply.status()}, and added {stored_bytes() - before}")
+      }
+    }
+
+    expect wrong == []
+    for (method, path) in served_routes() {
+      route = "{method} {path}"
+      expect method == "GET" or objections.has(route) or attempts.any(sent => sent.route == route)
+    }
+  })
+}
