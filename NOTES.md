@@ -12,7 +12,7 @@ None.
 6. A few misread bibs can't throw off a camera's clock, even when they read as runners whom it has seen.
 7. A photo that I've disputed isn't in my gallery or my links until staff say that I'm in it.
 8. Once I opt out, no link shows an undecided box whose partly read bib fits mine, in a photo taken within a minute of my finish.
-9. I can opt out, dispute a photo and revoke a link even when the store is full.
+9. I can sign in, opt out, dispute a photo and revoke a link even when the store is full, also after a restart.
 10. Asking staff to search gives me no photo until they answer, and tells me nothing about anyone else.
 11. An answer gives all of its tags or none, and never overrides a match, an earlier decision or my dispute.
 12. Only staff and I ever see my description and their note, even after the gallery changes hands.
@@ -88,5 +88,5 @@ None.
 - A photo has at most 100 tags, and a gallery 100 live links, each for up to 366 days.
 - A request has at most 1,000 results or bibs, and a dispute's reason 1,000 bytes.
 - A search's description has 1 to 1,000 bytes. An answer has at most 200 tags, and a note of 1,000 bytes.
-- Once 76% of the server's memory is used, new claim codes, results, photos, tags, searches and longer descriptions get 507 even from staff, so that there's room left for opt-outs and disputes. Staff can still correct, decide and remove, and a runner can remove their search. A full store may refuse an answer too: they get 507 from just short of 77%.
+- A full store keeps room for objections by refusing other changes with 507, even from staff. README.md says which, and when. A runner can still remove their search, or reword it to be no longer.
 - One server holds one race.

@@ -113,15 +113,38 @@ under 16 pixels wide or high, or if one of these is true of each of the runner's
 
 Then `shared_square` is null, and the square's route gets 404.
 
+### When the store is full
+
+The store is in memory, whose limit is `STET_MEMORY` or else the machine's. Changes get 507 in this
+order, so that there's room left to object. A restart can add 3% to what the same rows take.
+
+| Memory used | What's refused from then on |
+|-|-|
+| 68% | New accounts, claims, links, codes, results, photos, tags and searches, and longer descriptions |
+| 69% | Decisions and answers |
+| 73% | A tag's correction, if it's to another clear bib or takes more bytes than what it replaces |
+| 77% | A runner's sign-in or opt-out. Staff can go on opting runners out for a while |
+
+Staff can always remove tags, photos and results, and make any other correction. From 69%, those
+changes and the others that still work ignore an `idempotency-key`, except for objections, so a repeat
+runs again.
+
+At 128 MB, a full store took 23,000 to 51,000 corrections of `*` to a clear bib. After those and a
+restart, the fewest opt-outs that there was room for was 49,000, and without them it was 331,000.
+Sign-ins and disputes share that room. slow/reserve_limits.py measures it, and runs vary a good deal.
+
+Under 112 MB, a full store may have no room to check a password, and sign-ins then get 503. A store
+that an older release filled is past all of these limits, so start it with a quarter more memory.
+
 ## What makes sure of the rules
 
-The numbers are those of the rules in NOTES.md. REVIEWS.md has a known bug in each of rules 6 and 9.
+The numbers are those of the rules in NOTES.md.
 
 **Private galleries (1)**
 - *Proved:* Only its owner can use a gallery's list, pictures, disputes and links. Any other member
   gets the same 404, whatever is stored. It lists every photo that a tag gives the runner, and lists
   or sends no other. A member gets a gallery exactly when it's free and they send its code, which
-  then stops working.
+  then stops working, unless the store is full and refuses the claim.
 - *Only tested:* The `boxes` in the list. That the code which staff are shown is the one that works.
 
 **Matching (1, 2)**
@@ -180,9 +203,10 @@ The numbers are those of the rules in NOTES.md. REVIEWS.md has a known bug in ea
 **A full store (9)**
 - *Proved:* Only that opting out, disputing, revoking a link and removing a search each ask for the
   room that a full store keeps in reserve.
-- *Only tested:* That they then work, and that searches, answers and staff's additions leave them room.
-- *Not promised:* That the room lasts. Enough objections or staff decisions use it up, and a runner's
-  opt-out then gets 507. Staff can go on opting runners out for a while. A full disk isn't tested.
+- *Only tested:* That they then work, as do sign-ins, also after a restart. That no other route adds to
+  a store that's down to its reserve.
+- *Not promised:* That the room outlasts more objections than are measured above. A full disk isn't
+  tested.
 
 **Asking for a search (10)**
 - *Proved:* Opening, rewording or removing a search changes nothing else. While the store has room,
@@ -246,4 +270,4 @@ answer at the same time, play scenes with and without something private to see w
 tell, remove a picture during its download, and inject crashes and disk faults into uploads and
 removals. They restore older stores to see that no picture is lost. test/big_race.py runs 50,000
 runners, a 32 MB picture and an answer of 200 tags through the built program, and test/full_store.py
-fills its memory.
+and test/room_to_object.py fill its memory.

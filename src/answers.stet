@@ -138,7 +138,7 @@ spec fn overrides_nothing(before: State, after: State, bib: Bib) -> Bool {
 
 fn answer(staff: Staff<Text>, request: Request, bib: Bib, given: Answer) -> Response {
   has_no_repeats = Set.of(given.tags.map(entry => entry.photo)).size == given.tags.size
-  is_full = reserve.is_closed_to_answers()
+  is_full = reserve.is_closed_to_decisions()
   database.write(request, staff, (state, tx) => {
     claim succeeds
       == (has_open_search(old state, old tx.members, bib)

@@ -6,6 +6,7 @@ import server/saved_state { Tx }
 import server/verbs { Verbs }
 import ./access { as_owner, is_blank_refusal, owns }
 import ./bibs { Bib }
+import ./reserve
 import ./secrets { hash_secret, new_secret }
 import ./state { database, Link, State }
 
@@ -22,6 +23,7 @@ data NewLink is Json { id: Text, token: Text, expires_at: Moment }
 
 // Only the token's hash is stored, so this is the one time that it's shown.
 fn create(caller: SignedIn<Text>, request: Request, bib: Bib, wanted: WantedLink) -> Response {
+  is_full = reserve.is_reached()
   database.write(request, caller, (state, tx) => {
     claim owns(old state, old tx.user_id, bib)
       or (fails error.Error(refusal) and is_blank_refusal(refusal))
@@ -42,6 +44,7 @@ fn create(caller: SignedIn<Text>, request: Request, bib: Bib, wanted: WantedLink
       fail error.conflict("You've opted out, so a link would show nothing.", code: "opted_out")
     }
 
+    if is_full { fail reserve.no_room() }
     remove_expired(edit state, bib, tx.now)
     new = NewLink {
       id: tx.new_id(),

@@ -2,6 +2,7 @@
 import error
 import json { Json }
 import server/http { Created, Reply, Request, Response, Staff }
+import server/rules
 import server/verbs { Verbs }
 import ./bibs { Bib, Reading }
 import ./crops { Rect }
@@ -118,11 +119,9 @@ fn download(_: Crew, id: Str) -> Response {
 fn delete(staff: Staff<Text>, request: Request, id: Str) -> Response {
   file = database.state().photos.get(id)?.file  // A photo's file never changes.
   if file is some(name) { pictures.mark_pending(name) }
-  response = database.write(request, staff, (state, _) => {
+  response = database.write(request, reserve.author(rules.staff(staff)), (state, _) => {
     if not state.photos.has(id) { fail error.not_found() }
-    state.photos.remove(id)
-    _ = state.disputes.remove_range(:under(id))
-    for key in state.tags.keys_in(:under(id)) { state.tags.remove(key) }
+    remove_photo(edit state, id)
     http.empty(204)
   }) catch e {
     if file is some(name) and e.had_no_effect() { pictures.keep(name) }
@@ -131,6 +130,29 @@ fn delete(staff: Staff<Text>, request: Request, id: Str) -> Response {
 
   if file is some(name) and not response.is_repeat { pictures.discard(name) }
   response
+}
+
+fn remove_photo(edit state: State, id: Str) {
+  claim state.photos.row(id) is none and state.photos.differs_only_at((old state).photos, id)
+  claim every key: (Text, Text) {
+    state.tags.row(key) == if key.0 == id { none } else { (old state).tags.row(key) }
+  }
+
+  claim every other: Text, bib: Bib {
+    other == id or state.has_disputed(other, bib) == (old state).has_disputed(other, bib)
+  }
+
+  state.photos.remove(id)
+  _ = state.disputes.remove_range(:under(id))
+  keys = state.tags.keys_in(:under(id))
+  for done, key in keys {
+    invariant every other: (Text, Text) {
+      state.tags.row(other)
+        == if keys[..done].has(other) { none } else { (old state).tags.row(other) }
+    }
+
+    state.tags.remove(key)
+  }
 }
 
 data CameraView { name: Camera, runners: Int, offset_ms: Int? }

@@ -1,18 +1,26 @@
-// Keeps room in a full store for opt-outs, disputes and revocations.
+// Keeps room in a full store for sign-ins, opt-outs, disputes and revocations.
 //
-// The store refuses additions once 75% of memory is used, but lets those that call
-// `allow_when_full` into a small reserve. It lets staff in too, so a route by which they add rows
-// has to stop before they've used it up.
+// The store refuses a runner's sign-in or opt-out once 77% of memory is used, but lets staff go on.
+// And the same rows take up to 3% more after a restart. So every other change that adds anything
+// has to stop at 73%, or sooner.
 import error
 import serving
+import server/rules
 
-// A change can't measure memory, so call this before it. It's true before sign-ins are refused, at
-// 77%.
-pub fn is_reached() -> Bool { serving.lasts_past(76, 0) }
+// A change can't measure memory, so call these before it.
+pub fn is_reached() -> Bool { serving.lasts_past(68, 0) }
 
-// Answers may go a little further, so that staff can finish the searches that are open. This is
-// true 256 KB before sign-ins are refused.
-pub fn is_closed_to_answers() -> Bool { serving.lasts_past(77, 64) }
+// Decisions and answers may go a little further, so that staff can finish some of what's waiting.
+pub fn is_closed_to_decisions() -> Bool { serving.lasts_past(69, 0) }
+
+// This leaves room for corrections even after a restart.
+pub fn is_closed_to_corrections() -> Bool { serving.lasts_past(73, 0) }
+
+// The author of a change that a full store may accept, and that isn't an objection. The reply
+// that's kept for an idempotency key would take room too.
+pub fn author(take by: rules.Actor<Text>) -> rules.Actor<Text> {
+  if is_closed_to_decisions() { by.ignore_idempotency_key() } else { by }
+}
 
 // It has the status and the code of the store's own refusal.
 pub fn no_room() -> error.Error {

@@ -7,6 +7,7 @@ import ./bibs { Bib }
 import ./matching { verdict_on }
 import ./paging { page_of, Paging, PhotoPage }
 import ./photos { PhotoView }
+import ./reserve
 import ./results
 import ./state { Tag, database, Photo, State }
 
@@ -71,6 +72,7 @@ fn decide(
   decision: Decision,
 ) -> Response {
   chosen = error.check_field("bib", decision.bib, "is needed")
+  is_full = reserve.is_closed_to_decisions()
   database.write(request, staff, (state, _) => {
     claim if succeeds {
       (old state).tags.row((id, tag_id)) is some(before)
@@ -92,6 +94,7 @@ fn decide(
     }
 
     decide_tag(edit state, id, tag_id, chosen)
+    if is_full { fail reserve.no_room() }
     http.empty(204)
   })
 }

@@ -2,6 +2,7 @@
 import error
 import json { Json }
 import server/http { Request, Response, SignedIn }
+import server/rules
 import server/saved_state { Tx }
 import server/verbs { Verbs }
 import ./access { as_owner, is_blank_refusal, owns }
@@ -20,7 +21,7 @@ data WantedSearch is Json { description: Description }
 
 fn ask(caller: SignedIn<Text>, request: Request, bib: Bib, wanted: WantedSearch) -> Response {
   is_full = reserve.is_reached()
-  database.write(request, caller, (state, tx) => {
+  database.write(request, reserve.author(rules.caller(caller)), (state, tx) => {
     claim owns(old state, old tx.user_id, bib)
       or (fails error.Error(refusal) and is_blank_refusal(refusal))
 

@@ -99,6 +99,7 @@ def play():
     pictures += until_refused(lambda: send("POST", upload_path(0), PICTURE, staff))
     assert len(os.listdir("data/pictures")) == pictures, "a refused picture was kept"
     call("POST", "/galleries/101/links", {"lifetime_seconds": 3600}, ann, status=507)
+    call("POST", "/join", {"name": "di", "password": "di password"}, status=507)
 
     # Nobody can add to the searches, not even staff who have galleries of their own.
     for bib, token in [("202", bo), ("101", ann), ("901", staff), ("902", staff)]:
