@@ -291,6 +291,30 @@ test "a runner who asks again after an answer goes to the back, without the note
   })
 }
 
+test "a note for one owner doesn't reach the next" {
+  with_race(race => {
+    race.ann_asks()
+    first = race.olga.get("/searches")
+    expect race.olga.delete("/galleries/101/claim").status() == 204
+    cy = runner("cy", "101")
+    expect ask(cy, "101", "red cap").status() == 204
+
+    unnamed = json.object().put("tags", List<Text>()).put("note", "We saw no pump")
+    expect race.olga.post("/searches/101/answer", unnamed.finish()).status() == 400
+    late = unnamed.put("search", first.text_at("searches.0.id")).finish()
+    expect race.olga.post("/searches/101/answer", late).status() == 409
+    expect search_of(cy, "101").body == `{"status":"open","description":"red cap","note":null}`
+
+    in_time = unnamed.put("search", race.olga.get("/searches").text_at("searches.0.id")).finish()
+    expect ask(cy, "101", "blue cap").status() == 204
+    kill()
+    start([])
+    for status in [204, 404] {
+      expect race.olga.post("/searches/101/answer", in_time).status() == status
+    }
+  })
+}
+
 test "only staff list and answer searches, with at most 200 tags and 1,000 bytes" {
   with_race(race => {
     a = race.shoot(0s, [("10?", on_left)])
