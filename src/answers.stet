@@ -27,6 +27,10 @@ spec fn has_open_search(state: State, members: Members, bib: Bib) -> Bool {
   state.searches.row(bib)?.status is some(:open(_)) and has_live_owner(state, members, bib)
 }
 
+spec fn is_open_as(state: State, bib: Bib, search_id: Str) -> Bool {
+  state.searches.row(bib)?.status is some(:open(id)) and id == search_id
+}
+
 fn is_searching(state: State, members: Members, bib: Bib) -> Bool {
   claim result == has_open_search(state, members, bib)
 
@@ -36,7 +40,7 @@ fn is_searching(state: State, members: Members, bib: Bib) -> Bool {
     and members.get(id) is not none
 }
 
-data OpenSearch is Json { bib: Bib, description: Description }
+data OpenSearch is Json { id: Text, bib: Bib, description: Description }
 
 data SearchPage { searches: List<OpenSearch>, next: Text? }
 SearchPage is Json { writes_null = true }
@@ -45,8 +49,9 @@ fn list(_: Staff<Text>, request: Request, paging: Paging) -> SearchPage {
   members = database.members()
   database.read(request, state => {
     page = state.searches.all_by(it => it.place).page(paging.from, paging.limit, (bib, search) => {
+      :open(id) = search.status else return none
       if not is_searching(state, members, bib) { return none }
-      some(OpenSearch { bib, description: search.description })
+      some(OpenSearch { id, bib, description: search.description })
     })
 
     SearchPage { searches: page.items, next: page.next }
@@ -97,7 +102,7 @@ fn list_leads(_: Staff<Text>, request: Request, bib: Bib, paging: Paging) -> Lea
 
 data Entry is Json { photo: Text, tag: Text }
 type Entries = List<Entry> where it.size <= 200, "must have at most 200 tags"
-data Answer is Json { tags: Entries, note: Note = "" }
+data Answer is Json { search: Text, tags: Entries, note: Note = "" }
 
 spec fn are_leads(state: State, bib: Bib, entries: [Entry]) -> Bool {
   every entry in entries {
@@ -150,13 +155,16 @@ fn answer(staff: Staff<Text>, request: Request, bib: Bib, given: Answer) -> Resp
     claim if fails { identical(state, old state) }
     claim overrides_nothing(old state, state, bib) and keeps_disputes(old state, state)
 
+    // A note reaches only the search that it was written for.
+    claim identical(state, old state) or is_open_as(old state, bib, given.search)
+
     claim state.searches.differs_only_at((old state).searches, bib)
     claim if succeeds {
       (old state).searches.row(bib) is some(search)
         and state.searches.row(bib) == some(Search { ..search, status: :answered(given.note) })
     }
 
-    if not is_searching(state, tx.members, bib) { fail error.not_found() }
+    check_search(state, tx.members, bib, given.search)
     error.check(has_no_repeats, "A photo is listed twice.", code: "repeated_photo")
     check_leads(state, bib, given.tags)
     if is_full { fail reserve.no_room() }
@@ -165,6 +173,10 @@ fn answer(staff: Staff<Text>, request: Request, bib: Bib, given: Answer) -> Resp
     _ = state.searches.update(bib, search => { search.status = :answered(given.note) })
     http.empty(204)
   })
+}
+
+fn check_search(state: State, members: Members, bib: Bib, _search_id: Text) {
+  if not is_searching(state, members, bib) { fail error.not_found() }
 }
 
 fn check_leads(state: State, bib: Bib, entries: [Entry]) {

@@ -7,7 +7,7 @@ import ./crops { Rect }
 import ./main
 import ./scenes {
   Shot, answer, ask, at, decide, dispute, gallery, hire, issue_code, organizer, post_results,
-  read_list, runner, send_code, server_settings, share, shoot, tag_id, visit,
+  read_list, runner, search_id, send_code, server_settings, share, shoot, tag_id, visit,
 }
 
 with scenarios
@@ -237,8 +237,10 @@ test "an answer gives no tag if one has gone to someone else, and may give none 
     expect race.verdict(a) == `ambiguous ["101","102"]` and race.verdict(b) == `assigned ["102"]`
     expect race.queue() == ["101 red cap"]
 
-    expect race.olga.post("/searches/101/answer", `{}`).status() == 400
-    expect race.olga.post("/searches/101/answer", `{"tags":[]}`).status() == 204
+    named = json.object().put("search", search_id(race.olga, "101"))
+    expect race.olga.post("/searches/101/answer", named.finish()).status() == 400
+    expect race.olga.post("/searches/101/answer", named.put("tags", List<Text>()).finish()).status()
+      == 204
     expect search_of(race.ann, "101").body
       == `{"status":"answered","description":"red cap","note":""}`
     expect gallery(race.ann, "101") == []
@@ -312,6 +314,38 @@ test "a note for one owner doesn't reach the next" {
     for status in [204, 404] {
       expect race.olga.post("/searches/101/answer", in_time).status() == status
     }
+  })
+}
+
+test "a search keeps its id while it's reworded, and no other search takes its answer" {
+  with_race(race => {
+    a = race.shoot(0s, [("10?", on_left)])
+    race.ann_asks()
+    first = search_id(race.olga, "101")
+    expect ask(race.ann, "101", "blue cap").status() == 204
+    expect search_id(race.olga, "101") == first
+
+    ended = match each("removed", "answered", "taken back") {
+      "removed" => race.ann.delete("/galleries/101/search")
+      "answered" => answer(race.olga, "101", [])
+      else => {
+        _ = race.olga.delete("/galleries/101/claim")
+        send_code(race.ann, "101", issue_code("101"))
+      }
+    }
+
+    expect ended.status() == 204
+    entry = json.object().put("photo", a.id).put("tag", tag_id(a.tags[0])).finish()
+    late = "\{\"search\":\"{first}\",\"tags\":[{entry}]}"
+    expect race.olga.post("/searches/101/answer", late).status() == 404
+    race.ann_asks()
+    race.bo_asks()
+    for bib in ["101", "102"] {
+      expect race.olga.post("/searches/{bib}/answer", late).status() == 409
+    }
+
+    expect race.queue() == ["101 red cap", "102 green vest"]
+    expect race.verdict(a) == `ambiguous ["101","102"]`
   })
 }
 

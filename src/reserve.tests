@@ -4,8 +4,8 @@ import runtime
 import server/scenarios { kill, served_routes, start, stored_rows }
 import ./main
 import ./scenes {
-  ask, at, gallery, issue_code, join, make_link, marking, race_picture, send_code, server_settings,
-  shoot, start_race, tag_id,
+  ask, at, gallery, issue_code, join, make_link, marking, race_picture, search_id, send_code,
+  server_settings, shoot, start_race, tag_id,
 }
 
 with scenarios
@@ -65,7 +65,12 @@ test "nothing but an objection adds to a store that's down to its reserve" {
       attempt("POST /galleries/:bib/links", ["101"], `{"lifetime_seconds":60}`, 507),
       attempt("PUT /galleries/:bib/search", ["101"], `{"description":"a red cap"}`, 507),
       attempt("PUT /galleries/:bib/search", ["101"], `{"description":"red hat"}`, 204),
-      attempt("POST /searches/:bib/answer", ["101"], `{"tags":[]}`, 507),
+      attempt(
+        "POST /searches/:bib/answer",
+        ["101"],
+        "\{\"search\":\"{search_id(olga, "101")}\",\"tags\":[]}",
+        507,
+      ),
       Attempt {
         ..attempt("POST /photos", [], race_picture, 507),
         path: "/photos?camera=a&taken_at={at(0)}",

@@ -149,15 +149,27 @@ pub fn read_list(
 
 pub fn tag_id(tag_path: Str) -> Str { tag_path.cut_last('/').1 else panic("it's a path") }
 
-// `tags` has the path of each tag to give.
+// The id of this bib's open search, if the client is shown one.
+pub fn search_id(client: TestClient, bib: Str) -> Text {
+  page = client.get("/searches")
+  if page.status() != 200 { return "unknown" }
+  for i in 0..page.int_at("searches.size") {
+    if page.text_at("searches.{i}.bib") == bib { return page.text_at("searches.{i}.id") }
+  }
+
+  "unknown"
+}
+
+// Answers the search that's open now. `tags` has the path of each tag to give.
 pub fn answer(client: TestClient, bib: Str, tags: [Text], note: Str = "") -> Reply {
   entries = tags.map(path => {
     id = path.trim_prefix("/photos/").cut('/').0
     json.object().put("photo", id).put("tag", tag_id(path)).finish()
   })
 
+  search = json.quote(search_id(client, bib))
   client.post(
     "/searches/{bib}/answer",
-    "\{\"tags\":[{entries.join(",")}],\"note\":{json.quote(note)}}",
+    "\{\"search\":{search},\"tags\":[{entries.join(",")}],\"note\":{json.quote(note)}}",
   )
 }

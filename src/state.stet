@@ -102,7 +102,7 @@ pub LinkIndexes is store.Indexes<(Bib, Text), Link> {
 pub type Description = Text where 1 <= it.size <= 1_000, "must be 1 to 1,000 bytes"
 pub type Note = Text where it.size <= 1_000, "must be at most 1,000 bytes"
 
-// `place` is an id that was made when the search opened, so the oldest sorts first.
+// `place` is the search's id. It was made when the search opened, so the oldest sorts first.
 pub type SearchStatus = open(place: Text) | answered(Note)
 
 // A runner's request that staff find their missing photos.

@@ -195,8 +195,10 @@ def search():
 
     views = [call("GET", f"/photos/{photo}", token=staff) for photo in photos]
     tags = [{"photo": view["id"], "tag": view["tags"][-1]["id"]} for view in views]
+    search_id = call("GET", "/searches", token=staff)["searches"][0]["id"]
+    answer = {"search": search_id, "tags": tags, "note": "\x01" * 1_000}
     with timed("answer with 200 of them"):
-        call("POST", "/searches/30000/answer", {"tags": tags, "note": "\x01" * 1_000}, staff)
+        call("POST", "/searches/30000/answer", answer, staff)
     for photo in photos:
         call("GET", f"/galleries/30000/photos/{photo}/picture", token=bo)
 

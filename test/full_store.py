@@ -57,7 +57,7 @@ def until_refused(add):
 
 
 def open_searches(staff, count):
-    """Returns their bibs. Staff own the galleries, since signing up is slow."""
+    """Staff own the galleries, since signing up is slow."""
     bibs = list(itertools.islice(new_bibs, count))
     results = [{"bib": bib, "finished_at": at(0)} for bib in bibs]
     call("POST", "/results", {"results": results}, staff)
@@ -68,7 +68,12 @@ def open_searches(staff, count):
 
     with ThreadPoolExecutor(8) as pool:
         list(pool.map(open_search, call("POST", "/claim-codes", {"bibs": bibs}, staff)["codes"]))
-    return bibs
+
+
+def answer_oldest(staff):
+    search = call("GET", "/searches?limit=1", token=staff)["searches"][0]
+    answer = {"search": search["id"], "tags": [], "note": "x" * 1_000}
+    return send("POST", f"/searches/{search['bib']}/answer", answer, staff)
 
 
 def play():
@@ -85,7 +90,8 @@ def play():
     claim(staff, staff, "901")
     claim(staff, staff, "902")
     call("PUT", "/galleries/901/search", {"description": "red cap"}, staff)
-    searching = [bib for _ in range(5) for bib in open_searches(staff, 1_000)]
+    for _ in range(5):
+        open_searches(staff, 1_000)
     untagged = iter([upload(staff, 0, []) for _ in range(500)])
 
     # Staff add all that they can, in each way. One batch may be refused while there's still room
@@ -109,10 +115,7 @@ def play():
     call("GET", "/galleries/101/search", token=ann, status=404)
 
     # Staff can answer some searches, though notes for all of them would use up the reserve.
-    reply = {"tags": [], "note": "x" * 1_000}
-    paths = (f"/searches/{bib}/answer" for bib in searching)
-    answered = until_refused(lambda: send("POST", next(paths), reply, staff))
-    assert answered > 0
+    assert until_refused(lambda: answer_oldest(staff)) > 0
 
     # Staff can still correct what's there, and runners can still sign in.
     call("POST", "/results", {"results": [{"bib": "303", "finished_at": at(3601)}]}, staff)
