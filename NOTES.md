@@ -46,7 +46,7 @@ None.
 **Searches**
 - A gallery has at most one search, and it takes a result to open or reword it. Rewording an open one keeps its place in the queue. Asking again after an answer drops the note, and goes to the back.
 - Only an answer closes a search. It stays open through ordinary decisions, and if the result is removed.
-- An answer closes whichever search is open, even if the runner has reworded it since staff read it.
+- An answer names its search by `id`, and gets 409 if the bib's open search is another. Rewording an open search keeps its id, so an answer closes it even if that was after staff read it. Any other search has a new id.
 - A search goes for good when its owner removes it or deletes their account, or the gallery is taken back. The tags that it gave stay.
 - A *gap* is a photo's corrected time less the runner's finish. Without an offset or a result there's none, and so no lead. Its limits are on either side, and inclusive. They and the order go by the exact gap, and `gap_ms` is rounded down.
 - A *lead* is an `ambiguous`, `unmatched` or `disputed` tag, in a photo that the runner neither has nor disputes, for one of three reasons:

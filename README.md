@@ -77,9 +77,9 @@ The roles are `runner`, `crew`, `staff` and `organizer`, and each includes those
 | staff | `DELETE /results/:bib`, `DELETE /photos/:id` | |
 | staff | `GET /review`, `GET /disputes` | Photos with a tag that needs a decision |
 | staff | `PUT /photos/:id/tags/:tag_id/decision` `{bib}` | Says who it is, or with null, nobody |
-| staff | `GET /searches` | The open searches, oldest first |
+| staff | `GET /searches` | The open searches, oldest first, as `{id, bib, description}` |
 | staff | `GET /searches/:bib/leads` | Tags that may be that runner, as `{photo, tag, reading, box, why, gap_ms, hidden}` |
-| staff | `POST /searches/:bib/answer` `{tags: [{photo, tag}], note}` | Gives the runner those leads, and closes the search |
+| staff | `POST /searches/:bib/answer` `{search, tags: [{photo, tag}], note}` | Gives the runner those leads, and closes the search whose `id` is `search` |
 | staff | `POST /claim-codes` `{bibs}` | Issues the codes to hand to runners |
 | staff | `DELETE /galleries/:bib/claim` | Takes a gallery back |
 | staff | `PUT /members/:id/role` `{role}` | |
@@ -216,9 +216,9 @@ The numbers are those of the rules in NOTES.md.
 
 **Leads and answers (11)**
 - *Proved:* The leads that are found for a runner are exactly those that NOTES.md describes, and
-  `hidden` goes by the same rule as links. An answer is accepted only if the search is open and each
-  of its tags is still a lead. It gives the runner all of those tags, changes no other, and closes
-  the search with its note. A refused answer changes nothing.
+  `hidden` goes by the same rule as links. An answer is accepted only if the search that it names is
+  open and each of its tags is still a lead. It gives the runner all of those tags, changes no other,
+  and closes the search with its note. A refused answer changes nothing.
 - *Proved:* An answer never edits a tag that's matched or decided, or is in a photo that the runner
   disputes, and it ends nobody's dispute. Like a decision, it can still move a camera's offset, and
   so change other matches.
@@ -229,7 +229,9 @@ The numbers are those of the rules in NOTES.md.
 - *Proved:* Only the gallery's owner can word, read back or remove its search. Any other member gets
   the same 404, whatever is stored. The search is removed when the gallery is taken back, and has no
   leads or answers once the owner's account is deleted.
-- *Only tested:* That `/searches` drops a deleted account's search at once.
+- *Proved:* A note is saved only on the open search whose id its answer gives. Rewording keeps the id.
+- *Only tested:* That any other search gets a new id, and that `/searches` lists the right ids and
+  drops a deleted account's search at once.
 
 **Squares (13, 14)**
 - *Proved:* A square has equal sides of the size above, lies on the grid inside the photo, and holds

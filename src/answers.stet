@@ -147,6 +147,7 @@ fn answer(staff: Staff<Text>, request: Request, bib: Bib, given: Answer) -> Resp
   database.write(request, staff, (state, tx) => {
     claim succeeds
       == (has_open_search(old state, old tx.members, bib)
+        and is_open_as(old state, bib, given.search)
         and has_no_repeats
         and are_leads(old state, bib, given.tags)
         and not is_full)
@@ -175,8 +176,11 @@ fn answer(staff: Staff<Text>, request: Request, bib: Bib, given: Answer) -> Resp
   })
 }
 
-fn check_search(state: State, members: Members, bib: Bib, _search_id: Text) {
+fn check_search(state: State, members: Members, bib: Bib, search_id: Text) {
   if not is_searching(state, members, bib) { fail error.not_found() }
+  if state.searches.get(bib)?.status != some(:open(search_id)) {
+    fail error.conflict("That search has ended, and another is open.", code: "other_search")
+  }
 }
 
 fn check_leads(state: State, bib: Bib, entries: [Entry]) {
