@@ -70,6 +70,57 @@ test "a crop keeps the color profile, and drops thumbnails and other extras" {
   expect whole(with_segment(race, profile_segment, "ICC_PROFILE wide")).contains("ICC_PROFILE wide")
 }
 
+const jfif: [u8] = ['J', 'F', 'I', 'F', 0, 1, 2, 1, 0, 72, 0, 72, 0, 0]
+
+fn adobe(transform: u8) -> List<u8> { concat(["Adobe", [0, 100, 0, 0, 0, 0, transform]]) }
+
+// The sample picture, with other ids for its channels in both the frame and the scan.
+fn with_ids(ids: [u8]) -> List<u8> {
+  race
+    .replace([1, 0x22, 0, 2, 0x11, 1, 3], [ids[0], 0x22, 0, ids[1], 0x11, 1, ids[2]])
+    .replace([3, 1, 0, 2, 0x11, 3, 0x11], [3, ids[0], 0, ids[1], 0x11, ids[2], 0x11])
+}
+
+// What each sign in a file says that its channels are. It calls none of our code.
+data Signs { by_jfif: Text? = none, by_adobe: Text? = none, by_ids: Text? = none }
+
+fn signs_in(file: [u8]) -> Signs {
+  var signs = Signs {}, at = 2
+  while file[at + 1] != 0xda {
+    end = at + 2 + Int(file.be16(at + 2) else panic("a segment has a size"))
+    (marker, body) = (file[at + 1], file[at + 4..end])
+    if marker == 0xe0 and body.size >= 14 and body.starts_with("JFIF\0") { signs.by_jfif = "YCbCr" }
+    if marker == 0xee and body.size >= 12 and body.starts_with("Adobe") {
+      signs.by_adobe = if body[11] == 0 { "RGB" } else { "YCbCr" }
+    }
+
+    if marker == 0xc0 and body[6] == 'R' and body[9] == 'G' and body[12] == 'B' {
+      signs.by_ids = "RGB"
+    }
+
+    at = end
+  }
+
+  signs
+}
+
+// This is how libjpeg and Go choose.
+fn colors_of(file: [u8]) -> Text {
+  signs = signs_in(file)
+  signs.by_jfif else signs.by_adobe else signs.by_ids else "YCbCr"
+}
+
+test "a crop keeps its colors, when a JFIF segment overrules another sign" {
+  misleading = if each(true, false) { with_segment(race, 0xee, adobe(0)) } else { with_ids("RGB") }
+  expect colors_of(whole(misleading)) == "RGB"
+  expect colors_of(cut(with_segment(misleading, 0xe0, jfif), 16, 0, 80, 64)) == "YCbCr"
+}
+
+test "a crop drops an APP14 segment that isn't Adobe's" {
+  file = with_segment(with_segment(race, 0xee, "call 555 0100"), 0xe0, jfif)
+  expect not whole(file).contains("call 555 0100")
+}
+
 test "a file that's cut short is refused" {
   size = race.size - each(1, 2, 3, 1000)
   expect whole(race[..size]) fails :damaged
