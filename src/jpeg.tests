@@ -121,6 +121,43 @@ test "a crop drops an APP14 segment that isn't Adobe's" {
   expect not whole(file).contains("call 555 0100")
 }
 
+// Viewers differ over which sign comes first.
+fn colors_by_each_viewer(file: [u8]) -> List<Text> {
+  Signs { by_jfif, by_adobe, by_ids } = signs_in(file)
+  [
+    by_jfif else by_adobe else by_ids else "YCbCr",
+    by_adobe else by_jfif else by_ids else "YCbCr",
+    by_ids else by_jfif else by_adobe else "YCbCr",
+  ]
+}
+
+test "any viewer gives a crop the colors that it gives the original" {
+  segments: List<(u8, List<u8>)> = [
+    (0xe0, jfif),
+    (0xe0, concat(["JFXX\0", jfif])),
+    (0xee, adobe(0)),
+    (0xee, adobe(1)),
+    (0xee, adobe(0)[..11]),
+    (0xee, concat(["Other", adobe(0)[5..]])),
+  ]
+
+  var file = if each(true, false) { with_ids("RGB") } else { with_ids([1, 2, 3]) }
+  for _ in 0..each(0..=3) {
+    (marker, body) = segments[each(0..segments.size)]
+    file = with_segment(file, marker, body)
+  }
+
+  expect colors_by_each_viewer(cut(file, 16, 0, 80, 64)) == colors_by_each_viewer(file)
+}
+
+test "no text in any kind of extra segment reaches a crop, except in its color profile" {
+  marker = if each(true, false) { u8(each(0xe0..=0xef)) } else { u8(0xfe) }
+  starts: List<List<u8>> = [[], jfif[..5], jfif, adobe(1)[..5], adobe(1)]
+  base = if each(true, false) { with_segment(race, 0xee, adobe(0)) } else { with_ids("RGB") }
+  file = with_segment(base, marker, concat([starts[each(0..starts.size)], "call 555 0100"]))
+  for text in ["call", "555", "0100"] { expect not whole(file).contains(text) }
+}
+
 test "a file that's cut short is refused" {
   size = race.size - each(1, 2, 3, 1000)
   expect whole(race[..size]) fails :damaged
