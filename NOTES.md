@@ -77,7 +77,7 @@ None.
 
 **Galleries and links**
 - Bibs and times are public, so a claim takes a one-time code from staff. A new code replaces the old one.
-- A link is for the whole gallery, including photos that are matched later. Its pictures have no metadata but their color profile.
+- A link is for the whole gallery, including photos that are matched later. Its pictures have the original's colors, and no metadata but their color profile and a bare note of whether they're YCbCr or RGB.
 - Staff are trusted with every gallery. They can take one back, claim it with a new code, and withdraw its opt-out. Taking a gallery back doesn't restore an opt-out that a wrong owner withdrew.
 - Taking a gallery back or deleting the account ends its links for good. Photos, tags and disputes stay.
 

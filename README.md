@@ -245,8 +245,8 @@ The numbers are those of the rules in NOTES.md.
 - That no other route tells of a claim, a dispute, a search or who is in a photo.
 - That a tag which needs a decision is in the review queue.
 - The pictures themselves. The proofs cover which file and which rectangle is asked for. They don't
-  cover reading that file or its size, nor that the JPEG which is sent has just those pixels, and no
-  metadata but its color profile.
+  cover reading that file or its size, nor that the JPEG which is sent has just those pixels, in the
+  original's colors, and no metadata but what a viewer needs for those colors.
 - That codes and tokens are random, and are hashed with SHA-256.
 
 **Where the proofs stop**

@@ -16,6 +16,7 @@ const huffman_tables = 0xc4
 const quantization_tables = 0xdb
 const restart_interval = 0xdd
 const start_of_scan = 0xda
+const jfif_segment = 0xe0
 const exif_segment = 0xe1
 const profile_segment = 0xe2
 const adobe_segment = 0xee
@@ -28,10 +29,14 @@ data HuffmanTable { counts: [u8], symbols: [u8] }
 // A color channel. Each unit of the picture has `across` by `down` of its 8-pixel blocks.
 data Channel { id: u8, across: Int, down: Int, dc: HuffmanTable, ac: HuffmanTable }
 
+// With the channels' ids, these tell a viewer whether the channels are YCbCr or RGB.
+data ColorSigns { has_jfif: Bool = false, adobe_transform: u8? = none }
+
 pub type Jpeg {
   pub readonly frame: Rect,
   frame_segment: Segment,
-  color_segments: List<Segment>,  // the others that a viewer needs to draw the picture
+  color_segments: List<Segment>,  // the quantization tables and the color profile
+  color_signs: ColorSigns,
   channels: List<Channel>,
   units_per_restart: Int,  // 0 if there are no restart markers
   scan: [u8],              // from the first coded pixel to the end of the file
@@ -44,14 +49,18 @@ pub fn parse(file: [u8]) -> Jpeg {
 
 fn read_headers(bytes: [u8]) -> Jpeg {
   var input = cursor.new(bytes), color_segments = List<Segment>(), units_per_restart = 0
-  var tables = Map<u8, HuffmanTable>(), found_frame: Segment? = none
+  var tables = Map<u8, HuffmanTable>(), found_frame: Segment? = none, color_signs = ColorSigns {}
   loop {
     segment = read_segment(edit input)
     match segment.marker {
       jpeg.baseline_frame | jpeg.extended_frame => found_frame = segment
       jpeg.huffman_tables => for (slot, table) in read_tables(segment.body) { tables[slot] = table }
       0xc2..=0xcf => fail BadJpeg.unsupported  // progressive, lossless or arithmetic coding
-      jpeg.quantization_tables | jpeg.adobe_segment => color_segments.push(segment)
+      jpeg.quantization_tables => color_segments.push(segment)
+      jpeg.jfif_segment => if segment.body.starts_with("JFIF\0") { color_signs.has_jfif = true }
+      jpeg.adobe_segment => if segment.body.starts_with("Adobe") and segment.body.size >= 12 {
+        color_signs.adobe_transform = segment.body[11]
+      }
       jpeg.profile_segment => if segment.body.starts_with("ICC_PROFILE") {
         color_segments.push(segment)
       }
@@ -63,6 +72,7 @@ fn read_headers(bytes: [u8]) -> Jpeg {
           frame: read_frame(frame_segment.body),
           frame_segment,
           color_segments,
+          color_signs,
           channels: read_channels(frame_segment.body, segment.body, tables),
           units_per_restart,
           scan: input.rest,

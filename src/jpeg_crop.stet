@@ -8,6 +8,7 @@ pub fn Jpeg.crop(self, area: Rect) -> List<u8> {
   require area.is_cut_of(@frame)
 
   var out: List<u8> = [0xff, start_of_image]
+  @put_color_signs(edit out)
   for segment in @color_segments { put_segment(edit out, segment.marker, segment.body) }
 
   var frame_body = copy @frame_segment.body[..1]
@@ -31,6 +32,22 @@ pub fn Jpeg.crop(self, area: Rect) -> List<u8> {
   put_scan(edit out, @copy_blocks(area))
   out.extend([0xff, end_of_image])
   out
+}
+
+// These are written afresh, since the original's may hold a thumbnail or text too. A JFIF segment
+// says YCbCr, which a viewer supposes anyway unless there's some other sign.
+fn Jpeg.put_color_signs(self, edit out: List<u8>) {
+  transform = @color_signs.adobe_transform
+  has_other_sign = transform is not none or @channels.any(channel => channel.id is not 1..=3)
+  if @color_signs.has_jfif and has_other_sign {
+    // version 1.1, with square pixels and no thumbnail
+    put_segment(edit out, jfif_segment, concat(["JFIF\0", [1, 1, 0, 0, 1, 0, 1, 0, 0]]))
+  }
+
+  if transform is some(code) {
+    // version 100, with no flags
+    put_segment(edit out, adobe_segment, concat(["Adobe", [0, 100, 0, 0, 0, 0, code]]))
+  }
 }
 
 fn Jpeg.copy_blocks(self, area: Rect) -> bits.Writer {
