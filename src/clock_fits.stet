@@ -14,7 +14,7 @@ fn best_fit(runners: [Lags]) -> Duration? {
     if outweighs_misreads(runners, low, high) { low <= first and last <= high }
   } by {
     best_is_right(runners, low, high, first)
-    best_is_right(runners, low, high, last)
+    best_is_right(runners, low, high, last)  // The same goes for both ends.
   }
 
   if last - first > 2 * window { return none }
@@ -72,9 +72,6 @@ fn count_fitted(runners: [Lags], offsets: [Duration]) -> List<Int> {
 
   firsts.sort()
   lasts.sort()
-  prove every offset: Duration {
-    open_runs(firsts, lasts, offset) == runners_fitted(runners, offset)
-  }
 
   var counts = List<Int>(), begun = 0, ended = 0
   for at, offset in offsets {
@@ -90,7 +87,6 @@ fn count_fitted(runners: [Lags], offsets: [Duration]) -> List<Int> {
     while ended < lasts.size and offset - lasts[ended] > window { ended += 1 }
     proof count_of_prefix(firsts, begun, first => first - offset <= 10s)
     proof count_of_prefix(lasts, ended, last => offset - last > 10s)
-    prove begun - ended == open_runs(firsts, lasts, offset)
     counts.push(begun - ended)
   }
 

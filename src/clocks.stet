@@ -78,13 +78,6 @@ pub fn estimate_offset(runners: [Lags]) -> Duration? {
 
   prove every offset: Duration {
     votes.count(lag => (lag - offset).abs() <= 10s) <= runners_fitted(runners, offset)
-  } by {
-    count_in_step(
-      votes,
-      runners,
-      lag => (lag - offset).abs() <= 10s,
-      lags => has_lag_in(lags, offset - 10s, offset + 10s),
-    )
   }
 
   count_votes(votes)

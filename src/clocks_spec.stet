@@ -57,9 +57,6 @@ proof fn picks_in_range(picks: [Duration], runners: [Lags], low: Duration, high:
   require has_one_each(picks, runners)
   claim runners_within(runners, low, high) <= picks.count(lag => low <= lag <= high)
   claim picks.count(lag => low <= lag <= high) <= runners.count(lags => has_lag_in(lags, low, high))
-
-  count_in_step(runners, picks, lags => has_all_in(lags, low, high), lag => low <= lag <= high)
-  count_in_step(picks, runners, lag => low <= lag <= high, lags => has_lag_in(lags, low, high))
 }
 
 // Each right lag fits every runner who has one, so no misread lag is among the best.
@@ -67,10 +64,8 @@ proof fn best_is_right(runners: [Lags], low: Duration, high: Duration, best: Dur
   require outweighs_misreads(runners, low, high), is_best(runners, best)
   claim low <= best <= high
 
-  count_range(runners, lags => has_lag_in(lags, low, high))
   if runners.first_where(lags => has_lag_in(lags, low, high)) is some(lags)
       and lags.first_where(lag => low <= lag <= high) is some(right) {
-    prove is_lag_of(runners, right)
     count_in_step(
       runners,
       runners,
@@ -104,8 +99,4 @@ proof fn right_lags_get_the_votes(
   require votes.size == runners.size
   require every i in 0..runners.size { is_vote(votes[i], runners[i], rough) }
   claim runners.count(lags => has_lag_in(lags, low, high)) <= votes.count(lag => low <= lag <= high)
-
-  prove every i in 0..runners.size { is_lag_of(runners, votes[i]) }
-
-  count_in_step(runners, votes, lags => has_lag_in(lags, low, high), lag => low <= lag <= high)
 }

@@ -293,16 +293,6 @@ pub proof fn dispute_uncovers_nobody(before: State, after: State, bib: Bib) {
       is_explained(before, id, photo, tag)
     }
   }
-
-  prove every id: Text, tag_id: Text {
-    if before.photos.row(id) is some(photo)
-        and before.tags.row((id, tag_id)) is some(tag)
-        and may_be_objector(before, id, photo, tag) {
-      after.tags.row((id, tag_id)) is some(now)
-        and now.box == tag.box
-        and may_be_objector(after, id, photo, now)
-    }
-  }
 }
 
 pub fn hidden_boxes(state: State, id: Str, photo: Photo) -> List<Rect> {
