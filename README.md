@@ -94,11 +94,12 @@ null, even if a page is empty.
 A clear tag's *lag* is its photo's time less its runner's finish. An offset fits a runner if it's
 within 10 seconds of one of their lags, and the camera takes one that fits most of its runners.
 
-- If two lags that are over 20 seconds apart fit equally many runners, and none fits more, the camera
-  has no offset. Its tags wait in the review queue until the misread ones are corrected, or another
-  runner breaks the tie.
+- Where a camera's tags disagree, and two lags over 20 seconds apart tie for fitting the most runners,
+  it has no offset. Its tags wait in the review queue until the misread ones are corrected, or another
+  runner breaks the tie. Between nearer lags it goes by the median, which is the earlier of two.
 - A misread tag within 20 seconds of a right one may pass for right. If about half of a camera's
-  runners have such a tag, or only misread ones, the offset can move or go.
+  runners have such a tag, or only misread ones, the offset can move or go. So it can if a wrong offset
+  fits more runners than the right one.
 
 ### When a photo has no square
 

@@ -1,5 +1,7 @@
 # Reviews
 
+The five bugs below have since been fixed, as has the gap about a note that reaches the next owner.
+
 ## 2027-01-08, at bd33785
 
 A second review of the same code, which looked where the one below didn't. It found three more bugs,
