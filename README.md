@@ -97,6 +97,8 @@ within 10 seconds of one of their lags, and the camera takes one that fits most 
 - Where a camera's tags disagree, and two lags over 20 seconds apart tie for fitting the most runners,
   it has no offset. Its tags wait in the review queue until the misread ones are corrected, or another
   runner breaks the tie. Between nearer lags it goes by the median, which is the earlier of two.
+- If the right tags' lags are spread over more than 10 seconds, a misread tag can shift the offset
+  from one of them to another.
 - A misread tag within 20 seconds of a right one may pass for right. If about half of a camera's
   runners have such a tag, or only misread ones, the offset can move or go. So it can if a wrong offset
   fits more runners than the right one.
