@@ -9,8 +9,11 @@ import ./reserve
 import ./state { database, State }
 
 pub fn add_routes(edit router: http.Router<Text>) {
-  router.with(http.Options { max_body: 1 << 20 }, group => group.write("POST /results", save))
-  router.write("DELETE /results/:bib", delete)
+  // A result can change every camera's offset, which in a big race can take the usual 250 ms.
+  router.with(http.Options { cpu: 1s }, group => {
+    group.with(http.Options { max_body: 1 << 20 }, large => large.write("POST /results", save))
+    group.write("DELETE /results/:bib", delete)
+  })
 }
 
 data Finish is Json { bib: Bib, finished_at: Moment }
