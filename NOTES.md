@@ -6,18 +6,17 @@ None.
 ## Rules that must always hold
 1. Only I can open my gallery, and it holds only pictures that my bib and finish time fit, or that staff gave me.
 2. A partial bib that fits several runners in the time window gives the picture to none of them until staff decide.
-3. Once I opt out, no link shows any part of a box that is me, or may be me. Nobody's dispute uncovers me, unless it changes the camera's offset.
+3. Once I opt out, no link shows any part of a box that is me, or may be me. That includes an undecided box whose partly read bib fits mine, in a photo taken within a minute of my finish. Nobody's dispute uncovers me, unless it changes the camera's offset.
 4. A link shows what's true now: a corrected tag, a dispute or an opt-out changes every existing link at once.
 5. A link stops working when it expires, when I revoke it, or when the gallery is no longer mine.
 6. A few misread bibs can't throw off a camera's clock, even when they read as runners whom it has seen.
 7. A photo that I've disputed isn't in my gallery or my links until staff say that I'm in it.
-8. Once I opt out, no link shows an undecided box whose partly read bib fits mine, in a photo taken within a minute of my finish.
-9. I can sign in, opt out, dispute a photo and revoke a link even when the store is full, also after a restart.
-10. Asking staff to search gives me no photo until they answer, and tells me nothing about anyone else.
-11. An answer gives all of its tags or none, and never overrides a match, an earlier decision or my dispute.
-12. Only staff and I ever see my description and their note, even after the gallery changes hands.
-13. A square is exactly square, and shows all of one of my boxes.
-14. A link's square is the very rectangle that my gallery lists, in the photo's own pixels, with nothing scaled or padded.
+8. I can sign in, opt out, dispute a photo and revoke a link even when the store is full, also after a restart.
+9. Asking staff to search gives me no photo until they answer, and tells me nothing about anyone else.
+10. An answer gives all of its tags or none, and never overrides a match, an earlier decision or my dispute.
+11. Only staff and I ever see my description and their note, even after the gallery changes hands.
+12. A square is exactly square, and shows all of one of my boxes.
+13. A link's square is the very rectangle that my gallery lists, in the photo's own pixels, with nothing scaled or padded.
 
 ## Other rules
 **Matching**

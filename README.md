@@ -157,7 +157,7 @@ The numbers are those of the rules in NOTES.md.
   gives it only to the runner whom staff chose. Neither gives it to a runner who disputes the photo.
 - *Only tested:* That results, new tags, and a photo's camera and time are stored as they were sent.
 
-**Opt-outs (3, 8)**
+**Opt-outs (3)**
 - *Proved:* An opt-out by the owner or staff is recorded, and only the owner withdraws it. A link's
   crop or square holds one of the sharing runner's boxes, and no part of a box that may be someone
   who opted out. A photo is withheld only if it has no such crop.
@@ -203,7 +203,7 @@ The numbers are those of the rules in NOTES.md.
 - *Proved:* The bibs that are found for `disputed_by` are exactly those whose disputes stand, in order.
 - *Only tested:* That each view of a photo includes them.
 
-**A full store (9)**
+**A full store (8)**
 - *Proved:* Only that opting out, disputing, revoking a link and removing a search each ask for the
   room that a full store keeps in reserve.
 - *Only tested:* That they then work, as do sign-ins, also after a restart. That no other route adds to
@@ -211,13 +211,13 @@ The numbers are those of the rules in NOTES.md.
 - *Not promised:* That the room outlasts more objections than are measured above. A full disk isn't
   tested.
 
-**Asking for a search (10)**
+**Asking for a search (9)**
 - *Proved:* Opening, rewording or removing a search changes nothing else. While the store has room,
   a search is accepted exactly when the gallery's owner asks and the bib has a result. What they read
   back comes from their own search alone.
 - *Only tested:* That the reply's three fields are right. Nothing checks what staff write in a note.
 
-**Leads and answers (11)**
+**Leads and answers (10)**
 - *Proved:* The leads that are found for a runner are exactly those that NOTES.md describes, and
   `hidden` goes by the same rule as links. An answer is accepted only if the search that it names is
   open and each of its tags is still a lead. It gives the runner all of those tags, changes no other,
@@ -228,7 +228,7 @@ The numbers are those of the rules in NOTES.md.
 - *Only tested:* That staff are shown each lead that was found, with its reason and gap. The order
   and the pages of searches and leads. That two tags of one photo are refused.
 
-**Private searches (12)**
+**Private searches (11)**
 - *Proved:* Only the gallery's owner can word, read back or remove its search. Any other member gets
   the same 404, whatever is stored. The search is removed when the gallery is taken back, and has no
   leads or answers once the owner's account is deleted.
@@ -236,7 +236,7 @@ The numbers are those of the rules in NOTES.md.
 - *Only tested:* That any other search gets a new id, and that `/searches` lists the right ids and
   drops a deleted account's search at once.
 
-**Squares (13, 14)**
+**Squares (12, 13)**
 - *Proved:* A square has equal sides of the size above, lies on the grid inside the photo, and holds
   all of one of the runner's boxes. It's around the first box that has a square, by tag id, in the
   allowed place that's nearest that box's center. A tie goes left or up. There's none only if no box
