@@ -1,6 +1,4 @@
-fn rect(left: Pixels, top: Pixels, right: Pixels, bottom: Pixels) -> Rect {
-  Rect { left, top, right, bottom }
-}
+import ./scenes/boxes { rect }
 
 const frame = rect(0, 0, 100, 70)
 const subject = rect(20, 20, 40, 40)

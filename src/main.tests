@@ -2,20 +2,19 @@
 import json
 import tasks
 import server/scenarios {
-  Reply, TestClient, anonymous, count_files_containing, day, kill, read_file_bytes, remove_file,
-  send_sigterm, set_disk_fault, start, stored_rows, wait, write_file,
+  anonymous, count_files_containing, day, kill, read_file_bytes, remove_file, Reply, send_sigterm,
+  set_disk_fault, start, stored_rows, TestClient, wait, write_file,
 }
 import ./crops { Rect }
 import ./jpeg
-import ./scenes {
-  add_tags, decide, dispute, gallery, photo_ids, start_race, shoot, marking, hire, race_picture,
-  upload, issue_code, join, runner, send_code, log_in, organizer, post_results, server_settings,
-  set_role, sign_up, make_link, share, visit,
+import ./scenes/boxes { box_at, race_picture }
+import ./scenes/steps {
+  add_tags, decide, dispute, gallery, hire, issue_code, join, log_in, make_link, marking,
+  offered_crop, organizer, photo_ids, post_results, runner, send_code, server_settings, set_role,
+  share, shoot, sign_up, start_race, upload, visit, with_server,
 }
 
 with scenarios
-
-fn with_server(scene: fn()) { scenarios.run(main, settings: server_settings, scene) }
 
 test "staff import results, which survive a crash" {
   with_server(() => {
@@ -221,12 +220,12 @@ test "the crew add, correct and remove tags" {
   with_server(() => {
     cy = hire("cy", "crew")
     id = upload(cy, "north", 0).text_at("id")
-    expect add_tags(sign_up("ann"), id, [("101", 0)]).status() == 403
-    added = add_tags(cy, id, [("101", 0), ("1?2", 170)])
+    expect add_tags(sign_up("ann"), id, [("101", box_at(0))]).status() == 403
+    added = add_tags(cy, id, [("101", box_at(0)), ("1?2", box_at(170))])
     (first, second) = (added.text_at("ids.0"), added.text_at("ids.1"))
-    expect cy.put("/photos/{id}/tags/{second}", marking("*02", 100)).status() == 204
+    expect cy.put("/photos/{id}/tags/{second}", marking("*02", box_at(100))).status() == 204
     expect cy.delete("/photos/{id}/tags/{first}").status() == 204
-    expect cy.put("/photos/{id}/tags/{first}", marking("101", 0)).status() == 404
+    expect cy.put("/photos/{id}/tags/{first}", marking("101", box_at(0))).status() == 404
 
     photo = cy.get("/photos/{id}")
     expect photo.int_at("tags.size") == 1 and photo.text_at("tags.0.reading") == "*02"
@@ -239,13 +238,15 @@ test "no tag is saved if one is malformed, outside the picture or one too many" 
   with_server(() => {
     olga = organizer()
     id = upload(olga, "north", 0).text_at("id")
-    expect add_tags(olga, id, [("101", 0), ("1*2", 0)]).status() == 400
-    expect add_tags(olga, id, [("101", 0), ("102", 171)]).text_at("error") == "bad_box"
-    expect add_tags(olga, id, List.filled(101, ("*", 0))).status() == 409
+    expect add_tags(olga, id, [("101", box_at(0)), ("1*2", box_at(0))]).status() == 400
+    expect add_tags(olga, id, [("101", box_at(0)), ("102", box_at(171))]).text_at("error")
+      == "bad_box"
+    expect add_tags(olga, id, List.filled(101, ("*", box_at(0)))).status() == 409
     expect olga.get("/photos/{id}").int_at("tags.size") == 0
 
-    tag_id = add_tags(olga, id, List.filled(100, ("*", 0))).text_at("ids.99")
-    expect olga.put("/photos/{id}/tags/{tag_id}", marking("101", 171)).text_at("error") == "bad_box"
+    tag_id = add_tags(olga, id, List.filled(100, ("*", box_at(0)))).text_at("ids.99")
+    expect olga.put("/photos/{id}/tags/{tag_id}", marking("101", box_at(171))).text_at("error")
+      == "bad_box"
   })
 }
 
@@ -253,20 +254,22 @@ test "a camera's offset follows its clear tags and the results, and counts each 
   with_server(() => {
     olga = organizer()
     _ = post_results(olga, [("1", 0), ("2", 100), ("3", 200), ("4", 5000)])
-    for _ in 0..4 { _ = shoot(olga, "north", 300, [("4", 0)]) }  // a burst of one misread bib
-    _ = shoot(olga, "north", 89, [("1", 0), ("?", 50), ("999", 100)])
-    _ = shoot(olga, "north", 190, [("2", 0)])
-    _ = shoot(olga, "south", -3600, [("1", 0)])
+
+    // a burst of one misread bib
+    for _ in 0..4 { _ = shoot(olga, "north", 300, [("4", box_at(0))]) }
+    _ = shoot(olga, "north", 89, [("1", box_at(0)), ("?", box_at(50)), ("999", box_at(100))])
+    _ = shoot(olga, "north", 190, [("2", box_at(0))])
+    _ = shoot(olga, "south", -3600, [("1", box_at(0))])
     expect olga.get("/cameras").json_at("cameras")
       == `[{"name":"north","runners":3,"offset_ms":null},{"name":"south","runners":1,"offset_ms":null}]`
 
-    third = shoot(olga, "north", 292, [("3", 0)])
+    third = shoot(olga, "north", 292, [("3", box_at(0))])
     expect olga.get("/cameras").int_at("cameras.0.offset_ms") == 89_000
     expect olga.delete("/results/4").status() == 204
     expect olga.get("/cameras").int_at("cameras.0.offset_ms") == 90_000
     _ = post_results(olga, [("2", 99)])
     expect olga.get("/cameras").int_at("cameras.0.offset_ms") == 91_000
-    _ = olga.put(third.tags[0], marking("3*", 0))
+    _ = olga.put(third.tags[0], marking("3*", box_at(0)))
     expect olga.get("/cameras").json_at("cameras.0.offset_ms") == "null"
   })
 }
@@ -275,13 +278,13 @@ test "a gallery has the photos that its bib and finish time fit, by the correcte
   with_server(() => {
     olga = start_race([("101", 0), ("102", 60)])
     (ann, bo) = (runner("ann", "101"), runner("bo", "102"))
-    early = shoot(olga, "north", 80, [("10?", 0)])
-    late = shoot(olga, "north", 100, [("*1", 40)])
-    too_late = shoot(olga, "north", 101, [("101", 0)])
-    _ = shoot(olga, "north", 79, [("10?", 0)])
-    _ = shoot(olga, "north", 90, [("2??", 0)])
-    _ = shoot(olga, "uncalibrated", 0, [("101", 0)])
-    of_bo = shoot(olga, "north", 150, [("10?", 0)])
+    early = shoot(olga, "north", 80, [("10?", box_at(0))])
+    late = shoot(olga, "north", 100, [("*1", box_at(40))])
+    too_late = shoot(olga, "north", 101, [("101", box_at(0))])
+    _ = shoot(olga, "north", 79, [("10?", box_at(0))])
+    _ = shoot(olga, "north", 90, [("2??", box_at(0))])
+    _ = shoot(olga, "uncalibrated", 0, [("101", box_at(0))])
+    of_bo = shoot(olga, "north", 150, [("10?", box_at(0))])
 
     expect gallery(ann, "101") == [early.id, late.id] and gallery(bo, "102") == [of_bo.id]
     expect ann.get("/galleries/101/photos/{late.id}/picture").bytes() == race_picture
@@ -300,7 +303,7 @@ test "only its owner opens a gallery" {
   with_server(() => {
     olga = start_race([("101", 0)])
     ann = runner("ann", "101")
-    shot = shoot(olga, "north", 90, [("101", 0)])
+    shot = shoot(olga, "north", 90, [("101", box_at(0))])
     expect gallery(ann, "101") == [shot.id]
     _ = olga.delete("/galleries/101/claim")
     for path in ["/galleries/101/photos", "/galleries/101/photos/{shot.id}/picture"] {
@@ -314,7 +317,7 @@ test "a partial bib that fits two runners gives neither the photo until staff de
   with_server(() => {
     olga = start_race([("101", 0), ("102", 10), ("103", 11)])
     (ann, bo) = (runner("ann", "101"), runner("bo", "102"))
-    shot = shoot(olga, "north", 90, [("10?", 0)])
+    shot = shoot(olga, "north", 90, [("10?", box_at(0))])
     expect gallery(ann, "101") == [] and gallery(bo, "102") == []
     expect ann.get("/galleries/101/photos/{shot.id}/picture").status() == 404
 
@@ -338,15 +341,15 @@ test "a decision outranks the bib and the clock, until staff change the reading"
   with_server(() => {
     olga = start_race([("101", 0)])
     (ann, cy) = (runner("ann", "101"), hire("cy", "crew"))
-    shot = shoot(cy, "uncalibrated", 5000, [("777", 0)])
+    shot = shoot(cy, "uncalibrated", 5000, [("777", box_at(0))])
     expect decide(cy, shot.tags[0], "101").status() == 403
     _ = decide(olga, shot.tags[0], "101")
-    expect cy.put(shot.tags[0], marking("778", 0)).text_at("error") == "needs_staff"
+    expect cy.put(shot.tags[0], marking("778", box_at(0))).text_at("error") == "needs_staff"
     expect cy.delete(shot.tags[0]).status() == 403
 
-    _ = olga.put(shot.tags[0], marking("777", 50))
+    _ = olga.put(shot.tags[0], marking("777", box_at(50)))
     expect gallery(ann, "101") == [shot.id]
-    _ = olga.put(shot.tags[0], marking("778", 50))
+    _ = olga.put(shot.tags[0], marking("778", box_at(50)))
     expect gallery(ann, "101") == []
   })
 }
@@ -354,7 +357,7 @@ test "a decision outranks the bib and the clock, until staff change the reading"
 test "the review queue comes in pages" {
   with_server(() => {
     olga = start_race([])
-    ids = List.filled_by(3, i => shoot(olga, "north", i, [("*", 0)]).id)
+    ids = List.filled_by(3, i => shoot(olga, "north", i, [("*", box_at(0))]).id)
     first = olga.get("/review?limit=2")
     second = olga.get("/review?limit=2&from={first.text_at("next")}")
     expect photo_ids(first) + photo_ids(second) == ids and second.json_at("next") == "null"
@@ -365,7 +368,7 @@ test "a disputed photo leaves the gallery, and waits for staff" {
   with_server(() => {
     olga = start_race([("101", 0), ("102", 1), ("107", 500)])
     (ann, bo, di) = (runner("ann", "101"), runner("bo", "102"), runner("di", "107"))
-    shot = shoot(olga, "north", 90, [("101", 0), ("102", 50), ("1?1", 100)])
+    shot = shoot(olga, "north", 90, [("101", box_at(0)), ("102", box_at(50)), ("1?1", box_at(100))])
     expect dispute(di, "107", shot.id).status() == 404
     expect dispute(di, "101", shot.id).status() == 404
     expect dispute(ann, "101", shot.id).status() == 204
@@ -376,7 +379,7 @@ test "a disputed photo leaves the gallery, and waits for staff" {
       expect queue.json_at("photos.0.tags.0.dispute") == `{"bib":"101","reason":"I wore red"}`
     }
 
-    expect hire("cy", "crew").put(shot.tags[0], marking("10?", 0)).status() == 403
+    expect hire("cy", "crew").put(shot.tags[0], marking("10?", box_at(0))).status() == 403
     _ = decide(olga, shot.tags[0], "107")
     _ = decide(olga, shot.tags[2], none)
     expect gallery(ann, "101") == [] and gallery(di, "107") == [shot.id]
@@ -393,15 +396,11 @@ fn strip(left: Int, right: Int) -> Text {
   json.object().put("left", left).put("top", 0).put("right", right).put("bottom", 70).finish()
 }
 
-fn offered_crop(client: TestClient, bib: Str) -> Text {
-  client.get("/galleries/{bib}/photos").json_at("photos.0.shared_crop")
-}
-
 test "an opt-out crops the runner out of what others share, or withholds the photo" {
   with_server(() => {
     olga = start_race([("101", 0), ("102", 1)])
     (ann, bo) = (runner("ann", "101"), runner("bo", "102"))
-    shot = shoot(olga, "north", 90, [("101", 20), ("102", 130)])
+    shot = shoot(olga, "north", 90, [("101", box_at(20)), ("102", box_at(130))])
     expect offered_crop(ann, "101") == strip(0, 200)
 
     expect ann.put("/galleries/102/opt-out", "").status() == 404
@@ -409,7 +408,7 @@ test "an opt-out crops the runner out of what others share, or withholds the pho
     expect bo.get("/galleries").json_at("galleries.0.opted_out") == "true"
     expect offered_crop(ann, "101") == strip(0, 128) and offered_crop(bo, "102") == "null"
 
-    _ = olga.put(shot.tags[1], marking("102", 45))
+    _ = olga.put(shot.tags[1], marking("102", box_at(45)))
     expect offered_crop(ann, "101") == "null"
     expect ann.get("/galleries/101/photos/{shot.id}/picture").bytes() == race_picture
 
@@ -430,9 +429,9 @@ test "a box is hidden for as long as it may be someone who opted out" {
       expect olga.put("/galleries/{bib}/opt-out", "").status() == 204
     }
 
-    other = shoot(olga, "north", 90, [("101", 20), ("*", 130)]).tags[1]
+    other = shoot(olga, "north", 90, [("101", box_at(20)), ("*", box_at(130))]).tags[1]
     for (reading, right) in [("20?", 128), ("204", 128), ("*3", 200), ("999", 200), ("*", 128)] {
-      _ = olga.put(other, marking(reading, 130))
+      _ = olga.put(other, marking(reading, box_at(130)))
       expect offered_crop(ann, "101") == strip(0, right)
     }
 
@@ -447,7 +446,7 @@ test "a runner who opted out stays hidden when their result is removed" {
   with_server(() => {
     olga = start_race([("101", 0), ("202", 1), ("203", 2)])
     link = share(runner("ann", "101"), "101")
-    _ = shoot(olga, "north", 90, [("101", 20), ("20?", 130)])
+    _ = shoot(olga, "north", 90, [("101", box_at(20)), ("20?", box_at(130))])
     expect olga.put("/galleries/202/opt-out", "").status() == 204
     expect anonymous().get(link).int_at("photos.0.width") == 128
 
@@ -460,14 +459,14 @@ test "a runner who opted out isn't taken for someone who is elsewhere in the pho
   with_server(() => {
     olga = start_race([("101", 0), ("102", -61)])
     link = share(runner("ann", "101"), "101")
-    id = shoot(olga, "north", 90, [("101", 20), ("10?", 130)]).id
+    id = shoot(olga, "north", 90, [("101", box_at(20)), ("10?", box_at(130))]).id
     expect olga.put("/galleries/102/opt-out", "").status() == 204
     expect anonymous().get(link).int_at("photos.0.width") == 128
 
     // Now the clock points to 103, until they're found in another box too.
     _ = post_results(olga, [("103", 1)])
     expect anonymous().get(link).int_at("photos.0.width") == 200
-    _ = add_tags(olga, id, [("*3", 60)])
+    _ = add_tags(olga, id, [("*3", box_at(60))])
     expect anonymous().get(link).int_at("photos.0.width") == 128
   })
 }
@@ -476,7 +475,7 @@ test "an opt-out outlasts the runner's account" {
   with_server(() => {
     olga = start_race([("101", 0), ("102", 1)])
     (ann, bo) = (runner("ann", "101"), runner("bo", "102"))
-    _ = shoot(olga, "north", 90, [("101", 20), ("102", 130)])
+    _ = shoot(olga, "north", 90, [("101", box_at(20)), ("102", box_at(130))])
     _ = bo.put("/galleries/102/opt-out", "")
     expect bo.delete("/me").status() == 204
     wait(1m)
@@ -488,8 +487,8 @@ test "a link shows the gallery to anyone until it expires or is revoked" {
   with_server(() => {
     olga = start_race([("101", 0), ("102", 60)])
     (ann, bo) = (runner("ann", "101"), runner("bo", "102"))
-    shot = shoot(olga, "north", 90, [("101", 20)])
-    _ = shoot(olga, "north", 150, [("102", 20)])
+    shot = shoot(olga, "north", 90, [("101", box_at(20))])
+    _ = shoot(olga, "north", 150, [("102", box_at(20))])
     for other in [bo, olga] { expect make_link(other, "101", 60).status() == 404 }
     for seconds in [-1, 0, 366 * 86_400 + 1] {
       expect make_link(ann, "101", seconds).status() == 400
@@ -545,11 +544,11 @@ test "a correction, a dispute or an opt-out changes every existing link" {
   with_server(() => {
     olga = start_race([("101", 0), ("102", 1)])
     (ann, bo) = (runner("ann", "101"), runner("bo", "102"))
-    shot = shoot(olga, "north", 90, [("101", 20)])
+    shot = shoot(olga, "north", 90, [("101", box_at(20))])
     (of_ann, of_bo) = ([share(ann, "101"), share(ann, "101")], share(bo, "102"))
     expect of_ann.all(link => visit(link) == [shot.id]) and visit(of_bo) == []
 
-    _ = olga.put(shot.tags[0], marking("102", 20))
+    _ = olga.put(shot.tags[0], marking("102", box_at(20)))
     expect of_ann.all(link => visit(link) == []) and visit(of_bo) == [shot.id]
     _ = dispute(bo, "102", shot.id)
     expect visit(of_bo) == []
@@ -574,7 +573,10 @@ test "a link's picture holds nothing of a runner who has opted out" {
     [plain, red] = [race_picture, repainted].map(
       file => upload(olga, "north", 90, file).text_at("id")
     ) else panic("two photos")
-    for id in [plain, red] { _ = add_tags(olga, id, [("101", 20), ("102", 130)]) }
+    for id in [plain, red] {
+      _ = add_tags(olga, id, [("101", box_at(20)), ("102", box_at(130))])
+    }
+
     expect fetch(link, plain).bytes() != fetch(link, red).bytes()
 
     _ = olga.put("/galleries/102/opt-out", "")
@@ -584,7 +586,7 @@ test "a link's picture holds nothing of a runner who has opted out" {
     expect cropped.header("cache-control") == "no-store"
     expect anonymous().get(link).int_at("photos.0.width") == 128
 
-    _ = add_tags(olga, plain, [("102", 45)])
+    _ = add_tags(olga, plain, [("102", box_at(45))])
     expect visit(link) == [red] and fetch(link, plain).status() == 404
   })
 }
@@ -593,8 +595,11 @@ test "a link gives only its own gallery's pictures, and only while it works" {
   with_server(() => {
     olga = start_race([("101", 0), ("102", 1)])
     link = share(runner("ann", "101"), "101")
-    own = shoot(olga, "north", 90, [("101", 20)])
-    others = [shoot(olga, "north", 90, [("102", 20)]), shoot(olga, "north", 90, [("10?", 20)])]
+    own = shoot(olga, "north", 90, [("101", box_at(20))])
+    others = [
+      shoot(olga, "north", 90, [("102", box_at(20))]),
+      shoot(olga, "north", 90, [("10?", box_at(20))]),
+    ]
     expect fetch(link, own.id).status() == 200 and fetch("/shared/guess", own.id).status() == 404
     for shot in others { expect fetch(link, shot.id).status() == 404 }
     wait(day)
@@ -607,7 +612,7 @@ test "a picture that's removed during a visit is sent whole or not found" {
   with_server(() => {
     olga = start_race([("101", 0)])
     link = share(runner("ann", "101"), "101")
-    id = shoot(olga, "north", 90, [("101", 20)]).id
+    id = shoot(olga, "north", 90, [("101", box_at(20))]).id
     whole = fetch(link, id).bytes()
     replies = simulate(only: [], () => {
       tasks.map_index(2, i => if i == 0 { olga.delete("/photos/{id}") } else { fetch(link, id) })
@@ -630,8 +635,13 @@ test "a photo from an hour after the last possible finish matches nobody" {
     }
 
     ann = runner("ann", "101")
-    in_time = shoot(olga, "north", 0, [("P1", 0), ("P2", 40), ("P3", 80), ("1*", 120)])
-    late = shoot(olga, "north", 3600, [("1*", 0)])
+    in_time = shoot(olga, "north", 0, [
+      ("P1", box_at(0)),
+      ("P2", box_at(40)),
+      ("P3", box_at(80)),
+      ("1*", box_at(120)),
+    ])
+    late = shoot(olga, "north", 3600, [("1*", box_at(0))])
     expect gallery(ann, "101") == [in_time.id]
     expect ann.get("/galleries/101/photos/{late.id}/picture").status() == 404
   })
@@ -647,7 +657,7 @@ test "a picture that's removed while its file is being read is sent whole" {
   with_server(() => {
     olga = start_race([("101", 0)])
     ann = runner("ann", "101")
-    id = shoot(olga, "north", 90, [("101", 20)]).id
+    id = shoot(olga, "north", 90, [("101", box_at(20))]).id
     (client, prefix) =
       [(anonymous(), share(ann, "101")), (ann, "/galleries/101"), (olga, "")][each(0..3)]
 
@@ -674,7 +684,7 @@ test "a file that's lost while its photo is still listed is the server's fault" 
   with_server(() => {
     olga = start_race([("101", 0)])
     link = share(runner("ann", "101"), "101")
-    id = shoot(olga, "north", 90, [("101", 20)]).id
+    id = shoot(olga, "north", 90, [("101", box_at(20))]).id
     remove_file(newest_file())
     expect fetch(link, id).status() == 503 and visit(link) == [id]
     expect olga.delete("/photos/{id}").status() == 204 and visit(link) == []
@@ -741,9 +751,9 @@ test "tags, results and an opt-out that arrive together all reach a link" {
   with_server(() => {
     olga = start_race([("101", 0), ("102", 60)])
     link = share(runner("ann", "101"), "101")
-    shot = shoot(olga, "north", 90, [("101", 20), ("999", 130)])
+    shot = shoot(olga, "north", 90, [("101", box_at(20)), ("999", box_at(130))])
     replies = simulate(only: [], () => tasks.map_index(4, i => match i {
-      0 => olga.put(shot.tags[1], marking("102", 130))
+      0 => olga.put(shot.tags[1], marking("102", box_at(130)))
       1 => post_results(olga, [("102", 1)])
       2 => olga.put("/galleries/102/opt-out", "")
       else => anonymous().get(link)

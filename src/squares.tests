@@ -1,8 +1,5 @@
 import random
-
-fn rect(left: Pixels, top: Pixels, right: Pixels, bottom: Pixels) -> Rect {
-  Rect { left, top, right, bottom }
-}
+import ./scenes/boxes { rect }
 
 const wide = rect(0, 0, 320, 160)
 const tall = rect(0, 0, 170, 330)

@@ -2,15 +2,13 @@
 // outsider which it was, even by a count or a refusal.
 import server/scenarios { anonymous }
 import server/two_worlds
-import ./main
-import ./scenes {
-  add_tags, ask, dispute, hire, issue_code, runner, send_code, server_settings, share, shoot,
-  sign_up, start_race, upload,
+import ./boxes { box_at }
+import ./steps {
+  add_tags, ask, dispute, hire, issue_code, runner, send_code, share, shoot, sign_up, start_race,
+  upload, with_server,
 }
 
 with scenarios
-
-fn with_server(scene: fn()) { scenarios.run(main.main, settings: server_settings, scene) }
 
 test "others can't tell that a gallery has been claimed" {
   set_time_limit(120s)
@@ -32,7 +30,8 @@ test "others in a photo can't tell that a runner has disputed it" {
   two_worlds.run(with_server, worlds => {
     olga = start_race([("101", 0), ("102", 0)])
     (ann, bo) = (runner("ann", "101"), runner("bo", "102"))
-    (link, id) = (share(bo, "102"), shoot(olga, "north", 90, [("101", 20), ("102", 130)]).id)
+    (link, id) =
+      (share(bo, "102"), shoot(olga, "north", 90, [("101", box_at(20)), ("102", box_at(130))]).id)
     _ = worlds.secretly(ann, [bo, anonymous()], () => dispute(ann, "101", id))
     worlds.also_get(["/galleries/101/photos", "/galleries/102/photos", link])
   })
@@ -43,12 +42,12 @@ test "a runner and their friends can't tell who else is in a photo" {
   two_worlds.run(with_server, worlds => {
     olga = start_race([("101", 0), ("102", 1), ("103", 2)])
     (ann, bo) = (runner("ann", "101"), runner("bo", "102"))
-    (link, id) = (share(ann, "101"), shoot(olga, "north", 90, [("101", 20)]).id)
+    (link, id) = (share(ann, "101"), shoot(olga, "north", 90, [("101", box_at(20))]).id)
     _ = worlds.secretly_either(
       bo,
       [ann, anonymous()],
-      () => add_tags(olga, id, [("102", 130)]),
-      () => add_tags(olga, id, [("103", 130)]),
+      () => add_tags(olga, id, [("102", box_at(130))]),
+      () => add_tags(olga, id, [("103", box_at(130))]),
     )
 
     for gallery in ["/galleries/101", "/galleries/102", link] {
@@ -66,10 +65,10 @@ test "others can't tell that a runner has been photographed" {
     olga = start_race([("101", 0), ("102", 1)])
     (ann, bo) = (runner("ann", "101"), runner("bo", "102"))
     link = share(bo, "102")
-    _ = shoot(olga, "north", 90, [("102", 20)])
+    _ = shoot(olga, "north", 90, [("102", box_at(20))])
     uploaded = worlds.secretly(ann, [bo, anonymous()], () => {
       reply = upload(olga, "north", 90)
-      _ = add_tags(olga, reply.text_at("id"), [("101", 20)])
+      _ = add_tags(olga, reply.text_at("id"), [("101", box_at(20))])
       reply
     })
 
@@ -87,7 +86,7 @@ test "other runners and the crew can't tell that a runner is searching" {
   two_worlds.run(with_server, worlds => {
     olga = start_race([("101", 0), ("102", 1)])
     (ann, bo, cy) = (runner("ann", "101"), runner("bo", "102"), hire("cy", "crew"))
-    _ = shoot(olga, "north", 90, [("10?", 20)])
+    _ = shoot(olga, "north", 90, [("10?", box_at(20))])
     _ = worlds.secretly(ann, [bo, cy], () => ask(ann, "101", "red cap"))
     worlds.also_get(["/galleries/101/search", "/galleries/102/search"])
   })

@@ -2,10 +2,11 @@
 // staff's changes through, so this has them try every route that writes.
 import runtime
 import server/scenarios { kill, served_routes, start, stored_rows }
-import ./main
-import ./scenes {
-  ask, at, gallery, issue_code, join, make_link, marking, race_picture, search_id, send_code,
-  server_settings, shoot, start_race, tag_id,
+import ../main
+import ./boxes { box_at, race_picture }
+import ./steps {
+  ask, at, issue_code, join, marking, search_id, send_code, server_settings, shoot, start_race,
+  tag_id,
 }
 
 with scenarios
@@ -44,7 +45,7 @@ fn attempt(route: Str, values: [Str], body: [u8], status: Int) -> Attempt {
 test "nothing but an objection adds to a store that's down to its reserve" {
   scenarios.run(start_full_or_not, settings: server_settings, () => {
     olga = start_race([("101", 0), ("102", 0)])
-    shot = shoot(olga, "north", 90, [("10?", 0), ("*", 40)])
+    shot = shoot(olga, "north", 90, [("10?", box_at(0)), ("*", box_at(40))])
     (id, first, second) = (shot.id, tag_id(shot.tags[0]), tag_id(shot.tags[1]))
     (member, code) = (join("ann").text_at("id"), issue_code("102"))
     expect send_code(olga, "101", issue_code("101")).status() == 204
@@ -75,13 +76,13 @@ test "nothing but an objection adds to a store that's down to its reserve" {
         ..attempt("POST /photos", [], race_picture, 507),
         path: "/photos?camera=a&taken_at={at(0)}",
       },
-      attempt("POST /photos/:id/tags", [id], "\{\"tags\":[{marking("*", 0)}]}", 507),
+      attempt("POST /photos/:id/tags", [id], "\{\"tags\":[{marking("*", box_at(0))}]}", 507),
       attempt("POST /photos/:id/tags", [id], `{"tags":[]}`, 507),
       attempt("PUT /photos/:id/tags/:tag_id/decision", [id, first], `{"bib":"101"}`, 507),
-      attempt("PUT /photos/:id/tags/:tag_id", [id, first], marking("101", 0), 507),
-      attempt("PUT /photos/:id/tags/:tag_id", [id, first], marking("10??", 0), 507),
-      attempt("PUT /photos/:id/tags/:tag_id", [id, first], marking("10?", 170), 507),
-      attempt("PUT /photos/:id/tags/:tag_id", [id, first], marking("1?1", 1), 204),
+      attempt("PUT /photos/:id/tags/:tag_id", [id, first], marking("101", box_at(0)), 507),
+      attempt("PUT /photos/:id/tags/:tag_id", [id, first], marking("10??", box_at(0)), 507),
+      attempt("PUT /photos/:id/tags/:tag_id", [id, first], marking("10?", box_at(170)), 507),
+      attempt("PUT /photos/:id/tags/:tag_id", [id, first], marking("1?1", box_at(1)), 204),
       attempt("DELETE /photos/:id/tags/:tag_id", [id, second], "", 204),
       attempt("DELETE /photos/:id", [id], "", 204),
       attempt("DELETE /results/:bib", ["102"], "", 204),

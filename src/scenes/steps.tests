@@ -1,8 +1,13 @@
 // Steps that the tests of the whole server share.
 import json
-import server/scenarios { Reply, TestClient, anonymous, as_user }
+import server/scenarios { anonymous, as_user, Reply, TestClient }
+import ../crops { Rect }
+import ../main
+import ./boxes { box_at, race_picture }
 
 pub const server_settings: List<Text> = ["ORGANIZER_NAME=olga", "ORGANIZER_PASSWORD=olga password"]
+
+pub fn with_server(scene: fn()) { scenarios.run(main.main, settings: server_settings, scene) }
 
 pub fn join(name: Str) -> Reply {
   anonymous().post("/join", "name={name}&password={name}+password", :form)
@@ -52,28 +57,29 @@ pub fn runner(name: Str, bib: Str) -> TestClient {
   client
 }
 
-pub const race_picture: [u8] = embed "samples/race.jpg"  // 200 by 70 pixels
-
 pub fn upload(client: TestClient, camera: Str, seconds: Int, file: [u8] = race_picture) -> Reply {
   client.call_with_bytes("POST", "/photos?camera={camera}&taken_at={at(seconds)}", file)
 }
 
-// A box that's 30 pixels wide.
-pub fn marking(reading: Str, left: Int) -> Text {
-  box = json.object().put("left", left).put("top", 10).put("right", left + 30).put("bottom", 60)
-  json.object().put("reading", reading).object("box", box).finish()
+pub fn marking(reading: Str, box: Rect) -> Text {
+  json.object().put("reading", reading).put("box", box).finish()
 }
 
-pub fn add_tags(client: TestClient, id: Str, people: [(Str, Int)]) -> Reply {
-  markings = people.map(((reading, left)) => marking(reading, left)).join(",")
+pub fn add_tags(client: TestClient, id: Str, people: [(Str, Rect)]) -> Reply {
+  markings = people.map(((reading, box)) => marking(reading, box)).join(",")
   client.post("/photos/{id}/tags", "\{\"tags\":[{markings}]}")
+}
+
+// Returns the new tag's path.
+pub fn add_tag(client: TestClient, id: Str, reading: Str, box: Rect) -> Text {
+  "/photos/{id}/tags/{add_tags(client, id, [(reading, box)]).text_at("ids.0")}"
 }
 
 // A photo, with the path of each of its tags.
 pub data Shot { id: Text, tags: List<Text> }
 
 // Uploads a photo and tags it. `seconds` is by the camera's clock.
-pub fn shoot(client: TestClient, camera: Str, seconds: Int, people: [(Str, Int)]) -> Shot {
+pub fn shoot(client: TestClient, camera: Str, seconds: Int, people: [(Str, Rect)]) -> Shot {
   id = upload(client, camera, seconds).text_at("id")
   added = add_tags(client, id, people)
   Shot {
@@ -88,7 +94,7 @@ pub fn start_race(finishes: [(Str, Int)]) -> TestClient {
   olga = organizer()
   pacers: List<(Str, Int)> = [("P1", -500), ("P2", -400), ("P3", -300)]
   expect post_results(olga, pacers + finishes).status() == 200
-  for (bib, seconds) in pacers { _ = shoot(olga, "north", seconds + 90, [(bib, 0)]) }
+  for (bib, seconds) in pacers { _ = shoot(olga, "north", seconds + 90, [(bib, box_at(0))]) }
   olga
 }
 
@@ -98,6 +104,11 @@ pub fn photo_ids(reply: Reply) -> List<Text> {
 
 pub fn gallery(client: TestClient, bib: Str) -> List<Text> {
   photo_ids(client.get("/galleries/{bib}/photos"))
+}
+
+// The `shared_crop` of a gallery's first photo.
+pub fn offered_crop(client: TestClient, bib: Str) -> Text {
+  client.get("/galleries/{bib}/photos").json_at("photos.0.shared_crop")
 }
 
 pub fn decide(client: TestClient, tag_path: Str, bib: Str?) -> Reply {

@@ -2,16 +2,16 @@
 import server/access_test { Customer }
 import server/request_search
 import server/scenarios { anonymous }
-import ./main
-import ./scenes {
-  add_tags, ask, hire, log_in, organizer, post_results, race_picture, runner, server_settings,
-  share, shoot, start_race, upload,
+import ./boxes { box_at, race_picture }
+import ./steps {
+  add_tags, ask, hire, log_in, organizer, post_results, runner, share, shoot, start_race, upload,
+  with_server,
 }
 
 with scenarios
 
 fn with_race(scene: fn()) {
-  scenarios.run(main.main, settings: server_settings, () => {
+  with_server(() => {
     _ = start_race([])
     scene()
   })
@@ -33,7 +33,7 @@ fn set_up_customer(name: Str) -> Customer {
   _ = post_results(olga, [(bib, finish)])
   owner = runner(name, bib)
   id = upload(olga, "north", finish + 90, with_name(race_picture, name)).text_at("id")
-  _ = add_tags(olga, id, [(bib, 20)])
+  _ = add_tags(olga, id, [(bib, box_at(20))])
   link = share(owner, bib)
   for kind in ["picture", "square"] {
     sent = anonymous().get("{link}/photos/{id}/{kind}")
@@ -41,7 +41,9 @@ fn set_up_customer(name: Str) -> Customer {
   }
 
   expect owner.get("/galleries/{bib}/photos/{id}/picture").status() == 200
-  _ = shoot(olga, "north", finish + 110, [(bib, 20)])  // It's too late to match, so it's a lead.
+
+  // It's too late to match, so it's a lead.
+  _ = shoot(olga, "north", finish + 110, [(bib, box_at(20))])
   expect ask(owner, bib, "{name} wore red").status() == 204
 
   (crew, spare) = (hire("crew{bib}", "crew"), log_in(name))

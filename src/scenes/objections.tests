@@ -1,26 +1,23 @@
 // What a runner can count on once they've disputed a photo or opted out.
 import json
-import system
 import tasks
 import server/rules
 import server/saved_state
-import server/scenarios { TestClient, anonymous, kill, start, stored_rows, wait }
-import ./boxes { add_tag, in_middle, marking, on_left, on_right, picture, whole }
-import ./crops { Rect }
-import ./jpeg
-import ./main
-import ./scenes {
-  Shot, answer, ask, at, decide, dispute, gallery, hire, organizer, photo_ids, post_results, runner,
-  server_settings, share, upload, visit,
+import server/scenarios { anonymous, kill, start, stored_rows, TestClient, wait }
+import ../crops { Rect }
+import ../jpeg
+import ../main
+import ../state { database }
+import ./boxes { gray_picture, in_middle, on_left, on_right, whole }
+import ./steps {
+  add_tag, answer, ask, at, decide, dispute, gallery, hire, marking, offered_crop, organizer,
+  photo_ids, post_results, runner, server_settings, share, Shot, upload, visit, with_server,
 }
-import ./state { database }
 
 with scenarios
 
-fn with_server(scene: fn()) { scenarios.run(main.main, settings: server_settings, scene) }
-
 fn shoot(olga: TestClient, seconds: Int, people: [(Str, Rect)]) -> Shot {
-  id = upload(olga, "north", seconds, picture).text_at("id")
+  id = upload(olga, "north", seconds, gray_picture).text_at("id")
   Shot { id, tags: people.map(((reading, box)) => add_tag(olga, id, reading, box)) }
 }
 
@@ -51,10 +48,6 @@ fn Race.expect_photo_out(self) {
   expect gallery(@ann, "101") == [] and visit(@link) == []
   expect @ann.get("/galleries/101/photos/{@photo.id}/picture").status() == 404
   expect anonymous().get("{@link}/photos/{@photo.id}/picture").status() == 404
-}
-
-fn offered_crop(client: TestClient, bib: Str) -> Text {
-  client.get("/galleries/{bib}/photos").json_at("photos.0.shared_crop")
 }
 
 // The crop's corner is the picture's.

@@ -1,20 +1,15 @@
 // A runner's link gives a square of each photo, for posting.
 import json
-import server/scenarios { Reply, TestClient, anonymous, kill, start, wait }
-import ./boxes { add_tag, in_middle, marking, on_left, on_right, whole }
-import ./crops { Pixels, Rect }
-import ./jpeg
-import ./main
-import ./scenes {
-  Shot, decide, dispute, hire, organizer, photo_ids, post_results, runner, server_settings, share,
-  upload,
+import server/scenarios { anonymous, kill, Reply, start, TestClient, wait }
+import ../crops { Rect }
+import ../jpeg
+import ./boxes { in_middle, on_left, on_right, rect, whole }
+import ./steps {
+  add_tag, decide, dispute, hire, marking, organizer, photo_ids, post_results, runner, share, Shot,
+  upload, with_server,
 }
 
 with scenarios
-
-fn rect(left: Pixels, top: Pixels, right: Pixels, bottom: Pixels) -> Rect {
-  Rect { left, top, right, bottom }
-}
 
 // Olga is the organizer, and Cy is on the crew. Ann and Bo are runners 101 and 102, who finish at
 // noon. The link is Ann's.
@@ -26,7 +21,7 @@ fn Race.shoot(self, people: [(Str, Rect)], frame: Rect = whole, seconds: Int = 0
 }
 
 fn with_race(scene: fn(Race)) {
-  scenarios.run(main.main, settings: server_settings, () => {
+  with_server(() => {
     (olga, ann, bo) = (organizer(), runner("ann", "101"), runner("bo", "102"))
     race = Race { olga, cy: hire("cy", "crew"), ann, bo, link: share(ann, "101") }
     finishes: List<(Str, Int)> = [

@@ -1,13 +1,12 @@
 // A runner asks staff to find their missing photos, and staff answer.
 import json
 import tasks
-import server/scenarios { Reply, TestClient, anonymous, kill, start, stored_rows, wait }
-import ./boxes { add_tag, in_middle, on_left, on_right, picture }
-import ./crops { Rect }
-import ./main
-import ./scenes {
-  Shot, answer, ask, at, decide, dispute, gallery, hire, issue_code, organizer, post_results,
-  read_list, runner, search_id, send_code, server_settings, share, shoot, tag_id, visit,
+import server/scenarios { anonymous, kill, Reply, start, stored_rows, TestClient, wait }
+import ../crops { Rect }
+import ./boxes { box_at, gray_picture, in_middle, on_left, on_right }
+import ./steps {
+  add_tag, answer, ask, at, decide, dispute, gallery, hire, issue_code, organizer, post_results,
+  read_list, runner, search_id, send_code, share, shoot, Shot, tag_id, visit, with_server,
 }
 
 with scenarios
@@ -18,12 +17,12 @@ data Race { olga: TestClient, ann: TestClient, bo: TestClient, link: Text }
 // The camera is 90 seconds fast, and `gap` is from noon by the corrected clock.
 fn Race.shoot(self, gap: Duration, people: [(Str, Rect)]) -> Shot {
   path = "/photos?camera=north&taken_at={at(90) + gap}"
-  id = @olga.call_with_bytes("POST", path, picture).text_at("id")
+  id = @olga.call_with_bytes("POST", path, gray_picture).text_at("id")
   Shot { id, tags: people.map(((reading, box)) => add_tag(@olga, id, reading, box)) }
 }
 
 fn with_race(scene: fn(Race)) {
-  scenarios.run(main.main, settings: server_settings, () => {
+  with_server(() => {
     (olga, ann) = (organizer(), runner("ann", "101"))
     race = Race { olga, ann, bo: runner("bo", "102"), link: share(ann, "101") }
     pacers: List<Str> = ["901", "902", "903", "904", "905"]
@@ -170,7 +169,7 @@ test "there's no lead in a photo that the runner has, or without an offset or a 
   with_race(race => {
     _ = race.shoot(0s, [("10?", on_left)])
     _ = race.shoot(0s, [("101", on_left), ("*", on_right)])
-    _ = shoot(race.olga, "south", 0, [("1?1", 0)])
+    _ = shoot(race.olga, "south", 0, [("1?1", box_at(0))])
     expect race.olga.get("/searches/101/leads").status() == 404
     race.ann_asks()
     expect race.leads("101") == ["10?"]

@@ -2,11 +2,11 @@
 // link and search with a plain model, which works everything out from scratch and calls none of our
 // code.
 import random
-import server/scenarios { TestClient, anonymous }
-import ./main
-import ./scenes {
+import server/scenarios { anonymous, TestClient }
+import ./boxes { box_at }
+import ./steps {
   add_tags, answer, ask, decide, dispute, marking, organizer, photo_ids, post_results, read_list,
-  runner, server_settings, share, shoot, tag_id,
+  runner, share, shoot, tag_id, with_server,
 }
 
 with scenarios
@@ -220,7 +220,7 @@ fn Model.answer(edit self, olga: TestClient, bib: Text, given: [Mark]) {
 }
 
 fn Model.photograph(edit self, olga: TestClient, camera: Str, time: Int, people: [(Str, Int)]) {
-  shot = shoot(olga, camera, time, people)
+  shot = shoot(olga, camera, time, people.map(((reading, left)) => (reading, box_at(left))))
   for i, (reading, left) in people {
     @marks.push(Mark {
       photo: shot.id,
@@ -263,7 +263,7 @@ fn Model.play(edit self, olga: TestClient, runners: [TestClient], step: Step) {
     :add_tag(tag, person) => {
       beside = copy (@marks.get(@newest(tag)) else return)
       (reading, left) = (pick(readings, person.reading), pick(lefts, person.left))
-      tag_id = add_tags(olga, beside.photo, [(reading, left)]).text_at("ids.0")
+      tag_id = add_tags(olga, beside.photo, [(reading, box_at(left))]).text_at("ids.0")
       path = "/photos/{beside.photo}/tags/{tag_id}"
       after =
         (@marks.find_last_where(mark => mark.photo == beside.photo) else panic("it's there")) + 1
@@ -272,7 +272,7 @@ fn Model.play(edit self, olga: TestClient, runners: [TestClient], step: Step) {
     :correct(tag, person) => {
       edit mark = @marks.get(@newest(tag)) else return
       (reading, left) = (pick(readings, person.reading), pick(lefts, person.left))
-      expect olga.put(mark.path, marking(reading, left)).status() == 204
+      expect olga.put(mark.path, marking(reading, box_at(left))).status() == 204
       if reading != mark.reading { mark.said = :nothing }
       mark.reading = reading
       mark.left = left
@@ -423,7 +423,7 @@ fn Model.compare_searches(self, olga: TestClient) {
 }
 
 fn play_day(steps: [Step]) {
-  scenarios.run(main.main, settings: server_settings, () => {
+  with_server(() => {
     olga = organizer()
     runners = bibs.map(bib => runner("runner{bib}", bib))
     links = List.filled_by(3, i => share(runners[i], bibs[i]))

@@ -3,11 +3,12 @@ import random
 import server/rules
 import server/saved_state
 import server/scenarios { kill, start, stored_rows, TestClient }
-import ./main
-import ./scenes {
-  gallery, organizer, post_results, runner, server_settings, share, shoot, Shot, visit,
+import ../main
+import ../state { Calibration, database }
+import ./boxes { box_at }
+import ./steps {
+  gallery, organizer, post_results, runner, server_settings, share, shoot, Shot, visit, with_server,
 }
-import ./state { Calibration, database }
 
 with scenarios
 
@@ -21,12 +22,12 @@ fn Race.new() -> Race {
   for bib in ["901", "902", "903", "904", "905"] { finishes.push((bib, -3600)) }
   for bib in ["1901", "1902", "1903"] { finishes.push((bib, -7200)) }
   expect post_results(olga, finishes).status() == 200
-  photo = shoot(olga, "north", 0, [("1?1", 0)]).id
+  photo = shoot(olga, "north", 0, [("1?1", box_at(0))]).id
   Race { olga, ann, bo, links: [share(ann, "101"), share(bo, "111")], photo }
 }
 
 fn Race.shoot(self, seconds: Int, readings: [Str]) -> Shot {
-  shoot(@olga, "north", seconds, List.filled_by(readings.size, i => (readings[i], 32 * i)))
+  shoot(@olga, "north", seconds, List.filled_by(readings.size, i => (readings[i], box_at(32 * i))))
 }
 
 fn Race.offset_ms(self) -> Text { @olga.get("/cameras").json_at("cameras.0.offset_ms") }
@@ -45,7 +46,7 @@ fn Race.expect_verdicts(self, shot: Shot, verdict: Str) {
 const five: List<Text> = ["901", "902", "903", "904", "905"]
 
 test "three misread bibs don't outvote five right ones, whichever are tagged first" {
-  scenarios.run(main.main, settings: server_settings, () => {
+  with_server(() => {
     race = Race()
     (right, misread) = if each(true, false) {
       (race.shoot(-3600, five), race.shoot(-7200, five[..3]))
@@ -61,7 +62,7 @@ test "three misread bibs don't outvote five right ones, whichever are tagged fir
 }
 
 test "a misread tag doesn't cancel its runner's right one, be it earlier, later or repeated" {
-  scenarios.run(main.main, settings: server_settings, () => {
+  with_server(() => {
     race = Race()
     _ = race.shoot(-3600, five[..3])
     seconds = each(-7200, 3600, -3611, -3589)
@@ -144,10 +145,13 @@ test "misreading a camera's runners changes nothing, while the right offset fits
 
   rng.shuffle(edit tags)
 
-  scenarios.run(main.main, settings: server_settings, () => {
+  with_server(() => {
     olga = organizer()
     for bib in 0..bursts.size { expect post_results(olga, [("{bib}", 0)]).status() == 200 }
-    for tag in tags { _ = shoot(olga, "north", tag.seconds, [("{tag.runner}", 0)]) }
+    for tag in tags {
+      _ = shoot(olga, "north", tag.seconds, [("{tag.runner}", box_at(0))])
+    }
+
     expect olga.get("/cameras").json_at("cameras.0.offset_ms")
       == "{middle(bursts.map(burst => middle(burst))) * 1000}"
   })
