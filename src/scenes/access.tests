@@ -85,5 +85,6 @@ test "each route keeps runners apart" {
 }
 
 test "no sequence of requests breaks a rule" (seed: request_search.Seed) {
+  set_time_limit(120s)
   request_search.run(with_race, seed, set_up_customer)
 }
