@@ -7,11 +7,12 @@ import server/scenarios {
 }
 import ./crops { Rect }
 import ./jpeg
-import ./scenes/boxes { box_at, race_picture }
+import ./scenes/boxes { box_at, gray_picture, race_picture }
+import ./scenes/races { Race }
 import ./scenes/steps {
-  add_tags, decide, dispute, gallery, hire, issue_code, join, log_in, make_link, marking,
+  add_tags, at, decide, dispute, gallery, hire, issue_code, join, log_in, make_link, marking,
   offered_crop, organizer, photo_ids, post_results, runner, send_code, server_settings, set_role,
-  share, shoot, sign_up, start_race, upload, visit, with_server,
+  share, shoot, sign_up, upload, visit, with_server,
 }
 
 with scenarios
@@ -108,8 +109,8 @@ test "a gallery can be claimed again once staff take it back or its owner leaves
 test "the crew upload a photo and get it back, and staff remove it" {
   with_server(() => {
     (cy, ann) = (hire("cy", "crew"), sign_up("ann"))
-    expect upload(ann, "north", 0).status() == 403
-    id = upload(cy, "north", 0).text_at("id")
+    expect upload(ann, "north", at(0)).status() == 403
+    id = upload(cy, "north", at(0)).text_at("id")
     kill()
     start([])
 
@@ -133,15 +134,15 @@ fn picture_count() -> Int { count_files_containing("CDEFGHIJSTUVWXYZ") }
 test "a picture that couldn't be cropped later is refused" {
   with_server(() => {
     olga = organizer()
-    expect upload(olga, "north", 0, "GIF89a").text_at("error") == "not_jpeg"
-    expect upload(olga, "north", 0, race_picture[..3000]).text_at("error") == "damaged_jpeg"
-    expect upload(olga, "", 0).status() == 400
+    expect upload(olga, "north", at(0), "GIF89a").text_at("error") == "not_jpeg"
+    expect upload(olga, "north", at(0), race_picture[..3000]).text_at("error") == "damaged_jpeg"
+    expect upload(olga, "", at(0)).status() == 400
     expect picture_count() == 0
   })
 }
 
 fn upload_once(client: TestClient, i: Int) -> Reply {
-  upload(client.with_header("idempotency-key", "key-{i}"), "north", i)
+  upload(client.with_header("idempotency-key", "key-{i}"), "north", at(i))
 }
 
 test "whatever fails, an acknowledged photo keeps its file, and a retry doesn't add it twice" {
@@ -170,7 +171,7 @@ test "a start clears away a save that couldn't clean up after itself" {
     olga = organizer()
     _ = simulate(
       replay: "error(Disk.publish, 2, failed(other)), error(Disk.unlink, 1, failed(other))",
-      () => upload(olga, "north", 0),
+      () => upload(olga, "north", at(0)),
     )
     expect picture_count() == 1
     kill()
@@ -182,7 +183,7 @@ test "a start clears away a save that couldn't clean up after itself" {
 test "after a crash during its removal, a photo has a file only if it's still listed" {
   with_server(() => {
     olga = organizer()
-    id = upload(olga, "north", 0).text_at("id")
+    id = upload(olga, "north", at(0)).text_at("id")
     _ = simulate(() => olga.delete("/photos/{id}"))
     kill()
     start([])
@@ -193,7 +194,7 @@ test "after a crash during its removal, a photo has a file only if it's still li
 test "a photo isn't removed unless its file can be marked" {
   with_server(() => {
     olga = organizer()
-    id = upload(olga, "north", 0).text_at("id")
+    id = upload(olga, "north", at(0)).text_at("id")
     removal =
       simulate(replay: "error(Disk.publish, 1, failed(other))", () => olga.delete("/photos/{id}"))
     expect removal.status() == 503 and olga.get("/photos/{id}/picture").bytes() == race_picture
@@ -205,10 +206,11 @@ test "an upload or a removal that a full disk refuses changes no picture" {
     olga = organizer()
     without_photo = back_up_store()
     start([])
-    id = upload(olga, "north", 0).text_at("id")
+    id = upload(olga, "north", at(0)).text_at("id")
 
     set_disk_fault(:full)
-    expect upload(olga, "north", 1).status() == 507 and olga.delete("/photos/{id}").status() == 507
+    expect upload(olga, "north", at(1)).status() == 507
+      and olga.delete("/photos/{id}").status() == 507
     set_disk_fault(:ok)
     expect olga.get("/photos/{id}/picture").bytes() == race_picture
     start_with_store(without_photo)
@@ -219,7 +221,7 @@ test "an upload or a removal that a full disk refuses changes no picture" {
 test "the crew add, correct and remove tags" {
   with_server(() => {
     cy = hire("cy", "crew")
-    id = upload(cy, "north", 0).text_at("id")
+    id = upload(cy, "north", at(0)).text_at("id")
     expect add_tags(sign_up("ann"), id, [("101", box_at(0))]).status() == 403
     added = add_tags(cy, id, [("101", box_at(0)), ("1?2", box_at(170))])
     (first, second) = (added.text_at("ids.0"), added.text_at("ids.1"))
@@ -237,7 +239,7 @@ test "the crew add, correct and remove tags" {
 test "no tag is saved if one is malformed, outside the picture or one too many" {
   with_server(() => {
     olga = organizer()
-    id = upload(olga, "north", 0).text_at("id")
+    id = upload(olga, "north", at(0)).text_at("id")
     expect add_tags(olga, id, [("101", box_at(0)), ("1*2", box_at(0))]).status() == 400
     expect add_tags(olga, id, [("101", box_at(0)), ("102", box_at(171))]).text_at("error")
       == "bad_box"
@@ -256,14 +258,14 @@ test "a camera's offset follows its clear tags and the results, and counts each 
     _ = post_results(olga, [("1", 0), ("2", 100), ("3", 200), ("4", 5000)])
 
     // a burst of one misread bib
-    for _ in 0..4 { _ = shoot(olga, "north", 300, [("4", box_at(0))]) }
-    _ = shoot(olga, "north", 89, [("1", box_at(0)), ("?", box_at(50)), ("999", box_at(100))])
-    _ = shoot(olga, "north", 190, [("2", box_at(0))])
-    _ = shoot(olga, "south", -3600, [("1", box_at(0))])
+    for _ in 0..4 { _ = shoot(olga, "north", at(300), [("4", box_at(0))]) }
+    _ = shoot(olga, "north", at(89), [("1", box_at(0)), ("?", box_at(50)), ("999", box_at(100))])
+    _ = shoot(olga, "north", at(190), [("2", box_at(0))])
+    _ = shoot(olga, "south", at(-3600), [("1", box_at(0))])
     expect olga.get("/cameras").json_at("cameras")
       == `[{"name":"north","runners":3,"offset_ms":null},{"name":"south","runners":1,"offset_ms":null}]`
 
-    third = shoot(olga, "north", 292, [("3", box_at(0))])
+    third = shoot(olga, "north", at(292), [("3", box_at(0))])
     expect olga.get("/cameras").int_at("cameras.0.offset_ms") == 89_000
     expect olga.delete("/results/4").status() == 204
     expect olga.get("/cameras").int_at("cameras.0.offset_ms") == 90_000
@@ -276,24 +278,23 @@ test "a camera's offset follows its clear tags and the results, and counts each 
 
 test "a gallery has the photos that its bib and finish time fit, by the corrected clock" {
   with_server(() => {
-    olga = start_race([("101", 0), ("102", 60)])
-    (ann, bo) = (runner("ann", "101"), runner("bo", "102"))
-    early = shoot(olga, "north", 80, [("10?", box_at(0))])
-    late = shoot(olga, "north", 100, [("*1", box_at(40))])
-    too_late = shoot(olga, "north", 101, [("101", box_at(0))])
-    _ = shoot(olga, "north", 79, [("10?", box_at(0))])
-    _ = shoot(olga, "north", 90, [("2??", box_at(0))])
-    _ = shoot(olga, "uncalibrated", 0, [("101", box_at(0))])
-    of_bo = shoot(olga, "north", 150, [("10?", box_at(0))])
+    race = Race([("101", 0), ("102", 60)])
+    early = race.shoot([("10?", box_at(0))], -10s)
+    late = race.shoot([("*1", box_at(40))], 10s)
+    too_late = race.shoot([("101", box_at(0))], 11s)
+    _ = race.shoot([("10?", box_at(0))], -11s)
+    _ = race.shoot([("2??", box_at(0))])
+    _ = shoot(race.olga, "uncalibrated", at(0), [("101", box_at(0))])
+    of_bo = race.shoot([("10?", box_at(0))], 60s)
 
-    expect gallery(ann, "101") == [early.id, late.id] and gallery(bo, "102") == [of_bo.id]
-    expect ann.get("/galleries/101/photos/{late.id}/picture").bytes() == race_picture
+    expect gallery(race.ann, "101") == [early.id, late.id] and gallery(race.bo, "102") == [of_bo.id]
+    expect race.ann.get("/galleries/101/photos/{late.id}/picture").bytes() == gray_picture
     for id in [too_late.id, of_bo.id, "none"] {
-      expect ann.get("/galleries/101/photos/{id}/picture").status() == 404
+      expect race.ann.get("/galleries/101/photos/{id}/picture").status() == 404
     }
 
-    first = ann.get("/galleries/101/photos?limit=1")
-    second = ann.get("/galleries/101/photos?limit=1&from={first.text_at("next")}")
+    first = race.ann.get("/galleries/101/photos?limit=1")
+    second = race.ann.get("/galleries/101/photos?limit=1&from={first.text_at("next")}")
     expect photo_ids(first) == [early.id] and photo_ids(second) == [late.id]
     expect second.json_at("next") == "null" and second.int_at("photos.0.boxes.0.left") == 40
   })
@@ -301,89 +302,87 @@ test "a gallery has the photos that its bib and finish time fit, by the correcte
 
 test "only its owner opens a gallery" {
   with_server(() => {
-    olga = start_race([("101", 0)])
-    ann = runner("ann", "101")
-    shot = shoot(olga, "north", 90, [("101", box_at(0))])
-    expect gallery(ann, "101") == [shot.id]
-    _ = olga.delete("/galleries/101/claim")
+    race = Race([("101", 0)])
+    shot = race.shoot([("101", box_at(0))])
+    expect gallery(race.ann, "101") == [shot.id]
+    _ = race.olga.delete("/galleries/101/claim")
     for path in ["/galleries/101/photos", "/galleries/101/photos/{shot.id}/picture"] {
       expect anonymous().get(path).status() == 401
-      for client in [ann, olga] { expect client.get(path).status() == 404 }
+      for client in [race.ann, race.olga] { expect client.get(path).status() == 404 }
     }
   })
 }
 
 test "a partial bib that fits two runners gives neither the photo until staff decide" {
   with_server(() => {
-    olga = start_race([("101", 0), ("102", 10), ("103", 11)])
-    (ann, bo) = (runner("ann", "101"), runner("bo", "102"))
-    shot = shoot(olga, "north", 90, [("10?", box_at(0))])
-    expect gallery(ann, "101") == [] and gallery(bo, "102") == []
-    expect ann.get("/galleries/101/photos/{shot.id}/picture").status() == 404
+    race = Race([("101", 0), ("102", 10), ("103", 11)])
+    shot = race.shoot([("10?", box_at(0))])
+    expect gallery(race.ann, "101") == [] and gallery(race.bo, "102") == []
+    expect race.ann.get("/galleries/101/photos/{shot.id}/picture").status() == 404
 
-    queue = olga.get("/review")
+    queue = race.olga.get("/review")
     expect photo_ids(queue) == [shot.id] and queue.text_at("photos.0.tags.0.verdict") == "ambiguous"
     expect queue.json_at("photos.0.tags.0.bibs") == `["101","102"]`
 
-    expect decide(ann, shot.tags[0], "101").status() == 403
-    expect decide(olga, shot.tags[0], "999").status() == 409
-    expect olga.put("{shot.tags[0]}/decision", "\{}").status() == 400
-    expect decide(olga, shot.tags[0], "102").status() == 204
-    expect gallery(ann, "101") == [] and gallery(bo, "102") == [shot.id]
-    expect photo_ids(olga.get("/review")) == []
+    expect decide(race.ann, shot.tags[0], "101").status() == 403
+    expect decide(race.olga, shot.tags[0], "999").status() == 409
+    expect race.olga.put("{shot.tags[0]}/decision", "\{}").status() == 400
+    expect decide(race.olga, shot.tags[0], "102").status() == 204
+    expect gallery(race.ann, "101") == [] and gallery(race.bo, "102") == [shot.id]
+    expect photo_ids(race.olga.get("/review")) == []
 
-    expect decide(olga, shot.tags[0], none).status() == 204
-    expect gallery(bo, "102") == []
+    expect decide(race.olga, shot.tags[0], none).status() == 204
+    expect gallery(race.bo, "102") == []
   })
 }
 
 test "a decision outranks the bib and the clock, until staff change the reading" {
   with_server(() => {
-    olga = start_race([("101", 0)])
-    (ann, cy) = (runner("ann", "101"), hire("cy", "crew"))
-    shot = shoot(cy, "uncalibrated", 5000, [("777", box_at(0))])
+    race = Race([("101", 0)])
+    cy = hire("cy", "crew")
+    shot = shoot(cy, "uncalibrated", at(5000), [("777", box_at(0))])
     expect decide(cy, shot.tags[0], "101").status() == 403
-    _ = decide(olga, shot.tags[0], "101")
+    _ = decide(race.olga, shot.tags[0], "101")
     expect cy.put(shot.tags[0], marking("778", box_at(0))).text_at("error") == "needs_staff"
     expect cy.delete(shot.tags[0]).status() == 403
 
-    _ = olga.put(shot.tags[0], marking("777", box_at(50)))
-    expect gallery(ann, "101") == [shot.id]
-    _ = olga.put(shot.tags[0], marking("778", box_at(50)))
-    expect gallery(ann, "101") == []
+    _ = race.olga.put(shot.tags[0], marking("777", box_at(50)))
+    expect gallery(race.ann, "101") == [shot.id]
+    _ = race.olga.put(shot.tags[0], marking("778", box_at(50)))
+    expect gallery(race.ann, "101") == []
   })
 }
 
 test "the review queue comes in pages" {
   with_server(() => {
-    olga = start_race([])
-    ids = List.filled_by(3, i => shoot(olga, "north", i, [("*", box_at(0))]).id)
-    first = olga.get("/review?limit=2")
-    second = olga.get("/review?limit=2&from={first.text_at("next")}")
+    race = Race([])
+    ids = List.filled_by(3, i => race.shoot([("*", box_at(0))], i * 1s).id)
+    first = race.olga.get("/review?limit=2")
+    second = race.olga.get("/review?limit=2&from={first.text_at("next")}")
     expect photo_ids(first) + photo_ids(second) == ids and second.json_at("next") == "null"
   })
 }
 
 test "a disputed photo leaves the gallery, and waits for staff" {
   with_server(() => {
-    olga = start_race([("101", 0), ("102", 1), ("107", 500)])
-    (ann, bo, di) = (runner("ann", "101"), runner("bo", "102"), runner("di", "107"))
-    shot = shoot(olga, "north", 90, [("101", box_at(0)), ("102", box_at(50)), ("1?1", box_at(100))])
+    race = Race([("101", 0), ("102", 1), ("107", 500)])
+    di = runner("di", "107")
+    shot = race.shoot([("101", box_at(0)), ("102", box_at(50)), ("1?1", box_at(100))])
     expect dispute(di, "107", shot.id).status() == 404
     expect dispute(di, "101", shot.id).status() == 404
-    expect dispute(ann, "101", shot.id).status() == 204
-    expect gallery(ann, "101") == [] and gallery(bo, "102") == [shot.id]
+    expect dispute(race.ann, "101", shot.id).status() == 204
+    expect gallery(race.ann, "101") == [] and gallery(race.bo, "102") == [shot.id]
 
-    for queue in [olga.get("/disputes"), olga.get("/review")] {
+    for queue in [race.olga.get("/disputes"), race.olga.get("/review")] {
       expect photo_ids(queue) == [shot.id]
       expect queue.json_at("photos.0.tags.0.dispute") == `{"bib":"101","reason":"I wore red"}`
     }
 
     expect hire("cy", "crew").put(shot.tags[0], marking("10?", box_at(0))).status() == 403
-    _ = decide(olga, shot.tags[0], "107")
-    _ = decide(olga, shot.tags[2], none)
-    expect gallery(ann, "101") == [] and gallery(di, "107") == [shot.id]
-    expect photo_ids(olga.get("/disputes")) == []
+    _ = decide(race.olga, shot.tags[0], "107")
+    _ = decide(race.olga, shot.tags[2], none)
+    expect gallery(race.ann, "101") == [] and gallery(di, "107") == [shot.id]
+    expect photo_ids(race.olga.get("/disputes")) == []
 
     // Staff can be wrong too.
     expect dispute(di, "107", shot.id).status() == 204
@@ -398,103 +397,98 @@ fn strip(left: Int, right: Int) -> Text {
 
 test "an opt-out crops the runner out of what others share, or withholds the photo" {
   with_server(() => {
-    olga = start_race([("101", 0), ("102", 1)])
-    (ann, bo) = (runner("ann", "101"), runner("bo", "102"))
-    shot = shoot(olga, "north", 90, [("101", box_at(20)), ("102", box_at(130))])
-    expect offered_crop(ann, "101") == strip(0, 200)
+    race = Race([("101", 0), ("102", 1)])
+    shot = race.shoot([("101", box_at(20)), ("102", box_at(130))], file: race_picture)
+    expect offered_crop(race.ann, "101") == strip(0, 200)
 
-    expect ann.put("/galleries/102/opt-out", "").status() == 404
-    expect bo.put("/galleries/102/opt-out", "").status() == 204
-    expect bo.get("/galleries").json_at("galleries.0.opted_out") == "true"
-    expect offered_crop(ann, "101") == strip(0, 128) and offered_crop(bo, "102") == "null"
+    expect race.ann.put("/galleries/102/opt-out", "").status() == 404
+    expect race.bo.put("/galleries/102/opt-out", "").status() == 204
+    expect race.bo.get("/galleries").json_at("galleries.0.opted_out") == "true"
+    expect offered_crop(race.ann, "101") == strip(0, 128) and offered_crop(race.bo, "102") == "null"
 
-    _ = olga.put(shot.tags[1], marking("102", box_at(45)))
-    expect offered_crop(ann, "101") == "null"
-    expect ann.get("/galleries/101/photos/{shot.id}/picture").bytes() == race_picture
+    _ = race.olga.put(shot.tags[1], marking("102", box_at(45)))
+    expect offered_crop(race.ann, "101") == "null"
+    expect race.ann.get("/galleries/101/photos/{shot.id}/picture").bytes() == race_picture
 
-    for other in [ann, olga] {
+    for other in [race.ann, race.olga] {
       expect other.delete("/galleries/102/opt-out").status() == 404
     }
 
-    expect bo.delete("/galleries/102/opt-out").status() == 204
-    expect offered_crop(ann, "101") == strip(0, 200)
+    expect race.bo.delete("/galleries/102/opt-out").status() == 204
+    expect offered_crop(race.ann, "101") == strip(0, 200)
   })
 }
 
 test "a box is hidden for as long as it may be someone who opted out" {
   with_server(() => {
-    olga = start_race([("101", 0), ("202", 1), ("203", 2), ("204", 900)])
-    ann = runner("ann", "101")
+    race = Race([("101", 0), ("202", 1), ("203", 2), ("204", 900)])
     for bib in ["202", "204"] {
-      expect olga.put("/galleries/{bib}/opt-out", "").status() == 204
+      expect race.olga.put("/galleries/{bib}/opt-out", "").status() == 204
     }
 
-    other = shoot(olga, "north", 90, [("101", box_at(20)), ("*", box_at(130))]).tags[1]
+    other = race.shoot([("101", box_at(20)), ("*", box_at(130))], file: race_picture).tags[1]
     for (reading, right) in [("20?", 128), ("204", 128), ("*3", 200), ("999", 200), ("*", 128)] {
-      _ = olga.put(other, marking(reading, box_at(130)))
-      expect offered_crop(ann, "101") == strip(0, right)
+      _ = race.olga.put(other, marking(reading, box_at(130)))
+      expect offered_crop(race.ann, "101") == strip(0, right)
     }
 
-    _ = decide(olga, other, none)
-    expect offered_crop(ann, "101") == strip(0, 128)
-    _ = decide(olga, other, "203")
-    expect offered_crop(ann, "101") == strip(0, 200)
+    _ = decide(race.olga, other, none)
+    expect offered_crop(race.ann, "101") == strip(0, 128)
+    _ = decide(race.olga, other, "203")
+    expect offered_crop(race.ann, "101") == strip(0, 200)
   })
 }
 
 test "a runner who opted out stays hidden when their result is removed" {
   with_server(() => {
-    olga = start_race([("101", 0), ("202", 1), ("203", 2)])
-    link = share(runner("ann", "101"), "101")
-    _ = shoot(olga, "north", 90, [("101", box_at(20)), ("20?", box_at(130))])
-    expect olga.put("/galleries/202/opt-out", "").status() == 204
-    expect anonymous().get(link).int_at("photos.0.width") == 128
+    race = Race([("101", 0), ("202", 1), ("203", 2)])
+    _ = race.shoot([("101", box_at(20)), ("20?", box_at(130))], file: race_picture)
+    expect race.olga.put("/galleries/202/opt-out", "").status() == 204
+    expect anonymous().get(race.link).int_at("photos.0.width") == 128
 
-    expect olga.delete("/results/202").status() == 204
-    expect anonymous().get(link).int_at("photos.0.width") == 128
+    expect race.olga.delete("/results/202").status() == 204
+    expect anonymous().get(race.link).int_at("photos.0.width") == 128
   })
 }
 
 test "a runner who opted out isn't taken for someone who is elsewhere in the photo" {
   with_server(() => {
-    olga = start_race([("101", 0), ("102", -61)])
-    link = share(runner("ann", "101"), "101")
-    id = shoot(olga, "north", 90, [("101", box_at(20)), ("10?", box_at(130))]).id
-    expect olga.put("/galleries/102/opt-out", "").status() == 204
-    expect anonymous().get(link).int_at("photos.0.width") == 128
+    race = Race([("101", 0), ("102", -61)])
+    id = race.shoot([("101", box_at(20)), ("10?", box_at(130))], file: race_picture).id
+    expect race.olga.put("/galleries/102/opt-out", "").status() == 204
+    expect anonymous().get(race.link).int_at("photos.0.width") == 128
 
     // Now the clock points to 103, until they're found in another box too.
-    _ = post_results(olga, [("103", 1)])
-    expect anonymous().get(link).int_at("photos.0.width") == 200
-    _ = add_tags(olga, id, [("*3", box_at(60))])
-    expect anonymous().get(link).int_at("photos.0.width") == 128
+    _ = post_results(race.olga, [("103", 1)])
+    expect anonymous().get(race.link).int_at("photos.0.width") == 200
+    _ = add_tags(race.olga, id, [("*3", box_at(60))])
+    expect anonymous().get(race.link).int_at("photos.0.width") == 128
   })
 }
 
 test "an opt-out outlasts the runner's account" {
   with_server(() => {
-    olga = start_race([("101", 0), ("102", 1)])
-    (ann, bo) = (runner("ann", "101"), runner("bo", "102"))
-    _ = shoot(olga, "north", 90, [("101", box_at(20)), ("102", box_at(130))])
-    _ = bo.put("/galleries/102/opt-out", "")
-    expect bo.delete("/me").status() == 204
+    race = Race([("101", 0), ("102", 1)])
+    _ = race.shoot([("101", box_at(20)), ("102", box_at(130))], file: race_picture)
+    _ = race.bo.put("/galleries/102/opt-out", "")
+    expect race.bo.delete("/me").status() == 204
     wait(1m)
-    expect offered_crop(ann, "101") == strip(0, 128)
+    expect offered_crop(race.ann, "101") == strip(0, 128)
   })
 }
 
 test "a link shows the gallery to anyone until it expires or is revoked" {
   with_server(() => {
-    olga = start_race([("101", 0), ("102", 60)])
-    (ann, bo) = (runner("ann", "101"), runner("bo", "102"))
-    shot = shoot(olga, "north", 90, [("101", box_at(20))])
-    _ = shoot(olga, "north", 150, [("102", box_at(20))])
-    for other in [bo, olga] { expect make_link(other, "101", 60).status() == 404 }
+    race = Race([("101", 0), ("102", 60)])
+    shot = race.shoot([("101", box_at(20))])
+    _ = race.shoot([("102", box_at(20))], 60s)
+    for other in [race.bo, race.olga] { expect make_link(other, "101", 60).status() == 404 }
     for seconds in [-1, 0, 366 * 86_400 + 1] {
-      expect make_link(ann, "101", seconds).status() == 400
+      expect make_link(race.ann, "101", seconds).status() == 400
     }
 
-    made = [make_link(ann, "101", 3600), make_link(ann, "101", 7200)]
+    race.revoke_link()
+    made = [make_link(race.ann, "101", 3600), make_link(race.ann, "101", 7200)]
     [short, long] = made.map(reply => "/shared/{reply.text_at("token")}") else panic("two links")
     kill()
     start([])
@@ -505,12 +499,12 @@ test "a link shows the gallery to anyone until it expires or is revoked" {
 
     wait(1m)
     expect anonymous().get(short).status() == 404 and visit(long) == [shot.id]
-    live = ann.get("/galleries/101/links")
+    live = race.ann.get("/galleries/101/links")
     expect live.int_at("links.size") == 1 and live.text_at("links.0.id") == made[1].text_at("id")
 
     revocation = "/galleries/101/links/{made[1].text_at("id")}"
-    expect bo.delete(revocation).status() == 404 and visit(long) == [shot.id]
-    expect ann.delete(revocation).status() == 204
+    expect race.bo.delete(revocation).status() == 404 and visit(long) == [shot.id]
+    expect race.ann.delete(revocation).status() == 204
     expect anonymous().get(long).status() == 404
   })
 }
@@ -542,22 +536,21 @@ test "a gallery has at most 100 links, not counting those that have expired" {
 
 test "a correction, a dispute or an opt-out changes every existing link" {
   with_server(() => {
-    olga = start_race([("101", 0), ("102", 1)])
-    (ann, bo) = (runner("ann", "101"), runner("bo", "102"))
-    shot = shoot(olga, "north", 90, [("101", box_at(20))])
-    (of_ann, of_bo) = ([share(ann, "101"), share(ann, "101")], share(bo, "102"))
+    race = Race([("101", 0), ("102", 1)])
+    shot = race.shoot([("101", box_at(20))])
+    (of_ann, of_bo) = ([race.link, share(race.ann, "101")], share(race.bo, "102"))
     expect of_ann.all(link => visit(link) == [shot.id]) and visit(of_bo) == []
 
-    _ = olga.put(shot.tags[0], marking("102", box_at(20)))
+    _ = race.olga.put(shot.tags[0], marking("102", box_at(20)))
     expect of_ann.all(link => visit(link) == []) and visit(of_bo) == [shot.id]
-    _ = dispute(bo, "102", shot.id)
+    _ = dispute(race.bo, "102", shot.id)
     expect visit(of_bo) == []
-    _ = decide(olga, shot.tags[0], "101")
+    _ = decide(race.olga, shot.tags[0], "101")
     expect of_ann.all(link => visit(link) == [shot.id])
 
-    _ = ann.put("/galleries/101/opt-out", "")
+    _ = race.ann.put("/galleries/101/opt-out", "")
     expect of_ann.all(link => visit(link) == [])
-    expect make_link(ann, "101", 60).text_at("error") == "opted_out"
+    expect make_link(race.ann, "101", 60).text_at("error") == "opted_out"
   })
 }
 
@@ -568,54 +561,53 @@ fn fetch(link: Str, id: Str) -> Reply { anonymous().get("{link}/photos/{id}/pict
 
 test "a link's picture holds nothing of a runner who has opted out" {
   with_server(() => {
-    olga = start_race([("101", 0), ("102", 1)])
-    link = share(runner("ann", "101"), "101")
+    race = Race([("101", 0), ("102", 1)])
     [plain, red] = [race_picture, repainted].map(
-      file => upload(olga, "north", 90, file).text_at("id")
+      file => upload(race.olga, "north", at(0) + race.offset, file).text_at("id")
     ) else panic("two photos")
     for id in [plain, red] {
-      _ = add_tags(olga, id, [("101", box_at(20)), ("102", box_at(130))])
+      _ = add_tags(race.olga, id, [("101", box_at(20)), ("102", box_at(130))])
     }
 
-    expect fetch(link, plain).bytes() != fetch(link, red).bytes()
+    expect fetch(race.link, plain).bytes() != fetch(race.link, red).bytes()
 
-    _ = olga.put("/galleries/102/opt-out", "")
-    cropped = fetch(link, plain)
-    expect cropped.bytes() == fetch(link, red).bytes()
+    _ = race.olga.put("/galleries/102/opt-out", "")
+    cropped = fetch(race.link, plain)
+    expect cropped.bytes() == fetch(race.link, red).bytes()
     expect jpeg.parse(cropped.bytes()).frame == Rect { left: 0, top: 0, right: 128, bottom: 70 }
     expect cropped.header("cache-control") == "no-store"
-    expect anonymous().get(link).int_at("photos.0.width") == 128
+    expect anonymous().get(race.link).int_at("photos.0.width") == 128
 
-    _ = add_tags(olga, plain, [("102", box_at(45))])
-    expect visit(link) == [red] and fetch(link, plain).status() == 404
+    _ = add_tags(race.olga, plain, [("102", box_at(45))])
+    expect visit(race.link) == [red] and fetch(race.link, plain).status() == 404
   })
 }
 
 test "a link gives only its own gallery's pictures, and only while it works" {
   with_server(() => {
-    olga = start_race([("101", 0), ("102", 1)])
-    link = share(runner("ann", "101"), "101")
-    own = shoot(olga, "north", 90, [("101", box_at(20))])
-    others = [
-      shoot(olga, "north", 90, [("102", box_at(20))]),
-      shoot(olga, "north", 90, [("10?", box_at(20))]),
-    ]
-    expect fetch(link, own.id).status() == 200 and fetch("/shared/guess", own.id).status() == 404
-    for shot in others { expect fetch(link, shot.id).status() == 404 }
+    race = Race([("101", 0), ("102", 1)])
+    own = race.shoot([("101", box_at(20))])
+    others = [race.shoot([("102", box_at(20))]), race.shoot([("10?", box_at(20))])]
+    expect fetch(race.link, own.id).status() == 200
+      and fetch("/shared/guess", own.id).status() == 404
+    for shot in others { expect fetch(race.link, shot.id).status() == 404 }
     wait(day)
-    expect fetch(link, own.id).status() == 404
+    expect fetch(race.link, own.id).status() == 404
   })
 }
 
 // None of these orders removes the file just before it's opened. pictures.tests has that case.
 test "a picture that's removed during a visit is sent whole or not found" {
   with_server(() => {
-    olga = start_race([("101", 0)])
-    link = share(runner("ann", "101"), "101")
-    id = shoot(olga, "north", 90, [("101", box_at(20))]).id
-    whole = fetch(link, id).bytes()
+    race = Race([("101", 0)])
+    id = race.shoot([("101", box_at(20))]).id
+    whole = fetch(race.link, id).bytes()
     replies = simulate(only: [], () => {
-      tasks.map_index(2, i => if i == 0 { olga.delete("/photos/{id}") } else { fetch(link, id) })
+      tasks.map_index(2, i => if i == 0 {
+        race.olga.delete("/photos/{id}")
+      } else {
+        fetch(race.link, id)
+      })
     })
 
     expect replies[0].status() == 204
@@ -635,13 +627,13 @@ test "a photo from an hour after the last possible finish matches nobody" {
     }
 
     ann = runner("ann", "101")
-    in_time = shoot(olga, "north", 0, [
+    in_time = shoot(olga, "north", at(0), [
       ("P1", box_at(0)),
       ("P2", box_at(40)),
       ("P3", box_at(80)),
       ("1*", box_at(120)),
     ])
-    late = shoot(olga, "north", 3600, [("1*", box_at(0))])
+    late = shoot(olga, "north", at(3600), [("1*", box_at(0))])
     expect gallery(ann, "101") == [in_time.id]
     expect ann.get("/galleries/101/photos/{late.id}/picture").status() == 404
   })
@@ -655,11 +647,10 @@ fn newest_file() -> Text {
 
 test "a picture that's removed while its file is being read is sent whole" {
   with_server(() => {
-    olga = start_race([("101", 0)])
-    ann = runner("ann", "101")
-    id = shoot(olga, "north", 90, [("101", box_at(20))]).id
+    race = Race([("101", 0)])
+    id = race.shoot([("101", box_at(20))]).id
     (client, prefix) =
-      [(anonymous(), share(ann, "101")), (ann, "/galleries/101"), (olga, "")][each(0..3)]
+      [(anonymous(), race.link), (race.ann, "/galleries/101"), (race.olga, "")][each(0..3)]
 
     path = "{prefix}/photos/{id}/picture"
     whole = client.get(path).bytes()
@@ -670,7 +661,7 @@ test "a picture that's removed while its file is being read is sent whole" {
     replies = tasks.map_index(2, i => {
       if i == 0 { return client.get(path) }
       wait(1s)
-      removal = olga.delete("/photos/{id}")
+      removal = race.olga.delete("/photos/{id}")
       set_disk_fault(:ok)
       removal
     })
@@ -682,12 +673,11 @@ test "a picture that's removed while its file is being read is sent whole" {
 
 test "a file that's lost while its photo is still listed is the server's fault" {
   with_server(() => {
-    olga = start_race([("101", 0)])
-    link = share(runner("ann", "101"), "101")
-    id = shoot(olga, "north", 90, [("101", box_at(20))]).id
+    race = Race([("101", 0)])
+    id = race.shoot([("101", box_at(20))]).id
     remove_file(newest_file())
-    expect fetch(link, id).status() == 503 and visit(link) == [id]
-    expect olga.delete("/photos/{id}").status() == 204 and visit(link) == []
+    expect fetch(race.link, id).status() == 503 and visit(race.link) == [id]
+    expect race.olga.delete("/photos/{id}").status() == 204 and visit(race.link) == []
   })
 }
 
@@ -726,7 +716,7 @@ test "no start loses a picture, whichever backup of the store it's given" (steps
     var ids = List<Text>(), backups = List<(List<Text>, List<List<u8>?>)>()
     for i, step in [PictureStep.back_up] + steps + [PictureStep.back_up] {
       match step {
-        :upload => ids.push(upload(olga, "north", i).text_at("id"))
+        :upload => ids.push(upload(olga, "north", at(i)).text_at("id"))
         :repeat_upload => for _ in 0..2 { ids.push_unique(upload_once(olga, i).text_at("id")) }
         :remove => expect olga.delete("/photos/{ids.pop() else continue}").status() == 204
         :back_up => {
@@ -749,20 +739,19 @@ test "no start loses a picture, whichever backup of the store it's given" (steps
 
 test "tags, results and an opt-out that arrive together all reach a link" {
   with_server(() => {
-    olga = start_race([("101", 0), ("102", 60)])
-    link = share(runner("ann", "101"), "101")
-    shot = shoot(olga, "north", 90, [("101", box_at(20)), ("999", box_at(130))])
+    race = Race([("101", 0), ("102", 60)])
+    shot = race.shoot([("101", box_at(20)), ("999", box_at(130))], file: race_picture)
     replies = simulate(only: [], () => tasks.map_index(4, i => match i {
-      0 => olga.put(shot.tags[1], marking("102", box_at(130)))
-      1 => post_results(olga, [("102", 1)])
-      2 => olga.put("/galleries/102/opt-out", "")
-      else => anonymous().get(link)
+      0 => race.olga.put(shot.tags[1], marking("102", box_at(130)))
+      1 => post_results(race.olga, [("102", 1)])
+      2 => race.olga.put("/galleries/102/opt-out", "")
+      else => anonymous().get(race.link)
     }))
 
     expect replies.map(reply => reply.status()) == [204, 200, 204, 200]
     expect replies[3].int_at("photos.0.width") is 128 | 200
-    expect anonymous().get(link).int_at("photos.0.width") == 128
-    expect olga.get("/cameras").json_at("cameras.0")
+    expect anonymous().get(race.link).int_at("photos.0.width") == 128
+    expect race.olga.get("/cameras").json_at("cameras.0")
       == `{"name":"north","runners":5,"offset_ms":90000}`
   })
 }

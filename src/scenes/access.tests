@@ -3,16 +3,17 @@ import server/access_test { Customer }
 import server/request_search
 import server/scenarios { anonymous }
 import ./boxes { box_at, race_picture }
+import ./races { Race, usual_offset }
 import ./steps {
-  add_tags, ask, hire, log_in, organizer, post_results, runner, share, shoot, start_race, upload,
+  add_tags, answer, ask, at, hire, log_in, organizer, post_results, runner, share, shoot, upload,
   with_server,
 }
 
 with scenarios
 
-fn with_race(scene: fn()) {
+fn with_set_up(scene: fn()) {
   with_server(() => {
-    _ = start_race([])
+    _ = Race()
     scene()
   })
 }
@@ -32,7 +33,8 @@ fn set_up_customer(name: Str) -> Customer {
   olga = organizer()
   _ = post_results(olga, [(bib, finish)])
   owner = runner(name, bib)
-  id = upload(olga, "north", finish + 90, with_name(race_picture, name)).text_at("id")
+  (crew, spare) = (hire("crew{bib}", "crew"), log_in(name))
+  id = upload(olga, "north", at(finish) + usual_offset, with_name(race_picture, name)).text_at("id")
   _ = add_tags(olga, id, [(bib, box_at(20))])
   link = share(owner, bib)
   for kind in ["picture", "square"] {
@@ -41,12 +43,19 @@ fn set_up_customer(name: Str) -> Customer {
   }
 
   expect owner.get("/galleries/{bib}/photos/{id}/picture").status() == 200
+  for method in ["PUT", "DELETE"] {
+    expect owner.call(method, "/galleries/{bib}/opt-out", "").status() == 204
+  }
 
-  // It's too late to match, so it's a lead.
-  _ = shoot(olga, "north", finish + 110, [(bib, box_at(20))])
+  // These are too late to match, so they're leads. Staff give two, and the third is left.
+  late = List.filled_by(3, _ => {
+    shoot(olga, "north", at(finish + 20) + usual_offset, [(bib, box_at(20))])
+  })
+
+  expect ask(owner, bib, "red cap").status() == 204
+  expect answer(olga, bib, late[0].tags + late[1].tags).status() == 204
   expect ask(owner, bib, "{name} wore red").status() == 204
 
-  (crew, spare) = (hire("crew{bib}", "crew"), log_in(name))
   Customer {
     people: [owner],
     staff: [olga, crew],
@@ -78,7 +87,7 @@ fn set_up_customer(name: Str) -> Customer {
 
 test "each route keeps runners apart" {
   set_time_limit(5m)
-  access_test.run(with_race, set_up_customer, [
+  access_test.run(with_set_up, set_up_customer, [
     :shared_input("GET /shared/*", "token"),  // A link works for whoever has it,
     :outlives_removal("GET /shared/*"),       // even once its maker has logged out.
   ])
@@ -86,5 +95,5 @@ test "each route keeps runners apart" {
 
 test "no sequence of requests breaks a rule" (seed: request_search.Seed) {
   set_time_limit(120s)
-  request_search.run(with_race, seed, set_up_customer)
+  request_search.run(with_set_up, seed, set_up_customer)
 }

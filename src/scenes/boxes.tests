@@ -16,3 +16,7 @@ pub const on_right = rect(240, 16, 288, 144)
 
 // A box that's 30 pixels wide, and low enough for either picture.
 pub fn box_at(left: Int) -> Rect { rect(left, 10, left + 30, 60) }
+
+pub fn side_by_side(readings: [Str]) -> List<(Str, Rect)> {
+  List.filled_by(readings.size, i => (readings[i], box_at(32 * i)))
+}

@@ -5,70 +5,59 @@ import server/saved_state
 import server/scenarios { kill, start, stored_rows, TestClient }
 import ../main
 import ../state { Calibration, database }
-import ./boxes { box_at }
+import ./boxes { box_at, on_left, side_by_side }
+import ./races { Race }
 import ./steps {
-  gallery, organizer, post_results, runner, server_settings, share, shoot, Shot, visit, with_server,
+  at, gallery, organizer, post_results, runner, server_settings, share, shoot, Shot, visit,
+  with_server,
 }
 
 with scenarios
 
-// The camera's clock is right. Ann is runner 101, and the photo of "1?1" is hers. It would be Bo's
-// if the clock were an hour slow. Each has a link.
-data Race { olga: TestClient, ann: TestClient, bo: TestClient, links: List<Text>, photo: Text }
-
-fn Race.new() -> Race {
-  (olga, ann, bo) = (organizer(), runner("ann", "101"), runner("bo", "111"))
-  var finishes: List<(Str, Int)> = [("101", 0), ("111", 3600)]
-  for bib in ["901", "902", "903", "904", "905"] { finishes.push((bib, -3600)) }
-  for bib in ["1901", "1902", "1903"] { finishes.push((bib, -7200)) }
-  expect post_results(olga, finishes).status() == 200
-  photo = shoot(olga, "north", 0, [("1?1", box_at(0))]).id
-  Race { olga, ann, bo, links: [share(ann, "101"), share(bo, "111")], photo }
-}
-
-fn Race.shoot(self, seconds: Int, readings: [Str]) -> Shot {
-  shoot(@olga, "north", seconds, List.filled_by(readings.size, i => (readings[i], box_at(32 * i))))
-}
-
-fn Race.offset_ms(self) -> Text { @olga.get("/cameras").json_at("cameras.0.offset_ms") }
-
-fn Race.expect_right_clock(self) {
-  expect @offset_ms() == "0"
-  expect gallery(@ann, "101") == [@photo] and visit(@links[0]) == [@photo]
-  expect gallery(@bo, "111") == [] and visit(@links[1]) == []
-}
-
-fn Race.expect_verdicts(self, shot: Shot, verdict: Str) {
-  shown = @olga.get("/photos/{shot.id}")
-  for i in 0..shot.tags.size { expect shown.text_at("tags.{i}.verdict") == verdict }
-}
-
 const five: List<Text> = ["901", "902", "903", "904", "905"]
+
+// The photo of "1?1" is Ann's. It would be that of 111, her rival, if the clock were an hour slow.
+data Stakes { photo: Shot, rival: TestClient, rival_link: Text }
+
+// The camera's clock is right, but it has seen nobody clearly.
+fn race_without_offset() -> (Race, Stakes) {
+  var finishes: List<(Str, Int)> = [("101", 0), ("111", 3600)]
+  for bib in five { finishes.push((bib, -3600)) }
+  for bib in ["1901", "1902", "1903"] { finishes.push((bib, -7200)) }
+  (race, rival) = (Race(finishes, offset: 0s, pacers: []), runner("cy", "111"))
+  (race, Stakes { photo: race.shoot([("1?1", on_left)]), rival, rival_link: share(rival, "111") })
+}
+
+fn Race.expect_right_clock(self, stakes: Stakes) {
+  expect @offset_ms() == "0"
+  expect gallery(@ann, "101") == [stakes.photo.id] and visit(@link) == [stakes.photo.id]
+  expect gallery(stakes.rival, "111") == [] and visit(stakes.rival_link) == []
+}
 
 test "three misread bibs don't outvote five right ones, whichever are tagged first" {
   with_server(() => {
-    race = Race()
+    (race, stakes) = race_without_offset()
     (right, misread) = if each(true, false) {
-      (race.shoot(-3600, five), race.shoot(-7200, five[..3]))
+      (race.shoot(side_by_side(five), -1h), race.shoot(side_by_side(five[..3]), -2h))
     } else {
-      first = race.shoot(-7200, five[..3])
-      (race.shoot(-3600, five), first)
+      first = race.shoot(side_by_side(five[..3]), -2h)
+      (race.shoot(side_by_side(five), -1h), first)
     }
 
-    race.expect_right_clock()
-    race.expect_verdicts(right, "matched")
-    race.expect_verdicts(misread, "unmatched")
+    race.expect_right_clock(stakes)
+    expect race.verdicts(right) == List.filled(5, "matched")
+    expect race.verdicts(misread) == List.filled(3, "unmatched")
   })
 }
 
 test "a misread tag doesn't cancel its runner's right one, be it earlier, later or repeated" {
   with_server(() => {
-    race = Race()
-    _ = race.shoot(-3600, five[..3])
-    seconds = each(-7200, 3600, -3611, -3589)
+    (race, stakes) = race_without_offset()
+    _ = race.shoot(side_by_side(five[..3]), -1h)
+    after_noon = each(-2h, 1h, -3611s, -3589s)
     for _ in 0..2 {
-      _ = race.shoot(seconds, ["901"])
-      race.expect_right_clock()
+      _ = race.shoot(side_by_side(["901"]), after_noon)
+      race.expect_right_clock(stakes)
     }
   })
 }
@@ -99,13 +88,13 @@ fn start_on_either_data() -> u8 {
 
 test "a race that an older release stored gets the right offset" {
   scenarios.run(start_on_either_data, settings: server_settings, () => {
-    race = Race()
-    right = race.shoot(-3600, five)
-    _ = race.shoot(-7200, five[..3])
+    (race, stakes) = race_without_offset()
+    right = race.shoot(side_by_side(five), -1h)
+    _ = race.shoot(side_by_side(five[..3]), -2h)
     kill()
     start(["OLD_DATA=1"])
-    race.expect_right_clock()
-    race.expect_verdicts(right, "matched")
+    race.expect_right_clock(stakes)
+    expect race.verdicts(right) == List.filled(5, "matched")
     expect stored_rows("lags").is_empty() and stored_rows("sightings").size == 5
   })
 }
@@ -149,7 +138,7 @@ test "misreading a camera's runners changes nothing, while the right offset fits
     olga = organizer()
     for bib in 0..bursts.size { expect post_results(olga, [("{bib}", 0)]).status() == 200 }
     for tag in tags {
-      _ = shoot(olga, "north", tag.seconds, [("{tag.runner}", box_at(0))])
+      _ = shoot(olga, "north", at(tag.seconds), [("{tag.runner}", box_at(0))])
     }
 
     expect olga.get("/cameras").json_at("cameras.0.offset_ms")

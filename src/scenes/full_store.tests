@@ -4,10 +4,8 @@ import runtime
 import server/scenarios { kill, served_routes, start, stored_rows }
 import ../main
 import ./boxes { box_at, race_picture }
-import ./steps {
-  ask, at, issue_code, join, marking, search_id, send_code, server_settings, shoot, start_race,
-  tag_id,
-}
+import ./races { Race }
+import ./steps { ask, at, issue_code, join, marking, search_id, send_code, server_settings, tag_id }
 
 with scenarios
 
@@ -44,32 +42,33 @@ fn attempt(route: Str, values: [Str], body: [u8], status: Int) -> Attempt {
 
 test "nothing but an objection adds to a store that's down to its reserve" {
   scenarios.run(start_full_or_not, settings: server_settings, () => {
-    olga = start_race([("101", 0), ("102", 0)])
-    shot = shoot(olga, "north", 90, [("10?", box_at(0)), ("*", box_at(40))])
+    race = Race([("101", 0), ("102", 0), ("103", 0)])
+    olga = race.olga
+    shot = race.shoot([("10?", box_at(0)), ("*", box_at(40))])
     (id, first, second) = (shot.id, tag_id(shot.tags[0]), tag_id(shot.tags[1]))
-    (member, code) = (join("ann").text_at("id"), issue_code("102"))
-    expect send_code(olga, "101", issue_code("101")).status() == 204
-    expect ask(olga, "101", "red cap").status() == 204
-    _ = issue_code("103")
+    (member, code) = (join("cy").text_at("id"), issue_code("104"))
+    expect send_code(olga, "103", issue_code("103")).status() == 204
+    expect ask(olga, "103", "red cap").status() == 204
+    _ = issue_code("105")
     kill()
     start(["FULL=1"])
 
     result = "\{\"results\":[\{\"bib\":\"102\",\"finished_at\":\"{at(1)}\"}]}"
     attempts = [
-      attempt("POST /join", [], `{"name":"bo","password":"bo password"}`, 507),
+      attempt("POST /join", [], `{"name":"di","password":"di password"}`, 507),
       attempt("PUT /members/:id/role", [member], `{"role":"crew"}`, 204),
-      attempt("POST /results", [], result.replace("102\"", "103\""), 507),
+      attempt("POST /results", [], result.replace("102\"", "105\""), 507),
       attempt("POST /results", [], result, 200),
-      attempt("POST /claim-codes", [], `{"bibs":["104"]}`, 507),
-      attempt("POST /claim-codes", [], `{"bibs":["103"]}`, 201),
-      attempt("POST /galleries/:bib/claim", ["102"], "\{\"code\":\"{code}\"}", 507),
-      attempt("POST /galleries/:bib/links", ["101"], `{"lifetime_seconds":60}`, 507),
-      attempt("PUT /galleries/:bib/search", ["101"], `{"description":"a red cap"}`, 507),
-      attempt("PUT /galleries/:bib/search", ["101"], `{"description":"red hat"}`, 204),
+      attempt("POST /claim-codes", [], `{"bibs":["106"]}`, 507),
+      attempt("POST /claim-codes", [], `{"bibs":["105"]}`, 201),
+      attempt("POST /galleries/:bib/claim", ["104"], "\{\"code\":\"{code}\"}", 507),
+      attempt("POST /galleries/:bib/links", ["103"], `{"lifetime_seconds":60}`, 507),
+      attempt("PUT /galleries/:bib/search", ["103"], `{"description":"a red cap"}`, 507),
+      attempt("PUT /galleries/:bib/search", ["103"], `{"description":"red hat"}`, 204),
       attempt(
         "POST /searches/:bib/answer",
-        ["101"],
-        "\{\"search\":\"{search_id(olga, "101")}\",\"tags\":[]}",
+        ["103"],
+        "\{\"search\":\"{search_id(olga, "103")}\",\"tags\":[]}",
         507,
       ),
       Attempt {
@@ -86,7 +85,7 @@ test "nothing but an objection adds to a store that's down to its reserve" {
       attempt("DELETE /photos/:id/tags/:tag_id", [id, second], "", 204),
       attempt("DELETE /photos/:id", [id], "", 204),
       attempt("DELETE /results/:bib", ["102"], "", 204),
-      attempt("DELETE /galleries/:bib/claim", ["101"], "", 204),
+      attempt("DELETE /galleries/:bib/claim", ["103"], "", 204),
     ]
 
     json_client = olga.with_header("content-type", "application/json")

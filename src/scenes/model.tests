@@ -5,8 +5,8 @@ import random
 import server/scenarios { anonymous, TestClient }
 import ./boxes { box_at }
 import ./steps {
-  add_tags, answer, ask, decide, dispute, marking, organizer, photo_ids, post_results, read_list,
-  runner, share, shoot, tag_id, with_server,
+  add_tags, answer, ask, at, decide, dispute, marking, organizer, photo_ids, post_results,
+  read_list, runner, share, shoot, tag_id, with_server,
 }
 
 with scenarios
@@ -220,7 +220,7 @@ fn Model.answer(edit self, olga: TestClient, bib: Text, given: [Mark]) {
 }
 
 fn Model.photograph(edit self, olga: TestClient, camera: Str, time: Int, people: [(Str, Int)]) {
-  shot = shoot(olga, camera, time, people.map(((reading, left)) => (reading, box_at(left))))
+  shot = shoot(olga, camera, at(time), people.map(((reading, left)) => (reading, box_at(left))))
   for i, (reading, left) in people {
     @marks.push(Mark {
       photo: shot.id,

@@ -3,149 +3,112 @@ import json
 import tasks
 import server/rules
 import server/saved_state
-import server/scenarios { anonymous, kill, start, stored_rows, TestClient, wait }
+import server/scenarios { kill, start, stored_rows, TestClient, wait }
 import ../crops { Rect }
-import ../jpeg
 import ../main
 import ../state { database }
-import ./boxes { gray_picture, in_middle, on_left, on_right, whole }
+import ./boxes { in_middle, on_left, on_right, whole }
+import ./races { Race }
 import ./steps {
-  add_tag, answer, ask, at, decide, dispute, gallery, hire, marking, offered_crop, organizer,
-  photo_ids, post_results, runner, server_settings, share, Shot, upload, visit, with_server,
+  add_tag, answer, ask, at, decide, dispute, gallery, hire, marking, offered_crop, photo_ids,
+  post_results, runner, server_settings, Shot, with_server,
 }
 
 with scenarios
 
-fn shoot(olga: TestClient, seconds: Int, people: [(Str, Rect)]) -> Shot {
-  id = upload(olga, "north", seconds, gray_picture).text_at("id")
-  Shot { id, tags: people.map(((reading, box)) => add_tag(olga, id, reading, box)) }
-}
-
-// Olga is the organizer, and Ann is runner 101, who has a link.
-data Race { olga: TestClient, ann: TestClient, link: Text, photo: Shot }
-
-// The photo is taken at noon, as Ann finishes. Three runners have set the camera's offset to 0 an
-// hour before, unless `finishes` corrects their times.
-fn Race.new(finishes: [(Str, Int)], people: [(Str, Rect)]) -> Race {
-  olga = organizer()
-  usual: List<(Str, Int)> = [("901", -3600), ("902", -3600), ("903", -3600), ("101", 0)]
-  for results in [usual, copy finishes] { expect post_results(olga, results).status() == 200 }
-  _ = shoot(olga, -3600, [("901", on_left), ("902", in_middle), ("903", on_right)])
-  ann = runner("ann", "101")
-  Race { olga, ann, link: share(ann, "101"), photo: shoot(olga, 0, people) }
-}
-
-fn Race.verdicts(self) -> List<Text> {
-  shown = @olga.get("/photos/{@photo.id}")
-  List.filled_by(shown.int_at("tags.size"), i => shown.text_at("tags.{i}.verdict"))
-}
-
-fn Race.disputed_by(self) -> Text { @olga.get("/photos/{@photo.id}").json_at("disputed_by") }
-
-fn Race.dispute(self) { expect dispute(@ann, "101", @photo.id).status() == 204 }
-
-fn Race.expect_photo_out(self) {
-  expect gallery(@ann, "101") == [] and visit(@link) == []
-  expect @ann.get("/galleries/101/photos/{@photo.id}/picture").status() == 404
-  expect anonymous().get("{@link}/photos/{@photo.id}/picture").status() == 404
-}
-
-// The crop's corner is the picture's.
-fn Race.expect_shared(self, crop: Rect) {
-  expect offered_crop(@ann, "101") == json.encode(crop)
-  expect visit(@link) == [@photo.id]
-  expect jpeg.parse(anonymous().get("{@link}/photos/{@photo.id}/picture").bytes()).frame == crop
-}
-
 test "a disputed photo stays out through a new tag, until staff give the runner one" {
   with_server(() => {
-    race = Race([], [("101", on_left)])
-    race.dispute()
-    bystander = add_tag(race.olga, race.photo.id, "*", on_right)
-    race.expect_photo_out()
-    expect race.verdicts() == ["disputed", "unmatched"]
+    race = Race([("101", 0)])
+    shot = race.shoot([("101", on_left)])
+    race.ann_disputes(shot)
+    bystander = add_tag(race.olga, shot.id, "*", on_right)
+    race.expect_photo_out(shot)
+    expect race.verdicts(shot) == ["disputed", "unmatched"]
 
-    expect decide(race.olga, race.photo.tags[0], none).status() == 204
+    expect decide(race.olga, shot.tags[0], none).status() == 204
     kill()
     start([])
-    race.expect_photo_out()
-    expect photo_ids(race.olga.get("/review")) == [race.photo.id]
+    race.expect_photo_out(shot)
+    expect photo_ids(race.olga.get("/review")) == [shot.id]
 
     expect decide(race.olga, bystander, "101").status() == 204
     expect race.ann.get("/galleries/101/photos").json_at("photos.0.boxes")
       == "[{json.encode(on_right)}]"
-    race.expect_shared(whole)
+    race.expect_shared(shot, whole)
 
-    race.dispute()
-    race.expect_photo_out()
+    race.ann_disputes(shot)
+    race.expect_photo_out(shot)
   })
 }
 
 test "a disputed photo stays out when the dispute shifts the offset" {
   with_server(() => {
-    race = Race([("902", -3604), ("903", -3604), ("102", 8)], [("101", on_left), ("10?", on_right)])
-    expect race.olga.get("/cameras").int_at("cameras.0.offset_ms") == 0
-    expect race.verdicts() == ["matched", "ambiguous"]
+    race = Race([("101", 0), ("902", -3604), ("903", -3604), ("102", 8)], offset: 0s)
+    shot = race.shoot([("101", on_left), ("10?", on_right)])
+    expect race.offset_ms() == "0"
+    expect race.verdicts(shot) == ["matched", "ambiguous"]
 
-    race.dispute()
-    expect race.olga.get("/cameras").int_at("cameras.0.offset_ms") == 4_000
-    race.expect_photo_out()
-    expect race.verdicts() == ["disputed", "unmatched"]
+    race.ann_disputes(shot)
+    expect race.offset_ms() == "4000"
+    race.expect_photo_out(shot)
+    expect race.verdicts(shot) == ["disputed", "unmatched"]
   })
 }
 
 test "a dispute settles no tie, and the photo stays out when the rival's result is removed" {
   with_server(() => {
-    race = Race([("102", 0)], [("101", on_left), ("10?", on_right)])
-    race.dispute()
-    expect race.verdicts() == ["disputed", "ambiguous"]
-      and gallery(runner("bo", "102"), "102") == []
+    race = Race()
+    shot = race.shoot([("101", on_left), ("10?", on_right)])
+    race.ann_disputes(shot)
+    expect race.verdicts(shot) == ["disputed", "ambiguous"] and gallery(race.bo, "102") == []
 
     expect race.olga.delete("/results/102").status() == 204
-    race.expect_photo_out()
-    expect race.verdicts() == ["disputed", "unmatched"]
+    race.expect_photo_out(shot)
+    expect race.verdicts(shot) == ["disputed", "unmatched"]
   })
 }
 
 test "a dispute outlasts its tag, the runner's result and the gallery's owner, but not the photo" {
   with_server(() => {
-    race = Race([], [("101", on_left)])
-    race.dispute()
-    expect race.olga.put(race.photo.tags[0], marking("1?1", on_left)).status() == 204
-    expect race.verdicts() == ["unmatched"]
-    expect race.olga.delete(race.photo.tags[0]).status() == 204
-    _ = add_tag(race.olga, race.photo.id, "101", on_left)
+    race = Race([("101", 0)])
+    shot = race.shoot([("101", on_left)])
+    race.ann_disputes(shot)
+    expect race.olga.put(shot.tags[0], marking("1?1", on_left)).status() == 204
+    expect race.verdicts(shot) == ["unmatched"]
+    expect race.olga.delete(shot.tags[0]).status() == 204
+    _ = add_tag(race.olga, shot.id, "101", on_left)
     expect race.olga.delete("/results/101").status() == 204
     expect post_results(race.olga, [("101", 1)]).status() == 200
-    race.expect_photo_out()
+    race.expect_photo_out(shot)
 
     expect race.ann.delete("/me").status() == 204
     wait(1m)
-    expect gallery(runner("bo", "101"), "101") == [] and race.verdicts() == ["unmatched"]
+    expect gallery(runner("di", "101"), "101") == [] and race.verdicts(shot) == ["unmatched"]
 
     expect stored_rows("disputes").size == 1
-    expect race.olga.delete("/photos/{race.photo.id}").status() == 204
+    expect race.olga.delete("/photos/{shot.id}").status() == 204
     expect stored_rows("disputes").is_empty()
   })
 }
 
 test "the crew and staff see whose disputes stand, even once their tags have gone" {
   with_server(() => {
-    race = Race([("99", 0)], [("101", on_left), ("1?1", in_middle), ("99", on_right)])
-    expect race.disputed_by() == "[]"
-    expect dispute(runner("bo", "99"), "99", race.photo.id).status() == 204
-    race.dispute()
+    race = Race([("101", 0), ("99", 0)])
+    shot = race.shoot([("101", on_left), ("1?1", in_middle), ("99", on_right)])
+    expect race.disputed_by(shot) == "[]"
+    expect dispute(runner("di", "99"), "99", shot.id).status() == 204
+    race.ann_disputes(shot)
     both = `["101","99"]`
-    expect race.disputed_by() == both
+    expect race.disputed_by(shot) == both
 
-    for tag in race.photo.tags[..2] { expect race.olga.delete(tag).status() == 204 }
+    for tag in shot.tags[..2] { expect race.olga.delete(tag).status() == 204 }
     expect hire("cy", "crew").get("/photos").json_at("photos.1.disputed_by") == both
     for queue in ["/review", "/disputes"] {
       expect race.olga.get(queue).json_at("photos.0.disputed_by") == both
     }
 
-    expect decide(race.olga, race.photo.tags[2], "101").status() == 204
-    expect race.disputed_by() == `["99"]`
+    expect decide(race.olga, shot.tags[2], "101").status() == 204
+    expect race.disputed_by(shot) == `["99"]`
   })
 }
 
@@ -154,97 +117,100 @@ const without_right = Rect { ..whole, right: 240 }
 // Runner 109 finished long before, so the clock is all that could rule them out.
 test "a runner who disputed a photo isn't taken for someone in it who opted out" {
   with_server(() => {
-    race = Race([("202", 0), ("109", -900)], [("101", on_left), ("202", in_middle)])
-    bo = runner("bo", "202")
+    race = Race([("101", 0), ("202", 0), ("109", -900)])
+    shot = race.shoot([("101", on_left), ("202", in_middle)])
+    di = runner("di", "202")
     expect race.olga.put("/galleries/109/opt-out", "").status() == 204
-    race.dispute()
-    third = add_tag(race.olga, race.photo.id, "10?", on_right)
-    expect race.verdicts() == ["disputed", "matched", "unmatched"]
-    expect offered_crop(bo, "202") == json.encode(without_right)
+    race.ann_disputes(shot)
+    third = add_tag(race.olga, shot.id, "10?", on_right)
+    expect race.verdicts(shot) == ["disputed", "matched", "unmatched"]
+    expect offered_crop(di, "202") == json.encode(without_right)
 
     // This tag fits both finishers, and each has another box.
-    expect race.olga.put(race.photo.tags[0], marking("1?1", on_left)).status() == 204
+    expect race.olga.put(shot.tags[0], marking("1?1", on_left)).status() == 204
     expect race.olga.put(third, marking("?0?", on_right)).status() == 204
-    expect race.verdicts() == ["unmatched", "matched", "ambiguous"]
-    expect offered_crop(bo, "202") == json.encode(without_right)
+    expect race.verdicts(shot) == ["unmatched", "matched", "ambiguous"]
+    expect offered_crop(di, "202") == json.encode(without_right)
   })
 }
 
-// Runner 104 has opted out, and is on the right. Runner 102 is about to dispute the photo.
-fn race_with_three(reading: Str, finish: Int) -> (Race, TestClient) {
-  people: List<(Str, Rect)> = [("101", on_left), ("102", in_middle), (reading, on_right)]
-  race = Race([("102", 0), ("104", finish)], people)
+// Runner 104 has opted out, and is on the right. Bo is about to dispute the photo.
+fn race_with_three(reading: Str, finish: Int) -> (Race, Shot) {
+  race = Race([("101", 0), ("102", 0), ("104", finish)])
+  shot = race.shoot([("101", on_left), ("102", in_middle), (reading, on_right)])
   expect runner("di", "104").put("/galleries/104/opt-out", "").status() == 204
-  race.expect_shared(without_right)
-  (race, runner("bo", "102"))
+  race.expect_shared(shot, without_right)
+  (race, shot)
 }
 
 test "one runner's dispute doesn't uncover another who opted out" {
   with_server(() => {
-    (race, bo) = if each(true, false) {
+    (race, shot) = if each(true, false) {
       race_with_three("*", -15)
     } else {
       race_with_three("10?", -300)
     }
 
     if each(true, false) {
-      expect decide(race.olga, race.photo.tags[1], "102").status() == 204
+      expect decide(race.olga, shot.tags[1], "102").status() == 204
     }
 
-    expect dispute(bo, "102", race.photo.id).status() == 204
-    race.expect_shared(without_right)
-    expect race.verdicts() == ["matched", "disputed", "ambiguous"]
+    expect dispute(race.bo, "102", shot.id).status() == 204
+    race.expect_shared(shot, without_right)
+    expect race.verdicts(shot) == ["matched", "disputed", "ambiguous"]
   })
 }
 
 test "a runner accounts for no box while their dispute stands, whatever becomes of their tag" {
   with_server(() => {
-    (race, bo) = race_with_three("*", -15)
-    expect dispute(bo, "102", race.photo.id).status() == 204
-    expect decide(race.olga, race.photo.tags[1], none).status() == 204
-    race.expect_shared(without_right)
-    expect race.olga.delete(race.photo.tags[1]).status() == 204
-    race.expect_shared(without_right)
+    (race, shot) = race_with_three("*", -15)
+    expect dispute(race.bo, "102", shot.id).status() == 204
+    expect decide(race.olga, shot.tags[1], none).status() == 204
+    race.expect_shared(shot, without_right)
+    expect race.olga.delete(shot.tags[1]).status() == 204
+    race.expect_shared(shot, without_right)
     kill()
     start([])
-    race.expect_shared(without_right)
+    race.expect_shared(shot, without_right)
 
-    expect decide(race.olga, race.photo.tags[2], "102").status() == 204
-    race.expect_shared(whole)
+    expect decide(race.olga, shot.tags[2], "102").status() == 204
+    race.expect_shared(shot, whole)
   })
 }
 
 test "a dispute that races a new tag and a decision for someone else keeps the photo out" {
   with_server(() => {
-    race = Race([("202", 60)], [("101", on_left), ("999", in_middle)])
+    race = Race([("101", 0), ("202", 60)])
+    shot = race.shoot([("101", on_left), ("999", in_middle)])
     _ = simulate(only: [], () => tasks.map_index(3, i => match i {
-      0 => race.dispute()
-      1 => _ = add_tag(race.olga, race.photo.id, "*", on_right)
-      else => expect decide(race.olga, race.photo.tags[1], "202").status() == 204
+      0 => race.ann_disputes(shot)
+      1 => _ = add_tag(race.olga, shot.id, "*", on_right)
+      else => expect decide(race.olga, shot.tags[1], "202").status() == 204
     }))
 
-    race.expect_photo_out()
+    race.expect_photo_out(shot)
   })
 }
 
 // Runner 202 has opted out, and finished this long after the photo. Runner 203 finished as it was
 // taken. Returns 203's client too.
-fn race_with_objector(reading: Str, finished: Duration) -> (Race, TestClient) {
-  race = Race([("203", 0)], [("101", on_left), (reading, on_right)])
+fn race_with_objector(reading: Str, finished: Duration) -> (Race, Shot, TestClient) {
+  race = Race([("101", 0), ("203", 0)])
+  shot = race.shoot([("101", on_left), (reading, on_right)])
   result = json.object().put("bib", "202").put("finished_at", at(0) + finished).finish()
   expect race.olga.post("/results", "\{\"results\":[{result}]}").status() == 200
-  expect runner("bo", "202").put("/galleries/202/opt-out", "").status() == 204
-  (race, runner("cy", "203"))
+  expect runner("di", "202").put("/galleries/202/opt-out", "").status() == 204
+  (race, shot, runner("cy", "203"))
 }
 
 test "a partly read bib is hidden if it fits someone who opted out and finished within a minute" {
   with_server(() => {
-    (race, cy) = race_with_objector("20?", each(-11s, -60s, 60s))
-    race.expect_shared(without_right)
-    expect gallery(cy, "203") == [race.photo.id] and offered_crop(cy, "203") == "null"
+    (race, shot, cy) = race_with_objector("20?", each(-11s, -60s, 60s))
+    race.expect_shared(shot, without_right)
+    expect gallery(cy, "203") == [shot.id] and offered_crop(cy, "203") == "null"
 
-    expect decide(race.olga, race.photo.tags[1], "203").status() == 204
-    race.expect_shared(whole)
+    expect decide(race.olga, shot.tags[1], "203").status() == 204
+    race.expect_shared(shot, whole)
     expect offered_crop(cy, "203") == json.encode(whole)
   })
 }
@@ -258,8 +224,8 @@ test "the clock rules an objector out after a minute, or after 10 seconds if not
       ("???", -11s),
     ]
     (reading, finished) = cases[each(0..cases.size)]
-    (race, cy) = race_with_objector(reading, finished)
-    race.expect_shared(whole)
+    (race, shot, cy) = race_with_objector(reading, finished)
+    race.expect_shared(shot, whole)
     if reading == "20?" { expect offered_crop(cy, "203") == json.encode(whole) }
   })
 }
@@ -291,15 +257,16 @@ fn upgrade() {
 
 test "a dispute that an older release left waiting counts, whatever becomes of its tag" {
   scenarios.run(start_on_either_data, settings: server_settings, () => {
-    race = Race([("202", 60)], [("101", on_left)])
-    race.dispute()
-    bystander = add_tag(race.olga, race.photo.id, "*", on_right)
+    race = Race([("101", 0), ("202", 60)])
+    shot = race.shoot([("101", on_left)])
+    race.ann_disputes(shot)
+    bystander = add_tag(race.olga, shot.id, "*", on_right)
     upgrade()
-    race.expect_photo_out()
-    expect race.disputed_by() == `["101"]`
-    expect race.verdicts() == ["disputed", "unmatched"]
+    race.expect_photo_out(shot)
+    expect race.disputed_by(shot) == `["101"]`
+    expect race.verdicts(shot) == ["disputed", "unmatched"]
 
-    disputed = race.photo.tags[0]
+    disputed = shot.tags[0]
     edited = match each(0..4) {
       0 => decide(race.olga, disputed, none)
       1 => decide(race.olga, disputed, "202")
@@ -308,39 +275,41 @@ test "a dispute that an older release left waiting counts, whatever becomes of i
     }
 
     expect edited.status() == 204
-    race.expect_photo_out()
+    race.expect_photo_out(shot)
     expect decide(race.olga, bystander, "101").status() == 204
-    race.expect_shared(whole)
+    race.expect_shared(shot, whole)
   })
 }
 
 test "a dispute that staff have ended stays ended, though its tag is still waiting" {
   scenarios.run(start_on_either_data, settings: server_settings, () => {
-    race = Race([], [("101", on_left), ("999", in_middle)])
-    race.dispute()
-    _ = add_tag(race.olga, race.photo.id, "*", on_right)
+    race = Race([("101", 0)])
+    shot = race.shoot([("101", on_left), ("999", in_middle)])
+    race.ann_disputes(shot)
+    _ = add_tag(race.olga, shot.id, "*", on_right)
     upgraded = each("never", "before the decision", "after it")
     if upgraded == "before the decision" { upgrade() }
-    expect decide(race.olga, race.photo.tags[1], "101").status() == 204
+    expect decide(race.olga, shot.tags[1], "101").status() == 204
     if upgraded == "after it" { upgrade() }
-    expect race.verdicts() == ["disputed", "assigned", "matched"]
-    expect race.disputed_by() == "[]"
+    expect race.verdicts(shot) == ["disputed", "assigned", "matched"]
+    expect race.disputed_by(shot) == "[]"
 
-    expect race.olga.delete(race.photo.tags[1]).status() == 204
-    race.expect_shared(whole)
+    expect race.olga.delete(shot.tags[1]).status() == 204
+    race.expect_shared(shot, whole)
   })
 }
 
 test "a dispute that an older release left waiting outlasts an answer that gives its tag away" {
   scenarios.run(start_on_either_data, settings: server_settings, () => {
-    race = Race([("102", 0)], [("101", on_left)])
-    race.dispute()
-    _ = add_tag(race.olga, race.photo.id, "1?1", on_right)
+    race = Race()
+    shot = race.shoot([("101", on_left)])
+    race.ann_disputes(shot)
+    _ = add_tag(race.olga, shot.id, "1?1", on_right)
     upgrade()
 
-    expect ask(runner("bo", "102"), "102", "red cap").status() == 204
-    expect answer(race.olga, "102", race.photo.tags).status() == 204
-    race.expect_photo_out()
-    expect race.disputed_by() == `["101"]`
+    expect ask(race.bo, "102", "red cap").status() == 204
+    expect answer(race.olga, "102", shot.tags).status() == 204
+    race.expect_photo_out(shot)
+    expect race.disputed_by(shot) == `["101"]`
   })
 }

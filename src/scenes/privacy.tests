@@ -3,9 +3,9 @@
 import server/scenarios { anonymous }
 import server/two_worlds
 import ./boxes { box_at }
+import ./races { Race }
 import ./steps {
-  add_tags, ask, dispute, hire, issue_code, runner, send_code, share, shoot, sign_up, start_race,
-  upload, with_server,
+  add_tags, ask, at, dispute, hire, issue_code, send_code, share, sign_up, upload, with_server,
 }
 
 with scenarios
@@ -15,11 +15,11 @@ test "others can't tell that a gallery has been claimed" {
   two_worlds.run(
     with_server,
     worlds => {
-      _ = start_race([("101", 0), ("102", 60)])
-      (ann, bo, code) = (sign_up("ann"), runner("bo", "102"), issue_code("101"))
-      _ = worlds.secretly(ann, [bo, anonymous()], () => send_code(ann, "101", code))
-      expect send_code(bo, "101", "a guess").status() == 403
-      worlds.also_get(["/galleries/101/photos", "/galleries/101/links"])
+      race = Race([("102", 60), ("103", 0)])
+      (cy, code) = (sign_up("cy"), issue_code("103"))
+      _ = worlds.secretly(cy, [race.bo, anonymous()], () => send_code(cy, "103", code))
+      expect send_code(race.bo, "103", "a guess").status() == 403
+      worlds.also_get(["/galleries/103/photos", "/galleries/103/links"])
     },
     except: ["POST /galleries/:bib/claim"],
   )  // The test would hand Bo the right code.
@@ -28,11 +28,10 @@ test "others can't tell that a gallery has been claimed" {
 test "others in a photo can't tell that a runner has disputed it" {
   set_time_limit(120s)
   two_worlds.run(with_server, worlds => {
-    olga = start_race([("101", 0), ("102", 0)])
-    (ann, bo) = (runner("ann", "101"), runner("bo", "102"))
-    (link, id) =
-      (share(bo, "102"), shoot(olga, "north", 90, [("101", box_at(20)), ("102", box_at(130))]).id)
-    _ = worlds.secretly(ann, [bo, anonymous()], () => dispute(ann, "101", id))
+    race = Race()
+    race.revoke_link()  // The test would hand Bo the link, which rightly shows Ann's gallery.
+    (link, id) = (share(race.bo, "102"), race.shoot([("101", box_at(20)), ("102", box_at(130))]).id)
+    _ = worlds.secretly(race.ann, [race.bo, anonymous()], () => dispute(race.ann, "101", id))
     worlds.also_get(["/galleries/101/photos", "/galleries/102/photos", link])
   })
 }
@@ -40,14 +39,13 @@ test "others in a photo can't tell that a runner has disputed it" {
 test "a runner and their friends can't tell who else is in a photo" {
   set_time_limit(120s)
   two_worlds.run(with_server, worlds => {
-    olga = start_race([("101", 0), ("102", 1), ("103", 2)])
-    (ann, bo) = (runner("ann", "101"), runner("bo", "102"))
-    (link, id) = (share(ann, "101"), shoot(olga, "north", 90, [("101", box_at(20))]).id)
+    race = Race([("101", 0), ("102", 1), ("103", 2)])
+    (link, id) = (race.link, race.shoot([("101", box_at(20))]).id)
     _ = worlds.secretly_either(
-      bo,
-      [ann, anonymous()],
-      () => add_tags(olga, id, [("102", box_at(130))]),
-      () => add_tags(olga, id, [("103", box_at(130))]),
+      race.bo,
+      [race.ann, anonymous()],
+      () => add_tags(race.olga, id, [("102", box_at(130))]),
+      () => add_tags(race.olga, id, [("103", box_at(130))]),
     )
 
     for gallery in ["/galleries/101", "/galleries/102", link] {
@@ -62,13 +60,13 @@ test "a runner and their friends can't tell who else is in a photo" {
 test "others can't tell that a runner has been photographed" {
   set_time_limit(120s)
   two_worlds.run(with_server, worlds => {
-    olga = start_race([("101", 0), ("102", 1)])
-    (ann, bo) = (runner("ann", "101"), runner("bo", "102"))
-    link = share(bo, "102")
-    _ = shoot(olga, "north", 90, [("102", box_at(20))])
-    uploaded = worlds.secretly(ann, [bo, anonymous()], () => {
-      reply = upload(olga, "north", 90)
-      _ = add_tags(olga, reply.text_at("id"), [("101", box_at(20))])
+    race = Race([("101", 0), ("102", 1)])
+    race.revoke_link()  // The test would hand Bo the link, which rightly shows Ann's gallery.
+    link = share(race.bo, "102")
+    _ = race.shoot([("102", box_at(20))])
+    uploaded = worlds.secretly(race.ann, [race.bo, anonymous()], () => {
+      reply = upload(race.olga, "north", at(0) + race.offset)
+      _ = add_tags(race.olga, reply.text_at("id"), [("101", box_at(20))])
       reply
     })
 
@@ -84,10 +82,10 @@ test "others can't tell that a runner has been photographed" {
 test "other runners and the crew can't tell that a runner is searching" {
   set_time_limit(120s)
   two_worlds.run(with_server, worlds => {
-    olga = start_race([("101", 0), ("102", 1)])
-    (ann, bo, cy) = (runner("ann", "101"), runner("bo", "102"), hire("cy", "crew"))
-    _ = shoot(olga, "north", 90, [("10?", box_at(20))])
-    _ = worlds.secretly(ann, [bo, cy], () => ask(ann, "101", "red cap"))
+    race = Race([("101", 0), ("102", 1)])
+    cy = hire("cy", "crew")
+    _ = race.shoot([("10?", box_at(20))])
+    _ = worlds.secretly(race.ann, [race.bo, cy], () => ask(race.ann, "101", "red cap"))
     worlds.also_get(["/galleries/101/search", "/galleries/102/search"])
   })
 }

@@ -3,36 +3,14 @@ import json
 import tasks
 import server/scenarios { anonymous, kill, Reply, start, stored_rows, TestClient, wait }
 import ../crops { Rect }
-import ./boxes { box_at, gray_picture, in_middle, on_left, on_right }
+import ./boxes { box_at, in_middle, on_left, on_right }
+import ./races { Race }
 import ./steps {
-  add_tag, answer, ask, at, decide, dispute, gallery, hire, issue_code, organizer, post_results,
-  read_list, runner, search_id, send_code, share, shoot, Shot, tag_id, visit, with_server,
+  answer, ask, at, decide, gallery, hire, issue_code, read_list, runner, search_id, send_code,
+  shoot, Shot, tag_id, visit, with_server,
 }
 
 with scenarios
-
-// Olga is the organizer. Ann and Bo are runners 101 and 102, who finish at noon. The link is Ann's.
-data Race { olga: TestClient, ann: TestClient, bo: TestClient, link: Text }
-
-// The camera is 90 seconds fast, and `gap` is from noon by the corrected clock.
-fn Race.shoot(self, gap: Duration, people: [(Str, Rect)]) -> Shot {
-  path = "/photos?camera=north&taken_at={at(90) + gap}"
-  id = @olga.call_with_bytes("POST", path, gray_picture).text_at("id")
-  Shot { id, tags: people.map(((reading, box)) => add_tag(@olga, id, reading, box)) }
-}
-
-fn with_race(scene: fn(Race)) {
-  with_server(() => {
-    (olga, ann) = (organizer(), runner("ann", "101"))
-    race = Race { olga, ann, bo: runner("bo", "102"), link: share(ann, "101") }
-    pacers: List<Str> = ["901", "902", "903", "904", "905"]
-    expect post_results(olga, pacers.map(bib => (bib, -3600))).status() == 200
-    expect post_results(olga, [("101", 0), ("102", 0)]).status() == 200
-    _ = race.shoot(-1h, pacers.map(bib => (bib, on_left)))
-    expect olga.get("/cameras").int_at("cameras.0.offset_ms") == 90_000
-    scene(race)
-  })
-}
 
 fn Race.ann_asks(self) { expect ask(@ann, "101", "red cap").status() == 204 }
 fn Race.bo_asks(self) { expect ask(@bo, "102", "green vest").status() == 204 }
@@ -40,7 +18,8 @@ fn Race.bo_asks(self) { expect ask(@bo, "102", "green vest").status() == 204 }
 fn search_of(client: TestClient, bib: Str) -> Reply { client.get("/galleries/{bib}/search") }
 
 test "a runner opens, rewords and removes their search" {
-  with_race(race => {
+  with_server(() => {
+    race = Race()
     race.ann_asks()
     expect search_of(race.ann, "101").body
       == `{"status":"open","description":"red cap","note":null}`
@@ -59,7 +38,8 @@ test "a runner opens, rewords and removes their search" {
 }
 
 test "a search takes the gallery's owner, a description and a result" {
-  with_race(race => {
+  with_server(() => {
+    race = Race()
     race.ann_asks()
     for other in [race.bo, race.olga] {
       expect ask(other, "101", "blue cap").status() == 404
@@ -76,7 +56,8 @@ test "a search takes the gallery's owner, a description and a result" {
 }
 
 test "a search goes for good with its owner's claim or account" {
-  with_race(race => {
+  with_server(() => {
+    race = Race()
     race.ann_asks()
     race.bo_asks()
     expect race.olga.delete("/galleries/102/claim").status() == 204
@@ -100,7 +81,8 @@ fn Race.queue(self, limit: Int = 50) -> List<Text> {
 }
 
 test "staff see the oldest search first, and one that's reworded keeps its place" {
-  with_race(race => {
+  with_server(() => {
+    race = Race()
     race.bo_asks()
     race.ann_asks()
     expect ask(race.bo, "102", "blue vest").status() == 204
@@ -119,7 +101,8 @@ fn Race.leads(self, bib: Str, fields: [Str] = ["reading"], limit: Int = 50) -> L
 }
 
 test "leads come by their reason, then by the nearest gap, and then as they were added" {
-  with_race(race => {
+  with_server(() => {
+    race = Race()
     photos: List<(Str, Duration)> = [
       ("*", 1s),
       ("107", -10s),
@@ -133,7 +116,7 @@ test "leads come by their reason, then by the nearest gap, and then as they were
       ("2?1", 0s),
       ("102", 0s),
     ]
-    for (reading, gap) in photos { _ = race.shoot(gap, [(reading, on_left)]) }
+    for (reading, gap) in photos { _ = race.shoot([(reading, on_left)], gap) }
     race.ann_asks()
     for limit in [2, 50] {
       expect race.leads("101", ["reading", "why", "gap_ms"], limit) == [
@@ -145,8 +128,9 @@ test "leads come by their reason, then by the nearest gap, and then as they were
 }
 
 test "the next page of leads keeps its place when staff decide those before it" {
-  with_race(race => {
-    shot = race.shoot(2s, [("10?", on_left), ("1??", in_middle), ("1*", on_right)])
+  with_server(() => {
+    race = Race()
+    shot = race.shoot([("10?", on_left), ("1??", in_middle), ("1*", on_right)], 2s)
     race.ann_asks()
     first = race.olga.get("/searches/101/leads?limit=1")
     lead = json.object()
@@ -166,10 +150,11 @@ test "the next page of leads keeps its place when staff decide those before it" 
 }
 
 test "there's no lead in a photo that the runner has, or without an offset or a result" {
-  with_race(race => {
-    _ = race.shoot(0s, [("10?", on_left)])
-    _ = race.shoot(0s, [("101", on_left), ("*", on_right)])
-    _ = shoot(race.olga, "south", 0, [("1?1", box_at(0))])
+  with_server(() => {
+    race = Race()
+    _ = race.shoot([("10?", on_left)])
+    _ = race.shoot([("101", on_left), ("*", on_right)])
+    _ = shoot(race.olga, "south", at(0), [("1?1", box_at(0))])
     expect race.olga.get("/searches/101/leads").status() == 404
     race.ann_asks()
     expect race.leads("101") == ["10?"]
@@ -181,11 +166,12 @@ test "there's no lead in a photo that the runner has, or without an offset or a 
 }
 
 test "a lead is hidden while links hide its box, even for another tag's sake" {
-  with_race(race => {
-    _ = race.shoot(0s, [("102", on_left), ("107", on_left), ("108", on_right)])
+  with_server(() => {
+    race = Race()
+    _ = race.shoot([("102", on_left), ("107", on_left), ("108", on_right)])
     race.ann_asks()
     expect race.leads("101", ["reading", "hidden"]) == ["107 false", "108 false"]
-    expect race.bo.put("/galleries/102/opt-out", "").status() == 204
+    race.bo_opts_out()
     expect race.leads("101", ["reading", "hidden"]) == ["107 true", "108 false"]
   })
 }
@@ -197,8 +183,9 @@ fn Race.verdict(self, shot: Shot) -> Text {
 }
 
 test "a search gives no photo until staff answer, and then the gallery and its links have it" {
-  with_race(race => {
-    a = race.shoot(2s, [("10?", on_left)])
+  with_server(() => {
+    race = Race()
+    a = race.shoot([("10?", on_left)], 2s)
     race.ann_asks()
     expect gallery(race.ann, "101") == [] and visit(race.link) == []
     expect race.ann.get("/galleries/101/photos/{a.id}/picture").status() == 404
@@ -225,8 +212,9 @@ test "a search gives no photo until staff answer, and then the gallery and its l
 }
 
 test "an answer gives no tag if one has gone to someone else, and may give none at all" {
-  with_race(race => {
-    (a, b) = (race.shoot(0s, [("10?", on_left)]), race.shoot(0s, [("10?", on_left)]))
+  with_server(() => {
+    race = Race()
+    (a, b) = (race.shoot([("10?", on_left)]), race.shoot([("10?", on_left)]))
     race.ann_asks()
     race.bo_asks()
     expect answer(race.olga, "102", b.tags).status() == 204
@@ -247,9 +235,10 @@ test "an answer gives no tag if one has gone to someone else, and may give none 
 }
 
 test "an answer can't end the runner's dispute, and a decision closes no search" {
-  with_race(race => {
-    a = race.shoot(0s, [("101", on_left), ("*", on_right)])
-    expect dispute(race.ann, "101", a.id).status() == 204
+  with_server(() => {
+    race = Race()
+    a = race.shoot([("101", on_left), ("*", on_right)])
+    race.ann_disputes(a)
     race.ann_asks()
     race.bo_asks()
     expect race.leads("101") == [] and answer(race.olga, "101", a.tags[1..]).status() == 409
@@ -258,18 +247,19 @@ test "an answer can't end the runner's dispute, and a decision closes no search"
     expect answer(race.olga, "102", a.tags).status() == 400
     expect answer(race.olga, "102", a.tags[..1]).status() == 204
     expect gallery(race.bo, "102") == [a.id]
-    expect race.olga.get("/photos/{a.id}").json_at("disputed_by") == `["101"]`
+    expect race.disputed_by(a) == `["101"]`
 
     expect decide(race.olga, a.tags[1], "101").status() == 204
-    expect race.olga.get("/photos/{a.id}").json_at("disputed_by") == "[]"
+    expect race.disputed_by(a) == "[]"
     expect search_of(race.ann, "101").text_at("status") == "open"
   })
 }
 
 test "an answer uncovers only the box that it gives, and someone who opted out may search" {
-  with_race(race => {
-    expect race.bo.put("/galleries/102/opt-out", "").status() == 204
-    a = race.shoot(0s, [("10?", on_left), ("*", on_right)])
+  with_server(() => {
+    race = Race()
+    race.bo_opts_out()
+    a = race.shoot([("10?", on_left), ("*", on_right)])
     race.ann_asks()
     expect race.leads("101", ["reading", "hidden"]) == ["10? true", "* true"]
 
@@ -282,7 +272,8 @@ test "an answer uncovers only the box that it gives, and someone who opted out m
 }
 
 test "a runner who asks again after an answer goes to the back, without the note" {
-  with_race(race => {
+  with_server(() => {
+    race = Race()
     race.bo_asks()
     race.ann_asks()
     expect answer(race.olga, "102", [], "None yet").status() == 204
@@ -293,7 +284,8 @@ test "a runner who asks again after an answer goes to the back, without the note
 }
 
 test "a note for one owner doesn't reach the next" {
-  with_race(race => {
+  with_server(() => {
+    race = Race()
     race.ann_asks()
     first = race.olga.get("/searches")
     expect race.olga.delete("/galleries/101/claim").status() == 204
@@ -317,8 +309,9 @@ test "a note for one owner doesn't reach the next" {
 }
 
 test "a search keeps its id while it's reworded, and no other search takes its answer" {
-  with_race(race => {
-    a = race.shoot(0s, [("10?", on_left)])
+  with_server(() => {
+    race = Race()
+    a = race.shoot([("10?", on_left)])
     race.ann_asks()
     first = search_id(race.olga, "101")
     expect ask(race.ann, "101", "blue cap").status() == 204
@@ -349,8 +342,9 @@ test "a search keeps its id while it's reworded, and no other search takes its a
 }
 
 test "only staff list and answer searches, with at most 200 tags and 1,000 bytes" {
-  with_race(race => {
-    a = race.shoot(0s, [("10?", on_left)])
+  with_server(() => {
+    race = Race()
+    a = race.shoot([("10?", on_left)])
     race.ann_asks()
     for client in [race.ann, hire("cy", "crew")] {
       for path in ["/searches", "/searches/101/leads"] { expect client.get(path).status() == 403 }
@@ -366,8 +360,9 @@ test "only staff list and answer searches, with at most 200 tags and 1,000 bytes
 }
 
 test "when staff give one tag to two runners at once, only one answer counts" {
-  with_race(race => {
-    shots = List.filled_by(3, _ => race.shoot(0s, [("10?", on_left)]))
+  with_server(() => {
+    race = Race()
+    shots = List.filled_by(3, _ => race.shoot([("10?", on_left)]))
     (staff, owners) = ([race.olga, hire("sam", "staff")], [race.ann, race.bo])
     race.ann_asks()
     race.bo_asks()
@@ -383,8 +378,9 @@ test "when staff give one tag to two runners at once, only one answer counts" {
 }
 
 test "when staff answer one search at once, only one's tag and note are kept" {
-  with_race(race => {
-    shots = List.filled_by(2, _ => race.shoot(0s, [("10?", on_left)]))
+  with_server(() => {
+    race = Race()
+    shots = List.filled_by(2, _ => race.shoot([("10?", on_left)]))
     staff = [race.olga, hire("sam", "staff")]
     race.ann_asks()
     statuses = simulate(only: [], () => {

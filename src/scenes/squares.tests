@@ -1,41 +1,13 @@
 // A runner's link gives a square of each photo, for posting.
 import json
-import server/scenarios { anonymous, kill, Reply, start, TestClient, wait }
+import server/scenarios { anonymous, kill, Reply, start, wait }
 import ../crops { Rect }
 import ../jpeg
 import ./boxes { in_middle, on_left, on_right, rect, whole }
-import ./steps {
-  add_tag, decide, dispute, hire, marking, organizer, photo_ids, post_results, runner, share, Shot,
-  upload, with_server,
-}
+import ./races { Race }
+import ./steps { add_tag, decide, hire, marking, photo_ids, post_results, share, Shot, with_server }
 
 with scenarios
-
-// Olga is the organizer, and Cy is on the crew. Ann and Bo are runners 101 and 102, who finish at
-// noon. The link is Ann's.
-data Race { olga: TestClient, cy: TestClient, ann: TestClient, bo: TestClient, link: Text }
-
-fn Race.shoot(self, people: [(Str, Rect)], frame: Rect = whole, seconds: Int = 0) -> Shot {
-  id = upload(@cy, "north", seconds, patterned(frame)).text_at("id")
-  Shot { id, tags: people.map(((reading, box)) => add_tag(@cy, id, reading, box)) }
-}
-
-fn with_race(scene: fn(Race)) {
-  with_server(() => {
-    (olga, ann, bo) = (organizer(), runner("ann", "101"), runner("bo", "102"))
-    race = Race { olga, cy: hire("cy", "crew"), ann, bo, link: share(ann, "101") }
-    finishes: List<(Str, Int)> = [
-      ("901", -3600),
-      ("902", -3600),
-      ("903", -3600),
-      ("101", 0),
-      ("102", 0),
-    ]
-    expect post_results(olga, finishes).status() == 200
-    _ = race.shoot([("901", on_left), ("902", in_middle), ("903", on_right)], seconds: -3600)
-    scene(race)
-  })
-}
 
 fn segment(marker: u8, body: [u8]) -> List<u8> {
   concat([[0xff, marker], u16(body.size + 2).be_bytes(), body])
@@ -63,6 +35,8 @@ fn patterned(area: Rect) -> List<u8> {
   concat([file, [0xff, 0xd9]])
 }
 
+const wide = patterned(whole)
+
 // A field of a photo in Ann's gallery.
 fn Race.listed(self, shot: Shot, field: Str) -> Text {
   page = @ann.get("/galleries/101/photos")
@@ -88,8 +62,10 @@ fn Race.expect_no_square(self, shot: Shot) {
 }
 
 test "a square has the runner in it, and the link's other picture is still whole" {
-  with_race(race => {
-    (a, b) = (race.shoot([("101", on_left)]), race.shoot([("101", on_right)]))
+  with_server(() => {
+    race = Race()
+    (a, b) =
+      (race.shoot([("101", on_left)], file: wide), race.shoot([("101", on_right)], file: wide))
     race.expect_square(a, rect(0, 0, 160, 160))
     race.expect_square(b, rect(160, 0, 320, 160))
     for i, shot in [a, b] {
@@ -101,39 +77,53 @@ test "a square has the runner in it, and the link's other picture is still whole
 }
 
 test "a square is as near the runner's center as it can be, and a tie goes left" {
-  with_race(race => {
-    race.expect_square(race.shoot([("101", rect(128, 16, 176, 144))]), rect(64, 0, 224, 160))
-    race.expect_square(race.shoot([("101", rect(129, 16, 176, 144))]), rect(80, 0, 240, 160))
+  with_server(() => {
+    race = Race()
+    race.expect_square(
+      race.shoot([("101", rect(128, 16, 176, 144))], file: wide),
+      rect(64, 0, 224, 160),
+    )
+    race.expect_square(
+      race.shoot([("101", rect(129, 16, 176, 144))], file: wide),
+      rect(80, 0, 240, 160),
+    )
   })
 }
 
 test "there's no square if the runner is past the last grid line, or the photo is too thin" {
-  with_race(race => {
+  with_server(() => {
+    race = Race()
     tall = rect(0, 0, 170, 330)
-    race.expect_square(race.shoot([("101", rect(20, 200, 100, 300))], tall), rect(0, 160, 160, 320))
+    race.expect_square(
+      race.shoot([("101", rect(20, 200, 100, 300))], file: patterned(tall)),
+      rect(0, 160, 160, 320),
+    )
 
-    too_low = race.shoot([("101", rect(20, 200, 100, 321))], tall)
+    too_low = race.shoot([("101", rect(20, 200, 100, 321))], file: patterned(tall))
     race.expect_no_square(too_low)
     expect anonymous().get("{race.link}/photos/{too_low.id}/picture").status() == 200
 
-    race.expect_no_square(race.shoot([("101", rect(0, 0, 10, 10))], rect(0, 0, 320, 15)))
+    race.expect_no_square(
+      race.shoot([("101", rect(0, 0, 10, 10))], file: patterned(rect(0, 0, 320, 15)))
+    )
   })
 }
 
 test "a square follows a correction, and is around the first of the runner's boxes that has one" {
-  with_race(race => {
-    shot = race.shoot([("101", rect(16, 16, 176, 144))])
+  with_server(() => {
+    (race, cy) = (Race(), hire("cy", "crew"))
+    shot = race.shoot([("101", rect(16, 16, 176, 144))], file: wide)
     race.expect_square(shot, rect(16, 0, 176, 160))
-    expect race.cy.put(shot.tags[0], marking("101", rect(8, 16, 168, 144))).status() == 204
+    expect cy.put(shot.tags[0], marking("101", rect(8, 16, 168, 144))).status() == 204
     race.expect_no_square(shot)
 
-    _ = add_tag(race.cy, shot.id, "101", on_right)
+    _ = add_tag(cy, shot.id, "101", on_right)
     race.expect_square(shot, rect(160, 0, 320, 160))
-    _ = add_tag(race.cy, shot.id, "101", on_left)
+    _ = add_tag(cy, shot.id, "101", on_left)
     race.expect_square(shot, rect(160, 0, 320, 160))
 
     // A corrected tag keeps its place.
-    expect race.cy.put(shot.tags[0], marking("101", in_middle)).status() == 204
+    expect cy.put(shot.tags[0], marking("101", in_middle)).status() == 204
     kill()
     start([])
     race.expect_square(shot, rect(64, 0, 224, 160))
@@ -141,23 +131,25 @@ test "a square follows a correction, and is around the first of the runner's box
 }
 
 test "a link gives only its own gallery's squares, and only until it's revoked" {
-  with_race(race => {
-    (a, b) = (race.shoot([("101", on_left)]), race.shoot([("102", on_right)]))
+  with_server(() => {
+    race = Race()
+    (a, b) =
+      (race.shoot([("101", on_left)], file: wide), race.shoot([("102", on_right)], file: wide))
     expect fetch(race.link, a).status() == 200 and fetch(share(race.bo, "102"), b).status() == 200
     expect fetch(race.link, b).status() == 404 and fetch("/shared/guess", a).status() == 404
 
-    link_id = race.ann.get("/galleries/101/links").text_at("links.0.id")
-    expect race.ann.delete("/galleries/101/links/{link_id}").status() == 204
+    race.revoke_link()
     expect fetch(race.link, a).status() == 404
   })
 }
 
 test "a square goes with a dispute, its photo, the claim or the link's lifetime" {
-  with_race(race => {
-    shot = race.shoot([("101", on_left)])
+  with_server(() => {
+    race = Race()
+    shot = race.shoot([("101", on_left)], file: wide)
     expect fetch(race.link, shot).status() == 200
     match each(0..4) {
-      0 => expect dispute(race.ann, "101", shot.id).status() == 204
+      0 => race.ann_disputes(shot)
       1 => expect race.olga.delete("/photos/{shot.id}").status() == 204
       2 => expect race.olga.delete("/galleries/101/claim").status() == 204
       else => wait(24h)
@@ -167,12 +159,11 @@ test "a square goes with a dispute, its photo, the claim or the link's lifetime"
   })
 }
 
-fn Race.bo_opts_out(self) { expect @bo.put("/galleries/102/opt-out", "").status() == 204 }
-
 test "a square moves clear of someone who opts out, or is withheld if it can't" {
-  with_race(race => {
-    beside = race.shoot([("101", in_middle), ("102", rect(200, 16, 230, 144))])
-    too_near = race.shoot([("101", on_left), ("102", in_middle)])
+  with_server(() => {
+    race = Race()
+    beside = race.shoot([("101", in_middle), ("102", rect(200, 16, 230, 144))], file: wide)
+    too_near = race.shoot([("101", on_left), ("102", in_middle)], file: wide)
     race.bo_opts_out()
     race.expect_square(beside, rect(32, 0, 192, 160))
     race.expect_no_square(too_near)
@@ -188,8 +179,12 @@ test "a square moves clear of someone who opts out, or is withheld if it can't" 
 }
 
 test "a square may be around another box than the crop is, when someone who opted out is between" {
-  with_race(race => {
-    shot = race.shoot([("101", on_left), ("102", rect(100, 16, 130, 144)), ("101", on_right)])
+  with_server(() => {
+    race = Race()
+    shot = race.shoot(
+      [("101", on_left), ("102", rect(100, 16, 130, 144)), ("101", on_right)],
+      file: wide,
+    )
     race.bo_opts_out()
     expect race.listed(shot, "shared_crop") == json.encode(rect(0, 0, 96, 160))
     race.expect_square(shot, rect(160, 0, 320, 160))
@@ -197,9 +192,10 @@ test "a square may be around another box than the crop is, when someone who opte
 }
 
 test "a square leaves out a partly read bib that may be someone who opted out, until it's decided" {
-  with_race(race => {
+  with_server(() => {
+    race = Race()
     expect post_results(race.olga, [("102", 60), ("202", 0)]).status() == 200
-    shot = race.shoot([("101", in_middle), ("?02", rect(40, 16, 70, 144))])
+    shot = race.shoot([("101", in_middle), ("?02", rect(40, 16, 70, 144))], file: wide)
     race.bo_opts_out()
     race.expect_square(shot, rect(80, 0, 240, 160))
     expect decide(race.olga, shot.tags[1], "202").status() == 204

@@ -3,7 +3,7 @@ import json
 import server/scenarios { anonymous, as_user, Reply, TestClient }
 import ../crops { Rect }
 import ../main
-import ./boxes { box_at, race_picture }
+import ./boxes { race_picture }
 
 pub const server_settings: List<Text> = ["ORGANIZER_NAME=olga", "ORGANIZER_PASSWORD=olga password"]
 
@@ -57,8 +57,13 @@ pub fn runner(name: Str, bib: Str) -> TestClient {
   client
 }
 
-pub fn upload(client: TestClient, camera: Str, seconds: Int, file: [u8] = race_picture) -> Reply {
-  client.call_with_bytes("POST", "/photos?camera={camera}&taken_at={at(seconds)}", file)
+pub fn upload(
+  client: TestClient,
+  camera: Str,
+  taken_at: Moment,
+  file: [u8] = race_picture,
+) -> Reply {
+  client.call_with_bytes("POST", "/photos?camera={camera}&taken_at={taken_at}", file)
 }
 
 pub fn marking(reading: Str, box: Rect) -> Text {
@@ -78,24 +83,20 @@ pub fn add_tag(client: TestClient, id: Str, reading: Str, box: Rect) -> Text {
 // A photo, with the path of each of its tags.
 pub data Shot { id: Text, tags: List<Text> }
 
-// Uploads a photo and tags it. `seconds` is by the camera's clock.
-pub fn shoot(client: TestClient, camera: Str, seconds: Int, people: [(Str, Rect)]) -> Shot {
-  id = upload(client, camera, seconds).text_at("id")
+// Uploads a photo and tags it. `taken_at` is by the camera's clock.
+pub fn shoot(
+  client: TestClient,
+  camera: Str,
+  taken_at: Moment,
+  people: [(Str, Rect)],
+  file: [u8] = race_picture,
+) -> Shot {
+  id = upload(client, camera, taken_at, file).text_at("id")
   added = add_tags(client, id, people)
   Shot {
     id,
     tags: List.filled_by(people.size, i => "/photos/{id}/tags/{added.text_at("ids.{i}")}"),
   }
-}
-
-// Enters these results, and gives the camera "north" an offset of 90 seconds by three other
-// runners. Returns the organizer.
-pub fn start_race(finishes: [(Str, Int)]) -> TestClient {
-  olga = organizer()
-  pacers: List<(Str, Int)> = [("P1", -500), ("P2", -400), ("P3", -300)]
-  expect post_results(olga, pacers + finishes).status() == 200
-  for (bib, seconds) in pacers { _ = shoot(olga, "north", seconds + 90, [(bib, box_at(0))]) }
-  olga
 }
 
 pub fn photo_ids(reply: Reply) -> List<Text> {
