@@ -10,6 +10,7 @@ pub const race_picture: [u8] = embed "../samples/race.jpg"  // 200 by 70 pixels
 // This has room for three people.
 pub const gray_picture: [u8] = embed "../samples/gray.jpg"
 pub const whole = rect(0, 0, 320, 160)
+pub const without_right = rect(0, 0, 240, 160)
 pub const on_left = rect(16, 16, 64, 144)
 pub const in_middle = rect(128, 16, 176, 144)
 pub const on_right = rect(240, 16, 288, 144)

@@ -1,4 +1,4 @@
-// A misread bib may be that of a runner whom the camera has also seen clearly.
+// A camera's offset. A misread bib may be that of a runner whom the camera has also seen clearly.
 import random
 import server/rules
 import server/saved_state
@@ -8,11 +8,35 @@ import ../state { Calibration, database }
 import ./boxes { box_at, on_left, side_by_side }
 import ./races { Race }
 import ./steps {
-  at, gallery, organizer, post_results, runner, server_settings, share, shoot, Shot, visit,
+  at, gallery, marking, organizer, post_results, runner, server_settings, share, shoot, Shot, visit,
   with_server,
 }
 
 with scenarios
+
+test "a camera's offset follows its clear tags and the results, and counts each runner once" {
+  with_server(() => {
+    olga = organizer()
+    _ = post_results(olga, [("1", 0), ("2", 100), ("3", 200), ("4", 5000)])
+
+    // a burst of one misread bib
+    for _ in 0..4 { _ = shoot(olga, "north", at(300), [("4", box_at(0))]) }
+    _ = shoot(olga, "north", at(89), [("1", box_at(0)), ("?", box_at(50)), ("999", box_at(100))])
+    _ = shoot(olga, "north", at(190), [("2", box_at(0))])
+    _ = shoot(olga, "south", at(-3600), [("1", box_at(0))])
+    expect olga.get("/cameras").json_at("cameras")
+      == `[{"name":"north","runners":3,"offset_ms":null},{"name":"south","runners":1,"offset_ms":null}]`
+
+    third = shoot(olga, "north", at(292), [("3", box_at(0))])
+    expect olga.get("/cameras").int_at("cameras.0.offset_ms") == 89_000
+    expect olga.delete("/results/4").status() == 204
+    expect olga.get("/cameras").int_at("cameras.0.offset_ms") == 90_000
+    _ = post_results(olga, [("2", 99)])
+    expect olga.get("/cameras").int_at("cameras.0.offset_ms") == 91_000
+    _ = olga.put(third.tags[0], marking("3*", box_at(0)))
+    expect olga.get("/cameras").json_at("cameras.0.offset_ms") == "null"
+  })
+}
 
 const five: List<Text> = ["901", "902", "903", "904", "905"]
 

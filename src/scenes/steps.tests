@@ -1,6 +1,6 @@
 // Steps that the tests of the whole server share.
 import json
-import server/scenarios { anonymous, as_user, Reply, TestClient }
+import server/scenarios { anonymous, as_user, count_files_containing, Reply, TestClient }
 import ../crops { Rect }
 import ../main
 import ./boxes { race_picture }
@@ -65,6 +65,9 @@ pub fn upload(
 ) -> Reply {
   client.call_with_bytes("POST", "/photos?camera={camera}&taken_at={taken_at}", file)
 }
+
+// These letters are in the sample picture's Huffman tables.
+pub fn picture_count() -> Int { count_files_containing("CDEFGHIJSTUVWXYZ") }
 
 pub fn marking(reading: Str, box: Rect) -> Text {
   json.object().put("reading", reading).put("box", box).finish()
@@ -131,6 +134,8 @@ pub fn share(client: TestClient, bib: Str) -> Text {
 }
 
 pub fn visit(link: Str) -> List<Text> { photo_ids(anonymous().get(link)) }
+
+pub fn fetch_picture(link: Str, id: Str) -> Reply { anonymous().get("{link}/photos/{id}/picture") }
 
 pub fn ask(client: TestClient, bib: Str, description: Str) -> Reply {
   client.put("/galleries/{bib}/search", json.object().put("description", description).finish())

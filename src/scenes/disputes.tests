@@ -1,20 +1,46 @@
-// What a runner can count on once they've disputed a photo or opted out.
+// What a runner can count on once they have disputed a photo.
 import json
 import tasks
 import server/rules
 import server/saved_state
-import server/scenarios { kill, start, stored_rows, TestClient, wait }
-import ../crops { Rect }
+import server/scenarios { kill, start, stored_rows, wait }
 import ../main
 import ../state { database }
-import ./boxes { in_middle, on_left, on_right, whole }
+import ./boxes { box_at, in_middle, on_left, on_right, whole }
 import ./races { Race }
 import ./steps {
-  add_tag, answer, ask, at, decide, dispute, gallery, hire, marking, offered_crop, photo_ids,
-  post_results, runner, server_settings, Shot, with_server,
+  add_tag, answer, ask, decide, dispute, gallery, hire, marking, photo_ids, post_results, runner,
+  server_settings, with_server,
 }
 
 with scenarios
+
+test "a disputed photo leaves the gallery, and waits for staff" {
+  with_server(() => {
+    race = Race([("101", 0), ("102", 1), ("107", 500)])
+    di = runner("di", "107")
+    shot = race.shoot([("101", box_at(0)), ("102", box_at(50)), ("1?1", box_at(100))])
+    expect dispute(di, "107", shot.id).status() == 404
+    expect dispute(di, "101", shot.id).status() == 404
+    expect dispute(race.ann, "101", shot.id).status() == 204
+    expect gallery(race.ann, "101") == [] and gallery(race.bo, "102") == [shot.id]
+
+    for queue in [race.olga.get("/disputes"), race.olga.get("/review")] {
+      expect photo_ids(queue) == [shot.id]
+      expect queue.json_at("photos.0.tags.0.dispute") == `{"bib":"101","reason":"I wore red"}`
+    }
+
+    expect hire("cy", "crew").put(shot.tags[0], marking("10?", box_at(0))).status() == 403
+    _ = decide(race.olga, shot.tags[0], "107")
+    _ = decide(race.olga, shot.tags[2], none)
+    expect gallery(race.ann, "101") == [] and gallery(di, "107") == [shot.id]
+    expect photo_ids(race.olga.get("/disputes")) == []
+
+    // Staff can be wrong too.
+    expect dispute(di, "107", shot.id).status() == 204
+    expect gallery(di, "107") == []
+  })
+}
 
 test "a disputed photo stays out through a new tag, until staff give the runner one" {
   with_server(() => {
@@ -112,72 +138,6 @@ test "the crew and staff see whose disputes stand, even once their tags have gon
   })
 }
 
-const without_right = Rect { ..whole, right: 240 }
-
-// Runner 109 finished long before, so the clock is all that could rule them out.
-test "a runner who disputed a photo isn't taken for someone in it who opted out" {
-  with_server(() => {
-    race = Race([("101", 0), ("202", 0), ("109", -900)])
-    shot = race.shoot([("101", on_left), ("202", in_middle)])
-    di = runner("di", "202")
-    expect race.olga.put("/galleries/109/opt-out", "").status() == 204
-    race.ann_disputes(shot)
-    third = add_tag(race.olga, shot.id, "10?", on_right)
-    expect race.verdicts(shot) == ["disputed", "matched", "unmatched"]
-    expect offered_crop(di, "202") == json.encode(without_right)
-
-    // This tag fits both finishers, and each has another box.
-    expect race.olga.put(shot.tags[0], marking("1?1", on_left)).status() == 204
-    expect race.olga.put(third, marking("?0?", on_right)).status() == 204
-    expect race.verdicts(shot) == ["unmatched", "matched", "ambiguous"]
-    expect offered_crop(di, "202") == json.encode(without_right)
-  })
-}
-
-// Runner 104 has opted out, and is on the right. Bo is about to dispute the photo.
-fn race_with_three(reading: Str, finish: Int) -> (Race, Shot) {
-  race = Race([("101", 0), ("102", 0), ("104", finish)])
-  shot = race.shoot([("101", on_left), ("102", in_middle), (reading, on_right)])
-  expect runner("di", "104").put("/galleries/104/opt-out", "").status() == 204
-  race.expect_shared(shot, without_right)
-  (race, shot)
-}
-
-test "one runner's dispute doesn't uncover another who opted out" {
-  with_server(() => {
-    (race, shot) = if each(true, false) {
-      race_with_three("*", -15)
-    } else {
-      race_with_three("10?", -300)
-    }
-
-    if each(true, false) {
-      expect decide(race.olga, shot.tags[1], "102").status() == 204
-    }
-
-    expect dispute(race.bo, "102", shot.id).status() == 204
-    race.expect_shared(shot, without_right)
-    expect race.verdicts(shot) == ["matched", "disputed", "ambiguous"]
-  })
-}
-
-test "a runner accounts for no box while their dispute stands, whatever becomes of their tag" {
-  with_server(() => {
-    (race, shot) = race_with_three("*", -15)
-    expect dispute(race.bo, "102", shot.id).status() == 204
-    expect decide(race.olga, shot.tags[1], none).status() == 204
-    race.expect_shared(shot, without_right)
-    expect race.olga.delete(shot.tags[1]).status() == 204
-    race.expect_shared(shot, without_right)
-    kill()
-    start([])
-    race.expect_shared(shot, without_right)
-
-    expect decide(race.olga, shot.tags[2], "102").status() == 204
-    race.expect_shared(shot, whole)
-  })
-}
-
 test "a dispute that races a new tag and a decision for someone else keeps the photo out" {
   with_server(() => {
     race = Race([("101", 0), ("202", 60)])
@@ -189,44 +149,6 @@ test "a dispute that races a new tag and a decision for someone else keeps the p
     }))
 
     race.expect_photo_out(shot)
-  })
-}
-
-// Runner 202 has opted out, and finished this long after the photo. Runner 203 finished as it was
-// taken. Returns 203's client too.
-fn race_with_objector(reading: Str, finished: Duration) -> (Race, Shot, TestClient) {
-  race = Race([("101", 0), ("203", 0)])
-  shot = race.shoot([("101", on_left), (reading, on_right)])
-  result = json.object().put("bib", "202").put("finished_at", at(0) + finished).finish()
-  expect race.olga.post("/results", "\{\"results\":[{result}]}").status() == 200
-  expect runner("di", "202").put("/galleries/202/opt-out", "").status() == 204
-  (race, shot, runner("cy", "203"))
-}
-
-test "a partly read bib is hidden if it fits someone who opted out and finished within a minute" {
-  with_server(() => {
-    (race, shot, cy) = race_with_objector("20?", each(-11s, -60s, 60s))
-    race.expect_shared(shot, without_right)
-    expect gallery(cy, "203") == [shot.id] and offered_crop(cy, "203") == "null"
-
-    expect decide(race.olga, shot.tags[1], "203").status() == 204
-    race.expect_shared(shot, whole)
-    expect offered_crop(cy, "203") == json.encode(whole)
-  })
-}
-
-test "the clock rules an objector out after a minute, or after 10 seconds if nothing was read" {
-  with_server(() => {
-    cases: List<(Str, Duration)> = [
-      ("20?", -60_001ms),
-      ("20?", 60_001ms),
-      ("*", -11s),
-      ("???", -11s),
-    ]
-    (reading, finished) = cases[each(0..cases.size)]
-    (race, shot, cy) = race_with_objector(reading, finished)
-    race.expect_shared(shot, whole)
-    if reading == "20?" { expect offered_crop(cy, "203") == json.encode(whole) }
   })
 }
 
