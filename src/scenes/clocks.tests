@@ -1,15 +1,11 @@
 // A camera's offset. A misread bib may be that of a runner whom the camera has also seen clearly.
 import random
-import server/rules
-import server/saved_state
-import server/scenarios { kill, start, stored_rows, TestClient }
-import ../main
-import ../state { Calibration, database }
+import server/scenarios { stored_rows, TestClient }
 import ./boxes { box_at, on_left, side_by_side }
 import ./races { Race }
+import ./restarts { restart }
 import ./steps {
-  at, gallery, marking, organizer, post_results, runner, server_settings, share, shoot, Shot, visit,
-  with_server,
+  at, gallery, marking, organizer, post_results, runner, share, shoot, Shot, visit, with_server,
 }
 
 with scenarios
@@ -86,37 +82,12 @@ test "a misread tag doesn't cancel its runner's right one, be it earlier, later 
   })
 }
 
-// Leaves the store as an older release did, with each runner's earliest lag and the wrong offset.
-fn keep_one_lag_each() {
-  with saved_state.Store = database.open() {
-    database.change(rules.no_caller(), (state, _) => {
-      for (key, lags) in state.sightings.all().to_list() {
-        state.old_lags.put(key, lags[0])
-        state.sightings.remove(key)
-      }
-
-      state.cameras.put("north", Calibration { runners: 5, offset: -1h })
-    })
-
-    database.close()
-  }
-}
-
-fn start_on_either_data() -> u8 {
-  if Env.get("OLD_DATA") is not none {
-    keep_one_lag_each() catch _ { return 1 }
-  }
-
-  main.main()
-}
-
 test "a race that an older release stored gets the right offset" {
-  scenarios.run(start_on_either_data, settings: server_settings, () => {
+  with_server(() => {
     (race, stakes) = race_without_offset()
     right = race.shoot(side_by_side(five), -1h)
     _ = race.shoot(side_by_side(five[..3]), -2h)
-    kill()
-    start(["OLD_DATA=1"])
+    restart(:with_one_lag_each)
     race.expect_right_clock(stakes)
     expect race.verdicts(right) == List.filled(5, "matched")
     expect stored_rows("lags").is_empty() and stored_rows("sightings").size == 5

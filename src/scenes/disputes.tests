@@ -1,16 +1,13 @@
 // What a runner can count on once they have disputed a photo.
 import json
 import tasks
-import server/rules
-import server/saved_state
 import server/scenarios { kill, start, stored_rows, wait }
-import ../main
-import ../state { database }
 import ./boxes { box_at, in_middle, on_left, on_right, whole }
 import ./races { Race }
+import ./restarts { restart }
 import ./steps {
   add_tag, answer, ask, decide, dispute, gallery, hire, marking, photo_ids, post_results, runner,
-  server_settings, with_server,
+  with_server,
 }
 
 with scenarios
@@ -152,38 +149,13 @@ test "a dispute that races a new tag and a decision for someone else keeps the p
   })
 }
 
-// Leaves the store as an older release would have, with each dispute only on its tags.
-fn remove_dispute_rows() {
-  with saved_state.Store = database.open() {
-    database.change(rules.no_caller(), (state, _) => {
-      for key in state.disputes.all().keys() { state.disputes.remove(key) }
-    })
-
-    database.close()
-  }
-}
-
-fn start_on_either_data() -> u8 {
-  if Env.get("OLD_DATA") is not none {
-    remove_dispute_rows() catch _ { return 1 }
-  }
-
-  main.main()
-}
-
-fn upgrade() {
-  kill()
-  start(["OLD_DATA=1"])
-  expect stored_rows("disputes").is_empty()
-}
-
 test "a dispute that an older release left waiting counts, whatever becomes of its tag" {
-  scenarios.run(start_on_either_data, settings: server_settings, () => {
+  with_server(() => {
     race = Race([("101", 0), ("202", 60)])
     shot = race.shoot([("101", on_left)])
     race.ann_disputes(shot)
     bystander = add_tag(race.olga, shot.id, "*", on_right)
-    upgrade()
+    restart(:without_dispute_rows)
     race.expect_photo_out(shot)
     expect race.disputed_by(shot) == `["101"]`
     expect race.verdicts(shot) == ["disputed", "unmatched"]
@@ -204,15 +176,15 @@ test "a dispute that an older release left waiting counts, whatever becomes of i
 }
 
 test "a dispute that staff have ended stays ended, though its tag is still waiting" {
-  scenarios.run(start_on_either_data, settings: server_settings, () => {
+  with_server(() => {
     race = Race([("101", 0)])
     shot = race.shoot([("101", on_left), ("999", in_middle)])
     race.ann_disputes(shot)
     _ = add_tag(race.olga, shot.id, "*", on_right)
     upgraded = each("never", "before the decision", "after it")
-    if upgraded == "before the decision" { upgrade() }
+    if upgraded == "before the decision" { restart(:without_dispute_rows) }
     expect decide(race.olga, shot.tags[1], "101").status() == 204
-    if upgraded == "after it" { upgrade() }
+    if upgraded == "after it" { restart(:without_dispute_rows) }
     expect race.verdicts(shot) == ["disputed", "assigned", "matched"]
     expect race.disputed_by(shot) == "[]"
 
@@ -222,12 +194,12 @@ test "a dispute that staff have ended stays ended, though its tag is still waiti
 }
 
 test "a dispute that an older release left waiting outlasts an answer that gives its tag away" {
-  scenarios.run(start_on_either_data, settings: server_settings, () => {
+  with_server(() => {
     race = Race()
     shot = race.shoot([("101", on_left)])
     race.ann_disputes(shot)
     _ = add_tag(race.olga, shot.id, "1?1", on_right)
-    upgrade()
+    restart(:without_dispute_rows)
 
     expect ask(race.bo, "102", "red cap").status() == 204
     expect answer(race.olga, "102", shot.tags).status() == 204

@@ -1,18 +1,12 @@
 // Once a store is down to its reserve, only an objection may make it any bigger. The library lets
 // staff's changes through, so this has them try every route that writes.
-import runtime
-import server/scenarios { kill, served_routes, start, stored_rows }
-import ../main
+import server/scenarios { served_routes, stored_rows }
 import ./boxes { box_at, race_picture }
 import ./races { Race }
-import ./steps { ask, at, issue_code, join, marking, search_id, send_code, server_settings, tag_id }
+import ./restarts { restart }
+import ./steps { ask, at, issue_code, join, marking, search_id, send_code, tag_id, with_server }
 
 with scenarios
-
-fn start_full_or_not() -> u8 {
-  runtime.simulate_memory_shortage(Env.get("FULL") is not none)
-  main.main()
-}
 
 fn stored_bytes() -> Int { stored_rows().sum(row => row.key.size + row.value.size) }
 
@@ -41,7 +35,7 @@ fn attempt(route: Str, values: [Str], body: [u8], status: Int) -> Attempt {
 }
 
 test "nothing but an objection adds to a store that's down to its reserve" {
-  scenarios.run(start_full_or_not, settings: server_settings, () => {
+  with_server(() => {
     race = Race([("101", 0), ("102", 0), ("103", 0)])
     olga = race.olga
     shot = race.shoot([("10?", box_at(0)), ("*", box_at(40))])
@@ -50,8 +44,7 @@ test "nothing but an objection adds to a store that's down to its reserve" {
     expect send_code(olga, "103", issue_code("103")).status() == 204
     expect ask(olga, "103", "red cap").status() == 204
     _ = issue_code("105")
-    kill()
-    start(["FULL=1"])
+    restart(:full)
 
     result = "\{\"results\":[\{\"bib\":\"102\",\"finished_at\":\"{at(1)}\"}]}"
     attempts = [

@@ -2,12 +2,14 @@
 import json
 import server/scenarios { anonymous, as_user, count_files_containing, Reply, TestClient }
 import ../crops { Rect }
-import ../main
 import ./boxes { race_picture }
+import ./restarts { prepare_and_serve }
 
 pub const server_settings: List<Text> = ["ORGANIZER_NAME=olga", "ORGANIZER_PASSWORD=olga password"]
 
-pub fn with_server(scene: fn()) { scenarios.run(main.main, settings: server_settings, scene) }
+pub fn with_server(scene: fn()) {
+  scenarios.run(prepare_and_serve, settings: server_settings, scene)
+}
 
 pub fn join(name: Str) -> Reply {
   anonymous().post("/join", "name={name}&password={name}+password", :form)
