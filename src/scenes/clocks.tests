@@ -1,11 +1,12 @@
 // A camera's offset. A misread bib may be that of a runner whom the camera has also seen clearly.
 import random
 import server/scenarios { stored_rows, TestClient }
-import ./boxes { box_at, on_left, side_by_side }
+import ./boxes { box_at, gray_picture, on_left, side_by_side }
 import ./races { Race }
 import ./restarts { restart }
 import ./steps {
-  at, gallery, marking, organizer, post_results, runner, share, shoot, Shot, visit, with_server,
+  at, decide, dispute, gallery, marking, organizer, post_results, runner, share, shoot, Shot, visit,
+  with_server,
 }
 
 with scenarios
@@ -31,6 +32,51 @@ test "a camera's offset follows its clear tags and the results, and counts each 
     expect olga.get("/cameras").int_at("cameras.0.offset_ms") == 91_000
     _ = olga.put(third.tags[0], marking("3*", box_at(0)))
     expect olga.get("/cameras").json_at("cameras.0.offset_ms") == "null"
+  })
+}
+
+test "a camera has no offset while two tie, and its tags wait until a runner breaks the tie" {
+  with_server(() => {
+    race = Race([("101", 0), ("904", -3600)], offset: 0s)
+    shot = race.shoot([("1?1", on_left)])
+    _ = race.shoot(side_by_side(["901", "902", "903"]), -2h)
+    expect race.offset_ms() == "null" and race.verdicts(shot) == ["uncalibrated"]
+    expect race.review_queue().has(shot.id) and visit(race.link) == []
+
+    _ = race.shoot([("904", on_left)], -1h)
+    expect race.offset_ms() == "0" and race.verdicts(shot) == ["matched"]
+    expect not race.review_queue().has(shot.id) and visit(race.link) == [shot.id]
+  })
+}
+
+test "one dispute can take away a camera's offset, until staff give the tag back" {
+  with_server(() => {
+    race = Race([("101", 0)], offset: 0s)
+    shot = race.shoot([("1?1", on_left)])
+    expect visit(race.link) == [shot.id]
+
+    first = race.olga.get("/photos")
+    (id, tag) = (first.text_at("photos.0.id"), first.text_at("photos.0.tags.0.id"))
+    expect dispute(runner("cy", "901"), "901", id).status() == 204
+    expect race.offset_ms() == "null" and visit(race.link) == []
+
+    expect decide(race.olga, "/photos/{id}/tags/{tag}", "901").status() == 204
+    expect race.offset_ms() == "0" and visit(race.link) == [shot.id]
+  })
+}
+
+test "cameras come in pages, by name" {
+  with_server(() => {
+    race = Race([("101", 0)], offset: 0s)
+    for camera in ["south", "east"] {
+      _ = shoot(race.olga, camera, at(-3600), [("901", on_left)], gray_picture)
+    }
+
+    first = race.olga.get("/cameras?limit=2")
+    expect first.json_at("cameras")
+      == `[{"name":"east","runners":1,"offset_ms":null},{"name":"north","runners":3,"offset_ms":0}]`
+    expect race.olga.get("/cameras?limit=2&from={first.text_at("next")}").body
+      == `{"cameras":[{"name":"south","runners":1,"offset_ms":null}],"next":null}`
   })
 }
 

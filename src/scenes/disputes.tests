@@ -1,13 +1,13 @@
 // What a runner can count on once they have disputed a photo.
 import json
 import tasks
-import server/scenarios { kill, start, stored_rows, wait }
+import server/scenarios { anonymous, kill, start, stored_rows, wait }
 import ./boxes { box_at, in_middle, on_left, on_right, whole }
 import ./races { Race }
 import ./restarts { restart }
 import ./steps {
-  add_tag, answer, ask, decide, dispute, gallery, hire, marking, photo_ids, post_results, runner,
-  with_server,
+  add_tag, answer, answer_by_id, ask, decide, dispute, gallery, hire, marking, photo_ids,
+  post_results, runner, search_id, with_server,
 }
 
 with scenarios
@@ -52,7 +52,7 @@ test "a disputed photo stays out through a new tag, until staff give the runner 
     kill()
     start([])
     race.expect_photo_out(shot)
-    expect photo_ids(race.olga.get("/review")) == [shot.id]
+    expect race.review_queue() == [shot.id]
 
     expect decide(race.olga, bystander, "101").status() == 204
     expect race.ann.get("/galleries/101/photos").json_at("photos.0.boxes")
@@ -132,6 +132,23 @@ test "the crew and staff see whose disputes stand, even once their tags have gon
 
     expect decide(race.olga, shot.tags[2], "101").status() == 204
     expect race.disputed_by(shot) == `["99"]`
+  })
+}
+
+test "a restart keeps the offset, an opt-out, a dispute without a tag, and a search's id" {
+  with_server(() => {
+    race = Race([("101", 0), ("102", 0), ("104", -15)], offset: 0s)
+    expect runner("di", "104").put("/galleries/104/opt-out", "").status() == 204
+    shot = race.shoot([("101", on_left), ("102", in_middle), ("*", on_right)])
+    expect dispute(race.bo, "102", shot.id).status() == 204
+    expect race.olga.delete(shot.tags[1]).status() == 204
+    expect ask(race.bo, "102", "green vest").status() == 204
+    search = search_id(race.olga, "102")
+
+    restart(:unchanged)
+    expect race.offset_ms() == "0" and race.disputed_by(shot) == `["102"]`
+    expect anonymous().get(race.link).int_at("photos.0.width") == 240
+    expect answer_by_id(race.olga, "102", search).status() == 204
   })
 }
 

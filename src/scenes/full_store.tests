@@ -1,10 +1,13 @@
-// Once a store is down to its reserve, only an objection may make it any bigger. The library lets
-// staff's changes through, so this has them try every route that writes.
+// Once a store is down to its reserve, only an objection may make it any bigger.
 import server/scenarios { served_routes, stored_rows }
-import ./boxes { box_at, race_picture }
+import ../crops { Rect }
+import ./boxes { box_at, in_middle, on_left, on_right, race_picture }
 import ./races { Race }
 import ./restarts { restart }
-import ./steps { ask, at, issue_code, join, marking, search_id, send_code, tag_id, with_server }
+import ./steps {
+  add_tags, answer_by_id, ask, at, decide, hire, issue_code, join, make_link, marking, search_id,
+  send_code, Shot, sign_up, tag_id, with_server,
+}
 
 with scenarios
 
@@ -34,6 +37,7 @@ fn attempt(route: Str, values: [Str], body: [u8], status: Int) -> Attempt {
   Attempt { route, path, body, status }
 }
 
+// The library lets staff's changes through, so this has them try every route that writes.
 test "nothing but an objection adds to a store that's down to its reserve" {
   with_server(() => {
     race = Race([("101", 0), ("102", 0), ("103", 0)])
@@ -97,5 +101,64 @@ test "nothing but an objection adds to a store that's down to its reserve" {
       route = "{method} {path}"
       expect method == "GET" or objections.has(route) or attempts.any(sent => sent.route == route)
     }
+  })
+}
+
+// Bo has opted out, and Ann has an open search.
+fn race_before_it_fills() -> (Race, Shot) {
+  race = Race(offset: 0s)
+  race.bo_opts_out()
+  expect ask(race.ann, "101", "red cap").status() == 204
+  (race, race.shoot([("101", on_left), ("*", in_middle), ("*", on_right)]))
+}
+
+test "a full store gives a mistake its own answer, and a refused claim uses up no code" {
+  with_server(() => {
+    (race, shot) = race_before_it_fills()
+    (crew, di, code) = (hire("cy", "crew"), sign_up("di"), issue_code("103"))
+    restart(:full)
+
+    expect send_code(di, "103", "a guess").status() == 403
+    expect add_tags(crew, shot.id, [("*", Rect { ..on_right, right: 321 })]).status() == 400
+    expect decide(race.olga, shot.tags[1], "999").status() == 409
+    expect answer_by_id(race.olga, "101", "another").status() == 409
+    expect make_link(race.bo, "102", 60).status() == 409
+
+    expect send_code(di, "103", code).status() == 507
+    expect add_tags(crew, shot.id, [("*", on_left)]).status() == 507
+    expect decide(race.olga, shot.tags[1], "101").status() == 507
+    expect answer_by_id(race.olga, "101", search_id(race.olga, "101")).status() == 507
+    expect make_link(race.ann, "101", 60).status() == 507
+
+    restart(:unchanged)
+    expect send_code(di, "103", code).status() == 204
+  })
+}
+
+test "a full store ignores a removal's idempotency key" {
+  with_server(() => {
+    (race, shot) = race_before_it_fills()
+    for status in [204, 204] {
+      expect race.olga.with_header("idempotency-key", "a").delete(shot.tags[1]).status() == status
+    }
+
+    restart(:full)
+    for status in [204, 404] {
+      expect race.olga.with_header("idempotency-key", "b").delete(shot.tags[2]).status() == status
+    }
+  })
+}
+
+test "a full store still repeats its reply to an addition or a decision that it saved earlier" {
+  with_server(() => {
+    (race, shot) = race_before_it_fills()
+    (adder, decider) =
+      (race.olga.with_header("idempotency-key", "a"), race.olga.with_header("idempotency-key", "b"))
+    added = add_tags(adder, shot.id, [("*", on_left)])
+    expect added.status() == 201 and decide(decider, shot.tags[1], none).status() == 204
+
+    restart(:full)
+    expect add_tags(adder, shot.id, [("*", on_left)]).body == added.body
+    expect decide(decider, shot.tags[1], none).status() == 204
   })
 }

@@ -1,10 +1,10 @@
 // Which runner a tag gives its photo to, and the tags that wait for staff.
 import json
 import server/scenarios
-import ./boxes { box_at, gray_picture }
+import ./boxes { box_at, gray_picture, on_left }
 import ./races { Race }
 import ./steps {
-  at, decide, gallery, hire, marking, organizer, photo_ids, runner, shoot, with_server,
+  at, decide, gallery, hire, marking, organizer, photo_ids, runner, shoot, upload, with_server,
 }
 
 with scenarios
@@ -73,7 +73,7 @@ test "a partial bib that fits two runners gives neither the photo until staff de
     expect race.olga.put("{shot.tags[0]}/decision", "\{}").status() == 400
     expect decide(race.olga, shot.tags[0], "102").status() == 204
     expect gallery(race.ann, "101") == [] and gallery(race.bo, "102") == [shot.id]
-    expect photo_ids(race.olga.get("/review")) == []
+    expect race.review_queue() == []
 
     expect decide(race.olga, shot.tags[0], none).status() == 204
     expect gallery(race.bo, "102") == []
@@ -104,5 +104,21 @@ test "the review queue comes in pages" {
     first = race.olga.get("/review?limit=2")
     second = race.olga.get("/review?limit=2&from={first.text_at("next")}")
     expect photo_ids(first) + photo_ids(second) == ids and second.json_at("next") == "null"
+  })
+}
+
+test "a page of the review queue looks at 1,000 photos, so it can be empty and have a next" {
+  set_time_limit(120s)
+  with_server(() => {
+    race = Race([("101", 0)], offset: 0s)
+    for _ in 0..999 {
+      expect upload(race.olga, "north", at(0), gray_picture).status() == 201
+    }
+
+    last = race.shoot([("999", on_left)])
+    first = race.olga.get("/review")
+    second = race.olga.get("/review?from={first.text_at("next")}")
+    expect photo_ids(first) == [] and photo_ids(second) == [last.id]
+    expect second.json_at("next") == "null"
   })
 }

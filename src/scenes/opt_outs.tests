@@ -3,11 +3,11 @@ import json
 import server/scenarios { anonymous, kill, start, TestClient, wait }
 import ../crops { Rect }
 import ../jpeg
-import ./boxes { box_at, in_middle, on_left, on_right, race_picture, whole, without_right }
+import ./boxes { box_at, in_middle, on_left, on_right, race_picture, rect, whole, without_right }
 import ./races { Race }
 import ./steps {
-  add_tag, add_tags, at, decide, dispute, fetch_picture, gallery, marking, offered_crop,
-  post_results, runner, Shot, upload, visit, with_server,
+  add_tag, add_tags, at, decide, dispute, fetch_picture, gallery, marking, offered_crop, photo_ids,
+  post_results, runner, share, Shot, upload, visit, with_server,
 }
 
 with scenarios
@@ -146,6 +146,32 @@ test "a partly read bib is hidden if it fits someone who opted out and finished 
     expect decide(race.olga, shot.tags[1], "203").status() == 204
     race.expect_shared(shot, whole)
     expect offered_crop(cy, "203") == json.encode(whole)
+  })
+}
+
+test "a matched photo that's withheld until staff decide is in no queue" {
+  with_server(() => {
+    race = Race([("101", 0), ("301", 0), ("311", -30)], offset: 0s)
+    cy = runner("cy", "301")
+    link = share(cy, "301")
+    expect runner("di", "311").put("/galleries/311/opt-out", "").status() == 204
+    shot = race.shoot([("3?1", on_left)])
+    expect race.verdicts(shot) == ["matched"] and race.review_queue() == []
+
+    withheld = cy.get("/galleries/301/photos")
+    expect photo_ids(withheld) == [shot.id]
+    for field in ["shared_crop", "shared_square"] {
+      expect withheld.json_at("photos.0.{field}") == "null"
+    }
+
+    paths = ["picture", "square"].map(kind => "{link}/photos/{shot.id}/{kind}")
+    for path in paths { expect anonymous().get(path).status() == 404 }
+
+    expect decide(race.olga, shot.tags[0], "301").status() == 204
+    offered = cy.get("/galleries/301/photos")
+    expect offered.json_at("photos.0.shared_crop") == json.encode(whole)
+    expect offered.json_at("photos.0.shared_square") == json.encode(rect(0, 0, 160, 160))
+    for path in paths { expect anonymous().get(path).status() == 200 }
   })
 }
 

@@ -5,7 +5,8 @@ import ../crops { Rect }
 import ../jpeg
 import ./boxes { gray_picture, side_by_side }
 import ./steps {
-  at, dispute, gallery, offered_crop, organizer, post_results, runner, share, shoot, Shot, visit,
+  at, dispute, gallery, offered_crop, organizer, photo_ids, post_results, runner, share, shoot,
+  Shot, visit,
 }
 
 pub const usual_offset = 90s
@@ -49,6 +50,8 @@ pub fn Race.verdicts(self, shot: Shot) -> List<Text> {
 pub fn Race.disputed_by(self, shot: Shot) -> Text {
   @olga.get("/photos/{shot.id}").json_at("disputed_by")
 }
+
+pub fn Race.review_queue(self) -> List<Text> { photo_ids(@olga.get("/review")) }
 
 pub fn Race.ann_disputes(self, shot: Shot) { expect dispute(@ann, "101", shot.id).status() == 204 }
 

@@ -6,8 +6,8 @@ import ../crops { Rect }
 import ./boxes { box_at, in_middle, on_left, on_right }
 import ./races { Race }
 import ./steps {
-  answer, ask, at, decide, gallery, hire, issue_code, read_list, runner, search_id, send_code,
-  shoot, Shot, tag_id, visit, with_server,
+  answer, answer_by_id, ask, at, decide, gallery, hire, issue_code, read_list, runner, search_id,
+  send_code, shoot, Shot, tag_id, visit, with_server,
 }
 
 with scenarios
@@ -327,13 +327,11 @@ test "a search keeps its id while it's reworded, and no other search takes its a
     }
 
     expect ended.status() == 204
-    entry = json.object().put("photo", a.id).put("tag", tag_id(a.tags[0])).finish()
-    late = "\{\"search\":\"{first}\",\"tags\":[{entry}]}"
-    expect race.olga.post("/searches/101/answer", late).status() == 404
+    expect answer_by_id(race.olga, "101", first, a.tags).status() == 404
     race.ann_asks()
     race.bo_asks()
     for bib in ["101", "102"] {
-      expect race.olga.post("/searches/{bib}/answer", late).status() == 409
+      expect answer_by_id(race.olga, bib, first, a.tags).status() == 409
     }
 
     expect race.queue() == ["101 red cap", "102 green vest"]

@@ -181,14 +181,23 @@ pub fn search_id(client: TestClient, bib: Str) -> Text {
 
 // Answers the search that's open now. `tags` has the path of each tag to give.
 pub fn answer(client: TestClient, bib: Str, tags: [Text], note: Str = "") -> Reply {
+  answer_by_id(client, bib, search_id(client, bib), tags, note)
+}
+
+pub fn answer_by_id(
+  client: TestClient,
+  bib: Str,
+  search: Str,
+  tags: [Text] = [],
+  note: Str = "",
+) -> Reply {
   entries = tags.map(path => {
     id = path.trim_prefix("/photos/").cut('/').0
     json.object().put("photo", id).put("tag", tag_id(path)).finish()
   })
 
-  search = json.quote(search_id(client, bib))
   client.post(
     "/searches/{bib}/answer",
-    "\{\"search\":{search},\"tags\":[{entries.join(",")}],\"note\":{json.quote(note)}}",
+    "\{\"search\":{json.quote(search)},\"tags\":[{entries.join(",")}],\"note\":{json.quote(note)}}",
   )
 }
