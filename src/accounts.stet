@@ -4,7 +4,6 @@ import json { Json }
 import server/account
 import server/http { Anyone, NoLimit, Request, Response, SignedIn, Staff }
 import server/members
-import server/rules
 import server/verbs { Verbs }
 import ./reserve
 import ./roles { Role }
@@ -26,7 +25,7 @@ pub fn add_routes(edit router: http.Router<Text>) {
 
 // server/members limits the rate of these two itself.
 fn join(_: Anyone<NoLimit>, request: Request) -> Response {
-  if reserve.is_reached() { fail reserve.no_room() }
+  reserve.room_for(:addition).check()
   members.sign_up_by_name(request, database)
 }
 
@@ -48,7 +47,7 @@ data NewRole is Json { role: Role }
 
 // The library lets staff edit only those below them, and give no role above their own.
 fn set_role(staff: Staff<Text>, request: Request, id: Str, new: NewRole) -> Response {
-  database.write(request, reserve.author(rules.staff(staff)), (_, tx) => {
+  database.write(request, reserve.room_for(:upkeep).staff_author(staff), (_, tx) => {
     _ = error.found(tx.members.get(id))
     members.set_role(edit tx, id, new.role.level, members.as_staff(staff), database)
     http.empty(204)

@@ -143,14 +143,14 @@ spec fn overrides_nothing(before: State, after: State, bib: Bib) -> Bool {
 
 fn answer(staff: Staff<Text>, request: Request, bib: Bib, given: Answer) -> Response {
   has_no_repeats = Set.of(given.tags.map(entry => entry.photo)).size == given.tags.size
-  is_full = reserve.is_closed_to_decisions()
-  database.write(request, staff, (state, tx) => {
+  room = reserve.room_for(:decision)
+  database.write(request, room.staff_author(staff), (state, tx) => {
     claim succeeds
       == (has_open_search(old state, old tx.members, bib)
         and is_open_as(old state, bib, given.search)
         and has_no_repeats
         and are_leads(old state, bib, given.tags)
-        and not is_full)
+        and room.is_left)
 
     claim if succeeds { gives_just(old state, state, bib, given.tags) }
     claim if fails { identical(state, old state) }
@@ -168,7 +168,7 @@ fn answer(staff: Staff<Text>, request: Request, bib: Bib, given: Answer) -> Resp
     check_search(state, tx.members, bib, given.search)
     error.check(has_no_repeats, "A photo is listed twice.", code: "repeated_photo")
     check_leads(state, bib, given.tags)
-    if is_full { fail reserve.no_room() }
+    room.check()
 
     give_tags(edit state, bib, given.tags)
     _ = state.searches.update(bib, search => { search.status = :answered(given.note) })

@@ -3,7 +3,6 @@
 import error
 import json { Json }
 import server/http { Request, Response, SignedIn, Staff }
-import server/rules
 import server/verbs { Verbs }
 import ./access { owns }
 import ./bibs { Bib }
@@ -28,14 +27,14 @@ data IssuedCodes is Json { codes: List<Code>, already_claimed: List<Bib> }
 
 // A new code replaces a bib's earlier one, as when that was lost.
 fn issue_codes(staff: Staff<Text>, request: Request, wanted: WantedCodes) -> Response {
-  is_full = reserve.is_reached()
-  database.write(request, reserve.author(rules.staff(staff)), (state, tx) => {
+  room = reserve.room_for(:addition_or_edit)
+  database.write(request, room.staff_author(staff), (state, tx) => {
     var issued = IssuedCodes { codes: [], already_claimed: [] }
     for bib in Set.of(wanted.bibs) {
       if state.owners.has(bib) {
         issued.already_claimed.push(bib)
       } else {
-        if is_full and not state.codes.has(bib) { fail reserve.no_room() }
+        if not state.codes.has(bib) { room.check() }
         code = new_secret()
         state.codes.put(bib, hash_secret(code))
         issued.codes.push(Code { bib, code })
@@ -50,19 +49,21 @@ fn issue_codes(staff: Staff<Text>, request: Request, wanted: WantedCodes) -> Res
 data GivenCode is Json { code: Text }
 
 fn claim_gallery(caller: SignedIn<Text>, request: Request, bib: Bib, given: GivenCode) -> Response {
-  is_full = reserve.is_reached()
-  database.write(request, reserve.author(rules.caller(caller)), (state, tx) => {
+  room = reserve.room_for(:addition_or_edit)
+  database.write(request, room.author(caller), (state, tx) => {
     claim succeeds
       == (owns(old state, old tx.user_id, bib)
-        or ((old state).is_code_for(bib, given.code) and not is_full))
+        or ((old state).is_code_for(bib, given.code) and room.is_left))
     claim if succeeds { owns(state, tx.user_id, bib) }
     claim if fails error.Error(refusal) {
       identical(refusal, bad_code()) or (old state).is_code_for(bib, given.code)
     }
 
-    is_own = state.owners.get(bib) == some(tx.user_id)  // The first reply may have been lost.
-    if not is_own and not state.claim_with_code(tx.user_id, bib, given.code) { fail bad_code() }
-    if not is_own and is_full { fail reserve.no_room() }
+    // The first reply may have been lost.
+    if state.owners.get(bib) == some(tx.user_id) { return http.empty(204) }
+
+    if not state.claim_with_code(tx.user_id, bib, given.code) { fail bad_code() }
+    room.check()  // A wrong code gets its own answer first. A refusal undoes the claim.
     http.empty(204)
   })
 }
@@ -84,7 +85,7 @@ fn list(caller: SignedIn<Text>, request: Request) -> Galleries {
 
 // Takes a gallery back, as when its code reached the wrong person.
 fn release(staff: Staff<Text>, request: Request, bib: Bib) -> Response {
-  database.write(request, reserve.author(rules.staff(staff)), (state, _) => {
+  database.write(request, reserve.room_for(:upkeep).staff_author(staff), (state, _) => {
     claim succeeds == ((old state).owners.row(bib) is not none)
     claim state.owners.row(bib) is none
     claim state.owners.differs_only_at((old state).owners, bib)

@@ -10,6 +10,7 @@ import ./crops { Rect }
 import ./matching { gives_photo, is_photo_of, photos_near, tags_of }
 import ./paging { is_on_page, page_of, Paging, PhotoPage }
 import ./pictures
+import ./reserve
 import ./sharing {
   dispute_uncovers_nobody, is_offer, is_square_offer, is_stopped, offers, uncovers_nobody,
 }
@@ -137,7 +138,7 @@ fn dispute(
   id: Str,
   new: NewDispute,
 ) -> Response {
-  database.write(request, caller, (state, tx) => {
+  database.write(request, reserve.room_for(:objection).author(caller), (state, tx) => {
     claim succeeds == (owns(old state, old tx.user_id, bib) and is_photo_of(old state, id, bib))
     claim if fails error.Error(refusal) { is_blank_refusal(refusal) }
 

@@ -23,8 +23,8 @@ data NewLink is Json { id: Text, token: Text, expires_at: Moment }
 
 // Only the token's hash is stored, so this is the one time that it's shown.
 fn create(caller: SignedIn<Text>, request: Request, bib: Bib, wanted: WantedLink) -> Response {
-  is_full = reserve.is_reached()
-  database.write(request, caller, (state, tx) => {
+  room = reserve.room_for(:addition)
+  database.write(request, room.author(caller), (state, tx) => {
     claim owns(old state, old tx.user_id, bib)
       or (fails error.Error(refusal) and is_blank_refusal(refusal))
 
@@ -44,7 +44,7 @@ fn create(caller: SignedIn<Text>, request: Request, bib: Bib, wanted: WantedLink
       fail error.conflict("You've opted out, so a link would show nothing.", code: "opted_out")
     }
 
-    if is_full { fail reserve.no_room() }
+    room.check()
     remove_expired(edit state, bib, tx.now)
     new = NewLink {
       id: tx.new_id(),
@@ -88,7 +88,7 @@ fn list(caller: SignedIn<Text>, request: Request, bib: Bib) -> Links {
 }
 
 fn revoke(caller: SignedIn<Text>, request: Request, bib: Bib, id: Str) -> Response {
-  database.write(request, caller, (state, tx) => {
+  database.write(request, reserve.room_for(:objection).author(caller), (state, tx) => {
     claim succeeds
       == (owns(old state, old tx.user_id, bib) and (old state).links.row((bib, id)) is not none)
     claim if succeeds { state.links.row((bib, id)) is none }

@@ -5,6 +5,7 @@ import server/saved_state { Tx }
 import server/verbs { Verbs }
 import ./access { as_owner, is_blank_refusal, owns }
 import ./bibs { Bib }
+import ./reserve
 import ./state { database }
 
 pub fn add_routes(edit router: http.Router<Text>) {
@@ -14,7 +15,7 @@ pub fn add_routes(edit router: http.Router<Text>) {
 
 // Staff may do this for a runner, who shouldn't need an account to object.
 fn opt_out(by: MaybeStaff<Text>, request: Request, bib: Bib) -> Response {
-  database.write(request, by.caller, (state, tx) => {
+  database.write(request, reserve.room_for(:objection).author(by.caller), (state, tx) => {
     claim succeeds == (by.staff is not none or owns(old state, old tx.user_id, bib))
     claim if succeeds { state.opt_outs.row(bib) is not none }
     claim if succeeds { Tx.allow_when_full called }
@@ -28,7 +29,7 @@ fn opt_out(by: MaybeStaff<Text>, request: Request, bib: Bib) -> Response {
 }
 
 fn opt_in(caller: SignedIn<Text>, request: Request, bib: Bib) -> Response {
-  database.write(request, caller, (state, tx) => {
+  database.write(request, reserve.room_for(:objection).author(caller), (state, tx) => {
     claim succeeds == owns(old state, old tx.user_id, bib)
     claim if succeeds { state.opt_outs.row(bib) is none }
     claim state.opt_outs.differs_only_at((old state).opt_outs, bib)

@@ -2,7 +2,6 @@
 import error
 import json { Json }
 import server/http { Created, Reply, Request, Response, Staff }
-import server/rules
 import server/verbs { Verbs }
 import ./bibs { Bib, Reading }
 import ./crops { Rect }
@@ -85,9 +84,9 @@ data Shot is http.Query { camera: Camera, taken_at: Moment }
 fn upload(crew: Crew, request: Request, shot: Shot, body: http.Body) -> Response {
   frame = request.compute(() => pictures.check_upload(body.bytes))
   file = pictures.save(body.bytes)
-  is_full = reserve.is_reached()
-  response = database.write(request, crew.caller, (state, tx) => {
-    if is_full { fail reserve.no_room() }
+  room = reserve.room_for(:addition)
+  response = database.write(request, room.author(crew.caller), (state, tx) => {
+    room.check()
     id = tx.new_id()
     photo = Photo { camera: shot.camera, taken_at: shot.taken_at, frame, file }
     state.photos.insert(id, photo)
@@ -119,7 +118,7 @@ fn download(_: Crew, id: Str) -> Response {
 fn delete(staff: Staff<Text>, request: Request, id: Str) -> Response {
   file = database.state().photos.get(id)?.file  // A photo's file never changes.
   if file is some(name) { pictures.mark_pending(name) }
-  response = database.write(request, reserve.author(rules.staff(staff)), (state, _) => {
+  response = database.write(request, reserve.room_for(:upkeep).staff_author(staff), (state, _) => {
     if not state.photos.has(id) { fail error.not_found() }
     remove_photo(edit state, id)
     http.empty(204)

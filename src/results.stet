@@ -2,7 +2,6 @@
 import error
 import json { Json }
 import server/http { Request, Response, Staff }
-import server/rules
 import server/verbs { Verbs }
 import ./bibs { Bib }
 import ./reserve
@@ -28,10 +27,10 @@ data Saved is Json { finishers: Int }
 fn save(staff: Staff<Text>, request: Request, new: NewResults) -> Response {
   has_no_repeats = Set.of(new.results.map(finish => finish.bib)).size == new.results.size
   error.check(has_no_repeats, "A bib is listed twice.", code: "repeated_bib")
-  is_full = reserve.is_reached()
-  database.write(request, reserve.author(rules.staff(staff)), (state, _) => {
+  room = reserve.room_for(:addition_or_edit)
+  database.write(request, room.staff_author(staff), (state, _) => {
     for finish in new.results {
-      if is_full and not state.finishes.has(finish.bib) { fail reserve.no_room() }
+      if not state.finishes.has(finish.bib) { room.check() }
       state.finishes.put(finish.bib, finish.finished_at)
     }
 
@@ -40,7 +39,7 @@ fn save(staff: Staff<Text>, request: Request, new: NewResults) -> Response {
 }
 
 fn delete(staff: Staff<Text>, request: Request, bib: Bib) -> Response {
-  database.write(request, reserve.author(rules.staff(staff)), (state, _) => {
+  database.write(request, reserve.room_for(:upkeep).staff_author(staff), (state, _) => {
     if not state.finishes.has(bib) { fail error.not_found() }
     state.finishes.remove(bib)
     http.empty(204)

@@ -72,8 +72,8 @@ fn decide(
   decision: Decision,
 ) -> Response {
   chosen = error.check_field("bib", decision.bib, "is needed")
-  is_full = reserve.is_closed_to_decisions()
-  database.write(request, staff, (state, _) => {
+  room = reserve.room_for(:decision)
+  database.write(request, room.staff_author(staff), (state, _) => {
     claim if succeeds {
       (old state).tags.row((id, tag_id)) is some(before)
         and state.tags.row((id, tag_id)) == some(Tag {
@@ -94,7 +94,7 @@ fn decide(
     }
 
     decide_tag(edit state, id, tag_id, chosen)
-    if is_full { fail reserve.no_room() }
+    room.check()  // A bad tag or bib gets its own answer first. A refusal undoes the decision.
     http.empty(204)
   })
 }

@@ -2,7 +2,6 @@
 import error
 import json { Json }
 import server/http { Request, Response, SignedIn }
-import server/rules
 import server/saved_state { Tx }
 import server/verbs { Verbs }
 import ./access { as_owner, is_blank_refusal, owns }
@@ -20,13 +19,13 @@ pub fn add_routes(edit router: http.Router<Text>) {
 data WantedSearch is Json { description: Description }
 
 fn ask(caller: SignedIn<Text>, request: Request, bib: Bib, wanted: WantedSearch) -> Response {
-  is_full = reserve.is_reached()
-  database.write(request, reserve.author(rules.caller(caller)), (state, tx) => {
+  room = reserve.room_for(:addition_or_edit)
+  database.write(request, room.author(caller), (state, tx) => {
     claim owns(old state, old tx.user_id, bib)
       or (fails error.Error(refusal) and is_blank_refusal(refusal))
 
     // Whether it's taken depends on nobody else's rows.
-    claim is_full
+    claim not room.is_left
       or succeeds
         == (owns(old state, old tx.user_id, bib) and (old state).finishes.row(bib) is not none)
 
@@ -50,7 +49,7 @@ fn ask(caller: SignedIn<Text>, request: Request, bib: Bib, wanted: WantedSearch)
       else => (tx.new_id(), true)
     }
 
-    if is_full and grows { fail reserve.no_room() }
+    if grows { room.check() }
     state.searches.put(bib, Search { description: wanted.description, status: :open(place) })
     http.empty(204)
   })
@@ -85,7 +84,7 @@ fn show(caller: SignedIn<Text>, request: Request, bib: Bib) -> OwnSearch {
 }
 
 fn remove(caller: SignedIn<Text>, request: Request, bib: Bib) -> Response {
-  database.write(request, caller, (state, tx) => {
+  database.write(request, reserve.room_for(:objection).author(caller), (state, tx) => {
     claim succeeds
       == (owns(old state, old tx.user_id, bib) and (old state).searches.row(bib) is not none)
     claim changes_only_search(old state, state, bib)

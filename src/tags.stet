@@ -1,14 +1,12 @@
 // The crew's routes for marking who is in a photo.
 part corrections
 
-import bytes
 import error
 import json { Json }
 import server/http { Request, Response }
-import server/rules
 import server/saved_state { Tx }
 import server/verbs { Verbs }
-import ./bibs { Bib, clear_bib, Reading }
+import ./bibs { Bib, Reading }
 import ./crops { Rect }
 import ./reserve
 import ./roles { Crew, Role }
@@ -26,43 +24,35 @@ data AddedTags is Json { ids: List<Text> }
 
 // These are saved together, so that no link shows a photo in which only some are marked yet.
 fn add(crew: Crew, request: Request, id: Str, new: NewTags) -> Response {
-  is_full = reserve.is_reached()
-  database.write(request, crew.caller, (state, tx) => {
+  room = reserve.room_for(:addition)
+  database.write(request, room.author(crew.caller), (state, tx) => {
     frame = error.found(state.photos.get(id)).frame
+    for marking in new.tags { check_box(frame, marking.box) }
+    room.check()
+
     var ids = List<Text>()
     for marking in new.tags {
-      check_box(frame, marking.box)
       tag_id = tx.new_id()
       state.tags.insert((id, tag_id), Tag { reading: marking.reading, box: marking.box })
       ids.push(tag_id)
     }
 
-    if is_full { fail reserve.no_room() }
     http.json_of(201, AddedTags { ids })
   })
 }
 
 fn correct(crew: Crew, request: Request, id: Str, tag_id: Str, marking: Marking) -> Response {
-  is_full = reserve.is_closed_to_corrections()
-  database.write(request, reserve.author(rules.caller(crew.caller)), (state, tx) => {
+  room = reserve.room_for(:correction)
+  database.write(request, room.author(crew.caller), (state, tx) => {
     claim if succeeds { is_corrected(old state, state, id, tag_id, marking) }
 
     tag = error.found(state.tags.get((id, tag_id)))
     correct_tag(edit state, tx, id, tag_id, marking)
-    if is_full and marking.takes_more_room_than(tag) { fail reserve.no_room() }
+
+    // A bad correction gets its own answer first. A refusal undoes a good one.
+    room.check_correction(tag, marking.reading, marking.box)
     http.empty(204)
   })
-}
-
-// A clear bib is also kept in an index, and as a lag.
-fn Marking.takes_more_room_than(self, tag: Tag) -> Bool {
-  (@reading != tag.reading and clear_bib(@reading) is not none)
-    or stored_size(@reading, @box) > stored_size(tag.reading, tag.box)
-}
-
-fn stored_size(reading: Reading, box: Rect) -> Int {
-  reading.size
-    + [box.left, box.top, box.right, box.bottom].sum(edge => bytes.encode(Int(edge)).size)
 }
 
 // Whether this tag, and no other, has been given this marking. A new reading reopens it.
@@ -100,7 +90,7 @@ fn correct_tag(edit state: State, tx: Tx, id: Str, tag_id: Str, marking: Marking
 }
 
 fn delete(crew: Crew, request: Request, id: Str, tag_id: Str) -> Response {
-  database.write(request, reserve.author(rules.caller(crew.caller)), (state, tx) => {
+  database.write(request, reserve.room_for(:upkeep).author(crew.caller), (state, tx) => {
     _ = tag_to_edit(state, tx, id, tag_id)
     state.record_disputes(id)
     state.tags.remove((id, tag_id))
