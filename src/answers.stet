@@ -125,7 +125,9 @@ spec fn gives_just(before: State, after: State, bib: Bib, entries: [Entry]) -> B
 }
 
 spec fn keeps_disputes(before: State, after: State) -> Bool {
-  every id: Text, bib: Bib { after.has_disputed(id, bib) == before.has_disputed(id, bib) }
+  every id: Text, bib: Bib {
+    after.dispute_stands(id, bib) == before.dispute_stands(id, bib)
+  }
 }
 
 // What an answer must never touch. It doesn't use `is_lead`, so that it can't share a mistake.
@@ -135,7 +137,7 @@ spec fn overrides_nothing(before: State, after: State, bib: Bib) -> Bool {
         and before.tags.row((id, tag_id)) is some(tag)
         and (gives_photo(before, id, photo, tag, anyone)
           or tag.ruling is :assigned(_) | :rejected
-          or before.has_disputed(id, bib)) {
+          or before.dispute_stands(id, bib)) {
       after.tags.row((id, tag_id)) == some(tag)
     }
   }
@@ -197,7 +199,7 @@ fn give_tags(edit state: State, bib: Bib, entries: [Entry]) {
   proved require every entry in entries {
     state.tags.row((entry.photo, entry.tag)) is not none
       and state.finishes.row(bib) is not none
-      and not state.has_disputed(entry.photo, bib)
+      and not state.dispute_stands(entry.photo, bib)
   }
 
   claim succeeds and gives_just(old state, state, bib, entries) and keeps_disputes(old state, state)

@@ -143,7 +143,7 @@ fn dispute(
     claim if fails error.Error(refusal) { is_blank_refusal(refusal) }
 
     claim if succeeds {
-      state.has_disputed(id, bib) and not is_photo_of(state, id, bib)
+      state.dispute_stands(id, bib) and not is_photo_of(state, id, bib)
     }
 
     claim state.disputes.differs_only_at((old state).disputes, (id, bib))

@@ -53,7 +53,7 @@ spec fn is_possible(state: State, bib: Bib, lead: Lead) -> Bool {
 pub spec fn is_lead(state: State, bib: Bib, lead: Lead) -> Bool {
   is_possible(state, bib, lead)
     and not is_photo_of(state, lead.photo, bib)
-    and not state.has_disputed(lead.photo, bib)
+    and not state.dispute_stands(lead.photo, bib)
 }
 
 // This runner's leads in one photo.

@@ -35,13 +35,13 @@ pub spec fn points_to(state: State, photo: Photo, tag: Tag, bib: Bib) -> Bool {
 
 // A runner gets the photo by a tag that points to them, unless they've said that they aren't in it.
 pub spec fn gives_photo(state: State, id: Str, photo: Photo, tag: Tag, bib: Bib) -> Bool {
-  points_to(state, photo, tag, bib) and not state.has_disputed(id, bib)
+  points_to(state, photo, tag, bib) and not state.dispute_stands(id, bib)
 }
 
 pub fn verdict_on(state: State, id: Str, photo: Photo, tag: Tag) -> Verdict {
   claim every bib: Bib {
     if tag.ruling is :open and points_to(state, photo, tag, bib) {
-      result == if state.has_disputed(id, bib) { :unmatched } else { :matched(bib) }
+      result == if state.dispute_stands(id, bib) { :unmatched } else { :matched(bib) }
     }
   }
 
@@ -170,7 +170,7 @@ pub spec fn is_explained(state: State, id: Str, photo: Photo, tag: Tag) -> Bool 
   opaque
   any bib: Bib {
     is_candidate(state, photo, tag.reading, bib)
-      and not state.has_disputed(id, bib)
+      and not state.dispute_stands(id, bib)
       and every box: Rect {
         if is_placed(state, id, photo, bib, box) { box == tag.box }
       }

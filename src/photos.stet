@@ -75,7 +75,7 @@ pub fn view(state: State, id: Str, photo: Photo) -> PhotoView {
     height: photo.frame.bottom,
     tags: state.tags_in(id)
       .map(((tag_id, tag)) => tag_view(tag_id, tag, verdict_on(state, id, photo, tag))),
-    disputed_by: state.disputed_by(id),
+    disputed_by: state.disputing_bibs(id),
   }
 }
 
@@ -138,7 +138,7 @@ fn remove_photo(edit state: State, id: Str) {
   }
 
   claim every other: Text, bib: Bib {
-    other == id or state.has_disputed(other, bib) == (old state).has_disputed(other, bib)
+    other == id or state.dispute_stands(other, bib) == (old state).dispute_stands(other, bib)
   }
 
   state.photos.remove(id)

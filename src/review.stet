@@ -87,8 +87,8 @@ fn decide(
     // It ends the chosen runner's dispute of this photo, and no other.
     claim if succeeds {
       every photo_id: Text, bib: Bib {
-        state.has_disputed(photo_id, bib)
-          == ((old state).has_disputed(photo_id, bib)
+        state.dispute_stands(photo_id, bib)
+          == ((old state).dispute_stands(photo_id, bib)
             and not (photo_id == id and chosen == some(bib)))
       }
     }
@@ -102,14 +102,14 @@ fn decide(
 pub fn decide_tag(edit state: State, id: Str, tag_id: Str, chosen: Bib?) {
   claim if succeeds {
     every photo_id: Text, bib: Bib {
-      state.has_disputed(photo_id, bib)
-        == ((old state).has_disputed(photo_id, bib)
+      state.dispute_stands(photo_id, bib)
+        == ((old state).dispute_stands(photo_id, bib)
           and not (photo_id == id and chosen == some(bib)))
     }
   }
 
   var tag = error.found(state.tags.get((id, tag_id)))
-  state.record_disputes(id)
+  state.save_old_disputes(id)
   if chosen is some(bib) {
     results.check_has_result(state, bib)
     tag.ruling = :assigned(bib)

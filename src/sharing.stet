@@ -117,7 +117,7 @@ spec fn could_be_another(state: State, id: Str, photo: Photo, tag: Tag) -> Bool 
   opaque
   any other: Bib {
     is_candidate(state, photo, tag.reading, other)
-      and not state.has_disputed(id, other)
+      and not state.dispute_stands(id, other)
       and every tag_id: Text {
         if state.tags.row((id, tag_id)) is some(theirs) and points_to(state, photo, theirs, other) {
           theirs.box == tag.box
@@ -273,18 +273,18 @@ pub proof fn dispute_uncovers_nobody(before: State, after: State, bib: Bib) {
   require identical(after.finishes, before.finishes), identical(after.cameras, before.cameras)
   require every id: Text, tag_id: Text {
     after.tags.row((id, tag_id)) == before.tags.row((id, tag_id))
-      or (is_stopped(before, after, (id, tag_id), bib) and after.has_disputed(id, bib))
+      or (is_stopped(before, after, (id, tag_id), bib) and after.dispute_stands(id, bib))
   }
 
   require every id: Text, other: Bib {
-    if before.has_disputed(id, other) { after.has_disputed(id, other) }
+    if before.dispute_stands(id, other) { after.dispute_stands(id, other) }
   }
 
   claim uncovers_nobody(before, after)
 
   prove every id: Text, photo: Photo, other: Bib, box: Rect {
     if before.photos.row(id) == some(photo) and is_placed(before, id, photo, other, box) {
-      is_placed(after, id, photo, other, box) or after.has_disputed(id, other)
+      is_placed(after, id, photo, other, box) or after.dispute_stands(id, other)
     }
   }
 

@@ -1,5 +1,5 @@
 // The stored data. state_rules.stet has the rules that every change to it has to follow.
-part state_rules
+part state_disputes, state_older_data, state_rules
 
 import server/saved_state { Tx }
 import server/store
@@ -73,12 +73,6 @@ pub TagIndexes is store.Indexes<(Text, Text), Tag> {
 // How many runners a camera has seen clearly, and how far ahead they show its clock to be.
 pub data Calibration { runners: Int, offset: Duration? }
 
-pub data LagIndexes { bib: store.Index<Bib> }
-
-pub LagIndexes is store.Indexes<(Camera, Bib), Duration> {
-  fn add_keys(edit self, key: (Camera, Bib), _lag: Duration) { @bib.add(key.1) }
-}
-
 pub data SightingIndexes { bib: store.Index<Bib> }
 
 pub SightingIndexes is store.Indexes<(Camera, Bib), Lags> {
@@ -148,8 +142,8 @@ pub type State {
   pub sightings: store.Table<(Camera, Bib), Lags, store.InMemory, SightingIndexes> = store.Table(),
   pub cameras: store.Table<Camera, Calibration> = store.Table(),
 
-  // Older releases kept just one lag for each runner and camera. A start replaces these rows.
-  pub old_lags: store.Table<(Camera, Bib), Duration, store.InMemory, LagIndexes> = store.Table(),
+  // This is empty once the server has started. See state_older_data.stet.
+  pub old_lags: store.Table<(Camera, Bib), Duration, store.InMemory, OldLagIndexes> = store.Table(),
 }
 
 pub State is store.Tables { old_lags as "lags" }
@@ -186,91 +180,6 @@ pub fn State.tags_in(self, id: Str) -> List<(Text, Tag)> {
   claim is_in_order(result)
 
   @tags.all().under(id).to_list().map(((key, tag)) => (key.1, tag))
-}
-
-spec fn State.has_disputed_tag(self, id: Str, bib: Bib) -> Bool {
-  any tag_id: Text {
-    @tags.row((id, tag_id)) is some(tag) and tag.ruling is :disputed(dispute) and dispute.bib == bib
-  }
-}
-
-// Whether staff have given one of this photo's tags to this runner.
-spec fn State.has_assigned_tag(self, id: Str, bib: Bib) -> Bool {
-  any tag_id: Text {
-    @tags.row((id, tag_id)) is some(tag) and tag.ruling is :assigned(chosen) and chosen == bib
-  }
-}
-
-// Older releases kept a dispute only on its tags. It stopped any that was assigned to the runner,
-// so one that's assigned to them now has ended it.
-pub spec fn State.has_disputed(self, id: Str, bib: Bib) -> Bool {
-  if @disputes.row((id, bib)) is some(status) {
-    status is :standing
-  } else {
-    @has_disputed_tag(id, bib) and not @has_assigned_tag(id, bib)
-  }
-}
-
-pub fn State.is_disputed_by(self, id: Str, bib: Bib) -> Bool {
-  claim result == @has_disputed(id, bib)
-
-  if @disputes.get((id, bib)) is some(status) { return status is :standing }
-  @disputers(id).has(bib) and not @is_assigned(id, bib)
-}
-
-// The runners whose disputes of this photo stand.
-pub fn State.disputed_by(self, id: Str) -> List<Bib> {
-  claim every bib: Bib { result.has(bib) == @has_disputed(id, bib) }
-  claim result.is_sorted()
-
-  named = Set.of(@disputers(id) + @recorded_disputers(id))
-  named.keys().filter(bib => @is_disputed_by(id, bib)).sorted()
-}
-
-fn State.recorded_disputers(self, id: Str) -> List<Bib> {
-  claim every bib: Bib {
-    if @disputes.row((id, bib)) is not none { result.has(bib) }
-  }
-
-  @disputes.all().under(id).keys().map(key => key.1)
-}
-
-// The runners who are named in this photo's disputed tags.
-fn State.disputers(self, id: Str) -> List<Bib> {
-  claim every bib: Bib { result.has(bib) == @has_disputed_tag(id, bib) }
-
-  rows = @tags.all_with_key(it => it.disputed, id).to_list()
-  prove every row in rows { row.0.0 == id and @tags.row((id, row.0.1)) == some(row.1) }
-  rows.filter_map(((_, tag)) => if tag.ruling is :disputed(dispute) {
-    some(copy dispute.bib)
-  } else {
-    none
-  })
-}
-
-fn State.is_assigned(self, id: Str, bib: Bib) -> Bool {
-  claim result == @has_assigned_tag(id, bib)
-
-  tags = @tags_in(id)
-  prove every entry in tags { tags.has((entry.0, entry.1)) }
-  tags.any(((_, tag)) => tag.ruling is :assigned(chosen) and chosen == bib)
-}
-
-// Gives each of a photo's disputes a row, so that it's safe to edit or remove the photo's tags.
-pub fn State.record_disputes(edit self, id: Str) {
-  claim every photo_id: Text, bib: Bib {
-    @has_disputed(photo_id, bib) == (old self).has_disputed(photo_id, bib)
-  }
-
-  claim every bib: Bib {
-    if @has_disputed_tag(id, bib) { @disputes.row((id, bib)) is not none }
-  }
-
-  for bib in @disputers(id) {
-    if not @disputes.has((id, bib)) {
-      @disputes.insert((id, bib), if @is_disputed_by(id, bib) { :standing } else { :ended })
-    }
-  }
 }
 
 // Whether nothing has changed but this gallery's search, so that nobody has gained or lost a photo.

@@ -136,7 +136,7 @@ test "a photo stays disputed until its runner is given a tag in it" {
 
   expect not is_allowed("sam", :staff, state => state.tags.remove(("old", "t")))
   expect is_allowed("sam", :staff, state => {
-    state.record_disputes("old")
+    state.save_old_disputes("old")
     state.tags.remove(("old", "t"))
   })
 }

@@ -145,7 +145,7 @@ fn keeps_dispute(before: State, after: State, id: Str, bib: Bib) -> Bool {
   not after.photos.has(id)
     or not before.is_disputed_by(id, bib)
     or after.is_disputed_by(id, bib)
-    or after.is_assigned(id, bib)
+    or after.find_assigned_tag(id, bib)
 }
 
 fn check_searches(before: State, after: State, edit tx: Tx) {

@@ -77,7 +77,7 @@ fn correct_tag(edit state: State, tx: Tx, id: Str, tag_id: Str, marking: Marking
       and photo.frame.contains(marking.box))
   claim if succeeds { is_corrected(old state, state, id, tag_id, marking) }
   claim every photo_id: Text, bib: Bib {
-    state.has_disputed(photo_id, bib) == (old state).has_disputed(photo_id, bib)
+    state.dispute_stands(photo_id, bib) == (old state).dispute_stands(photo_id, bib)
   }
 
   var tag = tag_to_edit(state, tx, id, tag_id)
@@ -85,14 +85,14 @@ fn correct_tag(edit state: State, tx: Tx, id: Str, tag_id: Str, marking: Marking
   if marking.reading != tag.reading { tag.ruling = :open }  // It was about the old reading.
   tag.reading = marking.reading
   tag.box = marking.box
-  state.record_disputes(id)
+  state.save_old_disputes(id)
   state.tags.put((id, tag_id), tag)
 }
 
 fn delete(crew: Crew, request: Request, id: Str, tag_id: Str) -> Response {
   database.write(request, reserve.room_for(:upkeep).author(crew.caller), (state, tx) => {
     _ = tag_to_edit(state, tx, id, tag_id)
-    state.record_disputes(id)
+    state.save_old_disputes(id)
     state.tags.remove((id, tag_id))
     http.empty(204)
   })
