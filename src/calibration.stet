@@ -93,7 +93,7 @@ fn update_runners(edit state: State, bibs: Set<Bib>) {
     }
 
     invariant every key: (Camera, Bib) {
-      cameras.has(key.0) or state.sightings.row(key) == (old state).sightings.row(key)
+      cameras.has(key.0) or state.lags.row(key) == (old state).lags.row(key)
     }
 
     update_lags(edit state, bib, edit cameras)
@@ -115,55 +115,51 @@ fn update_runners(edit state: State, bibs: Set<Bib>) {
 // Adds the cameras whose lags have changed to `changed`.
 fn update_lags(edit state: State, bib: Bib, edit changed: Set<Camera>) {
   claim every camera: Camera {
-    are_lags(state.sightings.row((camera, bib)), sightings(old state, camera, bib))
+    are_lags(state.lags.row((camera, bib)), lags_seen(old state, camera, bib))
   }
 
   claim every key: (Camera, Bib) {
-    state.sightings.row(key) == (old state).sightings.row(key)
-      or (key.1 == bib and changed.has(key.0))
+    state.lags.row(key) == (old state).lags.row(key) or (key.1 == bib and changed.has(key.0))
   }
 
   claim every camera: Camera { changed.has(camera) or not (old changed).has(camera) }
 
-  seen = sightings_of(state, bib)
-  keys = state.sightings.all_with_key(it => it.bib, bib).keys()
+  seen = find_lags_seen(state, bib)
+  keys = state.lags.all_with_key(it => it.bib, bib).keys()
   for done, (camera, _) in keys {
     invariant every key: (Camera, Bib) {
-      state.sightings.row(key) == (old state).sightings.row(key)
-        or (key.1 == bib and changed.has(key.0) and state.sightings.row(key) is none)
+      state.lags.row(key) == (old state).lags.row(key)
+        or (key.1 == bib and changed.has(key.0) and state.lags.row(key) is none)
     }
 
-    invariant every key in keys[..done] {
-      seen.has(key.0) or state.sightings.row((key.0, bib)) is none
-    }
+    invariant every key in keys[..done] { seen.has(key.0) or state.lags.row((key.0, bib)) is none }
 
     if not seen.has(camera) {
-      state.sightings.remove((camera, bib))
+      state.lags.remove((camera, bib))
       changed.add(camera)
     }
   }
 
   for camera, found in seen {
     invariant every other: Camera {
-      _rest.has(other)
-        or are_lags(state.sightings.row((other, bib)), sightings(old state, other, bib))
+      _rest.has(other) or are_lags(state.lags.row((other, bib)), lags_seen(old state, other, bib))
     }
 
     lags = found.sorted()
-    if state.sightings.get((camera, bib)) != some(lags) {
-      state.sightings.put((camera, bib), lags)
+    if state.lags.get((camera, bib)) != some(lags) {
+      state.lags.put((camera, bib), lags)
       changed.add(camera)
     }
   }
 }
 
 // The lag of each of a runner's clear tags.
-fn sightings_of(state: State, bib: Bib) -> Map<Camera, List<Duration>> {
+fn find_lags_seen(state: State, bib: Bib) -> Map<Camera, List<Duration>> {
   claim every camera: Camera {
     if result.get(camera) is some(lags) {
-      lags == sightings(state, camera, bib) and lags.size > 0
+      lags == lags_seen(state, camera, bib) and lags.size > 0
     } else {
-      sightings(state, camera, bib).size == 0
+      lags_seen(state, camera, bib).size == 0
     }
   }
 
@@ -210,7 +206,7 @@ fn find_runner_lags(state: State, camera: Camera) -> List<Lags> {
 
   var runners = List<Lags>()
   spec var done = List<((Camera, Bib), Lags)>()
-  for row in state.sightings.all().under(camera) {
+  for row in state.lags.all().under(camera) {
     invariant runners == done.map(entry => entry.1) and done.strictly_sorted((a, b) => a.0 < b.0)
     invariant every entry in done {
       every key: (Camera, Bib) {
@@ -220,7 +216,7 @@ fn find_runner_lags(state: State, camera: Camera) -> List<Lags> {
 
     invariant every key: (Camera, Bib), lags: Lags {
       (done.has((key, lags)) or _rest.rows_left().get(key) == some(lags))
-        == (key.0 == camera and state.sightings.row(key) == some(lags))
+        == (key.0 == camera and state.lags.row(key) == some(lags))
     }
 
     spec done = done + [(row.key(), row.value())]
@@ -228,7 +224,7 @@ fn find_runner_lags(state: State, camera: Camera) -> List<Lags> {
   }
 
   prove every key: (Camera, Bib), lags: Lags {
-    done.has((key, lags)) == (key.0 == camera and state.sightings.row(key) == some(lags))
+    done.has((key, lags)) == (key.0 == camera and state.lags.row(key) == some(lags))
   }
 
   prove every entry in lag_rows(state, camera) { done.has((entry.0, entry.1)) }

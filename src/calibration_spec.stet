@@ -31,10 +31,11 @@ pub proof fn misreadings_cannot_move_a_clock(
 
 // ## Each runner's lags
 
-// A runner's row for a camera has each of its sightings of them, and there's none without any.
+// A runner's row for a camera has each lag that it has seen of theirs, and there's none without
+// any.
 spec fn has_right_lags(state: State, bib: Bib) -> Bool {
   every camera: Camera {
-    are_lags(state.sightings.row((camera, bib)), sightings(state, camera, bib))
+    are_lags(state.lags.row((camera, bib)), lags_seen(state, camera, bib))
   }
 }
 
@@ -43,7 +44,7 @@ spec fn are_lags(stored: Lags?, seen: [Duration]) -> Bool {
   if stored is some(lags) { is_permutation(lags, seen) } else { seen.size == 0 }
 }
 
-spec fn sightings(state: State, camera: Camera, bib: Bib) -> [Duration] {
+spec fn lags_seen(state: State, camera: Camera, bib: Bib) -> [Duration] {
   opaque
   finished_at = state.finishes.row(bib) else return []
   lags_in(state, clear_tags(state, bib), camera, finished_at)
@@ -108,17 +109,17 @@ spec fn lag_rows(state: State, camera: Camera) -> [((Camera, Bib), Lags)] {
 
   claim result.strictly_sorted((a, b) => a.0 < b.0)
   claim every key: (Camera, Bib), lags: Lags {
-    result.has((key, lags)) == (key.0 == camera and state.sightings.row(key) == some(lags))
+    result.has((key, lags)) == (key.0 == camera and state.lags.row(key) == some(lags))
   }
 
-  state.sightings.entries().filter(((key, _)) => key.0 == camera)
+  state.lags.entries().filter(((key, _)) => key.0 == camera)
 }
 
 // ## Changes
 
 // Whether a change has left alone the lags, the offsets, and the photos that still have tags.
 spec fn leaves_the_rest(before: State, after: State) -> Bool {
-  (every key: (Camera, Bib) { before.sightings.row(key) == after.sightings.row(key) })
+  (every key: (Camera, Bib) { before.lags.row(key) == after.lags.row(key) })
     and (every camera: Camera { before.cameras.row(camera) == after.cameras.row(camera) })
     and every key: (Text, Text) {
       before.tags.row(key) is none
@@ -197,12 +198,12 @@ proof fn same_lags_in(
   claim lags_in(a, keys, camera, finished_at) == lags_in(b, keys, camera, finished_at)
 }
 
-proof fn same_sightings(a: State, b: State, camera: Camera, bib: Bib) {
-  about sightings(a, camera, bib), sightings(b, camera, bib)
+proof fn same_lags_seen(a: State, b: State, camera: Camera, bib: Bib) {
+  about lags_seen(a, camera, bib), lags_seen(b, camera, bib)
 
   require has_same_evidence(a, b, bib)
 
-  claim sightings(a, camera, bib) == sightings(b, camera, bib)
+  claim lags_seen(a, camera, bib) == lags_seen(b, camera, bib)
 
   same_members_sorted(clear_tags(a, bib), clear_tags(b, bib), (x, y) => x < y)
   if a.finishes.row(bib) is some(finished_at) {
@@ -213,9 +214,7 @@ proof fn same_sightings(a: State, b: State, camera: Camera, bib: Bib) {
 proof fn same_runner_lags(a: State, b: State, camera: Camera) {
   about runner_lags(a, camera), runner_lags(b, camera)
 
-  require every bib: Bib {
-    a.sightings.row((camera, bib)) == b.sightings.row((camera, bib))
-  }
+  require every bib: Bib { a.lags.row((camera, bib)) == b.lags.row((camera, bib)) }
 
   claim runner_lags(a, camera) == runner_lags(b, camera)
 

@@ -43,14 +43,14 @@ fn ask(caller: SignedIn<Text>, request: Request, bib: Bib, wanted: WantedSearch)
     _ = as_owner(state, tx.user_id, bib)
     results.check_has_result(state, bib)
 
-    (place, grows) = match state.searches.get(bib) {
+    (id, grows) = match state.searches.get(bib) {
       some(Search { description, status: :open(kept) }) =>
         (kept, wanted.description.size > description.size)
       else => (tx.new_id(), true)
     }
 
     if grows { room.check() }
-    state.searches.put(bib, Search { description: wanted.description, status: :open(place) })
+    state.searches.put(bib, Search { description: wanted.description, status: :open(id) })
     http.empty(204)
   })
 }

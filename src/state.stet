@@ -73,9 +73,9 @@ pub TagIndexes is store.Indexes<(Text, Text), Tag> {
 // How many runners a camera has seen clearly, and how far ahead they show its clock to be.
 pub data Calibration { runners: Int, offset: Duration? }
 
-pub data SightingIndexes { bib: store.Index<Bib> }
+pub data LagIndexes { bib: store.Index<Bib> }
 
-pub SightingIndexes is store.Indexes<(Camera, Bib), Lags> {
+pub LagIndexes is store.Indexes<(Camera, Bib), Lags> {
   fn add_keys(edit self, key: (Camera, Bib), _lags: Lags) { @bib.add(key.1) }
 }
 
@@ -98,17 +98,19 @@ pub LinkIndexes is store.Indexes<(Bib, Text), Link> {
 pub type Description = Text where 1 <= it.size <= 1_000, "must be 1 to 1,000 bytes"
 pub type Note = Text where it.size <= 1_000, "must be at most 1,000 bytes"
 
-// `place` is the search's id. It was made when the search opened, so the oldest sorts first.
-pub type SearchStatus = open(place: Text) | answered(Note)
+// A search's id is made when it opens, so the oldest sorts first.
+pub type SearchStatus = open(id: Text) | answered(Note)
 
 // A runner's request that staff find their missing photos.
 pub data Search { description: Description, status: SearchStatus }
 
+// The open searches, by their place in the staff's queue. A page's cursor is made from this index's
+// name, so renaming it would change `next`.
 pub data SearchIndexes { place: store.Index<Text> }
 
 pub SearchIndexes is store.Indexes<Bib, Search> {
   fn add_keys(edit self, _bib: Bib, search: Search) {
-    if search.status is :open(place) { @place.add(place) }
+    if search.status is :open(id) { @place.add(id) }
   }
 }
 
@@ -139,14 +141,18 @@ pub type State {
   pub searches: store.Table<Bib, Search, store.InMemory, SearchIndexes> = store.Table(),
 
   // calibration.stet works these two out from the tags and the results.
-  pub sightings: store.Table<(Camera, Bib), Lags, store.InMemory, SightingIndexes> = store.Table(),
+  pub lags: store.Table<(Camera, Bib), Lags, store.InMemory, LagIndexes> = store.Table(),
   pub cameras: store.Table<Camera, Calibration> = store.Table(),
 
   // This is empty once the server has started. See state_older_data.stet.
   pub old_lags: store.Table<(Camera, Bib), Duration, store.InMemory, OldLagIndexes> = store.Table(),
 }
 
-pub State is store.Tables { old_lags as "lags" }
+// These two keep the names that they were first stored under.
+pub State is store.Tables {
+  lags as "sightings"
+  old_lags as "lags"
+}
 
 pub const database = saved_state.Database<State>.new()
 
@@ -233,7 +239,7 @@ pub fn State.remove_member(edit self, edit tx: Tx, _member_id: Str) {
     tags: _,
     disputes: _,
     searches: _,
-    sightings: _,
+    lags: _,
     cameras: _,
     old_lags: _,
   } = self
@@ -270,7 +276,7 @@ pub State is saved_state.Stored {
       tags: _,
       disputes: _,
       searches: _,
-      sightings: _,
+      lags: _,
       cameras: _,
       old_lags: _,
     } = after

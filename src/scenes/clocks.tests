@@ -136,6 +136,8 @@ test "a race that an older release stored gets the right offset" {
     restart(:with_one_lag_each)
     race.expect_right_clock(stakes)
     expect race.verdicts(right) == List.filled(5, "matched")
+
+    // These are the stored names of `old_lags` and `lags`.
     expect stored_rows("lags").is_empty() and stored_rows("sightings").size == 5
   })
 }

@@ -44,9 +44,9 @@ fn remove_dispute_rows(edit state: State) {
 
 // Each runner is left with their earliest lag, and the camera with the wrong offset.
 fn keep_one_lag_each(edit state: State) {
-  for (key, lags) in state.sightings.all().to_list() {
+  for (key, lags) in state.lags.all().to_list() {
     state.old_lags.put(key, lags[0])
-    state.sightings.remove(key)
+    state.lags.remove(key)
   }
 
   state.cameras.put("north", Calibration { runners: 5, offset: -1h })
