@@ -2,7 +2,9 @@
 import json { Json }
 import ./bibs { Bib, fits, is_anything_read, is_one_off, Reading }
 import ./clocks { lingering, window }
-import ./matching { candidates, gives_photo, is_photo_of, photos_at_finish, receiver_of }
+import ./matching {
+  finishers_in_window, gap_of, gives_photo, is_photo_of, offset_of, photos_at_finish, receiver_of,
+}
 import ./state { Photo, State, Tag }
 
 // The strongest comes first.
@@ -63,10 +65,11 @@ pub fn leads_in(state: State, id: Str, bib: Bib) -> List<Lead> {
   }
 
   photo = state.photos.get(id) else return []
-  gap = gap_of(state, photo, bib) else return []
+  offset = offset_of(state, photo) else return []
+  gap = gap_of(photo, offset, state.finishes.get(bib) else return [])
   if state.is_disputed_by(id, bib) { return [] }
 
-  nearby = candidates(state, photo, "*")
+  nearby = finishers_in_window(state, photo)
   tags = state.tags_in(id)
   var found = List<Lead>()
   for done, (tag_id, tag) in tags {
@@ -88,12 +91,6 @@ pub fn leads_in(state: State, id: Str, bib: Bib) -> List<Lead> {
   }
 
   found
-}
-
-fn gap_of(state: State, photo: Photo, bib: Bib) -> Duration? {
-  offset = try state.cameras.get(photo.camera)?.offset
-  finished_at = try state.finishes.get(bib)
-  photo.taken_at - finished_at - offset
 }
 
 // All of this runner's leads. `Lead.position` puts them in order.

@@ -13,6 +13,16 @@ pub type Verdict =
   | assigned(Bib)  // by staff
   | rejected       // by staff
 
+pub fn offset_of(state: State, photo: Photo) -> Duration? {
+  state.cameras.get(photo.camera)?.offset
+}
+
+// A photo's time by its camera's corrected clock, less a runner's finish. The spec functions each
+// work that out for themselves, so that they can't share a mistake with this.
+pub fn gap_of(photo: Photo, offset: Duration, finished_at: Moment) -> Duration {
+  photo.taken_at - finished_at - offset
+}
+
 // Whether this runner finished within `reach` of the photo, by its camera's corrected clock.
 spec fn finished_near(state: State, photo: Photo, bib: Bib, reach: Duration) -> Bool {
   state.cameras.row(photo.camera)?.offset is some(offset)
@@ -57,22 +67,40 @@ pub fn verdict_on(state: State, id: Str, photo: Photo, tag: Tag) -> Verdict {
 }
 
 fn match_reading(state: State, photo: Photo, reading: Reading) -> Verdict {
-  if state.cameras.get(photo.camera)?.offset is none { return :uncalibrated }
+  if offset_of(state, photo) is none { return :uncalibrated }
   bibs = candidates(state, photo, reading)
-  first = bibs.first() else return :unmatched
-  if bibs.all(bib => bib == first) { :matched(first) } else { :ambiguous(bibs) }
+  if bibs.is_empty() { return :unmatched }
+  if only_fit(reading, bibs) is some(bib) { :matched(bib) } else { :ambiguous(bibs) }
+}
+
+fn only_fit(reading: Reading, bibs: [Bib]) -> Bib? {
+  first = try bibs.first_where(bib => fits(reading, bib))
+  if bibs.any(other => other != first and fits(reading, other)) { none } else { copy first }
 }
 
 pub fn candidates(state: State, photo: Photo, reading: Reading) -> List<Bib> {
   claim every bib: Bib { result.has(bib) == is_candidate(state, photo, reading, bib) }
 
-  offset = state.cameras.get(photo.camera)?.offset else return []
+  finishers_in_window(state, photo).filter(bib => fits(reading, bib))
+}
 
-  // A corrected time that's out of a Moment's range is clamped, so each lag is tested too.
-  finishers_near(state, photo.taken_at - offset).filter(bib => {
-    fits(reading, bib)
-      and state.finishes.get(bib) is some(finished_at)
-      and (photo.taken_at - finished_at - offset).abs() <= window
+spec fn is_window_of(nearby: [Bib], state: State, photo: Photo) -> Bool {
+  every bib: Bib { nearby.has(bib) == finished_near(state, photo, bib, 10s) }
+}
+
+// Everyone who finished within the photo's window, whatever their bib.
+pub fn finishers_in_window(state: State, photo: Photo) -> List<Bib> {
+  claim is_window_of(result, state, photo)
+
+  offset = offset_of(state, photo) else return []
+  crossing = photo.taken_at - offset
+  bibs = finishers_near(state, crossing)
+  if photo.taken_at - crossing == offset { return bibs }
+
+  // The corrected time was out of a Moment's range, and was clamped, so test each gap.
+  bibs.filter(bib => {
+    state.finishes.get(bib) is some(finished_at)
+      and gap_of(photo, offset, finished_at).abs() <= window
   })
 }
 
@@ -85,13 +113,19 @@ fn finishers_near(state: State, crossing: Moment) -> List<Bib> {
   state.finishes.all_by(it => it.time).from(crossing - window).through(crossing + window).keys()
 }
 
-// The runner to whom this tag points, even if they've disputed the photo.
-fn runner_in(state: State, photo: Photo, tag: Tag) -> Bib? {
-  claim every bib: Bib { (result == some(bib)) == points_to(state, photo, tag, bib) }
+// The runner to whom this tag points, even if they've disputed the photo. `nearby` is
+// `finishers_in_window`, which is passed in so that a photo's tags share one look at the results.
+fn runner_in(tag: Tag, nearby: [Bib]) -> Bib? {
+  claim every state: State, photo: Photo, bib: Bib {
+    if is_window_of(nearby, state, photo) {
+      (result == some(bib)) == points_to(state, photo, tag, bib)
+    }
+  }
 
   // Until staff decide, a reading that fits two runners in the window gives neither the photo.
-  claim every one: Bib, other: Bib {
-    if tag.ruling is not :assigned(_)
+  claim every state: State, photo: Photo, one: Bib, other: Bib {
+    if is_window_of(nearby, state, photo)
+        and tag.ruling is not :assigned(_)
         and one != other
         and is_candidate(state, photo, tag.reading, one)
         and is_candidate(state, photo, tag.reading, other) {
@@ -100,32 +134,21 @@ fn runner_in(state: State, photo: Photo, tag: Tag) -> Bib? {
   }
 
   match tag.ruling {
-    :open => if match_reading(state, photo, tag.reading) is :matched(bib) { bib } else { none }
+    :open => only_fit(tag.reading, nearby)
     :assigned(bib) => bib
     :disputed(_) | :rejected => none
   }
 }
 
-// The runner to whom this tag gives the photo. It's for judging many tags of one photo, so it's
-// passed the candidates of "*" instead of looking them up.
+// The runner to whom this tag gives the photo.
 pub fn receiver_of(state: State, id: Str, photo: Photo, tag: Tag, nearby: [Bib]) -> Bib? {
-  proved require every bib: Bib { nearby.has(bib) == finished_near(state, photo, bib, 10s) }
+  proved require is_window_of(nearby, state, photo)
   claim every bib: Bib {
     (result == some(bib)) == gives_photo(state, id, photo, tag, bib)
   }
 
-  bib = match tag.ruling {
-    :open => try only_fit(tag.reading, nearby)
-    :assigned(chosen) => chosen
-    :disputed(_) | :rejected => return none
-  }
-
+  bib = try runner_in(tag, nearby)
   if state.is_disputed_by(id, bib) { none } else { bib }
-}
-
-fn only_fit(reading: Reading, bibs: [Bib]) -> Bib? {
-  first = try bibs.first_where(bib => fits(reading, bib))
-  if bibs.any(other => fits(reading, other) and other != first) { none } else { copy first }
 }
 
 // The tags that give the photo to this runner, with their ids.
@@ -138,10 +161,15 @@ pub fn tags_of(state: State, id: Str, photo: Photo, bib: Bib) -> List<(Text, Tag
   claim is_in_order(result)
 
   if state.is_disputed_by(id, bib) { return [] }
-  state.tags_in(id).filter(((_, tag)) => {
-    (tag.ruling is not :open or fits(tag.reading, bib))
-      and runner_in(state, photo, tag) == some(bib)
-  })
+  tags = state.tags_in(id)
+
+  // Most photos near a finish have no open tag that fits, and so need no look at the results.
+  if not tags.any(((_, tag)) => tag.ruling is :open and fits(tag.reading, bib)) {
+    return tags.filter(((_, tag)) => tag.ruling is :assigned(chosen) and chosen == bib)
+  }
+
+  nearby = finishers_in_window(state, photo)
+  tags.filter(((_, tag)) => runner_in(tag, nearby) == some(bib))
 }
 
 // Whether a tag with this box points to this runner.
@@ -160,8 +188,9 @@ pub fn placed_runners(state: State, id: Str, photo: Photo) -> List<(Bib, Rect)> 
     result.has((bib, box)) == is_placed(state, id, photo, bib, box)
   }
 
-  state.tags_in(id)
-    .filter_map(((_, tag)) => runner_in(state, photo, tag).map(bib => (copy bib, tag.box)))
+  (tags, nearby) = (state.tags_in(id), finishers_in_window(state, photo))
+  prove every entry in tags { state.tags.row((id, entry.0)) == some(entry.1) }
+  tags.filter_map(((_, tag)) => runner_in(tag, nearby).map(bib => (copy bib, tag.box)))
 }
 
 // Whether this tag has a candidate who doesn't dispute the photo, and isn't in another of its

@@ -3,8 +3,8 @@ import ./bibs { Bib, fits, is_anything_read, Reading }
 import ./clocks { lingering }
 import ./crops { is_safe_crop, largest_crop, Rect }
 import ./matching {
-  candidates, gives_photo, has_free_candidate, is_candidate, is_explained, is_placed,
-  placed_runners, points_to, tags_of,
+  candidates, gap_of, gives_photo, has_free_candidate, is_candidate, is_explained, is_placed,
+  offset_of, placed_runners, points_to, tags_of,
 }
 import ./squares { is_placed_as_well, is_safe_square, is_square_of, nearest_square }
 import ./state { is_in_order, Photo, State, Tag }
@@ -184,6 +184,10 @@ pub fn offers(state: State, id: Str, bib: Bib) -> Offers {
   if own_tags.is_empty() { return Offers {} }
 
   hidden = hidden_boxes(state, id, photo)
+  prove every (tag_id, tag) in own_tags {
+    state.tags.row((id, tag_id)) == some(tag) and gives_photo(state, id, photo, tag, bib)
+  }
+
   prove every tag_id: Text, square: Rect {
     is_square_for(state, id, bib, tag_id, square)
       == (state.tags.row((id, tag_id)) is some(tag)
@@ -356,12 +360,12 @@ fn fits_one_who_may_be_there(
       and (state.finishes.row(bib) is none or may_linger(state, photo, reading, bib))
   }
 
-  (camera_offset, is_read) = (state.cameras.get(photo.camera)?.offset, is_anything_read(reading))
+  (camera_offset, is_read) = (offset_of(state, photo), is_anything_read(reading))
   objectors.any(bib => {
     if not fits(reading, bib) { return false }
     finished_at = state.finishes.get(bib) else return true
     is_read
       and camera_offset is some(offset)
-      and (photo.taken_at - finished_at - offset).abs() <= lingering
+      and gap_of(photo, offset, finished_at).abs() <= lingering
   })
 }
