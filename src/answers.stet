@@ -7,12 +7,12 @@ import server/verbs { Verbs }
 import ./access { has_live_owner }
 import ./bibs { Bib, Reading }
 import ./crops { Rect }
+import ./hiding { hidden_boxes, is_hidden }
 import ./leads { is_lead, Lead, leads_for, leads_in, Why }
 import ./matching { gives_photo }
 import ./paging { page_of, Paging }
 import ./reserve
 import ./review { decide_tag }
-import ./sharing { hidden_boxes, is_hidden }
 import ./state { database, Description, Note, Search, State, Tag }
 
 pub fn add_routes(edit router: http.Router<Text>) {

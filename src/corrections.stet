@@ -5,9 +5,10 @@ part of tags
 import ./access { opens }
 import ./bibs { fits }
 import ./calibration { recalibrate }
+import ./hiding { may_be_objector }
 import ./matching { gives_photo }
 import ./secrets { SecretHash }
-import ./sharing { may_be_objector, may_share }
+import ./sharing { may_share }
 
 // Gives a tag a new reading, as the route and then the store do. The link is any that was made
 // before, to the gallery of `bib`.

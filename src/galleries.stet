@@ -7,13 +7,12 @@ import server/verbs { Verbs }
 import ./access { as_owner, is_blank_refusal, Owner, owns }
 import ./bibs { Bib }
 import ./crops { Rect }
+import ./hiding { dispute_uncovers_nobody, is_stopped, uncovers_nobody }
 import ./matching { gives_photo, is_photo_of, photos_near, tags_of }
 import ./paging { is_on_page, page_of, Paging, PhotoPage }
 import ./pictures
 import ./reserve
-import ./sharing {
-  dispute_uncovers_nobody, is_offer, is_square_offer, is_stopped, offers, uncovers_nobody,
-}
+import ./sharing { is_offer, is_square_offer, offers }
 import ./state { database, Dispute, is_current, Photo, Reason, State, Tag }
 
 pub fn add_routes(edit router: http.Router<Text>) {

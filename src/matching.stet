@@ -1,7 +1,6 @@
 // Works out who each tag is. No match is stored, so there's none to go out of date.
 import ./bibs { Bib, fits, Reading }
 import ./clocks { lingering, window }
-import ./crops { Rect }
 import ./state { is_in_order, Camera, Dispute, Photo, State, Tag }
 
 pub type Verdict =
@@ -115,7 +114,7 @@ fn finishers_near(state: State, crossing: Moment) -> List<Bib> {
 
 // The runner to whom this tag points, even if they've disputed the photo. `nearby` is
 // `finishers_in_window`, which is passed in so that a photo's tags share one look at the results.
-fn runner_in(tag: Tag, nearby: [Bib]) -> Bib? {
+pub fn runner_in(tag: Tag, nearby: [Bib]) -> Bib? {
   claim every state: State, photo: Photo, bib: Bib {
     if is_window_of(nearby, state, photo) {
       (result == some(bib)) == points_to(state, photo, tag, bib)
@@ -170,64 +169,6 @@ pub fn tags_of(state: State, id: Str, photo: Photo, bib: Bib) -> List<(Text, Tag
 
   nearby = finishers_in_window(state, photo)
   tags.filter(((_, tag)) => runner_in(tag, nearby) == some(bib))
-}
-
-// Whether a tag with this box points to this runner.
-pub spec fn is_placed(state: State, id: Str, photo: Photo, bib: Bib, box: Rect) -> Bool {
-  opaque
-  any tag_id: Text {
-    state.tags.row((id, tag_id)) is some(tag)
-      and tag.box == box
-      and points_to(state, photo, tag, bib)
-  }
-}
-
-// Each runner to whom one of this photo's tags points, and where they are in it.
-pub fn placed_runners(state: State, id: Str, photo: Photo) -> List<(Bib, Rect)> {
-  claim every bib: Bib, box: Rect {
-    result.has((bib, box)) == is_placed(state, id, photo, bib, box)
-  }
-
-  (tags, nearby) = (state.tags_in(id), finishers_in_window(state, photo))
-  prove every entry in tags { state.tags.row((id, entry.0)) == some(entry.1) }
-  tags.filter_map(((_, tag)) => runner_in(tag, nearby).map(bib => (copy bib, tag.box)))
-}
-
-// Whether this tag has a candidate who doesn't dispute the photo, and isn't in another of its
-// boxes.
-pub spec fn is_explained(state: State, id: Str, photo: Photo, tag: Tag) -> Bool {
-  opaque
-  any bib: Bib {
-    is_candidate(state, photo, tag.reading, bib)
-      and not state.dispute_stands(id, bib)
-      and every box: Rect {
-        if is_placed(state, id, photo, bib, box) { box == tag.box }
-      }
-  }
-}
-
-pub fn has_free_candidate(
-  state: State,
-  id: Str,
-  photo: Photo,
-  tag: Tag,
-  placed: [(Bib, Rect)],
-) -> Bool {
-  proved require every bib: Bib, box: Rect {
-    placed.has((bib, box)) == is_placed(state, id, photo, bib, box)
-  }
-
-  claim result == is_explained(state, id, photo, tag)
-
-  candidates(state, photo, tag.reading).any(bib => {
-    is_only_at(placed, bib, tag.box) and not state.is_disputed_by(id, bib)
-  })
-}
-
-fn is_only_at(placed: [(Bib, Rect)], bib: Bib, box: Rect) -> Bool {
-  claim result == every other: Rect { other == box or not placed.has((bib, other)) }
-
-  placed.all(((runner, other)) => runner != bib or other == box)
 }
 
 // Whether some tag gives this photo to this runner.
