@@ -93,70 +93,68 @@ fn list(_: Anyone, request: Request, token: Str, paging: Paging) -> Response {
   http.json_of(200, page).header("cache-control", "no-store")
 }
 
-fn shared_picture(state: State, visitor: Visitor, id: Str) -> (Text, Rect) {
-  claim if succeeds {
-    state.photos.row(id)?.file == result.0 and may_share(state, id, visitor.bib, result.1)
-  } else {
-    is_offer(none, state, id, visitor.bib)
-  }
-
-  crop = error.found(offers(state, id, visitor.bib).crop)
-  (error.found(state.photos.get(id)).file, crop)
-}
-
 fn download(_: Anyone, request: Request, token: Str, id: Str) -> Response {
   claim if succeeds {
-    last pictures.send_crop returned sent and identical(sent, result)
+    last send(_, token, id, :crop) returned sent and identical(sent, result)
   }
 
-  claim before pictures.send_crop(_, _, file, crop) {
-    any shared_picture(state, visitor, _) returned _ {
-      opens_now(state, token, visitor.bib)
-        and state.photos.row(id)?.file == file
-        and may_share(state, id, visitor.bib, crop)
-    }
-  }
-
-  (members, hash, now) = (database.members(), hash_secret(token), Clock.now())
-  (file, crop) = database.read(request, state => {
-    claim if fails error.Error(refusal) { is_blank_refusal(refusal) }
-
-    shared_picture(state, as_visitor(state, members, hash, now), id)
-  })
-
-  pictures.send_crop(request, id, file, crop)
-}
-
-fn shared_square(state: State, visitor: Visitor, id: Str) -> (Text, Rect) {
-  claim if succeeds {
-    state.photos.row(id)?.file == result.0 and is_square_offer(result.1, state, id, visitor.bib)
-  } else {
-    is_square_offer(none, state, id, visitor.bib)
-  }
-
-  square = error.found(offers(state, id, visitor.bib).square)
-  (error.found(state.photos.get(id)).file, square)
+  send(request, token, id, :crop)
 }
 
 fn download_square(_: Anyone, request: Request, token: Str, id: Str) -> Response {
   claim if succeeds {
+    last send(_, token, id, :square) returned sent and identical(sent, result)
+  }
+
+  send(request, token, id, :square)
+}
+
+type Shape = crop | square
+
+// Whether this is what the runner's links show of the photo in this shape, or none if nothing.
+spec fn Shape.is_offered(self, area: Rect?, state: State, id: Str, bib: Bib) -> Bool {
+  match self {
+    :crop => is_offer(area, state, id, bib)
+    :square => is_square_offer(area, state, id, bib)
+  }
+}
+
+fn send(request: Request, token: Str, id: Str, shape: Shape) -> Response {
+  claim if succeeds {
     last pictures.send_crop returned sent and identical(sent, result)
   }
 
-  claim before pictures.send_crop(_, _, file, square) {
-    any shared_square(state, visitor, _) returned _ {
+  claim before pictures.send_crop(_, _, file, area) {
+    any shared_picture(state, visitor, _, _) returned _ {
       opens_now(state, token, visitor.bib)
         and state.photos.row(id)?.file == file
-        and is_square_offer(square, state, id, visitor.bib)
+        and shape.is_offered(area, state, id, visitor.bib)
     }
   }
 
   (members, hash, now) = (database.members(), hash_secret(token), Clock.now())
-  (file, square) = database.read(request, state => {
+  (file, area) = database.read(request, state => {
     claim if fails error.Error(refusal) { is_blank_refusal(refusal) }
 
-    shared_square(state, as_visitor(state, members, hash, now), id)
+    shared_picture(state, as_visitor(state, members, hash, now), id, shape)
   })
 
-  pictures.send_crop(request, id, file, square)
+  pictures.send_crop(request, id, file, area)
+}
+
+// The photo's file, and the part of it to send.
+fn shared_picture(state: State, visitor: Visitor, id: Str, shape: Shape) -> (Text, Rect) {
+  claim if succeeds {
+    state.photos.row(id)?.file == result.0 and shape.is_offered(result.1, state, id, visitor.bib)
+  } else {
+    shape.is_offered(none, state, id, visitor.bib)
+  }
+
+  offered = offers(state, id, visitor.bib)
+  area = error.found(match shape {
+    :crop => offered.crop
+    :square => offered.square
+  })
+
+  (error.found(state.photos.get(id)).file, area)
 }
