@@ -96,7 +96,7 @@ fn list_leads(_: Staff<Text>, request: Request, bib: Bib, paging: Paging) -> Lea
     if not is_searching(state, members, bib) { fail error.not_found() }
     found = Map.of(leads_for(state, bib), lead => (lead.position(), lead))
     page = page_of(found.keys().sorted(), paging, position => some(view(state, found[position])))
-    LeadPage { leads: page.photos, next: page.next }
+    LeadPage { leads: page.items, next: page.next }
   })
 }
 

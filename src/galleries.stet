@@ -9,7 +9,7 @@ import ./bibs { Bib }
 import ./crops { Rect }
 import ./hiding { dispute_uncovers_nobody, is_stopped, uncovers_nobody }
 import ./matching { gives_photo, is_photo_of, photos_near, tags_of }
-import ./paging { is_on_page, page_of, Paging, PhotoPage }
+import ./paging { is_on_page, moves_on, page_of, Paging, photo_page, PhotoPage }
 import ./pictures
 import ./reserve
 import ./sharing { is_offer, is_square_offer, offers }
@@ -69,7 +69,7 @@ spec fn is_gallery_page(page: PhotoPage<OwnPhoto>, state: State, bib: Bib, pagin
         page.photos.any(shown => shown.id == id)
       }
     })
-    and page.moves_on(paging)
+    and moves_on(page.photos.size, paging, page.next)
 }
 
 fn list(caller: SignedIn<Text>, request: Request, bib: Bib, paging: Paging) -> PhotoPage<OwnPhoto> {
@@ -92,7 +92,7 @@ fn list(caller: SignedIn<Text>, request: Request, bib: Bib, paging: Paging) -> P
 fn gallery_page(state: State, owner: Owner, paging: Paging) -> PhotoPage<OwnPhoto> {
   claim is_gallery_page(result, state, owner.bib, paging)
 
-  page_of(photos_near(state, owner.bib), paging, id => view(state, owner, id))
+  photo_page(page_of(photos_near(state, owner.bib), paging, id => view(state, owner, id)))
 }
 
 fn download(caller: SignedIn<Text>, request: Request, bib: Bib, id: Str) -> Response {

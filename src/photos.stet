@@ -6,7 +6,7 @@ import server/verbs { Verbs }
 import ./bibs { Bib, Reading }
 import ./crops { Rect }
 import ./matching { Verdict, verdict_on }
-import ./paging { Paging, PhotoPage }
+import ./paging { Paging, photo_page, PhotoPage }
 import ./pictures
 import ./reserve
 import ./roles { Crew }
@@ -103,7 +103,7 @@ fn upload(crew: Crew, request: Request, shot: Shot, body: http.Body) -> Response
 fn list(_: Crew, request: Request, paging: Paging) -> PhotoPage<PhotoView> {
   database.read(request, state => {
     page = state.photos.all().page(paging.from, paging.limit, (id, photo) => view(state, id, photo))
-    PhotoPage { photos: page.items, next: page.next }
+    photo_page(page)
   })
 }
 

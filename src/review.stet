@@ -5,7 +5,7 @@ import server/http { Request, Response, Staff }
 import server/verbs { Verbs }
 import ./bibs { Bib }
 import ./matching { verdict_on }
-import ./paging { page_of, Paging, PhotoPage }
+import ./paging { page_of, Paging, photo_page, PhotoPage }
 import ./photos { PhotoView }
 import ./reserve
 import ./results
@@ -48,9 +48,9 @@ fn needs_review(state: State, id: Str, photo: Photo) -> Bool {
 // These are in the review queue too, but a runner is waiting for them.
 fn list_disputes(_: Staff<Text>, request: Request, paging: Paging) -> PhotoPage<PhotoView> {
   database.read(request, state => {
-    page_of(disputed_photos(state, paging.from), paging, id => {
+    photo_page(page_of(disputed_photos(state, paging.from), paging, id => {
       some(photos.view(state, id, state.photos.get(id) else panic("a tag's photo exists")))
-    })
+    }))
   })
 }
 

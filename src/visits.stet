@@ -8,7 +8,7 @@ import ./access { as_visitor, is_blank_refusal, opens, Visitor }
 import ./bibs { Bib }
 import ./crops { Rect }
 import ./matching { photos_near }
-import ./paging { is_on_page, page_of, Paging, PhotoPage }
+import ./paging { is_on_page, moves_on, page_of, Paging, photo_page, PhotoPage }
 import ./pictures
 import ./secrets { hash_secret }
 import ./sharing { is_offer, is_square_offer, may_share, offers }
@@ -58,13 +58,13 @@ spec fn is_shared_page(
     }
   }
 
-  has_no_others and has_all and page.moves_on(paging)
+  has_no_others and has_all and moves_on(page.photos.size, paging, page.next)
 }
 
 fn shared_page(state: State, visitor: Visitor, paging: Paging) -> PhotoPage<SharedPhoto> {
   claim is_shared_page(result, state, visitor.bib, paging)
 
-  page_of(photos_near(state, visitor.bib), paging, id => view(state, visitor, id))
+  photo_page(page_of(photos_near(state, visitor.bib), paging, id => view(state, visitor, id)))
 }
 
 // Whether this token opens this gallery, by the data and the time that this request has read.
