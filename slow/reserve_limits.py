@@ -11,9 +11,8 @@ from concurrent.futures import ThreadPoolExecutor
 
 sys.dont_write_bytecode = True
 sys.path.insert(0, os.path.join(os.path.dirname(os.path.abspath(__file__)), "..", "test"))
-from big_race import call, send, tag
-from full_store import PICTURE, log_in, upload_path
-from room_to_object import Race, after_a_restart
+from support.client import call, log_in, send, tag, upload_path
+from support.small_race import PICTURE, object_after_a_restart, small_race
 
 
 def add_crowd(staff, _):
@@ -37,13 +36,12 @@ def count_opt_outs(race):
 
 def after_corrections():
     """This is the fullest that staff can make a store."""
-    with Race("128M") as race:
-        race.set_up()
+    with small_race("128M") as race:
         tags = race.add_crowds(1_000)
         race.fill(pause=5)
         refused = race.try_all("PUT", tags, tag(12345678, 200))
         assert 0 < len(refused) < len(tags)
-        race.restart()
+        race.server.restart()
         call("PUT", refused[-1], tag("?", 16), race.staff, status=204)
         call("DELETE", refused[-1], token=race.staff, status=204)
         race.object(log_in("bo"))
@@ -51,14 +49,13 @@ def after_corrections():
 
 
 def after_additions():
-    with Race("128M") as race:
-        race.set_up()
+    with small_race("128M") as race:
         race.fill(pause=5)
-        race.restart()
+        race.server.restart()
         print(f"no corrections, then {count_opt_outs(race)} opt-outs")
 
 
-after_a_restart("256M", pause=5)
-after_a_restart("128M", add_crowd, pause=5)
+object_after_a_restart("256M", pause=5)
+object_after_a_restart("128M", add_crowd, pause=5)
 after_additions()
 after_corrections()

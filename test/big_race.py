@@ -1,47 +1,20 @@
 #!/usr/bin/env python3
 """Runs a big marathon through the built server, with the largest requests that it allows."""
-import http.client
-import json
 import os
 import random
 import struct
-import subprocess
+import sys
 import time
 from concurrent.futures import ThreadPoolExecutor
 from contextlib import contextmanager
-from datetime import datetime, timedelta, timezone
+
+sys.dont_write_bytecode = True
+from support.client import call, jpeg, log_in, make_link, results, runner, shoot, tag
+from support.server import Server
 
 RUNNERS = 50_000  # five a second
 PHOTOS = int(os.environ.get("PHOTOS", 2_000))
 OFFSETS = {"north": 90, "south": -3600, "bridge": 86_400}
-
-
-def start():
-    organizer = {"ORGANIZER_NAME": "olga", "ORGANIZER_PASSWORD": "olga password"}
-    server = subprocess.Popen(
-        [os.environ["PROGRAM"]], env=os.environ | organizer, stdout=subprocess.PIPE
-    )
-    assert server.stdout.readline(), "the server didn't start"
-    return server
-
-
-def send(method, path, body=None, token=None):
-    headers = {"authorization": f"Bearer {token}"} if token else {}
-    if isinstance(body, dict):
-        body, headers["content-type"] = json.dumps(body), "application/json"
-    connection = http.client.HTTPConnection("127.0.0.1", os.environ["PORT"], timeout=60)
-    connection.request(method, path, body, headers)
-    reply = connection.getresponse()
-    data = reply.read()
-    connection.close()
-    return reply, data
-
-
-def call(method, path, body=None, token=None, status=None):
-    reply, data = send(method, path, body, token)
-    is_expected = reply.status == status if status else reply.status < 300
-    assert is_expected, (method, path, reply.status, data[:200])
-    return json.loads(data) if "json" in reply.getheader("content-type", "") else data
 
 
 @contextmanager
@@ -51,49 +24,10 @@ def timed(what):
     print(f"{time.monotonic() - began:7.3f} s  {what}", flush=True)
 
 
-def at(seconds):
-    moment = datetime(2027, 4, 11, 11, tzinfo=timezone.utc) + timedelta(seconds=seconds)
-    return moment.isoformat(timespec="milliseconds").replace("+00:00", "Z")
-
-
-def jpeg(width, height, block):
-    """A gray picture. Its codes make each value one byte, and a byte of 0x80 end a block early."""
-
-    def segment(marker, body):
-        return bytes([0xFF, marker]) + struct.pack(">H", len(body) + 2) + body
-
-    def counts(*lengths):
-        return bytes(lengths.count(length) for length in range(1, 17))
-
-    return (
-        b"\xff\xd8"
-        + segment(0xDB, bytes([0] + [1] * 64))
-        + segment(0xC0, struct.pack(">BHHB", 8, height, width, 1) + b"\x01\x11\x00")
-        + segment(0xC4, b"\x00" + counts(8) + b"\x00")
-        + segment(0xC4, b"\x10" + counts(1, 8) + b"\x07\x00")
-        + segment(0xDA, b"\x01\x01\x00\x00\x3f\x00")
-        + block * (width // 8 * (height // 8))
-        + b"\xff\xd9"
-    )
-
-
-def tag(reading, left, top=0, size=16):
-    box = {"left": left, "top": top, "right": left + size, "bottom": top + size}
-    return {"reading": str(reading), "box": box}
-
-
-def shoot(staff, camera, seconds, picture, tags):
-    path = f"/photos?camera={camera}&taken_at={at(seconds + OFFSETS[camera])}"
-    photo = call("POST", path, picture, staff)["id"]
-    call("POST", f"/photos/{photo}/tags", {"tags": tags}, staff)
-    return photo
-
-
 def import_results(staff, delay):
     for first in range(0, RUNNERS, 1_000):
-        bibs = range(first, first + 1_000)
-        results = [{"bib": str(bib), "finished_at": at(bib / 5 + delay)} for bib in bibs]
-        call("POST", "/results", {"results": results}, staff)
+        finishes = {str(bib): bib / 5 + delay for bib in range(first, first + 1_000)}
+        call("POST", "/results", results(finishes), staff)
 
 
 def shoot_crowd(staff, number):
@@ -102,7 +36,8 @@ def shoot_crowd(staff, number):
     readings = [*range(first, first + 8), random.Random(number).randrange(RUNNERS)]
     readings.append(str(first + 8)[:-1] + "?")
     tags = [tag(reading, 16 * i) for i, reading in enumerate(readings)]
-    shoot(staff, list(OFFSETS)[number % 3], first / 5, jpeg(160, 16, b"\x00\x80"), tags)
+    camera = list(OFFSETS)[number % 3]
+    shoot(staff, first / 5 + OFFSETS[camera], jpeg(160, 16, b"\x00\x80"), tags, camera)
 
 
 def check_offsets(staff, delay):
@@ -116,7 +51,7 @@ def check_offsets(staff, delay):
 
 def set_up_race():
     """Returns a link of runner 25000's, and its largest photo."""
-    staff = call("POST", "/login", {"name": "olga", "password": "olga password"})["token"]
+    staff = log_in("olga")
     with timed(f"import {RUNNERS} results"):
         import_results(staff, 1)
     with timed(f"upload and tag {PHOTOS} photos"), ThreadPoolExecutor(8) as pool:
@@ -132,12 +67,13 @@ def set_up_race():
         with timed(path):
             assert len(call("GET", path, token=staff)["photos"]) == 200
 
+    # Ann's code comes in the largest batch that's allowed.
     bibs = [str(bib) for bib in range(25_000, 26_000)]
     codes = call("POST", "/claim-codes", {"bibs": bibs}, staff)["codes"]
     code = next(issued["code"] for issued in codes if issued["bib"] == "25000")
-    ann = call("POST", "/join", {"name": "ann", "password": "ann password"})["token"]
+    ann = log_in("ann", "/join")
     call("POST", "/galleries/25000/claim", {"code": code}, ann)
-    link = call("POST", "/galleries/25000/links", {"lifetime_seconds": 3600}, ann)["token"]
+    link = make_link(ann, "25000")["token"]
 
     # Ann is in the middle of a ring of 99 people, any of whom may have opted out.
     picture = jpeg(7040, 4752, b"\x00" + b"\x55" * 63)
@@ -146,7 +82,7 @@ def set_up_race():
     tags = [tag(25_000, 3400, 2000, 400), tag("*", 0, 2000), tag("Z?", 6000, 2100)] + ring
     call("PUT", "/galleries/Z1/opt-out", token=staff)
     with timed("upload 32 MB, with 100 tags"):
-        photo = shoot(staff, "north", 5_000, picture, tags)
+        photo = shoot(staff, 5_000 + OFFSETS["north"], picture, tags)
     with timed("open a gallery"):
         listed = call("GET", "/galleries/25000/photos", token=ann)["photos"][-1]
     crop = listed["shared_crop"]
@@ -168,11 +104,11 @@ def visit(link, photo):
 
 def post_square(link):
     """Ann has 50 boxes, and only the last has room for a square, beside 50 who may have opted out."""
-    staff = call("POST", "/login", {"name": "olga", "password": "olga password"})["token"]
-    ann = call("POST", "/login", {"name": "ann", "password": "ann password"})["token"]
+    staff, ann = log_in("olga"), log_in("ann")
     own = [tag(25_000, 16 * i) for i in range(49)] + [tag(25_000, 3400, 2000, 400)]
     others = [tag("Z?", 2000, 64 * i) for i in range(50)]
-    photo = shoot(staff, "north", 5_000, jpeg(7040, 4752, b"\x00" + b"\x55" * 63), own + others)
+    picture = jpeg(7040, 4752, b"\x00" + b"\x55" * 63)
+    photo = shoot(staff, 5_000 + OFFSETS["north"], picture, own + others)
     square = call("GET", "/galleries/25000/photos", token=ann)["photos"][-1]["shared_square"]
     assert square == {"left": 2016, "top": 0, "right": 6768, "bottom": 4752}, square
     with timed("cut a square from 32 MB"):
@@ -182,13 +118,11 @@ def post_square(link):
 
 def search():
     """Runner 30000 is somewhere in each of 200 photos of 100 people whose bibs are partly hidden."""
-    staff = call("POST", "/login", {"name": "olga", "password": "olga password"})["token"]
-    bo = call("POST", "/join", {"name": "bo", "password": "bo password"})["token"]
-    code = call("POST", "/claim-codes", {"bibs": ["30000"]}, staff)["codes"][0]["code"]
-    call("POST", "/galleries/30000/claim", {"code": code}, bo)
+    staff = log_in("olga")
+    bo = runner(staff, "bo", "30000")
     call("PUT", "/galleries/30000/search", {"description": "\x01" * 1_000}, bo)
     picture, crowd = jpeg(1600, 16, b"\x00\x80"), [tag("3000?", 16 * i) for i in range(100)]
-    photos = [shoot(staff, "north", 6_000, picture, crowd) for _ in range(200)]
+    photos = [shoot(staff, 6_000 + OFFSETS["north"], picture, crowd) for _ in range(200)]
     with timed("list 200 of 20,000 leads"):
         leads = call("GET", "/searches/30000/leads?limit=200", token=staff)["leads"]
     assert len(leads) == 200 and leads[-1]["hidden"]
@@ -204,21 +138,16 @@ def search():
 
 
 def main():
-    server = start()
-    try:
+    with Server() as server:
         link, photo = set_up_race()
         visit(link, photo)
         search()
         server.kill()
-        server.wait()
         with timed("restart after a kill"):
-            server = start()
+            server.start()
         visit(link, photo)
         post_square(link)
-        server.terminate()
-        assert server.wait(30) == 0, "the server didn't stop cleanly"
-    finally:
-        server.kill()
+        server.stop()
 
 
 if __name__ == "__main__":

@@ -1,66 +1,23 @@
 #!/usr/bin/env python3
 """Fills the built server's memory, and then has runners opt out, dispute and revoke."""
-import itertools
-import os
 import sys
 from concurrent.futures import ThreadPoolExecutor
 
 sys.dont_write_bytecode = True
-from big_race import at, call, jpeg, send, start, tag
-
-PICTURE = jpeg(320, 160, b"\x00\x80")
-new_bibs = (f"X{number}" for number in itertools.count())
-
-
-def upload_path(seconds):
-    return f"/photos?camera=north&taken_at={at(seconds)}"
-
-
-def upload(staff, seconds, tags):
-    photo = call("POST", upload_path(seconds), PICTURE, staff)["id"]
-    call("POST", f"/photos/{photo}/tags", {"tags": tags}, staff)
-    return photo
-
-
-def log_in(name, route="/login"):
-    return call("POST", route, {"name": name, "password": f"{name} password"})["token"]
-
-
-def claim(staff, token, bib):
-    code = call("POST", "/claim-codes", {"bibs": [bib]}, staff)["codes"][0]["code"]
-    call("POST", f"/galleries/{bib}/claim", {"code": code}, token)
-
-
-def runner(staff, name, bib):
-    token = log_in(name, "/join")
-    claim(staff, token, bib)
-    return token
-
-
-def issue_codes(staff, count):
-    return send("POST", "/claim-codes", {"bibs": list(itertools.islice(new_bibs, count))}, staff)
+from support.client import (
+    call, claim, log_in, make_link, results, runner, send, shoot, tag, upload_path
+)
+from support.small_race import PICTURE, issue_codes, new_bibs, small_race, until_refused
 
 
 def add_results(staff, count):
-    results = [{"bib": bib, "finished_at": at(0)} for bib in itertools.islice(new_bibs, count)]
-    return send("POST", "/results", {"results": results}, staff)
-
-
-def until_refused(add):
-    """Returns how many additions were saved."""
-    for saved in range(50_000):
-        reply, data = add()
-        if reply.status == 507:
-            return saved
-        assert reply.status < 300, (reply.status, data[:200])
-    raise AssertionError("the store never filled")
+    return send("POST", "/results", results(dict.fromkeys(new_bibs(count), 0)), staff)
 
 
 def open_searches(staff, count):
     """Staff own the galleries, since signing up is slow."""
-    bibs = list(itertools.islice(new_bibs, count))
-    results = [{"bib": bib, "finished_at": at(0)} for bib in bibs]
-    call("POST", "/results", {"results": results}, staff)
+    bibs = new_bibs(count)
+    call("POST", "/results", results(dict.fromkeys(bibs, 0)), staff)
 
     def open_search(issued):
         call("POST", f"/galleries/{issued['bib']}/claim", {"code": issued["code"]}, staff)
@@ -76,23 +33,17 @@ def answer_oldest(staff):
     return send("POST", f"/searches/{search['bib']}/answer", answer, staff)
 
 
-def play():
-    staff = log_in("olga")
-    finishes = {"901": 0, "902": 0, "903": 0, "101": 3600, "202": 3600, "303": 3600}
-    results = [{"bib": bib, "finished_at": at(seconds)} for bib, seconds in finishes.items()]
-    call("POST", "/results", {"results": results}, staff)
-    upload(staff, 0, [tag(901, 16), tag(902, 128), tag(903, 240)])
-    photo = upload(staff, 3600, [tag(101, 16), tag(202, 240)])
-    ann, bo = runner(staff, "ann", "101"), runner(staff, "bo", "202")
+def play(race):
+    staff, ann, bo, link, photo = race.staff, race.ann, race.bo, race.link, race.photo
+    call("POST", "/results", results({"303": 3600}), staff)
     runner(staff, "cy", "303")
-    link = call("POST", "/galleries/101/links", {"lifetime_seconds": 3600}, ann)
     call("PUT", "/galleries/101/search", {"description": "red cap"}, ann)
     claim(staff, staff, "901")
     claim(staff, staff, "902")
     call("PUT", "/galleries/901/search", {"description": "red cap"}, staff)
     for _ in range(5):
         open_searches(staff, 1_000)
-    untagged = iter([upload(staff, 0, []) for _ in range(500)])
+    untagged = iter([shoot(staff, 0, PICTURE, []) for _ in range(500)])
 
     # Staff add all that they can, in each way. One batch may be refused while there's still room
     # for the next.
@@ -101,10 +52,10 @@ def play():
         until_refused(lambda: add_results(staff, count))
     tags = {"tags": [tag("*", 0)] * 100}
     until_refused(lambda: send("POST", f"/photos/{next(untagged)}/tags", tags, staff))
-    pictures = len(os.listdir("data/pictures"))
+    pictures = race.server.count_pictures()
     pictures += until_refused(lambda: send("POST", upload_path(0), PICTURE, staff))
-    assert len(os.listdir("data/pictures")) == pictures, "a refused picture was kept"
-    call("POST", "/galleries/101/links", {"lifetime_seconds": 3600}, ann, status=507)
+    assert race.server.count_pictures() == pictures, "a refused picture was kept"
+    make_link(ann, "101", status=507)
     call("POST", "/join", {"name": "di", "password": "di password"}, status=507)
 
     # Nobody can add to the searches, not even staff who have galleries of their own.
@@ -118,7 +69,7 @@ def play():
     assert until_refused(lambda: answer_oldest(staff)) > 0
 
     # Staff can still correct what's there, and runners can still sign in.
-    call("POST", "/results", {"results": [{"bib": "303", "finished_at": at(3601)}]}, staff)
+    call("POST", "/results", results({"303": 3601}), staff)
     cy = log_in("cy")
 
     call("PUT", "/galleries/303/opt-out", token=cy, status=204)
@@ -133,12 +84,8 @@ def play():
 
 
 def main():
-    os.environ["STET_MEMORY"] = "128M"
-    server = start()
-    try:
-        play()
-    finally:
-        server.kill()
+    with small_race("128M") as race:
+        play(race)
 
 
 if __name__ == "__main__":
