@@ -4,9 +4,7 @@ part hiding_spec
 import ./bibs { Bib, fits, is_anything_read, Reading }
 import ./clocks { lingering }
 import ./crops { Rect }
-import ./matching {
-  candidates, finishers_in_window, gap_of, is_candidate, offset_of, points_to, runner_in,
-}
+import ./matching { candidates, gap_of, is_candidate, nearby_for, offset_of, points_to, runner_in }
 import ./state { Photo, State, Tag }
 
 // ## Who is hidden
@@ -153,7 +151,8 @@ fn placed_runners(state: State, id: Str, photo: Photo) -> List<(Bib, Rect)> {
     result.has((bib, box)) == is_placed(state, id, photo, bib, box)
   }
 
-  (tags, nearby) = (state.tags_in(id), finishers_in_window(state, photo))
+  tags = state.tags_in(id)
+  nearby = nearby_for(state, photo, tags)
   prove every entry in tags { state.tags.row((id, entry.0)) == some(entry.1) }
   tags.filter_map(((_, tag)) => runner_in(tag, nearby).map(bib => (copy bib, tag.box)))
 }

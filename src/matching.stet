@@ -139,6 +139,13 @@ pub fn runner_in(tag: Tag, nearby: [Bib]) -> Bib? {
   }
 }
 
+// What to pass `runner_in` for these tags. Only an open one needs a look at the results.
+pub fn nearby_for(state: State, photo: Photo, tags: [(Text, Tag)]) -> List<Bib> {
+  claim is_window_of(result, state, photo) or every (_, tag) in tags { tag.ruling is not :open }
+
+  if tags.any(((_, tag)) => tag.ruling is :open) { finishers_in_window(state, photo) } else { [] }
+}
+
 // The runner to whom this tag gives the photo.
 pub fn receiver_of(state: State, id: Str, photo: Photo, tag: Tag, nearby: [Bib]) -> Bib? {
   proved require is_window_of(nearby, state, photo)
@@ -157,18 +164,18 @@ pub fn tags_of(state: State, id: Str, photo: Photo, bib: Bib) -> List<(Text, Tag
       == (state.tags.row((id, tag_id)) == some(tag) and gives_photo(state, id, photo, tag, bib))
   }
 
+  claim every (tag_id, tag) in result {
+    state.tags.row((id, tag_id)) == some(tag) and gives_photo(state, id, photo, tag, bib)
+  }
+
   claim is_in_order(result)
 
   if state.is_disputed_by(id, bib) { return [] }
-  tags = state.tags_in(id)
+  possible =
+    state.tags_in(id).filter(((_, tag)) => { tag.ruling is not :open or fits(tag.reading, bib) })
 
-  // Most photos near a finish have no open tag that fits, and so need no look at the results.
-  if not tags.any(((_, tag)) => tag.ruling is :open and fits(tag.reading, bib)) {
-    return tags.filter(((_, tag)) => tag.ruling is :assigned(chosen) and chosen == bib)
-  }
-
-  nearby = finishers_in_window(state, photo)
-  tags.filter(((_, tag)) => runner_in(tag, nearby) == some(bib))
+  nearby = nearby_for(state, photo, possible)
+  possible.filter(((_, tag)) => runner_in(tag, nearby) == some(bib))
 }
 
 // Whether some tag gives this photo to this runner.

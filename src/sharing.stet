@@ -79,10 +79,6 @@ pub fn offers(state: State, id: Str, bib: Bib) -> Offers {
   if own_tags.is_empty() { return Offers {} }
 
   hidden = hidden_boxes(state, id, photo)
-  prove every (tag_id, tag) in own_tags {
-    state.tags.row((id, tag_id)) == some(tag) and gives_photo(state, id, photo, tag, bib)
-  }
-
   prove every tag_id: Text, square: Rect {
     is_square_for(state, id, bib, tag_id, square)
       == (state.tags.row((id, tag_id)) is some(tag)
