@@ -73,8 +73,9 @@ fn match_reading(state: State, photo: Photo, reading: Reading) -> Verdict {
 }
 
 fn only_fit(reading: Reading, bibs: [Bib]) -> Bib? {
-  first = try bibs.first_where(bib => fits(reading, bib))
-  if bibs.any(other => other != first and fits(reading, other)) { none } else { copy first }
+  at = try bibs.find_where(bib => fits(reading, bib))
+  (first, rest) = (bibs[at], bibs[at + 1..])
+  if rest.any(other => fits(reading, other) and other != first) { none } else { copy first }
 }
 
 pub fn candidates(state: State, photo: Photo, reading: Reading) -> List<Bib> {
@@ -171,11 +172,14 @@ pub fn tags_of(state: State, id: Str, photo: Photo, bib: Bib) -> List<(Text, Tag
   claim is_in_order(result)
 
   if state.is_disputed_by(id, bib) { return [] }
-  possible =
-    state.tags_in(id).filter(((_, tag)) => { tag.ruling is not :open or fits(tag.reading, bib) })
-
-  nearby = nearby_for(state, photo, possible)
-  possible.filter(((_, tag)) => runner_in(tag, nearby) == some(bib))
+  var tags = state.tags_in(id)
+  prove tags.strictly_sorted((a, b) => a.0 < b.0)
+  tags.retain(((_, tag)) => tag.ruling is not :open or fits(tag.reading, bib))
+  prove tags.strictly_sorted((a, b) => a.0 < b.0)
+  nearby = nearby_for(state, photo, tags)
+  tags.retain(((_, tag)) => runner_in(tag, nearby) == some(bib))
+  prove tags.strictly_sorted((a, b) => a.0 < b.0)
+  tags
 }
 
 // Whether some tag gives this photo to this runner.
