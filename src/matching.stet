@@ -173,7 +173,6 @@ pub fn tags_of(state: State, id: Str, photo: Photo, bib: Bib) -> List<(Text, Tag
 
   if state.is_disputed_by(id, bib) { return [] }
   var tags = state.tags_in(id)
-  prove tags.strictly_sorted((a, b) => a.0 < b.0)
   tags.retain(((_, tag)) => tag.ruling is not :open or fits(tag.reading, bib))
   prove tags.strictly_sorted((a, b) => a.0 < b.0)
   nearby = nearby_for(state, photo, tags)
